@@ -1,0 +1,15 @@
+// A campaign is one drilling program, with its own people, rigs, holes and allowance.
+import json { Json }
+import ./units { Allowance }
+
+pub type Title = Text where 1 <= it.char_count() <= 200
+pub type LabDays = Int where 1 <= it <= 365
+
+// What the manager decides for the whole campaign.
+pub data Terms is Json {
+  title: Title,
+  allowance_meters: Allowance,  // How much may be committed to undecided holes at one time.
+  lab_days: LabDays,            // How long a result usually takes, once a hole is finished.
+}
+
+pub data Campaign { founder: Text, terms: Terms }
