@@ -1,6 +1,6 @@
 // A campaign is one drilling program, with its own people, rigs, holes and allowance.
 import json { Json }
-import ./units { Allowance }
+import ./units { Allowance, Name }
 
 pub type Title = Text where 1 <= it.char_count() <= 200
 pub type LabDays = Int where 1 <= it <= 365
@@ -13,3 +13,9 @@ pub data Terms is Json {
 }
 
 pub data Campaign { founder: Text, terms: Terms }
+
+pub type Role = manager | geologist | crew
+
+// A person's place in a campaign.
+pub data Seat is Json { role: Role, rig: Name? = none }
+  where (role is :crew) == (rig is not none), "must name a rig for crew, and for no other role"

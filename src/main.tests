@@ -1,4 +1,7 @@
 // These tests run the real server on a simulated network, disk and clock.
+import tasks
+import server/access_test { Customer }
+import server/request_search
 import server/scenarios { TestClient, anonymous, as_user, kill, start }
 
 fn with_server(scene: fn()) { scenarios.run(main, scene) }
@@ -8,6 +11,33 @@ fn sign_up(name: Str) -> TestClient {
 }
 
 const terms = `{"title":"North Ridge","allowance_meters":300,"lab_days":21}`
+
+// A campaign with one person in each role, and a second crew. `at` is its path.
+data Team {
+  at: Text,
+  manager: TestClient,
+  geologist: TestClient,
+  crew: TestClient,
+  other_crew: TestClient,
+}
+
+fn join(manager: TestClient, at: Str, name: Str, seat: Str) -> TestClient {
+  client = sign_up(name)
+  expect manager.put("{at}/people/{name}", seat).status() == 200
+  client
+}
+
+fn new_team(name: Str) -> Team {
+  manager = sign_up(name)
+  at = "/campaigns/" + manager.post("/campaigns", terms.replace("North", name)).text_at("id")
+  Team {
+    at,
+    manager,
+    geologist: join(manager, at, "{name}-geologist", `{"role":"geologist"}`),
+    crew: join(manager, at, "{name}-crew", `{"role":"crew","rig":"R1"}`),
+    other_crew: join(manager, at, "{name}-other", `{"role":"crew","rig":"R2"}`),
+  }
+}
 
 test "a member can start 100 campaigns, and a restart doesn't reset the count" with scenarios {
   with_server(() => {
@@ -21,4 +51,61 @@ test "a member can start 100 campaigns, and a restart doesn't reset the count" w
     expect ann.post("/campaigns", terms).status() == 409
     expect sign_up("bo").post("/campaigns", terms).status() == 201
   })
+}
+
+test "only a manager changes the terms and the people" with scenarios {
+  with_server(() => {
+    Team { at, manager, geologist, crew, .. } = new_team("ann")
+    expect manager.patch(at, `{"allowance_meters":120.5}`).status() == 200
+    expect crew.get(at).json_at("terms.allowance_meters") == "120.50"
+    expect crew.get("/campaigns").text_at("campaigns.0.you.rig") == "R1"
+    expect manager.get("{at}/people").int_at("people.size") == 4
+
+    expect geologist.patch(at, `{"allowance_meters":900}`).status() == 403
+    expect crew.put("{at}/people/ann-crew", `{"role":"manager"}`).status() == 403
+    expect crew.delete("{at}/people/ann").status() == 403
+    expect sign_up("bo").get(at).status() == 404
+
+    expect manager.put("{at}/people/bo", `{"role":"crew"}`).status() == 400
+    expect manager.put("{at}/people/nobody", `{"role":"geologist"}`).status() == 404
+    expect crew.delete("{at}/people/ann-crew").status() == 204
+    expect crew.get(at).status() == 404
+  })
+}
+
+test "a campaign keeps a manager, even if two remove each other at once" with scenarios {
+  with_server(() => {
+    Team { at, manager, .. } = new_team("ann")
+    expect manager.delete("{at}/people/ann").text_at("error") == "own_seat"
+    expect manager.put("{at}/people/ann", `{"role":"geologist"}`).text_at("error") == "own_seat"
+
+    removals = [(manager, "bo"), (join(manager, at, "bo", `{"role":"manager"}`), "ann")]
+    statuses = simulate(only: [], () => tasks.map_index(2, i => {
+      removals[i].0.delete("{at}/people/{removals[i].1}").status()
+    }))
+
+    expect statuses.sorted() == [204, 404]
+  })
+}
+
+fn set_up_customer(name: Str) -> Customer {
+  Team { at, manager, geologist, crew, .. } = new_team(name)
+  spare = join(manager, at, "{name}-spare", `{"role":"manager"}`)
+  Customer {
+    people: [manager, geologist, crew],
+    leavers: [(spare, manager.new_request("DELETE", "{at}/people/{name}-spare", ""))],
+  }
+}
+
+test "each route keeps campaigns apart" with scenarios {
+  set_time_limit(5m)
+
+  // A manager may seat any account by its name, since a crew works for several companies.
+  access_test.run(with_server, set_up_customer, [
+    :shared_input("PUT /campaigns/:campaign/people/:name", "name"),
+  ])
+}
+
+test "no sequence of requests breaks a rule" (seed: request_search.Seed) with scenarios {
+  request_search.run(with_server, seed, set_up_customer)
 }

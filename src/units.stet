@@ -3,3 +3,10 @@
 
 pub type Meters = Decimal(2)
 pub type Allowance = Meters where 0 <= it <= 10_000_000
+
+const name_characters = ascii_set_where(c => c is 'a'..='z' | 'A'..='Z' | '0'..='9' | '-' | '_')
+
+// The name of a hole or a rig, such as NR-001. It's used in paths.
+pub type Name = Text
+  where 1 <= it.size <= 32 and it.bytes.all(c => name_characters.has(c)),
+    "must be 1 to 32 letters, digits, hyphens or underscores"

@@ -1,0 +1,51 @@
+// These tests break each rule in `State.rules` on purpose. The routes never do, so nothing else
+// would notice if a rule were weakened or removed.
+import ./campaign { Terms }
+
+const terms = Terms { title: "North Ridge", allowance_meters: 100, lab_days: 21 }
+
+fn State.seat(edit self, member: Str, seat: Seat) { @seats.put(("c", member), Private("c", seat)) }
+
+fn State.set_terms(edit self, new_terms: Terms) {
+  @campaigns.put("c", Private("c", Campaign { founder: "manager", terms: new_terms }))
+}
+
+// One campaign, whose people are named for their roles.
+fn sample() -> State {
+  var state = State {}
+  state.set_terms(terms)
+  state.seat("manager", Seat { role: :manager })
+  state.seat("geologist", Seat { role: :geologist })
+  state.seat("crew", Seat { role: :crew, rig: "R1" })
+  state
+}
+
+fn is_allowed(before: State, user: Str, make_edit: fn(edit State)) -> Bool {
+  var after = copy before, tx = saved_state.fake_tx(user, Moment.epoch())
+  make_edit(edit after)
+  saved_state.run_rules(before, after, edit tx)
+  tx.broken_rule is none
+}
+
+fn who_may(before: State, make_edit: fn(edit State)) -> List<Text> {
+  users: List<Text> = ["manager", "geologist", "crew", "outsider"]
+  users.filter(user => is_allowed(before, user, make_edit))
+}
+
+test "only a manager changes a campaign's terms" {
+  raised = Terms { ..terms, allowance_meters: 900 }
+  expect who_may(sample(), state => state.set_terms(raised)) == ["manager"]
+}
+
+test "only a manager gives or takes another's seat" {
+  expect who_may(sample(), state => state.seat("crew", Seat { role: :manager })) == ["manager"]
+  expect who_may(sample(), state => state.seat("outsider", Seat { role: :manager })) == ["manager"]
+  expect who_may(sample(), state => state.seats.remove(("c", "crew"))) == ["manager", "crew"]
+  expect who_may(sample(), state => state.seats.remove(("c", "manager"))).is_empty()
+}
+
+test "a campaign has at most 1,000 people" {
+  seat = Seat { role: :geologist }
+  expect is_allowed(sample(), "manager", state => for i in 3..1_000 { state.seat("{i}", seat) })
+  expect not is_allowed(sample(), "manager", state => for i in 3..1_001 { state.seat("{i}", seat) })
+}
