@@ -10,3 +10,6 @@ const name_characters = ascii_set_where(c => c is 'a'..='z' | 'A'..='Z' | '0'..=
 pub type Name = Text
   where 1 <= it.size <= 32 and it.bytes.all(c => name_characters.has(c)),
     "must be 1 to 32 letters, digits, hyphens or underscores"
+
+// How much metal a hole found, in whichever unit its cutoff uses.
+pub type Grade = Decimal(4) where 0 <= it <= 1_000_000
