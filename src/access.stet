@@ -3,15 +3,18 @@
 import error
 import server/http { SignedIn }
 import server/private_rows { Reader }
+import ./board { Board }
+import ./refusal { Refusal }
 import ./campaign { Campaign, Role, Seat }
-import ./state { State }
+import ./state { State, opened }
 
-pub type Action = see_board | manage
+pub type Action = see_board | see_geology | plan | manage
 
 table may(role: Role, action: Action) -> Bool {
-  :manager | _          => true
-  _        | :see_board => true
-  _        | _          => false
+  :manager   | _                     => true
+  :geologist | :see_geology or :plan => true
+  _          | :see_board            => true
+  _          | _                     => false
 }
 
 // Someone who is part of a campaign. The fields are private, so that handlers can't read a row
@@ -28,7 +31,7 @@ pub fn admit(state: State, caller: SignedIn<Text>, campaign: Str, action: Action
 
   stored = error.found(state.seats.get((campaign, caller.id)))
   reader = private_rows.read_as(campaign)
-  seat = stored.read(reader) else panic("a seat is owned by its campaign")
+  seat = opened(stored, reader)
   if not may(seat.role, action) {
     fail error.forbidden("Your role can't do that.", "wrong_role")
   }
@@ -40,18 +43,23 @@ pub fn Viewer.may(self, action: Action) -> Bool { may(@seat.role, action) }
 
 pub fn Viewer.own_seat(self) -> Seat { @seat }
 
-pub fn Viewer.campaign(self, state: State) -> Campaign {
-  stored = state.campaigns.get(@reader.owner) else panic("a seat's campaign exists")
-  stored.read(@reader) else panic("a campaign owns its own row")
-}
+pub fn Viewer.campaign(self, state: State) -> Campaign { state.campaign(@reader) }
 
 // Returns each member's id, with their seat.
 pub fn Viewer.people(self, state: State) -> List<(Text, Seat)> {
-  var people = List<(Text, Seat)>()
-  for row in state.seats.all().under(@reader.owner) {
-    stored = row.value()
-    people.push((row.key().1, stored.read(@reader) else panic("a seat is owned by its campaign")))
-  }
+  state.seats.all()
+    .under(@reader.owner)
+    .to_list()
+    .map((((_, id), stored)) => (id, opened(stored, @reader)))
+}
 
-  people
+pub fn Viewer.board(self, state: State) -> Board { state.board(@reader) }
+
+// Makes one change to the board, saves it, and returns the board as it then is.
+pub fn Viewer.change_board(self, edit state: State, change: fn(edit Board) fails Refusal) -> Board {
+  before = state.board(@reader)
+  var after = copy before
+  change(edit after) catch refusal { fail refusal.to_error() }
+  state.save_board(@reader.owner, before, after)
+  after
 }

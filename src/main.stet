@@ -12,6 +12,7 @@ import server/saved_state
 import ./access
 import ./accounts
 import ./campaign_routes
+import ./hole_routes
 import ./state { database }
 
 // A campaign's rows can only be read for someone who has a seat in it, or by the store's rules.
@@ -20,6 +21,7 @@ claim never uses private_rows.read_as except [access.admit, state.State.rules]
 fn add_routes(edit router: http.Router<Text>) {
   accounts.add_routes(edit router)
   campaign_routes.add_routes(edit router)
+  hole_routes.add_routes(edit router)
   router.health("/healthz", () => true)
 }
 

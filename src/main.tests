@@ -2,7 +2,7 @@
 import tasks
 import server/access_test { Customer }
 import server/request_search
-import server/scenarios { TestClient, anonymous, as_user, kill, start }
+import server/scenarios { Reply, TestClient, anonymous, as_user, kill, start }
 
 fn with_server(scene: fn()) { scenarios.run(main, scene) }
 
@@ -37,6 +37,20 @@ fn new_team(name: Str) -> Team {
     crew: join(manager, at, "{name}-crew", `{"role":"crew","rig":"R1"}`),
     other_crew: join(manager, at, "{name}-other", `{"role":"crew","rig":"R2"}`),
   }
+}
+
+// Plans a hole on a line that runs east. Its cutoff is 1, and its odds are even.
+fn Team.plan(self, name: Str, meters: Int, east: Int, drill_if: Str = "[]") -> Reply {
+  position = `"position":{"north":0,"east":` + "{east}\}"
+  rest = `"cutoff":1,"odds_percent":50,"drill_if":` + drill_if
+  @geologist.post("{@at}/holes", "\{\"name\":\"{name}\",\"meters\":{meters},{position},{rest}\}")
+}
+
+// The brief's example: C is drilled only if A or B finds enough metal.
+fn Team.plan_three_holes(self) {
+  expect @plan("A", 100, 0).status() == 201
+  expect @plan("B", 100, 1_000).status() == 201
+  expect @plan("C", 200, 2_000, `[{"hits":["A"]},{"hits":["B"]}]`).status() == 201
 }
 
 test "a member can start 100 campaigns, and a restart doesn't reset the count" with scenarios {
@@ -88,8 +102,41 @@ test "a campaign keeps a manager, even if two remove each other at once" with sc
   })
 }
 
+test "a hole with a condition is undecided, and crews don't see its geology" with scenarios {
+  with_server(() => {
+    team = new_team("ann")
+    team.plan_three_holes()
+    kill()
+    start([])
+
+    hole = team.geologist.get("{team.at}/holes/C")
+    expect hole.text_at("status") == "undecided" and hole.json_at("geology.awaiting") == `["A","B"]`
+    expect team.crew.get("{team.at}/holes?status=certain").int_at("holes.size") == 2
+    expect not team.crew.get("{team.at}/holes").contains("cutoff")
+    expect team.crew.get("{team.at}/holes/D").text_at("error") == "no_such_hole"
+  })
+}
+
+test "a plan that makes no sense is refused" with scenarios {
+  with_server(() => {
+    team = new_team("ann")
+    team.plan_three_holes()
+    expect team.plan("A", 50, 0).text_at("error") == "name_taken"
+    expect team.plan("D", 0, 0).status() == 400
+    expect team.plan("D/1", 50, 0).status() == 400
+    expect team.plan("D", 50, 0, `[{"hits":["D"]}]`).text_at("error") == "bad_condition"
+    expect team.plan("D", 50, 0, `[{"misses":["Z"]}]`).text_at("error") == "bad_condition"
+
+    // If a misspelled field were skipped, the hole would be drilled whatever the results say.
+    expect team.plan("D", 50, 0, `[],"drill_iff":[{"hits":["A"]}]`).status() == 400
+    expect Team { ..team, geologist: team.crew }.plan("D", 50, 0).status() == 403
+  })
+}
+
 fn set_up_customer(name: Str) -> Customer {
-  Team { at, manager, geologist, crew, .. } = new_team(name)
+  team = new_team(name)
+  team.plan_three_holes()
+  Team { at, manager, geologist, crew, .. } = team
   spare = join(manager, at, "{name}-spare", `{"role":"manager"}`)
   Customer {
     people: [manager, geologist, crew],
@@ -100,9 +147,12 @@ fn set_up_customer(name: Str) -> Customer {
 test "each route keeps campaigns apart" with scenarios {
   set_time_limit(5m)
 
-  // A manager may seat any account by its name, since a crew works for several companies.
   access_test.run(with_server, set_up_customer, [
+    // A manager may seat any account by its name, since a crew works for several companies.
     :shared_input("PUT /campaigns/:campaign/people/:name", "name"),
+
+    // Two campaigns may choose the same name for something new.
+    :shared_input("POST /campaigns/:campaign/holes", "name"),
   ])
 }
 

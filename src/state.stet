@@ -2,6 +2,8 @@
 import server/private_rows { Private, Reader }
 import server/saved_state { Tx }
 import server/store
+import ./board { Board }
+import ./hole { Hole }
 import ./campaign { Campaign, Role, Seat }
 
 // Every row is owned by its campaign, and can only be read through access.stet. A key begins with
@@ -9,6 +11,7 @@ import ./campaign { Campaign, Role, Seat }
 pub type State {
   pub campaigns: CampaignTable = store.Table(),
   pub seats: SeatTable = store.Table(),
+  holes: store.Table<(Text, Text), Private<Hole>> = store.Table(),
 }
 
 pub State is store.Tables
@@ -31,6 +34,30 @@ pub SeatIndexes is store.Indexes<(Text, Text), Private<Seat>> {
 
 pub const database = saved_state.Database<State>.new()
 
+pub fn opened<T: Copy>(stored: Private<T>, reader: Reader) -> T {
+  stored.read(reader) else panic("a row is owned by the campaign in its key")
+}
+
+pub fn State.campaign(self, reader: Reader) -> Campaign {
+  opened(@campaigns.get(reader.owner) else panic("campaigns are never removed"), reader)
+}
+
+pub fn State.board(self, reader: Reader) -> Board {
+  var board = Board { terms: @campaign(reader).terms }
+  for row in @holes.all().under(reader.owner) {
+    board.holes[row.key().1] = opened(row.value(), reader)
+  }
+
+  board
+}
+
+// Writes just the rows that differ. Nothing is ever taken off a board.
+pub fn State.save_board(edit self, id: Str, before: Board, after: Board) {
+  for name, hole in after.holes {
+    if before.holes.get(name) != hole { @holes.put((id, name), Private(id, hole)) }
+  }
+}
+
 fn State.role(self, reader: Reader, member: Str) -> Role? {
   stored = try @seats.get((reader.owner, member))
   stored.read(reader)?.role
@@ -42,7 +69,7 @@ pub State is saved_state.Stored {
   // Routes refuse bad requests themselves. A rule that has no message is for the day that one of
   // them has a bug.
   fn rules(before: State, after: State, edit tx: Tx) {
-    State { campaigns, seats } = after  // A new table won't compile until it's listed here.
+    State { campaigns, seats, holes } = after  // A new table won't compile until it's listed here.
     user = tx.user_id
 
     terms_by_manager = campaigns.all_changes(before.campaigns, (id, was, _) => {
@@ -59,6 +86,18 @@ pub State is saved_state.Stored {
     })
 
     tx.guard_rule("only a manager gives or takes another's seat", seats_by_manager)
+
+    plans_by_planner = holes.all_changes(before.holes, ((id, _), was, now) => {
+      reader = private_rows.read_as(id)
+      was?.read(reader)?.plan == now?.read(reader)?.plan
+        or before.role(reader, user) is some(:manager | :geologist)
+    })
+
+    tx.guard_rule("only a geologist or a manager plans a hole", plans_by_planner)
+    tx.guard_rule(
+      "no hole is removed",
+      holes.all_changes(before.holes, (_, _, now) => now is not none),
+    )
 
     tx.guard_rule(
       "a member starts at most 100 campaigns",

@@ -1,8 +1,19 @@
 // These tests break each rule in `State.rules` on purpose. The routes never do, so nothing else
 // would notice if a rule were weakened or removed.
 import ./campaign { Terms }
+import ./hole { Plan }
+import ./units { Position }
 
 const terms = Terms { title: "North Ridge", allowance_meters: 100, lab_days: 21 }
+
+const plan = Plan {
+  meters: 100,
+  position: Position { east: 0, north: 0 },
+  cutoff: 1,
+  odds_percent: 50,
+}
+
+fn State.set_hole(edit self, name: Str, hole: Hole) { @holes.put(("c", name), Private("c", hole)) }
 
 fn State.seat(edit self, member: Str, seat: Seat) { @seats.put(("c", member), Private("c", seat)) }
 
@@ -17,6 +28,7 @@ fn sample() -> State {
   state.seat("manager", Seat { role: :manager })
   state.seat("geologist", Seat { role: :geologist })
   state.seat("crew", Seat { role: :crew, rig: "R1" })
+  state.set_hole("A", Hole(0, plan))
   state
 }
 
@@ -48,4 +60,9 @@ test "a campaign has at most 1,000 people" {
   seat = Seat { role: :geologist }
   expect is_allowed(sample(), "manager", state => for i in 3..1_000 { state.seat("{i}", seat) })
   expect not is_allowed(sample(), "manager", state => for i in 3..1_001 { state.seat("{i}", seat) })
+}
+
+test "only a geologist or a manager plans a hole, and nobody removes one" {
+  expect who_may(sample(), state => state.set_hole("B", Hole(1, plan))) == ["manager", "geologist"]
+  expect who_may(sample(), state => state.holes.remove(("c", "A"))).is_empty()
 }

@@ -3,6 +3,13 @@
 
 pub type Meters = Decimal(2)
 pub type Allowance = Meters where 0 <= it <= 10_000_000
+pub type Length = Meters where 0 < it <= 10_000
+
+// Meters on the campaign's own flat grid, such as a UTM zone.
+pub type Coordinate = Meters where -20_000_000 <= it <= 20_000_000
+pub data Position { east: Coordinate, north: Coordinate }
+
+pub type Percent = Int where 0 <= it <= 100
 
 const name_characters = ascii_set_where(c => c is 'a'..='z' | 'A'..='Z' | '0'..='9' | '-' | '_')
 

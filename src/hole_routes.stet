@@ -1,0 +1,79 @@
+// Planning holes, and showing the board.
+import format
+import json { Json }
+import server/http { Created, Reply, Request, Response, SignedIn }
+import server/verbs { Verbs }
+import ./access { Viewer }
+import ./board { Board, Status, status_of }
+import ./condition { Condition }
+import ./hole { Plan }
+import ./refusal { Refusal }
+import ./state { database }
+import ./units { Grade, Meters, Name, Percent, Position }
+
+pub fn add_routes(edit router: http.Router<Text>) {
+  router.write("POST /campaigns/:campaign/holes", add)
+  router.read("GET /campaigns/:campaign/holes", list)
+  router.read("GET /campaigns/:campaign/holes/:hole", show)
+}
+
+pub data HoleView is Json {
+  name: Text,
+  status: Status,
+  meters: Meters,
+  position: Position,
+  geology: Geology?,  // This is left out for crews, who work for a contractor.
+}
+
+pub data Geology { cutoff: Grade, odds_percent: Percent, drill_if: Condition, awaiting: List<Text> }
+
+pub fn view_hole(viewer: Viewer, board: Board, name: Str) -> HoleView {
+  claim if succeeds and result.geology is not none { viewer.may(:see_geology) }
+
+  hole = board.holes.get(name) else fail Refusal.no_such_hole.to_error()
+  Plan { meters, position, cutoff, odds_percent, drill_if } = hole.plan
+  geology = Geology {
+    cutoff,
+    odds_percent,
+    drill_if,
+    awaiting: condition.awaited_holes(drill_if, board.assays),
+  }
+
+  HoleView {
+    name,
+    status: status_of(hole, board.assays),
+    meters,
+    position,
+    geology: if viewer.may(:see_geology) { geology } else { none },
+  }
+}
+
+data NewHole is Json { name: Name, plan: format.Flat<Plan> }
+
+fn add(caller: SignedIn<Text>, request: Request, campaign: Str, new: NewHole) -> Response {
+  database.write(request, caller, (state, _) => {
+    viewer = access.admit(state, caller, campaign, :plan)
+    board = viewer.change_board(edit state, board => board.add_hole(new.name, new.plan.value))
+    Created(view_hole(viewer, board, new.name)).respond()
+  })
+}
+
+data Filter is http.Query { status: Status? = none }
+data HoleList is Json { holes: List<HoleView> }
+
+fn list(caller: SignedIn<Text>, request: Request, campaign: Str, filter: Filter) -> HoleList {
+  database.read(request, state => {
+    viewer = access.admit(state, caller, campaign, :see_board)
+    board = viewer.board(state)
+    var holes = board.holes.map((name, _) => view_hole(viewer, board, name))
+    if filter.status is some(wanted) { holes.retain(hole => hole.status == wanted) }
+    HoleList { holes }
+  })
+}
+
+fn show(caller: SignedIn<Text>, request: Request, campaign: Str, hole: Str) -> HoleView {
+  database.read(request, state => {
+    viewer = access.admit(state, caller, campaign, :see_board)
+    view_hole(viewer, viewer.board(state), hole)
+  })
+}

@@ -1,0 +1,11 @@
+// Why the board turns a request down. A case's name is the `error` that the client gets.
+import error
+
+pub table Refusal | status: u16 | message: Literal {
+  no_such_hole    | 404         | "There is no such hole."
+  name_taken      | 409         | "There is already a hole with that name."
+  too_many_holes  | 409         | "A campaign can have at most 1,000 holes."
+  bad_condition   | 400         | "A condition can only name holes that were planned earlier."
+}
+
+pub fn Refusal.to_error(self) -> error.Error { error.new(@status, "{@message}", code: "{self}") }
