@@ -5,16 +5,19 @@ import server/http { SignedIn }
 import server/private_rows { Reader }
 import ./board { Board }
 import ./refusal { Refusal }
-import ./campaign { Campaign, Role, Seat }
+import ./campaign { Campaign, Seat }
 import ./state { State, opened }
 
-pub type Action = see_board | see_geology | plan | manage
+pub type Action = see_board | see_geology | plan | see_rig(Text) | manage
 
-table may(role: Role, action: Action) -> Bool {
-  :manager   | _                     => true
-  :geologist | :see_geology or :plan => true
-  _          | :see_board            => true
-  _          | _                     => false
+// A manager may do anything. Crews work for rival contractors, so each has only its own rig.
+fn may(seat: Seat, action: Action) -> Bool {
+  seat.role is :manager or match action {
+    :see_board => true
+    :see_geology | :plan => seat.role is :geologist
+    :see_rig(rig) => seat.role is :geologist or seat.rig == rig
+    :manage => false
+  }
 }
 
 // Someone who is part of a campaign. The fields are private, so that handlers can't read a row
@@ -27,19 +30,19 @@ pub fn admit(state: State, caller: SignedIn<Text>, campaign: Str, action: Action
     result.reader.owner == campaign and state.seats.has((campaign, caller.id))
   }
 
-  claim if succeeds { may(result.seat.role, action) }
+  claim if succeeds { may(result.seat, action) }
 
   stored = error.found(state.seats.get((campaign, caller.id)))
   reader = private_rows.read_as(campaign)
   seat = opened(stored, reader)
-  if not may(seat.role, action) {
+  if not may(seat, action) {
     fail error.forbidden("Your role can't do that.", "wrong_role")
   }
 
   Viewer { reader, seat }
 }
 
-pub fn Viewer.may(self, action: Action) -> Bool { may(@seat.role, action) }
+pub fn Viewer.may(self, action: Action) -> Bool { may(@seat, action) }
 
 pub fn Viewer.own_seat(self) -> Seat { @seat }
 

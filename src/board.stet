@@ -3,10 +3,17 @@ import ./campaign { Terms }
 import ./condition { Assays, Case }
 import ./hole { Hole, Plan }
 import ./refusal { Refusal }
+import ./rig { Rig }
 
 pub const max_holes = 1_000
+pub const max_rigs = 100
 
-pub data Board { terms: Terms, holes: Map<Text, Hole> = Map(), assays: Assays = Map() }
+pub data Board {
+  terms: Terms,
+  holes: Map<Text, Hole> = Map(),
+  rigs: Map<Text, Rig> = Map(),
+  assays: Assays = Map(),
+}
 
 // Whether a hole is wanted. It's worked out from the results each time, and never stored, so it
 // can't fall behind them.
@@ -35,4 +42,11 @@ pub fn Board.add_hole(edit self, name: Str, plan: Plan) {
   number = @holes.size  // Holes are never removed.
   @check_condition(plan.drill_if, number)
   @holes[name] = Hole(number, plan)
+}
+
+pub fn Board.add_rig(edit self, name: Str, rig: Rig) {
+  if @rigs.has(name) { fail Refusal.name_taken }
+  if @rigs.size >= max_rigs { fail Refusal.too_many_rigs }
+
+  @rigs[name] = rig
 }

@@ -6,6 +6,7 @@ import server/private_rows { Private }
 import server/verbs { Verbs }
 import ./access
 import ./campaign { Campaign, Seat, Terms }
+import ./refusal { Refusal }
 import ./state { database }
 
 pub fn add_routes(edit router: http.Router<Text>) {
@@ -95,7 +96,11 @@ fn seat_person(
   seat: Seat,
 ) -> Response {
   database.write(request, caller, (state, tx) => {
-    _ = access.admit(state, caller, campaign, :manage)
+    viewer = access.admit(state, caller, campaign, :manage)
+    if seat.rig is some(rig) and not viewer.board(state).rigs.has(rig) {
+      fail Refusal.no_such_rig.to_error()
+    }
+
     member = tx.members.by_name(name) else fail error.not_found()
     if member.id == tx.user_id { fail own_seat() }
 

@@ -13,6 +13,7 @@ import ./access
 import ./accounts
 import ./campaign_routes
 import ./hole_routes
+import ./rig_routes
 import ./state { database }
 
 // A campaign's rows can only be read for someone who has a seat in it, or by the store's rules.
@@ -22,6 +23,7 @@ fn add_routes(edit router: http.Router<Text>) {
   accounts.add_routes(edit router)
   campaign_routes.add_routes(edit router)
   hole_routes.add_routes(edit router)
+  rig_routes.add_routes(edit router)
   router.health("/healthz", () => true)
 }
 

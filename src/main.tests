@@ -12,7 +12,10 @@ fn sign_up(name: Str) -> TestClient {
 
 const terms = `{"title":"North Ridge","allowance_meters":300,"lab_days":21}`
 
-// A campaign with one person in each role, and a second crew. `at` is its path.
+const new_rig = `{"name":"NAME","position":{"east":0,"north":0},"meters_per_day":20,`
+  + `"price_per_meter":100,"standby_per_day":2000,"move_fee":500,"move_per_km":100}`
+
+// A campaign with two rigs, one person in each role, and a second crew. `at` is its path.
 data Team {
   at: Text,
   manager: TestClient,
@@ -30,6 +33,10 @@ fn join(manager: TestClient, at: Str, name: Str, seat: Str) -> TestClient {
 fn new_team(name: Str) -> Team {
   manager = sign_up(name)
   at = "/campaigns/" + manager.post("/campaigns", terms.replace("North", name)).text_at("id")
+  for rig in ["R1", "R2"] {
+    expect manager.post("{at}/rigs", new_rig.replace("NAME", rig)).status() == 201
+  }
+
   Team {
     at,
     manager,
@@ -133,10 +140,30 @@ test "a plan that makes no sense is refused" with scenarios {
   })
 }
 
+test "the manager sets a rig's prices, and another rig's crew can't see them" with scenarios {
+  with_server(() => {
+    Team { at, manager, geologist, crew, other_crew } = new_team("ann")
+    expect manager.patch("{at}/rigs/R1", `{"standby_per_day":2500}`).status() == 200
+    expect crew.get("{at}/rigs/R1").json_at("standby_per_day") == "2500.00"
+    expect crew.patch("{at}/rigs/R1", `{"standby_per_day":9000}`).status() == 403
+    expect other_crew.get("{at}/rigs/R1").status() == 403
+    expect other_crew.get("{at}/rigs").int_at("rigs.size") == 1
+    expect geologist.get("{at}/rigs").int_at("rigs.size") == 2
+
+    expect manager.post("{at}/rigs", new_rig.replace("NAME", "R1")).text_at("error") == "name_taken"
+    seat = `{"role":"crew","rig":"R9"}`
+    expect manager.put("{at}/people/ann-crew", seat).text_at("error") == "no_such_rig"
+  })
+}
+
 fn set_up_customer(name: Str) -> Customer {
   team = new_team(name)
   team.plan_three_holes()
   Team { at, manager, geologist, crew, .. } = team
+
+  // A leak is recognized by the customer's name.
+  expect team.plan("{name}-hole", 50, 0).status() == 201
+  expect manager.post("{at}/rigs", new_rig.replace("NAME", "{name}-rig")).status() == 201
   spare = join(manager, at, "{name}-spare", `{"role":"manager"}`)
   Customer {
     people: [manager, geologist, crew],
@@ -153,6 +180,7 @@ test "each route keeps campaigns apart" with scenarios {
 
     // Two campaigns may choose the same name for something new.
     :shared_input("POST /campaigns/:campaign/holes", "name"),
+    :shared_input("POST /campaigns/:campaign/rigs", "name"),
   ])
 }
 

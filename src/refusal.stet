@@ -3,7 +3,9 @@ import error
 
 pub table Refusal | status: u16 | message: Literal {
   no_such_hole    | 404         | "There is no such hole."
-  name_taken      | 409         | "There is already a hole with that name."
+  name_taken      | 409         | "There is already one with that name."
+  no_such_rig     | 404         | "There is no such rig."
+  too_many_rigs   | 409         | "A campaign can have at most 100 rigs."
   too_many_holes  | 409         | "A campaign can have at most 1,000 holes."
   bad_condition   | 400         | "A condition can only name holes that were planned earlier."
 }

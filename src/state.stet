@@ -4,6 +4,7 @@ import server/saved_state { Tx }
 import server/store
 import ./board { Board }
 import ./hole { Hole }
+import ./rig { Rig }
 import ./campaign { Campaign, Role, Seat }
 
 // Every row is owned by its campaign, and can only be read through access.stet. A key begins with
@@ -12,6 +13,7 @@ pub type State {
   pub campaigns: CampaignTable = store.Table(),
   pub seats: SeatTable = store.Table(),
   holes: store.Table<(Text, Text), Private<Hole>> = store.Table(),
+  rigs: store.Table<(Text, Text), Private<Rig>> = store.Table(),
 }
 
 pub State is store.Tables
@@ -48,6 +50,10 @@ pub fn State.board(self, reader: Reader) -> Board {
     board.holes[row.key().1] = opened(row.value(), reader)
   }
 
+  for row in @rigs.all().under(reader.owner) {
+    board.rigs[row.key().1] = opened(row.value(), reader)
+  }
+
   board
 }
 
@@ -55,6 +61,10 @@ pub fn State.board(self, reader: Reader) -> Board {
 pub fn State.save_board(edit self, id: Str, before: Board, after: Board) {
   for name, hole in after.holes {
     if before.holes.get(name) != hole { @holes.put((id, name), Private(id, hole)) }
+  }
+
+  for name, rig in after.rigs {
+    if before.rigs.get(name) != rig { @rigs.put((id, name), Private(id, rig)) }
   }
 }
 
@@ -69,7 +79,8 @@ pub State is saved_state.Stored {
   // Routes refuse bad requests themselves. A rule that has no message is for the day that one of
   // them has a bug.
   fn rules(before: State, after: State, edit tx: Tx) {
-    State { campaigns, seats, holes } = after  // A new table won't compile until it's listed here.
+    // A new table won't compile until it's listed here.
+    State { campaigns, seats, holes, rigs } = after
     user = tx.user_id
 
     terms_by_manager = campaigns.all_changes(before.campaigns, (id, was, _) => {
@@ -98,6 +109,12 @@ pub State is saved_state.Stored {
       "no hole is removed",
       holes.all_changes(before.holes, (_, _, now) => now is not none),
     )
+
+    prices_by_manager = rigs.all_changes(before.rigs, ((id, _), _, _) => {
+      before.role(private_rows.read_as(id), user) == :manager
+    })
+
+    tx.guard_rule("only a manager hires a rig or changes its prices", prices_by_manager)
 
     tx.guard_rule(
       "a member starts at most 100 campaigns",

@@ -13,6 +13,17 @@ const plan = Plan {
   odds_percent: 50,
 }
 
+const hired = Rig {
+  position: plan.position,
+  meters_per_day: 20,
+  price_per_meter: 100,
+  standby_per_day: 2_000,
+  move_fee: 500,
+  move_per_km: 100,
+}
+
+fn State.set_rig(edit self, name: Str, new: Rig) { @rigs.put(("c", name), Private("c", new)) }
+
 fn State.set_hole(edit self, name: Str, hole: Hole) { @holes.put(("c", name), Private("c", hole)) }
 
 fn State.seat(edit self, member: Str, seat: Seat) { @seats.put(("c", member), Private("c", seat)) }
@@ -29,6 +40,7 @@ fn sample() -> State {
   state.seat("geologist", Seat { role: :geologist })
   state.seat("crew", Seat { role: :crew, rig: "R1" })
   state.set_hole("A", Hole(0, plan))
+  state.set_rig("R1", hired)
   state
 }
 
@@ -65,4 +77,10 @@ test "a campaign has at most 1,000 people" {
 test "only a geologist or a manager plans a hole, and nobody removes one" {
   expect who_may(sample(), state => state.set_hole("B", Hole(1, plan))) == ["manager", "geologist"]
   expect who_may(sample(), state => state.holes.remove(("c", "A"))).is_empty()
+}
+
+test "only a manager hires a rig or changes its prices" {
+  dearer = Rig { ..hired, price_per_meter: 900 }
+  expect who_may(sample(), state => state.set_rig("R2", hired)) == ["manager"]
+  expect who_may(sample(), state => state.set_rig("R1", dearer)) == ["manager"]
 }

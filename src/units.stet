@@ -6,8 +6,13 @@ pub type Allowance = Meters where 0 <= it <= 10_000_000
 pub type Length = Meters where 0 < it <= 10_000
 
 // Meters on the campaign's own flat grid, such as a UTM zone.
-pub type Coordinate = Meters where -20_000_000 <= it <= 20_000_000
+pub type Coordinate = Meters where -10_000_000 <= it <= 10_000_000
 pub data Position { east: Coordinate, north: Coordinate }
+
+// An amount in the campaign's one currency. With this limit on prices and the one on coordinates,
+// the costs of a full board can be added up without overflow.
+pub type Money = Decimal(2)
+pub type Price = Money where 0 <= it <= 100_000_000
 
 pub type Percent = Int where 0 <= it <= 100
 
