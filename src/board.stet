@@ -1,9 +1,10 @@
 // A campaign's job board, and the rules for changing it. Nothing here reads a clock or a disk.
 import ./campaign { Terms }
-import ./condition { Assays, Case }
-import ./hole { Hole, Plan }
+import ./condition { Assays, Case, comes_true }
+import ./hole { Hole, Job, Plan }
 import ./refusal { Refusal }
 import ./rig { Rig }
+import ./units { Depth, Meters }
 
 pub const max_holes = 1_000
 pub const max_rigs = 100
@@ -20,6 +21,12 @@ pub data Board {
 pub type Status = certain | undecided | canceled
 
 pub fn status_of(hole: Hole, assays: Assays) -> Status {
+  claim (result is :canceled)
+    == every lucky: [Text] { not comes_true(hole.plan.drill_if, assays, lucky) }
+  claim if result is :certain {
+    every lucky: [Text] { comes_true(hole.plan.drill_if, assays, lucky) }
+  }
+
   match condition.verdict(hole.plan.drill_if, assays) {
     :met => :certain
     :unknown => :undecided
@@ -49,4 +56,92 @@ pub fn Board.add_rig(edit self, name: Str, rig: Rig) {
   if @rigs.size >= max_rigs { fail Refusal.too_many_rigs }
 
   @rigs[name] = rig
+}
+
+// The name of the hole that a rig is on.
+pub fn Board.hole_of(self, rig: Str) -> Text? {
+  claim (result is none) == every _, hole in @holes { hole.job?.rig != rig }
+
+  for name, hole in @holes {
+    if hole.job?.rig == rig { return name }
+  }
+
+  none
+}
+
+// The spec's "meters committed to undecided holes": all of each one that a rig is on.
+pub spec fn committed_to_undecided(holes: Map<Text, Hole>, assays: Assays) -> Int {
+  holes.values().sum(hole => undecided_centimeters(hole, assays))
+}
+
+spec fn undecided_centimeters(hole: Hole, assays: Assays) -> Int {
+  if condition.verdict(hole.plan.drill_if, assays) is not :unknown { return 0 }
+  if hole.job is none { 0 } else { hole.plan.meters.units }
+}
+
+pub fn Board.meters_at_risk(self) -> Meters {
+  claim result.units == committed_to_undecided(@holes, @assays)
+
+  var total: Meters = 0
+  for _, hole in @holes {
+    if status_of(hole, @assays) is :undecided { total += hole.committed_meters() }
+  }
+
+  total
+}
+
+// What's left of the allowance. It's negative if the allowance is exceeded, as it can be once the
+// manager has lowered it.
+pub fn Board.spare_meters(self) -> Meters { @terms.allowance_meters - @meters_at_risk() }
+
+// Why no rig may claim this hole now, or none if an idle one may.
+pub fn claim_refusal(hole: Hole, status: Status, spare: Meters) -> Refusal? {
+  if status is :canceled { return :hole_canceled }
+  if hole.job is not none { return :hole_taken }
+
+  added: Meters = if status is :undecided { hole.plan.meters - hole.committed_meters() } else { 0 }
+  if added > spare { :over_allowance } else { none }
+}
+
+pub fn Board.grant_claim(edit self, rig_name: Str, hole_name: Str, now: Moment) {
+  // After any claim, the undecided holes are within the allowance.
+  claim if succeeds {
+    committed_to_undecided(@holes, @assays) <= @terms.allowance_meters.units
+  }
+
+  claim @terms == old @terms and identical(@assays, old @assays)
+
+  // The hole could still be wanted and had no rig, and the rig had no hole.
+  claim if succeeds {
+    (old @holes).get(hole_name) is some(was)
+      and was.job is none
+      and any lucky: [Text] { comes_true(was.plan.drill_if, @assays, lucky) }
+  }
+
+  claim if succeeds {
+    every _, other in old @holes { other.job?.rig != rig_name }
+  }
+
+  claim if succeeds { @holes.get(hole_name)?.job?.rig == rig_name }
+  claim every other: Text {
+    other == hole_name or @holes.get(other) == (old @holes).get(other)
+  }
+
+  var rig = @rigs.get(rig_name) else fail Refusal.no_such_rig
+  var hole = copy @holes.get(hole_name) else fail Refusal.no_such_hole
+  if @hole_of(rig_name) is not none { fail Refusal.rig_busy }
+  if claim_refusal(hole, status_of(hole, @assays), @spare_meters()) is some(refusal) {
+    fail refusal
+  }
+
+  hole.start(Job {
+    rig: rig_name,
+    claimed_at: now,
+    price_per_meter: rig.price_per_meter,
+    move_cost: rig.move_cost(rig.position, hole.plan.position),
+  })
+
+  rig.position = hole.plan.position
+  @holes[hole_name] = hole
+  @rigs[rig_name] = rig
 }

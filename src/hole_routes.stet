@@ -22,6 +22,7 @@ pub data HoleView is Json {
   status: Status,
   meters: Meters,
   position: Position,
+  rig: Text?,
   geology: Geology?,  // This is left out for crews, who work for a contractor.
 }
 
@@ -44,6 +45,7 @@ pub fn view_hole(viewer: Viewer, board: Board, name: Str) -> HoleView {
     status: status_of(hole, board.assays),
     meters,
     position,
+    rig: hole.job?.rig,
     geology: if viewer.may(:see_geology) { geology } else { none },
   }
 }
@@ -59,7 +61,7 @@ fn add(caller: SignedIn<Text>, request: Request, campaign: Str, new: NewHole) ->
 }
 
 data Filter is http.Query { status: Status? = none }
-data HoleList is Json { holes: List<HoleView> }
+data HoleList is Json { holes: List<HoleView>, allowance_meters: Meters, meters_at_risk: Meters }
 
 fn list(caller: SignedIn<Text>, request: Request, campaign: Str, filter: Filter) -> HoleList {
   database.read(request, state => {
@@ -67,7 +69,11 @@ fn list(caller: SignedIn<Text>, request: Request, campaign: Str, filter: Filter)
     board = viewer.board(state)
     var holes = board.holes.map((name, _) => view_hole(viewer, board, name))
     if filter.status is some(wanted) { holes.retain(hole => hole.status == wanted) }
-    HoleList { holes }
+    HoleList {
+      holes,
+      allowance_meters: board.terms.allowance_meters,
+      meters_at_risk: board.meters_at_risk(),
+    }
   })
 }
 

@@ -1,4 +1,5 @@
 // These tests run the real server on a simulated network, disk and clock.
+import json
 import tasks
 import server/access_test { Customer }
 import server/request_search
@@ -59,6 +60,22 @@ fn Team.plan_three_holes(self) {
   expect @plan("B", 100, 1_000).status() == 201
   expect @plan("C", 200, 2_000, `[{"hits":["A"]},{"hits":["B"]}]`).status() == 201
 }
+
+// Sends a request for a rig, as its crew.
+fn Team.as_rig(self, rig: Str, route: Str, body: Str) -> Reply {
+  crew = if rig == "R1" { @crew } else { @other_crew }
+  crew.post("{@at}/rigs/{rig}/{route}", body)
+}
+
+fn Team.claim_hole(self, rig: Str, hole: Str) -> Reply {
+  @as_rig(rig, "claims", json.object().put("hole", hole).finish())
+}
+
+fn Team.allow(self, meters: Str) {
+  expect @manager.patch(@at, `{"allowance_meters":M}`.replace("M", meters)).status() == 200
+}
+
+fn Team.at_risk(self) -> Text { @manager.get("{@at}/holes").json_at("meters_at_risk") }
 
 test "a member can start 100 campaigns, and a restart doesn't reset the count" with scenarios {
   with_server(() => {
@@ -156,14 +173,66 @@ test "the manager sets a rig's prices, and another rig's crew can't see them" wi
   })
 }
 
+test "a hole has one rig, and a rig has one hole" with scenarios {
+  with_server(() => {
+    team = new_team("ann")
+    team.plan_three_holes()
+    expect team.claim_hole("R1", "B").text_at("rig") == "R1"
+    expect team.claim_hole("R2", "B").text_at("error") == "hole_taken"
+    expect team.claim_hole("R1", "A").text_at("error") == "rig_busy"
+    expect team.crew.post("{team.at}/rigs/R2/claims", `{"hole":"A"}`).status() == 403
+    expect team.geologist.post("{team.at}/rigs/R2/claims", `{"hole":"A"}`).status() == 403
+
+    rig = team.crew.get("{team.at}/rigs/R1")
+    expect rig.text_at("hole.name") == "B" and rig.json_at("position.east") == "1000.00"
+    expect team.at_risk() == "0.00"
+  })
+}
+
+test "a gamble may use all of the allowance, and no claim is granted over it" with scenarios {
+  with_server(() => {
+    team = new_team("ann")
+    team.plan_three_holes()
+    team.allow("199.99")
+    expect team.claim_hole("R1", "C").text_at("error") == "over_allowance"
+    team.allow("200")
+    expect team.claim_hole("R1", "C").status() == 201
+    expect team.at_risk() == "200.00"
+
+    // See the first open question in NOTES.md.
+    team.allow("150")
+    expect team.claim_hole("R2", "A").text_at("error") == "over_allowance"
+    team.allow("200")
+    expect team.claim_hole("R2", "A").status() == 201
+  })
+}
+
+test "when two rigs race for one hole, or for the last of the allowance, one wins" with scenarios {
+  with_server(() => {
+    team = new_team("ann")
+    team.plan_three_holes()
+    expect team.plan("D", 200, 0, `[{"misses":["A"]}]`).status() == 201
+    claims = [("R1", "C"), ("R2", each("C", "D"))]
+    statuses = simulate(only: [], () => {
+      tasks.map_index(2, i => team.claim_hole(claims[i].0, claims[i].1).status())
+    })
+
+    expect statuses.sorted() == [201, 409] and team.at_risk() == "200.00"
+  })
+}
+
 fn set_up_customer(name: Str) -> Customer {
   team = new_team(name)
-  team.plan_three_holes()
   Team { at, manager, geologist, crew, .. } = team
 
   // A leak is recognized by the customer's name.
   expect team.plan("{name}-hole", 50, 0).status() == 201
   expect manager.post("{at}/rigs", new_rig.replace("NAME", "{name}-rig")).status() == 201
+  expect manager.get("{at}/holes/{name}-hole").status() == 200
+  expect manager.get("{at}/rigs/{name}-rig").status() == 200
+
+  team.plan_three_holes()
+  expect team.claim_hole("R1", "C").status() == 201
   spare = join(manager, at, "{name}-spare", `{"role":"manager"}`)
   Customer {
     people: [manager, geologist, crew],

@@ -8,6 +8,10 @@ pub table Refusal | status: u16 | message: Literal {
   too_many_rigs   | 409         | "A campaign can have at most 100 rigs."
   too_many_holes  | 409         | "A campaign can have at most 1,000 holes."
   bad_condition   | 400         | "A condition can only name holes that were planned earlier."
+  rig_busy        | 409         | "The rig has to report that it has left its hole first."
+  hole_taken      | 409         | "A rig is on that hole."
+  hole_canceled   | 409         | "That hole has been canceled."
+  over_allowance  | 409         | "The meters committed to undecided holes would be over the allowance."
 }
 
 pub fn Refusal.to_error(self) -> error.Error { error.new(@status, "{@message}", code: "{self}") }

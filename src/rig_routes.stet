@@ -3,7 +3,8 @@ import format
 import json { Json }
 import server/http { Created, Reply, Request, Response, SignedIn }
 import server/verbs { Verbs }
-import ./access
+import ./access { Viewer }
+import ./hole_routes { HoleView, view_hole }
 import ./board { Board }
 import ./refusal { Refusal }
 import ./rig { Rig }
@@ -11,20 +12,23 @@ import ./state { database }
 import ./units { Name }
 
 pub fn add_routes(edit router: http.Router<Text>) {
+  // allow(mass-assignment): the manager sets all of a rig's fields.
   router.write("POST /campaigns/:campaign/rigs", add)
   router.read("GET /campaigns/:campaign/rigs", list)
   router.read("GET /campaigns/:campaign/rigs/:rig", show)
   router.write("PATCH /campaigns/:campaign/rigs/:rig", change)
+  router.write("POST /campaigns/:campaign/rigs/:rig/claims", claim_hole)
 }
 
-data RigView is Json { name: Text, rig: format.Flat<Rig> }
+data RigView is Json { name: Text, rig: format.Flat<Rig>, hole: HoleView? }
 
 fn find_rig(board: Board, name: Str) -> Rig {
   board.rigs.get(name) else fail Refusal.no_such_rig.to_error()
 }
 
-fn view_rig(board: Board, name: Str) -> RigView {
-  RigView { name, rig: format.Flat(find_rig(board, name)) }
+fn view_rig(viewer: Viewer, board: Board, name: Str) -> RigView {
+  hole = if board.hole_of(name) is some(held) { some(view_hole(viewer, board, held)) } else { none }
+  RigView { name, rig: format.Flat(find_rig(board, name)), hole }
 }
 
 data NewRig is Json { name: Name, rig: format.Flat<Rig> }
@@ -33,7 +37,7 @@ fn add(caller: SignedIn<Text>, request: Request, campaign: Str, new: NewRig) -> 
   database.write(request, caller, (state, _) => {
     viewer = access.admit(state, caller, campaign, :manage)
     board = viewer.change_board(edit state, board => board.add_rig(new.name, new.rig.value))
-    Created(view_rig(board, new.name)).respond()
+    Created(view_rig(viewer, board, new.name)).respond()
   })
 }
 
@@ -44,13 +48,14 @@ fn list(caller: SignedIn<Text>, request: Request, campaign: Str) -> RigList {
     viewer = access.admit(state, caller, campaign, :see_board)
     board = viewer.board(state)
     names = board.rigs.keys().filter(name => viewer.may(:see_rig(name)))
-    RigList { rigs: names.map(name => view_rig(board, name)) }
+    RigList { rigs: names.map(name => view_rig(viewer, board, name)) }
   })
 }
 
 fn show(caller: SignedIn<Text>, request: Request, campaign: Str, rig: Str) -> RigView {
   database.read(request, state => {
-    view_rig(access.admit(state, caller, campaign, :see_rig(rig)).board(state), rig)
+    viewer = access.admit(state, caller, campaign, :see_rig(rig))
+    view_rig(viewer, viewer.board(state), rig)
   })
 }
 
@@ -63,8 +68,26 @@ fn change(
 ) -> Response {
   database.write(request, caller, (state, _) => {
     viewer = access.admit(state, caller, campaign, :manage)
+
+    // allow(mass-assignment): the manager sets all of a rig's fields.
     changed = patch.applied_to(find_rig(viewer.board(state), rig))
     board = viewer.change_board(edit state, board => { board.rigs[rig] = changed })
-    http.json_of(200, view_rig(board, rig))
+    http.json_of(200, view_rig(viewer, board, rig))
+  })
+}
+
+data Claim is Json { hole: Name }
+
+fn claim_hole(
+  caller: SignedIn<Text>,
+  request: Request,
+  campaign: Str,
+  rig: Str,
+  wanted: Claim,
+) -> Response {
+  database.write(request, caller, (state, tx) => {
+    viewer = access.admit(state, caller, campaign, :work_rig(rig))
+    board = viewer.change_board(edit state, board => board.grant_claim(rig, wanted.hole, tx.now))
+    Created(view_hole(viewer, board, wanted.hole)).respond()
   })
 }

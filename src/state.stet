@@ -2,7 +2,7 @@
 import server/private_rows { Private, Reader }
 import server/saved_state { Tx }
 import server/store
-import ./board { Board }
+import ./board { Board, status_of }
 import ./hole { Hole }
 import ./rig { Rig }
 import ./campaign { Campaign, Role, Seat }
@@ -12,7 +12,7 @@ import ./campaign { Campaign, Role, Seat }
 pub type State {
   pub campaigns: CampaignTable = store.Table(),
   pub seats: SeatTable = store.Table(),
-  holes: store.Table<(Text, Text), Private<Hole>> = store.Table(),
+  holes: HoleTable = store.Table(),
   rigs: store.Table<(Text, Text), Private<Rig>> = store.Table(),
 }
 
@@ -32,6 +32,16 @@ pub data SeatIndexes { member: store.Index<Text> }
 
 pub SeatIndexes is store.Indexes<(Text, Text), Private<Seat>> {
   fn add_keys(edit self, key: (Text, Text), _stored: Private<Seat>) { @member.add(key.1) }
+}
+
+type HoleTable = store.Table<(Text, Text), Private<Hole>, store.InMemory, HoleIndexes>
+data HoleIndexes { rig: store.Index<(Text, Text)> }
+
+// The key is unique, so no change can put a rig on two holes.
+HoleIndexes is store.Indexes<(Text, Text), Private<Hole>> {
+  fn add_keys(edit self, key: (Text, Text), stored: Private<Hole>) {
+    if stored.read_for_index(@rig).job is some(job) { @rig.add_unique((key.0, job.rig)) }
+  }
 }
 
 pub const database = saved_state.Database<State>.new()
@@ -110,8 +120,24 @@ pub State is saved_state.Stored {
       holes.all_changes(before.holes, (_, _, now) => now is not none),
     )
 
-    prices_by_manager = rigs.all_changes(before.rigs, ((id, _), _, _) => {
-      before.role(private_rows.read_as(id), user) == :manager
+    claims_allowed = holes.all_changes(before.holes, ((id, _), was, now) => {
+      reader = private_rows.read_as(id)
+      hole = now?.read(reader) else return true
+      if hole.job is none or hole.job?.rig == was?.read(reader)?.job?.rig { return true }
+      board = after.board(reader)
+      status_of(hole, board.assays) is not :canceled
+        and board.meters_at_risk() <= board.terms.allowance_meters
+    })
+
+    tx.guard_rule("no claim is for a canceled hole, or over the allowance", claims_allowed)
+
+    // A crew's claim moves its rig.
+    prices_by_manager = rigs.all_changes(before.rigs, ((id, _), was, now) => {
+      reader = private_rows.read_as(id)
+      before.role(reader, user) == :manager
+        or (was?.read(reader) is some(old_rig)
+          and now?.read(reader) is some(new_rig)
+          and new_rig == Rig { ..old_rig, position: new_rig.position })
     })
 
     tx.guard_rule("only a manager hires a rig or changes its prices", prices_by_manager)

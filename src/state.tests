@@ -1,7 +1,8 @@
 // These tests break each rule in `State.rules` on purpose. The routes never do, so nothing else
 // would notice if a rule were weakened or removed.
 import ./campaign { Terms }
-import ./hole { Plan }
+import ./condition { Case }
+import ./hole { Job, Plan }
 import ./units { Position }
 
 const terms = Terms { title: "North Ridge", allowance_meters: 100, lab_days: 21 }
@@ -83,4 +84,26 @@ test "only a manager hires a rig or changes its prices" {
   dearer = Rig { ..hired, price_per_meter: 900 }
   expect who_may(sample(), state => state.set_rig("R2", hired)) == ["manager"]
   expect who_may(sample(), state => state.set_rig("R1", dearer)) == ["manager"]
+}
+
+fn claimed(take hole: Hole) -> Hole {
+  hole.start(Job { rig: "R1", claimed_at: Moment.epoch(), price_per_meter: 100, move_cost: 0 })
+  hole
+}
+
+// B is drilled if A hits.
+const gamble = Hole(1, Plan { ..plan, drill_if: [Case { hits: ["A"] }] })
+
+test "no claim is over the allowance" {
+  var state = sample()
+  state.set_hole("B", gamble)
+  expect is_allowed(state, "crew", after => after.set_hole("B", claimed(gamble)))
+  state.set_terms(Terms { ..terms, allowance_meters: 99.99 })
+  expect who_may(state, after => after.set_hole("B", claimed(gamble))).is_empty()
+}
+
+test "no rig is on two holes" {
+  var state = sample()
+  state.set_hole("A", claimed(Hole(0, plan)))
+  expect state.holes.has_conflict(("c", "B"), Private("c", claimed(gamble)))
 }

@@ -4,6 +4,7 @@
 pub type Meters = Decimal(2)
 pub type Allowance = Meters where 0 <= it <= 10_000_000
 pub type Length = Meters where 0 < it <= 10_000
+pub type Depth = Meters where 0 <= it <= 10_000
 
 // Meters on the campaign's own flat grid, such as a UTM zone.
 pub type Coordinate = Meters where -10_000_000 <= it <= 10_000_000
