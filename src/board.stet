@@ -8,6 +8,7 @@ import ./units { Depth, Meters }
 
 pub const max_holes = 1_000
 pub const max_rigs = 100
+const max_claims_per_hole = 20
 
 pub data Board {
   terms: Terms,
@@ -69,14 +70,15 @@ pub fn Board.hole_of(self, rig: Str) -> Text? {
   none
 }
 
-// The spec's "meters committed to undecided holes": all of each one that a rig is on.
+// The spec's "meters committed to undecided holes": all of each one that a rig is on, and what has
+// been drilled of the others.
 pub spec fn committed_to_undecided(holes: Map<Text, Hole>, assays: Assays) -> Int {
   holes.values().sum(hole => undecided_centimeters(hole, assays))
 }
 
 spec fn undecided_centimeters(hole: Hole, assays: Assays) -> Int {
   if condition.verdict(hole.plan.drill_if, assays) is not :unknown { return 0 }
-  if hole.job is none { 0 } else { hole.plan.meters.units }
+  if hole.job is none { hole.depth.units } else { hole.plan.meters.units }
 }
 
 pub fn Board.meters_at_risk(self) -> Meters {
@@ -98,6 +100,8 @@ pub fn Board.spare_meters(self) -> Meters { @terms.allowance_meters - @meters_at
 pub fn claim_refusal(hole: Hole, status: Status, spare: Meters) -> Refusal? {
   if status is :canceled { return :hole_canceled }
   if hole.job is not none { return :hole_taken }
+  if hole.finished_at is not none { return :hole_finished }
+  if hole.past_jobs.size >= max_claims_per_hole { return :too_many_claims }
 
   added: Meters = if status is :undecided { hole.plan.meters - hole.committed_meters() } else { 0 }
   if added > spare { :over_allowance } else { none }
@@ -144,4 +148,23 @@ pub fn Board.grant_claim(edit self, rig_name: Str, hole_name: Str, now: Moment) 
   rig.position = hole.plan.position
   @holes[hole_name] = hole
   @rigs[rig_name] = rig
+}
+
+// Why a rig leaves short of the planned depth. A finished hole's core goes to the laboratory, and a
+// released hole goes back on the board.
+pub type Leaving = finished | released
+
+// A rig stays on a hole that's been canceled until its next report, so that the meters it drilled
+// before it heard are counted.
+pub fn Board.report(edit self, rig: Str, name: Str, depth: Depth, leaving: Leaving?, now: Moment) {
+  edit hole = @holes.get(name) else fail Refusal.no_such_hole
+  if hole.job?.rig != rig { fail Refusal.not_on_hole }
+  if leaving == :finished and depth == 0 { fail Refusal.no_core }
+
+  hole.deepen_to(depth)
+  if depth == hole.plan.meters or leaving == :finished {
+    hole.finish(now)
+  } else if leaving == :released or status_of(hole, @assays) is :canceled {
+    hole.release()
+  }
 }

@@ -2,6 +2,7 @@
 import json { Json }
 import server/store
 import ./condition { Condition }
+import ./refusal { Refusal }
 import ./units { Depth, Grade, Length, Money, Percent, Position, Price }
 
 pub data Plan is Json {
@@ -25,20 +26,51 @@ pub data Job {
 pub type Hole {
   pub readonly number: Int,  // Its place in the order of planning.
   pub readonly plan: Plan,
+  pub readonly depth: Depth = 0,
   pub readonly job: Job? = none,
+  pub readonly past_jobs: List<Job> = [],
+  pub readonly finished_at: Moment? = none,  // When its core left for the laboratory.
 }
+  // Every drilled meter belongs to exactly one job.
+  claim @depth.units == @past_jobs.sum(job => job.meters.units) + (@job?.meters.units else 0)
+  claim @depth <= @plan.meters
+  claim every method { @depth >= old @depth }
 
 pub Hole is store.Row
 
 pub fn Hole.new(number: Int, plan: Plan) -> Hole { Hole { number, plan } }
 
-// A rig that holds a hole is expected to drill all of it.
+// A rig that holds a hole is expected to drill all of it. Once it leaves, only what it drilled
+// still counts.
 pub fn Hole.committed_meters(self) -> Depth {
-  if @job is none { 0 } else { @plan.meters }
+  if @job is none { @depth } else { @plan.meters }
 }
 
 pub fn Hole.start(edit self, job: Job) {
-  proved require @job is none
+  proved require @job is none and job.meters == 0
 
   @job = job
+}
+
+// Crews report the hole's whole depth, and not a shift's meters, so a report that's sent twice is
+// counted once.
+pub fn Hole.deepen_to(edit self, depth: Depth) {
+  claim fails == (old @job is none or depth < old @depth or depth > @plan.meters)
+  claim if succeeds { @depth == depth }
+
+  edit job = @job else fail Refusal.not_on_hole
+  if depth < @depth { fail Refusal.too_shallow }
+  if depth > @plan.meters { fail Refusal.too_deep }
+
+  job.meters += depth - @depth
+  @depth = depth
+}
+
+pub fn Hole.release(edit self) {
+  if @job.take() is some(job) { @past_jobs.push(job) }
+}
+
+pub fn Hole.finish(edit self, now: Moment) {
+  @release()
+  @finished_at = now
 }

@@ -22,7 +22,9 @@ pub data HoleView is Json {
   status: Status,
   meters: Meters,
   position: Position,
+  depth: Meters,
   rig: Text?,
+  finished_at: Moment?,
   geology: Geology?,  // This is left out for crews, who work for a contractor.
 }
 
@@ -45,7 +47,9 @@ pub fn view_hole(viewer: Viewer, board: Board, name: Str) -> HoleView {
     status: status_of(hole, board.assays),
     meters,
     position,
+    depth: hole.depth,
     rig: hole.job?.rig,
+    finished_at: hole.finished_at,
     geology: if viewer.may(:see_geology) { geology } else { none },
   }
 }

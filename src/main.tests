@@ -71,6 +71,14 @@ fn Team.claim_hole(self, rig: Str, hole: Str) -> Reply {
   @as_rig(rig, "claims", json.object().put("hole", hole).finish())
 }
 
+fn Team.report(self, rig: Str, hole: Str, depth: Int, leaving: Str? = none) -> Reply {
+  @as_rig(
+    rig,
+    "reports",
+    json.object().put("hole", hole).put("depth", depth).put("leaving", leaving).finish(),
+  )
+}
+
 fn Team.allow(self, meters: Str) {
   expect @manager.patch(@at, `{"allowance_meters":M}`.replace("M", meters)).status() == 200
 }
@@ -221,6 +229,72 @@ test "when two rigs race for one hole, or for the last of the allowance, one win
   })
 }
 
+test "a crew reports its depth, and is free once the hole is finished" with scenarios {
+  with_server(() => {
+    team = new_team("ann")
+    team.plan_three_holes()
+    expect team.claim_hole("R1", "A").status() == 201
+    expect team.report("R1", "A", 0, "finished").text_at("error") == "no_core"
+    for _ in 0..2 {
+      expect team.report("R1", "A", 40).json_at("depth") == "40.00"
+    }
+
+    expect team.report("R1", "A", 39).text_at("error") == "too_shallow"
+    expect team.report("R1", "A", 101).text_at("error") == "too_deep"
+    expect team.report("R2", "A", 50).text_at("error") == "not_on_hole"
+
+    expect team.report("R1", "A", 100).contains("finished_at")
+    expect team.claim_hole("R2", "A").text_at("error") == "hole_finished"
+
+    // Bad ground can end a hole early.
+    expect team.claim_hole("R1", "B").status() == 201
+    expect team.report("R1", "B", 70, "finished").contains("finished_at")
+  })
+}
+
+test "a gamble's drilled meters still count once its rig has left" with scenarios {
+  with_server(() => {
+    team = new_team("ann")
+    team.plan_three_holes()
+    team.allow("200")
+    expect team.claim_hole("R1", "C").status() == 201
+    expect team.report("R1", "C", 60, "released").status() == 200
+    expect team.at_risk() == "60.00"
+
+    // The next rig adds only the 140 m that are left.
+    expect team.claim_hole("R2", "C").json_at("depth") == "60.00"
+    expect team.report("R2", "C", 200).status() == 200
+    expect team.at_risk() == "200.00"
+  })
+}
+
+// Two rigs each claim a gamble and report on it, but the allowance only covers one.
+fn gamble_and_report(team: Team) -> List<Reply> {
+  tasks.map_index(2, i => {
+    (rig, hole) = [("R1", "C"), ("R2", "D")][i]
+    _ = team.claim_hole(rig, hole)
+    team.report(rig, hole, 30)
+  })
+}
+
+test "whatever fails, acknowledged meters are kept and a retry counts nothing twice"
+    with scenarios {
+  with_server(() => {
+    team = new_team("ann")
+    team.plan_three_holes()
+    expect team.plan("D", 200, 0, `[{"misses":["A"]}]`).status() == 201
+    for reply in simulate(() => gamble_and_report(team)) {
+      if reply.end is :status(200) {
+        expect team.crew.get("{team.at}/holes/{reply.text_at("name")}").body == reply.body
+      }
+    }
+
+    expect gamble_and_report(team).map(reply => reply.status()).sorted() == [200, 409]
+    depths = ["C", "D"].map(hole => team.manager.get("{team.at}/holes/{hole}").json_at("depth"))
+    expect depths.sorted() == ["0.00", "30.00"] and team.at_risk() == "200.00"
+  })
+}
+
 fn set_up_customer(name: Str) -> Customer {
   team = new_team(name)
   Team { at, manager, geologist, crew, .. } = team
@@ -233,6 +307,7 @@ fn set_up_customer(name: Str) -> Customer {
 
   team.plan_three_holes()
   expect team.claim_hole("R1", "C").status() == 201
+  expect team.report("R1", "C", 50).status() == 200
   spare = join(manager, at, "{name}-spare", `{"role":"manager"}`)
   Customer {
     people: [manager, geologist, crew],

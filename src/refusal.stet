@@ -12,6 +12,12 @@ pub table Refusal | status: u16 | message: Literal {
   hole_taken      | 409         | "A rig is on that hole."
   hole_canceled   | 409         | "That hole has been canceled."
   over_allowance  | 409         | "The meters committed to undecided holes would be over the allowance."
+  hole_finished   | 409         | "That hole is finished."
+  too_many_claims | 409         | "A hole can be claimed at most 20 times."
+  not_on_hole     | 409         | "The rig isn't on that hole."
+  too_shallow     | 409         | "A greater depth has already been reported."
+  too_deep        | 409         | "That's deeper than the hole was planned."
+  no_core         | 409         | "A hole can't be finished before anything is drilled."
 }
 
 pub fn Refusal.to_error(self) -> error.Error { error.new(@status, "{@message}", code: "{self}") }

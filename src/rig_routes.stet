@@ -5,11 +5,11 @@ import server/http { Created, Reply, Request, Response, SignedIn }
 import server/verbs { Verbs }
 import ./access { Viewer }
 import ./hole_routes { HoleView, view_hole }
-import ./board { Board }
+import ./board { Board, Leaving }
 import ./refusal { Refusal }
 import ./rig { Rig }
 import ./state { database }
-import ./units { Name }
+import ./units { Depth, Name }
 
 pub fn add_routes(edit router: http.Router<Text>) {
   // allow(mass-assignment): the manager sets all of a rig's fields.
@@ -18,6 +18,7 @@ pub fn add_routes(edit router: http.Router<Text>) {
   router.read("GET /campaigns/:campaign/rigs/:rig", show)
   router.write("PATCH /campaigns/:campaign/rigs/:rig", change)
   router.write("POST /campaigns/:campaign/rigs/:rig/claims", claim_hole)
+  router.write("POST /campaigns/:campaign/rigs/:rig/reports", report)
 }
 
 data RigView is Json { name: Text, rig: format.Flat<Rig>, hole: HoleView? }
@@ -89,5 +90,24 @@ fn claim_hole(
     viewer = access.admit(state, caller, campaign, :work_rig(rig))
     board = viewer.change_board(edit state, board => board.grant_claim(rig, wanted.hole, tx.now))
     Created(view_hole(viewer, board, wanted.hole)).respond()
+  })
+}
+
+data Report is Json { hole: Name, depth: Depth, leaving: Leaving? = none }
+
+fn report(
+  caller: SignedIn<Text>,
+  request: Request,
+  campaign: Str,
+  rig: Str,
+  sent: Report,
+) -> Response {
+  database.write(request, caller, (state, tx) => {
+    viewer = access.admit(state, caller, campaign, :work_rig(rig))
+    board = viewer.change_board(edit state, board => {
+      board.report(rig, sent.hole, sent.depth, sent.leaving, tx.now)
+    })
+
+    http.json_of(200, view_hole(viewer, board, sent.hole))
   })
 }

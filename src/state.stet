@@ -115,10 +115,16 @@ pub State is saved_state.Stored {
     })
 
     tx.guard_rule("only a geologist or a manager plans a hole", plans_by_planner)
-    tx.guard_rule(
-      "no hole is removed",
-      holes.all_changes(before.holes, (_, _, now) => now is not none),
-    )
+
+    work_is_kept = holes.all_changes(before.holes, ((id, _), was, now) => {
+      reader = private_rows.read_as(id)
+      old_hole = was?.read(reader) else return true
+      hole = now?.read(reader) else return false
+      hole.depth >= old_hole.depth
+        and hole.past_jobs.first_items(old_hole.past_jobs.size) == old_hole.past_jobs
+    })
+
+    tx.guard_rule("no hole, drilled meter or past job is removed", work_is_kept)
 
     claims_allowed = holes.all_changes(before.holes, ((id, _), was, now) => {
       reader = private_rows.read_as(id)

@@ -107,3 +107,11 @@ test "no rig is on two holes" {
   state.set_hole("A", claimed(Hole(0, plan)))
   expect state.holes.has_conflict(("c", "B"), Private("c", claimed(gamble)))
 }
+
+test "no drilled meter or past job is removed" {
+  var state = sample(), drilled = claimed(Hole(0, plan)), abandoned = claimed(Hole(0, plan))
+  drilled.deepen_to(40)
+  abandoned.release()
+  state.set_hole("A", each(drilled, abandoned))
+  expect who_may(state, after => after.set_hole("A", Hole(0, plan))).is_empty()
+}
