@@ -8,13 +8,20 @@ import ./refusal { Refusal }
 import ./campaign { Campaign, Seat }
 import ./state { State, opened }
 
-pub type Action = see_board | see_geology | plan | see_rig(Text) | work_rig(Text) | manage
+pub type Action =
+  | see_board
+  | see_geology
+  | plan
+  | record_result
+  | see_rig(Text)
+  | work_rig(Text)
+  | manage
 
 // A manager may do anything. Crews work for rival contractors, so each has only its own rig.
 fn may(seat: Seat, action: Action) -> Bool {
   seat.role is :manager or match action {
     :see_board => true
-    :see_geology | :plan => seat.role is :geologist
+    :see_geology | :plan | :record_result => seat.role is :geologist
     :see_rig(rig) => seat.role is :geologist or seat.rig == rig
     :work_rig(rig) => seat.rig == rig
     :manage => false

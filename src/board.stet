@@ -1,10 +1,11 @@
 // A campaign's job board, and the rules for changing it. Nothing here reads a clock or a disk.
+import json { Json }
 import ./campaign { Terms }
-import ./condition { Assays, Case, comes_true }
+import ./condition { Assay, Assays, Case, comes_true }
 import ./hole { Hole, Job, Plan }
 import ./refusal { Refusal }
 import ./rig { Rig }
-import ./units { Depth, Meters }
+import ./units { Depth, Grade, Meters }
 
 pub const max_holes = 1_000
 pub const max_rigs = 100
@@ -167,4 +168,50 @@ pub fn Board.report(edit self, rig: Str, name: Str, depth: Depth, leaving: Leavi
   } else if leaving == :released or status_of(hole, @assays) is :canceled {
     hole.release()
   }
+}
+
+pub fn Board.record_result(edit self, name: Str, grade: Grade, is_correction: Bool, now: Moment) {
+  claim if succeeds { @assays.get(name)?.grade == grade }
+  claim every other: Text {
+    other == name or @assays.get(other) == (old @assays).get(other)
+  }
+
+  // Only a correction replaces a result, so by `condition.stays_settled`, only a correction can
+  // undo what earlier results confirmed or canceled.
+  claim if not is_correction and (old @assays).has(name) { identical(@assays, old @assays) }
+
+  hole = @holes.get(name) else fail Refusal.no_such_hole
+  if hole.finished_at is none { fail Refusal.not_finished }
+  if @assays.get(name) is some(earlier) {
+    if earlier.grade == grade { return }
+    if not is_correction { fail Refusal.has_result }
+  }
+
+  @assays[name] = Assay { grade, cutoff: hole.plan.cutoff, arrived_at: now }
+}
+
+// The holes whose status a result changed, by their new status, and the rigs on the canceled ones.
+pub data Effects is Json {
+  confirmed: List<Text> = [],
+  canceled: List<Text> = [],
+  reopened: List<Text> = [],
+  rigs_to_stop: List<Text> = [],
+}
+
+pub fn Board.effects_since(self, earlier: Assays) -> Effects {
+  var effects = Effects {}
+  for name, hole in @holes {
+    status = status_of(hole, @assays)
+    if status == status_of(hole, earlier) { continue }
+    match status {
+      :certain => effects.confirmed.push(name)
+      :undecided => effects.reopened.push(name)
+      :canceled => {
+        effects.canceled.push(name)
+        if hole.job is some(job) { effects.rigs_to_stop.push(job.rig) }
+      }
+    }
+  }
+
+  effects
 }

@@ -94,3 +94,30 @@ pub fn awaited_holes(cases: [Case], assays: Assays) -> List<Text> {
   open = cases.filter(case => not case.is_ruled_out(assays))
   named_holes(open).filter(hole => not assays.has(hole))
 }
+
+// Further results never undo a condition that's met or has failed.
+pub proof fn stays_settled(cases: [Case], earlier: Assays, later: Assays) {
+  require every hole: Text {
+    not earlier.has(hole) or later.get(hole) == earlier.get(hole)
+  }
+
+  claim verdict(cases, earlier) is :unknown or verdict(cases, later) == verdict(cases, earlier)
+
+  prove every case in cases {
+    (not case.is_met(earlier) or case.is_met(later))
+      and (not case.is_ruled_out(earlier) or case.is_ruled_out(later))
+      and not (case.is_met(later) and case.is_ruled_out(later))
+  } by {
+    case_stays_settled(case, earlier, later)
+  }
+}
+
+proof fn case_stays_settled(case: Case, earlier: Assays, later: Assays) {
+  require every hole: Text {
+    not earlier.has(hole) or later.get(hole) == earlier.get(hole)
+  }
+
+  claim if case.is_met(earlier) { case.is_met(later) }
+  claim if case.is_ruled_out(earlier) { case.is_ruled_out(later) }
+  claim not (case.is_met(later) and case.is_ruled_out(later))
+}

@@ -1,10 +1,10 @@
-// Planning holes, and showing the board.
+// Planning holes, recording their results, and showing the board.
 import format
 import json { Json }
 import server/http { Created, Reply, Request, Response, SignedIn }
 import server/verbs { Verbs }
 import ./access { Viewer }
-import ./board { Board, Status, status_of }
+import ./board { Board, Effects, Status, status_of }
 import ./condition { Condition }
 import ./hole { Plan }
 import ./refusal { Refusal }
@@ -15,6 +15,7 @@ pub fn add_routes(edit router: http.Router<Text>) {
   router.write("POST /campaigns/:campaign/holes", add)
   router.read("GET /campaigns/:campaign/holes", list)
   router.read("GET /campaigns/:campaign/holes/:hole", show)
+  router.write("PUT /campaigns/:campaign/holes/:hole/result", record_result)
 }
 
 pub data HoleView is Json {
@@ -28,7 +29,15 @@ pub data HoleView is Json {
   geology: Geology?,  // This is left out for crews, who work for a contractor.
 }
 
-pub data Geology { cutoff: Grade, odds_percent: Percent, drill_if: Condition, awaiting: List<Text> }
+pub data Geology {
+  cutoff: Grade,
+  odds_percent: Percent,
+  drill_if: Condition,
+  awaiting: List<Text>,
+  result: ResultView?,
+}
+
+pub data ResultView { grade: Grade, is_hit: Bool, arrived_at: Moment }
 
 pub fn view_hole(viewer: Viewer, board: Board, name: Str) -> HoleView {
   claim if succeeds and result.geology is not none { viewer.may(:see_geology) }
@@ -40,6 +49,9 @@ pub fn view_hole(viewer: Viewer, board: Board, name: Str) -> HoleView {
     odds_percent,
     drill_if,
     awaiting: condition.awaited_holes(drill_if, board.assays),
+    result: board.assays.get(name).map(assay => {
+      ResultView { grade: assay.grade, is_hit: assay.is_hit(), arrived_at: assay.arrived_at }
+    }),
   }
 
   HoleView {
@@ -85,5 +97,29 @@ fn show(caller: SignedIn<Text>, request: Request, campaign: Str, hole: Str) -> H
   database.read(request, state => {
     viewer = access.admit(state, caller, campaign, :see_board)
     view_hole(viewer, viewer.board(state), hole)
+  })
+}
+
+data NewResult is Json { grade: Grade, is_correction: Bool = false }
+data Recorded is Json { hole: HoleView, effects: Effects }
+
+fn record_result(
+  caller: SignedIn<Text>,
+  request: Request,
+  campaign: Str,
+  hole: Str,
+  new: NewResult,
+) -> Response {
+  database.write(request, caller, (state, tx) => {
+    viewer = access.admit(state, caller, campaign, :record_result)
+    earlier = viewer.board(state).assays
+    board = viewer.change_board(edit state, board => {
+      board.record_result(hole, new.grade, new.is_correction, tx.now)
+    })
+
+    http.json_of(200, Recorded {
+      hole: view_hole(viewer, board, hole),
+      effects: board.effects_since(earlier),
+    })
   })
 }

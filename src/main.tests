@@ -3,7 +3,7 @@ import json
 import tasks
 import server/access_test { Customer }
 import server/request_search
-import server/scenarios { Reply, TestClient, anonymous, as_user, kill, start }
+import server/scenarios { Reply, TestClient, anonymous, as_user, day, kill, start, wait }
 
 fn with_server(scene: fn()) { scenarios.run(main, scene) }
 
@@ -77,6 +77,30 @@ fn Team.report(self, rig: Str, hole: Str, depth: Int, leaving: Str? = none) -> R
     "reports",
     json.object().put("hole", hole).put("depth", depth).put("leaving", leaving).finish(),
   )
+}
+
+// Drills a whole hole of 100 m.
+fn Team.drill(self, rig: Str, hole: Str) {
+  expect @claim_hole(rig, hole).status() == 201
+  expect @report(rig, hole, 100).status() == 200
+}
+
+const hit = `{"grade":1}`
+const miss = `{"grade":0.2}`
+
+fn Team.record(self, hole: Str, body: Str) -> Reply {
+  @geologist.put("{@at}/holes/{hole}/result", body)
+}
+
+fn Team.status(self, hole: Str) -> Text { @crew.get("{@at}/holes/{hole}").text_at("status") }
+
+// A and B are at the laboratory, R1 is at A and R2 is at B.
+fn team_awaiting_results() -> Team {
+  team = new_team("ann")
+  team.plan_three_holes()
+  team.drill("R1", "A")
+  team.drill("R2", "B")
+  team
 }
 
 fn Team.allow(self, meters: Str) {
@@ -295,6 +319,65 @@ test "whatever fails, acknowledged meters are kept and a retry counts nothing tw
   })
 }
 
+test "either hit confirms the third hole, and frees the allowance" with scenarios {
+  with_server(() => {
+    team = team_awaiting_results()
+    expect team.claim_hole("R1", "C").status() == 201
+    expect team.record("A", miss).json_at("effects.canceled") == "[]"
+
+    wait(day * 28)  // B's result is a week late, which isn't a miss.
+    expect team.status("C") == "undecided" and team.at_risk() == "200.00"
+    expect team.record("B", hit).json_at("effects.confirmed") == `["C"]`
+    expect team.status("C") == "certain" and team.at_risk() == "0.00"
+    expect not team.crew.get("{team.at}/holes").contains("grade")
+  })
+}
+
+test "two misses cancel the third hole, and its rig's next report is its last" with scenarios {
+  with_server(() => {
+    team = team_awaiting_results()
+    expect team.claim_hole("R1", "C").status() == 201
+    expect team.record("A", miss).status() == 200
+    effects = team.record("B", miss).json_at("effects")
+    expect effects == `{"confirmed":[],"canceled":["C"],"reopened":[],"rigs_to_stop":["R1"]}`
+    expect team.crew.get("{team.at}/rigs/R1").text_at("hole.status") == "canceled"
+
+    expect team.report("R1", "C", 35).json_at("depth") == "35.00"
+    expect team.report("R1", "C", 50).text_at("error") == "not_on_hole"
+    expect team.claim_hole("R1", "C").text_at("error") == "hole_canceled"
+  })
+}
+
+test "a result needs a finished hole, and only changes by a correction" with scenarios {
+  with_server(() => {
+    team = team_awaiting_results()
+    expect team.record("C", hit).text_at("error") == "not_finished"
+    expect team.crew.put("{team.at}/holes/A/result", hit).status() == 403
+
+    expect team.record("A", hit).json_at("effects.confirmed") == `["C"]`
+    expect team.record("A", hit).json_at("effects.confirmed") == "[]"
+    expect team.record("A", miss).text_at("error") == "has_result"
+    corrected = team.record("A", `{"grade":0.1,"is_correction":true}`)
+    expect corrected.json_at("effects.reopened") == `["C"]`
+  })
+}
+
+test "a claim that races a canceling result is either refused or told to stop" with scenarios {
+  with_server(() => {
+    team = team_awaiting_results()
+    expect team.record("A", miss).status() == 200
+    replies = simulate(only: [], () => tasks.map_index(2, i => {
+      if i == 0 { team.claim_hole("R1", "C") } else { team.record("B", miss) }
+    }))
+
+    if replies[1].json_at("effects.rigs_to_stop") == `["R1"]` {
+      expect replies[0].status() == 201
+    } else {
+      expect replies[0].text_at("error") == "hole_canceled"
+    }
+  })
+}
+
 fn set_up_customer(name: Str) -> Customer {
   team = new_team(name)
   Team { at, manager, geologist, crew, .. } = team
@@ -306,6 +389,9 @@ fn set_up_customer(name: Str) -> Customer {
   expect manager.get("{at}/rigs/{name}-rig").status() == 200
 
   team.plan_three_holes()
+  team.drill("R1", "A")
+  expect team.record("A", miss).status() == 200
+  team.drill("R1", "B")
   expect team.claim_hole("R1", "C").status() == 201
   expect team.report("R1", "C", 50).status() == 200
   spare = join(manager, at, "{name}-spare", `{"role":"manager"}`)

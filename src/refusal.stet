@@ -18,6 +18,8 @@ pub table Refusal | status: u16 | message: Literal {
   too_shallow     | 409         | "A greater depth has already been reported."
   too_deep        | 409         | "That's deeper than the hole was planned."
   no_core         | 409         | "A hole can't be finished before anything is drilled."
+  not_finished    | 409         | "A hole has to be finished before it can have a result."
+  has_result      | 409         | "That hole has a different result. Send is_correction to replace it."
 }
 
 pub fn Refusal.to_error(self) -> error.Error { error.new(@status, "{@message}", code: "{self}") }

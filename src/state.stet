@@ -3,6 +3,7 @@ import server/private_rows { Private, Reader }
 import server/saved_state { Tx }
 import server/store
 import ./board { Board, status_of }
+import ./condition { Assay }
 import ./hole { Hole }
 import ./rig { Rig }
 import ./campaign { Campaign, Role, Seat }
@@ -14,6 +15,7 @@ pub type State {
   pub seats: SeatTable = store.Table(),
   holes: HoleTable = store.Table(),
   rigs: store.Table<(Text, Text), Private<Rig>> = store.Table(),
+  assays: store.Table<(Text, Text), Private<Assay>> = store.Table(),
 }
 
 pub State is store.Tables
@@ -64,6 +66,10 @@ pub fn State.board(self, reader: Reader) -> Board {
     board.rigs[row.key().1] = opened(row.value(), reader)
   }
 
+  for row in @assays.all().under(reader.owner) {
+    board.assays[row.key().1] = opened(row.value(), reader)
+  }
+
   board
 }
 
@@ -75,6 +81,10 @@ pub fn State.save_board(edit self, id: Str, before: Board, after: Board) {
 
   for name, rig in after.rigs {
     if before.rigs.get(name) != rig { @rigs.put((id, name), Private(id, rig)) }
+  }
+
+  for name, assay in after.assays {
+    if before.assays.get(name) != assay { @assays.put((id, name), Private(id, assay)) }
   }
 }
 
@@ -90,7 +100,7 @@ pub State is saved_state.Stored {
   // them has a bug.
   fn rules(before: State, after: State, edit tx: Tx) {
     // A new table won't compile until it's listed here.
-    State { campaigns, seats, holes, rigs } = after
+    State { campaigns, seats, holes, rigs, assays } = after
     user = tx.user_id
 
     terms_by_manager = campaigns.all_changes(before.campaigns, (id, was, _) => {
@@ -115,6 +125,15 @@ pub State is saved_state.Stored {
     })
 
     tx.guard_rule("only a geologist or a manager plans a hole", plans_by_planner)
+
+    results_by_geologist = assays.all_changes(before.assays, ((id, _), _, now) => {
+      now is not none and before.role(private_rows.read_as(id), user) is some(:manager | :geologist)
+    })
+
+    tx.guard_rule(
+      "only a geologist or a manager records a result, and none is removed",
+      results_by_geologist,
+    )
 
     work_is_kept = holes.all_changes(before.holes, ((id, _), was, now) => {
       reader = private_rows.read_as(id)

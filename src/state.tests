@@ -115,3 +115,21 @@ test "no drilled meter or past job is removed" {
   state.set_hole("A", each(drilled, abandoned))
   expect who_may(state, after => after.set_hole("A", Hole(0, plan))).is_empty()
 }
+
+fn State.miss_a(edit self) {
+  @assays.put(("c", "A"), Private("c", Assay { grade: 0, cutoff: 1, arrived_at: Moment.epoch() }))
+}
+
+test "only a geologist or a manager records a result, and none is removed" {
+  var state = sample()
+  expect who_may(state, after => after.miss_a()) == ["manager", "geologist"]
+  state.miss_a()
+  expect who_may(state, after => after.assays.remove(("c", "A"))).is_empty()
+}
+
+test "no claim is for a canceled hole" {
+  var state = sample()
+  state.set_hole("B", gamble)
+  state.miss_a()
+  expect who_may(state, after => after.set_hole("B", claimed(gamble))).is_empty()
+}
