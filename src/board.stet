@@ -24,11 +24,13 @@ pub type Status = certain | undecided | canceled
 
 pub fn status_of(hole: Hole, assays: Assays) -> Status {
   claim (result is :canceled)
-    == every lucky: [Text] { not comes_true(hole.plan.drill_if, assays, lucky) }
+    == (hole.is_withdrawn
+      or every lucky: [Text] { not comes_true(hole.plan.drill_if, assays, lucky) })
   claim if result is :certain {
     every lucky: [Text] { comes_true(hole.plan.drill_if, assays, lucky) }
   }
 
+  if hole.is_withdrawn { return :canceled }
   match condition.verdict(hole.plan.drill_if, assays) {
     :met => :certain
     :unknown => :undecided
@@ -51,6 +53,47 @@ pub fn Board.add_hole(edit self, name: Str, plan: Plan) {
   number = @holes.size  // Holes are never removed.
   @check_condition(plan.drill_if, number)
   @holes[name] = Hole(number, plan)
+}
+
+// Of the holes whose results this one awaits, those that were canceled before they were finished.
+pub fn Board.undrilled_sources(self, hole: Hole) -> List<Text> {
+  condition.awaited_holes(hole.plan.drill_if, @assays).filter(name => {
+    source = @holes.get(name) else panic("a condition only names planned holes")
+    source.finished_at is none and status_of(source, @assays) is :canceled
+  })
+}
+
+// A stranded hole is undecided, and can't be confirmed without a result that isn't coming. That
+// result is still unknown and not a miss, so it's for a geologist to say what happens next.
+pub fn Board.is_stranded(self, hole: Hole) -> Bool {
+  status_of(hole, @assays) is :undecided
+    and condition.reachable_cases(hole.plan.drill_if, @assays, @undrilled_sources(hole)).is_empty()
+}
+
+// Once a hole has been claimed, the allowance and the manager's report rest on its plan. So a lost
+// gamble can't be rewritten as a won one, and a granted one can't grow.
+pub fn Board.replan(edit self, name: Str, plan: Plan) {
+  hole = @holes.get(name) else fail Refusal.no_such_hole
+  @check_condition(plan.drill_if, hole.number)
+  if hole.was_claimed() {
+    is_allowed = plan.meters == hole.plan.meters
+      and plan.position == hole.plan.position
+      and (plan.cutoff == hole.plan.cutoff or not @assays.has(name))
+      and (plan.drill_if == hole.plan.drill_if or @is_stranded(hole))
+    if not is_allowed { fail Refusal.plan_fixed }
+  }
+
+  @holes[name].replan(plan)
+}
+
+// Cancels a hole for good. A finished one has no work left to cancel, unless it's stranded and
+// would otherwise hold its share of the allowance forever.
+pub fn Board.withdraw(edit self, name: Str) {
+  hole = @holes.get(name) else fail Refusal.no_such_hole
+  if hole.is_withdrawn { return }
+  if hole.finished_at is not none and not @is_stranded(hole) { fail Refusal.hole_finished }
+
+  @holes[name].withdraw()
 }
 
 pub fn Board.add_rig(edit self, name: Str, rig: Rig) {
@@ -78,7 +121,7 @@ pub spec fn committed_to_undecided(holes: Map<Text, Hole>, assays: Assays) -> In
 }
 
 spec fn undecided_centimeters(hole: Hole, assays: Assays) -> Int {
-  if condition.verdict(hole.plan.drill_if, assays) is not :unknown { return 0 }
+  if hole.is_withdrawn or condition.verdict(hole.plan.drill_if, assays) is not :unknown { return 0 }
   if hole.job is none { hole.depth.units } else { hole.plan.meters.units }
 }
 

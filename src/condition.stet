@@ -88,6 +88,13 @@ pub fn verdict(cases: [Case], assays: Assays) -> Verdict {
   :unknown
 }
 
+// The cases that could still be met, if the holes in `undrilled` never have a result.
+pub fn reachable_cases(cases: [Case], assays: Assays, undrilled: [Text]) -> List<Case> {
+  cases.filter(case => {
+    not case.is_ruled_out(assays) and not named_holes([case]).any(hole => undrilled.has(hole))
+  })
+}
+
 // The holes whose missing results could still settle the condition.
 pub fn awaited_holes(cases: [Case], assays: Assays) -> List<Text> {
   if verdict(cases, assays) is not :unknown { return [] }

@@ -26,6 +26,7 @@ pub data Job {
 pub type Hole {
   pub readonly number: Int,  // Its place in the order of planning.
   pub readonly plan: Plan,
+  pub readonly is_withdrawn: Bool = false,
   pub readonly depth: Depth = 0,
   pub readonly job: Job? = none,
   pub readonly past_jobs: List<Job> = [],
@@ -39,6 +40,16 @@ pub type Hole {
 pub Hole is store.Row
 
 pub fn Hole.new(number: Int, plan: Plan) -> Hole { Hole { number, plan } }
+
+pub fn Hole.was_claimed(self) -> Bool { @job is not none or not @past_jobs.is_empty() }
+
+pub fn Hole.replan(edit self, plan: Plan) {
+  require plan.meters >= @depth
+
+  @plan = plan
+}
+
+pub fn Hole.withdraw(edit self) { @is_withdrawn = true }
 
 // A rig that holds a hole is expected to drill all of it. Once it leaves, only what it drilled
 // still counts.

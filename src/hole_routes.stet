@@ -15,6 +15,8 @@ pub fn add_routes(edit router: http.Router<Text>) {
   router.write("POST /campaigns/:campaign/holes", add)
   router.read("GET /campaigns/:campaign/holes", list)
   router.read("GET /campaigns/:campaign/holes/:hole", show)
+  router.write("PATCH /campaigns/:campaign/holes/:hole", replan)
+  router.write("POST /campaigns/:campaign/holes/:hole/withdraw", withdraw)
   router.write("PUT /campaigns/:campaign/holes/:hole/result", record_result)
 }
 
@@ -34,6 +36,8 @@ pub data Geology {
   odds_percent: Percent,
   drill_if: Condition,
   awaiting: List<Text>,
+  is_stranded: Bool,
+  is_withdrawn: Bool,
   result: ResultView?,
 }
 
@@ -49,6 +53,8 @@ pub fn view_hole(viewer: Viewer, board: Board, name: Str) -> HoleView {
     odds_percent,
     drill_if,
     awaiting: condition.awaited_holes(drill_if, board.assays),
+    is_stranded: board.is_stranded(hole),
+    is_withdrawn: hole.is_withdrawn,
     result: board.assays.get(name).map(assay => {
       ResultView { grade: assay.grade, is_hit: assay.is_hit(), arrived_at: assay.arrived_at }
     }),
@@ -97,6 +103,30 @@ fn show(caller: SignedIn<Text>, request: Request, campaign: Str, hole: Str) -> H
   database.read(request, state => {
     viewer = access.admit(state, caller, campaign, :see_board)
     view_hole(viewer, viewer.board(state), hole)
+  })
+}
+
+fn replan(
+  caller: SignedIn<Text>,
+  request: Request,
+  campaign: Str,
+  hole: Str,
+  patch: http.Patch<Plan>,
+) -> Response {
+  database.write(request, caller, (state, _) => {
+    viewer = access.admit(state, caller, campaign, :plan)
+    current = viewer.board(state)
+    plan = patch.applied_to(current.holes.get(hole)?.plan else fail Refusal.no_such_hole.to_error())
+    board = viewer.change_board(edit state, board => board.replan(hole, plan))
+    http.json_of(200, view_hole(viewer, board, hole))
+  })
+}
+
+fn withdraw(caller: SignedIn<Text>, request: Request, campaign: Str, hole: Str) -> Response {
+  database.write(request, caller, (state, _) => {
+    viewer = access.admit(state, caller, campaign, :plan)
+    board = viewer.change_board(edit state, board => board.withdraw(hole))
+    http.json_of(200, view_hole(viewer, board, hole))
   })
 }
 

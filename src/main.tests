@@ -92,6 +92,10 @@ fn Team.record(self, hole: Str, body: Str) -> Reply {
   @geologist.put("{@at}/holes/{hole}/result", body)
 }
 
+fn Team.replan(self, hole: Str, body: Str) -> Reply { @geologist.patch("{@at}/holes/{hole}", body) }
+
+fn Team.withdraw(self, hole: Str) -> Reply { @geologist.post("{@at}/holes/{hole}/withdraw", "") }
+
 fn Team.status(self, hole: Str) -> Text { @crew.get("{@at}/holes/{hole}").text_at("status") }
 
 // A and B are at the laboratory, R1 is at A and R2 is at B.
@@ -378,6 +382,45 @@ test "a claim that races a canceling result is either refused or told to stop" w
   })
 }
 
+test "a plan can change until it's claimed, and after that a gamble can't grow" with scenarios {
+  with_server(() => {
+    team = team_awaiting_results()
+    expect team.replan("C", `{"meters":250}`).json_at("meters") == "250.00"
+    expect team.plan("D", 50, 0, `[{"hits":["C"]}]`).status() == 201
+    expect team.replan("C", `{"drill_if":[{"hits":["D"]}]}`).text_at("error") == "bad_condition"
+
+    expect team.claim_hole("R1", "C").status() == 201
+    expect team.replan("C", `{"meters":900}`).text_at("error") == "plan_fixed"
+    expect team.replan("C", `{"drill_if":[]}`).text_at("error") == "plan_fixed"
+    expect team.replan("A", `{"odds_percent":80,"cutoff":0.9}`).status() == 200
+    expect team.record("A", hit).status() == 200
+    expect team.replan("A", `{"cutoff":5}`).text_at("error") == "plan_fixed"
+    expect team.withdraw("A").text_at("error") == "hole_finished"
+  })
+}
+
+test "a hole that depends on a canceled one is stranded until a geologist decides" with scenarios {
+  with_server(() => {
+    team = team_awaiting_results()
+    expect team.plan("D", 100, 0, `[{"hits":["C"]}]`).status() == 201
+    expect team.plan("E", 100, 0, `[{"misses":["C"]}]`).status() == 201
+    team.drill("R1", "D")
+    team.drill("R1", "E")
+    expect team.withdraw("C").text_at("status") == "canceled"
+    expect team.claim_hole("R2", "C").text_at("error") == "hole_canceled"
+
+    for name in ["D", "E"] {
+      hole = team.geologist.get("{team.at}/holes/{name}")
+      expect hole.text_at("status") == "undecided" and hole.json_at("geology.is_stranded") == "true"
+    }
+
+    expect team.at_risk() == "200.00"
+    expect team.replan("D", `{"drill_if":[]}`).text_at("status") == "certain"
+    expect team.withdraw("E").text_at("status") == "canceled"
+    expect team.at_risk() == "0.00"
+  })
+}
+
 fn set_up_customer(name: Str) -> Customer {
   team = new_team(name)
   Team { at, manager, geologist, crew, .. } = team
@@ -389,6 +432,7 @@ fn set_up_customer(name: Str) -> Customer {
   expect manager.get("{at}/rigs/{name}-rig").status() == 200
 
   team.plan_three_holes()
+  expect team.replan("C", `{"drill_if":[{"hits":["B"]}]}`).status() == 200
   team.drill("R1", "A")
   expect team.record("A", miss).status() == 200
   team.drill("R1", "B")

@@ -120,11 +120,12 @@ pub State is saved_state.Stored {
 
     plans_by_planner = holes.all_changes(before.holes, ((id, _), was, now) => {
       reader = private_rows.read_as(id)
-      was?.read(reader)?.plan == now?.read(reader)?.plan
+      was?.read(reader).map(hole => (hole.plan, hole.is_withdrawn))
+          == now?.read(reader).map(hole => (hole.plan, hole.is_withdrawn))
         or before.role(reader, user) is some(:manager | :geologist)
     })
 
-    tx.guard_rule("only a geologist or a manager plans a hole", plans_by_planner)
+    tx.guard_rule("only a geologist or a manager plans or withdraws a hole", plans_by_planner)
 
     results_by_geologist = assays.all_changes(before.assays, ((id, _), _, now) => {
       now is not none and before.role(private_rows.read_as(id), user) is some(:manager | :geologist)

@@ -133,3 +133,9 @@ test "no claim is for a canceled hole" {
   state.miss_a()
   expect who_may(state, after => after.set_hole("B", claimed(gamble))).is_empty()
 }
+
+test "only a geologist or a manager withdraws a hole" {
+  var withdrawn = Hole(0, plan)
+  withdrawn.withdraw()
+  expect who_may(sample(), state => state.set_hole("A", withdrawn)) == ["manager", "geologist"]
+}
