@@ -67,7 +67,7 @@ pub fn Board.undrilled_sources(self, hole: Hole) -> List<Text> {
 // result is still unknown and not a miss, so it's for a geologist to say what happens next.
 pub fn Board.is_stranded(self, hole: Hole) -> Bool {
   status_of(hole, @assays) is :undecided
-    and condition.reachable_cases(hole.plan.drill_if, @assays, @undrilled_sources(hole)).is_empty()
+    and not condition.is_reachable(hole.plan.drill_if, @assays, @undrilled_sources(hole))
 }
 
 // Once a hole has been claimed, the allowance and the manager's report rest on its plan. So a lost

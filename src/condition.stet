@@ -88,18 +88,20 @@ pub fn verdict(cases: [Case], assays: Assays) -> Verdict {
   :unknown
 }
 
-// The cases that could still be met, if the holes in `undrilled` never have a result.
-pub fn reachable_cases(cases: [Case], assays: Assays, undrilled: [Text]) -> List<Case> {
-  cases.filter(case => {
-    not case.is_ruled_out(assays) and not named_holes([case]).any(hole => undrilled.has(hole))
-  })
+// The cases that the results so far haven't ruled out.
+pub fn open_cases(cases: [Case], assays: Assays) -> List<Case> {
+  cases.filter(case => not case.is_ruled_out(assays))
+}
+
+// Whether a case could still be met, if the holes in `undrilled` never have a result.
+pub fn is_reachable(cases: [Case], assays: Assays, undrilled: [Text]) -> Bool {
+  open_cases(cases, assays).any(case => not named_holes([case]).any(hole => undrilled.has(hole)))
 }
 
 // The holes whose missing results could still settle the condition.
 pub fn awaited_holes(cases: [Case], assays: Assays) -> List<Text> {
   if verdict(cases, assays) is not :unknown { return [] }
-  open = cases.filter(case => not case.is_ruled_out(assays))
-  named_holes(open).filter(hole => not assays.has(hole))
+  named_holes(open_cases(cases, assays)).filter(hole => not assays.has(hole))
 }
 
 // Further results never undo a condition that's met or has failed.

@@ -1,0 +1,95 @@
+import ./condition { Case }
+import ./samples { drill, either, empty_board, on_day, plan, three_holes }
+import ./units { Percent }
+
+fn endings_of_c(board: Board, day: Int) -> List<Ending> {
+  forecast(board, board.holes["C"], on_day(day)).endings
+}
+
+test "the first hit settles it, and two misses take until the second result" {
+  expect endings_of_c(three_holes(50, 25), 10) == [
+    Ending { chance: 0.5, verdict: :met, days: 10 },
+    Ending { chance: 0.125, verdict: :met, days: 15 },
+    Ending { chance: 0.375, verdict: :failed, days: 15 },
+  ]
+}
+
+test "a late result keeps its odds, and is expected to take as long again" {
+  var board = three_holes(50, 25)
+  board.record_result("A", 0, false, on_day(20))
+  for (day, days) in [(25, 1.0), (32, 7.0)] {
+    expect endings_of_c(board, day) == [
+      Ending { chance: 0.25, verdict: :met, days },
+      Ending { chance: 0.75, verdict: :failed, days },
+    ]
+  }
+}
+
+test "a result has a date once its hole is being drilled" {
+  var board = empty_board()
+  board.add_hole("A", plan(100, 0))
+  board.add_hole("C", plan(100, 0, [Case { hits: ["A"] }]))
+  expect endings_of_c(board, 0).all(ending => not ending.is_dated)
+
+  board.grant_claim("R1", "A", on_day(0))
+  board.report("R1", "A", 40, none, on_day(2))
+  expect endings_of_c(board, 2).all(ending => ending.is_dated and ending.days == 23)
+}
+
+test "a hole that will never be drilled neither confirms nor cancels" {
+  var board = empty_board()
+  for name in ["A", "B"] { board.add_hole(name, plan(100, 0)) }
+  board.add_hole("C", plan(100, 0, either))
+  drill(edit board, "A", 0)
+  board.withdraw("B")
+  expect endings_of_c(board, 0).map(ending => ending.verdict) == [:met, :unknown]
+}
+
+type Need = nothing | hit | miss
+data Neighbor { odds: Percent, has_hit: Bool? }
+
+// The plain version adds up the chances of all 16 ways that four results can fall.
+test "the chance agrees with trying every outcome" (
+  neighbors: [Neighbor; 4],
+  rows: [[Need; 4]; 3],
+) {
+  var board = empty_board(), cases = List<Case>()
+  for i, neighbor in neighbors {
+    board.add_hole("H{i}", plan(100, 0, odds: neighbor.odds))
+    drill(edit board, "H{i}", 4 - i)
+    if neighbor.has_hit is some(is_hit) {
+      board.record_result("H{i}", if is_hit { 1 } else { 0 }, false, on_day(5))
+    }
+  }
+
+  used = rows.filter(row => row.any(need => need is not :nothing))
+  if used.is_empty() { return }
+  for row in used {
+    var hits = List<Name>(), misses = List<Name>()
+    for i, need in row {
+      if need is :hit { hits.push("H{i}") } else if need is :miss { misses.push("H{i}") }
+    }
+
+    cases.push(Case { hits, misses })
+  }
+
+  var expected = 0.0
+  for outcome in 0..16 {
+    var chance = 1.0, is_true = List.filled(used.size, true)
+    for i, neighbor in neighbors {
+      is_hit = ((outcome >> i) & 1) == 1
+      odds =
+        neighbor.has_hit.map(known => if known { 1.0 } else { 0.0 }) else F64(neighbor.odds) / 100
+      chance *= if is_hit { odds } else { 1 - odds }
+      for at, row in used {
+        if row[i] == (if is_hit { Need.miss } else { Need.hit }) { is_true[at] = false }
+      }
+    }
+
+    if is_true.has(true) { expected += chance }
+  }
+
+  board.add_hole("C", plan(100, 0, cases))
+  percent = forecast(board, board.holes["C"], on_day(5)).chance_percent()
+  expect (F64(percent) - 100 * expected).abs() <= 0.00501  // It's rounded to two places.
+}
