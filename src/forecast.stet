@@ -16,8 +16,13 @@ pub data Ending {
 
 pub data Forecast { endings: List<Ending>, is_under_way: Bool }
 
+// The average of `value` over the endings, each weighted by its chance.
+pub fn Forecast.expected(self, value: fn(Ending) -> F64) -> F64 {
+  @endings.sum(ending => ending.chance * value(ending))
+}
+
 pub fn Forecast.chance_percent(self) -> Percentage {
-  confirmed = @endings.sum(ending => if ending.verdict is :met { ending.chance } else { 0.0 })
+  confirmed = @expected(ending => if ending.verdict is :met { 1 } else { 0 })
   Percentage.from_float(100 * confirmed, :half_even) else panic("chances add up to 1")
 }
 
@@ -73,6 +78,8 @@ fn add_endings(
   known: Results,
   so_far: Ending,
 ) {
+  claim terminates
+
   verdict = judge(needs, known)
   if verdict is not :unknown or sources.is_empty() {
     return endings.push(Ending { ..so_far, verdict })

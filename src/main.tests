@@ -421,6 +421,25 @@ test "a hole that depends on a canceled one is stranded until a geologist decide
   })
 }
 
+test "an idle rig is advised, and a canceled hole is no longer offered" with scenarios {
+  with_server(() => {
+    team = team_awaiting_results()
+    path = "{team.at}/rigs/R2/advice"
+    advice = team.other_crew.get(path)
+    expect advice.text_at("recommended.action") == "gamble"
+    expect advice.json_at("recommended.chance_percent") == "75.00"
+    expect team.crew.get(path).status() == 403
+
+    expect team.claim_hole("R2", "C").status() == 201
+    expect team.other_crew.get(path).text_at("error") == "rig_busy"
+    expect team.report("R2", "C", 10, "released").status() == 200
+
+    for hole in ["A", "B"] { expect team.record(hole, miss).status() == 200 }
+    expect team.other_crew.get(path).body
+      == `{"recommended":null,"choices":[],"spare_meters":300.00}`
+  })
+}
+
 fn set_up_customer(name: Str) -> Customer {
   team = new_team(name)
   Team { at, manager, geologist, crew, .. } = team

@@ -5,11 +5,12 @@ import server/http { Created, Reply, Request, Response, SignedIn }
 import server/verbs { Verbs }
 import ./access { Viewer }
 import ./hole_routes { HoleView, view_hole }
+import ./advice { Choice }
 import ./board { Board, Leaving }
 import ./refusal { Refusal }
 import ./rig { Rig }
 import ./state { database }
-import ./units { Depth, Name }
+import ./units { Depth, Meters, Name }
 
 pub fn add_routes(edit router: http.Router<Text>) {
   // allow(mass-assignment): the manager sets all of a rig's fields.
@@ -17,6 +18,7 @@ pub fn add_routes(edit router: http.Router<Text>) {
   router.read("GET /campaigns/:campaign/rigs", list)
   router.read("GET /campaigns/:campaign/rigs/:rig", show)
   router.write("PATCH /campaigns/:campaign/rigs/:rig", change)
+  router.read("GET /campaigns/:campaign/rigs/:rig/advice", advise)
   router.write("POST /campaigns/:campaign/rigs/:rig/claims", claim_hole)
   router.write("POST /campaigns/:campaign/rigs/:rig/reports", report)
 }
@@ -74,6 +76,19 @@ fn change(
     changed = patch.applied_to(find_rig(viewer.board(state), rig))
     board = viewer.change_board(edit state, board => { board.rigs[rig] = changed })
     http.json_of(200, view_rig(viewer, board, rig))
+  })
+}
+
+// A spare amount below 0 explains why nothing is offered.
+data Advice { recommended: Choice?, choices: List<Choice>, spare_meters: Meters }
+Advice is Json { writes_null = true }
+
+fn advise(caller: SignedIn<Text>, request: Request, campaign: Str, rig: Str) -> Advice {
+  now = Clock.now()
+  database.read(request, state => {
+    board = access.admit(state, caller, campaign, :see_rig(rig)).board(state)
+    choices = advice.advise(board, rig, now) catch refusal { fail refusal.to_error() }
+    Advice { recommended: choices.first(), choices, spare_meters: board.spare_meters() }
   })
 }
 

@@ -1,0 +1,165 @@
+// What an idle rig should do next. Each choice is priced by the money that it's expected to spend
+// on anything other than wanted meters, looking one hole ahead. README.md gives the sums.
+import json { Json }
+import ./board { Board, claim_refusal, status_of }
+import ./forecast { Ending, Forecast, Percentage, forecast }
+import ./hole { Hole }
+import ./refusal { Refusal }
+import ./rig { Rig }
+import ./units { Money, Position }
+
+// Of two choices that cost the same, the one that's earlier here risks less, and comes first.
+pub type Action = drill | wait | gamble
+
+pub data Costs { moving: Money = 0, standby: Money = 0, wasted_drilling: Money = 0 }
+
+pub data Choice is Json {
+  action: Action,
+  hole: Text,
+  chance_percent: Percentage,  // That the hole turns out to be wanted.
+  expected_cost: Money,
+  costs: Costs,
+}
+
+fn Choice.new(action: Action, hole: Str, chance_percent: Percentage, costs: Costs) -> Choice {
+  expected_cost = costs.moving + costs.standby + costs.wasted_drilling
+  Choice { action, hole, chance_percent, expected_cost, costs }
+}
+
+fn to_money(amount: F64) -> Money {
+  Money.from_float(amount, :half_even) else panic("prices, distances and depths are limited")
+}
+
+// The rig that's asking, and where the certain holes are that it could fall back on.
+data Situation { rig: Rig, certain: List<Position> }
+
+// With no certain hole, there's no move to pay for.
+fn Situation.fallback_move(self, from: Position) -> Money {
+  @certain.map(to => @rig.move_cost(from, to)).min() else 0
+}
+
+// The rig stands by for the results that are under way. Then it moves to the hole if that's
+// confirmed, and otherwise to a certain one.
+fn Situation.cost_of_waiting(self, hole: Hole, outlook: Forecast) -> Costs {
+  confirmed =
+    outlook.expected(ending => if ending.verdict is :met and ending.is_dated { 1 } else { 0 })
+  to_hole = F64(@rig.move_cost(@rig.position, hole.plan.position))
+  to_fallback = F64(@fallback_move(@rig.position))
+  Costs {
+    moving: to_money(confirmed * to_hole + (1 - confirmed) * to_fallback),
+    standby: to_money(outlook.expected(ending => ending.days) * F64(@rig.standby_per_day)),
+  }
+}
+
+// A rig drills all that's left of a hole, unless a result cancels it first.
+fn Situation.meters_drilled(self, hole: Hole, ending: Ending) -> F64 {
+  left = F64(hole.plan.meters - hole.depth)
+  is_stopped = ending.verdict is :failed and ending.is_dated
+  if is_stopped { min(left, ending.days * F64(@rig.meters_per_day)) } else { left }
+}
+
+// `standby_ahead` is what standing by will cost if the rig finds no work. A gamble only saves that
+// for as long as it keeps the rig busy.
+fn Situation.cost_of_gambling(self, hole: Hole, outlook: Forecast, standby_ahead: Money) -> Costs {
+  lost = outlook.expected(ending => if ending.verdict is :met { 0 } else { 1 })
+  wasted_meters = outlook.expected(ending => {
+    if ending.verdict is :met { 0 } else { @meters_drilled(hole, ending) }
+  })
+
+  busy_days = outlook.expected(ending => @meters_drilled(hole, ending)) / F64(@rig.meters_per_day)
+  to_hole = @rig.move_cost(@rig.position, hole.plan.position)
+  Costs {
+    moving: to_hole + to_money(lost * F64(@fallback_move(hole.plan.position))),
+    standby: to_money(max(F64(standby_ahead) - busy_days * F64(@rig.standby_per_day), 0)),
+    wasted_drilling: to_money(wasted_meters * F64(@rig.price_per_meter)),
+  }
+}
+
+// Nobody is sent to a canceled hole or told to wait for one, and what's offered can be claimed.
+spec fn is_sound(choice: Choice, board: Board) -> Bool {
+  hole = board.holes.get(choice.hole) else return false
+  status = status_of(hole, board.assays)
+  status is not :canceled
+    and (choice.action is :drill) == (status is :certain)
+    and (choice.action is :wait or claim_refusal(hole, status, board.spare_meters()) is none)
+}
+
+fn certain_choices(board: Board, rig: Rig) -> List<Choice> {
+  claim every choice in result { is_sound(choice, board) }
+
+  spare = board.spare_meters()
+  var choices = List<Choice>()
+  for name, hole in board.holes {
+    status = status_of(hole, board.assays)
+    if status is not :certain or claim_refusal(hole, status, spare) is not none { continue }
+    costs = Costs { moving: rig.move_cost(rig.position, hole.plan.position) }
+    choices.push(Choice(:drill, name, 100, costs))
+  }
+
+  choices
+}
+
+// An undecided hole that needs a rig, and could still be confirmed.
+data Prospect { name: Text, outlook: Forecast, fits_allowance: Bool }
+
+fn prospects_on(board: Board, now: Moment) -> List<Prospect> {
+  claim every prospect in result {
+    board.holes.get(prospect.name) is some(hole)
+      and status_of(hole, board.assays) is :undecided
+      and (not prospect.fits_allowance
+        or claim_refusal(hole, :undecided, board.spare_meters()) is none)
+  }
+
+  spare = board.spare_meters()
+  var prospects = List<Prospect>()
+  for name, hole in board.holes {
+    if status_of(hole, board.assays) is not :undecided or board.is_stranded(hole) { continue }
+    refusal = claim_refusal(hole, :undecided, spare)
+    if refusal is not (none | some(:over_allowance)) { continue }
+    prospects.push(Prospect {
+      name,
+      outlook: forecast(board, hole, now),
+      fits_allowance: refusal is none,
+    })
+  }
+
+  prospects
+}
+
+// Returns the rig's choices, cheapest first.
+pub fn advise(board: Board, rig_name: Str, now: Moment) -> List<Choice> {
+  claim if succeeds {
+    every choice in result { is_sound(choice, board) }
+  }
+
+  claim if succeeds {
+    every choice in result { result[0].expected_cost <= choice.expected_cost }
+  }
+
+  rig = board.rigs.get(rig_name) else fail Refusal.no_such_rig
+  if board.hole_of(rig_name) is not none { fail Refusal.rig_busy }
+
+  var choices = certain_choices(board, rig)
+  certain = choices.map(choice => board.holes[choice.hole].plan.position)
+  situation = Situation { rig, certain }
+  prospects = prospects_on(board, now)
+
+  // Waiting for holes that nobody is drilling could last forever.
+  for prospect in prospects {
+    if not prospect.outlook.is_under_way { continue }
+    costs = situation.cost_of_waiting(board.holes[prospect.name], prospect.outlook)
+    choices.push(Choice(:wait, prospect.name, prospect.outlook.chance_percent(), costs))
+  }
+
+  // With a certain hole to go on to, the rig needn't stand by after a gamble.
+  best_wait = if certain.is_empty() { choices.min_by(choice => choice.expected_cost) } else { none }
+  standby_ahead = best_wait?.costs.standby else 0
+  for prospect in prospects {
+    if not prospect.fits_allowance { continue }
+    costs = situation.cost_of_gambling(board.holes[prospect.name], prospect.outlook, standby_ahead)
+    choices.push(Choice(:gamble, prospect.name, prospect.outlook.chance_percent(), costs))
+  }
+
+  choices.sort_by(choice => choice.expected_cost)  // Ties keep the order of `Action`.
+  choices
+}
