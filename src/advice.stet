@@ -2,11 +2,11 @@
 // on anything other than wanted meters, looking one hole ahead. README.md gives the sums.
 import json { Json }
 import ./board { Board, claim_refusal, status_of }
-import ./forecast { Ending, Forecast, Percentage, forecast }
+import ./forecast { Ending, Forecast, forecast }
 import ./hole { Hole }
 import ./refusal { Refusal }
 import ./rig { Rig }
-import ./units { Money, Position }
+import ./units { Money, Percentage, Position }
 
 // Of two choices that cost the same, the one that's earlier here risks less, and comes first.
 pub type Action = drill | wait | gamble

@@ -2,6 +2,7 @@
 import json { Json }
 import ./campaign { Terms }
 import ./condition { Assay, Assays, Case, comes_true }
+import ./forecast { forecast }
 import ./hole { Hole, Job, Plan }
 import ./refusal { Refusal }
 import ./rig { Rig }
@@ -178,8 +179,14 @@ pub fn Board.grant_claim(edit self, rig_name: Str, hole_name: Str, now: Moment) 
   var rig = @rigs.get(rig_name) else fail Refusal.no_such_rig
   var hole = copy @holes.get(hole_name) else fail Refusal.no_such_hole
   if @hole_of(rig_name) is not none { fail Refusal.rig_busy }
-  if claim_refusal(hole, status_of(hole, @assays), @spare_meters()) is some(refusal) {
-    fail refusal
+
+  status = status_of(hole, @assays)
+  if claim_refusal(hole, status, @spare_meters()) is some(refusal) { fail refusal }
+
+  gamble_chance = if status is :undecided {
+    some(forecast(self, hole, now).chance_percent())
+  } else {
+    none
   }
 
   hole.start(Job {
@@ -187,6 +194,7 @@ pub fn Board.grant_claim(edit self, rig_name: Str, hole_name: Str, now: Moment) 
     claimed_at: now,
     price_per_meter: rig.price_per_meter,
     move_cost: rig.move_cost(rig.position, hole.plan.position),
+    gamble_chance,
   })
 
   rig.position = hole.plan.position

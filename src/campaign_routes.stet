@@ -1,4 +1,4 @@
-// Starting a campaign, changing its terms, and saying who is part of it.
+// Starting a campaign, and its manager's work: the terms, the people and the cost of gambles.
 import error
 import json { Json }
 import server/http { Created, Reply, Request, Response, SignedIn }
@@ -6,6 +6,7 @@ import server/private_rows { Private }
 import server/verbs { Verbs }
 import ./access
 import ./campaign { Campaign, Seat, Terms }
+import ./gambles { Ledger }
 import ./refusal { Refusal }
 import ./state { database }
 
@@ -14,6 +15,7 @@ pub fn add_routes(edit router: http.Router<Text>) {
   router.read("GET /campaigns", list)
   router.read("GET /campaigns/:campaign", show)
   router.write("PATCH /campaigns/:campaign", change_terms)
+  router.read("GET /campaigns/:campaign/gambles", list_gambles)
   router.read("GET /campaigns/:campaign/people", list_people)
 
   // allow(mass-assignment): the manager chooses all of a seat.
@@ -68,6 +70,12 @@ fn change_terms(
     terms = patch.applied_to(current.terms)
     state.campaigns.put(campaign, Private(campaign, Campaign { ..current, terms }))
     http.json_of(200, CampaignView { id: campaign, terms, you: viewer.own_seat() })
+  })
+}
+
+fn list_gambles(caller: SignedIn<Text>, request: Request, campaign: Str) -> Ledger {
+  database.read(request, state => {
+    gambles.ledger(access.admit(state, caller, campaign, :manage).board(state))
   })
 }
 

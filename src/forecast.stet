@@ -3,7 +3,7 @@
 import ./board { Board }
 import ./condition { Verdict }
 import ./hole { Hole }
-import ./units { Name }
+import ./units { Name, Percentage }
 
 // One way that things could turn out. `verdict` is :unknown if the results that are coming would
 // leave the hole stranded.
@@ -26,9 +26,7 @@ pub fn Forecast.chance_percent(self) -> Percentage {
   Percentage.from_float(100 * confirmed, :half_even) else panic("chances add up to 1")
 }
 
-pub type Percentage = Decimal(2)
-
-pub fn in_days(span: Duration) -> F64 { span.float_seconds() / 86_400 }
+fn in_days(span: Duration) -> F64 { span.float_seconds() / 86_400 }
 
 // Returns none if the hole is neither at the laboratory nor being drilled.
 fn days_to_result(board: Board, source: Hole, now: Moment) -> F64? {

@@ -3,7 +3,7 @@ import json { Json }
 import server/store
 import ./condition { Condition }
 import ./refusal { Refusal }
-import ./units { Depth, Grade, Length, Money, Percent, Position, Price }
+import ./units { Depth, Grade, Length, Money, Percent, Percentage, Position, Price }
 
 pub data Plan is Json {
   meters: Length,
@@ -20,7 +20,8 @@ pub data Job {
   claimed_at: Moment,
   price_per_meter: Price,
   move_cost: Money,
-  meters: Depth = 0,  // What this rig has drilled here.
+  gamble_chance: Percentage? = none,  // If the hole was undecided, its chance of being confirmed.
+  meters: Depth = 0,                  // What this rig has drilled here.
 }
 
 pub type Hole {
@@ -42,6 +43,11 @@ pub Hole is store.Row
 pub fn Hole.new(number: Int, plan: Plan) -> Hole { Hole { number, plan } }
 
 pub fn Hole.was_claimed(self) -> Bool { @job is not none or not @past_jobs.is_empty() }
+
+// Every job, oldest first.
+pub fn Hole.jobs(self) -> List<Job> {
+  if @job is some(current) { @past_jobs + [current] } else { @past_jobs }
+}
 
 pub fn Hole.replan(edit self, plan: Plan) {
   require plan.meters >= @depth

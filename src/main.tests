@@ -349,6 +349,14 @@ test "two misses cancel the third hole, and its rig's next report is its last" w
     expect team.report("R1", "C", 35).json_at("depth") == "35.00"
     expect team.report("R1", "C", 50).text_at("error") == "not_on_hole"
     expect team.claim_hole("R1", "C").text_at("error") == "hole_canceled"
+
+    // The manager sees that it cost a move of 2 km and 35 m of drilling.
+    kill()
+    start([])
+    ledger = team.manager.get("{team.at}/gambles")
+    expect ledger.text_at("gambles.0.outcome") == "lost"
+    expect ledger.json_at("totals") == `{"open":0.00,"won":0.00,"lost":4200.00}`
+    expect team.crew.get("{team.at}/gambles").status() == 403
   })
 }
 

@@ -16,6 +16,7 @@ pub type Money = Decimal(2)
 pub type Price = Money where 0 <= it <= 100_000_000
 
 pub type Percent = Int where 0 <= it <= 100
+pub type Percentage = Decimal(2)  // A chance that's been worked out from several odds.
 
 const name_characters = ascii_set_where(c => c is 'a'..='z' | 'A'..='Z' | '0'..='9' | '-' | '_')
 
