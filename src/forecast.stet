@@ -88,6 +88,7 @@ fn add_endings(
   hit = (odds, Results { ..known, hits: known.hits | bit })
   miss = (1 - odds, Results { ..known, misses: known.misses | bit })
   for (chance, results) in [hit, miss] {
+    // allow(deep-input): each level takes one source, and a condition has at most 10.
     add_endings(edit endings, needs, sources[1..], results, Ending {
       ..next,
       chance: next.chance * chance,
