@@ -146,6 +146,17 @@ pub State is saved_state.Stored {
 
     tx.guard_rule("no hole, drilled meter or past job is removed", work_is_kept)
 
+    work_by_crew = holes.all_changes(before.holes, ((id, _), was, now) => {
+      reader = private_rows.read_as(id)
+      (old_job, job) = (was?.read(reader)?.job, now?.read(reader)?.job)
+      seat = before.seats.get((id, user)).map(stored => opened(stored, reader))
+      old_job == job
+        or seat?.role == :manager
+        or [old_job, job].all(it => it is none or it?.rig == seat?.rig)
+    })
+
+    tx.guard_rule("only a rig's crew or a manager claims or reports for it", work_by_crew)
+
     claims_allowed = holes.all_changes(before.holes, ((id, _), was, now) => {
       reader = private_rows.read_as(id)
       hole = now?.read(reader) else return true

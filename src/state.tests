@@ -139,3 +139,13 @@ test "only a geologist or a manager withdraws a hole" {
   withdrawn.withdraw()
   expect who_may(sample(), state => state.set_hole("A", withdrawn)) == ["manager", "geologist"]
 }
+
+test "only a rig's crew or a manager claims or reports for it" {
+  var state = sample(), hole = claimed(Hole(0, plan))
+  expect who_may(state, after => after.set_hole("A", hole)) == ["manager", "crew"]
+
+  state.set_hole("A", hole)
+  state.seat("crew", Seat { role: :crew, rig: "R2" })
+  hole.deepen_to(10)
+  expect who_may(state, after => after.set_hole("A", hole)) == ["manager"]
+}
