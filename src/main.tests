@@ -456,13 +456,15 @@ fn set_up_customer(name: Str) -> Customer {
   expect team.plan("{name}-hole", 50, 0).status() == 201
   expect manager.post("{at}/rigs", new_rig.replace("NAME", "{name}-rig")).status() == 201
   expect manager.get("{at}/holes/{name}-hole").status() == 200
-  expect team.claim_hole("R2", "{name}-hole").status() == 201
-  expect manager.get("{at}/rigs/R2").status() == 200
+  expect manager.get("{at}/rigs/{name}-rig").status() == 200
+  expect manager.get("{at}/rigs/{name}-rig/advice").status() == 200
 
   team.plan_three_holes()
   new_plan = `{"meters":150,"position":{"east":5,"north":5},"cutoff":2,"odds_percent":30,`
     + `"drill_if":[{"hits":["A","B"]},{"hits":["B"],"misses":["A"]}]}`
   expect team.replan("C", new_plan).status() == 200
+  expect team.plan("D", 50, 0).status() == 201
+  expect team.replan("D", `{"drill_if":[{"hits":["A"],"misses":["B"]}]}`).status() == 200
   team.drill("R1", "A")
   expect team.record("A", miss).status() == 200
   team.drill("R1", "B")

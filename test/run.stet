@@ -1,4 +1,6 @@
-// Runs the built server, with real sockets and files.
+// Runs the built server, with real sockets and files, on the largest board that a campaign can
+// have: 100 rigs, and 1,000 holes with the longest names and the conditions that are slowest to
+// weigh.
 import exec
 import json { Json }
 import settings
@@ -7,7 +9,7 @@ import web
 
 data Login is Json { name: Text, password: Text }
 data Joined is Json { token: Text }
-data Campaign is Json { id: Text }
+data Case is Json { hits: List<Text>, misses: List<Text> }
 
 // Starts the server, and waits until it says that it's ready.
 fn start() -> exec.Child {
@@ -18,18 +20,109 @@ fn start() -> exec.Child {
   server
 }
 
+// Fails unless the reply is a 2xx.
+fn call(api: web.Client, method: Str, path: Url, body: Str) -> json.Doc {
+  reply = api.request(path, web.Request { method, body: :bytes("application/json", body.bytes) })
+  json.parse(reply.body)
+}
+
+fn hole_name(number: Int) -> Text { number.zero_pad(32) }
+
+// Each case asks for one exact outcome of the first ten holes.
+fn largest_condition() -> List<Case> {
+  List.filled_by(16, case => {
+    outcome = case * 61
+    var hits = List<Text>(), misses = List<Text>()
+    for hole in 0..10 {
+      if ((outcome >> hole) & 1) == 1 {
+        hits.push(hole_name(hole))
+      } else {
+        misses.push(hole_name(hole))
+      }
+    }
+
+    Case { hits, misses }
+  })
+}
+
+fn fill_board(api: web.Client, id: Str) {
+  rig = `{"name":"NAME","position":{"east":0,"north":0},"meters_per_day":20,`
+    + `"price_per_meter":100,"standby_per_day":2000,"move_fee":500,"move_per_km":100}`
+  for i in 0..100 {
+    _ = call(api, "POST", "/campaigns/{id}/rigs", rig.replace("NAME", "R{i}"))
+  }
+
+  condition = largest_condition()
+  for i in 0..1_000 {
+    hole = json.object()
+      .put("name", hole_name(i))
+      .put("meters", 10_000)
+      .object("position", json.object().put("east", 100 * i).put("north", 0))
+      .put("cutoff", 1)
+      .put("odds_percent", 50)
+      .put("drill_if", if i < 10 { condition[..0] } else { condition[..] })
+    _ = call(api, "POST", "/campaigns/{id}/holes", hole.finish())
+  }
+}
+
+fn claim_hole(api: web.Client, id: Str, rig: Int, hole: Int) {
+  body = json.object().put("hole", hole_name(hole)).finish()
+  _ = call(api, "POST", "/campaigns/{id}/rigs/R{rig}/claims", body)
+}
+
+fn finish_hole(api: web.Client, id: Str, rig: Int, hole: Int) {
+  body = json.object().put("hole", hole_name(hole)).put("depth", 10_000).finish()
+  _ = call(api, "POST", "/campaigns/{id}/rigs/R{rig}/reports", body)
+}
+
+fn check(what: Literal, found: Int, wanted: Int) {
+  if found != wanted { panic("expected {wanted} {what}, and found {found}") }
+}
+
 fn main() {
   url = settings.url("URL") else panic("URL isn't set")
   var api = web.Client { site: web.site(url) }, server = start()
   login = Login { name: "ann", password: "a long password" }
   token = api.post_json<Joined>("/join", json.encode(login)).token
   api.auth = web.bearer_from_secret(copy token, url)
-  terms = `{"title":"North Ridge","allowance_meters":300,"lab_days":21}`
-  _ = api.post_json<Campaign>("/campaigns", terms)
+
+  terms = `{"title":"North Ridge","allowance_meters":10000000,"lab_days":21}`
+  campaign = call(api, "POST", "/campaigns", terms)
+  id = campaign.at("id").text()
+  fill_board(api, id)
+  for hole in 0..10 {
+    claim_hole(api, id, 0, hole)
+    finish_hole(api, id, 0, hole)
+  }
+
+  for rig in 1..100 { claim_hole(api, id, rig, 10 + rig) }
+
+  // It's all really on the disk.
+  _ = exec.stop(server, :kill, 0s)
+  server = start()
+  check("holes", count(api, "/campaigns/{id}/holes", "holes"), 1_000)
+  check("rigs", count(api, "/campaigns/{id}/rigs", "rigs"), 100)
+  check("gambles", count(api, "/campaigns/{id}/gambles", "gambles"), 99)
+
+  // The idle rig can wait for each hole that's left, or gamble on it.
+  check("choices", count(api, "/campaigns/{id}/rigs/R0/advice", "choices"), 2 * 891)
+
+  // No case asks for ten hits.
+  for hole in 0..10 {
+    _ = call(api, "PUT", "/campaigns/{id}/holes/{hole_name(hole)}/result", `{"grade":2}`)
+  }
+
+  check("canceled holes", count(api, "/campaigns/{id}/holes?status=canceled", "holes"), 990)
+  check("choices", count(api, "/campaigns/{id}/rigs/R0/advice", "choices"), 0)
 
   // On Windows, :term is a kill.
   stopped = exec.stop(server, :term, 10s)
   if stopped is not :exited(0) and Process.system() is not :windows {
     panic("the server didn't stop cleanly")
   }
+}
+
+fn count(api: web.Client, path: Url, list: Str) -> Int {
+  reply = json.parse(api.get(path).body)
+  reply.at(list).items().count()
 }
