@@ -17,3 +17,34 @@
 4. No hole has two rigs, and no rig has two holes.
 5. Drilled meters are never lost or counted twice, so a gamble's cost is what was really spent.
 6. Nobody sees or changes a campaign that they aren't part of, or does another role's job in it.
+
+## Other rules
+- A hole is confirmed once every result in one of its cases has arrived. So "if A hits or A misses"
+  stays undecided until A's result is in.
+- An undecided hole commits all of its planned meters while a rig is on it, and its drilled meters
+  otherwise, even once it's finished. A confirmed or canceled hole commits none.
+- The manager may lower the allowance below what's committed. Rigs that are drilling carry on.
+- A rig stays on a canceled hole until its next report, whose meters count toward the gamble's cost.
+- A reported depth can't be lowered, and can't pass the plan. Reaching the plan finishes the hole.
+- A result needs a finished hole. A correction can reopen, confirm or cancel other holes, and
+  changes their gambles' outcomes too.
+- A condition can name only holes that were planned earlier.
+- Once a hole has been claimed, its meters and position are fixed, and so is its condition unless
+  it's stranded. Its cutoff is fixed by its result. Its odds can always change.
+- A finished hole can be withdrawn only if it's stranded. Withdrawing a hole loses its gambles.
+- A stranded hole is left out of advice, but can still be claimed within the allowance.
+- A result is expected `lab_days` after its hole is finished. A late one is expected to take as long
+  again as it's late, and at least a day.
+- Waiting is advised only for a hole that awaits one that's being drilled or is at the laboratory.
+- Of choices that cost the same, drilling comes before waiting, and waiting before gambling.
+- A gamble costs its move and its meters, at the rig's prices on the day of the claim. The standby
+  that it saved isn't subtracted. A rig that takes over an undecided hole makes a gamble of its own.
+- A move costs the rig's fee and its price for the straight distance, and takes no time. Staying on
+  the same spot is free.
+- Crews see no grades, cutoffs, conditions or single holes' odds, and no other rig's prices.
+- Anyone may sign up and start a campaign. A manager can add any account without asking it, and
+  can't change or give up their own role. Accounts, campaigns, rigs and holes are never deleted.
+- Meters and money have two decimal places, and grades four. A campaign uses one currency.
+- A member can start 100 campaigns. Each can have 1,000 people, 100 rigs and 1,000 holes. A hole can
+  be 10,000 m deep and be claimed 20 times, and its condition can have 16 cases that name 10 holes.
+  src/units.stet has the other ranges.

@@ -1,4 +1,114 @@
 # Drill Now or Wait
 
 An HTTP job board for drilling rigs, whose holes depend on laboratory results that are still weeks
-away. SPEC.md has the brief, and NOTES.md has the rules and the open questions.
+away. Geologists plan holes with conditions and odds. Crews ask what to do next, claim holes and
+report their depth. Results confirm or cancel work, and the manager limits how many meters may be
+gambled on undecided holes, and sees what each gamble cost.
+
+NOTES.md has the open questions and the smaller rules.
+
+## Running it
+
+    stet build
+    tmp/main
+
+It listens on `HOST`:`PORT` (127.0.0.1:8080), and keeps its data in the folder `DATA` (data/).
+
+## A short campaign
+
+This needs curl and python3. Whoever starts a campaign is its manager, and may do every role's job.
+
+```sh
+field() { python3 -c "import json, sys; print(json.load(sys.stdin)['$1'])"; }
+token=$(curl -s 127.0.0.1:8080/join --json '{"name": "ann", "password": "a long password"}' | field token)
+api() { curl -s -w '\n' -X "$1" "127.0.0.1:8080$2" -H "Authorization: Bearer $token" ${3:+--json "$3"}; }
+c=/campaigns/$(api POST /campaigns '{"title": "North Ridge", "allowance_meters": 300, "lab_days": 21}' | field id)
+
+api POST $c/rigs '{"name": "R1", "position": {"east": 0, "north": 0}, "meters_per_day": 20,
+  "price_per_meter": 100, "standby_per_day": 2000, "move_fee": 500, "move_per_km": 100}'
+
+# Drill A and B, and plan C only if either finds a grade of 1.5.
+for hole in A B; do
+  api POST $c/holes '{"name": "'$hole'", "meters": 100, "position": {"east": 0, "north": 0},
+    "cutoff": 1.5, "odds_percent": 50}'
+  api POST $c/rigs/R1/claims '{"hole": "'$hole'"}'
+  api POST $c/rigs/R1/reports '{"hole": "'$hole'", "depth": 100}'
+done
+api POST $c/holes '{"name": "C", "meters": 200, "position": {"east": 1000, "north": 0},
+  "cutoff": 1.5, "odds_percent": 40, "drill_if": [{"hits": ["A"]}, {"hits": ["B"]}]}'
+
+api GET $c/rigs/R1/advice    # Gambling on C is expected to cost 27,600, and waiting 42,450.
+api POST $c/rigs/R1/claims '{"hole": "C"}'
+
+api PUT $c/holes/A/result '{"grade": 0.3}'    # C is still undecided.
+api PUT $c/holes/B/result '{"grade": 0.9}'    # C is canceled, and R1 has to stop.
+api POST $c/rigs/R1/reports '{"hole": "C", "depth": 60}'
+api GET $c/gambles           # The gamble lost 6,600.
+```
+
+## Routes
+
+Bodies are JSON, and an error is `{"error": CODE, "message": TEXT}`. A write may carry an
+`idempotency-key` header, so that it's safe to retry. `POST /join` and `POST /login` take a `name` and
+a `password` and return a token, which `POST /logout` ends. `POST /campaigns` starts a campaign, and
+`GET /campaigns` lists yours (pass its `next` as `?from=`). The rest are under `/campaigns/ID`.
+
+| Route | Who, besides a manager | What it does |
+|-|-|-|
+| `GET` | everyone | Shows the terms |
+| `PATCH` | | Changes `title`, `allowance_meters` or `lab_days` |
+| `GET /people` | | Lists who is in the campaign |
+| `PUT /people/NAME` | | Gives an account a `role`: `manager`, `geologist`, or `crew` with a `rig` |
+| `DELETE /people/NAME` | that person | Removes them |
+| `GET /gambles` | | Lists each gamble's odds, meters, cost and outcome (`open`, `won` or `lost`), with totals |
+| `GET /holes`, `GET /holes/HOLE` | everyone | Shows the board. `?status=` picks `certain`, `undecided` or `canceled` holes |
+| `POST /holes`, `PATCH /holes/HOLE` | geologists | Plans or replans a hole |
+| `POST /holes/HOLE/withdraw` | geologists | Cancels a hole for good |
+| `PUT /holes/HOLE/result` | geologists | Records a `grade`, and says which holes that confirmed or canceled. `"is_correction": true` replaces an earlier one |
+| `POST /rigs`, `PATCH /rigs/RIG` | | Hires a rig, or changes its prices or position |
+| `GET /rigs`, `GET /rigs/RIG` | geologists, its crew | Shows a rig, and the hole that it's on |
+| `GET /rigs/RIG/advice` | geologists, its crew | Lists an idle rig's choices, cheapest first |
+| `POST /rigs/RIG/claims` | its crew | Claims a `hole` |
+| `POST /rigs/RIG/reports` | its crew | Reports a `hole`'s whole `depth` so far. To stop short, add `"leaving"`: `"finished"` or `"released"` |
+
+A hole *hits* if its grade is at least its `cutoff`, and otherwise *misses*. `odds_percent` is the
+geologist's chance of a hit. `drill_if` is a list of cases, any one of which is enough, and each case
+lists holes that all have to hit or miss. So `[{"hits": ["A"], "misses": ["B"]}, {"hits": ["C"]}]`
+means "if A hits and B misses, or if C hits". A hole with no cases is certain.
+
+## How the choices are weighed
+
+A choice's `expected_cost` is what it's expected to spend on anything other than wanted meters.
+
+| Action | Its cost |
+|-|-|
+| `drill` a certain hole | The move |
+| `wait` for an undecided hole | Standby until its results settle it. Then the move there if it's confirmed, and otherwise to the nearest certain hole |
+| `gamble` on an undecided hole | The move. If it isn't confirmed, the meters drilled before the rig is stopped, and the move on to the nearest certain hole. If there's no certain hole, also the days of the cheapest wait that the gamble doesn't fill |
+
+This is an estimate. It looks one hole ahead, for one rig, and takes the holes' odds as independent.
+A crew may claim another hole than the one that's recommended.
+
+## What's proved, and what's tested
+
+**Proved,** for every board:
+- A condition is false exactly when no outcome of the missing results could make it true, and is met
+  only when none could make it false. A further result never undoes either, and only a correction
+  replaces a result.
+- Advice never names a hole whose condition is false, or one that was withdrawn, and no claim on one
+  is granted. The choices are listed with the cheapest first.
+- After any claim is granted, the meters committed to undecided holes are within the allowance.
+- A claim is granted only to a rig that has no hole, for a hole that has no rig. It's marked as a
+  gamble exactly if the hole is undecided.
+- A hole's depth never goes down, never passes its plan, and is the sum of what each rig drilled.
+- A campaign's rows can be opened only for someone who is part of it, or by the store's own checks.
+
+**Checked on every change to the stored data,** whichever route makes it: a new claim isn't for a
+canceled hole or over the allowance, no rig is on two holes, no hole, result, drilled meter or past
+job is removed, and terms, people, prices, plans, results and jobs are changed only by their roles.
+
+**Only tested:** loading and saving the board, and the routes around it, including under races,
+crashes and disk faults; who may read what within a campaign; that every claim that should be granted
+is, and that its hole is offered; which holes are stranded; and all of the odds and money, both in
+advice and in the manager's report. Random campaigns are compared with a plain model, and test/run.stet
+runs a board of 1,000 holes through the built server.
