@@ -116,17 +116,5 @@ pub proof fn stays_settled(cases: [Case], earlier: Assays, later: Assays) {
     (not case.is_met(earlier) or case.is_met(later))
       and (not case.is_ruled_out(earlier) or case.is_ruled_out(later))
       and not (case.is_met(later) and case.is_ruled_out(later))
-  } by {
-    case_stays_settled(case, earlier, later)
   }
-}
-
-proof fn case_stays_settled(case: Case, earlier: Assays, later: Assays) {
-  require every hole: Text {
-    not earlier.has(hole) or later.get(hole) == earlier.get(hole)
-  }
-
-  claim if case.is_met(earlier) { case.is_met(later) }
-  claim if case.is_ruled_out(earlier) { case.is_ruled_out(later) }
-  claim not (case.is_met(later) and case.is_ruled_out(later))
 }
