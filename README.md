@@ -93,14 +93,14 @@ A crew may claim another hole than the one that's recommended.
 
 **Proved,** for every board:
 - A condition is false exactly when no outcome of the missing results could make it true, and is met
-  only when none could make it false. A further result never undoes either, and only a correction
-  replaces a result.
+  only when none could make it false. A further result never undoes either, and recording a result
+  replaces an earlier one only if it's sent as a correction.
 - Advice never names a hole whose condition is false, or one that was withdrawn, and no claim on one
   is granted. The choices are listed with the cheapest first.
 - After any claim is granted, the meters committed to undecided holes are within the allowance.
 - A claim is granted only to a rig that has no hole, for a hole that has no rig. It's marked as a
   gamble exactly if the hole is undecided.
-- A hole's depth never goes down, never passes its plan, and is the sum of what each rig drilled.
+- A hole's depth never passes its plan, and is the sum of what each rig drilled. No report lowers it.
 - A campaign's rows can be opened only for someone who is part of it, or by the store's own checks.
 
 **Checked on every change to the stored data,** whichever route makes it: a new claim isn't for a

@@ -164,6 +164,8 @@ pub fn Board.grant_claim(edit self, rig_name: Str, hole_name: Str, now: Moment) 
   claim if succeeds {
     (old @holes).get(hole_name) is some(was)
       and was.job is none
+      and not was.is_withdrawn
+      and @holes.get(hole_name)?.plan == was.plan
       and any lucky: [Text] { comes_true(was.plan.drill_if, @assays, lucky) }
   }
 
