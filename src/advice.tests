@@ -1,5 +1,5 @@
 import ./condition { Case }
-import ./samples { empty_board, on_day, plan, three_holes }
+import ./samples { empty_board, on_day, plan, step_out, three_holes }
 
 // R2's choices, each as its action, its hole and its expected cost.
 fn summary(board: Board, day: Int) -> List<Text> {
@@ -62,6 +62,26 @@ test "nobody waits for a hole that isn't being drilled, or gambles on a stranded
   expect summary(board, 0) == ["drill A 600.00", "gamble C 5300.00"]
   board.withdraw("A")
   expect summary(board, 0).is_empty()
+}
+
+test "a gamble two steps out is wasted unless both steps hit" {
+  expect advise(step_out(), "R1", on_day(0)) == [
+    Choice(:gamble, "B", 10, Costs { moving: 510, standby: 12_000, wasted_drilling: 27_000 }),
+    Choice(:gamble, "C", 9, Costs { moving: 520, standby: 12_000, wasted_drilling: 27_300 }),
+    Choice(:wait, "B", 10, Costs { moving: 51, standby: 42_000 }),
+  ]
+}
+
+test "the first step's result leaves the second step's odds, or strands the hole" {
+  var board = step_out()
+  board.record_result("A", 1, false, on_day(0))
+  expect advise(board, "R1", on_day(0)).map(it => "{it.action.name} {it.hole} {it.chance_percent}")
+    == ["drill B 100.00", "gamble C 90.00"]
+
+  board.record_result("A", 0, true, on_day(0))
+  expect status_of(board.holes["B"], board.assays) is :canceled
+  expect status_of(board.holes["C"], board.assays) is :undecided
+  expect board.is_stranded(board.holes["C"]) and summary(board, 0).is_empty()
 }
 
 test "of choices that cost the same, the safer comes first" {

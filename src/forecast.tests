@@ -1,5 +1,5 @@
-import ./condition { Case }
-import ./samples { drill, either, empty_board, on_day, plan, three_holes }
+import ./condition { Case, Condition }
+import ./samples { drill, either, empty_board, on_day, plan, step_out, three_holes }
 import ./units { Percent }
 
 fn endings_of_c(board: Board, day: Int) -> List<Ending> {
@@ -43,6 +43,47 @@ test "a hole that will never be drilled neither confirms nor cancels" {
   drill(edit board, "A", 0)
   board.withdraw("B")
   expect endings_of_c(board, 0).map(ending => ending.verdict) == [:met, :unknown]
+}
+
+fn chance_of(board: Board, name: Str) -> Percentage {
+  forecast(board, board.holes[name], on_day(0)).chance_percent()
+}
+
+fn chance_if(cases: Condition) -> Percentage {
+  var board = step_out()
+  board.add_hole("D", plan(100, 0, cases))
+  chance_of(board, "D")
+}
+
+test "an undecided hole only hits or misses where it's confirmed, and a result counts once" {
+  expect chance_if([Case { hits: ["C"] }]) == 4.5
+  expect chance_if([Case { hits: ["A", "B"] }]) == 9
+  expect chance_if([Case { misses: ["B"] }]) == 1
+  expect chance_if([Case { misses: ["A"] }, Case { hits: ["B"] }]) == 99
+}
+
+test "an undecided hole is sure to give a result while it has a rig, and once it's finished" {
+  var board = step_out()
+  board.grant_claim("R2", "B", on_day(0))
+  expect chance_of(board, "C") == 90
+  board.report("R2", "B", 50, :released, on_day(0))
+  expect chance_of(board, "C") == 9
+  board.grant_claim("R2", "B", on_day(0))
+  board.report("R2", "B", 300, none, on_day(0))
+  expect chance_of(board, "C") == 90
+}
+
+test "a line of holes is exact for ten steps, and never overstated after that" {
+  var board = empty_board()
+  board.add_hole("H1", plan(100, 0, odds: 90))
+  for n in 2..=40 {
+    board.add_hole("H{n}", plan(100, 0, [Case { hits: ["H{n - 1}"] }], 90))
+  }
+
+  expect chance_of(board, "H11") == 34.87
+  for n in 2..=40 {
+    expect F64(chance_of(board, "H{n}")) <= 100 * F64(0.9).pow(F64(n - 1)) + 0.005
+  }
 }
 
 type Need = nothing | hit | miss

@@ -448,6 +448,25 @@ test "an idle rig is advised, and a canceled hole is no longer offered" with sce
   })
 }
 
+test "a hole two steps out has the same chance in advice and in the manager's report"
+    with scenarios {
+  with_server(() => {
+    team = new_team("ann")
+    expect team.plan("A", 100, 0).status() == 201
+    expect team.plan("B", 300, 100, `[{"hits":["A"]}]`).status() == 201
+    expect team.plan("C", 300, 200, `[{"hits":["B"]}]`).status() == 201
+    expect team.replan("A", `{"odds_percent":10}`).status() == 200
+    expect team.replan("B", `{"odds_percent":90}`).status() == 200
+    team.drill("R1", "A")
+
+    advice = team.crew.get("{team.at}/rigs/R1/advice")
+    expect advice.text_at("choices.1.hole") == "C"
+    expect advice.json_at("choices.1.chance_percent") == "9.00"
+    expect team.claim_hole("R1", "C").status() == 201
+    expect team.manager.get("{team.at}/gambles").json_at("gambles.0.chance_percent") == "9.00"
+  })
+}
+
 fn set_up_customer(name: Str) -> Customer {
   team = new_team(name)
   Team { at, manager, geologist, crew, .. } = team
