@@ -1,17 +1,22 @@
 // How an undecided hole is likely to be settled, and when. Each missing result is taken at the
-// geologist's odds, independently of the others. These are estimates, and never decide a status.
-import ./board { Board }
+// geologist's odds, independently of the others, in the outcomes where its hole is drilled. These
+// are estimates, and never decide a status.
+import ./board { Board, status_of }
 import ./condition { Verdict }
 import ./hole { Hole }
 import ./units { Name, Percentage }
+
+// The work doubles with each missing result that's weighed. There's room for all that one condition
+// can name.
+const max_results = 10
 
 // One way that things could turn out. `verdict` is :unknown if the results that are coming would
 // leave the hole stranded.
 pub data Ending {
   chance: F64 = 1,
   verdict: Verdict = :unknown,
-  days: F64 = 0,          // Until the last result that it takes from a hole that's under way.
-  is_dated: Bool = true,  // False if it also takes a result from a hole that nobody is drilling.
+  days: F64 = 0,          // Until the last result that it takes from a source that has a date.
+  is_dated: Bool = true,  // False if it also takes a result from a source that has none.
 }
 
 pub data Forecast { endings: List<Ending>, is_under_way: Bool }
@@ -44,17 +49,64 @@ fn days_to_result(board: Board, source: Hole, now: Moment) -> F64? {
   F64(source.plan.meters - source.depth) / F64(rig.meters_per_day) + lab_days
 }
 
-// A set of awaited holes has a bit for each.
-data Source { bit: u32, odds: F64, days: F64? }
+// Whether a hole gives a result only in the outcomes where it's confirmed itself.
+fn needs_confirming(board: Board, source: Hole) -> Bool {
+  source.finished_at is none
+    and source.job is none
+    and status_of(source, board.assays) is :undecided
+}
+
+// The holes whose results this one awaits, and could still get.
+fn direct_sources(board: Board, hole: Hole) -> List<Text> {
+  undrilled = board.undrilled_sources(hole)
+  condition.awaited_holes(hole.plan.drill_if, board.assays).filter(name => not undrilled.has(name))
+}
+
+// Adds the holes that the direct sources rest on, nearest first. One that there's no room for is
+// taken never to give a result. That can't confirm anything, so it can only lower a chance.
+fn sources_to_weigh(board: Board, direct: [Text]) -> List<Text> {
+  var names = copy direct, at = 0
+  while at < names.size < max_results {
+    source = board.holes[names[at]]
+    at += 1
+    if not needs_confirming(board, source) { continue }
+    for name in direct_sources(board, source) {
+      if names.size < max_results { names.push_unique(name) }
+    }
+  }
+
+  names
+}
+
+// A set of weighed holes has a bit for each.
 data Results { hits: u32 = 0, misses: u32 = 0 }
 
-fn bits_of(names: [Name], awaited: [Text]) -> u32 {
+data Source {
+  bit: u32,
+  number: Int,
+  odds: F64,
+  days: F64?,             // Only a direct source that's under way has a date.
+  needs: List<Results>?,  // If it needs confirming, the cases that would do that.
+}
+
+// The missing results that aren't weighed share one more bit, which no outcome sets.
+fn bits_of(names: [Name], weighed: [Text], board: Board) -> u32 {
   var bits: u32 = 0
-  for at, name in awaited {
-    if names.any(listed => listed == name) { bits |= 1 << at }
+  for name in names {
+    if not board.assays.has(name) { bits |= 1 << (weighed.find(name) else weighed.size) }
   }
 
   bits
+}
+
+// What each of a hole's open cases still needs.
+fn needs_of(board: Board, hole: Hole, weighed: [Text]) -> List<Results> {
+  condition.open_cases(hole.plan.drill_if, board.assays).map(case => {
+    Results {
+      hits: bits_of(case.hits, weighed, board),
+      misses: bits_of(case.misses, weighed, board),
+    }
+  })
 }
 
 fn judge(needs: [Results], known: Results) -> Verdict {
@@ -83,12 +135,18 @@ fn add_endings(
     return endings.push(Ending { ..so_far, verdict })
   }
 
-  Source { bit, odds, days } = sources[0]
+  // A hole that's left undrilled neither hits nor misses.
+  if sources[0].needs is some(its_needs) and judge(its_needs, known) is not :met {
+    // allow(deep-input): each level takes one source, and there are at most 10.
+    return add_endings(edit endings, needs, sources[1..], known, so_far)
+  }
+
+  Source { bit, odds, days, .. } = sources[0]
   next = Ending { ..so_far, days: days else so_far.days, is_dated: days is not none }
   hit = (odds, Results { ..known, hits: known.hits | bit })
   miss = (1 - odds, Results { ..known, misses: known.misses | bit })
   for (chance, results) in [hit, miss] {
-    // allow(deep-input): each level takes one source, and a condition has at most 10.
+    // allow(deep-input): each level takes one source, and there are at most 10.
     add_endings(edit endings, needs, sources[1..], results, Ending {
       ..next,
       chance: next.chance * chance,
@@ -99,25 +157,25 @@ fn add_endings(
 pub fn forecast(board: Board, hole: Hole, now: Moment) -> Forecast {
   require not hole.plan.drill_if.is_empty()
 
-  awaited = condition.awaited_holes(hole.plan.drill_if, board.assays)
-  undrilled = board.undrilled_sources(hole)
+  direct = direct_sources(board, hole)
+  weighed = sources_to_weigh(board, direct)
   var sources = List<Source>()
-  for at, name in awaited {
-    if undrilled.has(name) { continue }
+  for at, name in weighed {
     source = board.holes.get(name) else panic("a condition only names planned holes")
     sources.push(Source {
       bit: 1 << at,
+      number: source.number,
       odds: F64(source.plan.odds_percent) / 100,
-      days: days_to_result(board, source, now),
+      // An indirect result can't confirm or cancel the hole, so no rig waits or stops for it.
+      days: if direct.has(name) { days_to_result(board, source, now) } else { none },
+      needs: if needs_confirming(board, source) { needs_of(board, source, weighed) } else { none },
     })
   }
 
-  sources.sort_by(source => source.days else F64.infinity())
-  needs = condition.open_cases(hole.plan.drill_if, board.assays).map(case => {
-    Results { hits: bits_of(case.hits, awaited), misses: bits_of(case.misses, awaited) }
-  })
+  // A source that needs confirming has no date, so it comes after every hole that it names.
+  sources.sort_by(source => (source.days else F64.infinity(), source.number))
 
   var endings = List<Ending>()
-  add_endings(edit endings, needs, sources, Results {}, Ending {})
+  add_endings(edit endings, needs_of(board, hole, weighed), sources, Results {}, Ending {})
   Forecast { endings, is_under_way: sources.any(source => source.days is not none) }
 }
