@@ -18,9 +18,13 @@ pub fn add_routes(edit router: http.Router<Text>) {
   router.read("GET /campaigns/:campaign/rigs", list)
   router.read("GET /campaigns/:campaign/rigs/:rig", show)
   router.write("PATCH /campaigns/:campaign/rigs/:rig", change)
-  router.read("GET /campaigns/:campaign/rigs/:rig/advice", advise)
   router.write("POST /campaigns/:campaign/rigs/:rig/claims", claim_hole)
   router.write("POST /campaigns/:campaign/rigs/:rig/reports", report)
+
+  // Advice on a full board can pass the CPU limit, and a busy server would otherwise cut it off.
+  router.with(http.Options { slow: :finish }, group => {
+    group.read("GET /campaigns/:campaign/rigs/:rig/advice", advise)
+  })
 }
 
 data RigView is Json { name: Text, rig: format.Flat<Rig>, hole: HoleView? }

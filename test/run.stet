@@ -28,12 +28,12 @@ fn call(api: web.Client, method: Str, path: Url, body: Str) -> json.Doc {
 
 fn hole_name(number: Int) -> Text { number.zero_pad(32) }
 
-// Each case asks for one exact outcome of the first ten holes.
-fn largest_condition() -> List<Case> {
-  List.filled_by(16, case => {
+// Each case asks for one exact outcome of the first few holes.
+fn exact_outcomes(cases: Int, holes: Int) -> List<Case> {
+  List.filled_by(cases, case => {
     outcome = case * 61
     var hits = List<Text>(), misses = List<Text>()
-    for hole in 0..10 {
+    for hole in 0..holes {
       if ((outcome >> hole) & 1) == 1 {
         hits.push(hole_name(hole))
       } else {
@@ -45,6 +45,17 @@ fn largest_condition() -> List<Case> {
   })
 }
 
+// Holes 1 to 9 are undecided, but will be drilled whatever hole 0 finds. The rest can't be canceled
+// before hole 9's result. So each of those has 1,024 outcomes to weigh.
+fn slowest_condition(number: Int) -> List<Case> {
+  if number == 0 { return [] }
+  if number >= 10 {
+    return exact_outcomes(15, 10) + [Case { hits: [], misses: [hole_name(9)] }]
+  }
+
+  exact_outcomes(14, number) + exact_outcomes(2, 1)
+}
+
 fn fill_board(api: web.Client, id: Str) {
   rig = `{"name":"NAME","position":{"east":0,"north":0},"meters_per_day":20,`
     + `"price_per_meter":100,"standby_per_day":2000,"move_fee":500,"move_per_km":100}`
@@ -52,7 +63,6 @@ fn fill_board(api: web.Client, id: Str) {
     _ = call(api, "POST", "/campaigns/{id}/rigs", rig.replace("NAME", "R{i}"))
   }
 
-  condition = largest_condition()
   for i in 0..1_000 {
     hole = json.object()
       .put("name", hole_name(i))
@@ -60,7 +70,7 @@ fn fill_board(api: web.Client, id: Str) {
       .object("position", json.object().put("east", 100 * i).put("north", 0))
       .put("cutoff", 1)
       .put("odds_percent", 50)
-      .put("drill_if", if i < 10 { condition[..0] } else { condition[..] })
+      .put("drill_if", slowest_condition(i))
     _ = call(api, "POST", "/campaigns/{id}/holes", hole.finish())
   }
 }
@@ -90,6 +100,9 @@ fn main() {
   campaign = call(api, "POST", "/campaigns", terms)
   id = campaign.at("id").text()
   fill_board(api, id)
+
+  // The rig can drill hole 0, or gamble on any other.
+  check("choices", count_choices(api, id), 1_000)
   for hole in 0..10 {
     claim_hole(api, id, 0, hole)
     finish_hole(api, id, 0, hole)
@@ -102,10 +115,10 @@ fn main() {
   server = start()
   check("holes", count(api, "/campaigns/{id}/holes", "holes"), 1_000)
   check("rigs", count(api, "/campaigns/{id}/rigs", "rigs"), 100)
-  check("gambles", count(api, "/campaigns/{id}/gambles", "gambles"), 99)
+  check("gambles", count(api, "/campaigns/{id}/gambles", "gambles"), 9 + 99)
 
   // The idle rig can wait for each hole that's left, or gamble on it.
-  check("choices", count(api, "/campaigns/{id}/rigs/R0/advice", "choices"), 2 * 891)
+  check("choices", count_choices(api, id), 2 * 891)
 
   // No case asks for ten hits.
   for hole in 0..10 {
@@ -113,7 +126,7 @@ fn main() {
   }
 
   check("canceled holes", count(api, "/campaigns/{id}/holes?status=canceled", "holes"), 990)
-  check("choices", count(api, "/campaigns/{id}/rigs/R0/advice", "choices"), 0)
+  check("choices", count_choices(api, id), 0)
 
   // On Windows, :term is a kill.
   stopped = exec.stop(server, :term, 10s)
@@ -125,4 +138,15 @@ fn main() {
 fn count(api: web.Client, path: Url, list: Str) -> Int {
   reply = json.parse(api.get(path).body)
   reply.at(list).items().count()
+}
+
+fn count_choices(api: web.Client, id: Str) -> Int {
+  asked = Clock.monotonic()
+  choices = count(api, "/campaigns/{id}/rigs/R0/advice", "choices")
+  took = Clock.monotonic() - asked
+  if took >= 2s {
+    panic("advice took {took}, and has to take under two seconds")
+  }
+
+  choices
 }
