@@ -1,22 +1,18 @@
 # Notes
 
 ## Open questions
-1. **May a rig claim a certain hole while the allowance is exceeded?** That happens if the manager
-   lowers the allowance, or a result is corrected. SPEC.md says that the allowance is never exceeded
-   "when a new claim is granted", with no exception, so today every claim is refused until results
-   arrive or the allowance is raised. That can leave rigs standing beside work that has no risk.
-2. **What becomes of a hole that depends on a hole that will never be drilled?** Its result is
-   missing, so it's unknown and not a failure. The dependent hole therefore stays undecided, and is
-   marked as stranded until a geologist gives it another condition or withdraws it.
+None.
 
 ## Rules that must always hold
 1. A missing result is unknown, never a failure. No hole is canceled or confirmed by a result that
-   hasn't arrived, however late it is.
+   hasn't arrived, however late it is, or by odds.
 2. A hole whose condition is already false is never offered, and can't be claimed.
 3. When a claim is granted, the meters committed to undecided holes are within the allowance.
 4. No hole has two rigs, and no rig has two holes.
 5. Drilled meters are never lost or counted twice, so a gamble's cost is what was really spent.
 6. Nobody sees or changes a campaign that they aren't part of, or does another role's job in it.
+7. A hole's chance never counts on a result in an outcome where that result's hole would be left
+   undrilled.
 
 ## Other rules
 - A hole is confirmed once every result in one of its cases has arrived. So "if A hits or A misses"
@@ -24,6 +20,7 @@
 - An undecided hole commits all of its planned meters while a rig is on it, and its drilled meters
   otherwise, even once it's finished. A confirmed or canceled hole commits none.
 - The manager may lower the allowance below what's committed. Rigs that are drilling carry on.
+- While the allowance is exceeded, every claim is refused, even for a certain hole.
 - A rig stays on a canceled hole until its next report, whose meters count toward the gamble's cost.
 - A reported depth can't be lowered, and can't pass the plan. Reaching the plan finishes the hole.
 - A result needs a finished hole. A correction can reopen, confirm or cancel other holes, and
@@ -32,7 +29,10 @@
 - Once a hole has been claimed, its meters and position are fixed, and so is its condition unless
   it's stranded. Its cutoff is fixed by its result. Its odds can always change.
 - A finished hole can be withdrawn only if it's stranded. Withdrawing a hole loses its gambles.
+- A hole that depends on one that will never be drilled stays undecided, and is marked as stranded
+  until a geologist gives it another condition or withdraws it.
 - A stranded hole is left out of advice, but can still be claimed within the allowance.
+- A gamble's chance is recorded at its claim, and is never worked out again.
 - A result is expected `lab_days` after its hole is finished. A late one is expected to take as long
   again as it's late, and at least a day.
 - Waiting is advised only for a hole that awaits one that's being drilled or is at the laboratory.

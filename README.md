@@ -5,7 +5,7 @@ away. Geologists plan holes with conditions and odds. Crews ask what to do next,
 report their depth. Results confirm or cancel work, and the manager limits how many meters may be
 gambled on undecided holes, and sees what each gamble cost.
 
-NOTES.md has the open questions and the smaller rules.
+NOTES.md has the rules that must always hold, and the smaller ones.
 
 ## Running it
 
@@ -86,6 +86,19 @@ A choice's `expected_cost` is what it's expected to spend on anything other than
 | `wait` for an undecided hole | Standby until its results settle it. Then the move there if it's confirmed, and otherwise to the nearest certain hole |
 | `gamble` on an undecided hole | The move. If it isn't confirmed, the meters drilled before the rig is stopped, and the move on to the nearest certain hole. If there's no certain hole, also the days of the cheapest wait that the gamble doesn't fill |
 
+A choice's `chance_percent` is the chance that its hole is confirmed, and a claim records the same
+figure for the manager. An awaited hole that's undecided, unfinished and without a rig gives a result
+only in the outcomes where it's confirmed itself, and otherwise neither hits nor misses. So if B is
+drilled if A hits (10%), and C if B hits (90%), C's chance is 9%. An outcome that strands a hole isn't
+a confirmation, and a gamble on it wastes all of its remaining meters.
+
+**A chance is exact if it rests on at most 10 missing results.** Those are the results that the hole
+awaits, those that any undecided, unfinished hole without a rig among them awaits, and so on back.
+Each counts once, and a hole that was canceled before it was finished doesn't count. If there are
+more, the nearest 10 are weighed and the others are taken never to arrive. The chance may then be too
+low, but never too high. In a plain line of step-outs, it's 0 from the twelfth hole on, until the
+drilling comes nearer.
+
 This is an estimate. It looks one hole ahead, for one rig, and takes the holes' odds as independent.
 A crew may claim another hole than the one that's recommended.
 
@@ -110,5 +123,6 @@ job is removed, and terms, people, prices, plans, results and jobs are changed o
 **Only tested:** loading and saving the board, and the routes around it, including under races,
 crashes and disk faults; who may read what within a campaign; that every claim that should be granted
 is, and that its hole is offered; which holes are stranded; and all of the odds and money, both in
-advice and in the manager's report. Random campaigns are compared with a plain model, and test/run.stet
-runs a board of 1,000 holes through the built server.
+advice and in the manager's report. Random campaigns are compared with a plain model, and their
+chances and wasted drilling with another that plays out every outcome. test/run.stet runs a board of
+1,000 holes through the built server, and requires advice within two seconds.

@@ -235,7 +235,7 @@ test "a gamble may use all of the allowance, and no claim is granted over it" wi
     expect team.claim_hole("R1", "C").status() == 201
     expect team.at_risk() == "200.00"
 
-    // See the first open question in NOTES.md.
+    // While the allowance is exceeded, even a certain hole is refused.
     team.allow("150")
     expect team.claim_hole("R2", "A").text_at("error") == "over_allowance"
     team.allow("200")
