@@ -30,7 +30,8 @@ None.
   it's stranded. Its cutoff is fixed by its result. Its odds can always change.
 - A finished hole can be withdrawn only if it's stranded. Withdrawing a hole loses its gambles.
 - A hole that depends on one that will never be drilled stays undecided, and is marked as stranded
-  until a geologist gives it another condition or withdraws it.
+  until a geologist gives it another condition or withdraws it. A hole counts as never to be drilled
+  if it's unfinished, and is canceled or has been left for the 20th time.
 - A stranded hole is left out of advice, but can still be claimed within the allowance.
 - A gamble's chance is recorded at its claim, and is never worked out again.
 - A result is expected `lab_days` after its hole is finished. A late one is expected to take as long

@@ -94,10 +94,10 @@ a confirmation, and a gamble on it wastes all of its remaining meters.
 
 **A chance is exact if it rests on at most 10 missing results.** Those are the results that the hole
 awaits, those that any undecided, unfinished hole without a rig among them awaits, and so on back.
-Each counts once, and a hole that was canceled before it was finished doesn't count. If there are
-more, the nearest 10 are weighed and the others are taken never to arrive. The chance may then be too
-low, but never too high. In a plain line of step-outs, it's 0 from the twelfth hole on, until the
-drilling comes nearer.
+Each counts once, and a hole that was canceled or ran out of claims before it was finished doesn't
+count. If there are more, the nearest 10 are weighed and the others are taken never to arrive. The
+chance may then be too low, but never too high. In a plain line of step-outs, it's 0 from the twelfth
+hole on, until the drilling comes nearer.
 
 This is an estimate. It looks one hole ahead, for one rig, and takes the holes' odds as independent.
 A crew may claim another hole than the one that's recommended.

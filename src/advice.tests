@@ -65,6 +65,22 @@ test "nobody waits for a hole that isn't being drilled, or gambles on a stranded
   expect summary(board, 0).is_empty()
 }
 
+test "no chance counts on a hole that has been left for the last time" {
+  var board = empty_board()
+  board.add_hole("A", plan(100, 0))
+  board.add_hole("C", plan(100, 0, [Case { hits: ["A"] }]))
+  for _ in 0..20 {
+    board.grant_claim("R1", "A", on_day(0))
+    expect not board.is_stranded(board.holes["C"])
+    board.report("R1", "A", 10, :released, on_day(0))
+  }
+
+  expect summary(board, 0) == []
+  expect board.is_stranded(board.holes["C"])
+  board.grant_claim("R2", "C", on_day(0))
+  expect board.holes["C"].job?.gamble_chance == 0
+}
+
 test "a gamble two steps out is wasted unless both steps hit" {
   expect advise(step_out(), "R1", on_day(0)) == [
     Choice(:gamble, "B", 10, Costs { moving: 510, standby: 12_000, wasted_drilling: 27_000 }),

@@ -56,11 +56,15 @@ pub fn Board.add_hole(edit self, name: Str, plan: Plan) {
   @holes[name] = Hole(number, plan)
 }
 
-// Of the holes whose results this one awaits, those that were canceled before they were finished.
+fn is_out_of_claims(hole: Hole) -> Bool { hole.past_jobs.size >= max_claims_per_hole }
+
+// Of the holes whose results this one awaits, those that were canceled or ran out of claims before
+// they were finished.
 pub fn Board.undrilled_sources(self, hole: Hole) -> List<Text> {
   condition.awaited_holes(hole.plan.drill_if, @assays).filter(name => {
     source = @holes.get(name) else panic("a condition only names planned holes")
-    source.finished_at is none and status_of(source, @assays) is :canceled
+    source.finished_at is none
+      and (status_of(source, @assays) is :canceled or is_out_of_claims(source))
   })
 }
 
@@ -146,7 +150,7 @@ pub fn claim_refusal(hole: Hole, status: Status, spare: Meters) -> Refusal? {
   if status is :canceled { return :hole_canceled }
   if hole.job is not none { return :hole_taken }
   if hole.finished_at is not none { return :hole_finished }
-  if hole.past_jobs.size >= max_claims_per_hole { return :too_many_claims }
+  if is_out_of_claims(hole) { return :too_many_claims }
 
   added: Meters = if status is :undecided { hole.plan.meters - hole.committed_meters() } else { 0 }
   if added > spare { :over_allowance } else { none }
