@@ -39,8 +39,22 @@ pub fn status_of(hole: Hole, assays: Assays) -> Status {
   }
 }
 
+spec fn Board.differs_only_in(self, earlier: Board, hole: Str) -> Bool {
+  identical(self, Board { ..earlier, holes: @holes }) and every other: Text {
+    other == hole or @holes.get(other) == earlier.holes.get(other)
+  }
+}
+
 // Naming only earlier holes keeps two holes from waiting for each other.
+spec fn Board.names_earlier_holes(self, cases: [Case], number: Int) -> Bool {
+  every name in condition.named_holes(cases) {
+    @holes.get(name) is some(source) and source.number < number
+  }
+}
+
 fn Board.check_condition(self, cases: [Case], number: Int) {
+  claim succeeds == @names_earlier_holes(cases, number)
+
   for name in condition.named_holes(cases) {
     source = @holes.get(name) else fail Refusal.bad_condition
     if source.number >= number { fail Refusal.bad_condition }
@@ -48,6 +62,13 @@ fn Board.check_condition(self, cases: [Case], number: Int) {
 }
 
 pub fn Board.add_hole(edit self, name: Str, plan: Plan) {
+  claim if succeeds {
+    not (old @holes).has(name) and @holes.get(name)?.plan == plan
+  }
+
+  claim @differs_only_in(old self, name)
+  claim committed_to_undecided(@holes, @assays) == committed_to_undecided(old @holes, @assays)
+
   if @holes.has(name) { fail Refusal.name_taken }
   if @holes.size >= max_holes { fail Refusal.too_many_holes }
 
@@ -58,9 +79,21 @@ pub fn Board.add_hole(edit self, name: Str, plan: Plan) {
 
 fn is_out_of_claims(hole: Hole) -> Bool { hole.past_jobs.size >= max_claims_per_hole }
 
+spec fn Board.could_be_finished(self, name: Str) -> Bool {
+  hole = @holes.get(name) else return false
+  hole.finished_at is not none
+    or (status_of(hole, @assays) is not :canceled and hole.past_jobs.size < 20)
+}
+
 // Of the holes whose results this one awaits, those that were canceled or ran out of claims before
 // they were finished.
 pub fn Board.undrilled_sources(self, hole: Hole) -> List<Text> {
+  claim every name: Text {
+    result.has(name)
+      == (condition.awaited_holes(hole.plan.drill_if, @assays).has(name)
+        and not @could_be_finished(name))
+  }
+
   condition.awaited_holes(hole.plan.drill_if, @assays).filter(name => {
     source = @holes.get(name) else panic("a condition only names planned holes")
     source.finished_at is none
@@ -68,16 +101,59 @@ pub fn Board.undrilled_sources(self, hole: Hole) -> List<Text> {
   })
 }
 
+// Whether a hole has this result, or has none and could still be given one.
+spec fn Board.could_give(self, name: Str, is_hit: Bool) -> Bool {
+  if @assays.get(name) is some(assay) { return (assay.grade >= assay.cutoff) == is_hit }
+  @could_be_finished(name)
+}
+
+spec fn Board.could_meet(self, case: Case) -> Bool {
+  (every name in case.hits { @could_give(name, true) })
+    and every name in case.misses { @could_give(name, false) }
+}
+
 // A stranded hole is undecided, and can't be confirmed without a result that isn't coming. That
 // result is still unknown and not a miss, so it's for a geologist to say what happens next.
 pub fn Board.is_stranded(self, hole: Hole) -> Bool {
-  status_of(hole, @assays) is :undecided
-    and not condition.is_reachable(hole.plan.drill_if, @assays, @undrilled_sources(hole))
+  claim result
+    == (status_of(hole, @assays) is :undecided
+      and not any case in hole.plan.drill_if { @could_meet(case) })
+
+  if status_of(hole, @assays) is not :undecided { return false }
+  undrilled = @undrilled_sources(hole)
+  prove every case in hole.plan.drill_if {
+    @could_meet(case) == case.is_reachable(@assays, undrilled)
+  }
+
+  not hole.plan.drill_if.any(case => case.is_reachable(@assays, undrilled))
 }
 
 // Once a hole has been claimed, the allowance and the manager's report rest on its plan. So a lost
 // gamble can't be rewritten as a won one, and a granted one can't grow.
+spec fn Board.may_replan(self, name: Str, plan: Plan) -> Bool {
+  hole = @holes.get(name) else return false
+  if not @names_earlier_holes(plan.drill_if, hole.number) { return false }
+  if hole.job is none and hole.past_jobs.size == 0 { return true }
+  if plan.meters != hole.plan.meters or plan.position != hole.plan.position { return false }
+  if plan.cutoff != hole.plan.cutoff and @assays.has(name) { return false }
+  plan.drill_if == hole.plan.drill_if or @is_stranded(hole)
+}
+
 pub fn Board.replan(edit self, name: Str, plan: Plan) {
+  claim succeeds == (old self).may_replan(name, plan)
+  claim if succeeds { @holes.get(name)?.plan == plan }
+  claim if fails { identical(self, old self) }
+  claim @differs_only_in(old self, name)
+
+  // No plan gets around the allowance, by adding to what's committed without a claim.
+  claim committed_to_undecided(@holes, @assays) <= committed_to_undecided(old @holes, @assays)
+
+  // No plan changes the outcome of a gamble that's been won or lost.
+  claim if (old @holes).get(name) is some(was) and was.was_claimed() {
+    status_of(was, @assays) is :undecided
+      or status_of(@holes[name], @assays) == status_of(was, @assays)
+  }
+
   hole = @holes.get(name) else fail Refusal.no_such_hole
   @check_condition(plan.drill_if, hole.number)
   if hole.was_claimed() {
@@ -94,6 +170,13 @@ pub fn Board.replan(edit self, name: Str, plan: Plan) {
 // Cancels a hole for good. A finished one has no work left to cancel, unless it's stranded and
 // would otherwise hold its share of the allowance forever.
 pub fn Board.withdraw(edit self, name: Str) {
+  claim succeeds
+    == ((old @holes).get(name) is some(was)
+      and (was.finished_at is none or was.is_withdrawn or (old self).is_stranded(was)))
+  claim if succeeds { @holes[name].is_withdrawn }
+  claim @differs_only_in(old self, name)
+  claim committed_to_undecided(@holes, @assays) <= committed_to_undecided(old @holes, @assays)
+
   hole = @holes.get(name) else fail Refusal.no_such_hole
   if hole.is_withdrawn { return }
   if hole.finished_at is not none and not @is_stranded(hole) { fail Refusal.hole_finished }
@@ -215,6 +298,15 @@ pub type Leaving = finished | released
 // A rig stays on a hole that's been canceled until its next report, so that the meters it drilled
 // before it heard are counted.
 pub fn Board.report(edit self, rig: Str, name: Str, depth: Depth, leaving: Leaving?, now: Moment) {
+  claim succeeds
+    == ((old @holes).get(name) is some(was)
+      and was.job?.rig == rig
+      and was.depth <= depth <= was.plan.meters
+      and (depth > 0 or leaving != :finished))
+  claim if succeeds { @holes[name].depth == depth }
+  claim @differs_only_in(old self, name)
+  claim committed_to_undecided(@holes, @assays) <= committed_to_undecided(old @holes, @assays)
+
   edit hole = @holes.get(name) else fail Refusal.no_such_hole
   if hole.job?.rig != rig { fail Refusal.not_on_hole }
   if leaving == :finished and depth == 0 { fail Refusal.no_core }

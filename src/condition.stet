@@ -27,11 +27,48 @@ pub type Condition = List<Case>
   where it.size <= max_cases and named_holes(it).size <= max_holes,
     "can have at most 16 cases, which name at most 10 holes between them"
 
+spec fn lists(holes: [Name], name: Str) -> Bool {
+  any hole in holes { hole == name }
+}
+
+spec fn Case.names(self, name: Str) -> Bool { lists(@hits, name) or lists(@misses, name) }
+
 pub fn named_holes(cases: [Case]) -> List<Text> {
+  claim every name: Text {
+    result.has(name) == any case in cases { case.names(name) }
+  }
+
+  // An index on these loops would change the test of a stored Condition, so the proof counts.
   var names = List<Text>()
+  spec var done = 0
   for case in cases {
-    for hole in case.hits { names.push_unique(hole) }
-    for hole in case.misses { names.push_unique(hole) }
+    invariant every name: Text {
+      names.has(name) == any earlier in cases[..done] { earlier.names(name) }
+    }
+
+    spec before = names
+    spec var hits = 0
+    for hole in case.hits {
+      invariant every name: Text {
+        names.has(name) == (before.has(name) or lists(case.hits[..hits], name))
+      }
+
+      names.push_unique(hole)
+      spec hits += 1
+    }
+
+    spec with_hits = names
+    spec var misses = 0
+    for hole in case.misses {
+      invariant every name: Text {
+        names.has(name) == (with_hits.has(name) or lists(case.misses[..misses], name))
+      }
+
+      names.push_unique(hole)
+      spec misses += 1
+    }
+
+    spec done += 1
   }
 
   names
@@ -94,12 +131,21 @@ pub fn open_cases(cases: [Case], assays: Assays) -> List<Case> {
 }
 
 // Whether a case could still be met, if the holes in `undrilled` never have a result.
-pub fn is_reachable(cases: [Case], assays: Assays, undrilled: [Text]) -> Bool {
-  open_cases(cases, assays).any(case => not named_holes([case]).any(hole => undrilled.has(hole)))
+pub fn Case.is_reachable(self, assays: Assays, undrilled: [Text]) -> Bool {
+  not @is_ruled_out(assays)
+    and not @hits.any(hole => undrilled.has(hole))
+    and not @misses.any(hole => undrilled.has(hole))
 }
 
 // The holes whose missing results could still settle the condition.
 pub fn awaited_holes(cases: [Case], assays: Assays) -> List<Text> {
+  claim every name: Text {
+    result.has(name)
+      == (verdict(cases, assays) is :unknown
+        and not assays.has(name)
+        and any case in cases { not case.is_ruled_out(assays) and case.names(name) })
+  }
+
   if verdict(cases, assays) is not :unknown { return [] }
   named_holes(open_cases(cases, assays)).filter(hole => not assays.has(hole))
 }

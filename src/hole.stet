@@ -38,6 +38,13 @@ pub type Hole {
   claim @depth <= @plan.meters
   claim every method { @depth >= old @depth }
 
+  // From its first claim on, a hole keeps its meters and its position.
+  claim every method {
+    if (old self).was_claimed() {
+      @was_claimed() and @plan.meters == old @plan.meters and @plan.position == old @plan.position
+    }
+  }
+
 pub Hole is store.Row
 
 pub fn Hole.new(number: Int, plan: Plan) -> Hole { Hole { number, plan } }
@@ -50,7 +57,8 @@ pub fn Hole.jobs(self) -> List<Job> {
 }
 
 pub fn Hole.replan(edit self, plan: Plan) {
-  require plan.meters >= @depth
+  proved require not @was_claimed()
+    or (plan.meters == @plan.meters and plan.position == @plan.position)
 
   @plan = plan
 }
