@@ -4,7 +4,7 @@ import server/saved_state { Tx }
 import server/store
 import ./board { Board, status_of }
 import ./condition { Assay }
-import ./hole { Hole }
+import ./hole { Hole, Job }
 import ./rig { Rig }
 import ./campaign { Campaign, Role, Seat }
 
@@ -127,6 +127,19 @@ pub State is saved_state.Stored {
 
     tx.guard_rule("only a geologist or a manager plans or withdraws a hole", plans_by_planner)
 
+    plans_are_kept = holes.all_changes(before.holes, ((id, name), was, now) => {
+      reader = private_rows.read_as(id)
+      old_hole = was?.read(reader) else return true
+      if old_hole.job is none and old_hole.past_jobs.is_empty() { return true }
+      plan = now?.read(reader)?.plan else return false
+      plan.meters == old_hole.plan.meters
+        and plan.position == old_hole.plan.position
+        and (plan.drill_if == old_hole.plan.drill_if or before.board(reader).is_stranded(old_hole))
+        and (plan.cutoff == old_hole.plan.cutoff or not before.assays.has((id, name)))
+    })
+
+    tx.guard_rule("a claimed hole keeps its plan, apart from what may change", plans_are_kept)
+
     results_by_geologist = assays.all_changes(before.assays, ((id, _), _, now) => {
       now is not none and before.role(private_rows.read_as(id), user) is some(:manager | :geologist)
     })
@@ -135,6 +148,25 @@ pub State is saved_state.Stored {
       "only a geologist or a manager records a result, and none is removed",
       results_by_geologist,
     )
+
+    results_fit_holes = assays.all_changes(before.assays, (key, _, now) => {
+      reader = private_rows.read_as(key.0)
+      assay = now?.read(reader) else return true
+      hole = opened(holes.get(key) else return false, reader)
+      hole.finished_at is not none and assay.cutoff == hole.plan.cutoff
+    })
+
+    tx.guard_rule("a result is for a finished hole, and has its cutoff", results_fit_holes)
+
+    endings_are_kept = holes.all_changes(before.holes, ((id, _), was, now) => {
+      reader = private_rows.read_as(id)
+      old_hole = was?.read(reader) else return true
+      hole = now?.read(reader) else return false
+      (hole.is_withdrawn or not old_hole.is_withdrawn)
+        and (old_hole.finished_at is none or hole.finished_at == old_hole.finished_at)
+    })
+
+    tx.guard_rule("a hole stays withdrawn, and stays finished", endings_are_kept)
 
     work_is_kept = holes.all_changes(before.holes, ((id, _), was, now) => {
       reader = private_rows.read_as(id)
@@ -145,6 +177,17 @@ pub State is saved_state.Stored {
     })
 
     tx.guard_rule("no hole, drilled meter or past job is removed", work_is_kept)
+
+    jobs_are_kept = holes.all_changes(before.holes, ((id, _), was, now) => {
+      reader = private_rows.read_as(id)
+      old_hole = was?.read(reader) else return true
+      old_job = old_hole.job else return true
+      jobs = now?.read(reader).map(hole => hole.jobs()) else return false
+      job = jobs.get(old_hole.past_jobs.size) else return false
+      job.meters >= old_job.meters and job == Job { ..old_job, meters: job.meters }
+    })
+
+    tx.guard_rule("a job keeps its rig, its prices, its chance and its meters", jobs_are_kept)
 
     work_by_crew = holes.all_changes(before.holes, ((id, _), was, now) => {
       reader = private_rows.read_as(id)

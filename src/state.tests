@@ -116,12 +116,18 @@ test "no drilled meter or past job is removed" {
   expect who_may(state, after => after.set_hole("A", Hole(0, plan))).is_empty()
 }
 
+fn finished(take hole: Hole) -> Hole {
+  hole.finish(Moment.epoch())
+  hole
+}
+
 fn State.miss_a(edit self) {
   @assays.put(("c", "A"), Private("c", Assay { grade: 0, cutoff: 1, arrived_at: Moment.epoch() }))
 }
 
 test "only a geologist or a manager records a result, and none is removed" {
   var state = sample()
+  state.set_hole("A", finished(claimed(Hole(0, plan))))
   expect who_may(state, after => after.miss_a()) == ["manager", "geologist"]
   state.miss_a()
   expect who_may(state, after => after.assays.remove(("c", "A"))).is_empty()
@@ -148,4 +154,79 @@ test "only a rig's crew or a manager claims or reports for it" {
   state.seat("crew", Seat { role: :crew, rig: "R2" })
   hole.deepen_to(10)
   expect who_may(state, after => after.set_hole("A", hole)) == ["manager"]
+}
+
+// Who may give the claimed hole B this plan. It's built afresh, since `Hole.replan` would refuse.
+fn who_may_replan(state: State, new_plan: Plan) -> List<Text> {
+  who_may(state, after => after.set_hole("B", claimed(Hole(1, new_plan))))
+}
+
+test "a claimed hole keeps its meters, position and condition" {
+  var state = sample()
+  state.set_hole("B", claimed(gamble))
+  changed = each(
+    Plan { ..gamble.plan, meters: 99 },
+    Plan { ..gamble.plan, meters: 101 },
+    Plan { ..gamble.plan, position: Position { east: 0, north: 1 } },
+    Plan { ..gamble.plan, drill_if: [] },
+  )
+
+  expect who_may_replan(state, changed).is_empty()
+  expect who_may_replan(state, Plan { ..gamble.plan, odds_percent: 9, cutoff: 2 })
+    == ["manager", "geologist"]
+
+  // It's the same once its rig has left.
+  var left = claimed(gamble), replanned = claimed(Hole(1, changed))
+  left.release()
+  replanned.release()
+  state.set_hole("B", left)
+  expect who_may(state, after => after.set_hole("B", replanned)).is_empty()
+}
+
+test "a stranded hole may have another condition, and no more meters" {
+  var state = sample(), withdrawn = Hole(0, plan)
+  withdrawn.withdraw()
+  state.set_hole("A", withdrawn)
+  state.set_hole("B", claimed(gamble))
+  expect who_may_replan(state, plan) == ["manager", "geologist"]
+  expect who_may_replan(state, Plan { ..plan, meters: 101 }).is_empty()
+}
+
+test "a result is for a finished hole, and has the cutoff that the hole then keeps" {
+  var state = sample()
+  expect who_may(state, after => after.miss_a()).is_empty()
+
+  stricter = finished(claimed(Hole(0, Plan { ..plan, cutoff: 2 })))
+  state.set_hole("A", stricter)
+  expect who_may(state, after => after.miss_a()).is_empty()
+
+  state.set_hole("A", finished(claimed(Hole(0, plan))))
+  expect who_may(state, after => after.set_hole("A", stricter)) == ["manager", "geologist"]
+  state.miss_a()
+  expect who_may(state, after => after.set_hole("A", stricter)).is_empty()
+}
+
+test "a hole stays withdrawn, and stays finished" {
+  var state = sample(), withdrawn = Hole(0, plan)
+  withdrawn.withdraw()
+  state.set_hole("A", each(withdrawn, finished(Hole(0, plan))))
+  expect who_may(state, after => after.set_hole("A", Hole(0, plan))).is_empty()
+}
+
+test "a job keeps its rig, its prices and its chance, even as it ends" {
+  var state = sample(), hole = Hole(0, plan)
+  state.set_hole("A", claimed(hole))
+  job = claimed(hole).job else panic("it was just claimed")
+  hole.start(
+    each(
+      Job { ..job, rig: "R2" },
+      Job { ..job, price_per_meter: 1 },
+      Job { ..job, move_cost: 1 },
+      Job { ..job, gamble_chance: 50 },
+    )
+  )
+
+  if each(false, true) { hole.release() }
+  expect who_may(state, after => after.set_hole("A", hole)).is_empty()
+  expect who_may(state, after => after.set_hole("A", Hole(0, plan))).is_empty()
 }
