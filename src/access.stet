@@ -67,10 +67,14 @@ pub fn Viewer.people(self, state: State) -> List<(Text, Seat)> {
 pub fn Viewer.board(self, state: State) -> Board { state.board(@reader) }
 
 // Makes one change to the board, saves it, and returns the board as it then is.
-pub fn Viewer.change_board(self, edit state: State, change: fn(edit Board) fails Refusal) -> Board {
+pub inline fn Viewer.change_board(
+  self,
+  edit state: State,
+  change: fn(edit Board) fails Refusal,
+) -> Board {
   before = state.board(@reader)
   var after = copy before
   change(edit after) catch refusal { fail refusal.to_error() }
-  state.save_board(@reader.owner, before, after)
+  state.save_board(@reader, before, after)
   after
 }

@@ -45,6 +45,14 @@ spec fn Board.differs_only_in(self, earlier: Board, hole: Str) -> Bool {
   }
 }
 
+pub spec fn Board.keeps_work_of(self, earlier: Board) -> Bool {
+  every name: Text {
+    if earlier.holes.get(name) is some(was) {
+      @holes.get(name) is some(hole) and hole.keeps_work_of(was)
+    }
+  }
+}
+
 // Naming only earlier holes keeps two holes from waiting for each other.
 spec fn Board.names_earlier_holes(self, cases: [Case], number: Int) -> Bool {
   every name in condition.named_holes(cases) {
@@ -66,7 +74,7 @@ pub fn Board.add_hole(edit self, name: Str, plan: Plan) {
     not (old @holes).has(name) and @holes.get(name)?.plan == plan
   }
 
-  claim @differs_only_in(old self, name)
+  claim @differs_only_in(old self, name) and @keeps_work_of(old self)
   claim committed_to_undecided(@holes, @assays) == committed_to_undecided(old @holes, @assays)
 
   if @holes.has(name) { fail Refusal.name_taken }
@@ -143,7 +151,7 @@ pub fn Board.replan(edit self, name: Str, plan: Plan) {
   claim succeeds == (old self).may_replan(name, plan)
   claim if succeeds { @holes.get(name)?.plan == plan }
   claim if fails { identical(self, old self) }
-  claim @differs_only_in(old self, name)
+  claim @differs_only_in(old self, name) and @keeps_work_of(old self)
 
   // No plan gets around the allowance, by adding to what's committed without a claim.
   claim committed_to_undecided(@holes, @assays) <= committed_to_undecided(old @holes, @assays)
@@ -174,7 +182,7 @@ pub fn Board.withdraw(edit self, name: Str) {
     == ((old @holes).get(name) is some(was)
       and (was.finished_at is none or was.is_withdrawn or (old self).is_stranded(was)))
   claim if succeeds { @holes[name].is_withdrawn }
-  claim @differs_only_in(old self, name)
+  claim @differs_only_in(old self, name) and @keeps_work_of(old self)
   claim committed_to_undecided(@holes, @assays) <= committed_to_undecided(old @holes, @assays)
 
   hole = @holes.get(name) else fail Refusal.no_such_hole
@@ -245,7 +253,7 @@ pub fn Board.grant_claim(edit self, rig_name: Str, hole_name: Str, now: Moment) 
     committed_to_undecided(@holes, @assays) <= @terms.allowance_meters.units
   }
 
-  claim @terms == old @terms and identical(@assays, old @assays)
+  claim @terms == old @terms and identical(@assays, old @assays) and @keeps_work_of(old self)
 
   // The hole could still be wanted and had no rig, and the rig had no hole.
   claim if succeeds {
@@ -304,7 +312,7 @@ pub fn Board.report(edit self, rig: Str, name: Str, depth: Depth, leaving: Leavi
       and was.depth <= depth <= was.plan.meters
       and (depth > 0 or leaving != :finished))
   claim if succeeds { @holes[name].depth == depth }
-  claim @differs_only_in(old self, name)
+  claim @differs_only_in(old self, name) and @keeps_work_of(old self)
   claim committed_to_undecided(@holes, @assays) <= committed_to_undecided(old @holes, @assays)
 
   edit hole = @holes.get(name) else fail Refusal.no_such_hole

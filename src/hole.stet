@@ -36,14 +36,21 @@ pub type Hole {
   // Every drilled meter belongs to exactly one job.
   claim @depth.units == @past_jobs.sum(job => job.meters.units) + (@job?.meters.units else 0)
   claim @depth <= @plan.meters
-  claim every method { @depth >= old @depth }
+  claim every method { @keeps_work_of(old self) }
 
-  // From its first claim on, a hole keeps its meters and its position.
-  claim every method {
-    if (old self).was_claimed() {
-      @was_claimed() and @plan.meters == old @plan.meters and @plan.position == old @plan.position
-    }
+// No meter or job is taken back, and a job only gains meters. From its first claim on, a hole keeps
+// its planned meters and its position.
+pub spec fn Hole.keeps_work_of(self, earlier: Hole) -> Bool {
+  if @depth < earlier.depth or not earlier.past_jobs.is_prefix_of(@past_jobs) { return false }
+  if earlier.job is some(was) {
+    successor = @past_jobs.get(earlier.past_jobs.size) else @job
+    job = successor else return false
+    if job.meters < was.meters or job != Job { ..was, meters: job.meters } { return false }
   }
+
+  not earlier.was_claimed()
+    or (@plan.meters == earlier.plan.meters and @plan.position == earlier.plan.position)
+}
 
 pub Hole is store.Row
 

@@ -56,9 +56,23 @@ pub fn State.campaign(self, reader: Reader) -> Campaign {
   opened(@campaigns.get(reader.owner) else panic("campaigns are never removed"), reader)
 }
 
+// Whether the board has just the campaign's stored holes.
+pub spec fn State.holds(self, board: Board, reader: Reader) -> Bool {
+  every name: Text {
+    board.holes.get(name) == @holes.row((reader.owner, name))?.read(reader)
+  }
+}
+
 pub fn State.board(self, reader: Reader) -> Board {
+  claim @holds(result, reader)
+
   var board = Board { terms: @campaign(reader).terms }
   for row in @holes.all().under(reader.owner) {
+    invariant every name: Text {
+      _rest.rows_left().has((reader.owner, name))
+        or board.holes.get(name) == @holes.row((reader.owner, name))?.read(reader)
+    }
+
     board.holes[row.key().1] = opened(row.value(), reader)
   }
 
@@ -74,7 +88,16 @@ pub fn State.board(self, reader: Reader) -> Board {
 }
 
 // Writes just the rows that differ. Nothing is ever taken off a board.
-pub fn State.save_board(edit self, id: Str, before: Board, after: Board) {
+pub fn State.save_board(edit self, reader: Reader, before: Board, after: Board) {
+  proved require @holds(before, reader), after.keeps_work_of(before)
+  claim every key: (Text, Text) {
+    @holes.row(key) == (old @holes).row(key)
+      or (key.0 == reader.owner
+        and @holes.row(key)?.read(reader) is some(hole)
+        and if (old @holes).row(key)?.read(reader) is some(was) { hole.keeps_work_of(was) })
+  }
+
+  id = reader.owner
   for name, hole in after.holes {
     if before.holes.get(name) != hole { @holes.put((id, name), Private(id, hole)) }
   }
@@ -127,18 +150,27 @@ pub State is saved_state.Stored {
 
     tx.guard_rule("only a geologist or a manager plans or withdraws a hole", plans_by_planner)
 
+    sizes_are_kept = holes.all_changes(before.holes, ((id, _), was, now) => {
+      reader = private_rows.read_as(id)
+      old_hole = was?.read(reader) else return true
+      if old_hole.job is none and old_hole.past_jobs.is_empty() { return true }
+      plan = now?.read(reader)?.plan else return false
+      plan.meters == old_hole.plan.meters and plan.position == old_hole.plan.position
+    })
+
+    kept_sizes = tx.keeps_rule("a claimed hole keeps its meters and position", sizes_are_kept)
+    proved require kept_sizes
+
     plans_are_kept = holes.all_changes(before.holes, ((id, name), was, now) => {
       reader = private_rows.read_as(id)
       old_hole = was?.read(reader) else return true
       if old_hole.job is none and old_hole.past_jobs.is_empty() { return true }
       plan = now?.read(reader)?.plan else return false
-      plan.meters == old_hole.plan.meters
-        and plan.position == old_hole.plan.position
-        and (plan.drill_if == old_hole.plan.drill_if or before.board(reader).is_stranded(old_hole))
+      (plan.drill_if == old_hole.plan.drill_if or before.board(reader).is_stranded(old_hole))
         and (plan.cutoff == old_hole.plan.cutoff or not before.assays.has((id, name)))
     })
 
-    tx.guard_rule("a claimed hole keeps its plan, apart from what may change", plans_are_kept)
+    tx.guard_rule("a claimed hole keeps its condition, and a result's cutoff", plans_are_kept)
 
     results_by_geologist = assays.all_changes(before.assays, ((id, _), _, now) => {
       now is not none and before.role(private_rows.read_as(id), user) is some(:manager | :geologist)
@@ -176,18 +208,20 @@ pub State is saved_state.Stored {
         and hole.past_jobs.first_items(old_hole.past_jobs.size) == old_hole.past_jobs
     })
 
-    tx.guard_rule("no hole, drilled meter or past job is removed", work_is_kept)
+    kept_work = tx.keeps_rule("no hole, drilled meter or past job is removed", work_is_kept)
+    proved require kept_work
 
     jobs_are_kept = holes.all_changes(before.holes, ((id, _), was, now) => {
       reader = private_rows.read_as(id)
       old_hole = was?.read(reader) else return true
       old_job = old_hole.job else return true
-      jobs = now?.read(reader).map(hole => hole.jobs()) else return false
-      job = jobs.get(old_hole.past_jobs.size) else return false
+      hole = now?.read(reader) else return false
+      job = hole.past_jobs.get(old_hole.past_jobs.size) else hole.job else return false
       job.meters >= old_job.meters and job == Job { ..old_job, meters: job.meters }
     })
 
-    tx.guard_rule("a job keeps its rig, its prices, its chance and its meters", jobs_are_kept)
+    kept_jobs = tx.keeps_rule("a job keeps its rig, prices, chance and meters", jobs_are_kept)
+    proved require kept_jobs
 
     work_by_crew = holes.all_changes(before.holes, ((id, _), was, now) => {
       reader = private_rows.read_as(id)
