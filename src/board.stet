@@ -45,7 +45,10 @@ spec fn Board.differs_only_in(self, earlier: Board, hole: Str) -> Bool {
   }
 }
 
+// No hole, rig or result is removed, and each hole keeps its work.
 pub spec fn Board.keeps_work_of(self, earlier: Board) -> Bool {
+  if any name: Text { earlier.rigs.has(name) and not @rigs.has(name) } { return false }
+  if any name: Text { earlier.assays.has(name) and not @assays.has(name) } { return false }
   every name: Text {
     if earlier.holes.get(name) is some(was) {
       @holes.get(name) is some(hole) and hole.keeps_work_of(was)

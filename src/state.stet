@@ -56,15 +56,22 @@ pub fn State.campaign(self, reader: Reader) -> Campaign {
   opened(@campaigns.get(reader.owner) else panic("campaigns are never removed"), reader)
 }
 
-// Whether the board has just the campaign's stored holes.
+// Whether the board has just the campaign's stored holes, rigs and results.
 pub spec fn State.holds(self, board: Board, reader: Reader) -> Bool {
-  every name: Text {
+  (every name: Text {
     board.holes.get(name) == @holes.row((reader.owner, name))?.read(reader)
-  }
+  })
+    and (every name: Text {
+      board.rigs.get(name) == @rigs.row((reader.owner, name))?.read(reader)
+    })
+    and every name: Text {
+      board.assays.get(name) == @assays.row((reader.owner, name))?.read(reader)
+    }
 }
 
 pub fn State.board(self, reader: Reader) -> Board {
   claim @holds(result, reader)
+  claim result.terms == @campaigns.row(reader.owner)?.read(reader)?.terms
 
   var board = Board { terms: @campaign(reader).terms }
   for row in @holes.all().under(reader.owner) {
@@ -77,10 +84,20 @@ pub fn State.board(self, reader: Reader) -> Board {
   }
 
   for row in @rigs.all().under(reader.owner) {
+    invariant every name: Text {
+      _rest.rows_left().has((reader.owner, name))
+        or board.rigs.get(name) == @rigs.row((reader.owner, name))?.read(reader)
+    }
+
     board.rigs[row.key().1] = opened(row.value(), reader)
   }
 
   for row in @assays.all().under(reader.owner) {
+    invariant every name: Text {
+      _rest.rows_left().has((reader.owner, name))
+        or board.assays.get(name) == @assays.row((reader.owner, name))?.read(reader)
+    }
+
     board.assays[row.key().1] = opened(row.value(), reader)
   }
 
@@ -90,6 +107,16 @@ pub fn State.board(self, reader: Reader) -> Board {
 // Writes just the rows that differ. Nothing is ever taken off a board.
 pub fn State.save_board(edit self, reader: Reader, before: Board, after: Board) {
   proved require @holds(before, reader), after.keeps_work_of(before)
+  claim @holds(after, reader)
+
+  // No other campaign's row changes.
+  claim every key: (Text, Text) {
+    key.0 == reader.owner
+      or (@holes.row(key) == (old @holes).row(key)
+        and @rigs.row(key) == (old @rigs).row(key)
+        and @assays.row(key) == (old @assays).row(key))
+  }
+
   claim every key: (Text, Text) {
     @holes.row(key) == (old @holes).row(key)
       or (key.0 == reader.owner
@@ -99,14 +126,29 @@ pub fn State.save_board(edit self, reader: Reader, before: Board, after: Board) 
 
   id = reader.owner
   for name, hole in after.holes {
+    invariant every other: Text {
+      @holes.row((id, other))?.read(reader)
+        == if _rest.has(other) { before.holes.get(other) } else { after.holes.get(other) }
+    }
+
     if before.holes.get(name) != hole { @holes.put((id, name), Private(id, hole)) }
   }
 
   for name, rig in after.rigs {
+    invariant every other: Text {
+      @rigs.row((id, other))?.read(reader)
+        == if _rest.has(other) { before.rigs.get(other) } else { after.rigs.get(other) }
+    }
+
     if before.rigs.get(name) != rig { @rigs.put((id, name), Private(id, rig)) }
   }
 
   for name, assay in after.assays {
+    invariant every other: Text {
+      @assays.row((id, other))?.read(reader)
+        == if _rest.has(other) { before.assays.get(other) } else { after.assays.get(other) }
+    }
+
     if before.assays.get(name) != assay { @assays.put((id, name), Private(id, assay)) }
   }
 }
