@@ -250,7 +250,27 @@ pub fn claim_refusal(hole: Hole, status: Status, spare: Meters) -> Refusal? {
   if added > spare { :over_allowance } else { none }
 }
 
+// Whether an idle rig may take the hole. All that's left of an undecided one has to fit.
+pub spec fn Board.is_available(self, hole: Hole) -> Bool {
+  status = status_of(hole, @assays)
+  added = if status is :undecided { hole.plan.meters.units - hole.depth.units } else { 0 }
+  status is not :canceled
+    and hole.job is none
+    and hole.finished_at is none
+    and hole.past_jobs.size < 20
+    and committed_to_undecided(@holes, @assays) + added <= @terms.allowance_meters.units
+}
+
+pub spec fn Board.is_idle(self, rig: Str) -> Bool {
+  @rigs.has(rig) and every _, hole in @holes { hole.job?.rig != rig }
+}
+
 pub fn Board.grant_claim(edit self, rig_name: Str, hole_name: Str, now: Moment) {
+  claim succeeds
+    == ((old self).is_idle(rig_name)
+      and (old @holes).get(hole_name) is some(was)
+      and (old self).is_available(was))
+
   // After any claim, the undecided holes are within the allowance.
   claim if succeeds {
     committed_to_undecided(@holes, @assays) <= @terms.allowance_meters.units
@@ -272,6 +292,24 @@ pub fn Board.grant_claim(edit self, rig_name: Str, hole_name: Str, now: Moment) 
   }
 
   claim if succeeds { @holes.get(hole_name)?.job?.rig == rig_name }
+
+  // The job has the rig's prices and its move, and is a gamble exactly if the hole is undecided.
+  claim if succeeds {
+    (old @rigs).get(rig_name) is some(hired)
+      and @holes.get(hole_name) is some(claimed)
+      and claimed.job is some(job)
+      and job.claimed_at == now
+      and job.meters == 0
+      and job.price_per_meter == hired.price_per_meter
+      and job.move_cost == hired.move_cost(hired.position, claimed.plan.position)
+      and (job.gamble_chance is not none) == (status_of(claimed, @assays) is :undecided)
+      and @rigs.get(rig_name) == Rig { ..hired, position: claimed.plan.position }
+  }
+
+  claim every other: Text {
+    other == rig_name or @rigs.get(other) == (old @rigs).get(other)
+  }
+
   claim every other: Text {
     other == hole_name or @holes.get(other) == (old @holes).get(other)
   }
