@@ -353,6 +353,9 @@ pub fn Board.report(edit self, rig: Str, name: Str, depth: Depth, leaving: Leavi
       and was.depth <= depth <= was.plan.meters
       and (depth > 0 or leaving != :finished))
   claim if succeeds { @holes[name].depth == depth }
+
+  // No job is added, so the new meters all go to the rig that reported them.
+  claim if succeeds { @holes[name].jobs().size == (old @holes)[name].jobs().size }
   claim @differs_only_in(old self, name) and @keeps_work_of(old self)
   claim committed_to_undecided(@holes, @assays) <= committed_to_undecided(old @holes, @assays)
 

@@ -1,6 +1,7 @@
 // What each gamble cost. A gamble is a job that was claimed while its hole was undecided.
 import json { Json }
-import ./board { Board, Status, status_of }
+import ./board { Board, Status, committed_to_undecided, status_of }
+import ./hole { Hole, Job }
 import ./units { Meters, Money, Percentage }
 
 pub type Outcome = open | won | lost
@@ -34,27 +35,112 @@ pub data Ledger is Json {
   gambles: List<Gamble>,
 }
 
+// A job's meters at its price, to the nearest cent. Half a cent goes to the even one.
+spec fn drilling_cents(job: Job) -> Int {
+  exact = job.price_per_meter.units * job.meters.units
+  (cents, rest) = (exact / 100, exact % 100)
+  if rest > 50 or (rest == 50 and cents % 2 == 1) { cents + 1 } else { cents }
+}
+
+spec fn gambled_cents(job: Job) -> Int {
+  if job.gamble_chance is none { 0 } else { job.move_cost.units + drilling_cents(job) }
+}
+
+spec fn gambled_on(hole: Hole) -> Int {
+  hole.past_jobs.sum(job => gambled_cents(job))
+    + if hole.job is some(job) { gambled_cents(job) } else { 0 }
+}
+
+// What's been spent on gambles, in the holes that have this status.
+spec fn spent(board: Board, status: Status) -> Int {
+  board.holes.values()
+    .sum(hole => if status_of(hole, board.assays) == status { gambled_on(hole) } else { 0 })
+}
+
+spec fn Gamble.describes(self, job: Job) -> Bool {
+  @rig == job.rig
+    and @claimed_at == job.claimed_at
+    and @chance_percent == job.gamble_chance
+    and @meters == job.meters
+    and @move_cost == job.move_cost
+    and @drilling_cost.units == drilling_cents(job)
+    and @cost.units == gambled_cents(job)
+}
+
+spec fn listed(gambles: [Gamble], outcome: Outcome) -> Int {
+  gambles.sum(gamble => if gamble.outcome == outcome { gamble.cost.units } else { 0 })
+}
+
+fn gambles_on(name: Str, hole: Hole, outcome: Outcome) -> List<Gamble> {
+  claim every gamble in result {
+    gamble.hole == name
+      and gamble.outcome == outcome
+      and any job in hole.jobs() { gamble.describes(job) }
+  }
+
+  claim every job in hole.jobs() {
+    job.gamble_chance is none or any gamble in result { gamble.describes(job) }
+  }
+
+  claim every other: Outcome {
+    listed(result, other) == if other == outcome { gambled_on(hole) } else { 0 }
+  }
+
+  var gambles = List<Gamble>()
+  jobs = hole.jobs()
+  for at, job in jobs {
+    invariant listed(gambles, outcome) == jobs[..at].sum(done => gambled_cents(done))
+
+    chance_percent = job.gamble_chance else continue
+    drilling_cost =
+      job.price_per_meter.mul(job.meters, :half_even) else panic("prices and depths are limited")
+    gambles.push(Gamble {
+      hole: name,
+      rig: job.rig,
+      claimed_at: job.claimed_at,
+      chance_percent,
+      outcome,
+      is_drilling: at == hole.past_jobs.size,
+      meters: job.meters,
+      move_cost: job.move_cost,
+      drilling_cost,
+      cost: job.move_cost + drilling_cost,
+    })
+  }
+
+  gambles
+}
+
 pub fn ledger(board: Board) -> Ledger {
+  claim result.totals.open.units == spent(board, :undecided)
+  claim result.totals.won.units == spent(board, :certain)
+  claim result.totals.lost.units == spent(board, :canceled)
+
+  // The lines add up to the totals, so no cost is listed twice.
+  claim listed(result.gambles, :open) == result.totals.open.units
+  claim listed(result.gambles, :won) == result.totals.won.units
+  claim listed(result.gambles, :lost) == result.totals.lost.units
+
+  // Each line is a gamble that was made, and each gamble has a line.
+  claim every gamble in result.gambles {
+    board.holes.get(gamble.hole) is some(hole)
+      and gamble.outcome == outcome_of(status_of(hole, board.assays))
+      and any job in hole.jobs() { gamble.describes(job) }
+  }
+
+  claim every name, hole in board.holes {
+    every job in hole.jobs() {
+      job.gamble_chance is none
+        or any gamble in result.gambles { gamble.hole == name and gamble.describes(job) }
+    }
+  }
+
+  claim result.allowance_meters == board.terms.allowance_meters
+  claim result.meters_at_risk.units == committed_to_undecided(board.holes, board.assays)
+
   var gambles = List<Gamble>()
   for name, hole in board.holes {
-    outcome = outcome_of(status_of(hole, board.assays))
-    for at, job in hole.jobs() {
-      chance_percent = job.gamble_chance else continue
-      drilling_cost =
-        job.price_per_meter.mul(job.meters, :half_even) else panic("prices and depths are limited")
-      gambles.push(Gamble {
-        hole: name,
-        rig: job.rig,
-        claimed_at: job.claimed_at,
-        chance_percent,
-        outcome,
-        is_drilling: at == hole.past_jobs.size,
-        meters: job.meters,
-        move_cost: job.move_cost,
-        drilling_cost,
-        cost: job.move_cost + drilling_cost,
-      })
-    }
+    gambles += gambles_on(name, hole, outcome_of(status_of(hole, board.assays)))
   }
 
   gambles.sort_by(gamble => gamble.claimed_at)
@@ -71,5 +157,7 @@ pub fn ledger(board: Board) -> Ledger {
 }
 
 fn total(gambles: [Gamble], outcome: Outcome) -> Money {
+  claim result.units == listed(gambles, outcome)
+
   gambles.filter(gamble => gamble.outcome == outcome).sum(gamble => gamble.cost)
 }
