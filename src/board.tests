@@ -3,34 +3,74 @@
 import ./advice
 import ./gambles
 import ./samples { empty_board, on_day, plan }
-import ./units { Money, Name }
+import ./units { Money, Name, Percent, Position }
 
 type HoleNumber = Int where 0 <= it <= 3
 type RigNumber = Int where 1 <= it <= 2
-type Quarters = Int where 0 <= it <= 5  // Of a hole, each of which is 100 m deep.
+type Quarters = Int where 0 <= it <= 5  // Of 100 m, which is how deep each hole is at first.
 type Need = nothing | hit | miss
+type Lab = just_under_1 | exactly_1 | exactly_2
+
+// Holes and rigs stand at the corners of a rectangle of 3 km by 4 km.
+type Corner = Int where 0 <= it <= 3
+
+fn position_of(corner: Corner) -> Position {
+  Position { east: Meters(3_000 * (corner % 2)), north: Meters(4_000 * (corner / 2)) }
+}
+
+fn km_between(a: Corner, b: Corner) -> Int { [0, 3, 4, 5][a ^ b] }
+
+type Revision =
+  | resize(Bool)
+  | relocate(Corner)
+  | cutoff(Bool)
+  | odds(Percent)
+  | condition([[Need; 3]; 2])
 
 type Step =
   | claim_hole(RigNumber, HoleNumber)
   | report(RigNumber, Quarters, Leaving?)
   | drill_through(RigNumber, HoleNumber)
-  | record(HoleNumber, Bool, Bool)
+  | use_up_claims(RigNumber, HoleNumber)
+  | record(HoleNumber, Lab, Bool)
   | allow(Quarters)
   | withdraw(HoleNumber)
+  | replan(HoleNumber, Revision)
+  | new_contract(RigNumber, ModelRig)
+
+data ModelPlan {
+  cases: List<List<Need>>,  // Each has what it needs of hole 0, hole 1 and so on.
+  corner: Corner,
+  meters: Int = 100,
+  cutoff: Int = 1,
+  odds: Percent = 50,
+}
 
 data ModelHole {
-  cases: List<List<Need>>,  // Each has what it needs of every earlier hole.
+  plan: ModelPlan,
   depth: Int = 0,
   rig: Int? = none,
   claims: Int = 0,
-  is_gamble: Bool = false,
-  gambled_meters: Int = 0,
   is_finished: Bool = false,
   is_withdrawn: Bool = false,
-  has_hit: Bool? = none,
+  lab: Lab? = none,
 }
 
-data Model { holes: List<ModelHole>, allowance: Int = 100 }
+data ModelRig { corner: Corner = 0, per_meter: u8 = 100, fee: u16 = 500, per_km: u8 = 100 }
+
+// What a rig's contractor would invoice for one claim.
+data Bill { hole: Int, rig: Int, is_gamble: Bool, move: Int, per_meter: Int, meters: Int = 0 }
+
+data Model {
+  holes: List<ModelHole> = [],
+  rigs: [ModelRig; 2] = [ModelRig {}; 2],
+  bills: List<Bill> = [],
+  allowance: Int = 100,
+}
+
+fn ModelHole.has_hit(self) -> Bool? {
+  @lab.map(lab => lab is :exactly_2 or (lab is :exactly_1 and @plan.cutoff == 1))
+}
 
 fn fits(case: [Need], results: [Bool?]) -> Bool {
   for at, need in case {
@@ -40,24 +80,46 @@ fn fits(case: [Need], results: [Bool?]) -> Bool {
   true
 }
 
-fn Model.status(self, number: Int) -> Status {
-  hole = @holes[number]
-  known = @holes.map(other => other.has_hit)
-  if hole.is_withdrawn { return :canceled }
-  if hole.cases.is_empty() or hole.cases.any(case => fits(case, known)) { return :certain }
+// Tries every result for each missing one, apart from those of the holes in `undrilled`.
+fn Model.can_confirm(self, number: Int, undrilled: [Int]) -> Bool {
   for luck in 0..16 {
-    results = List.filled_by(4, at => some(known[at] else (((luck >> at) & 1) == 1)))
-    if hole.cases.any(case => fits(case, results)) { return :undecided }
+    results = List.filled_by(4, at => {
+      if undrilled.has(at) {
+        none
+      } else {
+        some(@holes[at].has_hit() else (((luck >> at) & 1) == 1))
+      }
+    })
+
+    if @holes[number].plan.cases.any(case => fits(case, results)) { return true }
   }
 
-  :canceled
+  false
+}
+
+fn Model.status(self, number: Int) -> Status {
+  cases = @holes[number].plan.cases
+  known = @holes.map(other => other.has_hit())
+  if @holes[number].is_withdrawn { return :canceled }
+  if cases.is_empty() or cases.any(case => fits(case, known)) { return :certain }
+  if @can_confirm(number, []) { :undecided } else { :canceled }
+}
+
+fn Model.is_stranded(self, number: Int) -> Bool {
+  var undrilled = List<Int>()
+  for at, hole in @holes {
+    is_abandoned = @status(at) is :canceled or (hole.claims == 20 and hole.rig is none)
+    if is_abandoned and not hole.is_finished { undrilled.push(at) }
+  }
+
+  @status(number) is :undecided and not @can_confirm(number, undrilled)
 }
 
 fn Model.at_risk(self) -> Int {
   var total = 0
   for number, hole in @holes {
     if @status(number) is :undecided {
-      total += if hole.rig is none { hole.depth } else { 100 }
+      total += if hole.rig is none { hole.depth } else { hole.plan.meters }
     }
   }
 
@@ -73,9 +135,15 @@ fn Model.claim_hole(edit self, rig: Int, number: Int) -> Bool {
   if @status(number) is :canceled or hole.claims == 20 { return false }
 
   var after = copy self
-  is_gamble = @status(number) is :undecided
-  after.holes[number] = ModelHole { ..hole, rig, is_gamble, claims: hole.claims + 1 }
+  after.holes[number] = ModelHole { ..hole, rig, claims: hole.claims + 1 }
   if after.at_risk() > @allowance { return false }
+
+  ModelRig { corner, per_meter, fee, per_km } = @rigs[rig - 1]
+  km = km_between(corner, hole.plan.corner)
+  move = if km == 0 { 0 } else { Int(fee) + km * Int(per_km) }
+  is_gamble = @status(number) is :undecided
+  after.bills.push(Bill { hole: number, rig, is_gamble, move, per_meter })
+  after.rigs[rig - 1].corner = hole.plan.corner
   self = after
   true
 }
@@ -83,84 +151,59 @@ fn Model.claim_hole(edit self, rig: Int, number: Int) -> Bool {
 fn Model.report(edit self, rig: Int, number: Int, depth: Int, leaving: Leaving?) -> Bool {
   is_canceled = @status(number) is :canceled
   edit hole = @holes[number]
-  if hole.rig != rig or not hole.depth <= depth <= 100 { return false }
+  if hole.rig != rig or not hole.depth <= depth <= hole.plan.meters { return false }
   if depth == 0 and leaving == :finished { return false }
 
-  if hole.is_gamble { hole.gambled_meters += depth - hole.depth }
+  latest = @bills.find_last_where(bill => bill.rig == rig) else panic("the rig claimed its hole")
+  @bills[latest].meters += depth - hole.depth
   hole.depth = depth
-  hole.is_finished = depth == 100 or leaving == :finished
+  hole.is_finished = depth == hole.plan.meters or leaving == :finished
   if hole.is_finished or is_canceled or leaving is not none { hole.rig = none }
   true
 }
 
-fn Model.record(edit self, number: Int, is_hit: Bool, is_correction: Bool) -> Bool {
+fn Model.record(edit self, number: Int, lab: Lab, is_correction: Bool) -> Bool {
   edit hole = @holes[number]
-  if not hole.is_finished or (hole.has_hit == (not is_hit) and not is_correction) { return false }
-  hole.has_hit = is_hit
+  if not hole.is_finished { return false }
+  if hole.lab is some(earlier) and earlier != lab and not is_correction { return false }
+  hole.lab = lab
   true
 }
 
-fn is_accepted(change: fn() fails Refusal) -> Bool {
-  change() catch _ { return false }
+fn Model.withdraw(edit self, number: Int) -> Bool {
+  hole = @holes[number]
+  if hole.is_finished and not hole.is_withdrawn and not @is_stranded(number) { return false }
+  @holes[number].is_withdrawn = true
   true
 }
 
-fn take_step(edit board: Board, edit model: Model, step: Step) {
-  now = on_day(0)
-  match step {
-    :claim_hole(rig, hole) => {
-      accepted = is_accepted(() => board.grant_claim("R{rig}", "H{hole}", now))
-      expect accepted == model.claim_hole(rig, hole)
-    }
-    :report(rig, quarters, leaving) => {
-      (hole, depth) = (model.held_by(rig) else 0, 25 * quarters)
-      accepted = is_accepted(() => board.report("R{rig}", "H{hole}", Meters(depth), leaving, now))
-      expect accepted == model.report(rig, hole, depth, leaving)
-    }
-    :drill_through(rig, hole) => {
-      take_step(edit board, edit model, :claim_hole(rig, hole))
-      take_step(edit board, edit model, :report(rig, 4, none))
-    }
-    :record(hole, is_hit, is_correction) => {
-      grade: Grade = if is_hit { 1 } else { 0.9999 }
-      accepted = is_accepted(() => board.record_result("H{hole}", grade, is_correction, now))
-      expect accepted == model.record(hole, is_hit, is_correction)
-    }
-    :allow(quarters) => {
-      model.allowance = 50 * quarters
-      board.terms.allowance_meters = Meters(model.allowance)
-    }
-    // Withdrawing a finished hole has its own test, in main.tests.
-    :withdraw(hole) => if not model.holes[hole].is_finished {
-      board.withdraw("H{hole}")
-      model.holes[hole].is_withdrawn = true
-    }
+fn Model.replan(edit self, number: Int, new: ModelPlan) -> Bool {
+  hole = @holes[number]
+  if new.cases.any(case => case[number..].any(need => need is not :nothing)) { return false }
+  if hole.lab is not none and new.cutoff != hole.plan.cutoff { return false }
+  if hole.claims > 0 {
+    if new.meters != hole.plan.meters or new.corner != hole.plan.corner { return false }
+    if new.cases != hole.plan.cases and not @is_stranded(number) { return false }
   }
+
+  @holes[number].plan = new
+  true
 }
 
-fn expect_agreement(board: Board, model: Model) {
-  expect board.meters_at_risk() == Meters(model.at_risk())
-  ledger = gambles.ledger(board)
-  var lost_meters = 0
-  for number, expected in model.holes {
-    hole = board.holes["H{number}"]
-    expect status_of(hole, board.assays) == model.status(number)
-    expect hole.depth == Meters(expected.depth)
-    expect hole.job?.rig == expected.rig.map(rig => "R{rig}")
-    if model.status(number) is :canceled { lost_meters += expected.gambled_meters }
-  }
+// Keeps what each row needs of the first `holes`, and drops a row that then needs nothing.
+fn cases_of(rows: [[Need; 3]], holes: Int) -> List<List<Need>> {
+  rows
+    .map(row => List.filled_by(3, at => if at < holes { row[at] } else { Need.nothing }))
+    .filter(row => row.any(need => need is not :nothing))
+}
 
-  lost = ledger.gambles.filter(gamble => gamble.outcome is :lost)
-  expect ledger.totals.lost - lost.sum(gamble => gamble.move_cost) == Money(100 * lost_meters)
-
-  // An idle rig is offered just the holes that it could claim, apart from stranded ones.
-  if model.held_by(1) is not none { return }
-  choices = advice.advise(board, "R1", on_day(0))
-  for number in 0..4 {
-    var trial = copy model
-    is_offered = choices.any(choice => choice.hole == "H{number}" and choice.action is not :wait)
-    is_stranded = board.is_stranded(board.holes["H{number}"])
-    expect is_offered == (trial.claim_hole(1, number) and not is_stranded)
+fn ModelPlan.revised(self, revision: Revision) -> ModelPlan {
+  match revision {
+    :resize(is_short) => ModelPlan { ..self, meters: if is_short { 50 } else { 125 } }
+    :relocate(corner) => ModelPlan { ..self, corner }
+    :cutoff(is_low) => ModelPlan { ..self, cutoff: if is_low { 1 } else { 2 } }
+    :odds(odds) => ModelPlan { ..self, odds }
+    :condition(rows) => ModelPlan { ..self, cases: cases_of(rows, 3) }
   }
 }
 
@@ -173,13 +216,128 @@ fn to_case(needs: [Need]) -> Case {
   Case { hits, misses }
 }
 
+fn ModelPlan.to_plan(self) -> Plan {
+  Plan {
+    meters: Meters(@meters),
+    position: position_of(@corner),
+    cutoff: Grade(@cutoff),
+    odds_percent: @odds,
+    drill_if: @cases.map(to_case),
+  }
+}
+
+table grade_of(lab: Lab) -> Grade {
+  :just_under_1 => 0.9999
+  :exactly_1    => 1
+  :exactly_2    => 2
+}
+
+fn is_accepted(change: fn() fails Refusal) -> Bool {
+  change() catch _ { return false }
+  true
+}
+
+fn take_step(edit board: Board, edit model: Model, step: Step) {
+  now = on_day(model.bills.size)  // Each claim has a day of its own.
+  match step {
+    :claim_hole(rig, hole) => {
+      accepted = is_accepted(() => board.grant_claim("R{rig}", "H{hole}", now))
+      expect accepted == model.claim_hole(rig, hole)
+    }
+    :report(rig, quarters, leaving) => {
+      (hole, depth) = (model.held_by(rig) else 0, 25 * quarters)
+      accepted = is_accepted(() => board.report("R{rig}", "H{hole}", Meters(depth), leaving, now))
+      expect accepted == model.report(rig, hole, depth, leaving)
+    }
+    :drill_through(rig, hole) => {
+      take_step(edit board, edit model, :claim_hole(rig, hole))
+      take_step(edit board, edit model, :report(rig, model.holes[hole].plan.meters / 25, none))
+    }
+    :use_up_claims(rig, hole) => for _ in 0..20 {
+      take_step(edit board, edit model, :claim_hole(rig, hole))
+      take_step(edit board, edit model, :report(rig, model.holes[hole].depth / 25, :released))
+    }
+    :record(hole, lab, is_correction) => {
+      accepted =
+        is_accepted(() => board.record_result("H{hole}", grade_of(lab), is_correction, now))
+      expect accepted == model.record(hole, lab, is_correction)
+    }
+    :allow(quarters) => {
+      model.allowance = 50 * quarters
+      board.terms.allowance_meters = Meters(model.allowance)
+    }
+    :withdraw(hole) => expect is_accepted(() => board.withdraw("H{hole}")) == model.withdraw(hole)
+    :replan(hole, revision) => {
+      new = model.holes[hole].plan.revised(revision)
+      expect is_accepted(() => board.replan("H{hole}", new.to_plan())) == model.replan(hole, new)
+    }
+    :new_contract(rig, new) => {
+      model.rigs[rig - 1] = new
+      board.rigs["R{rig}"] = Rig {
+        ..board.rigs["R{rig}"],
+        position: position_of(new.corner),
+        price_per_meter: Money(new.per_meter),
+        move_fee: Money(new.fee),
+        move_per_km: Money(new.per_km),
+      }
+    }
+  }
+}
+
+fn Bill.cost(self) -> Money { Money(@move + @meters * @per_meter) }
+
+// The manager's report has the bills for gambles, in the order of their claims.
+fn expect_same_report(board: Board, model: Model) {
+  ledger = gambles.ledger(board)
+  bills = model.bills.filter(bill => bill.is_gamble)
+  expect ledger.gambles.map(it => (it.hole, it.rig, it.meters, it.move_cost, it.cost))
+    == bills.map(it => ("H{it.hole}", "R{it.rig}", Meters(it.meters), Money(it.move), it.cost()))
+
+  drilling = ledger.gambles.filter(gamble => gamble.is_drilling).map(gamble => gamble.rig)
+  for rig in 1..=2 {
+    is_gambling = model.held_by(rig) is not none
+      and model.bills.last_where(bill => bill.rig == rig)?.is_gamble == true
+    expect drilling.count(name => name == "R{rig}") == if is_gambling { 1 } else { 0 }
+  }
+
+  statuses = List.filled_by(4, number => model.status(number))
+  totals = [Status.undecided, :certain, :canceled].map(status => {
+    bills.filter(bill => statuses[bill.hole] == status).sum(bill => bill.cost())
+  })
+
+  expect [ledger.totals.open, ledger.totals.won, ledger.totals.lost] == totals
+}
+
+fn expect_agreement(board: Board, model: Model) {
+  expect board.meters_at_risk() == Meters(model.at_risk())
+  for number, expected in model.holes {
+    hole = board.holes["H{number}"]
+    expect status_of(hole, board.assays) == model.status(number)
+    expect board.is_stranded(hole) == model.is_stranded(number)
+    expect hole.plan == expected.plan.to_plan() and hole.depth == Meters(expected.depth)
+    expect hole.job?.rig == expected.rig.map(rig => "R{rig}")
+    expect (hole.finished_at is not none) == expected.is_finished
+  }
+
+  expect_same_report(board, model)
+
+  // An idle rig is offered just the holes that it could claim, apart from stranded ones.
+  if model.held_by(1) is not none { return }
+  choices = advice.advise(board, "R1", on_day(model.bills.size))
+  for number in 0..4 {
+    var trial = copy model
+    is_offered = choices.any(choice => choice.hole == "H{number}" and choice.action is not :wait)
+    expect is_offered == (trial.claim_hole(1, number) and not model.is_stranded(number))
+  }
+}
+
 test "the board agrees with a plain model" (needs: [[[Need; 3]; 2]; 4], steps: List<Step>) {
-  var board = empty_board(), model = Model { holes: [] }
+  var board = empty_board(), model = Model {}
   board.terms.allowance_meters = 100
   for number, rows in needs {
-    cases = rows.map(row => copy row[..number]).filter(row => row.any(need => need is not :nothing))
-    board.add_hole("H{number}", plan(100, Meters(1_000 * number), cases.map(to_case)))
-    model.holes.push(ModelHole { cases })
+    first = ModelPlan { cases: cases_of(rows, number), corner: number }
+    board.add_hole("H{number}", first.to_plan())
+    model.holes.push(ModelHole { plan: first })
   }
 
   for step in steps {
