@@ -83,7 +83,7 @@ A choice's `expected_cost` is what it's expected to spend on anything other than
 | Action | Its cost |
 |-|-|
 | `drill` a certain hole | The move |
-| `wait` for an undecided hole | Standby until its results settle it. Then the move there if it's confirmed, and otherwise to the nearest certain hole |
+| `wait` for an undecided hole | Standby until the results under way that it awaits have settled it, or are all in. Then the move there if they confirmed it, and otherwise to the nearest certain hole |
 | `gamble` on an undecided hole | The move. If it isn't confirmed, the meters drilled before the rig is stopped, and the move on to the nearest certain hole. If there's no certain hole, also the days of the cheapest wait that the gamble doesn't fill |
 
 A choice's `chance_percent` is the chance that its hole is confirmed, and a claim records the same

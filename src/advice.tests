@@ -137,14 +137,58 @@ test "the dearest, slowest rig can be advised, centuries late" {
   expect summary(board, 365_000).size == 2
 }
 
-// The rest of this file checks chances and gambles against a plain model. It plays out the whole
-// campaign for every way that the ground could be, and calls none of the forecast's code.
+// The rest of this file checks advice against a plain model. It plays out the whole campaign for
+// every way that the ground could be, and calls none of the code of the forecast or the advice.
 
 type Stage = planned | released | drilling | finished | hit | miss
 data Need { hole: Int, is_hit: Bool }
 
 // Each is 1,000 m deep, of which 200 m are drilled if it's released or has a rig.
-data ModelHole { odds: Percent, cases: List<List<Need>>, stage: Stage, is_withdrawn: Bool = false }
+data ModelHole {
+  odds: Percent,
+  cases: List<List<Need>>,
+  stage: Stage,
+  is_withdrawn: Bool = false,
+  km: Km = 0,
+  days_ago: Days = 1,  // When it was finished, if it was. Advice is asked for on day 10.
+  speed: Speed = 20,   // Of the rig that's on it, if there is one.
+}
+
+type Km = Int where 0 <= it <= 3  // East of the camp.
+type Days = Int where 1 <= it <= 40
+type Speed = Int where 1 <= it <= 200
+
+table Room     | meters: Int {
+  for_any      | 1_000
+  for_released | 800
+  used_up      | 0
+  exceeded     | -1
+}
+
+// The campaign's terms, and the rig that's asking.
+data Setting {
+  lab_days: Days = 20,
+  room: Room = :for_any,  // What's left of the allowance.
+  km: Km = 0,
+  speed: Speed = 20,
+  per_meter: u8 = 100,
+  standby: u16 = 1_000,
+  fee: u16 = 500,
+  per_km: u8 = 100,
+}
+
+fn Setting.move(self, from: Km, to: Km) -> F64 {
+  if from == to { 0 } else { F64(Int(@fee) + Int(@per_km) * (to - from).abs()) }
+}
+
+// The move to the nearest of these holes, or nothing if there are none.
+fn Setting.nearest(self, from: Km, holes: [Km]) -> F64 {
+  holes.min_by(to => (to - from).abs()).map(to => @move(from, to)) else 0
+}
+
+fn ModelHole.meters_left(self) -> Int {
+  if @stage is :released { 800 } else { 1_000 }
+}
 
 fn ModelHole.is_confirmed(self, results: [Bool?]) -> Bool {
   @cases.is_empty() or @cases.any(case => case.all(need => results[need.hole] == need.is_hit))
@@ -156,13 +200,13 @@ fn ModelHole.is_canceled(self, results: [Bool?]) -> Bool {
       and @cases.all(case => case.any(need => results[need.hole] == (not need.is_hit))))
 }
 
-// Hole n is finished on day n, and advice is asked for on day 10.
-fn ModelHole.days_to_result(self, number: Int) -> Int? {
+// Returns none unless the hole is at the laboratory, or is being drilled and hasn't been canceled.
+fn ModelHole.days_to_result(self, today: [Bool?], lab_days: Days) -> F64? {
   match @stage {
-    :hit | :miss => 0
-    :finished => number + 10
-    :drilling => 60
-    :planned | :released => none
+    :finished if @days_ago < lab_days => F64(lab_days - @days_ago)
+    :finished => F64(max(@days_ago - lab_days, 1))
+    :drilling if not @is_canceled(today) => 800 / F64(@speed) + F64(lab_days)
+    else => none
   }
 }
 
@@ -188,38 +232,67 @@ fn play_out(holes: [ModelHole], ground: Int) -> List<Bool?> {
   results
 }
 
-// What a rig drills of a hole that's never confirmed. Only a result with a date can stop it.
-fn meters_wasted(holes: [ModelHole], number: Int, results: [Bool?]) -> Int {
-  left = if holes[number].stage is :released { 800 } else { 1_000 }
-  for day in 10..20 {
-    so_far = List.filled_by(holes.size, at => {
-      if holes[at].days_to_result(at) is some(days) and days <= day { results[at] } else { none }
-    })
-
-    if holes[number].is_canceled(so_far) { return 20 * day }
-  }
-
-  left
+// The days on which the results under way that this hole awaits are due, soonest first.
+fn due_days(holes: [ModelHole], hole: ModelHole, setting: Setting) -> List<F64> {
+  today = results_today(holes)
+  hole.cases
+    .filter(case => case.all(need => today[need.hole] != (not need.is_hit)))
+    .flat_map(
+      case => case.filter_map(need => holes[need.hole].days_to_result(today, setting.lab_days))
+    )
+    .sorted_by(days => days)
 }
 
-data Expected { percent: F64 = 0, wasted_drilling: F64 = 0 }
+// What's known once the results that are due within `days` are in.
+fn known_after(holes: [ModelHole], results: [Bool?], days: F64, setting: Setting) -> List<Bool?> {
+  today = results_today(holes)
+  List.filled_by(holes.size, at => {
+    is_in = holes[at].days_to_result(today, setting.lab_days) is some(due) and due <= days
+    if is_in { results[at] } else { today[at] }
+  })
+}
 
-fn expected_gambles(holes: [ModelHole]) -> List<Expected> {
-  var expected = List.filled(holes.size, Expected {})
+// Averages over the ways that the ground could be, for one undecided hole.
+data Expected {
+  confirmed: F64 = 0,
+  confirmed_by_waiting: F64 = 0,
+  days_waited: F64 = 0,
+  meters_drilled: F64 = 0,
+  meters_wasted: F64 = 0,
+}
+
+fn expected_of(holes: [ModelHole], hole: ModelHole, setting: Setting) -> Expected {
+  due = due_days(holes, hole, setting)
+  var expected = Expected {}
   for ground in 0..(1 << holes.size) {
     var chance = 1.0
-    for number, hole in holes {
-      chance *= F64(if ((ground >> number) & 1) == 1 { hole.odds } else { 100 - hole.odds }) / 100
+    for number, other in holes {
+      chance *= F64(if ((ground >> number) & 1) == 1 { other.odds } else { 100 - other.odds }) / 100
     }
 
+    // Only a result that's under way can end a wait, or stop a rig.
     results = play_out(holes, ground)
-    for number, hole in holes {
-      if hole.is_confirmed(results) {
-        expected[number].percent += 100 * chance
-      } else {
-        expected[number].wasted_drilling += chance
-          * F64(100 * meters_wasted(holes, number, results))
+    var waited = 0.0, drilled = F64(hole.meters_left())
+    for days in due {
+      waited = days
+      known = known_after(holes, results, days, setting)
+      if hole.is_confirmed(known) {
+        expected.confirmed_by_waiting += chance
+        break
       }
+
+      if hole.is_canceled(known) {
+        drilled = min(drilled, days * F64(setting.speed))
+        break
+      }
+    }
+
+    expected.days_waited += chance * waited
+    expected.meters_drilled += chance * drilled
+    if hole.is_confirmed(results) {
+      expected.confirmed += chance
+    } else {
+      expected.meters_wasted += chance * drilled
     }
   }
 
@@ -236,15 +309,25 @@ fn to_case(needs: [Need]) -> Case {
 }
 
 // The holes are named by their numbers. Results come last, so that canceled holes have rigs too.
-fn to_board(holes: [ModelHole]) -> Board {
+fn to_board(holes: [ModelHole], setting: Setting) -> Board {
   var board = empty_board()
   board.terms.allowance_meters = 100_000
+  board.terms.lab_days = setting.lab_days
+  board.rigs["R2"] = Rig {
+    position: Position { east: Meters(1_000 * setting.km), north: 0 },
+    meters_per_day: Meters(setting.speed),
+    price_per_meter: Money(setting.per_meter),
+    standby_per_day: Money(setting.standby),
+    move_fee: Money(setting.fee),
+    move_per_km: Money(setting.per_km),
+  }
+
   for number, hole in holes {
     name = "{number}"
-    board.add_hole(name, plan(1_000, 0, hole.cases.map(to_case), hole.odds))
-    if hole.stage is :finished | :hit | :miss { drill(edit board, name, number) }
+    board.add_hole(name, plan(1_000, Meters(1_000 * hole.km), hole.cases.map(to_case), hole.odds))
+    if hole.stage is :finished | :hit | :miss { drill(edit board, name, 10 - hole.days_ago) }
     if hole.stage is :released | :drilling {
-      board.add_rig(name, board.rigs["R1"])
+      board.add_rig(name, Rig { ..board.rigs["R1"], meters_per_day: Meters(hole.speed) })
       board.grant_claim(name, name, on_day(0))
       board.report(
         name,
@@ -263,6 +346,8 @@ fn to_board(holes: [ModelHole]) -> Board {
     }
   }
 
+  allowance = board.meters_at_risk() + Meters(setting.room.meters)
+  board.terms.allowance_meters = if allowance < 0 { 0 } else { allowance }
   board
 }
 
@@ -270,7 +355,16 @@ const rounding = 0.00501
 
 // A case asks something of at most two earlier holes, each picked by counting back.
 data Link { back: u8, is_hit: Bool }
-data Sketch { odds: Percent, cases: [(Link, Link?)?; 3], stage: Stage?, is_withdrawn: (Bool, Bool) }
+
+data Sketch {
+  odds: Percent,
+  cases: [(Link, Link?)?; 3],
+  stage: Stage?,
+  is_withdrawn: (Bool, Bool),
+  km: Km,
+  days_ago: Days,
+  speed: Speed,
+}
 
 fn Link.need(self, number: Int) -> Need {
   Need { hole: number - 1 - Int(@back) % number, is_hit: @is_hit }
@@ -297,21 +391,89 @@ fn Sketch.to_hole(self, number: Int) -> ModelHole {
     cases,
     stage,
     is_withdrawn: is_unfinished and @is_withdrawn == (true, true),
+    km: @km,
+    days_ago: @days_ago,
+    speed: @speed,
   }
 }
 
-test "advice and claims agree with playing out the whole campaign" (sketches: [Sketch; 7]) {
-  holes = List.filled_by(7, number => sketches[number].to_hole(number))
-  (board, expected) = (to_board(holes), expected_gambles(holes))
-  for choice in advise(board, "R2", on_day(10)) {
-    Expected { percent, wasted_drilling } = expected[board.holes[choice.hole].number]
-    expect (F64(choice.chance_percent) - percent).abs() <= rounding
-    if choice.action is not :gamble { continue }
-    expect (F64(choice.costs.wasted_drilling) - wasted_drilling).abs() <= rounding
+// What an idle rig could do about a hole, with `spare` meters of the allowance left.
+fn actions_for(
+  holes: [ModelHole],
+  hole: ModelHole,
+  setting: Setting,
+  spare: Meters,
+) -> List<Action> {
+  today = results_today(holes)
+  if hole.stage is not (:planned | :released) or hole.is_canceled(today) { return [] }
+  if hole.is_confirmed(today) {
+    return if spare >= 0 { [:drill] } else { [] }
+  }
 
-    var claimed = copy board
-    claimed.grant_claim("R2", choice.hole, on_day(10))
-    expect claimed.holes[choice.hole].job?.gamble_chance == choice.chance_percent
+  is_stranded = hole.cases.all(case => case.any(need => {
+    source = holes[need.hole]
+    today[need.hole] == (not need.is_hit)
+      or (source.stage is :planned | :released | :drilling and source.is_canceled(today))
+  }))
+
+  var actions = List<Action>()
+  if is_stranded { return actions }
+  if not due_days(holes, hole, setting).is_empty() { actions.push(:wait) }
+  if Meters(hole.meters_left()) <= spare { actions.push(:gamble) }
+  actions
+}
+
+fn is_near<D: Decimal>(found: D, exact: F64) -> Bool { (F64(found) - exact).abs() <= rounding }
+
+test "advice and claims agree with playing out the whole campaign" (
+  sketches: [Sketch; 7],
+  setting: Setting,
+) {
+  holes = List.filled_by(7, number => sketches[number].to_hole(number))
+  board = to_board(holes, setting)
+  choices = advise(board, "R2", on_day(10))
+  expect choices.map(choice => (choice.expected_cost, Int(choice.action))).is_sorted()
+
+  var certain = List<Km>()
+  for number, hole in holes {
+    actions = actions_for(holes, hole, setting, board.spare_meters())
+    offered = choices.filter(choice => choice.hole == "{number}").map(choice => choice.action)
+    expect offered.sorted_by(action => Int(action)) == actions
+    if actions == [:drill] { certain.push(hole.km) }
+  }
+
+  for choice in choices {
+    Costs { moving, standby, wasted_drilling } = choice.costs
+    expect choice.expected_cost == moving + standby + wasted_drilling
+
+    hole = holes[board.holes[choice.hole].number]
+    expected = expected_of(holes, hole, setting)
+    expect is_near(choice.chance_percent, 100 * expected.confirmed)
+
+    there = setting.move(setting.km, hole.km)
+    match choice.action {
+      :drill => expect is_near(moving, there) and standby == 0 and wasted_drilling == 0
+      :wait => {
+        goes = expected.confirmed_by_waiting
+        expect is_near(moving, goes * there + (1 - goes) * setting.nearest(setting.km, certain))
+        expect is_near(standby, expected.days_waited * F64(setting.standby))
+        expect wasted_drilling == 0
+      }
+      :gamble => {
+        expect is_near(moving, there + (1 - expected.confirmed) * setting.nearest(hole.km, certain))
+        expect is_near(wasted_drilling, expected.meters_wasted * F64(setting.per_meter))
+
+        // The waits are in order, and this loop checks each one's standby too.
+        cheapest_wait = choices.first_where(other => other.action is :wait)?.costs.standby else 0
+        filled = expected.meters_drilled / F64(setting.speed) * F64(setting.standby)
+        unfilled = if certain.is_empty() { max(F64(cheapest_wait) - filled, 0) } else { 0 }
+        expect is_near(standby, unfilled)
+
+        var claimed = copy board
+        claimed.grant_claim("R2", choice.hole, on_day(10))
+        expect claimed.holes[choice.hole].job?.gamble_chance == choice.chance_percent
+      }
+    }
   }
 }
 
@@ -331,12 +493,13 @@ test "a chance is exact up to 10 missing results, and never overstated" (
     ModelHole { odds, cases, stage: :planned }
   })
 
-  (board, expected) = (to_board(holes), expected_gambles(holes))
+  board = to_board(holes, Setting {})
   choices = advise(board, "R2", on_day(10))
   expect choices.size == 13
   for choice in choices {
     number = board.holes[choice.hole].number
-    expect F64(choice.chance_percent) <= expected[number].percent + rounding
-    expect number > 10 or F64(choice.chance_percent) >= expected[number].percent - rounding
+    percent = 100 * expected_of(holes[..number], holes[number], Setting {}).confirmed
+    expect F64(choice.chance_percent) <= percent + rounding
+    expect number > 10 or F64(choice.chance_percent) >= percent - rounding
   }
 }
