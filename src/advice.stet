@@ -81,11 +81,20 @@ spec fn is_sound(choice: Choice, board: Board) -> Bool {
   status = status_of(hole, board.assays)
   status is not :canceled
     and (choice.action is :drill) == (status is :certain)
-    and (choice.action is :wait or claim_refusal(hole, status, board.spare_meters()) is none)
+    and (choice.action is :wait or board.is_available(hole))
+}
+
+spec fn offers(choices: [Choice], hole: Str) -> Bool {
+  any choice in choices { choice.hole == hole and choice.action is not :wait }
 }
 
 fn certain_choices(board: Board, rig: Rig) -> List<Choice> {
   claim every choice in result { is_sound(choice, board) }
+  claim every name, hole in board.holes {
+    if status_of(hole, board.assays) is :certain and board.is_available(hole) {
+      offers(result, name)
+    }
+  }
 
   spare = board.spare_meters()
   var choices = List<Choice>()
@@ -106,8 +115,13 @@ fn prospects_on(board: Board, now: Moment) -> List<Prospect> {
   claim every prospect in result {
     board.holes.get(prospect.name) is some(hole)
       and status_of(hole, board.assays) is :undecided
-      and (not prospect.fits_allowance
-        or claim_refusal(hole, :undecided, board.spare_meters()) is none)
+      and prospect.fits_allowance == board.is_available(hole)
+  }
+
+  claim every name, hole in board.holes {
+    if status_of(hole, board.assays) is :undecided and board.is_available(hole) {
+      board.is_stranded(hole) or any prospect in result { prospect.name == name }
+    }
   }
 
   spare = board.spare_meters()
@@ -128,12 +142,21 @@ fn prospects_on(board: Board, now: Moment) -> List<Prospect> {
 
 // Returns the rig's choices, cheapest first.
 pub fn advise(board: Board, rig_name: Str, now: Moment) -> List<Choice> {
+  claim succeeds == board.is_idle(rig_name)
   claim if succeeds {
     every choice in result { is_sound(choice, board) }
   }
 
   claim if succeeds {
     every choice in result { result[0].expected_cost <= choice.expected_cost }
+  }
+
+  // No rig stands idle for want of an offer: each hole that it could claim is there, or is
+  // stranded.
+  claim if succeeds {
+    every name, hole in board.holes {
+      if board.is_available(hole) { board.is_stranded(hole) or offers(result, name) }
+    }
   }
 
   rig = board.rigs.get(rig_name) else fail Refusal.no_such_rig
@@ -145,7 +168,12 @@ pub fn advise(board: Board, rig_name: Str, now: Moment) -> List<Choice> {
   prospects = prospects_on(board, now)
 
   // Waiting for holes that nobody is drilling could last forever.
+  spec drills = choices
   for prospect in prospects {
+    invariant every name: Text {
+      if offers(drills, name) { offers(choices, name) }
+    }
+
     if not prospect.outlook.is_under_way { continue }
     costs = situation.cost_of_waiting(board.holes[prospect.name], prospect.outlook)
     choices.push(Choice(:wait, prospect.name, prospect.outlook.chance_percent(), costs))
@@ -154,12 +182,25 @@ pub fn advise(board: Board, rig_name: Str, now: Moment) -> List<Choice> {
   // With a certain hole to go on to, the rig needn't stand by after a gamble.
   best_wait = if certain.is_empty() { choices.min_by(choice => choice.expected_cost) } else { none }
   standby_ahead = best_wait?.costs.standby else 0
-  for prospect in prospects {
+  for at, prospect in prospects {
+    invariant every name: Text {
+      if offers(drills, name) { offers(choices, name) }
+    }
+
+    invariant every done in prospects[..at] {
+      if done.fits_allowance { offers(choices, done.name) }
+    }
+
     if not prospect.fits_allowance { continue }
     costs = situation.cost_of_gambling(board.holes[prospect.name], prospect.outlook, standby_ahead)
     choices.push(Choice(:gamble, prospect.name, prospect.outlook.chance_percent(), costs))
   }
 
+  spec unsorted = choices
   choices.sort_by(choice => choice.expected_cost)  // Ties keep the order of `Action`.
+  prove every name: Text {
+    if offers(unsorted, name) { offers(choices, name) }
+  }
+
   choices
 }

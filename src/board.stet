@@ -372,7 +372,16 @@ pub fn Board.report(edit self, rig: Str, name: Str, depth: Depth, leaving: Leavi
 }
 
 pub fn Board.record_result(edit self, name: Str, grade: Grade, is_correction: Bool, now: Moment) {
+  claim succeeds
+    == (@holes.get(name)?.finished_at is not none
+      and (is_correction
+        or (old @assays).get(name) is none
+        or (old @assays).get(name)?.grade == grade))
   claim if succeeds { @assays.get(name)?.grade == grade }
+
+  // A new result is judged by its hole's cutoff.
+  claim @assays.get(name) == (old @assays).get(name)
+    or @assays.get(name)?.cutoff == @holes.get(name)?.plan.cutoff
   claim every other: Text {
     other == name or @assays.get(other) == (old @assays).get(other)
   }
