@@ -19,6 +19,14 @@ pub type Action =
 
 // A manager may do anything. Crews work for rival contractors, so each has only its own rig.
 fn may(seat: Seat, action: Action) -> Bool {
+  // A crew only sees the board, and sees and works its own rig.
+  claim if seat.role is :crew and result {
+    action is :see_board or (action is :see_rig(rig) | :work_rig(rig) and seat.rig == rig)
+  }
+
+  // A geologist neither manages nor drills.
+  claim if seat.role is :geologist { result == (action is not (:manage | :work_rig(_))) }
+
   seat.role is :manager or match action {
     :see_board => true
     :see_geology | :plan | :record_result => seat.role is :geologist
@@ -39,6 +47,9 @@ pub fn admit(state: State, caller: SignedIn<Text>, campaign: Str, action: Action
   }
 
   claim if succeeds { may(result.seat, action) }
+  claim if succeeds {
+    state.seats.row((campaign, caller.id))?.read(result.reader) == result.seat
+  }
 
   stored = error.found(state.seats.get((campaign, caller.id)))
   reader = private_rows.read_as(campaign)

@@ -205,6 +205,7 @@ pub fn Board.add_rig(edit self, name: Str, rig: Rig) {
 // The name of the hole that a rig is on.
 pub fn Board.hole_of(self, rig: Str) -> Text? {
   claim (result is none) == every _, hole in @holes { hole.job?.rig != rig }
+  claim if result is some(held) { @holes.get(held)?.job?.rig == rig }
 
   for name, hole in @holes {
     if hole.job?.rig == rig { return name }

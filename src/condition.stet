@@ -164,3 +164,23 @@ pub proof fn stays_settled(cases: [Case], earlier: Assays, later: Assays) {
       and not (case.is_met(later) and case.is_ruled_out(later))
   }
 }
+
+pub spec fn has_hit(assays: Assays, name: Str) -> Bool? {
+  if assays.get(name) is some(assay) { some(assay.grade >= assay.cutoff) } else { none }
+}
+
+// A verdict depends on which holes hit or missed, and not on by how much.
+pub proof fn ignores_grades(cases: [Case], a: Assays, b: Assays) {
+  require every hole: Text { has_hit(a, hole) == has_hit(b, hole) }
+
+  claim verdict(cases, a) == verdict(cases, b)
+
+  prove every hole: Text {
+    is_known_hit(a, hole) == is_known_hit(b, hole)
+      and is_known_miss(a, hole) == is_known_miss(b, hole)
+  }
+
+  prove every case in cases {
+    case.is_met(a) == case.is_met(b) and case.is_ruled_out(a) == case.is_ruled_out(b)
+  }
+}

@@ -13,6 +13,7 @@ import ./access
 import ./accounts
 import ./campaign_routes
 import ./hole_routes
+import ./privacy
 import ./rig_routes
 import ./state { database }
 

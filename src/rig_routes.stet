@@ -27,13 +27,15 @@ pub fn add_routes(edit router: http.Router<Text>) {
   })
 }
 
-data RigView is Json { name: Text, rig: format.Flat<Rig>, hole: HoleView? }
+pub data RigView is Json { name: Text, rig: format.Flat<Rig>, hole: HoleView? }
 
 fn find_rig(board: Board, name: Str) -> Rig {
   board.rigs.get(name) else fail Refusal.no_such_rig.to_error()
 }
 
-fn view_rig(viewer: Viewer, board: Board, name: Str) -> RigView {
+pub fn view_rig(viewer: Viewer, board: Board, name: Str) -> RigView {
+  proved require viewer.may(:see_rig(name))
+
   hole = if board.hole_of(name) is some(held) { some(view_hole(viewer, board, held)) } else { none }
   RigView { name, rig: format.Flat(find_rig(board, name)), hole }
 }

@@ -1,0 +1,66 @@
+// Proves what a crew can learn from the view of a hole or a rig. Nothing calls this code. Advice
+// isn't covered here.
+import error
+import ./access { Viewer }
+import ./board { Board, status_of }
+import ./condition { Assays, has_hit }
+import ./hole { Hole }
+import ./hole_routes { view_hole }
+import ./rig_routes { view_rig }
+
+// Two boards have the same public facts about a hole. Its cutoff, odds, condition and grade may
+// differ, and so may the prices of its jobs.
+spec fn show_same_hole(a: Board, b: Board, name: Str) -> Bool {
+  first = a.holes.get(name) else return not b.holes.has(name)
+  second = b.holes.get(name) else return false
+  status_of(first, a.assays) == status_of(second, b.assays)
+    and first.plan.meters == second.plan.meters
+    and first.plan.position == second.plan.position
+    and first.depth == second.depth
+    and first.job?.rig == second.job?.rig
+    and first.finished_at == second.finished_at
+}
+
+// A refusal could give a secret away too, so it's compared like any other reply.
+type Outcome<T> = replied(T) | refused(error.Error)
+
+fn outcome<T>(reply: fn() -> T fails error.Error) -> Outcome<T> {
+  :replied(reply() catch refusal { return :refused(refusal) })
+}
+
+pub fn a_hole_shows_only_public_facts(
+  crew: Viewer,
+  a: Board,
+  b: Board,
+  name: Str,
+) -> ProofOnly<Bool> fails nothing {
+  proved require crew.own_seat().role is :crew and show_same_hole(a, b, name)
+  claim result
+
+  first = outcome(() => view_hole(crew, a, name))
+  second = outcome(() => view_hole(crew, b, name))
+  proof_only(identical(first, second))
+}
+
+// A crew can only view its own rig, and that tells it nothing of the others.
+pub fn a_rig_shows_only_itself(crew: Viewer, a: Board, b: Board, name: Str) -> ProofOnly<Bool>
+    fails nothing {
+  proved require crew.own_seat().role is :crew and a.rigs.get(name) == b.rigs.get(name)
+  proved require every hole: Text { show_same_hole(a, b, hole) }
+  proved require a.hole_of(name) == b.hole_of(name)
+  claim result
+
+  if not crew.may(:see_rig(name)) { return proof_only(true) }
+  first = outcome(() => view_rig(crew, a, name))
+  second = outcome(() => view_rig(crew, b, name))
+  proof_only(identical(first, second))
+}
+
+// A status tells whether holes hit or missed, and nothing more of their grades or cutoffs.
+pub proof fn a_status_hides_grades(hole: Hole, a: Assays, b: Assays) {
+  require every name: Text { has_hit(a, name) == has_hit(b, name) }
+
+  claim status_of(hole, a) == status_of(hole, b)
+
+  condition.ignores_grades(hole.plan.drill_if, a, b)
+}
