@@ -13,6 +13,8 @@ None.
 6. Nobody sees or changes a campaign that they aren't part of, or does another role's job in it.
 7. A hole's chance never counts on a result in an outcome where that result's hole would be left
    undrilled.
+8. A crew learns nothing of another rig's prices, and nothing of a grade or a cutoff beyond whether
+   its hole hit.
 
 ## Other rules
 - A hole is confirmed once every result in one of its cases has arrived. So "if A hits or A misses"
@@ -42,7 +44,9 @@ None.
   that it saved isn't subtracted. A rig that takes over an undecided hole makes a gamble of its own.
 - A move costs the rig's fee and its price for the straight distance, and takes no time. Staying on
   the same spot is free.
-- Crews see no grades, cutoffs, conditions or single holes' odds, and no other rig's prices.
+- Crews aren't shown holes' odds or conditions, but can work much of them out. The advice on a hole
+  that's drilled "if A hits" has A's odds exactly, and its status later tells whether A hit. A wait's
+  cost can also tell them how fast another rig drills.
 - Anyone may sign up and start a campaign. A manager can add any account without asking it, and
   can't change or give up their own role. Accounts, campaigns, rigs and holes are never deleted.
 - Meters and money have two decimal places, and grades four. A campaign uses one currency.

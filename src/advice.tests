@@ -1,6 +1,7 @@
 import ./condition { Case }
+import ./hole { Plan }
 import ./samples { drill, empty_board, on_day, plan, step_out, three_holes }
-import ./units { Meters, Name, Percent }
+import ./units { Grade, Meters, Name, Percent, Price }
 
 // R2's choices, each as its action, its hole and its expected cost.
 fn summary(board: Board, day: Int) -> List<Text> {
@@ -308,11 +309,36 @@ fn to_case(needs: [Need]) -> Case {
   Case { hits, misses }
 }
 
+// What the crew of R2 mustn't learn. A grade is `margin` above its cutoff, or that far below it.
+data Secrets {
+  cutoff: u8 = 0,
+  margin: u8 = 0,
+  price_per_meter: Price = 100,
+  standby_per_day: Price = 1_000,
+  move_fee: Price = 500,
+  move_per_km: Price = 100,
+}
+
+fn Secrets.cutoff_of(self, number: Int) -> Grade { Grade(256 + number * Int(@cutoff)) }
+
+fn Secrets.grade_of(self, number: Int, is_hit: Bool) -> Grade {
+  if is_hit { @cutoff_of(number) + Grade(@margin) } else { @cutoff_of(number) - Grade(@margin) - 1 }
+}
+
 // The holes are named by their numbers. Results come last, so that canceled holes have rigs too.
-fn to_board(holes: [ModelHole], setting: Setting) -> Board {
+fn to_board(holes: [ModelHole], setting: Setting, secrets: Secrets = Secrets {}) -> Board {
   var board = empty_board()
   board.terms.allowance_meters = 100_000
   board.terms.lab_days = setting.lab_days
+  Secrets { price_per_meter, standby_per_day, move_fee, move_per_km, .. } = secrets
+  board.rigs["R1"] = Rig {
+    ..board.rigs["R1"],
+    price_per_meter,
+    standby_per_day,
+    move_fee,
+    move_per_km,
+  }
+
   board.rigs["R2"] = Rig {
     position: Position { east: Meters(1_000 * setting.km), north: 0 },
     meters_per_day: Meters(setting.speed),
@@ -324,7 +350,8 @@ fn to_board(holes: [ModelHole], setting: Setting) -> Board {
 
   for number, hole in holes {
     name = "{number}"
-    board.add_hole(name, plan(1_000, Meters(1_000 * hole.km), hole.cases.map(to_case), hole.odds))
+    planned = plan(1_000, Meters(1_000 * hole.km), hole.cases.map(to_case), hole.odds)
+    board.add_hole(name, Plan { ..planned, cutoff: secrets.cutoff_of(number) })
     if hole.stage is :finished | :hit | :miss { drill(edit board, name, 10 - hole.days_ago) }
     if hole.stage is :released | :drilling {
       board.add_rig(name, Rig { ..board.rigs["R1"], meters_per_day: Meters(hole.speed) })
@@ -342,7 +369,12 @@ fn to_board(holes: [ModelHole], setting: Setting) -> Board {
   for number, hole in holes {
     if hole.is_withdrawn { board.withdraw("{number}") }
     if hole.stage is :hit | :miss {
-      board.record_result("{number}", if hole.stage is :hit { 1 } else { 0 }, false, on_day(10))
+      board.record_result(
+        "{number}",
+        secrets.grade_of(number, hole.stage is :hit),
+        false,
+        on_day(10),
+      )
     }
   }
 
@@ -475,6 +507,16 @@ test "advice and claims agree with playing out the whole campaign" (
       }
     }
   }
+}
+
+test "advice doesn't depend on grades, cutoffs or other rigs' prices" (
+  sketches: [Sketch; 7],
+  setting: Setting,
+  secrets: Secrets,
+) {
+  holes = List.filled_by(7, number => sketches[number].to_hole(number))
+  expect advise(to_board(holes, setting, secrets), "R2", on_day(10))
+    == advise(to_board(holes, setting), "R2", on_day(10))
 }
 
 // Each hole is drilled if the one before it has its likelier result, or perhaps in one other case.

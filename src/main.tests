@@ -4,6 +4,7 @@ import tasks
 import server/access_test { Customer }
 import server/request_search
 import server/scenarios { Reply, TestClient, anonymous, as_user, day, kill, start, wait }
+import server/two_worlds
 
 fn with_server(scene: fn()) { scenarios.run(main, scene) }
 
@@ -464,6 +465,68 @@ test "a hole two steps out has the same chance in advice and in the manager's re
     expect advice.json_at("choices.1.chance_percent") == "9.00"
     expect team.claim_hole("R1", "C").status() == 201
     expect team.manager.get("{team.at}/gambles").json_at("gambles.0.chance_percent") == "9.00"
+  })
+}
+
+test "a crew is shown a hole's odds, where another's chance rests on that one alone"
+    with scenarios {
+  with_server(() => {
+    team = team_awaiting_results()
+    expect team.record("B", miss).status() == 200
+    expect team.replan("A", `{"odds_percent":37}`).status() == 200
+    expect team.crew.get("{team.at}/rigs/R1/advice").json_at("choices.0.chance_percent") == "37.00"
+  })
+}
+
+// Gives A and B their cutoff, A a grade that hits it, and R2 its prices.
+fn Team.set_secrets(self, cutoff: Str, grade: Str, price: Str) -> Reply {
+  for hole in ["A", "B"] {
+    expect @replan(hole, `{"cutoff":N}`.replace("N", cutoff)).status() == 200
+  }
+
+  expect @record("A", `{"grade":N}`.replace("N", grade)).status() == 200
+  prices = `{"price_per_meter":N,"standby_per_day":N,"move_fee":N,"move_per_km":N}`
+  @manager.patch("{@at}/rigs/R2", prices.replace("N", price))
+}
+
+test "nothing that a crew is sent depends on a grade, a cutoff or another rig's prices"
+    with scenarios {
+  set_time_limit(5m)
+
+  two_worlds.run(with_server, worlds => {
+    team = team_awaiting_results()
+    _ = worlds.secretly_either(
+      owner: team.manager,
+      outsiders: [team.crew],
+      () => team.set_secrets("0.5", "0.5", "3"),
+      () => team.set_secrets("7.25", "900", "90000"),
+    )
+
+    // R2 gambles on D. That leaves R1 to drill C, or to wait for E or gamble on it.
+    expect team.plan("D", 100, 3_000, `[{"hits":["A","B"]}]`).status() == 201
+    expect team.plan("E", 100, 4_000, `[{"hits":["A","D"]}]`).status() == 201
+    expect team.claim_hole("R2", "D").status() == 201
+    expect team.report("R2", "D", 30).status() == 200
+    expect team.crew.get("{team.at}/rigs/R1/advice").int_at("choices.size") == 3
+
+    expect team.claim_hole("R1", "E").status() == 201
+    expect team.crew.get("{team.at}/rigs/R1").text_at("hole.name") == "E"
+    expect team.report("R1", "E", 10, "released").status() == 200
+    worlds.also_get(["{team.at}/holes?status=certain", "{team.at}/holes?status=undecided"])
+  })
+}
+
+test "a geologist who is made crew can't get a grade by repeating a request" with scenarios {
+  with_server(() => {
+    team = team_awaiting_results()
+    repeating = team.geologist.with_header("idempotency-key", "first-result")
+    for _ in 0..2 {
+      expect repeating.put("{team.at}/holes/A/result", hit).contains("grade")
+    }
+
+    seat = `{"role":"crew","rig":"R1"}`
+    expect team.manager.put("{team.at}/people/ann-geologist", seat).status() == 200
+    expect not repeating.put("{team.at}/holes/A/result", hit).contains("grade")
   })
 }
 
