@@ -271,6 +271,9 @@ test "a crew reports its depth, and is free once the hole is finished" with scen
     expect team.report("R1", "A", 39).text_at("error") == "too_shallow"
     expect team.report("R1", "A", 101).text_at("error") == "too_deep"
     expect team.report("R2", "A", 50).text_at("error") == "not_on_hole"
+    for person in [team.geologist, team.other_crew] {
+      expect person.post("{team.at}/rigs/R1/reports", `{"hole":"A","depth":50}`).status() == 403
+    }
 
     expect team.report("R1", "A", 100).contains("finished_at")
     expect team.claim_hole("R2", "A").text_at("error") == "hole_finished"
@@ -532,14 +535,18 @@ test "a geologist who is made crew can't get a grade by repeating a request" wit
 
 fn set_up_customer(name: Str) -> Customer {
   team = new_team(name)
-  Team { at, manager, geologist, crew, .. } = team
+  Team { at, manager, geologist, crew, other_crew } = team
 
   // A leak is recognized by the customer's name.
   expect team.plan("{name}-hole", 50, 0).status() == 201
   expect manager.post("{at}/rigs", new_rig.replace("NAME", "{name}-rig")).status() == 201
   expect manager.get("{at}/holes/{name}-hole").status() == 200
-  expect manager.get("{at}/rigs/{name}-rig").status() == 200
   expect manager.get("{at}/rigs/{name}-rig/advice").status() == 200
+
+  expect team.plan("{name}-held", 50, 0).status() == 201
+  expect team.plan("{name}-later", 50, 0).status() == 201
+  drill_if = `{"drill_if":[{"hits":["NAME-hole"],"misses":["NAME-held"]}]}`.replace("NAME", name)
+  expect team.replan("{name}-later", drill_if).status() == 200
 
   team.plan_three_holes()
   new_plan = `{"meters":150,"position":{"east":5,"north":5},"cutoff":2,"odds_percent":30,`
@@ -551,10 +558,29 @@ fn set_up_customer(name: Str) -> Customer {
   expect team.record("A", miss).status() == 200
   team.drill("R1", "B")
   expect team.claim_hole("R1", "C").status() == 201
-  expect team.report("R1", "C", 50).status() == 200
+  expect team.report("R1", "C", 50, "released").status() == 200
+  expect team.claim_hole("R2", "C").status() == 201
+
+  // Both customers have an R1, so a view of it shows a leak by the name of the hole that it's on.
+  expect team.claim_hole("R1", "{name}-held").status() == 201
+  expect team.report("R1", "{name}-held", 10).status() == 200
+  expect manager.get("{at}/rigs/R1").contains("{name}-held")
   spare = join(manager, at, "{name}-spare", `{"role":"manager"}`)
+
+  // A claim or a report only works once, so other tests try those as the wrong people.
+  route = "/campaigns/:campaign"
+  rig_work = "{route}/rigs/:rig/claims {route}/rigs/:rig/reports"
   Customer {
-    people: [manager, geologist, crew],
+    people: [manager, geologist, crew, other_crew],
+    refused: [
+      (geologist, "PATCH {route}"),
+      (geologist, "{route}/people/*"),
+      (geologist, "{route}/gambles"),
+      (geologist, "POST PATCH {route}/rigs/* except {rig_work}"),
+      (crew, "POST PUT PATCH DELETE {route}/* except {rig_work}"),
+      (crew, "{route}/people/*"),
+      (crew, "{route}/gambles"),
+    ],
     leavers: [(spare, manager.new_request("DELETE", "{at}/people/{name}-spare", ""))],
   }
 }
