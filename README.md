@@ -104,25 +104,55 @@ A crew may claim another hole than the one that's recommended.
 
 ## What's proved, and what's tested
 
-**Proved,** for every board:
+A proof says nothing of a call that panics, which fails its request and saves nothing.
+
+**Proved of the board's own code,** for every board:
 - A condition is false exactly when no outcome of the missing results could make it true, and is met
   only when none could make it false. A further result never undoes either, and recording a result
   replaces an earlier one only if it's sent as a correction.
-- Advice never names a hole whose condition is false, or one that was withdrawn, and no claim on one
-  is granted. The choices are listed with the cheapest first.
-- After any claim is granted, the meters committed to undecided holes are within the allowance.
-- A claim is granted only to a rig that has no hole, for a hole that has no rig. It's marked as a
-  gamble exactly if the hole is undecided.
-- A hole's depth never passes its plan, and is the sum of what each rig drilled. No report lowers it.
+- A claim is granted exactly when the rig is idle, the hole is unfinished, has no rig, has claims left
+  and isn't canceled, and the allowance has room. So after any claim, the meters committed to
+  undecided holes are within the allowance. Planning, replanning, withdrawing and reporting never add
+  to those meters. A corrected result can.
+- A claim records the rig's price and its move, which is its fee and its price for the straight
+  distance. It's marked as a gamble exactly if the hole is undecided.
+- A new plan, a withdrawal, a report and a result are each accepted exactly when the board's rules in
+  NOTES.md allow it. Replanning a hole never changes the outcome of a gamble on it that's won or lost.
+- A hole is stranded exactly when it's undecided, and each of its cases is ruled out or needs a hole
+  that will never be drilled.
+- A hole's depth never passes its plan, and is the sum of what each rig drilled.
+- The manager's report has a line for each gamble, and for nothing else. Its cost is the job's move
+  and its meters at the job's price, to the cent. The open, won and lost totals are what was spent on
+  gambles in undecided, certain and canceled holes, and the lines add up to them.
+- Advice never names a canceled hole. It offers each hole that the rig could claim, unless that's
+  stranded, and none that it couldn't. The first choice has the lowest expected cost.
+
+**Proved of every route,** taking the store's word for how its tables work:
+- No hole, drilled meter or job is removed, and a job keeps its rig, prices and chance. Once a hole
+  has been claimed, its meters and position never change. These are also checked on every change.
+- A board is loaded and saved with just its campaign's holes, rigs and results, and saving it changes
+  none of another campaign's.
 - A campaign's rows can be opened only for someone who is part of it, or by the store's own checks.
 
-**Checked on every change to the stored data,** whichever route makes it: a new claim isn't for a
-canceled hole or over the allowance, no rig is on two holes, no hole, result, drilled meter or past
-job is removed, and terms, people, prices, plans, results and jobs are changed only by their roles.
+**Proved of what a crew sees** (src/privacy.stet): its view of a hole, or the refusal, depends only on
+the hole's status, meters, position, depth, rig and time of finishing. A status depends on results
+only by whether they hit. A crew can be given the view of its own rig alone, and that doesn't depend
+on another's prices. The proof stops at those two views, and says nothing of advice or of timing.
 
-**Only tested:** loading and saving the board, and the routes around it, including under races,
-crashes and disk faults; who may read what within a campaign; that every claim that should be granted
-is, and that its hole is offered; which holes are stranded; and all of the odds and money, both in
-advice and in the manager's report. Random campaigns are compared with a plain model, and their
-chances and wasted drilling with another that plays out every outcome. test/run.stet runs a board of
-1,000 holes through the built server, and requires advice within two seconds.
+**Checked on every change to the stored data,** whichever route makes it, and not proved for routes:
+- A new claim isn't for a canceled hole or over the allowance, and no rig is on two holes.
+- A claimed hole keeps its condition unless it's stranded, and a hole stays withdrawn or finished.
+- A result is for a finished hole, has that hole's cutoff, fixes it, and is never removed.
+- Terms, people, prices, plans, results and jobs are changed only by their roles.
+
+**Only tested:**
+- That each route passes on what it was sent and asks for the right role, and what happens under
+  races, crashes and disk faults.
+- Chances, and all of the costs in advice, including which waits are offered. Random campaigns are
+  compared with a model that plays out every outcome. Another plain model runs random changes to a
+  board, and checks the order of the manager's report and which of its gambles are still drilling.
+- That advice and the other replies hide grades, cutoffs and other rigs' prices from a crew. Random
+  boards that differ only in those get the same advice, and in one scene, two such servers send a
+  crew the same bytes on every route. Odds and conditions aren't hidden from advice (see NOTES.md).
+- Size and speed: test/run.stet runs a board of 1,000 holes through the built server, and requires
+  advice within two seconds.

@@ -27,6 +27,8 @@ pub fn status_of(hole: Hole, assays: Assays) -> Status {
   claim (result is :canceled)
     == (hole.is_withdrawn
       or every lucky: [Text] { not comes_true(hole.plan.drill_if, assays, lucky) })
+  claim (result is :certain)
+    == (not hole.is_withdrawn and condition.verdict(hole.plan.drill_if, assays) is :met)
   claim if result is :certain {
     every lucky: [Text] { comes_true(hole.plan.drill_if, assays, lucky) }
   }
