@@ -116,7 +116,7 @@ A proof says nothing of a call that panics, which fails its request and saves no
   to those meters. A corrected result can.
 - A claim records the rig's price and its move, which is its fee and its price for the straight
   distance. It's marked as a gamble exactly if the hole is undecided.
-- A new plan, a withdrawal, a report and a result are each accepted exactly when the board's rules in
+- A change of plan, a withdrawal, a report and a result are each accepted exactly when the rules in
   NOTES.md allow it. Replanning a hole never changes the outcome of a gamble on it that's won or lost.
 - A hole is stranded exactly when it's undecided, and each of its cases is ruled out or needs a hole
   that will never be drilled.

@@ -183,10 +183,6 @@ pub fn advise(board: Board, rig_name: Str, now: Moment) -> List<Choice> {
   best_wait = if certain.is_empty() { choices.min_by(choice => choice.expected_cost) } else { none }
   standby_ahead = best_wait?.costs.standby else 0
   for at, prospect in prospects {
-    invariant every name: Text {
-      if offers(drills, name) { offers(choices, name) }
-    }
-
     invariant every done in prospects[..at] {
       if done.fits_allowance { offers(choices, done.name) }
     }

@@ -38,14 +38,10 @@ pub fn named_holes(cases: [Case]) -> List<Text> {
     result.has(name) == any case in cases { case.names(name) }
   }
 
-  // An index on these loops would change the test of a stored Condition, so the proof counts.
+  // To stet, an index on these loops would change how a stored Condition is tested. So the proof
+  // keeps its own counts.
   var names = List<Text>()
-  spec var done = 0
   for case in cases {
-    invariant every name: Text {
-      names.has(name) == any earlier in cases[..done] { earlier.names(name) }
-    }
-
     spec before = names
     spec var hits = 0
     for hole in case.hits {
@@ -67,8 +63,6 @@ pub fn named_holes(cases: [Case]) -> List<Text> {
       names.push_unique(hole)
       spec misses += 1
     }
-
-    spec done += 1
   }
 
   names
@@ -174,11 +168,6 @@ pub proof fn ignores_grades(cases: [Case], a: Assays, b: Assays) {
   require every hole: Text { has_hit(a, hole) == has_hit(b, hole) }
 
   claim verdict(cases, a) == verdict(cases, b)
-
-  prove every hole: Text {
-    is_known_hit(a, hole) == is_known_hit(b, hole)
-      and is_known_miss(a, hole) == is_known_miss(b, hole)
-  }
 
   prove every case in cases {
     case.is_met(a) == case.is_met(b) and case.is_ruled_out(a) == case.is_ruled_out(b)

@@ -1,6 +1,7 @@
 // What each gamble cost. A gamble is a job that was claimed while its hole was undecided.
 import json { Json }
 import ./board { Board, Status, committed_to_undecided, status_of }
+import ./condition { Assays }
 import ./hole { Hole, Job }
 import ./units { Meters, Money, Percentage }
 
@@ -52,9 +53,8 @@ spec fn gambled_on(hole: Hole) -> Int {
 }
 
 // What's been spent on gambles, in the holes that have this status.
-spec fn spent(board: Board, status: Status) -> Int {
-  board.holes.values()
-    .sum(hole => if status_of(hole, board.assays) == status { gambled_on(hole) } else { 0 })
+spec fn spent(holes: [Hole], assays: Assays, status: Status) -> Int {
+  holes.sum(hole => if status_of(hole, assays) == status { gambled_on(hole) } else { 0 })
 }
 
 spec fn Gamble.describes(self, job: Job) -> Bool {
@@ -112,9 +112,9 @@ fn gambles_on(name: Str, hole: Hole, outcome: Outcome) -> List<Gamble> {
 }
 
 pub fn ledger(board: Board) -> Ledger {
-  claim result.totals.open.units == spent(board, :undecided)
-  claim result.totals.won.units == spent(board, :certain)
-  claim result.totals.lost.units == spent(board, :canceled)
+  claim result.totals.open.units == spent(board.holes.values(), board.assays, :undecided)
+  claim result.totals.won.units == spent(board.holes.values(), board.assays, :certain)
+  claim result.totals.lost.units == spent(board.holes.values(), board.assays, :canceled)
 
   // The lines add up to the totals, so no cost is listed twice.
   claim listed(result.gambles, :open) == result.totals.open.units
@@ -140,6 +140,13 @@ pub fn ledger(board: Board) -> Ledger {
 
   var gambles = List<Gamble>()
   for name, hole in board.holes {
+    // What's listed and what's still to come make up all that was spent.
+    invariant every status: Status {
+      left = board.holes.values()[board.holes.size - _rest.size()..]
+      listed(gambles, outcome_of(status)) + spent(left, board.assays, status)
+        == spent(board.holes.values(), board.assays, status)
+    }
+
     gambles += gambles_on(name, hole, outcome_of(status_of(hole, board.assays)))
   }
 
