@@ -148,6 +148,35 @@ test "only a manager changes the terms and the people" with scenarios {
   })
 }
 
+test "whatever name an account has, it can be given a seat, and can lose one" with scenarios {
+  with_server(() => {
+    name = each("kim@drill.example", "Kim@R1", "Kim O'Brien", "Zoë #2?")
+    login = json.object().put("name", name).put("password", "a long password").finish()
+    kim = as_user("kim").with_login(anonymous().post("/join", login))
+    ann = sign_up("ann")
+    seat = "people/{name.percent_encode()}"
+
+    at = "/campaigns/" + ann.post("/campaigns", terms).text_at("id")
+    expect ann.put("{at}/{seat}", `{"role":"geologist"}`).status() == 200
+    expect kim.get(at).text_at("you.role") == "geologist"
+    expect kim.delete("{at}/{seat}").status() == 204
+    expect kim.get(at).status() == 404
+  })
+}
+
+test "a founder who signed up with an email address can be demoted and removed" with scenarios {
+  with_server(() => {
+    kim = sign_up("kim@drill.example")
+    at = "/campaigns/" + kim.post("/campaigns", terms).text_at("id")
+    ann = join(kim, at, "ann", `{"role":"manager"}`)
+    seat = "{at}/people/kim@drill.example"
+    expect ann.put(seat, `{"role":"geologist"}`).status() == 200
+    expect kim.get("{at}/gambles").status() == 403
+    expect ann.delete(seat).status() == 204
+    expect kim.get(at).status() == 404
+  })
+}
+
 test "a campaign keeps a manager, even if two remove each other at once" with scenarios {
   with_server(() => {
     Team { at, manager, .. } = new_team("ann")
