@@ -53,6 +53,9 @@ Bodies are JSON, and an error is `{"error": CODE, "message": TEXT}`. A write may
 a `password` and return a token, which `POST /logout` ends. `POST /campaigns` starts a campaign, and
 `GET /campaigns` lists yours (pass its `next` as `?from=`). The rest are under `/campaigns/ID`.
 
+Anyone can sign up with any free name, and an email address isn't verified. So before you give a
+name a role, ask the person whether it's theirs.
+
 | Route | Who, besides a manager | What it does |
 |-|-|-|
 | `GET` | everyone | Shows the terms |

@@ -109,7 +109,8 @@ fn seat_person(
       fail Refusal.no_such_rig.to_error()
     }
 
-    member = tx.members.by_name(name) else fail error.not_found()
+    // No name is verified here, so one that looks like an email address is a name like any other.
+    member = tx.members.any_by_name(name) else fail error.not_found()
     if member.id == tx.user_id { fail own_seat() }
 
     state.seats.put((campaign, member.id), Private(campaign, seat))
@@ -121,7 +122,7 @@ fn seat_person(
 // A manager removes others, and anyone else may leave.
 fn remove_person(caller: SignedIn<Text>, request: Request, campaign: Str, name: Str) -> Response {
   database.write(request, caller, (state, tx) => {
-    found = tx.members.by_name(name)
+    found = tx.members.any_by_name(name)
     is_leaving = found?.id == tx.user_id
     viewer = access.admit(state, caller, campaign, if is_leaving { :see_board } else { :manage })
     if is_leaving and viewer.may(:manage) { fail own_seat() }
