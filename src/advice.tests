@@ -115,6 +115,18 @@ test "a wait only lasts for the results that the hole itself names" {
   ]
 }
 
+// E's result is due in a day, but F also needs S, which is stranded. So after B's 15 days of
+// drilling, the rig still has 6 to stand by for A's result.
+test "a short wait for a hole that has no chance doesn't make a gamble look cheaper" {
+  var board = step_out()
+  for name in ["E", "W"] { board.add_hole(name, plan(100, 0)) }
+  board.add_hole("S", plan(100, 0, [Case { hits: ["W"] }]))
+  board.add_hole("F", plan(100, 0, [Case { hits: ["E", "S"] }]))
+  drill(edit board, "E", -20)
+  board.withdraw("W")
+  expect summary(board, 0).has("gamble B 39510.00")
+}
+
 test "of choices that cost the same, the safer comes first" {
   var board = three_holes(100, 100)
   board.add_hole("D", plan(100, 1_000))

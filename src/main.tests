@@ -500,6 +500,34 @@ test "a hole two steps out has the same chance in advice and in the manager's re
   })
 }
 
+test "once a line of step-outs has missed, no rig is sent further along it" with scenarios {
+  with_server(() => {
+    team = new_team("ann")
+    expect team.plan("A", 100, 0).status() == 201
+    expect team.plan("B", 300, 100, `[{"hits":["A"]}]`).status() == 201
+    expect team.plan("C", 300, 200, `[{"hits":["B"]}]`).status() == 201
+    expect team.plan("D", 300, 300, `[{"hits":["C"]}]`).status() == 201
+    team.drill("R1", "A")
+    expect team.record("A", miss).status() == 200
+
+    // B is canceled and C is stranded. D is still listed, but can't be confirmed without C.
+    path = "{team.at}/rigs/R1/advice"
+    expect team.crew.get(path).json_at("choices.0.chance_percent") == "0.00"
+    expect team.crew.get(path).json_at("recommended") == "null"
+
+    // Nor can F, so it's no use standing by for E's result.
+    expect team.plan("E", 100, 0).status() == 201
+    expect team.plan("F", 100, 0, `[{"hits":["C","E"]}]`).status() == 201
+    team.drill("R1", "E")
+    expect team.crew.get(path).json_at("recommended") == "null"
+
+    // G is dearer than F, but has a chance.
+    expect team.plan("G", 400, 1_000, `[{"hits":["E"]}]`).status() == 201
+    expect team.crew.get(path).text_at("choices.0.hole") == "F"
+    expect team.crew.get(path).text_at("recommended.hole") == "G"
+  })
+}
+
 test "a crew is shown a hole's odds, where another's chance rests on that one alone"
     with scenarios {
   with_server(() => {
