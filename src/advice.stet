@@ -200,3 +200,18 @@ pub fn advise(board: Board, rig_name: Str, now: Moment) -> List<Choice> {
 
   choices
 }
+
+// The choice to act on. Of two that cost the same, it's the earlier.
+pub fn recommend(choices: [Choice]) -> Choice? {
+  // No rig is sent to a hole that has no chance of being wanted, or kept standing for one.
+  claim if result is some(best) { choices.has(best) and best.chance_percent > 0 }
+
+  // No choice that has a chance is passed over for a dearer one, or for doing nothing.
+  claim every choice in choices {
+    if choice.chance_percent > 0 {
+      result is some(best) and best.expected_cost <= choice.expected_cost
+    }
+  }
+
+  choices.min_by(choice => choice.expected_cost)
+}

@@ -132,6 +132,7 @@ test "of choices that cost the same, the safer comes first" {
   board.add_hole("D", plan(100, 1_000))
   board.rigs["R2"].standby_per_day = 0
   expect summary(board, 10) == ["drill D 600.00", "wait C 600.00", "gamble C 600.00"]
+  expect recommend(advise(board, "R2", on_day(10)))?.action == :drill
 }
 
 test "the dearest, slowest rig can be advised, centuries late" {
@@ -484,6 +485,11 @@ test "advice and claims agree with playing out the whole campaign" (
     offered = choices.filter(choice => choice.hole == "{number}").map(choice => choice.action)
     expect offered.sorted_by(action => Int(action)) == actions
     if actions == [:drill] { certain.push(hole.km) }
+  }
+
+  // There's some way that the ground could be in which the recommended hole is wanted.
+  if recommend(choices) is some(best) {
+    expect expected_of(holes, holes[board.holes[best.hole].number], setting).confirmed > 0
   }
 
   for choice in choices {

@@ -94,7 +94,7 @@ fn advise(caller: SignedIn<Text>, request: Request, campaign: Str, rig: Str) -> 
   database.read(request, state => {
     board = access.admit(state, caller, campaign, :see_rig(rig)).board(state)
     choices = advice.advise(board, rig, now) catch refusal { fail refusal.to_error() }
-    Advice { recommended: choices.first(), choices, spare_meters: board.spare_meters() }
+    Advice { recommended: advice.recommend(choices), choices, spare_meters: board.spare_meters() }
   })
 }
 
