@@ -15,6 +15,7 @@ None.
    undrilled.
 8. A crew learns nothing of another rig's prices, and nothing of a grade or a cutoff beyond whether
    its hole hit.
+9. No rig is recommended to gamble on, or wait for, a hole that has no chance of being confirmed.
 
 ## Other rules
 - A hole is confirmed once every result in one of its cases has arrived. So "if A hits or A misses"

@@ -70,7 +70,7 @@ name a role, ask the person whether it's theirs.
 | `PUT /holes/HOLE/result` | geologists | Records a `grade`, and says which holes that confirmed or canceled. `"is_correction": true` replaces an earlier one |
 | `POST /rigs`, `PATCH /rigs/RIG` | | Hires a rig, or changes its prices or position |
 | `GET /rigs`, `GET /rigs/RIG` | geologists, its crew | Shows a rig, and the hole that it's on |
-| `GET /rigs/RIG/advice` | geologists, its crew | Lists an idle rig's choices, cheapest first |
+| `GET /rigs/RIG/advice` | geologists, its crew | Lists an idle rig's choices, cheapest first, and recommends one |
 | `POST /rigs/RIG/claims` | its crew | Claims a `hole` |
 | `POST /rigs/RIG/reports` | its crew | Reports a `hole`'s whole `depth` so far. To stop short, add `"leaving"`: `"finished"` or `"released"` |
 
@@ -87,7 +87,10 @@ A choice's `expected_cost` is what it's expected to spend on anything other than
 |-|-|
 | `drill` a certain hole | The move |
 | `wait` for an undecided hole | Standby until the results under way that it awaits have settled it, or are all in. Then the move there if they confirmed it, and otherwise to the nearest certain hole |
-| `gamble` on an undecided hole | The move. If it isn't confirmed, the meters drilled before the rig is stopped, and the move on to the nearest certain hole. If there's no certain hole, also the days of the cheapest wait that the gamble doesn't fill |
+| `gamble` on an undecided hole | The move. If it isn't confirmed, the meters drilled before the rig is stopped, and the move on to the nearest certain hole. If there's no certain hole, also the days that the gamble doesn't fill, of the cheapest wait that has a chance |
+
+The `recommended` choice is the cheapest whose chance is above 0, and is null if there's none. A hole
+that can only be confirmed through a stranded one is still listed, at a chance of 0.
 
 A choice's `chance_percent` is the chance that its hole is confirmed, and a claim records the same
 figure for the manager. An awaited hole that's undecided, unfinished and without a rig gives a result
@@ -129,6 +132,8 @@ A proof says nothing of a call that panics, which fails its request and saves no
   gambles in undecided, certain and canceled holes, and the lines add up to them.
 - Advice never names a canceled hole. It offers each hole that the rig could claim, unless that's
   stranded, and none that it couldn't. The first choice has the lowest expected cost.
+- The recommended choice has a chance above 0, and no other such choice has a lower expected cost.
+  Working out the chances and the costs is only tested.
 
 **Proved of every route,** taking the store's word for how its tables work:
 - No hole, drilled meter or job is removed, and a job keeps its rig, prices and chance. Once a hole

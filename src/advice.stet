@@ -108,7 +108,7 @@ fn certain_choices(board: Board, rig: Rig) -> List<Choice> {
   choices
 }
 
-// An undecided hole that needs a rig, and could still be confirmed.
+// An undecided hole that needs a rig, and isn't stranded. It may still rest on one that is.
 data Prospect { name: Text, outlook: Forecast, fits_allowance: Bool }
 
 fn prospects_on(board: Board, now: Moment) -> List<Prospect> {
@@ -180,7 +180,7 @@ pub fn advise(board: Board, rig_name: Str, now: Moment) -> List<Choice> {
   }
 
   // With a certain hole to go on to, the rig needn't stand by after a gamble.
-  best_wait = if certain.is_empty() { choices.min_by(choice => choice.expected_cost) } else { none }
+  best_wait = if certain.is_empty() { recommend(choices) } else { none }
   standby_ahead = best_wait?.costs.standby else 0
   for at, prospect in prospects {
     invariant every done in prospects[..at] {
@@ -213,5 +213,5 @@ pub fn recommend(choices: [Choice]) -> Choice? {
     }
   }
 
-  choices.min_by(choice => choice.expected_cost)
+  choices.filter(choice => choice.chance_percent > 0).min_by(choice => choice.expected_cost)
 }

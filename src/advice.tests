@@ -514,7 +514,8 @@ test "advice and claims agree with playing out the whole campaign" (
         expect is_near(wasted_drilling, expected.meters_wasted * F64(setting.per_meter))
 
         // The waits are in order, and this loop checks each one's standby too.
-        cheapest_wait = choices.first_where(other => other.action is :wait)?.costs.standby else 0
+        waits = choices.filter(other => other.action is :wait and other.chance_percent > 0)
+        cheapest_wait = waits.first()?.costs.standby else 0
         filled = expected.meters_drilled / F64(setting.speed) * F64(setting.standby)
         unfilled = if certain.is_empty() { max(F64(cheapest_wait) - filled, 0) } else { 0 }
         expect is_near(standby, unfilled)
