@@ -170,6 +170,19 @@ fn Model.record(edit self, number: Int, lab: Lab, is_correction: Bool) -> Bool {
   true
 }
 
+fn Model.effects_since(self, earlier: Model) -> Effects {
+  changed = [0, 1, 2, 3].filter(number => @status(number) != earlier.status(number))
+  canceled = changed.filter(number => @status(number) is :canceled)
+  Effects {
+    confirmed: names_of(changed.filter(number => @status(number) is :certain)),
+    canceled: names_of(canceled),
+    reopened: names_of(changed.filter(number => @status(number) is :undecided)),
+    rigs_to_stop: canceled.filter_map(number => @holes[number].rig).map(rig => "R{rig}"),
+  }
+}
+
+fn names_of(holes: [Int]) -> List<Text> { holes.map(number => "H{number}") }
+
 fn Model.withdraw(edit self, number: Int) -> Bool {
   hole = @holes[number]
   if hole.is_finished and not hole.is_withdrawn and not @is_stranded(number) { return false }
@@ -258,9 +271,11 @@ fn take_step(edit board: Board, edit model: Model, step: Step) {
       take_step(edit board, edit model, :report(rig, model.holes[hole].depth / 25, :released))
     }
     :record(hole, lab, is_correction) => {
+      (earlier, earlier_model) = (copy board.assays, copy model)
       accepted =
         is_accepted(() => board.record_result("H{hole}", grade_of(lab), is_correction, now))
       expect accepted == model.record(hole, lab, is_correction)
+      expect board.effects_since(earlier) == model.effects_since(earlier_model)
     }
     :allow(quarters) => {
       model.allowance = 50 * quarters
