@@ -124,14 +124,15 @@ A proof says nothing of a call that panics, which fails its request and saves no
   distance. It's marked as a gamble exactly if the hole is undecided.
 - A change of plan, a withdrawal, a report and a result are each accepted exactly when the rules in
   NOTES.md allow it. Replanning a hole never changes the outcome of a gamble on it that's won or lost.
-- A hole is stranded exactly when it's undecided, and each of its cases is ruled out or needs a hole
-  that will never be drilled.
+- A hole is stranded exactly when it's undecided, and each of its cases is ruled out or names an
+  unfinished hole that's canceled or has no claims left.
 - A hole's depth never passes its plan, and is the sum of what each rig drilled.
 - The manager's report has a line for each gamble, and for nothing else. Its cost is the job's move
   and its meters at the job's price, to the cent. The open, won and lost totals are what was spent on
   gambles in undecided, certain and canceled holes, and the lines add up to them.
-- Advice never names a canceled hole. It offers each hole that the rig could claim, unless that's
-  stranded, and none that it couldn't. The first choice has the lowest expected cost.
+- Advice never names a canceled hole. It offers to drill or gamble on each hole that the rig could
+  claim, unless that's stranded, and on none that it couldn't. A wait may be for a hole that doesn't
+  fit the allowance. The first choice has the lowest expected cost.
 - The recommended choice has a chance above 0, and no other such choice has a lower expected cost.
   Working out the chances and the costs is only tested.
 
@@ -159,6 +160,8 @@ on another's prices. The proof stops at those two views, and says nothing of adv
 - Chances, and all of the costs in advice, including which waits are offered. Random campaigns are
   compared with a model that plays out every outcome. Another plain model runs random changes to a
   board, and checks the order of the manager's report and which of its gambles are still drilling.
+- When a report finishes a hole or frees its rig, and which holes and rigs a result's reply lists.
+  The plain model checks those too.
 - That advice and the other replies hide grades, cutoffs and other rigs' prices from a crew. Random
   boards that differ only in those get the same advice, and in one scene, two such servers send a
   crew the same bytes on every route. Odds and conditions aren't hidden from advice (see NOTES.md).
