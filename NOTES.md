@@ -1,7 +1,29 @@
 # Notes
 
 ## Open questions
-None.
+1. **What should happen when a result will never come, as when a core is lost?** Today a finished
+   hole is awaited forever. A claimed hole that depends on it can't be replanned, and once finished
+   it can't be withdrawn either, so it holds its share of the allowance until someone makes up a
+   grade. A geologist could be allowed to mark the result as lost, which would strand such holes.
+2. **Should a hole that has a rig be sure to give a result, even if it would be canceled first?** You
+   ruled that it counts, but that strains rule 7. Say that B is 3,000 m deep and is being drilled "if
+   A hits" (10%), and C is drilled "if B hits" (90%). C is shown at 90%, though a miss at A would stop
+   B at about 420 m. B could count only where it's confirmed, or finished in time.
+3. **May a crew add meters after the report that told it of a cancellation?** Today that report frees
+   the rig, even if it only repeats an old depth. Meters drilled since can't be recorded, so the
+   gamble looks cheaper than it was. The rig could instead stay until it reports that it has left.
+4. **Should a manager be able to undo a crew's mistake?** Today nobody can lower a mistyped depth, or
+   reopen a hole that was finished by mistake. A hole that's released for the 20th time can never be
+   finished or have a result, however deep it is, and can still show as certain.
+5. **Should a wait end once no result under way could settle its hole?** Today it lasts for all of
+   them. Say that C needs A (10%, due in 21 days) and B (due in 121), or else X, which isn't started.
+   The wait is priced at 121 days, where stopping at A's miss would make it 31. That favors gambles.
+6. **Should stranding pass down a line of step-outs, and should it stop a claim?** Today only the
+   first hole after a canceled one is marked, and the rest are listed at a chance of 0. A crew can
+   claim any of them, and isn't shown the mark.
+7. **Can strangers reach this service?** If so, sign-up may need to be by invitation. Today anyone can
+   take a colleague's name or email address first, put someone in a campaign as a manager who then
+   can't leave, or store about 600 MB for each account.
 
 ## Rules that must always hold
 1. A missing result is unknown, never a failure. No hole is canceled or confirmed by a result that
