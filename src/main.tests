@@ -114,6 +114,19 @@ fn Team.allow(self, meters: Str) {
 
 fn Team.at_risk(self) -> Text { @manager.get("{@at}/holes").json_at("meters_at_risk") }
 
+// R1 has just finished A (10%). B (90%) is drilled if A hits, and C (50%) if B hits.
+fn team_stepping_out() -> Team {
+  team = new_team("ann")
+  team.allow("1000")
+  expect team.plan("A", 100, 0).status() == 201
+  expect team.plan("B", 600, 100, `[{"hits":["A"]}]`).status() == 201
+  expect team.plan("C", 300, 200, `[{"hits":["B"]}]`).status() == 201
+  expect team.replan("A", `{"odds_percent":10}`).status() == 200
+  expect team.replan("B", `{"odds_percent":90}`).status() == 200
+  team.drill("R1", "A")
+  team
+}
+
 test "a member can start 100 campaigns, and a restart doesn't reset the count" with scenarios {
   with_server(() => {
     ann = sign_up("ann")
@@ -390,6 +403,22 @@ test "two misses cancel the third hole, and its rig's next report is its last" w
     expect ledger.text_at("gambles.0.outcome") == "lost"
     expect ledger.json_at("totals") == `{"open":0.00,"won":0.00,"lost":4200.00}`
     expect team.crew.get("{team.at}/gambles").status() == 403
+  })
+}
+
+test "a crew that hears of a cancellation can still report its last meters" with scenarios {
+  with_server(() => {
+    team = team_stepping_out()
+    expect team.claim_hole("R2", "B").status() == 201
+    expect team.report("R2", "B", 40).status() == 200
+    expect team.record("A", miss).status() == 200
+
+    told = team.report("R2", "B", 40)
+    expect told.text_at("status") == "canceled"
+    expect team.report("R2", "B", 55, "released").status() == 200
+    expect told.text_at("rig") == "R2"
+    expect team.other_crew.get("{team.at}/rigs/R2/advice").status() == 200
+    expect team.manager.get("{team.at}/gambles").json_at("totals.lost") == "6010.00"
   })
 }
 
