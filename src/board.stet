@@ -357,6 +357,12 @@ pub fn Board.report(edit self, rig: Str, name: Str, depth: Depth, leaving: Leavi
       and (depth > 0 or leaving != :finished))
   claim if succeeds { @holes[name].depth == depth }
 
+  // Only the crew knows that it has no more meters to report, so nothing else frees its rig.
+  claim if succeeds {
+    has_left = leaving is not none or depth == @holes[name].plan.meters
+    @holes[name].job?.rig == if has_left { none } else { some(rig) }
+  }
+
   // No job is added, so the new meters all go to the rig that reported them.
   claim if succeeds { @holes[name].jobs().size == (old @holes)[name].jobs().size }
   claim @differs_only_in(old self, name) and @keeps_work_of(old self)

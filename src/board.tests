@@ -149,7 +149,6 @@ fn Model.claim_hole(edit self, rig: Int, number: Int) -> Bool {
 }
 
 fn Model.report(edit self, rig: Int, number: Int, depth: Int, leaving: Leaving?) -> Bool {
-  is_canceled = @status(number) is :canceled
   edit hole = @holes[number]
   if hole.rig != rig or not hole.depth <= depth <= hole.plan.meters { return false }
   if depth == 0 and leaving == :finished { return false }
@@ -158,7 +157,7 @@ fn Model.report(edit self, rig: Int, number: Int, depth: Int, leaving: Leaving?)
   @bills[latest].meters += depth - hole.depth
   hole.depth = depth
   hole.is_finished = depth == hole.plan.meters or leaving == :finished
-  if hole.is_finished or is_canceled or leaving is not none { hole.rig = none }
+  if hole.is_finished or leaving is not none { hole.rig = none }
   true
 }
 

@@ -11,7 +11,9 @@ import server/private_rows
 import server/saved_state
 import ./access
 import ./accounts
+import ./board
 import ./campaign_routes
+import ./hole
 import ./hole_routes
 import ./privacy
 import ./rig_routes
@@ -19,6 +21,9 @@ import ./state { database }
 
 // A campaign's rows can only be read for someone who has a seat in it, or by the store's rules.
 claim never uses private_rows.read_as except [access.admit, state.State.rules]
+
+// Only a rig's own report takes it off a hole.
+claim never uses hole.Hole.release except [board.Board.report]
 
 fn add_routes(edit router: http.Router<Text>) {
   accounts.add_routes(edit router)
