@@ -9,9 +9,6 @@
    ruled that it counts, but that strains rule 7. Say that B is 3,000 m deep and is being drilled "if
    A hits" (10%), and C is drilled "if B hits" (90%). C is shown at 90%, though a miss at A would stop
    B at about 420 m. B could count only where it's confirmed, or finished in time.
-3. **May a crew add meters after the report that told it of a cancellation?** Today that report frees
-   the rig, even if it only repeats an old depth. Meters drilled since can't be recorded, so the
-   gamble looks cheaper than it was. The rig could instead stay until it reports that it has left.
 4. **Should a manager be able to undo a crew's mistake?** Today nobody can lower a mistyped depth, or
    reopen a hole that was finished by mistake. A hole that's released for the 20th time can never be
    finished or have a result, however deep it is, and can still show as certain.
@@ -38,6 +35,7 @@
 8. A crew learns nothing of another rig's prices, and nothing of a grade or a cutoff beyond whether
    its hole hit.
 9. No rig is recommended to gamble on, or wait for, a hole that has no chance of being confirmed.
+10. A rig leaves a hole only by reporting that it's leaving, or by reaching the plan.
 
 ## Other rules
 - A hole is confirmed once every result in one of its cases has arrived. So "if A hits or A misses"
@@ -46,7 +44,7 @@
   otherwise, even once it's finished. A confirmed or canceled hole commits none.
 - The manager may lower the allowance below what's committed. Rigs that are drilling carry on.
 - While the allowance is exceeded, every claim is refused, even for a certain hole.
-- A rig stays on a canceled hole until its next report, whose meters count toward the gamble's cost.
+- A rig stays on a canceled hole as on any other, and all its meters count toward the gamble's cost.
 - A reported depth can't be lowered, and can't pass the plan. Reaching the plan finishes the hole.
 - A result needs a finished hole. A correction can reopen, confirm or cancel other holes, and
   changes their gambles' outcomes too.

@@ -42,7 +42,7 @@ api POST $c/rigs/R1/claims '{"hole": "C"}'
 
 api PUT $c/holes/A/result '{"grade": 0.3}'    # C is still undecided.
 api PUT $c/holes/B/result '{"grade": 0.9}'    # C is canceled, and R1 has to stop.
-api POST $c/rigs/R1/reports '{"hole": "C", "depth": 60}'
+api POST $c/rigs/R1/reports '{"hole": "C", "depth": 60, "leaving": "released"}'
 api GET $c/gambles           # The gamble lost 6,600.
 ```
 

@@ -347,8 +347,8 @@ pub fn Board.grant_claim(edit self, rig_name: Str, hole_name: Str, now: Moment) 
 // released hole goes back on the board.
 pub type Leaving = finished | released
 
-// A rig stays on a hole that's been canceled until its next report, so that the meters it drilled
-// before it heard are counted.
+// A rig stays on a canceled hole as on any other, so that the meters it drilled before it heard are
+// counted.
 pub fn Board.report(edit self, rig: Str, name: Str, depth: Depth, leaving: Leaving?, now: Moment) {
   claim succeeds
     == ((old @holes).get(name) is some(was)
@@ -375,7 +375,7 @@ pub fn Board.report(edit self, rig: Str, name: Str, depth: Depth, leaving: Leavi
   hole.deepen_to(depth)
   if depth == hole.plan.meters or leaving == :finished {
     hole.finish(now)
-  } else if leaving == :released or status_of(hole, @assays) is :canceled {
+  } else if leaving == :released {
     hole.release()
   }
 }

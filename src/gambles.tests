@@ -17,7 +17,7 @@ test "a lost gamble costs its move and every meter, including those reported aft
 
   for name in ["A", "B"] { board.record_result(name, 0, false, on_day(10)) }
   expect ledger(board).gambles[0].is_drilling
-  board.report("R1", "C", 60, none, on_day(10))
+  board.report("R1", "C", 60, :released, on_day(10))
   expect ledger(board).totals == Totals { open: 0, won: 0, lost: 6_600 }
   expect ledger(board).gambles == [
     Gamble {

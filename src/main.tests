@@ -383,7 +383,7 @@ test "either hit confirms the third hole, and frees the allowance" with scenario
   })
 }
 
-test "two misses cancel the third hole, and its rig's next report is its last" with scenarios {
+test "two misses cancel the third hole, and its rig reports that it's leaving" with scenarios {
   with_server(() => {
     team = team_awaiting_results()
     expect team.claim_hole("R1", "C").status() == 201
@@ -392,7 +392,7 @@ test "two misses cancel the third hole, and its rig's next report is its last" w
     expect effects == `{"confirmed":[],"canceled":["C"],"reopened":[],"rigs_to_stop":["R1"]}`
     expect team.crew.get("{team.at}/rigs/R1").text_at("hole.status") == "canceled"
 
-    expect team.report("R1", "C", 35).json_at("depth") == "35.00"
+    expect team.report("R1", "C", 35, "released").json_at("depth") == "35.00"
     expect team.report("R1", "C", 50).text_at("error") == "not_on_hole"
     expect team.claim_hole("R1", "C").text_at("error") == "hole_canceled"
 
