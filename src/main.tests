@@ -114,6 +114,26 @@ fn Team.allow(self, meters: Str) {
 
 fn Team.at_risk(self) -> Text { @manager.get("{@at}/holes").json_at("meters_at_risk") }
 
+// The undecided holes that the geologist sees marked as stranded.
+fn Team.stranded(self) -> List<Text> {
+  list = @geologist.get("{@at}/holes?status=undecided")
+  List
+    .filled_by(list.int_at("holes.size"), at => at)
+    .filter(at => list.json_at("holes.{at}.geology.is_stranded") == "true")
+    .map(at => list.text_at("holes.{at}.name"))
+}
+
+// R1's choices, each as its action, its hole, its chance and its expected cost.
+fn Team.choices(self) -> List<Text> {
+  advice = @crew.get("{@at}/rigs/R1/advice")
+  List.filled_by(advice.int_at("choices.size"), at => {
+    words = ["action", "hole"].map(field => advice.text_at("choices.{at}.{field}"))
+    figures =
+      ["chance_percent", "expected_cost"].map(field => advice.json_at("choices.{at}.{field}"))
+    "{words[0]} {words[1]} {figures[0]} {figures[1]}"
+  })
+}
+
 // R1 has just finished A (10%). B (90%) is drilled if A hits, and C (50%) if B hits.
 fn team_stepping_out() -> Team {
   team = new_team("ann")
@@ -488,6 +508,44 @@ test "a hole that depends on a canceled one is stranded until a geologist decide
     expect team.replan("D", `{"drill_if":[]}`).text_at("status") == "certain"
     expect team.withdraw("E").text_at("status") == "canceled"
     expect team.at_risk() == "0.00"
+  })
+}
+
+test "stranding passes down a line and stops claims, until its cause goes" with scenarios {
+  with_server(() => {
+    team = team_stepping_out()
+    expect team.plan("D", 300, 300, `[{"hits":["C"]}]`).status() == 201
+    expect team.record("A", miss).json_at("effects.canceled") == `["B"]`
+    expect team.claim_hole("R1", each("C", "D")).status() == 409
+    expect team.stranded() == ["C", "D"] and team.choices().is_empty()
+
+    // The allowance is only looked at afterward.
+    for allowance in ["0", "1000"] {
+      team.allow(allowance)
+      for hole in ["C", "D"] {
+        expect team.claim_hole("R1", hole).text_at("error") == "hole_stranded"
+      }
+    }
+
+    expect team.replan("C", `{"drill_if":[]}`).status() == 200
+    expect team.stranded().is_empty()
+    expect team.choices() == ["drill C 100.00 520.00", "gamble D 50.00 15785.00"]
+  })
+}
+
+test "a rig may carry on in a stranded hole, which strands others once it leaves" with scenarios {
+  with_server(() => {
+    team = team_stepping_out()
+    expect team.plan("D", 300, 300, `[{"hits":["C"]}]`).status() == 201
+    expect team.claim_hole("R2", "C").status() == 201
+    expect team.record("A", miss).status() == 200
+    expect team.stranded() == ["C"]
+    expect team.report("R2", "C", 5).text_at("rig") == "R2"
+    expect team.claim_hole("R1", "C").text_at("error") == "hole_taken"
+    expect team.crew.get("{team.at}/rigs/R1/advice").json_at("choices.0.chance_percent") == "50.00"
+
+    expect team.report("R2", "C", 10, "released").status() == 200
+    expect team.stranded() == ["C", "D"]
   })
 }
 
