@@ -442,6 +442,20 @@ fn Sketch.to_hole(self, number: Int) -> ModelHole {
   }
 }
 
+// Whether each case of an undecided hole is false, or needs a result that will never come.
+fn is_stranded(holes: [ModelHole], hole: ModelHole) -> Bool {
+  today = results_today(holes)
+  not hole.is_confirmed(today) and hole.cases.all(case => case.any(need => {
+    source = holes[need.hole]
+    match source.stage {
+      :hit | :miss => today[need.hole] != need.is_hit
+      :finished => false
+      :drilling => source.is_canceled(today)
+      :planned | :released => source.is_canceled(today) or is_stranded(holes, source)
+    }
+  }))
+}
+
 // What an idle rig could do about a hole, with `spare` meters of the allowance left.
 fn actions_for(
   holes: [ModelHole],
@@ -455,14 +469,8 @@ fn actions_for(
     return if spare >= 0 { [:drill] } else { [] }
   }
 
-  is_stranded = hole.cases.all(case => case.any(need => {
-    source = holes[need.hole]
-    today[need.hole] == (not need.is_hit)
-      or (source.stage is :planned | :released | :drilling and source.is_canceled(today))
-  }))
-
   var actions = List<Action>()
-  if is_stranded { return actions }
+  if is_stranded(holes, hole) { return actions }
   if not due_days(holes, hole, setting).is_empty() { actions.push(:wait) }
   if Meters(hole.meters_left()) <= spare { actions.push(:gamble) }
   actions

@@ -290,6 +290,9 @@ pub fn Board.grant_claim(edit self, rig_name: Str, hole_name: Str, now: Moment) 
       and any lucky: [Text] { comes_true(was.plan.drill_if, @assays, lucky) }
   }
 
+  // No rig is sent to drill a hole that can never be confirmed.
+  claim if succeeds { not (old self).is_stranded((old @holes)[hole_name]) }
+
   claim if succeeds {
     every _, other in old @holes { other.job?.rig != rig_name }
   }

@@ -107,8 +107,9 @@ fn Model.status(self, number: Int) -> Status {
 
 fn Model.is_stranded(self, number: Int) -> Bool {
   var undrilled = List<Int>()
-  for at, hole in @holes {
-    is_abandoned = @status(at) is :canceled or (hole.claims == 20 and hole.rig is none)
+  for at, hole in @holes[..number] {
+    is_abandoned =
+      @status(at) is :canceled or (hole.rig is none and (hole.claims == 20 or @is_stranded(at)))
     if is_abandoned and not hole.is_finished { undrilled.push(at) }
   }
 
@@ -132,7 +133,7 @@ fn Model.held_by(self, rig: Int) -> Int? { @holes.find_where(hole => hole.rig ==
 fn Model.claim_hole(edit self, rig: Int, number: Int) -> Bool {
   hole = @holes[number]
   if @held_by(rig) is not none or hole.rig is not none or hole.is_finished { return false }
-  if @status(number) is :canceled or hole.claims == 20 { return false }
+  if @status(number) is :canceled or hole.claims == 20 or @is_stranded(number) { return false }
 
   var after = copy self
   after.holes[number] = ModelHole { ..hole, rig, claims: hole.claims + 1 }
@@ -335,13 +336,13 @@ fn expect_agreement(board: Board, model: Model) {
 
   expect_same_report(board, model)
 
-  // An idle rig is offered just the holes that it could claim, apart from stranded ones.
+  // An idle rig is offered just the holes that it could claim.
   if model.held_by(1) is not none { return }
   choices = advice.advise(board, "R1", on_day(model.bills.size))
   for number in 0..4 {
     var trial = copy model
     is_offered = choices.any(choice => choice.hole == "H{number}" and choice.action is not :wait)
-    expect is_offered == (trial.claim_hole(1, number) and not model.is_stranded(number))
+    expect is_offered == trial.claim_hole(1, number)
   }
 }
 
@@ -357,6 +358,41 @@ test "the board agrees with a plain model" (needs: [[[Need; 3]; 2]; 4], steps: L
   for step in steps {
     take_step(edit board, edit model, step)
     expect_agreement(board, model)
+  }
+}
+
+type Work = released | drilling | finished
+type Line = List<(u8, Work?)> where it.size <= 60  // A rank for each hole's name, and its work.
+
+test "stranding passes down any line, as far as a hole that has a rig or a core" (line: Line) {
+  var board = empty_board(), names: List<Name> = ["first"]
+  board.terms.allowance_meters = 10_000
+  board.add_hole("first", plan(100, 0))
+  for at, (rank, work) in line {
+    name: Name = "{rank}-{at}"
+    board.add_hole(name, plan(100, 0, [Case { hits: [names[at]] }]))
+    names.push(name)
+    if work is none { continue }
+    board.add_rig(name, board.rigs["R1"])
+    board.grant_claim(name, name, on_day(0))
+    if work == :released { board.report(name, name, 10, :released, on_day(0)) }
+    if work == :finished { board.report(name, name, 100, none, on_day(0)) }
+  }
+
+  // The store gives holes in the order of their names, and not of their planning.
+  board.holes = Map.of(names.sorted(), name => (name, board.holes[name]))
+  board.withdraw("first")
+
+  var is_cut_off = true
+  for at, (_, work) in line {
+    name = names[at + 1]
+    expect board.is_stranded(board.holes[name]) == is_cut_off
+    if work is some(:drilling | :finished) {
+      is_cut_off = false
+    } else {
+      var trial = copy board
+      expect is_accepted(() => trial.grant_claim("R1", name, on_day(0))) == (not is_cut_off)
+    }
   }
 }
 

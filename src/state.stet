@@ -282,10 +282,14 @@ pub State is saved_state.Stored {
       if hole.job is none or hole.job?.rig == was?.read(reader)?.job?.rig { return true }
       board = after.board(reader)
       status_of(hole, board.assays) is not :canceled
+        and not board.is_stranded(hole)
         and board.meters_at_risk() <= board.terms.allowance_meters
     })
 
-    tx.guard_rule("no claim is for a canceled hole, or over the allowance", claims_allowed)
+    tx.guard_rule(
+      "no claim is for a canceled or stranded hole, or over the allowance",
+      claims_allowed,
+    )
 
     // A crew's claim moves its rig.
     prices_by_manager = rigs.all_changes(before.rigs, ((id, _), was, now) => {

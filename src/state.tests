@@ -140,6 +140,18 @@ test "no claim is for a canceled hole" {
   expect who_may(state, after => after.set_hole("B", claimed(gamble))).is_empty()
 }
 
+test "no claim is for a stranded hole, though a rig that's on one may report" {
+  var state = sample(), withdrawn = Hole(0, plan), deeper = claimed(gamble)
+  withdrawn.withdraw()
+  state.set_hole("A", withdrawn)
+  state.set_hole("B", gamble)
+  expect who_may(state, after => after.set_hole("B", claimed(gamble))).is_empty()
+
+  state.set_hole("B", claimed(gamble))
+  deeper.deepen_to(10)
+  expect who_may(state, after => after.set_hole("B", deeper)) == ["manager", "crew"]
+}
+
 test "only a geologist or a manager withdraws a hole" {
   var withdrawn = Hole(0, plan)
   withdrawn.withdraw()
