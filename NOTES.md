@@ -15,9 +15,6 @@
 5. **Should a wait end once no result under way could settle its hole?** Today it lasts for all of
    them. Say that C needs A (10%, due in 21 days) and B (due in 121), or else X, which isn't started.
    The wait is priced at 121 days, where stopping at A's miss would make it 31. That favors gambles.
-6. **Should stranding pass down a line of step-outs, and should it stop a claim?** Today only the
-   first hole after a canceled one is marked, and the rest are listed at a chance of 0. A crew can
-   claim any of them, and isn't shown the mark.
 7. **Can strangers reach this service?** If so, sign-up may need to be by invitation. Today anyone can
    take a colleague's name or email address first, put someone in a campaign as a manager who then
    can't leave, or store about 600 MB for each account.
@@ -36,6 +33,7 @@
    its hole hit.
 9. No rig is recommended to gamble on, or wait for, a hole that has no chance of being confirmed.
 10. A rig leaves a hole only by reporting that it's leaving, or by reaching the plan.
+11. No claim is granted on a stranded hole.
 
 ## Other rules
 - A hole is confirmed once every result in one of its cases has arrived. So "if A hits or A misses"
@@ -54,8 +52,10 @@
 - A finished hole can be withdrawn only if it's stranded. Withdrawing a hole loses its gambles.
 - A hole that depends on one that will never be drilled stays undecided, and is marked as stranded
   until a geologist gives it another condition or withdraws it. A hole counts as never to be drilled
-  if it's unfinished, and is canceled or has been left for the 20th time.
-- A stranded hole is left out of advice, but can still be claimed within the allowance.
+  if it's unfinished, and is canceled, has been left for the 20th time, or is stranded and has no
+  rig. So stranding passes down a line of any length, and lifts down it when the cause goes.
+- A stranded hole is left out of advice. A claim on it gets 409 `hole_stranded`, which is checked
+  just before the allowance. A rig that's already on it may carry on.
 - A gamble's chance is recorded at its claim, and is never worked out again.
 - A result is expected `lab_days` after its hole is finished. A late one is expected to take as long
   again as it's late, and at least a day.

@@ -75,11 +75,13 @@ fn Situation.cost_of_gambling(self, hole: Hole, outlook: Forecast, standby_ahead
   }
 }
 
-// Nobody is sent to a canceled hole or told to wait for one, and what's offered can be claimed.
+// Nobody is sent to a canceled or stranded hole or told to wait for one, and what's offered can be
+// claimed.
 spec fn is_sound(choice: Choice, board: Board) -> Bool {
   hole = board.holes.get(choice.hole) else return false
   status = status_of(hole, board.assays)
   status is not :canceled
+    and not board.is_stranded(hole)
     and (choice.action is :drill) == (status is :certain)
     and (choice.action is :wait or board.is_available(hole))
 }
@@ -100,7 +102,11 @@ fn certain_choices(board: Board, rig: Rig) -> List<Choice> {
   var choices = List<Choice>()
   for name, hole in board.holes {
     status = status_of(hole, board.assays)
-    if status is not :certain or claim_refusal(hole, status, spare) is not none { continue }
+    if status is not :certain
+        or claim_refusal(hole, status, is_stranded: false, spare: spare) is not none {
+      continue
+    }
+
     costs = Costs { moving: rig.move_cost(rig.position, hole.plan.position) }
     choices.push(Choice(:drill, name, 100, costs))
   }
@@ -108,31 +114,33 @@ fn certain_choices(board: Board, rig: Rig) -> List<Choice> {
   choices
 }
 
-// An undecided hole that needs a rig, and isn't stranded. It may still rest on one that is.
+// An undecided hole that needs a rig, and isn't stranded.
 data Prospect { name: Text, outlook: Forecast, fits_allowance: Bool }
 
 fn prospects_on(board: Board, now: Moment) -> List<Prospect> {
   claim every prospect in result {
     board.holes.get(prospect.name) is some(hole)
       and status_of(hole, board.assays) is :undecided
+      and not board.is_stranded(hole)
       and prospect.fits_allowance == board.is_available(hole)
   }
 
   claim every name, hole in board.holes {
     if status_of(hole, board.assays) is :undecided and board.is_available(hole) {
-      board.is_stranded(hole) or any prospect in result { prospect.name == name }
+      any prospect in result { prospect.name == name }
     }
   }
 
   spare = board.spare_meters()
+  dead_ends = board.dead_ends()
   var prospects = List<Prospect>()
   for name, hole in board.holes {
-    if status_of(hole, board.assays) is not :undecided or board.is_stranded(hole) { continue }
-    refusal = claim_refusal(hole, :undecided, spare)
+    if status_of(hole, board.assays) is not :undecided { continue }
+    refusal = claim_refusal(hole, :undecided, board.is_stranded_by(hole, dead_ends), spare)
     if refusal is not (none | some(:over_allowance)) { continue }
     prospects.push(Prospect {
       name,
-      outlook: forecast(board, hole, now),
+      outlook: forecast(board, dead_ends, hole, now),
       fits_allowance: refusal is none,
     })
   }
@@ -151,11 +159,10 @@ pub fn advise(board: Board, rig_name: Str, now: Moment) -> List<Choice> {
     every choice in result { result[0].expected_cost <= choice.expected_cost }
   }
 
-  // No rig stands idle for want of an offer: each hole that it could claim is there, or is
-  // stranded.
+  // No rig stands idle for want of an offer: each hole that it could claim is there.
   claim if succeeds {
     every name, hole in board.holes {
-      if board.is_available(hole) { board.is_stranded(hole) or offers(result, name) }
+      if board.is_available(hole) { offers(result, name) }
     }
   }
 

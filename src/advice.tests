@@ -78,8 +78,7 @@ test "no chance counts on a hole that has been left for the last time" {
 
   expect summary(board, 0) == []
   expect board.is_stranded(board.holes["C"])
-  board.grant_claim("R2", "C", on_day(0))
-  expect board.holes["C"].job?.gamble_chance == 0
+  expect board.grant_claim("R2", "C", on_day(0)) fails Refusal.hole_stranded
 }
 
 test "a gamble two steps out is wasted unless both steps hit" {
@@ -115,15 +114,14 @@ test "a wait only lasts for the results that the hole itself names" {
   ]
 }
 
-// E's result is due in a day, but F also needs S, which is stranded. So after B's 15 days of
+// E's result is due in a day, but it has no chance of the hit that F needs. So after B's 15 days of
 // drilling, the rig still has 6 to stand by for A's result.
 test "a short wait for a hole that has no chance doesn't make a gamble look cheaper" {
   var board = step_out()
-  for name in ["E", "W"] { board.add_hole(name, plan(100, 0)) }
-  board.add_hole("S", plan(100, 0, [Case { hits: ["W"] }]))
-  board.add_hole("F", plan(100, 0, [Case { hits: ["E", "S"] }]))
+  board.add_hole("E", plan(100, 0, odds: 0))
+  board.add_hole("F", plan(100, 0, [Case { hits: ["E"] }]))
   drill(edit board, "E", -20)
-  board.withdraw("W")
+  expect summary(board, 0).has("wait F 2000.00")
   expect summary(board, 0).has("gamble B 39510.00")
 }
 

@@ -1,7 +1,7 @@
 // A campaign's job board, and the rules for changing it. Nothing here reads a clock or a disk.
 import json { Json }
 import ./campaign { Terms }
-import ./condition { Assay, Assays, Case, comes_true }
+import ./condition { Assay, Assays, Case, DeadEnds, comes_true }
 import ./forecast { forecast }
 import ./hole { Hole, Job, Plan }
 import ./refusal { Refusal }
@@ -79,6 +79,8 @@ pub fn Board.add_hole(edit self, name: Str, plan: Plan) {
     not (old @holes).has(name) and @holes.get(name)?.plan == plan
   }
 
+  claim if succeeds { @names_earlier_holes(plan.drill_if, @holes[name].number) }
+
   claim @differs_only_in(old self, name) and @keeps_work_of(old self)
   claim committed_to_undecided(@holes, @assays) == committed_to_undecided(old @holes, @assays)
 
@@ -92,54 +94,95 @@ pub fn Board.add_hole(edit self, name: Str, plan: Plan) {
 
 fn is_out_of_claims(hole: Hole) -> Bool { hole.past_jobs.size >= max_claims_per_hole }
 
-spec fn Board.could_be_finished(self, name: Str) -> Bool {
-  hole = @holes.get(name) else return false
-  hole.finished_at is not none
-    or (status_of(hole, @assays) is not :canceled and hole.past_jobs.size < 20)
+// Whether a hole has this result, or has none and could still be given one.
+spec fn Board.could_give(self, name: Str, is_hit: Bool, dead_ends: DeadEnds) -> Bool {
+  not dead_ends.has(name)
+    and if @assays.get(name) is some(assay) { (assay.grade >= assay.cutoff) == is_hit }
 }
 
-// Of the holes whose results this one awaits, those that were canceled or ran out of claims before
-// they were finished.
-pub fn Board.undrilled_sources(self, hole: Hole) -> List<Text> {
-  claim every name: Text {
-    result.has(name)
-      == (condition.awaited_holes(hole.plan.drill_if, @assays).has(name)
-        and not @could_be_finished(name))
+spec fn Board.could_meet(self, case: Case, dead_ends: DeadEnds) -> Bool {
+  (every name in case.hits { @could_give(name, true, dead_ends) })
+    and every name in case.misses { @could_give(name, false, dead_ends) }
+}
+
+pub spec fn Board.is_cut_off(self, hole: Hole, dead_ends: DeadEnds) -> Bool {
+  status_of(hole, @assays) is :undecided
+    and not any case in hole.plan.drill_if { @could_meet(case, dead_ends) }
+}
+
+spec fn Board.gives_no_result(self, hole: Hole, dead_ends: DeadEnds) -> Bool {
+  hole.finished_at is none
+    and (status_of(hole, @assays) is :canceled
+      or hole.past_jobs.size >= 20
+      or (hole.job is none and @is_cut_off(hole, dead_ends)))
+}
+
+// Whether a hole is among the dead ends exactly if it should be. Each is judged from earlier ones,
+// so only one set is right about them all.
+spec fn Board.is_judged_right(self, name: Str, dead_ends: DeadEnds) -> Bool {
+  hole = @holes.get(name) else return true
+  if not @names_earlier_holes(hole.plan.drill_if, hole.number) { return true }
+  dead_ends.has(name) == (not @assays.has(name) and @gives_no_result(hole, dead_ends))
+}
+
+// The holes whose missing results aren't coming. This looks at the whole board, so work it out once
+// for a list of holes.
+pub fn Board.dead_ends(self) -> DeadEnds {
+  claim every name: Text { @is_judged_right(name, result) }
+
+  // In the order of planning, each hole comes after all those that could strand it.
+  names = @holes.keys().sorted_by(name => @holes[name].number)
+  var dead_ends = DeadEnds()
+  for at, name in names {
+    invariant every other: Text {
+      if dead_ends.has(other) { names[..at].has(other) }
+    }
+
+    invariant every done in names[..at] { @is_judged_right(done, dead_ends) }
+
+    hole = @holes[name]
+    if @assays.has(name) or hole.finished_at is not none { continue }
+    is_abandoned = status_of(hole, @assays) is :canceled
+      or is_out_of_claims(hole)
+      or (hole.job is none and @is_stranded_by(hole, dead_ends))
+    if not is_abandoned { continue }
+
+    spec before = dead_ends
+    dead_ends.add(name)
+    prove every done in names[..at] { @holes[done].number <= hole.number }
+    prove every done in names[..at + 1] {
+      other = @holes[done]
+      if @names_earlier_holes(other.plan.drill_if, other.number) {
+        @is_cut_off(other, dead_ends) == @is_cut_off(other, before)
+      }
+    } by {
+      @ignores_later_holes(@holes[done], name, before, dead_ends)
+    }
   }
 
-  condition.awaited_holes(hole.plan.drill_if, @assays).filter(name => {
-    source = @holes.get(name) else panic("a condition only names planned holes")
-    source.finished_at is none
-      and (status_of(source, @assays) is :canceled or is_out_of_claims(source))
-  })
+  dead_ends
 }
 
-// Whether a hole has this result, or has none and could still be given one.
-spec fn Board.could_give(self, name: Str, is_hit: Bool) -> Bool {
-  if @assays.get(name) is some(assay) { return (assay.grade >= assay.cutoff) == is_hit }
-  @could_be_finished(name)
+// Only an earlier hole can strand another.
+proof fn Board.ignores_later_holes(self, hole: Hole, later: Str, a: DeadEnds, b: DeadEnds) {
+  require @holes.get(later) is some(it) and it.number >= hole.number
+  require every name: Text { name == later or a.has(name) == b.has(name) }
+
+  claim if @names_earlier_holes(hole.plan.drill_if, hole.number) {
+    @is_cut_off(hole, a) == @is_cut_off(hole, b)
+  }
 }
 
-spec fn Board.could_meet(self, case: Case) -> Bool {
-  (every name in case.hits { @could_give(name, true) })
-    and every name in case.misses { @could_give(name, false) }
+pub fn Board.is_stranded_by(self, hole: Hole, dead_ends: DeadEnds) -> Bool {
+  claim result == @is_cut_off(hole, dead_ends)
+
+  status_of(hole, @assays) is :undecided
+    and not hole.plan.drill_if.any(case => case.is_reachable(@assays, dead_ends))
 }
 
 // A stranded hole is undecided, and can't be confirmed without a result that isn't coming. That
 // result is still unknown and not a miss, so it's for a geologist to say what happens next.
-pub fn Board.is_stranded(self, hole: Hole) -> Bool {
-  claim result
-    == (status_of(hole, @assays) is :undecided
-      and not any case in hole.plan.drill_if { @could_meet(case) })
-
-  if status_of(hole, @assays) is not :undecided { return false }
-  undrilled = @undrilled_sources(hole)
-  prove every case in hole.plan.drill_if {
-    @could_meet(case) == case.is_reachable(@assays, undrilled)
-  }
-
-  not hole.plan.drill_if.any(case => case.is_reachable(@assays, undrilled))
-}
+pub fn Board.is_stranded(self, hole: Hole) -> Bool { @is_stranded_by(hole, @dead_ends()) }
 
 // Once a hole has been claimed, the allowance and the manager's report rest on its plan. So a lost
 // gamble can't be rewritten as a won one, and a granted one can't grow.
@@ -243,11 +286,12 @@ pub fn Board.meters_at_risk(self) -> Meters {
 pub fn Board.spare_meters(self) -> Meters { @terms.allowance_meters - @meters_at_risk() }
 
 // Why no rig may claim this hole now, or none if an idle one may.
-pub fn claim_refusal(hole: Hole, status: Status, spare: Meters) -> Refusal? {
+pub fn claim_refusal(hole: Hole, status: Status, is_stranded: Bool, spare: Meters) -> Refusal? {
   if status is :canceled { return :hole_canceled }
   if hole.job is not none { return :hole_taken }
   if hole.finished_at is not none { return :hole_finished }
   if is_out_of_claims(hole) { return :too_many_claims }
+  if is_stranded { return :hole_stranded }
 
   added: Meters = if status is :undecided { hole.plan.meters - hole.committed_meters() } else { 0 }
   if added > spare { :over_allowance } else { none }
@@ -261,6 +305,7 @@ pub spec fn Board.is_available(self, hole: Hole) -> Bool {
     and hole.job is none
     and hole.finished_at is none
     and hole.past_jobs.size < 20
+    and not @is_stranded(hole)
     and committed_to_undecided(@holes, @assays) + added <= @terms.allowance_meters.units
 }
 
@@ -325,10 +370,12 @@ pub fn Board.grant_claim(edit self, rig_name: Str, hole_name: Str, now: Moment) 
   if @hole_of(rig_name) is not none { fail Refusal.rig_busy }
 
   status = status_of(hole, @assays)
-  if claim_refusal(hole, status, @spare_meters()) is some(refusal) { fail refusal }
+  dead_ends = @dead_ends()
+  is_stranded = @is_stranded_by(hole, dead_ends)
+  if claim_refusal(hole, status, is_stranded, @spare_meters()) is some(refusal) { fail refusal }
 
   gamble_chance = if status is :undecided {
-    some(forecast(self, hole, now).chance_percent())
+    some(forecast(self, dead_ends, hole, now).chance_percent())
   } else {
     none
   }

@@ -124,11 +124,14 @@ pub fn open_cases(cases: [Case], assays: Assays) -> List<Case> {
   cases.filter(case => not case.is_ruled_out(assays))
 }
 
-// Whether a case could still be met, if the holes in `undrilled` never have a result.
-pub fn Case.is_reachable(self, assays: Assays, undrilled: [Text]) -> Bool {
+// The names of the holes whose missing results aren't coming.
+pub type DeadEnds = Set<Text>
+
+// Whether a case could still be met.
+pub fn Case.is_reachable(self, assays: Assays, dead_ends: DeadEnds) -> Bool {
   not @is_ruled_out(assays)
-    and not @hits.any(hole => undrilled.has(hole))
-    and not @misses.any(hole => undrilled.has(hole))
+    and not @hits.any(hole => dead_ends.has(hole))
+    and not @misses.any(hole => dead_ends.has(hole))
 }
 
 // The holes whose missing results could still settle the condition.

@@ -2,7 +2,7 @@
 // geologist's odds, independently of the others, in the outcomes where its hole is drilled. These
 // are estimates, and never decide a status.
 import ./board { Board, status_of }
-import ./condition { Verdict }
+import ./condition { DeadEnds, Verdict }
 import ./hole { Hole }
 import ./units { Name, Percentage }
 
@@ -57,20 +57,19 @@ fn needs_confirming(board: Board, source: Hole) -> Bool {
 }
 
 // The holes whose results this one awaits, and could still get.
-fn direct_sources(board: Board, hole: Hole) -> List<Text> {
-  undrilled = board.undrilled_sources(hole)
-  condition.awaited_holes(hole.plan.drill_if, board.assays).filter(name => not undrilled.has(name))
+fn direct_sources(board: Board, dead_ends: DeadEnds, hole: Hole) -> List<Text> {
+  condition.awaited_holes(hole.plan.drill_if, board.assays).filter(name => not dead_ends.has(name))
 }
 
 // Adds the holes that the direct sources rest on, nearest first. One that there's no room for is
 // taken never to give a result. That can't confirm anything, so it can only lower a chance.
-fn sources_to_weigh(board: Board, direct: [Text]) -> List<Text> {
+fn sources_to_weigh(board: Board, dead_ends: DeadEnds, direct: [Text]) -> List<Text> {
   var names = copy direct, at = 0
   while at < names.size < max_results {
     source = board.holes[names[at]]
     at += 1
     if not needs_confirming(board, source) { continue }
-    for name in direct_sources(board, source) {
+    for name in direct_sources(board, dead_ends, source) {
       if names.size < max_results { names.push_unique(name) }
     }
   }
@@ -154,11 +153,11 @@ fn add_endings(
   }
 }
 
-pub fn forecast(board: Board, hole: Hole, now: Moment) -> Forecast {
+pub fn forecast(board: Board, dead_ends: DeadEnds, hole: Hole, now: Moment) -> Forecast {
   require not hole.plan.drill_if.is_empty()
 
-  direct = direct_sources(board, hole)
-  weighed = sources_to_weigh(board, direct)
+  direct = direct_sources(board, dead_ends, hole)
+  weighed = sources_to_weigh(board, dead_ends, direct)
   var sources = List<Source>()
   for at, name in weighed {
     source = board.holes.get(name) else panic("a condition only names planned holes")

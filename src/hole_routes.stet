@@ -5,7 +5,7 @@ import server/http { Created, Reply, Request, Response, SignedIn }
 import server/verbs { Verbs }
 import ./access { Viewer }
 import ./board { Board, Effects, Status, status_of }
-import ./condition { Condition }
+import ./condition { Condition, DeadEnds }
 import ./hole { Plan }
 import ./refusal { Refusal }
 import ./state { database }
@@ -43,7 +43,7 @@ pub data Geology {
 
 pub data ResultView { grade: Grade, is_hit: Bool, arrived_at: Moment }
 
-pub fn view_hole(viewer: Viewer, board: Board, name: Str) -> HoleView {
+pub fn view_hole(viewer: Viewer, board: Board, dead_ends: DeadEnds, name: Str) -> HoleView {
   claim if succeeds and result.geology is not none { viewer.may(:see_geology) }
 
   hole = board.holes.get(name) else fail Refusal.no_such_hole.to_error()
@@ -53,7 +53,7 @@ pub fn view_hole(viewer: Viewer, board: Board, name: Str) -> HoleView {
     odds_percent,
     drill_if,
     awaiting: condition.awaited_holes(drill_if, board.assays),
-    is_stranded: board.is_stranded(hole),
+    is_stranded: board.is_stranded_by(hole, dead_ends),
     is_withdrawn: hole.is_withdrawn,
     result: board.assays.get(name).map(assay => {
       ResultView { grade: assay.grade, is_hit: assay.is_hit(), arrived_at: assay.arrived_at }
@@ -78,7 +78,7 @@ fn add(caller: SignedIn<Text>, request: Request, campaign: Str, new: NewHole) ->
   database.write(request, caller, (state, _) => {
     viewer = access.admit(state, caller, campaign, :plan)
     board = viewer.change_board(edit state, board => board.add_hole(new.name, new.plan.value))
-    Created(view_hole(viewer, board, new.name)).respond()
+    Created(view_hole(viewer, board, board.dead_ends(), new.name)).respond()
   })
 }
 
@@ -89,7 +89,8 @@ fn list(caller: SignedIn<Text>, request: Request, campaign: Str, filter: Filter)
   database.read(request, state => {
     viewer = access.admit(state, caller, campaign, :see_board)
     board = viewer.board(state)
-    var holes = board.holes.map((name, _) => view_hole(viewer, board, name))
+    dead_ends = board.dead_ends()
+    var holes = board.holes.map((name, _) => view_hole(viewer, board, dead_ends, name))
     if filter.status is some(wanted) { holes.retain(hole => hole.status == wanted) }
     HoleList {
       holes,
@@ -102,7 +103,8 @@ fn list(caller: SignedIn<Text>, request: Request, campaign: Str, filter: Filter)
 fn show(caller: SignedIn<Text>, request: Request, campaign: Str, hole: Str) -> HoleView {
   database.read(request, state => {
     viewer = access.admit(state, caller, campaign, :see_board)
-    view_hole(viewer, viewer.board(state), hole)
+    board = viewer.board(state)
+    view_hole(viewer, board, board.dead_ends(), hole)
   })
 }
 
@@ -118,7 +120,7 @@ fn replan(
     current = viewer.board(state)
     plan = patch.applied_to(current.holes.get(hole)?.plan else fail Refusal.no_such_hole.to_error())
     board = viewer.change_board(edit state, board => board.replan(hole, plan))
-    http.json_of(200, view_hole(viewer, board, hole))
+    http.json_of(200, view_hole(viewer, board, board.dead_ends(), hole))
   })
 }
 
@@ -126,7 +128,7 @@ fn withdraw(caller: SignedIn<Text>, request: Request, campaign: Str, hole: Str) 
   database.write(request, caller, (state, _) => {
     viewer = access.admit(state, caller, campaign, :plan)
     board = viewer.change_board(edit state, board => board.withdraw(hole))
-    http.json_of(200, view_hole(viewer, board, hole))
+    http.json_of(200, view_hole(viewer, board, board.dead_ends(), hole))
   })
 }
 
@@ -148,7 +150,7 @@ fn record_result(
     })
 
     http.json_of(200, Recorded {
-      hole: view_hole(viewer, board, hole),
+      hole: view_hole(viewer, board, board.dead_ends(), hole),
       effects: board.effects_since(earlier),
     })
   })

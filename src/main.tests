@@ -597,15 +597,19 @@ test "once a line of step-outs has missed, no rig is sent further along it" with
     team.drill("R1", "A")
     expect team.record("A", miss).status() == 200
 
-    // B is canceled and C is stranded. D is still listed, but can't be confirmed without C.
+    // B is canceled, and C and D are stranded.
     path = "{team.at}/rigs/R1/advice"
-    expect team.crew.get(path).json_at("choices.0.chance_percent") == "0.00"
-    expect team.crew.get(path).json_at("recommended") == "null"
+    expect team.choices().is_empty() and team.crew.get(path).json_at("recommended") == "null"
 
-    // Nor can F, so it's no use standing by for E's result.
-    expect team.plan("E", 100, 0).status() == 201
-    expect team.plan("F", 100, 0, `[{"hits":["C","E"]}]`).status() == 201
-    team.drill("R1", "E")
+    // F is listed, but Z has no chance of a hit. So it's no use standing by for E's result.
+    for name in ["E", "Z"] {
+      expect team.plan(name, 100, 0).status() == 201
+      team.drill("R1", name)
+    }
+
+    expect team.replan("Z", `{"odds_percent":0}`).status() == 200
+    expect team.plan("F", 100, 0, `[{"hits":["Z","E"]}]`).status() == 201
+    expect team.crew.get(path).json_at("choices.0.chance_percent") == "0.00"
     expect team.crew.get(path).json_at("recommended") == "null"
 
     // G is dearer than F, but has a chance.

@@ -37,8 +37,8 @@ pub fn a_hole_shows_only_public_facts(
   proved require crew.own_seat().role is :crew and show_same_hole(a, b, name)
   claim result
 
-  first = outcome(() => view_hole(crew, a, name))
-  second = outcome(() => view_hole(crew, b, name))
+  first = outcome(() => view_hole(crew, a, a.dead_ends(), name))
+  second = outcome(() => view_hole(crew, b, b.dead_ends(), name))
   proof_only(identical(first, second))
 }
 
@@ -51,8 +51,8 @@ pub fn a_rig_shows_only_itself(crew: Viewer, a: Board, b: Board, name: Str) -> P
   claim result
 
   if not crew.may(:see_rig(name)) { return proof_only(true) }
-  first = outcome(() => view_rig(crew, a, name))
-  second = outcome(() => view_rig(crew, b, name))
+  first = outcome(() => view_rig(crew, a, a.dead_ends(), name))
+  second = outcome(() => view_rig(crew, b, b.dead_ends(), name))
   proof_only(identical(first, second))
 }
 

@@ -11,6 +11,7 @@ pub table Refusal | status: u16 | message: Literal {
   rig_busy        | 409         | "The rig has to report that it has left its hole first."
   hole_taken      | 409         | "A rig is on that hole."
   hole_canceled   | 409         | "That hole has been canceled."
+  hole_stranded   | 409         | "That hole can't be confirmed, as a result that it needs isn't coming."
   over_allowance  | 409         | "The meters committed to undecided holes would be over the allowance."
   hole_finished   | 409         | "That hole is finished."
   too_many_claims | 409         | "A hole can be claimed at most 20 times."

@@ -7,6 +7,7 @@ import ./access { Viewer }
 import ./hole_routes { HoleView, view_hole }
 import ./advice { Choice }
 import ./board { Board, Leaving }
+import ./condition { DeadEnds }
 import ./refusal { Refusal }
 import ./rig { Rig }
 import ./state { database }
@@ -33,10 +34,15 @@ fn find_rig(board: Board, name: Str) -> Rig {
   board.rigs.get(name) else fail Refusal.no_such_rig.to_error()
 }
 
-pub fn view_rig(viewer: Viewer, board: Board, name: Str) -> RigView {
+pub fn view_rig(viewer: Viewer, board: Board, dead_ends: DeadEnds, name: Str) -> RigView {
   proved require viewer.may(:see_rig(name))
 
-  hole = if board.hole_of(name) is some(held) { some(view_hole(viewer, board, held)) } else { none }
+  hole = if board.hole_of(name) is some(held) {
+    some(view_hole(viewer, board, dead_ends, held))
+  } else {
+    none
+  }
+
   RigView { name, rig: format.Flat(find_rig(board, name)), hole }
 }
 
@@ -46,7 +52,7 @@ fn add(caller: SignedIn<Text>, request: Request, campaign: Str, new: NewRig) -> 
   database.write(request, caller, (state, _) => {
     viewer = access.admit(state, caller, campaign, :manage)
     board = viewer.change_board(edit state, board => board.add_rig(new.name, new.rig.value))
-    Created(view_rig(viewer, board, new.name)).respond()
+    Created(view_rig(viewer, board, board.dead_ends(), new.name)).respond()
   })
 }
 
@@ -57,14 +63,16 @@ fn list(caller: SignedIn<Text>, request: Request, campaign: Str) -> RigList {
     viewer = access.admit(state, caller, campaign, :see_board)
     board = viewer.board(state)
     names = board.rigs.keys().filter(name => viewer.may(:see_rig(name)))
-    RigList { rigs: names.map(name => view_rig(viewer, board, name)) }
+    dead_ends = board.dead_ends()
+    RigList { rigs: names.map(name => view_rig(viewer, board, dead_ends, name)) }
   })
 }
 
 fn show(caller: SignedIn<Text>, request: Request, campaign: Str, rig: Str) -> RigView {
   database.read(request, state => {
     viewer = access.admit(state, caller, campaign, :see_rig(rig))
-    view_rig(viewer, viewer.board(state), rig)
+    board = viewer.board(state)
+    view_rig(viewer, board, board.dead_ends(), rig)
   })
 }
 
@@ -81,7 +89,7 @@ fn change(
     // allow(mass-assignment): the manager sets all of a rig's fields.
     changed = patch.applied_to(find_rig(viewer.board(state), rig))
     board = viewer.change_board(edit state, board => { board.rigs[rig] = changed })
-    http.json_of(200, view_rig(viewer, board, rig))
+    http.json_of(200, view_rig(viewer, board, board.dead_ends(), rig))
   })
 }
 
@@ -110,7 +118,7 @@ fn claim_hole(
   database.write(request, caller, (state, tx) => {
     viewer = access.admit(state, caller, campaign, :work_rig(rig))
     board = viewer.change_board(edit state, board => board.grant_claim(rig, wanted.hole, tx.now))
-    Created(view_hole(viewer, board, wanted.hole)).respond()
+    Created(view_hole(viewer, board, board.dead_ends(), wanted.hole)).respond()
   })
 }
 
@@ -129,6 +137,6 @@ fn report(
       board.report(rig, sent.hole, sent.depth, sent.leaving, tx.now)
     })
 
-    http.json_of(200, view_hole(viewer, board, sent.hole))
+    http.json_of(200, view_hole(viewer, board, board.dead_ends(), sent.hole))
   })
 }
