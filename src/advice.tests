@@ -114,6 +114,19 @@ test "a wait only lasts for the results that the hole itself names" {
   ]
 }
 
+// A's result is due in 21 days and P's in 121, and nobody is drilling X. Nine times in ten A
+// misses, and P's result no longer matters.
+test "a wait ends once every case that names a result under way is ruled out" {
+  var board = step_out()
+  for name in ["B", "C"] { board.withdraw(name) }
+  board.add_hole("P", plan(2_000, 0))
+  board.add_hole("X", plan(100, 0))
+  board.add_hole("W", plan(100, 0, [Case { hits: ["A", "P"] }, Case { hits: ["X"] }]))
+  board.grant_claim("R2", "P", on_day(0))
+  waits = advise(board, "R1", on_day(0)).filter(choice => choice.action is :wait)
+  expect waits == [Choice(:wait, "W", 52.5, Costs { standby: 62_000 })]
+}
+
 // E's result is due in a day, but it has no chance of the hit that F needs. So after B's 15 days of
 // drilling, the rig still has 6 to stand by for A's result.
 test "a short wait for a hole that has no chance doesn't make a gamble look cheaper" {
