@@ -257,15 +257,21 @@ fn play_out(holes: [ModelHole], ground: Int) -> List<Bool?> {
   results
 }
 
-// The days on which the results under way that this hole awaits are due, soonest first.
-fn due_days(holes: [ModelHole], hole: ModelHole, setting: Setting) -> List<F64> {
+// The days on which results are due, soonest first.
+fn due_days(holes: [ModelHole], setting: Setting) -> List<F64> {
   today = results_today(holes)
-  hole.cases
-    .filter(case => case.all(need => today[need.hole] != (not need.is_hit)))
-    .flat_map(
-      case => case.filter_map(need => holes[need.hole].days_to_result(today, setting.lab_days))
-    )
-    .sorted_by(days => days)
+  holes.filter_map(hole => hole.days_to_result(today, setting.lab_days)).sorted_by(days => days)
+}
+
+// Whether a rig that knows these results still has one to stand by for.
+fn is_worth_waiting(holes: [ModelHole], hole: ModelHole, known: [Bool?], setting: Setting) -> Bool {
+  today = results_today(holes)
+  hole.cases.any(case => {
+    case.all(need => known[need.hole] != (not need.is_hit)) and case.any(need => {
+      source = holes[need.hole]
+      known[need.hole] is none and source.days_to_result(today, setting.lab_days) is not none
+    })
+  })
 }
 
 // What's known once the results that are due within `days` are in.
@@ -287,7 +293,7 @@ data Expected {
 }
 
 fn expected_of(holes: [ModelHole], hole: ModelHole, setting: Setting) -> Expected {
-  due = due_days(holes, hole, setting)
+  due = due_days(holes, setting)
   var expected = Expected {}
   for ground in 0..(1 << holes.size) {
     var chance = 1.0
@@ -297,9 +303,9 @@ fn expected_of(holes: [ModelHole], hole: ModelHole, setting: Setting) -> Expecte
 
     // Only a result that's under way can end a wait, or stop a rig.
     results = play_out(holes, ground)
-    var waited = 0.0, drilled = F64(hole.meters_left())
+    var waited = 0.0, drilled = F64(hole.meters_left()), known = results_today(holes)
     for days in due {
-      waited = days
+      if is_worth_waiting(holes, hole, known, setting) { waited = days }
       known = known_after(holes, results, days, setting)
       if hole.is_confirmed(known) {
         expected.confirmed_by_waiting += chance
@@ -482,7 +488,7 @@ fn actions_for(
 
   var actions = List<Action>()
   if is_stranded(holes, hole) { return actions }
-  if not due_days(holes, hole, setting).is_empty() { actions.push(:wait) }
+  if is_worth_waiting(holes, hole, today, setting) { actions.push(:wait) }
   if Meters(hole.meters_left()) <= spare { actions.push(:gamble) }
   actions
 }
