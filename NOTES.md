@@ -12,9 +12,6 @@
 4. **Should a manager be able to undo a crew's mistake?** Today nobody can lower a mistyped depth, or
    reopen a hole that was finished by mistake. A hole that's released for the 20th time can never be
    finished or have a result, however deep it is, and can still show as certain.
-5. **Should a wait end once no result under way could settle its hole?** Today it lasts for all of
-   them. Say that C needs A (10%, due in 21 days) and B (due in 121), or else X, which isn't started.
-   The wait is priced at 121 days, where stopping at A's miss would make it 31. That favors gambles.
 7. **Can strangers reach this service?** If so, sign-up may need to be by invitation. Today anyone can
    take a colleague's name or email address first, put someone in a campaign as a manager who then
    can't leave, or store about 600 MB for each account.

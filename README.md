@@ -86,7 +86,7 @@ A choice's `expected_cost` is what it's expected to spend on anything other than
 | Action | Its cost |
 |-|-|
 | `drill` a certain hole | The move |
-| `wait` for an undecided hole | Standby until the results under way that it awaits have settled it, or are all in. Then the move there if they confirmed it, and otherwise to the nearest certain hole |
+| `wait` for an undecided hole | Standby until it's settled, or awaits no result that's still under way. A result isn't awaited once every case that names it is ruled out. Then the move there if they confirmed it, and otherwise to the nearest certain hole |
 | `gamble` on an undecided hole | The move. If it isn't confirmed, the meters drilled before the rig is stopped, and the move on to the nearest certain hole. If there's no certain hole, also the days that the gamble doesn't fill, of the cheapest wait that has a chance |
 
 The `recommended` choice is the cheapest whose chance is above 0, and is null if there's none. A hole

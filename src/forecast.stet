@@ -15,8 +15,8 @@ const max_results = 10
 pub data Ending {
   chance: F64 = 1,
   verdict: Verdict = :unknown,
-  days: F64 = 0,          // Until the last result that it takes from a source that has a date.
-  is_dated: Bool = true,  // False if it also takes a result from a source that has none.
+  days: F64 = 0,          // Until it's settled, or awaits no result that's still under way.
+  is_dated: Bool = true,  // False if it takes a result that isn't under way.
 }
 
 pub data Forecast { endings: List<Ending>, is_under_way: Bool }
@@ -108,15 +108,29 @@ fn needs_of(board: Board, hole: Hole, weighed: [Text]) -> List<Results> {
   })
 }
 
+fn is_ruled_out(need: Results, known: Results) -> Bool {
+  (need.hits & known.misses) != 0 or (need.misses & known.hits) != 0
+}
+
 fn judge(needs: [Results], known: Results) -> Verdict {
   var verdict = Verdict.failed
   for need in needs {
-    if (need.hits & known.misses) != 0 or (need.misses & known.hits) != 0 { continue }
+    if is_ruled_out(need, known) { continue }
     if (need.hits & ~known.hits) == 0 and (need.misses & ~known.misses) == 0 { return :met }
     verdict = :unknown
   }
 
   verdict
+}
+
+// Whether a case that isn't ruled out names one of these sources that's under way.
+fn is_waiting(needs: [Results], sources: [Source], known: Results) -> Bool {
+  var awaited: u32 = 0
+  for need in needs {
+    if not is_ruled_out(need, known) { awaited |= need.hits | need.misses }
+  }
+
+  sources.any(source => source.days is not none and (source.bit & awaited) != 0)
 }
 
 // Follows a hit and a miss of each source in turn, until the condition is settled.
@@ -141,7 +155,8 @@ fn add_endings(
   }
 
   Source { bit, odds, days, .. } = sources[0]
-  next = Ending { ..so_far, days: days else so_far.days, is_dated: days is not none }
+  waited = if days is some(due) and is_waiting(needs, sources, known) { due } else { so_far.days }
+  next = Ending { ..so_far, days: waited, is_dated: days is not none }
   hit = (odds, Results { ..known, hits: known.hits | bit })
   miss = (1 - odds, Results { ..known, misses: known.misses | bit })
   for (chance, results) in [hit, miss] {
