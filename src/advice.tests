@@ -127,6 +127,23 @@ test "a wait ends once every case that names a result under way is ruled out" {
   expect waits == [Choice(:wait, "W", 52.5, Costs { standby: 62_000 })]
 }
 
+// Nine times in ten, A's result stops B's rig on day 21. Otherwise B's is due on day 51.
+test "a hole that would be stopped lowers a chance, and is only waited for until then" {
+  var board = step_out(600)
+  board.grant_claim("R2", "B", on_day(0))
+  expect advise(board, "R1", on_day(0)) == [
+    Choice(:gamble, "C", 9, Costs { moving: 520, standby: 18_000, wasted_drilling: 27_300 }),
+    Choice(:wait, "C", 9, Costs { moving: 46.80, standby: 48_000 }),
+  ]
+
+  // Now it would finish on day 20.
+  board.report("R2", "B", 200, none, on_day(0))
+  expect advise(board, "R1", on_day(0)) == [
+    Choice(:gamble, "C", 90, Costs { moving: 520, standby: 52_000, wasted_drilling: 3_000 }),
+    Choice(:wait, "C", 90, Costs { moving: 468, standby: 82_000 }),
+  ]
+}
+
 // E's result is due in a day, but it has no chance of the hit that F needs. So after B's 15 days of
 // drilling, the rig still has 6 to stand by for A's result.
 test "a short wait for a hole that has no chance doesn't make a gamble look cheaper" {

@@ -73,6 +73,17 @@ test "an undecided hole is sure to give a result while it has a rig, and once it
   expect chance_of(board, "C") == 90
 }
 
+// A's result is due in 21 days, and B's rig drills 20 m a day.
+test "a hole with a rig gives no result where it's canceled by the time that it would finish" {
+  var board = step_out(600)
+  board.grant_claim("R2", "B", on_day(0))
+  expect chance_of(board, "C") == 9
+  board.report("R2", "B", 180, none, on_day(0))
+  expect chance_of(board, "C") == 9
+  board.report("R2", "B", 180.01, none, on_day(0))
+  expect chance_of(board, "C") == 90
+}
+
 test "a line of holes is exact for ten steps, and never overstated after that" {
   var board = empty_board()
   board.add_hole("H1", plan(100, 0, odds: 90))

@@ -587,6 +587,17 @@ test "a hole two steps out has the same chance in advice and in the manager's re
   })
 }
 
+test "the manager's report allows for a result that would stop another rig" with scenarios {
+  with_server(() => {
+    team = team_stepping_out()
+    expect team.claim_hole("R2", "B").status() == 201
+    expect team.claim_hole("R1", "C").status() == 201
+    gambles = team.manager.get("{team.at}/gambles")
+    expect gambles.text_at("gambles.1.hole") == "C"
+    expect gambles.json_at("gambles.1.chance_percent") == "9.00"
+  })
+}
+
 test "once a line of step-outs has missed, no rig is sent further along it" with scenarios {
   with_server(() => {
     team = new_team("ann")

@@ -54,12 +54,12 @@ pub fn three_holes(odds_of_a: Percent, odds_of_b: Percent) -> Board {
 }
 
 // Steps out one hole at a time: B if A hits, and C if B hits. R1 finished A on day 0.
-pub fn step_out() -> Board {
+pub fn step_out(meters_of_b: Length = 300) -> Board {
   var board = empty_board()
   board.terms.lab_days = 21
   for rig in ["R1", "R2"] { board.rigs[rig].standby_per_day = 2_000 }
   board.add_hole("A", plan(100, 0, odds: 10))
-  board.add_hole("B", plan(300, 100, [Case { hits: ["A"] }], 90))
+  board.add_hole("B", plan(meters_of_b, 100, [Case { hits: ["A"] }], 90))
   board.add_hole("C", plan(300, 200, [Case { hits: ["B"] }]))
   drill(edit board, "A", 0)
   board
