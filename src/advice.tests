@@ -247,7 +247,7 @@ fn ModelHole.days_to_result(self, today: [Bool?], lab_days: Days) -> F64? {
   match @stage {
     :finished if @days_ago < lab_days => F64(lab_days - @days_ago)
     :finished => F64(max(@days_ago - lab_days, 1))
-    :drilling if not @is_canceled(today) => 800 / F64(@speed) + F64(lab_days)
+    :drilling if not @is_canceled(today) => F64(800 + lab_days * @speed) / F64(@speed)
     else => none
   }
 }
@@ -256,15 +256,26 @@ fn results_today(holes: [ModelHole]) -> List<Bool?> {
   holes.map(hole => if hole.stage is :hit | :miss { some(hole.stage is :hit) } else { none })
 }
 
+// Whether a result has taken a rig off this hole within `days`, before it could finish.
+fn is_stopped(
+  holes: [ModelHole],
+  hole: ModelHole,
+  results: [Bool?],
+  days: F64,
+  setting: Setting,
+) -> Bool {
+  hole.stage is :drilling
+    and hole.is_canceled(known_after(holes, results, min(days, 800 / F64(hole.speed)), setting))
+}
+
 // Every hole's result in the end, if `ground` has a bit for each one that would hit.
-fn play_out(holes: [ModelHole], ground: Int) -> List<Bool?> {
-  today = results_today(holes)
-  var results = copy today
+fn play_out(holes: [ModelHole], ground: Int, setting: Setting) -> List<Bool?> {
+  var results = results_today(holes)
   for number, hole in holes {
     is_drilled = match hole.stage {
       :hit | :miss => continue
       :finished => true
-      :drilling => not hole.is_canceled(today)
+      :drilling => not is_stopped(holes, hole, results, F64.infinity(), setting)
       :planned | :released => not hole.is_withdrawn and hole.is_confirmed(results)
     }
 
@@ -280,13 +291,22 @@ fn due_days(holes: [ModelHole], setting: Setting) -> List<F64> {
   holes.filter_map(hole => hole.days_to_result(today, setting.lab_days)).sorted_by(days => days)
 }
 
-// Whether a rig that knows these results still has one to stand by for.
-fn is_worth_waiting(holes: [ModelHole], hole: ModelHole, known: [Bool?], setting: Setting) -> Bool {
+// Whether a rig that has stood by for `days` still has a result to stand by for.
+fn is_worth_waiting(
+  holes: [ModelHole],
+  hole: ModelHole,
+  results: [Bool?],
+  days: F64,
+  setting: Setting,
+) -> Bool {
   today = results_today(holes)
+  known = known_after(holes, results, days, setting)
   hole.cases.any(case => {
     case.all(need => known[need.hole] != (not need.is_hit)) and case.any(need => {
       source = holes[need.hole]
-      known[need.hole] is none and source.days_to_result(today, setting.lab_days) is not none
+      source.days_to_result(today, setting.lab_days) is some(due)
+        and due > days
+        and not is_stopped(holes, source, results, days, setting)
     })
   })
 }
@@ -319,10 +339,10 @@ fn expected_of(holes: [ModelHole], hole: ModelHole, setting: Setting) -> Expecte
     }
 
     // Only a result that's under way can end a wait, or stop a rig.
-    results = play_out(holes, ground)
-    var waited = 0.0, drilled = F64(hole.meters_left()), known = results_today(holes)
+    results = play_out(holes, ground, setting)
+    var waited = 0.0, drilled = F64(hole.meters_left())
     for days in due {
-      if is_worth_waiting(holes, hole, known, setting) { waited = days }
+      if is_worth_waiting(holes, hole, results, waited, setting) { waited = days }
       known = known_after(holes, results, days, setting)
       if hole.is_confirmed(known) {
         expected.confirmed_by_waiting += chance
@@ -505,7 +525,7 @@ fn actions_for(
 
   var actions = List<Action>()
   if is_stranded(holes, hole) { return actions }
-  if is_worth_waiting(holes, hole, today, setting) { actions.push(:wait) }
+  if is_worth_waiting(holes, hole, today, 0, setting) { actions.push(:wait) }
   if Meters(hole.meters_left()) <= spare { actions.push(:gamble) }
   actions
 }
