@@ -5,10 +5,6 @@
    hole is awaited forever. A claimed hole that depends on it can't be replanned, and once finished
    it can't be withdrawn either, so it holds its share of the allowance until someone makes up a
    grade. A geologist could be allowed to mark the result as lost, which would strand such holes.
-2. **Should a hole that has a rig be sure to give a result, even if it would be canceled first?** You
-   ruled that it counts, but that strains rule 7. Say that B is 3,000 m deep and is being drilled "if
-   A hits" (10%), and C is drilled "if B hits" (90%). C is shown at 90%, though a miss at A would stop
-   B at about 420 m. B could count only where it's confirmed, or finished in time.
 4. **Should a manager be able to undo a crew's mistake?** Today nobody can lower a mistyped depth, or
    reopen a hole that was finished by mistake. A hole that's released for the 20th time can never be
    finished or have a result, however deep it is, and can still show as certain.

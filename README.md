@@ -98,12 +98,16 @@ only in the outcomes where it's confirmed itself, and otherwise neither hits nor
 drilled if A hits (10%), and C if B hits (90%), C's chance is 9%. An outcome that strands a hole isn't
 a confirmation, and a gamble on it wastes all of its remaining meters.
 
+An undecided hole with a rig gives no result in the outcomes where results under way cancel it by the
+time that its rig would finish, and it's then waited for only until they do. So while B has 30 days
+to go and A's result is due in 21, C's chance is still 9%. With 20 days to go, it's 90%.
+
 **A chance is exact if it rests on at most 10 missing results.** Those are the results that the hole
-awaits, those that any undecided, unfinished hole without a rig among them awaits, and so on back.
-Each counts once, and a hole that was canceled or ran out of claims before it was finished doesn't
-count. If there are more, the nearest 10 are weighed and the others are taken never to arrive. The
-chance may then be too low, but never too high. In a plain line of step-outs, it's 0 from the twelfth
-hole on, until the drilling comes nearer.
+awaits, those that any undecided, unfinished hole without a rig among them awaits, those that could
+stop a rig on one of them, and so on back. Each counts once, and one that will never come doesn't
+count. If there are more, the nearest 10 are weighed. The others are taken to confirm nothing, and to
+stop any rig that they could. The chance may then be too low, but never too high. In a plain line of
+step-outs, it's 0 from the twelfth hole on, until the drilling comes nearer.
 
 This is an estimate. It looks one hole ahead, for one rig, and takes the holes' odds as independent.
 A crew may claim another hole than the one that's recommended.

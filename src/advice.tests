@@ -626,3 +626,29 @@ test "a chance is exact up to 10 missing results, and never overstated" (
     expect number > 10 or F64(choice.chance_percent) >= percent - rounding
   }
 }
+
+// Most of these holes have rigs, slow enough to be stopped by each other's results. A lower limit
+// leaves out some of those results, in every place that they could have.
+test "no chance is overstated when there's no room for a result that could stop a rig" (
+  sketches: [Sketch; 7],
+  lab_days: Days,
+) {
+  holes = List.filled_by(7, number => {
+    sketch = sketches[number]
+    stage: Stage = if number == 0 { :finished } else { sketch.stage else :drilling }
+    speed = max(sketch.speed >> number, 1)
+    Sketch { ..sketch, stage, speed }.to_hole(number)
+  })
+
+  setting = Setting { lab_days }
+  board = to_board(holes, setting)
+  for _, hole in board.holes {
+    if status_of(hole, board.assays) is not :undecided { continue }
+    percent = 100 * expected_of(holes[..hole.number], holes[hole.number], setting).confirmed
+    for limit in 0..=hole.number {
+      found = forecast(board, board.dead_ends(), hole, on_day(10), limit).chance_percent()
+      expect F64(found) <= percent + rounding
+      expect limit < hole.number or is_near(found, percent)
+    }
+  }
+}

@@ -4,7 +4,7 @@
 import ./board { Board, status_of }
 import ./condition { DeadEnds, Verdict }
 import ./hole { Hole }
-import ./units { Name, Percentage }
+import ./units { Percentage }
 
 // The work doubles with each missing result that's weighed. There's room for all that one condition
 // can name.
@@ -33,20 +33,24 @@ pub fn Forecast.chance_percent(self) -> Percentage {
 
 fn in_days(span: Duration) -> F64 { span.float_seconds() / 86_400 }
 
+// Until `later` days after a hole's rig would finish it, or none if it has no rig. There's just one
+// rounding, so that two events that are due together compare as equal.
+fn days_to_finish(board: Board, hole: Hole, later: Int = 0) -> F64? {
+  job = try hole.job
+  rig = board.rigs.get(job.rig) else panic("rigs are never removed")
+  speed = rig.meters_per_day.units
+  F64((hole.plan.meters - hole.depth).units + later * speed) / F64(speed)
+}
+
 // Returns none if the hole is neither at the laboratory nor being drilled.
 fn days_to_result(board: Board, source: Hole, now: Moment) -> F64? {
-  lab_days = F64(board.terms.lab_days)
-  if source.finished_at is some(finished) {
-    left = lab_days - in_days(now - finished)
+  lab_days = board.terms.lab_days
+  finished = source.finished_at else return days_to_finish(board, source, later: lab_days)
+  left = in_days(24h * lab_days - (now - finished))
 
-    // If an overdue result were always expected today, waiting for it would look free forever. So
-    // it's expected to take as long again as it's late, and at least a day.
-    return if left > 0 { left } else { max(-left, 1) }
-  }
-
-  job = try source.job
-  rig = board.rigs.get(job.rig) else panic("rigs are never removed")
-  F64(source.plan.meters - source.depth) / F64(rig.meters_per_day) + lab_days
+  // If an overdue result were always expected today, waiting for it would look free forever. So
+  // it's expected to take as long again as it's late, and at least a day.
+  if left > 0 { left } else { max(-left, 1) }
 }
 
 // Whether a hole gives a result only in the outcomes where it's confirmed itself.
@@ -61,16 +65,40 @@ fn direct_sources(board: Board, dead_ends: DeadEnds, hole: Hole) -> List<Text> {
   condition.awaited_holes(hole.plan.drill_if, board.assays).filter(name => not dead_ends.has(name))
 }
 
-// Adds the holes that the direct sources rest on, nearest first. One that there's no room for is
-// taken never to give a result. That can't confirm anything, so it can only lower a chance.
-fn sources_to_weigh(board: Board, dead_ends: DeadEnds, direct: [Text]) -> List<Text> {
+// The results under way that could cancel a hole by the time that its rig would finish it.
+fn stoppers(board: Board, dead_ends: DeadEnds, hole: Hole, now: Moment) -> List<Text> {
+  finish = days_to_finish(board, hole) else return []
+  in_time = direct_sources(board, dead_ends, hole).filter(name => {
+    days_to_result(board, board.holes[name], now) is some(due) and due <= finish
+  })
+
+  can_cancel = condition.open_cases(hole.plan.drill_if, board.assays).all(case => {
+    case.hits.any(name => in_time.has(name)) or case.misses.any(name => in_time.has(name))
+  })
+
+  if can_cancel { in_time } else { [] }
+}
+
+// Adds the holes that the direct sources rest on, nearest first, while there's room.
+fn sources_to_weigh(
+  board: Board,
+  dead_ends: DeadEnds,
+  direct: [Text],
+  now: Moment,
+  limit: Int,
+) -> List<Text> {
   var names = copy direct, at = 0
-  while at < names.size < max_results {
+  while at < names.size < limit {
     source = board.holes[names[at]]
     at += 1
-    if not needs_confirming(board, source) { continue }
-    for name in direct_sources(board, dead_ends, source) {
-      if names.size < max_results { names.push_unique(name) }
+    behind = if needs_confirming(board, source) {
+      direct_sources(board, dead_ends, source)
+    } else {
+      stoppers(board, dead_ends, source, now)
+    }
+
+    for name in behind {
+      if names.size < limit { names.push_unique(name) }
     }
   }
 
@@ -80,16 +108,29 @@ fn sources_to_weigh(board: Board, dead_ends: DeadEnds, direct: [Text]) -> List<T
 // A set of weighed holes has a bit for each.
 data Results { hits: u32 = 0, misses: u32 = 0 }
 
+fn Results.plus(self, more: Results) -> Results {
+  Results { hits: @hits | more.hits, misses: @misses | more.misses }
+}
+
+// The results of an outcome so far. A hole is only confirmed by those that are `known`, and a rig
+// is only sure to finish if none that are `possible` would stop it. So a result that there's no
+// room to weigh can only lower a chance. If there's room for all, the two say the same.
+data Outcome { known: Results, possible: Results }
+
+// When a source gives a result. The lists have what each of its open cases needs, of all the
+// missing results or of just its stoppers.
+type Proviso = sure | if_confirmed(List<Results>) | unless_stopped(List<Results>)
+
 data Source {
   bit: u32,
   number: Int,
   odds: F64,
-  days: F64?,             // Only a direct source that's under way has a date.
-  needs: List<Results>?,  // If it needs confirming, the cases that would do that.
+  days: F64?,  // Only a source that's under way has a date.
+  proviso: Proviso,
 }
 
-// The missing results that aren't weighed share one more bit, which no outcome sets.
-fn bits_of(names: [Name], weighed: [Text], board: Board) -> u32 {
+// The missing results that aren't weighed share one more bit, which is never known.
+fn bits_of(names: [Text], weighed: [Text], board: Board) -> u32 {
   var bits: u32 = 0
   for name in names {
     if not board.assays.has(name) { bits |= 1 << (weighed.find(name) else weighed.size) }
@@ -108,6 +149,23 @@ fn needs_of(board: Board, hole: Hole, weighed: [Text]) -> List<Results> {
   })
 }
 
+fn proviso_of(
+  board: Board,
+  dead_ends: DeadEnds,
+  source: Hole,
+  weighed: [Text],
+  now: Moment,
+) -> Proviso {
+  if needs_confirming(board, source) { return :if_confirmed(needs_of(board, source, weighed)) }
+  names = stoppers(board, dead_ends, source, now)
+  if names.is_empty() { return :sure }
+
+  in_time = bits_of(names, weighed, board)
+  :unless_stopped(needs_of(board, source, weighed).map(need => {
+    Results { hits: need.hits & in_time, misses: need.misses & in_time }
+  }))
+}
+
 fn is_ruled_out(need: Results, known: Results) -> Bool {
   (need.hits & known.misses) != 0 or (need.misses & known.hits) != 0
 }
@@ -123,14 +181,25 @@ fn judge(needs: [Results], known: Results) -> Verdict {
   verdict
 }
 
-// Whether a case that isn't ruled out names one of these sources that's under way.
+// Whether the results so far deny a source its own.
+fn Source.is_dropped(self, results: Results) -> Bool {
+  match @proviso {
+    :sure => false
+    :if_confirmed(needs) => judge(needs, results) is not :met
+    :unless_stopped(needs) => judge(needs, results) is :failed
+  }
+}
+
+// Whether a case that isn't ruled out names one of these sources that's still under way.
 fn is_waiting(needs: [Results], sources: [Source], known: Results) -> Bool {
   var awaited: u32 = 0
   for need in needs {
     if not is_ruled_out(need, known) { awaited |= need.hits | need.misses }
   }
 
-  sources.any(source => source.days is not none and (source.bit & awaited) != 0)
+  sources.any(source => {
+    source.days is not none and (source.bit & awaited) != 0 and not source.is_dropped(known)
+  })
 }
 
 // Follows a hit and a miss of each source in turn, until the condition is settled.
@@ -138,41 +207,53 @@ fn add_endings(
   edit endings: List<Ending>,
   needs: [Results],
   sources: [Source],
-  known: Results,
+  outcome: Outcome,
   so_far: Ending,
 ) {
   claim terminates
 
+  Outcome { known, possible } = outcome
   verdict = judge(needs, known)
   if verdict is not :unknown or sources.is_empty() {
     return endings.push(Ending { ..so_far, verdict })
   }
 
-  // A hole that's left undrilled neither hits nor misses.
-  if sources[0].needs is some(its_needs) and judge(its_needs, known) is not :met {
+  // A hole that's left undrilled or unfinished neither hits nor misses.
+  source = sources[0]
+  if source.is_dropped(known) {
     // allow(deep-input): each level takes one source, and there are at most 10.
-    return add_endings(edit endings, needs, sources[1..], known, so_far)
+    return add_endings(edit endings, needs, sources[1..], outcome, so_far)
   }
 
-  Source { bit, odds, days, .. } = sources[0]
+  is_in_doubt = source.proviso is :unless_stopped(_) and source.is_dropped(possible)
+  Source { bit, odds, days, .. } = source
   waited = if days is some(due) and is_waiting(needs, sources, known) { due } else { so_far.days }
-  next = Ending { ..so_far, days: waited, is_dated: days is not none }
-  hit = (odds, Results { ..known, hits: known.hits | bit })
-  miss = (1 - odds, Results { ..known, misses: known.misses | bit })
-  for (chance, results) in [hit, miss] {
+  for (chance, result) in [(odds, Results { hits: bit }), (1 - odds, Results { misses: bit })] {
+    next = Outcome {
+      known: if is_in_doubt { known } else { known.plus(result) },
+      possible: possible.plus(result),
+    }
+
     // allow(deep-input): each level takes one source, and there are at most 10.
-    add_endings(edit endings, needs, sources[1..], results, Ending {
-      ..next,
-      chance: next.chance * chance,
+    add_endings(edit endings, needs, sources[1..], next, Ending {
+      chance: so_far.chance * chance,
+      days: waited,
+      is_dated: days is not none,
     })
   }
 }
 
-pub fn forecast(board: Board, dead_ends: DeadEnds, hole: Hole, now: Moment) -> Forecast {
-  require not hole.plan.drill_if.is_empty()
+// Tests lower `limit`, so that small boards go over it.
+pub fn forecast(
+  board: Board,
+  dead_ends: DeadEnds,
+  hole: Hole,
+  now: Moment,
+  limit: Int = max_results,
+) -> Forecast {
+  require not hole.plan.drill_if.is_empty(), limit <= max_results
 
-  direct = direct_sources(board, dead_ends, hole)
-  weighed = sources_to_weigh(board, dead_ends, direct)
+  weighed = sources_to_weigh(board, dead_ends, direct_sources(board, dead_ends, hole), now, limit)
   var sources = List<Source>()
   for at, name in weighed {
     source = board.holes.get(name) else panic("a condition only names planned holes")
@@ -180,16 +261,19 @@ pub fn forecast(board: Board, dead_ends: DeadEnds, hole: Hole, now: Moment) -> F
       bit: 1 << at,
       number: source.number,
       odds: F64(source.plan.odds_percent) / 100,
-      // An indirect result can't confirm or cancel the hole, so no rig waits or stops for it.
-      days: if direct.has(name) { days_to_result(board, source, now) } else { none },
-      needs: if needs_confirming(board, source) { needs_of(board, source, weighed) } else { none },
+      days: days_to_result(board, source, now),
+      proviso: proviso_of(board, dead_ends, source, weighed, now),
     })
   }
 
-  // A source that needs confirming has no date, so it comes after every hole that it names.
+  // Each source comes after those that its proviso rests on. Its stoppers are due before it is, and
+  // one that needs confirming has no date and only names earlier holes.
   sources.sort_by(source => (source.days else F64.infinity(), source.number))
 
+  needs = needs_of(board, hole, weighed)
+  unweighed: u32 = 1 << weighed.size
+  start = Outcome { known: Results {}, possible: Results { hits: unweighed, misses: unweighed } }
   var endings = List<Ending>()
-  add_endings(edit endings, needs_of(board, hole, weighed), sources, Results {}, Ending {})
-  Forecast { endings, is_under_way: sources.any(source => source.days is not none) }
+  add_endings(edit endings, needs, sources, start, Ending {})
+  Forecast { endings, is_under_way: is_waiting(needs, sources, start.known) }
 }

@@ -1,6 +1,6 @@
 import ./condition { Case, Condition }
 import ./samples { drill, either, empty_board, on_day, plan, step_out, three_holes }
-import ./units { Percent }
+import ./units { Name, Percent }
 
 fn endings_of_c(board: Board, day: Int) -> List<Ending> {
   forecast(board, board.dead_ends(), board.holes["C"], on_day(day)).endings
@@ -62,7 +62,7 @@ test "an undecided hole only hits or misses where it's confirmed, and a result c
   expect chance_if([Case { misses: ["A"] }, Case { hits: ["B"] }]) == 99
 }
 
-test "an undecided hole is sure to give a result while it has a rig, and once it's finished" {
+test "an undecided hole is sure to give a result if its rig finishes in time, or has finished" {
   var board = step_out()
   board.grant_claim("R2", "B", on_day(0))
   expect chance_of(board, "C") == 90
@@ -82,6 +82,37 @@ test "a hole with a rig gives no result where it's canceled by the time that it 
   expect chance_of(board, "C") == 9
   board.report("R2", "B", 180.01, none, on_day(0))
   expect chance_of(board, "C") == 90
+}
+
+// B's result is due 21 days after its 6.7 m, which is when a rig as slow would be 13 m down C.
+test "a result that's due just as a rig would finish stops it, whatever the decimals" {
+  var board = step_out(6.7)
+  board.replan("B", plan(6.7, 100, odds: 90))
+  board.replan("C", plan(each(13, 12.99), 200, [Case { hits: ["B"] }]))
+  board.add_hole("D", plan(100, 0, [Case { hits: ["C"] }]))
+  for (rig, hole) in [("R1", "B"), ("R2", "C")] {
+    board.rigs[rig].meters_per_day = 0.3
+    board.grant_claim(rig, hole, on_day(0))
+  }
+
+  expect chance_of(board, "D") == if board.holes["C"].plan.meters == 13 { 45 } else { 50 }
+}
+
+// D needs B and `others` more results, which are sure to hit. A's would stop B.
+fn chance_among(others: Int) -> Percentage {
+  var board = step_out(600), hits: List<Name> = ["B"]
+  for n in 0..others {
+    board.add_hole("H{n}", plan(100, 0, odds: 100))
+    hits.push("H{n}")
+  }
+
+  board.add_hole("D", plan(100, 0, [Case { hits }]))
+  board.grant_claim("R2", "B", on_day(0))
+  chance_of(board, "D")
+}
+
+test "a result that could stop a rig counts toward the 10, and isn't ignored beyond them" {
+  expect chance_among(8) == 9 and chance_among(9) == 0
 }
 
 test "a line of holes is exact for ten steps, and never overstated after that" {
