@@ -1,16 +1,10 @@
 # Notes
 
 ## Open questions
-1. **What should happen when a result will never come, as when a core is lost?** Today a finished
-   hole is awaited forever. A claimed hole that depends on it can't be replanned, and once finished
-   it can't be withdrawn either, so it holds its share of the allowance until someone makes up a
-   grade. A geologist could be allowed to mark the result as lost, which would strand such holes.
-4. **Should a manager be able to undo a crew's mistake?** Today nobody can lower a mistyped depth, or
-   reopen a hole that was finished by mistake. A hole that's released for the 20th time can never be
-   finished or have a result, however deep it is, and can still show as certain.
-7. **Can strangers reach this service?** If so, sign-up may need to be by invitation. Today anyone can
-   take a colleague's name or email address first, put someone in a campaign as a manager who then
-   can't leave, or store about 600 MB for each account.
+1. **Should a wait end once its hole is sure to be stranded?** Say that W needs hits at B and at P
+   (due in 121 days), and that a result on day 21 stops B's rig. Today the wait goes on for P, since
+   only a hit or a miss rules a case out, and P's could still cancel W. It's the same for a case that
+   names a lost result. The wait could instead drop each case that can no longer be met.
 
 ## Rules that must always hold
 1. A missing result is unknown, never a failure. No hole is canceled or confirmed by a result that
@@ -27,6 +21,7 @@
 9. No rig is recommended to gamble on, or wait for, a hole that has no chance of being confirmed.
 10. A rig leaves a hole only by reporting that it's leaving, or by reaching the plan.
 11. No claim is granted on a stranded hole.
+12. Marking a result as lost changes no hole's status, no gamble's outcome and no committed meters.
 
 ## Other rules
 - A hole is confirmed once every result in one of its cases has arrived. So "if A hits or A misses"
@@ -39,6 +34,9 @@
 - A reported depth can't be lowered, and can't pass the plan. Reaching the plan finishes the hole.
 - A result needs a finished hole. A correction can reopen, confirm or cancel other holes, and
   changes their gambles' outcomes too.
+- A geologist or a manager may mark the result of a finished hole that has no grade as lost, any
+  number of times. It's neither a hit nor a miss. For stranding, chances and waits it counts like that
+  of a hole that will never be drilled. A grade that turns up is a first result, and clears the mark.
 - A condition can name only holes that were planned earlier.
 - Once a hole has been claimed, its meters and position are fixed, and so is its condition unless
   it's stranded. Its cutoff is fixed by its result. Its odds can always change.

@@ -79,6 +79,14 @@ geologist's chance of a hit. `drill_if` is a list of cases, any one of which is 
 lists holes that all have to hit or miss. So `[{"hits": ["A"], "misses": ["B"]}, {"hits": ["C"]}]`
 means "if A hits and B misses, or if C hits". A hole with no cases is certain.
 
+Two limits are by design:
+- **A crew's mistake can't be undone.** Nobody can lower a mistyped depth, or reopen a hole that was
+  finished by mistake. A hole that's released for the 20th time can never be finished or have a
+  result, however deep it is, and can still show as certain.
+- **The service is for a company's own network.** Anyone who can reach it can sign up, take a
+  colleague's name or email address first, put someone in a campaign as a manager who then can't
+  leave, or store about 600 MB for each account.
+
 ## How the choices are weighed
 
 A choice's `expected_cost` is what it's expected to spend on anything other than wanted meters.
