@@ -182,7 +182,7 @@ test "the dearest, slowest rig can be advised, centuries late" {
 // The rest of this file checks advice against a plain model. It plays out the whole campaign for
 // every way that the ground could be, and calls none of the code of the forecast or the advice.
 
-type Stage = planned | released | drilling | finished | hit | miss
+type Stage = planned | released | drilling | finished | lost | hit | miss
 data Need { hole: Int, is_hit: Bool }
 
 // Each is 1,000 m deep, of which 200 m are drilled if it's released or has a rig.
@@ -275,6 +275,7 @@ fn play_out(holes: [ModelHole], ground: Int, setting: Setting) -> List<Bool?> {
     is_drilled = match hole.stage {
       :hit | :miss => continue
       :finished => true
+      :lost => false
       :drilling => not is_stopped(holes, hole, results, F64.infinity(), setting)
       :planned | :released => not hole.is_withdrawn and hole.is_confirmed(results)
     }
@@ -419,7 +420,10 @@ fn to_board(holes: [ModelHole], setting: Setting, secrets: Secrets = Secrets {})
     name = "{number}"
     planned = plan(1_000, Meters(1_000 * hole.km), hole.cases.map(to_case), hole.odds)
     board.add_hole(name, Plan { ..planned, cutoff: secrets.cutoff_of(number) })
-    if hole.stage is :finished | :hit | :miss { drill(edit board, name, 10 - hole.days_ago) }
+    if hole.stage is :finished | :lost | :hit | :miss {
+      drill(edit board, name, 10 - hole.days_ago)
+    }
+
     if hole.stage is :released | :drilling {
       board.add_rig(name, Rig { ..board.rigs["R1"], meters_per_day: Meters(hole.speed) })
       board.grant_claim(name, name, on_day(0))
@@ -435,6 +439,7 @@ fn to_board(holes: [ModelHole], setting: Setting, secrets: Secrets = Secrets {})
 
   for number, hole in holes {
     if hole.is_withdrawn { board.withdraw("{number}") }
+    if hole.stage is :lost { board.lose_result("{number}") }
     if hole.stage is :hit | :miss {
       board.record_result(
         "{number}",
@@ -504,6 +509,7 @@ fn is_stranded(holes: [ModelHole], hole: ModelHole) -> Bool {
     match source.stage {
       :hit | :miss => today[need.hole] != need.is_hit
       :finished => false
+      :lost => true
       :drilling => source.is_canceled(today)
       :planned | :released => source.is_canceled(today) or is_stranded(holes, source)
     }

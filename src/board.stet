@@ -111,10 +111,10 @@ pub spec fn Board.is_cut_off(self, hole: Hole, dead_ends: DeadEnds) -> Bool {
 }
 
 spec fn Board.gives_no_result(self, hole: Hole, dead_ends: DeadEnds) -> Bool {
-  hole.finished_at is none
-    and (status_of(hole, @assays) is :canceled
-      or hole.past_jobs.size >= 20
-      or (hole.job is none and @is_cut_off(hole, dead_ends)))
+  if hole.finished_at is not none { return hole.is_result_lost }
+  status_of(hole, @assays) is :canceled
+    or hole.past_jobs.size >= 20
+    or (hole.job is none and @is_cut_off(hole, dead_ends))
 }
 
 // Whether a hole is among the dead ends exactly if it should be. Each is judged from earlier ones,
@@ -141,11 +141,16 @@ pub fn Board.dead_ends(self) -> DeadEnds {
     invariant every done in names[..at] { @is_judged_right(done, dead_ends) }
 
     hole = @holes[name]
-    if @assays.has(name) or hole.finished_at is not none { continue }
-    is_abandoned = status_of(hole, @assays) is :canceled
-      or is_out_of_claims(hole)
-      or (hole.job is none and @is_stranded_by(hole, dead_ends))
-    if not is_abandoned { continue }
+    if @assays.has(name) { continue }
+    is_dead_end = if hole.finished_at is not none {
+      hole.is_result_lost
+    } else {
+      status_of(hole, @assays) is :canceled
+        or is_out_of_claims(hole)
+        or (hole.job is none and @is_stranded_by(hole, dead_ends))
+    }
+
+    if not is_dead_end { continue }
 
     spec before = dead_ends
     dead_ends.add(name)
@@ -437,6 +442,8 @@ pub fn Board.record_result(edit self, name: Str, grade: Grade, is_correction: Bo
         or (old @assays).get(name) is none
         or (old @assays).get(name)?.grade == grade))
   claim if succeeds { @assays.get(name)?.grade == grade }
+  claim if succeeds and not (old @assays).has(name) { not @holes[name].is_result_lost }
+  claim @keeps_work_of(old self)
 
   // A new result is judged by its hole's cutoff.
   claim @assays.get(name) == (old @assays).get(name)
@@ -457,6 +464,28 @@ pub fn Board.record_result(edit self, name: Str, grade: Grade, is_correction: Bo
   }
 
   @assays[name] = Assay { grade, cutoff: hole.plan.cutoff, arrived_at: now }
+  @holes[name].set_result_lost(false)
+}
+
+// A lost result is neither a hit nor a miss, so it can strand other holes but never settles them.
+pub fn Board.lose_result(edit self, name: Str) {
+  claim succeeds == (@holes.get(name)?.finished_at is not none and not @assays.has(name))
+  claim if succeeds { @holes[name].is_result_lost }
+  claim if fails { identical(self, old self) }
+  claim @differs_only_in(old self, name) and @keeps_work_of(old self)
+
+  // A gamble's outcome is its hole's status, so no gamble is won or lost by this.
+  claim every other, was in old @holes {
+    status_of(@holes[other], @assays) == status_of(was, old @assays)
+  }
+
+  claim committed_to_undecided(@holes, @assays) == committed_to_undecided(old @holes, old @assays)
+
+  edit hole = @holes.get(name) else fail Refusal.no_such_hole
+  if hole.finished_at is none { fail Refusal.not_finished }
+  if @assays.has(name) { fail Refusal.has_result }
+
+  hole.set_result_lost(true)
 }
 
 // The holes whose status a result changed, by their new status, and the rigs on the canceled ones.

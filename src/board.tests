@@ -33,6 +33,7 @@ type Step =
   | drill_through(RigNumber, HoleNumber)
   | use_up_claims(RigNumber, HoleNumber)
   | record(HoleNumber, Lab, Bool)
+  | lose_result(HoleNumber)
   | allow(Quarters)
   | withdraw(HoleNumber)
   | replan(HoleNumber, Revision)
@@ -54,6 +55,7 @@ data ModelHole {
   is_finished: Bool = false,
   is_withdrawn: Bool = false,
   lab: Lab? = none,
+  is_lost: Bool = false,
 }
 
 data ModelRig { corner: Corner = 0, per_meter: u8 = 100, fee: u16 = 500, per_km: u8 = 100 }
@@ -110,7 +112,7 @@ fn Model.is_stranded(self, number: Int) -> Bool {
   for at, hole in @holes[..number] {
     is_abandoned =
       @status(at) is :canceled or (hole.rig is none and (hole.claims == 20 or @is_stranded(at)))
-    if is_abandoned and not hole.is_finished { undrilled.push(at) }
+    if hole.is_lost or (is_abandoned and not hole.is_finished) { undrilled.push(at) }
   }
 
   @status(number) is :undecided and not @can_confirm(number, undrilled)
@@ -167,6 +169,14 @@ fn Model.record(edit self, number: Int, lab: Lab, is_correction: Bool) -> Bool {
   if not hole.is_finished { return false }
   if hole.lab is some(earlier) and earlier != lab and not is_correction { return false }
   hole.lab = lab
+  hole.is_lost = false
+  true
+}
+
+fn Model.lose_result(edit self, number: Int) -> Bool {
+  edit hole = @holes[number]
+  if not hole.is_finished or hole.lab is not none { return false }
+  hole.is_lost = true
   true
 }
 
@@ -277,6 +287,11 @@ fn take_step(edit board: Board, edit model: Model, step: Step) {
       expect accepted == model.record(hole, lab, is_correction)
       expect board.effects_since(earlier) == model.effects_since(earlier_model)
     }
+    :lose_result(hole) => {
+      before = gambles.ledger(board)
+      expect is_accepted(() => board.lose_result("H{hole}")) == model.lose_result(hole)
+      expect gambles.ledger(board) == before
+    }
     :allow(quarters) => {
       model.allowance = 50 * quarters
       board.terms.allowance_meters = Meters(model.allowance)
@@ -332,6 +347,7 @@ fn expect_agreement(board: Board, model: Model) {
     expect hole.plan == expected.plan.to_plan() and hole.depth == Meters(expected.depth)
     expect hole.job?.rig == expected.rig.map(rig => "R{rig}")
     expect (hole.finished_at is not none) == expected.is_finished
+    expect hole.is_result_lost == expected.is_lost
   }
 
   expect_same_report(board, model)

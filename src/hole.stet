@@ -32,6 +32,7 @@ pub type Hole {
   pub readonly job: Job? = none,
   pub readonly past_jobs: List<Job> = [],
   pub readonly finished_at: Moment? = none,  // When its core left for the laboratory.
+  pub readonly is_result_lost: Bool = false,
 }
   // Every drilled meter belongs to exactly one job.
   claim @depth.units == @past_jobs.sum(job => job.meters.units) + (@job?.meters.units else 0)
@@ -106,3 +107,5 @@ pub fn Hole.finish(edit self, now: Moment) {
   @release()
   @finished_at = now
 }
+
+pub fn Hole.set_result_lost(edit self, is_lost: Bool) { @is_result_lost = is_lost }
