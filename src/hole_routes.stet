@@ -18,6 +18,7 @@ pub fn add_routes(edit router: http.Router<Text>) {
   router.write("PATCH /campaigns/:campaign/holes/:hole", replan)
   router.write("POST /campaigns/:campaign/holes/:hole/withdraw", withdraw)
   router.write("PUT /campaigns/:campaign/holes/:hole/result", record_result)
+  router.write("POST /campaigns/:campaign/holes/:hole/result/lost", lose_result)
 }
 
 pub data HoleView is Json {
@@ -38,6 +39,7 @@ pub data Geology {
   awaiting: List<Text>,
   is_stranded: Bool,
   is_withdrawn: Bool,
+  is_result_lost: Bool,
   result: ResultView?,
 }
 
@@ -55,6 +57,7 @@ pub fn view_hole(viewer: Viewer, board: Board, dead_ends: DeadEnds, name: Str) -
     awaiting: condition.awaited_holes(drill_if, board.assays),
     is_stranded: board.is_stranded_by(hole, dead_ends),
     is_withdrawn: hole.is_withdrawn,
+    is_result_lost: hole.is_result_lost,
     result: board.assays.get(name).map(assay => {
       ResultView { grade: assay.grade, is_hit: assay.is_hit(), arrived_at: assay.arrived_at }
     }),
@@ -153,5 +156,13 @@ fn record_result(
       hole: view_hole(viewer, board, board.dead_ends(), hole),
       effects: board.effects_since(earlier),
     })
+  })
+}
+
+fn lose_result(caller: SignedIn<Text>, request: Request, campaign: Str, hole: Str) -> Response {
+  database.write(request, caller, (state, _) => {
+    viewer = access.admit(state, caller, campaign, :record_result)
+    board = viewer.change_board(edit state, board => board.lose_result(hole))
+    http.json_of(200, view_hole(viewer, board, board.dead_ends(), hole))
   })
 }

@@ -93,6 +93,10 @@ fn Team.record(self, hole: Str, body: Str) -> Reply {
   @geologist.put("{@at}/holes/{hole}/result", body)
 }
 
+fn Team.lose_result(self, hole: Str) -> Reply {
+  @geologist.post("{@at}/holes/{hole}/result/lost", "")
+}
+
 fn Team.replan(self, hole: Str, body: Str) -> Reply { @geologist.patch("{@at}/holes/{hole}", body) }
 
 fn Team.withdraw(self, hole: Str) -> Reply { @geologist.post("{@at}/holes/{hole}/withdraw", "") }
@@ -549,6 +553,62 @@ test "a rig may carry on in a stranded hole, which strands others once it leaves
   })
 }
 
+test "a finished gamble that awaits a lost result can be withdrawn" with scenarios {
+  with_server(() => {
+    team = team_stepping_out()
+    expect team.claim_hole("R2", "B").status() == 201
+    expect team.report("R2", "B", 600).json_at("depth") == "600.00"
+    expect team.crew.post("{team.at}/holes/A/result/lost", "").status() == 403
+    expect team.geologist.get("{team.at}/holes/A").json_at("geology.is_result_lost") == "false"
+
+    for person in [team.geologist, team.manager] {
+      marked = person.post("{team.at}/holes/A/result/lost", "")
+      expect marked.status() == 200 and marked.json_at("geology.is_result_lost") == "true"
+    }
+
+    gambles = "{team.at}/gambles"
+    expect team.stranded() == ["B"] and team.at_risk() == "600.00"
+    expect team.manager.get(gambles).text_at("gambles.0.outcome") == "open"
+    expect team.crew.get("{team.at}/rigs/R1/advice").json_at("choices.0.chance_percent") == "90.00"
+
+    expect team.withdraw("B").status() == 200
+    expect team.manager.get(gambles).json_at("totals.lost") == "60510.00"
+    expect team.at_risk() == "0.00"
+    expect team.lose_result("C").text_at("error") == "not_finished"
+    expect team.lose_result("Z").text_at("error") == "no_such_hole"
+  })
+}
+
+test "a lost result strands a line until its grade turns up" with scenarios {
+  with_server(() => {
+    team = team_stepping_out()
+    expect team.lose_result("A").status() == 200
+    expect team.stranded() == ["B", "C"] and team.choices().is_empty()
+    kill()
+    start([])
+    expect team.stranded() == ["B", "C"] and team.choices().is_empty()
+
+    expect team.record("A", hit).json_at("hole.geology.is_result_lost") == "false"
+    expect team.status("B") == "certain"
+    expect team.choices() == ["drill B 100.00 510.00", "gamble C 90.00 3571.00"]
+    expect team.lose_result("A").text_at("error") == "has_result"
+  })
+}
+
+test "a grade that races the mark of its loss is always kept" with scenarios {
+  with_server(() => {
+    team = team_stepping_out()
+    replies = simulate(only: [], () => tasks.map_index(2, i => {
+      if i == 0 { team.record("A", hit) } else { team.lose_result("A") }
+    }))
+
+    expect replies[0].status() == 200
+    expect replies[1].status() == 200 or replies[1].text_at("error") == "has_result"
+    expect team.geologist.get("{team.at}/holes/A").json_at("geology.is_result_lost") == "false"
+    expect team.status("B") == "certain"
+  })
+}
+
 test "an idle rig is advised, and a canceled hole is no longer offered" with scenarios {
   with_server(() => {
     team = team_awaiting_results()
@@ -719,6 +779,7 @@ fn set_up_customer(name: Str) -> Customer {
   expect team.claim_hole("R1", "C").status() == 201
   expect team.report("R1", "C", 50, "released").status() == 200
   expect team.claim_hole("R2", "C").status() == 201
+  expect team.lose_result("B").status() == 200
 
   // Both customers have an R1, so a view of it shows a leak by the name of the hole that it's on.
   expect team.claim_hole("R1", "{name}-held").status() == 201

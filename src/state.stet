@@ -227,10 +227,28 @@ pub State is saved_state.Stored {
       reader = private_rows.read_as(key.0)
       assay = now?.read(reader) else return true
       hole = opened(holes.get(key) else return false, reader)
-      hole.finished_at is not none and assay.cutoff == hole.plan.cutoff
+      hole.finished_at is not none and not hole.is_result_lost and assay.cutoff == hole.plan.cutoff
     })
 
-    tx.guard_rule("a result is for a finished hole, and has its cutoff", results_fit_holes)
+    tx.guard_rule(
+      "a result is for a finished hole, isn't lost, and has its cutoff",
+      results_fit_holes,
+    )
+
+    losses_by_geologist = holes.all_changes(before.holes, ((id, _), was, now) => {
+      reader = private_rows.read_as(id)
+      (was?.read(reader)?.is_result_lost == true) == (now?.read(reader)?.is_result_lost == true)
+        or before.role(reader, user) is some(:manager | :geologist)
+    })
+
+    tx.guard_rule("only a geologist or a manager marks a result as lost", losses_by_geologist)
+
+    losses_fit_holes = holes.all_changes(before.holes, (key, _, now) => {
+      hole = now?.read(private_rows.read_as(key.0)) else return true
+      not hole.is_result_lost or (hole.finished_at is not none and not assays.has(key))
+    })
+
+    tx.guard_rule("a lost result's hole is finished, and has no grade", losses_fit_holes)
 
     endings_are_kept = holes.all_changes(before.holes, ((id, _), was, now) => {
       reader = private_rows.read_as(id)

@@ -133,6 +133,33 @@ test "only a geologist or a manager records a result, and none is removed" {
   expect who_may(state, after => after.assays.remove(("c", "A"))).is_empty()
 }
 
+fn lost(take hole: Hole) -> Hole {
+  hole.set_result_lost(true)
+  hole
+}
+
+test "only a geologist or a manager marks a result as lost, for a finished hole with no grade" {
+  var state = sample()
+  expect who_may(state, after => after.set_hole("A", lost(Hole(0, plan)))).is_empty()
+
+  drilled = finished(claimed(Hole(0, plan)))
+  state.set_hole("A", drilled)
+  expect who_may(state, after => after.set_hole("A", lost(drilled))) == ["manager", "geologist"]
+  state.miss_a()
+  expect who_may(state, after => after.set_hole("A", lost(drilled))).is_empty()
+}
+
+test "a grade that turns up has to clear the mark" {
+  var state = sample()
+  drilled = finished(claimed(Hole(0, plan)))
+  state.set_hole("A", lost(drilled))
+  expect who_may(state, after => after.miss_a()).is_empty()
+  expect is_allowed(state, "geologist", after => {
+    after.miss_a()
+    after.set_hole("A", drilled)
+  })
+}
+
 test "no claim is for a canceled hole" {
   var state = sample()
   state.set_hole("B", gamble)
