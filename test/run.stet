@@ -1,6 +1,6 @@
 // Runs the built server, with real sockets and files, on the largest board that a campaign can
 // have: 100 rigs, and 1,000 holes with the longest names and the conditions that are slowest to
-// weigh.
+// weigh. A second campaign has one line of 1,000 holes, and strands it.
 import exec
 import json { Json }
 import settings
@@ -26,7 +26,8 @@ fn call(api: web.Client, method: Str, path: Url, body: Str) -> json.Doc {
   json.parse(reply.body)
 }
 
-fn hole_name(number: Int) -> Text { number.zero_pad(32) }
+// The store sorts holes by name, which is here the opposite of the order of planning.
+fn hole_name(number: Int) -> Text { (999 - number).zero_pad(32) }
 
 // Each case asks for one exact outcome of the first few holes.
 fn exact_outcomes(cases: Int, holes: Int) -> List<Case> {
@@ -56,7 +57,18 @@ fn slowest_condition(number: Int) -> List<Case> {
   exact_outcomes(14, number) + exact_outcomes(2, 1)
 }
 
-fn fill_board(api: web.Client, id: Str) {
+// Each case needs the 10 holes before this one, so every case has to be tried to find it stranded.
+fn line_condition(number: Int) -> List<Case> {
+  if number == 0 { return [] }
+  hits = List.filled_by(min(number, 10), back => hole_name(number - 1 - back))
+  List.filled(16, Case { hits, misses: [] })
+}
+
+// Returns the campaign's id.
+fn fill_board(api: web.Client, condition: fn(Int) -> List<Case>) -> Text {
+  terms = `{"title":"North Ridge","allowance_meters":10000000,"lab_days":21}`
+  campaign = call(api, "POST", "/campaigns", terms)
+  id = campaign.at("id").text()
   rig = `{"name":"NAME","position":{"east":0,"north":0},"meters_per_day":20,`
     + `"price_per_meter":100,"standby_per_day":2000,"move_fee":500,"move_per_km":100}`
   for i in 0..100 {
@@ -70,19 +82,54 @@ fn fill_board(api: web.Client, id: Str) {
       .object("position", json.object().put("east", 100 * i).put("north", 0))
       .put("cutoff", 1)
       .put("odds_percent", 50)
-      .put("drill_if", slowest_condition(i))
+      .put("drill_if", condition(i))
     _ = call(api, "POST", "/campaigns/{id}/holes", hole.finish())
   }
+
+  id
+}
+
+// Advice, a list and a claim each have to take under two seconds.
+fn promptly<T, E>(what: Literal, ask: fn() -> T fails E) -> T {
+  asked = Clock.monotonic()
+  answer = ask()
+  took = Clock.monotonic() - asked
+  if took >= 2s {
+    panic("{what} took {took}, and has to take under two seconds")
+  }
+
+  answer
 }
 
 fn claim_hole(api: web.Client, id: Str, rig: Int, hole: Int) {
   body = json.object().put("hole", hole_name(hole)).finish()
-  _ = call(api, "POST", "/campaigns/{id}/rigs/R{rig}/claims", body)
+  _ = promptly("a claim", () => call(api, "POST", "/campaigns/{id}/rigs/R{rig}/claims", body))
 }
 
-fn finish_hole(api: web.Client, id: Str, rig: Int, hole: Int) {
-  body = json.object().put("hole", hole_name(hole)).put("depth", 10_000).finish()
+fn report(api: web.Client, id: Str, rig: Int, hole: Int, depth: Int) {
+  body = json.object().put("hole", hole_name(hole)).put("depth", depth).finish()
   _ = call(api, "POST", "/campaigns/{id}/rigs/R{rig}/reports", body)
+}
+
+fn check_stranded_line(api: web.Client) {
+  id = fill_board(api, line_condition)
+  claim_hole(api, id, 0, 0)
+  report(api, id, 0, 0, 10_000)
+  _ = call(api, "POST", "/campaigns/{id}/holes/{hole_name(0)}/result/lost", "")
+  check("stranded holes", count_stranded(api, id), 999)
+  check("choices", count_choices(api, id), 0)
+
+  body = json.object().put("hole", hole_name(999)).finish()
+  request = web.Request { method: "POST", body: :bytes("application/json", body.bytes) }
+  refused = promptly("a claim", () => api.send("/campaigns/{id}/rigs/R0/claims", request))
+  if not (refused is :response(reply) and reply.body.contains("hole_stranded")) {
+    panic("the last hole's claim wasn't refused")
+  }
+
+  _ = call(api, "PUT", "/campaigns/{id}/holes/{hole_name(0)}/result", `{"grade":2}`)
+  check("stranded holes", count_stranded(api, id), 0)
+  check("choices", count_choices(api, id), 999)
+  claim_hole(api, id, 0, 999)
 }
 
 fn check(what: Literal, found: Int, wanted: Int) {
@@ -96,18 +143,18 @@ fn main() {
   token = api.post_json<Joined>("/join", json.encode(login)).token
   api.auth = web.bearer_from_secret(copy token, url)
 
-  terms = `{"title":"North Ridge","allowance_meters":10000000,"lab_days":21}`
-  campaign = call(api, "POST", "/campaigns", terms)
-  id = campaign.at("id").text()
-  fill_board(api, id)
-
   // The rig can drill hole 0, or gamble on any other.
+  id = fill_board(api, slowest_condition)
   check("choices", count_choices(api, id), 1_000)
+
+  // Each of these results is due before the later holes' rigs would finish.
   for hole in 0..10 {
-    claim_hole(api, id, 0, hole)
-    finish_hole(api, id, 0, hole)
+    claim_hole(api, id, hole, hole)
+    report(api, id, hole, hole, 10_000 - 1_000 * hole)
   }
 
+  check("choices", count_choices(api, id), 2 * 990)
+  for hole in 1..10 { report(api, id, hole, hole, 10_000) }
   for rig in 1..100 { claim_hole(api, id, rig, 10 + rig) }
 
   // It's all really on the disk.
@@ -127,6 +174,7 @@ fn main() {
 
   check("canceled holes", count(api, "/campaigns/{id}/holes?status=canceled", "holes"), 990)
   check("choices", count_choices(api, id), 0)
+  check_stranded_line(api)
 
   // On Windows, :term is a kill.
   stopped = exec.stop(server, :term, 10s)
@@ -136,17 +184,15 @@ fn main() {
 }
 
 fn count(api: web.Client, path: Url, list: Str) -> Int {
-  reply = json.parse(api.get(path).body)
+  reply = json.parse(promptly("a list", () => api.get(path)).body)
   reply.at(list).items().count()
 }
 
 fn count_choices(api: web.Client, id: Str) -> Int {
-  asked = Clock.monotonic()
-  choices = count(api, "/campaigns/{id}/rigs/R0/advice", "choices")
-  took = Clock.monotonic() - asked
-  if took >= 2s {
-    panic("advice took {took}, and has to take under two seconds")
-  }
+  count(api, "/campaigns/{id}/rigs/R0/advice", "choices")
+}
 
-  choices
+fn count_stranded(api: web.Client, id: Str) -> Int {
+  reply = json.parse(promptly("a list", () => api.get("/campaigns/{id}/holes")).body)
+  reply.at("holes").items().filter(hole => hole.at("geology").at("is_stranded").bool()).size
 }
