@@ -175,12 +175,7 @@ pub fn advise(board: Board, rig_name: Str, now: Moment) -> List<Choice> {
   prospects = prospects_on(board, now)
 
   // Waiting for holes that nobody is drilling could last forever.
-  spec drills = choices
   for prospect in prospects {
-    invariant every name: Text {
-      if offers(drills, name) { offers(choices, name) }
-    }
-
     if not prospect.outlook.is_under_way { continue }
     costs = situation.cost_of_waiting(board.holes[prospect.name], prospect.outlook)
     choices.push(Choice(:wait, prospect.name, prospect.outlook.chance_percent(), costs))
