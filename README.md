@@ -99,7 +99,7 @@ A choice's `expected_cost` is what it's expected to spend on anything other than
 | `gamble` on an undecided hole | The move. If it isn't confirmed, the meters drilled before the rig is stopped, and the move on to the nearest certain hole. If there's no certain hole, also the days that the gamble doesn't fill, of the cheapest wait that has a chance |
 
 The `recommended` choice is the cheapest whose chance is above 0, and is null if there's none. A hole
-that can only be confirmed through a stranded one is still listed, at a chance of 0.
+whose chance is 0 is still listed, unless it's stranded.
 
 A choice's `chance_percent` is the chance that its hole is confirmed, and a claim records the same
 figure for the manager. An awaited hole that's undecided, unfinished and without a rig gives a result
@@ -130,22 +130,28 @@ A proof says nothing of a call that panics, which fails its request and saves no
   only when none could make it false. A further result never undoes either, and recording a result
   replaces an earlier one only if it's sent as a correction.
 - A claim is granted exactly when the rig is idle, the hole is unfinished, has no rig, has claims left
-  and isn't canceled, and the allowance has room. So after any claim, the meters committed to
-  undecided holes are within the allowance. Planning, replanning, withdrawing and reporting never add
-  to those meters. A corrected result can.
+  and isn't canceled or stranded, and the allowance has room. So after any claim, the meters
+  committed to undecided holes are within the allowance. Planning, replanning, withdrawing and
+  reporting never add to those meters. A corrected result can.
 - A claim records the rig's price and its move, which is its fee and its price for the straight
   distance. It's marked as a gamble exactly if the hole is undecided.
 - A change of plan, a withdrawal, a report and a result are each accepted exactly when the rules in
   NOTES.md allow it. Replanning a hole never changes the outcome of a gamble on it that's won or lost.
-- A hole is stranded exactly when it's undecided, and each of its cases is ruled out or names an
-  unfinished hole that's canceled or has no claims left.
+- A hole is stranded exactly when it's undecided, and each of its cases is ruled out or names a hole
+  whose result isn't coming. That's one whose result is lost, or an unfinished one that's canceled,
+  has no claims left, or is stranded and has no rig. This takes a condition to name only earlier
+  holes, which is proved when it's planned or replanned.
+- A result can be marked as lost exactly when its hole is finished and has no grade. That changes no
+  status, and so no gamble's outcome, and no committed meters. A first grade clears the mark.
+- A report frees its rig exactly when it says that the rig is leaving, or reaches the plan. The
+  compiler checks that no other code takes a rig off a hole.
 - A hole's depth never passes its plan, and is the sum of what each rig drilled.
 - The manager's report has a line for each gamble, and for nothing else. Its cost is the job's move
   and its meters at the job's price, to the cent. The open, won and lost totals are what was spent on
   gambles in undecided, certain and canceled holes, and the lines add up to them.
-- Advice never names a canceled hole. It offers to drill or gamble on each hole that the rig could
-  claim, unless that's stranded, and on none that it couldn't. A wait may be for a hole that doesn't
-  fit the allowance. The first choice has the lowest expected cost.
+- Advice never names a canceled or stranded hole. It offers to drill or gamble on each hole that the
+  rig could claim, and on none that it couldn't. A wait may be for a hole that doesn't fit the
+  allowance. The first choice has the lowest expected cost.
 - The recommended choice has a chance above 0, and no other such choice has a lower expected cost.
   Working out the chances and the costs is only tested.
 
@@ -162,21 +168,23 @@ only by whether they hit. A crew can be given the view of its own rig alone, and
 on another's prices. The proof stops at those two views, and says nothing of advice or of timing.
 
 **Checked on every change to the stored data,** whichever route makes it, and not proved for routes:
-- A new claim isn't for a canceled hole or over the allowance, and no rig is on two holes.
+- A new claim isn't for a canceled or stranded hole or over the allowance, and no rig is on two holes.
 - A claimed hole keeps its condition unless it's stranded, and a hole stays withdrawn or finished.
 - A result is for a finished hole, has that hole's cutoff, fixes it, and is never removed.
-- Terms, people, prices, plans, results and jobs are changed only by their roles.
+- A hole whose result is marked as lost is finished, and has no grade.
+- Terms, people, prices, plans, results, their loss and jobs are changed only by their roles.
 
 **Only tested:**
 - That each route passes on what it was sent and asks for the right role, and what happens under
   races, crashes and disk faults.
 - Chances, and all of the costs in advice, including which waits are offered. Random campaigns are
-  compared with a model that plays out every outcome. Another plain model runs random changes to a
-  board, and checks the order of the manager's report and which of its gambles are still drilling.
-- When a report finishes a hole or frees its rig, and which holes and rigs a result's reply lists.
-  The plain model checks those too.
+  compared with a model that plays out every outcome, also with less room than 10 results, to see
+  that no chance is overstated. Another plain model runs random changes to a board, and checks the
+  order of the manager's report and which of its gambles are still drilling.
+- When a report finishes a hole, and which holes and rigs a result's reply lists. The plain model
+  checks those too.
 - That advice and the other replies hide grades, cutoffs and other rigs' prices from a crew. Random
   boards that differ only in those get the same advice, and in one scene, two such servers send a
   crew the same bytes on every route. Odds and conditions aren't hidden from advice (see NOTES.md).
-- Size and speed: test/run.stet runs a board of 1,000 holes through the built server, and requires
-  advice within two seconds.
+- Size and speed: test/run.stet runs two boards of 1,000 holes through the built server, one of them
+  a single stranded line. It requires advice, lists and claims within two seconds each.
