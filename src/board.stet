@@ -105,7 +105,7 @@ spec fn Board.could_meet(self, case: Case, dead_ends: DeadEnds) -> Bool {
     and every name in case.misses { @could_give(name, false, dead_ends) }
 }
 
-pub spec fn Board.is_cut_off(self, hole: Hole, dead_ends: DeadEnds) -> Bool {
+spec fn Board.is_cut_off(self, hole: Hole, dead_ends: DeadEnds) -> Bool {
   status_of(hole, @assays) is :undecided
     and not any case in hole.plan.drill_if { @could_meet(case, dead_ends) }
 }
@@ -187,7 +187,11 @@ pub fn Board.is_stranded_by(self, hole: Hole, dead_ends: DeadEnds) -> Bool {
 
 // A stranded hole is undecided, and can't be confirmed without a result that isn't coming. That
 // result is still unknown and not a miss, so it's for a geologist to say what happens next.
-pub fn Board.is_stranded(self, hole: Hole) -> Bool { @is_stranded_by(hole, @dead_ends()) }
+pub fn Board.is_stranded(self, hole: Hole) -> Bool {
+  claim result == @is_cut_off(hole, @dead_ends())
+
+  @is_stranded_by(hole, @dead_ends())
+}
 
 // Once a hole has been claimed, the allowance and the manager's report rest on its plan. So a lost
 // gamble can't be rewritten as a won one, and a granted one can't grow.
