@@ -1,10 +1,7 @@
 # Notes
 
 ## Open questions
-1. **Should a wait end once its hole is sure to be stranded?** Say that W needs hits at B and at P
-   (due in 121 days), and that a result on day 21 stops B's rig. Today the wait goes on for P, since
-   only a hit or a miss rules a case out, and P's could still cancel W. It's the same for a case that
-   names a lost result. The wait could instead drop each case that can no longer be met.
+None.
 
 ## Rules that must always hold
 1. A missing result is unknown, never a failure. No hole is canceled or confirmed by a result that
@@ -22,6 +19,11 @@
 10. A rig leaves a hole only by reporting that it's leaving, or by reaching the plan.
 11. No claim is granted on a stranded hole.
 12. Marking a result as lost changes no hole's status, no gamble's outcome and no committed meters.
+13. When a rush is granted, all fees together are within the budget, and no result is paid for twice.
+    A fee is never changed or refunded.
+14. No date or rush changes a hole's status, the committed meters or a gamble that's already made.
+15. A suggested order, placed at once, costs its `fee` and makes `then` the recommendation.
+16. A crew never sees the terms' `rush`, or any fee.
 
 ## Other rules
 - A hole is confirmed once every result in one of its cases has arrived. So "if A hits or A misses"
@@ -48,8 +50,21 @@
 - A stranded hole is left out of advice. A claim on it gets 409 `hole_stranded`, which is checked
   just before the allowance. A rig that's already on it may carry on.
 - A gamble's chance is recorded at its claim, and is never worked out again.
-- A result is expected `lab_days` after its hole is finished. A late one is expected to take as long
-  again as it's late, and at least a day.
+- A result is due `lab_days` after its hole is finished, by the terms as they are now, until a date
+  is set or it's rushed. A late one is expected to take as long again as it's late, and at least a
+  day. Chances, waits and gambles go by when it's expected.
+- A geologist or a manager may set the date of a finished hole's result, or rush it. Both are refused
+  with 409 `not_finished`, `has_result` or `result_lost`. Then a date before the hole's finishing, or
+  over 365 days from now, gets 400 `bad_date`. A date can be changed, even after a rush, but not unset.
+- A rush is next refused with 409 `already_rushed`, `no_rush` (the terms have none), `no_sooner` (the
+  result is already expected by then) or `over_budget`, in that order. Its fee is the drilled depth
+  times the price, to the nearest cent, and half a cent goes to the even one.
+- The manager may lower the rush budget below what's spent, or remove `rush`. Earlier orders keep
+  their dates and fees, which count toward any later budget, even if the result was lost.
+- A rush is suggested only if it would be granted now, advice has a recommendation both before and
+  after it, and it saves more than its fee. The largest saving is first, and ties go by planning.
+- With no certain hole that the rig could claim, a wait's standby allows for the next wait, should it
+  fail. What's added is rounded to the cent at each wait, as a fee is.
 - Waiting is advised only for a hole that awaits one that's being drilled or is at the laboratory.
 - Of choices that cost the same, drilling comes before waiting, and waiting before gambling.
 - A gamble costs its move and its meters, at the rig's prices on the day of the claim. The standby
@@ -58,7 +73,7 @@
   the same spot is free.
 - Crews aren't shown holes' odds or conditions, but can work much of them out. The advice on a hole
   that's drilled "if A hits" has A's odds exactly, and its status later tells whether A hit. A wait's
-  cost can also tell them how fast another rig drills.
+  cost can also tell them how fast another rig drills, and when a result is due.
 - Anyone may sign up and start a campaign. A manager can add any account without asking it, and
   can't change or give up their own role. Accounts, campaigns, rigs and holes are never deleted.
 - Meters and money have two decimal places, and grades four. A campaign uses one currency.

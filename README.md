@@ -98,6 +98,9 @@ A choice's `expected_cost` is what it's expected to spend on anything other than
 | `wait` for an undecided hole | Standby until it's settled, or awaits no result that's still under way. A result isn't awaited once every case that names it is ruled out. Then the move there if they confirmed it, and otherwise to the nearest certain hole |
 | `gamble` on an undecided hole | The move. If it isn't confirmed, the meters drilled before the rig is stopped, and the move on to the nearest certain hole. If there's no certain hole, also the days that the gamble doesn't fill, of the cheapest wait that has a chance |
 
+A wait goes on even once its hole is sure to be stranded, since only a hit or a miss rules a case out.
+So if W needs hits at B and at P, and B's rig is stopped, the wait for W still lasts until P's result.
+
 The `recommended` choice is the cheapest whose chance is above 0, and is null if there's none. A hole
 whose chance is 0 is still listed, unless it's stranded.
 
