@@ -13,6 +13,7 @@ pub type Action =
   | see_geology
   | plan
   | record_result
+  | schedule_result
   | see_rig(Text)
   | work_rig(Text)
   | manage
@@ -29,7 +30,7 @@ fn may(seat: Seat, action: Action) -> Bool {
 
   seat.role is :manager or match action {
     :see_board => true
-    :see_geology | :plan | :record_result => seat.role is :geologist
+    :see_geology | :plan | :record_result | :schedule_result => seat.role is :geologist
     :see_rig(rig) => seat.role is :geologist or seat.rig == rig
     :work_rig(rig) => seat.rig == rig
     :manage => false

@@ -192,8 +192,9 @@ data ModelHole {
   stage: Stage,
   is_withdrawn: Bool = false,
   km: Km = 0,
-  days_ago: Days = 1,  // When it was finished, if it was. Advice is asked for on day 10.
-  speed: Speed = 20,   // Of the rig that's on it, if there is one.
+  days_ago: Days = 1,   // When it was finished, if it was. Advice is asked for on day 10.
+  speed: Speed = 20,    // Of the rig that's on it, if there is one.
+  takes: Days? = none,  // From its finishing to its result's date, if one was set.
 }
 
 type Km = Int where 0 <= it <= 3  // East of the camp.
@@ -244,9 +245,10 @@ fn ModelHole.is_canceled(self, results: [Bool?]) -> Bool {
 
 // Returns none unless the hole is at the laboratory, or is being drilled and hasn't been canceled.
 fn ModelHole.days_to_result(self, today: [Bool?], lab_days: Days) -> F64? {
+  takes = @takes else lab_days
   match @stage {
-    :finished if @days_ago < lab_days => F64(lab_days - @days_ago)
-    :finished => F64(max(@days_ago - lab_days, 1))
+    :finished if @days_ago < takes => F64(takes - @days_ago)
+    :finished => F64(max(@days_ago - takes, 1))
     :drilling if not @is_canceled(today) => F64(800 + lab_days * @speed) / F64(@speed)
     else => none
   }
@@ -422,6 +424,9 @@ fn to_board(holes: [ModelHole], setting: Setting, secrets: Secrets = Secrets {})
     board.add_hole(name, Plan { ..planned, cutoff: secrets.cutoff_of(number) })
     if hole.stage is :finished | :lost | :hit | :miss {
       drill(edit board, name, 10 - hole.days_ago)
+      if hole.takes is some(days) {
+        board.set_due(name, on_day(10 - hole.days_ago + days), on_day(10))
+      }
     }
 
     if hole.stage is :released | :drilling {
@@ -468,6 +473,7 @@ data Sketch {
   km: Km,
   days_ago: Days,
   speed: Speed,
+  takes: Days?,
 }
 
 fn Link.need(self, number: Int) -> Need {
@@ -498,6 +504,7 @@ fn Sketch.to_hole(self, number: Int) -> ModelHole {
     km: @km,
     days_ago: @days_ago,
     speed: @speed,
+    takes: @takes,
   }
 }
 

@@ -11,6 +11,7 @@ import ./units { Depth, Grade, Meters }
 pub const max_holes = 1_000
 pub const max_rigs = 100
 const max_claims_per_hole = 20
+const longest_wait = 24h * 365  // How far ahead a result's date may be.
 
 pub data Board {
   terms: Terms,
@@ -490,6 +491,52 @@ pub fn Board.lose_result(edit self, name: Str) {
   if @assays.has(name) { fail Refusal.has_result }
 
   hole.set_result_lost(true)
+}
+
+// Whether a hole is finished, and its result is neither recorded nor lost.
+pub spec fn Board.is_at_lab(self, name: Str) -> Bool {
+  hole = @holes.get(name) else return false
+  hole.finished_at is not none and not hole.is_result_lost and not @assays.has(name)
+}
+
+// When a result that's at the laboratory is due. For any other hole, it fails with the reason.
+pub fn Board.due_at(self, name: Str) -> Moment {
+  claim succeeds == @is_at_lab(name)
+
+  hole = @holes.get(name) else fail Refusal.no_such_hole
+  due_at = hole.result_due(@terms.lab_days) else fail Refusal.not_finished
+  if @assays.has(name) { fail Refusal.has_result }
+  if hole.is_result_lost { fail Refusal.result_lost }
+  due_at
+}
+
+// No hole's status changed, nor the committed meters, nor any job, which is what a gamble is.
+spec fn Board.has_same_work_as(self, earlier: Board) -> Bool {
+  committed_to_undecided(@holes, @assays) == committed_to_undecided(earlier.holes, earlier.assays)
+    and every name, was in earlier.holes {
+      @holes.get(name) is some(hole)
+        and status_of(hole, @assays) == status_of(was, earlier.assays)
+        and hole.job == was.job
+        and hole.past_jobs == was.past_jobs
+    }
+}
+
+pub fn Board.set_due(edit self, name: Str, due_at: Moment, now: Moment) {
+  claim succeeds
+    == ((old self).is_at_lab(name)
+      and (old @holes)[name].finished_at is some(finished)
+      and finished <= due_at <= now + 24h * 365)
+  claim if succeeds { @due_at(name) == due_at }
+  claim if fails { identical(self, old self) }
+  claim @differs_only_in(old self, name) and @keeps_work_of(old self)
+  claim @has_same_work_as(old self)
+
+  _ = @due_at(name)
+  edit hole = @holes[name]
+  finished = hole.finished_at else panic("only a finished hole's result has a date")
+  if not finished <= due_at <= now + longest_wait { fail Refusal.bad_date }
+
+  hole.set_due(due_at)
 }
 
 // The holes whose status a result changed, by their new status, and the rigs on the canceled ones.

@@ -2,12 +2,13 @@
 // NOTES.md and calls none of the board's code.
 import ./advice
 import ./gambles
-import ./samples { empty_board, on_day, plan }
+import ./samples { empty_board, on_day, plan, three_holes }
 import ./units { Money, Name, Percent, Position }
 
 type HoleNumber = Int where 0 <= it <= 3
 type RigNumber = Int where 1 <= it <= 2
 type Quarters = Int where 0 <= it <= 5  // Of 100 m, which is how deep each hole is at first.
+type Ahead = Int where -3 <= it <= 366  // Days from today.
 type Need = nothing | hit | miss
 type Lab = just_under_1 | exactly_1 | exactly_2
 
@@ -34,6 +35,7 @@ type Step =
   | use_up_claims(RigNumber, HoleNumber)
   | record(HoleNumber, Lab, Bool)
   | lose_result(HoleNumber)
+  | set_due(HoleNumber, Ahead)
   | allow(Quarters)
   | withdraw(HoleNumber)
   | replan(HoleNumber, Revision)
@@ -53,6 +55,8 @@ data ModelHole {
   rig: Int? = none,
   claims: Int = 0,
   is_finished: Bool = false,
+  finished_on: Int = 0,
+  due_on: Int = 0,
   is_withdrawn: Bool = false,
   lab: Lab? = none,
   is_lost: Bool = false,
@@ -129,6 +133,9 @@ fn Model.at_risk(self) -> Int {
   total
 }
 
+// Each claim has a day of its own.
+fn Model.today(self) -> Int { @bills.size }
+
 fn Model.held_by(self, rig: Int) -> Int? { @holes.find_where(hole => hole.rig == rig) }
 
 // Grants the claim on a copy, and keeps that if it's within the allowance.
@@ -152,6 +159,7 @@ fn Model.claim_hole(edit self, rig: Int, number: Int) -> Bool {
 }
 
 fn Model.report(edit self, rig: Int, number: Int, depth: Int, leaving: Leaving?) -> Bool {
+  today = @today()
   edit hole = @holes[number]
   if hole.rig != rig or not hole.depth <= depth <= hole.plan.meters { return false }
   if depth == 0 and leaving == :finished { return false }
@@ -160,6 +168,7 @@ fn Model.report(edit self, rig: Int, number: Int, depth: Int, leaving: Leaving?)
   @bills[latest].meters += depth - hole.depth
   hole.depth = depth
   hole.is_finished = depth == hole.plan.meters or leaving == :finished
+  if hole.is_finished { (hole.finished_on, hole.due_on) = (today, today + 20) }
   if hole.is_finished or leaving is not none { hole.rig = none }
   true
 }
@@ -178,6 +187,22 @@ fn Model.lose_result(edit self, number: Int) -> Bool {
   if not hole.is_finished or hole.lab is not none { return false }
   hole.is_lost = true
   true
+}
+
+// Why a hole's result can't be given a date.
+fn ModelHole.lab_refusal(self) -> Refusal? {
+  if not @is_finished { return :not_finished }
+  if @lab is not none { return :has_result }
+  if @is_lost { :result_lost } else { none }
+}
+
+fn Model.set_due(edit self, number: Int, ahead: Ahead) -> Refusal? {
+  day = @today() + ahead
+  edit hole = @holes[number]
+  if hole.lab_refusal() is some(refusal) { return refusal }
+  if day < hole.finished_on or ahead > 365 { return :bad_date }
+  hole.due_on = day
+  none
 }
 
 fn Model.effects_since(self, earlier: Model) -> Effects {
@@ -260,8 +285,13 @@ fn is_accepted(change: fn() fails Refusal) -> Bool {
   true
 }
 
+fn refusal_of(change: fn() fails Refusal) -> Refusal? {
+  change() catch refusal { return refusal }
+  none
+}
+
 fn take_step(edit board: Board, edit model: Model, step: Step) {
-  now = on_day(model.bills.size)  // Each claim has a day of its own.
+  now = on_day(model.today())
   match step {
     :claim_hole(rig, hole) => {
       accepted = is_accepted(() => board.grant_claim("R{rig}", "H{hole}", now))
@@ -290,6 +320,12 @@ fn take_step(edit board: Board, edit model: Model, step: Step) {
     :lose_result(hole) => {
       before = gambles.ledger(board)
       expect is_accepted(() => board.lose_result("H{hole}")) == model.lose_result(hole)
+      expect gambles.ledger(board) == before
+    }
+    :set_due(hole, ahead) => {
+      before = gambles.ledger(board)
+      refusal = refusal_of(() => board.set_due("H{hole}", now + 24h * ahead, now))
+      expect refusal == model.set_due(hole, ahead)
       expect gambles.ledger(board) == before
     }
     :allow(quarters) => {
@@ -348,13 +384,16 @@ fn expect_agreement(board: Board, model: Model) {
     expect hole.job?.rig == expected.rig.map(rig => "R{rig}")
     expect (hole.finished_at is not none) == expected.is_finished
     expect hole.is_result_lost == expected.is_lost
+    if expected.lab_refusal() is none {
+      expect board.due_at("H{number}") == on_day(expected.due_on)
+    }
   }
 
   expect_same_report(board, model)
 
   // An idle rig is offered just the holes that it could claim.
   if model.held_by(1) is not none { return }
-  choices = advice.advise(board, "R1", on_day(model.bills.size))
+  choices = advice.advise(board, "R1", on_day(model.today()))
   for number in 0..4 {
     var trial = copy model
     is_offered = choices.any(choice => choice.hole == "H{number}" and choice.action is not :wait)
@@ -409,6 +448,16 @@ test "stranding passes down any line, as far as a hole that has a rig or a core"
       var trial = copy board
       expect is_accepted(() => trial.grant_claim("R1", name, on_day(0))) == (not is_cut_off)
     }
+  }
+}
+
+test "a result can be due from its hole's finishing until 365 days from now" {
+  var board = three_holes(50, 50)
+  now = on_day(30)
+  expect board.set_due("B", each(on_day(5) - 1us, on_day(395) + 1us), now) fails Refusal.bad_date
+  for due_at in [on_day(5), on_day(395)] {
+    board.set_due("B", due_at, now)
+    expect board.due_at("B") == due_at
   }
 }
 

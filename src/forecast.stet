@@ -3,7 +3,7 @@
 // are estimates, and never decide a status.
 import ./board { Board, status_of }
 import ./condition { DeadEnds, Verdict }
-import ./hole { Hole }
+import ./hole { Hole, time_to_result }
 import ./units { Percentage }
 
 // The work doubles with each missing result that's weighed. There's room for all that one condition
@@ -45,12 +45,8 @@ fn days_to_finish(board: Board, hole: Hole, later: Int = 0) -> F64? {
 // Returns none if the hole is neither at the laboratory nor being drilled.
 fn days_to_result(board: Board, source: Hole, now: Moment) -> F64? {
   lab_days = board.terms.lab_days
-  finished = source.finished_at else return days_to_finish(board, source, later: lab_days)
-  left = in_days(24h * lab_days - (now - finished))
-
-  // If an overdue result were always expected today, waiting for it would look free forever. So
-  // it's expected to take as long again as it's late, and at least a day.
-  if left > 0 { left } else { max(-left, 1) }
+  due_at = source.result_due(lab_days) else return days_to_finish(board, source, later: lab_days)
+  in_days(time_to_result(due_at, now))
 }
 
 // Whether a hole gives a result only in the outcomes where it's confirmed itself.

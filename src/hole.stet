@@ -1,6 +1,7 @@
 // One hole: what the geologist planned, and how far the drilling has come.
 import json { Json }
 import server/store
+import ./campaign { LabDays }
 import ./condition { Condition }
 import ./refusal { Refusal }
 import ./units { Depth, Grade, Length, Money, Percent, Percentage, Position, Price }
@@ -33,6 +34,7 @@ pub type Hole {
   pub readonly past_jobs: List<Job> = [],
   pub readonly finished_at: Moment? = none,  // When its core left for the laboratory.
   pub readonly is_result_lost: Bool = false,
+  pub readonly due_at: Moment? = none,  // The laboratory's own date for the result, if it gave one.
 }
   // Every drilled meter belongs to exactly one job.
   claim @depth.units == @past_jobs.sum(job => job.meters.units) + (@job?.meters.units else 0)
@@ -109,3 +111,18 @@ pub fn Hole.finish(edit self, now: Moment) {
 }
 
 pub fn Hole.set_result_lost(edit self, is_lost: Bool) { @is_result_lost = is_lost }
+
+pub fn Hole.set_due(edit self, due_at: Moment) { @due_at = due_at }
+
+// When the result is due, or none until the hole is finished.
+pub fn Hole.result_due(self, lab_days: LabDays) -> Moment? {
+  finished = try @finished_at
+  @due_at else (finished + 24h * lab_days)
+}
+
+// How long a result is still expected to take. If an overdue one were always expected today,
+// waiting for it would look free forever. So it's expected to take as long again as it's late, and
+// at least a day.
+pub fn time_to_result(due_at: Moment, now: Moment) -> Duration {
+  if due_at > now { due_at - now } else { max(now - due_at, 24h) }
+}

@@ -19,6 +19,7 @@ pub fn add_routes(edit router: http.Router<Text>) {
   router.write("POST /campaigns/:campaign/holes/:hole/withdraw", withdraw)
   router.write("PUT /campaigns/:campaign/holes/:hole/result", record_result)
   router.write("POST /campaigns/:campaign/holes/:hole/result/lost", lose_result)
+  router.write("PUT /campaigns/:campaign/holes/:hole/result/due", set_due)
 }
 
 pub data HoleView is Json {
@@ -40,6 +41,7 @@ pub data Geology {
   is_stranded: Bool,
   is_withdrawn: Bool,
   is_result_lost: Bool,
+  due_at: Moment?,  // While the result is at the laboratory.
   result: ResultView?,
 }
 
@@ -58,6 +60,7 @@ pub fn view_hole(viewer: Viewer, board: Board, dead_ends: DeadEnds, name: Str) -
     is_stranded: board.is_stranded_by(hole, dead_ends),
     is_withdrawn: hole.is_withdrawn,
     is_result_lost: hole.is_result_lost,
+    due_at: some(board.due_at(name)) catch _ { none },
     result: board.assays.get(name).map(assay => {
       ResultView { grade: assay.grade, is_hit: assay.is_hit(), arrived_at: assay.arrived_at }
     }),
@@ -163,6 +166,22 @@ fn lose_result(caller: SignedIn<Text>, request: Request, campaign: Str, hole: St
   database.write(request, caller, (state, _) => {
     viewer = access.admit(state, caller, campaign, :record_result)
     board = viewer.change_board(edit state, board => board.lose_result(hole))
+    http.json_of(200, view_hole(viewer, board, board.dead_ends(), hole))
+  })
+}
+
+data NewDate is Json { due_at: Moment }
+
+fn set_due(
+  caller: SignedIn<Text>,
+  request: Request,
+  campaign: Str,
+  hole: Str,
+  new: NewDate,
+) -> Response {
+  database.write(request, caller, (state, tx) => {
+    viewer = access.admit(state, caller, campaign, :schedule_result)
+    board = viewer.change_board(edit state, board => board.set_due(hole, new.due_at, tx.now))
     http.json_of(200, view_hole(viewer, board, board.dead_ends(), hole))
   })
 }

@@ -1,9 +1,12 @@
 // These tests run the real server on a simulated network, disk and clock.
 import json
 import tasks
+import time
 import server/access_test { Customer }
 import server/request_search
-import server/scenarios { Reply, TestClient, anonymous, as_user, day, kill, start, wait }
+import server/scenarios {
+  Reply, TestClient, anonymous, as_user, day, kill, move_clock, start, wait,
+}
 import server/two_worlds
 
 fn with_server(scene: fn()) { scenarios.run(main, scene) }
@@ -609,6 +612,68 @@ test "a grade that races the mark of its loss is always kept" with scenarios {
   })
 }
 
+// R1 has just finished A (100 m) and B (200 m). C, 1 km away, is drilled if either hits.
+fn team_at_the_lab() -> Team {
+  team = new_team("ann")
+  team.allow("1000")
+  expect team.plan("A", 100, 0).status() == 201
+  expect team.plan("B", 200, 0).status() == 201
+  expect team.plan("C", 300, 1_000, `[{"hits":["A"]},{"hits":["B"]}]`).status() == 201
+  expect team.replan("C", `{"odds_percent":40}`).status() == 200
+  team.drill("R1", "A")
+  expect team.claim_hole("R1", "B").status() == 201
+  expect team.report("R1", "B", 200).status() == 200
+  team
+}
+
+// Makes a hole's result due this many days from now.
+fn Team.make_due(self, hole: Str, days: Int) -> Reply {
+  body = json.object().put("due_at", Clock.now() + day * days).finish()
+  @geologist.put("{@at}/holes/{hole}/result/due", body)
+}
+
+fn Team.due_at(self, hole: Str) -> Moment {
+  time.parse(@geologist.get("{@at}/holes/{hole}").text_at("geology.due_at"))
+    else panic("not a time")
+}
+
+test "advice goes by each result's own date" with scenarios {
+  with_server(() => {
+    team = team_at_the_lab()
+    expect team.choices() == ["gamble C 75.00 20100.00", "wait C 75.00 42450.00"]
+    expect team.make_due("A", 3).text_at("name") == "A"
+    expect team.choices() == ["gamble C 75.00 8100.00", "wait C 75.00 24450.00"]
+    expect team.make_due("B", 40).status() == 200
+    expect team.choices() == ["gamble C 75.00 21100.00", "wait C 75.00 43450.00"]
+
+    for days in [-1, 366] {
+      refused = team.make_due("B", days)
+      expect refused.status() == 400 and refused.text_at("error") == "bad_date"
+      expect team.make_due("C", days).text_at("error") == "not_finished"
+    }
+
+    expect team.make_due("Z", 3).text_at("error") == "no_such_hole"
+    expect not team.geologist.get("{team.at}/holes/C").contains("due_at")
+    expect not team.crew.get("{team.at}/holes").contains("due_at")
+  })
+}
+
+test "lateness goes by a result's date, and lab_days only moves one that wasn't set"
+    with scenarios {
+  with_server(() => {
+    team = team_at_the_lab()
+    expect team.make_due("A", 10).status() == 200
+    move_clock(day * 12)
+    expect team.choices().has("wait C 75.00 11450.00")
+    move_clock(day * 6)
+
+    (a, b) = (team.due_at("A"), team.due_at("B"))
+    expect team.manager.patch(team.at, `{"lab_days":30}`).status() == 200
+    expect team.due_at("A") == a and team.due_at("B") == b + day * 9
+    expect team.status("C") == "undecided"
+  })
+}
+
 test "an idle rig is advised, and a canceled hole is no longer offered" with scenarios {
   with_server(() => {
     team = team_awaiting_results()
@@ -780,6 +845,9 @@ fn set_up_customer(name: Str) -> Customer {
   expect team.report("R1", "C", 50, "released").status() == 200
   expect team.claim_hole("R2", "C").status() == 201
   expect team.lose_result("B").status() == 200
+  expect team.plan("E", 100, 0).status() == 201
+  team.drill("R1", "E")
+  expect team.make_due("E", 30).status() == 200
 
   // Both customers have an R1, so a view of it shows a leak by the name of the hole that it's on.
   expect team.claim_hole("R1", "{name}-held").status() == 201

@@ -21,6 +21,8 @@ pub table Refusal | status: u16 | message: Literal {
   no_core         | 409         | "A hole can't be finished before anything is drilled."
   not_finished    | 409         | "A hole has to be finished before it can have a result."
   has_result      | 409         | "That hole has a different result. Send is_correction to replace it."
+  result_lost     | 409         | "That hole's result is marked as lost."
+  bad_date        | 400         | "A result is due from its hole's finishing to 365 days from now."
   plan_fixed      | 409         | "That part of the plan can't change now that the hole has been claimed."
 }
 

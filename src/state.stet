@@ -250,6 +250,14 @@ pub State is saved_state.Stored {
 
     tx.guard_rule("a lost result's hole is finished, and has no grade", losses_fit_holes)
 
+    dates_by_geologist = holes.all_changes(before.holes, ((id, _), was, now) => {
+      reader = private_rows.read_as(id)
+      was?.read(reader)?.due_at == now?.read(reader)?.due_at
+        or before.role(reader, user) is some(:manager | :geologist)
+    })
+
+    tx.guard_rule("only a geologist or a manager sets a result's date", dates_by_geologist)
+
     endings_are_kept = holes.all_changes(before.holes, ((id, _), was, now) => {
       reader = private_rows.read_as(id)
       old_hole = was?.read(reader) else return true

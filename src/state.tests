@@ -160,6 +160,13 @@ test "a grade that turns up has to clear the mark" {
   })
 }
 
+test "only a geologist or a manager sets a result's date" {
+  var state = sample(), hole = finished(claimed(Hole(0, plan)))
+  state.set_hole("A", hole)
+  hole.set_due(Moment.epoch())
+  expect who_may(state, after => after.set_hole("A", hole)) == ["manager", "geologist"]
+}
+
 test "no claim is for a canceled hole" {
   var state = sample()
   state.set_hole("B", gamble)
