@@ -58,8 +58,8 @@ name a role, ask the person whether it's theirs.
 
 | Route | Who, besides a manager | What it does |
 |-|-|-|
-| `GET` | everyone | Shows the terms |
-| `PATCH` | | Changes `title`, `allowance_meters` or `lab_days` |
+| `GET` | everyone | Shows the terms, without `rush` for a crew |
+| `PATCH` | | Changes `title`, `allowance_meters`, `lab_days` or `rush`, which has `days`, `price_per_meter` and `budget`. Null removes `rush` |
 | `GET /people` | | Lists who is in the campaign |
 | `PUT /people/NAME` | | Gives an account a `role`: `manager`, `geologist`, or `crew` with a `rig` |
 | `DELETE /people/NAME` | that person | Removes them |

@@ -11,6 +11,7 @@ import ./state { State, opened }
 pub type Action =
   | see_board
   | see_geology
+  | see_rushes
   | plan
   | record_result
   | schedule_result
@@ -30,7 +31,8 @@ fn may(seat: Seat, action: Action) -> Bool {
 
   seat.role is :manager or match action {
     :see_board => true
-    :see_geology | :plan | :record_result | :schedule_result => seat.role is :geologist
+    :see_geology | :see_rushes | :plan | :record_result | :schedule_result =>
+      seat.role is :geologist
     :see_rig(rig) => seat.role is :geologist or seat.rig == rig
     :work_rig(rig) => seat.rig == rig
     :manage => false

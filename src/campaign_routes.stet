@@ -4,11 +4,11 @@ import json { Json }
 import server/http { Created, Reply, Request, Response, SignedIn }
 import server/private_rows { Private }
 import server/verbs { Verbs }
-import ./access
+import ./access { Viewer }
 import ./campaign { Campaign, Seat, Terms }
 import ./gambles { Ledger }
 import ./refusal { Refusal }
-import ./state { database }
+import ./state { State, database }
 
 pub fn add_routes(edit router: http.Router<Text>) {
   router.write("POST /campaigns", create)
@@ -24,6 +24,14 @@ pub fn add_routes(edit router: http.Router<Text>) {
 }
 
 data CampaignView is Json { id: Text, terms: Terms, you: Seat }
+
+fn view_campaign(viewer: Viewer, state: State, id: Str) -> CampaignView {
+  claim if result.terms.rush is not none { viewer.own_seat().role is not :crew }
+
+  var terms = viewer.campaign(state).terms
+  if not viewer.may(:see_rushes) { terms.rush = none }
+  CampaignView { id, terms, you: viewer.own_seat() }
+}
 
 fn create(caller: SignedIn<Text>, request: Request, terms: Terms) -> Response {
   database.write(request, caller, (state, tx) => {
@@ -43,8 +51,7 @@ fn list(caller: SignedIn<Text>, request: Request, paging: Paging) -> CampaignLis
     seats = state.seats.all_with_key(it => it.member, caller.id)
     page = seats.page(paging.from, 100, ((id, _), _) => id)
     campaigns = page.items.map(id => {
-      viewer = access.admit(state, caller, id, :see_board)
-      CampaignView { id, terms: viewer.campaign(state).terms, you: viewer.own_seat() }
+      view_campaign(access.admit(state, caller, id, :see_board), state, id)
     })
 
     CampaignList { campaigns, next: page.next }
@@ -53,8 +60,7 @@ fn list(caller: SignedIn<Text>, request: Request, paging: Paging) -> CampaignLis
 
 fn show(caller: SignedIn<Text>, request: Request, campaign: Str) -> CampaignView {
   database.read(request, state => {
-    viewer = access.admit(state, caller, campaign, :see_board)
-    CampaignView { id: campaign, terms: viewer.campaign(state).terms, you: viewer.own_seat() }
+    view_campaign(access.admit(state, caller, campaign, :see_board), state, campaign)
   })
 }
 

@@ -188,6 +188,37 @@ test "only a manager changes the terms and the people" with scenarios {
   })
 }
 
+const rush_terms = `{"days":5,"price_per_meter":40.00,"budget":12000.00}`
+
+fn Team.change_rush(self, rush: Str) -> Reply { @manager.patch(@at, "\{\"rush\":{rush}\}") }
+
+test "the manager sets, changes and removes the terms of a rush, which no crew sees"
+    with scenarios {
+  with_server(() => {
+    team = new_team("ann")
+    Team { at, manager, geologist, crew, .. } = team
+    expect not manager.get(at).contains("rush")
+    expect team.change_rush(`{"days":5}`).status() == 400
+    expect team.change_rush(rush_terms).json_at("terms.rush") == rush_terms
+    for wrong in [`{"days":0}`, `{"days":366}`, `{"price_per_meter":-1}`, `{"budget":-1}`] {
+      expect team.change_rush(wrong).status() == 400
+    }
+
+    expect geologist.patch(at, `{"rush":null}`).status() == 403
+    expect geologist.get("/campaigns").json_at("campaigns.0.terms.rush") == rush_terms
+    expect not crew.get(at).contains("rush") and not crew.get("/campaigns").contains("rush")
+
+    expect team.change_rush(`{"days":365}`).status() == 200
+    team.allow("0")
+    expect geologist.get(at).json_at("terms.rush") == rush_terms.replace("5", "365")
+    expect team.change_rush("null").status() == 200
+    expect not manager.get(at).contains("rush")
+
+    started = manager.post("/campaigns", terms.replace("21", `21,"rush":` + rush_terms))
+    expect started.json_at("terms.rush") == rush_terms
+  })
+}
+
 test "whatever name an account has, it can be given a seat, and can lose one" with scenarios {
   with_server(() => {
     name = each("kim@drill.example", "Kim@R1", "Kim O'Brien", "Zoë #2?")

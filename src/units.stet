@@ -14,6 +14,7 @@ pub data Position { east: Coordinate, north: Coordinate }
 // the costs of a full board can be added up without overflow.
 pub type Money = Decimal(2)
 pub type Price = Money where 0 <= it <= 100_000_000
+pub type Budget = Money where 0 <= it
 
 pub type Percent = Int where 0 <= it <= 100
 pub type Percentage = Decimal(2)  // A chance that's been worked out from several odds.
