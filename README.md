@@ -70,6 +70,7 @@ name a role, ask the person whether it's theirs.
 | `PUT /holes/HOLE/result` | geologists | Records a `grade`, and says which holes that confirmed or canceled. `"is_correction": true` replaces an earlier one |
 | `POST /holes/HOLE/result/lost` | geologists | Marks a finished hole's result as one that won't come, which can strand others. Its `geology` shows `is_result_lost` until a grade is recorded |
 | `PUT /holes/HOLE/result/due` | geologists | Sets or changes the time when a finished hole's result is due, as `due_at`. Its `geology` shows that until the result is recorded or lost. Until it's set, it follows `lab_days` |
+| `POST /holes/HOLE/result/rush` | geologists | Makes the result due the terms' `rush.days` from now, for a fee within their `budget`. Its `geology` shows the `rush_fee` from then on |
 | `POST /rigs`, `PATCH /rigs/RIG` | | Hires a rig, or changes its prices or position |
 | `GET /rigs`, `GET /rigs/RIG` | geologists, its crew | Shows a rig, and the hole that it's on |
 | `GET /rigs/RIG/advice` | geologists, its crew | Lists an idle rig's choices, cheapest first, and recommends one |

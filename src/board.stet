@@ -1,12 +1,12 @@
 // A campaign's job board, and the rules for changing it. Nothing here reads a clock or a disk.
 import json { Json }
-import ./campaign { Terms }
+import ./campaign { RushTerms, Terms }
 import ./condition { Assay, Assays, Case, DeadEnds, comes_true }
 import ./forecast { forecast }
-import ./hole { Hole, Job, Plan }
+import ./hole { Hole, Job, Plan, RushOrder, time_to_result }
 import ./refusal { Refusal }
 import ./rig { Rig }
-import ./units { Depth, Grade, Meters }
+import ./units { Depth, Grade, Meters, Money }
 
 pub const max_holes = 1_000
 pub const max_rigs = 100
@@ -537,6 +537,87 @@ pub fn Board.set_due(edit self, name: Str, due_at: Moment, now: Moment) {
   if not finished <= due_at <= now + longest_wait { fail Refusal.bad_date }
 
   hole.set_due(due_at)
+}
+
+pub spec fn rush_cents(holes: Map<Text, Hole>) -> Int {
+  holes.values().sum(hole => hole.rush?.fee.units else 0)
+}
+
+pub fn Board.rush_fees(self) -> Money {
+  claim result.units == rush_cents(@holes)
+
+  var total: Money = 0
+  for _, hole in @holes {
+    if hole.rush is some(order) { total += order.fee }
+  }
+
+  total
+}
+
+// The drilled depth at the price, to the nearest cent. Half a cent goes to the even one.
+spec fn fee_cents(hole: Hole, terms: RushTerms) -> Int {
+  exact = terms.price_per_meter.units * hole.depth.units
+  (cents, rest) = (exact / 100, exact % 100)
+  if rest > 50 or (rest == 50 and cents % 2 == 1) { cents + 1 } else { cents }
+}
+
+pub spec fn Board.may_rush(self, name: Str, now: Moment) -> Bool {
+  hole = @holes.get(name) else return false
+  terms = @terms.rush else return false
+  due_at = hole.result_due(@terms.lab_days) else return false
+  @is_at_lab(name)
+    and hole.rush is none
+    and time_to_result(due_at, now) > 24h * terms.days
+    and rush_cents(@holes) + fee_cents(hole, terms) <= terms.budget.units
+}
+
+pub data Quote { fee: Money, due_at: Moment }
+
+// What rushing a result now would cost and bring. It fails if the order would be refused.
+pub fn Board.quote_rush(self, name: Str, now: Moment) -> Quote {
+  claim succeeds == @may_rush(name, now)
+  claim if succeeds {
+    @terms.rush is some(terms)
+      and result.fee.units == fee_cents(@holes[name], terms)
+      and result.due_at == now + 24h * terms.days
+  }
+
+  due_at = @due_at(name)
+  hole = @holes[name]
+  if hole.rush is not none { fail Refusal.already_rushed }
+  terms = @terms.rush else fail Refusal.no_rush
+  if time_to_result(due_at, now) <= 24h * terms.days { fail Refusal.no_sooner }
+
+  fee = terms.price_per_meter.mul(hole.depth, :half_even)
+    else panic("prices and depths are limited")
+  if @rush_fees() + fee > terms.budget { fail Refusal.over_budget }
+  Quote { fee, due_at: now + 24h * terms.days }
+}
+
+pub fn Board.rush(edit self, name: Str, now: Moment) {
+  claim succeeds == (old self).may_rush(name, now)
+  claim if succeeds {
+    quote = (old self).quote_rush(name, now)
+    @holes[name].rush is some(order)
+      and order.fee == quote.fee
+      and order.ordered_at == now
+      and @due_at(name) == quote.due_at
+  }
+
+  // The budget is never overspent, and no result is paid for twice.
+  claim if succeeds {
+    @terms.rush is some(terms)
+      and rush_cents(@holes) <= terms.budget.units
+      and (old @holes)[name].rush is none
+  }
+
+  claim if fails { identical(self, old self) }
+  claim @differs_only_in(old self, name) and @keeps_work_of(old self)
+  claim @has_same_work_as(old self)
+
+  Quote { fee, due_at } = @quote_rush(name, now)
+  number = @holes.count((_, hole) => hole.rush is not none)
+  @holes[name].order_rush(RushOrder { number, ordered_at: now, fee }, due_at)
 }
 
 // The holes whose status a result changed, by their new status, and the rigs on the canceled ones.

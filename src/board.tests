@@ -36,6 +36,8 @@ type Step =
   | record(HoleNumber, Lab, Bool)
   | lose_result(HoleNumber)
   | set_due(HoleNumber, Ahead)
+  | rush(HoleNumber)
+  | new_rush_terms(ModelRush?)
   | allow(Quarters)
   | withdraw(HoleNumber)
   | replan(HoleNumber, Revision)
@@ -64,6 +66,12 @@ data ModelHole {
 
 data ModelRig { corner: Corner = 0, per_meter: u8 = 100, fee: u16 = 500, per_km: u8 = 100 }
 
+type RushDays = Int where 1 <= it <= 21
+data ModelRush { days: RushDays, per_meter: Quarters, budget_in_hundreds: Quarters }
+
+// What the laboratory would invoice for one rush.
+data LabBill { hole: Int, day: Int, fee: Int }
+
 // What a rig's contractor would invoice for one claim.
 data Bill { hole: Int, rig: Int, is_gamble: Bool, move: Int, per_meter: Int, meters: Int = 0 }
 
@@ -72,6 +80,8 @@ data Model {
   rigs: [ModelRig; 2] = [ModelRig {}; 2],
   bills: List<Bill> = [],
   allowance: Int = 100,
+  rush_terms: ModelRush? = none,
+  lab_bills: List<LabBill> = [],
 }
 
 fn ModelHole.has_hit(self) -> Bool? {
@@ -189,7 +199,7 @@ fn Model.lose_result(edit self, number: Int) -> Bool {
   true
 }
 
-// Why a hole's result can't be given a date.
+// Why a hole's result can't be given a date, or rushed.
 fn ModelHole.lab_refusal(self) -> Refusal? {
   if not @is_finished { return :not_finished }
   if @lab is not none { return :has_result }
@@ -202,6 +212,21 @@ fn Model.set_due(edit self, number: Int, ahead: Ahead) -> Refusal? {
   if hole.lab_refusal() is some(refusal) { return refusal }
   if day < hole.finished_on or ahead > 365 { return :bad_date }
   hole.due_on = day
+  none
+}
+
+fn Model.rush(edit self, number: Int) -> Refusal? {
+  today = @today()
+  edit hole = @holes[number]
+  if hole.lab_refusal() is some(refusal) { return refusal }
+  if @lab_bills.any(bill => bill.hole == number) { return :already_rushed }
+  terms = @rush_terms else return :no_rush
+  if max((hole.due_on - today).abs(), 1) <= terms.days { return :no_sooner }
+
+  bills = @lab_bills + [LabBill { hole: number, day: today, fee: hole.depth * terms.per_meter }]
+  if bills.sum(bill => bill.fee) > 100 * terms.budget_in_hundreds { return :over_budget }
+  hole.due_on = today + terms.days
+  @lab_bills = bills
   none
 }
 
@@ -328,6 +353,19 @@ fn take_step(edit board: Board, edit model: Model, step: Step) {
       expect refusal == model.set_due(hole, ahead)
       expect gambles.ledger(board) == before
     }
+    :rush(hole) => {
+      before = gambles.ledger(board).gambles
+      expect refusal_of(() => board.rush("H{hole}", now)) == model.rush(hole)
+      expect gambles.ledger(board).gambles == before
+    }
+    :new_rush_terms(new) => {
+      model.rush_terms = new
+      board.terms.rush = new.map(terms => RushTerms {
+        days: terms.days,
+        price_per_meter: Money(terms.per_meter),
+        budget: Money(100 * terms.budget_in_hundreds),
+      })
+    }
     :allow(quarters) => {
       model.allowance = 50 * quarters
       board.terms.allowance_meters = Meters(model.allowance)
@@ -384,6 +422,8 @@ fn expect_agreement(board: Board, model: Model) {
     expect hole.job?.rig == expected.rig.map(rig => "R{rig}")
     expect (hole.finished_at is not none) == expected.is_finished
     expect hole.is_result_lost == expected.is_lost
+    expect hole.rush?.fee
+      == model.lab_bills.first_where(bill => bill.hole == number).map(bill => Money(bill.fee))
     if expected.lab_refusal() is none {
       expect board.due_at("H{number}") == on_day(expected.due_on)
     }
@@ -401,7 +441,7 @@ fn expect_agreement(board: Board, model: Model) {
   }
 }
 
-test "the board agrees with a plain model" (needs: [[[Need; 3]; 2]; 4], steps: List<Step>) {
+fn run_campaign(needs: [[[Need; 3]; 2]], steps: [Step]) {
   var board = empty_board(), model = Model {}
   board.terms.allowance_meters = 100
   for number, rows in needs {
@@ -414,6 +454,32 @@ test "the board agrees with a plain model" (needs: [[[Need; 3]; 2]; 4], steps: L
     take_step(edit board, edit model, step)
     expect_agreement(board, model)
   }
+}
+
+test "the board agrees with a plain model" (needs: [[[Need; 3]; 2]; 4], steps: List<Step>) {
+  run_campaign(needs, steps)
+}
+
+// Few random campaigns get as far as a second rush, so these start with cores at the laboratory.
+test "rush orders agree with the plain model" (terms: ModelRush, rounds: List<(HoleNumber, Step)>) {
+  var steps: List<Step> = [:new_rush_terms(terms)]
+  for hole in 0..3 {
+    steps += [Step.claim_hole(1, hole), Step.report(1, hole + 2, :finished)]
+  }
+
+  for (hole, step) in rounds { steps += [Step.rush(hole), step] }
+  run_campaign([[[Need.nothing; 3]; 2]; 4], steps)
+}
+
+test "a fee is for the drilled depth, and half a cent goes to the even one" {
+  var board = empty_board()
+  (depth, fee) = each((Meters(10.5), Money(0.10)), (Meters(11.5), Money(0.12)))
+  board.terms.rush = RushTerms { days: 5, price_per_meter: 0.01, budget: fee }
+  board.add_hole("A", plan(100, 0))
+  board.grant_claim("R1", "A", on_day(0))
+  board.report("R1", "A", depth, :finished, on_day(0))
+  board.rush("A", on_day(0))
+  expect board.rush_fees() == fee
 }
 
 type Work = released | drilling | finished

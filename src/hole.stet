@@ -25,6 +25,13 @@ pub data Job {
   meters: Depth = 0,                  // What this rig has drilled here.
 }
 
+// An order to rush a hole's result. It keeps the fee of that day.
+pub data RushOrder {
+  number: Int,  // Its place among the campaign's orders, since two can have the same time.
+  ordered_at: Moment,
+  fee: Money,
+}
+
 pub type Hole {
   pub readonly number: Int,  // Its place in the order of planning.
   pub readonly plan: Plan,
@@ -35,16 +42,18 @@ pub type Hole {
   pub readonly finished_at: Moment? = none,  // When its core left for the laboratory.
   pub readonly is_result_lost: Bool = false,
   pub readonly due_at: Moment? = none,  // The laboratory's own date for the result, if it gave one.
+  pub readonly rush: RushOrder? = none,
 }
   // Every drilled meter belongs to exactly one job.
   claim @depth.units == @past_jobs.sum(job => job.meters.units) + (@job?.meters.units else 0)
   claim @depth <= @plan.meters
   claim every method { @keeps_work_of(old self) }
 
-// No meter or job is taken back, and a job only gains meters. From its first claim on, a hole keeps
-// its planned meters and its position.
+// No meter, job or rush order is taken back, and a job only gains meters. From its first claim on,
+// a hole keeps its planned meters and its position.
 pub spec fn Hole.keeps_work_of(self, earlier: Hole) -> Bool {
   if @depth < earlier.depth or not earlier.past_jobs.is_prefix_of(@past_jobs) { return false }
+  if earlier.rush is not none and @rush != earlier.rush { return false }
   if earlier.job is some(was) {
     successor = @past_jobs.get(earlier.past_jobs.size) else @job
     job = successor else return false
@@ -113,6 +122,13 @@ pub fn Hole.finish(edit self, now: Moment) {
 pub fn Hole.set_result_lost(edit self, is_lost: Bool) { @is_result_lost = is_lost }
 
 pub fn Hole.set_due(edit self, due_at: Moment) { @due_at = due_at }
+
+pub fn Hole.order_rush(edit self, order: RushOrder, due_at: Moment) {
+  proved require @rush is none
+
+  @rush = order
+  @due_at = due_at
+}
 
 // When the result is due, or none until the hole is finished.
 pub fn Hole.result_due(self, lab_days: LabDays) -> Moment? {

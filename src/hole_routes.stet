@@ -9,7 +9,7 @@ import ./condition { Condition, DeadEnds }
 import ./hole { Plan }
 import ./refusal { Refusal }
 import ./state { database }
-import ./units { Grade, Meters, Name, Percent, Position }
+import ./units { Grade, Meters, Money, Name, Percent, Position }
 
 pub fn add_routes(edit router: http.Router<Text>) {
   router.write("POST /campaigns/:campaign/holes", add)
@@ -20,6 +20,7 @@ pub fn add_routes(edit router: http.Router<Text>) {
   router.write("PUT /campaigns/:campaign/holes/:hole/result", record_result)
   router.write("POST /campaigns/:campaign/holes/:hole/result/lost", lose_result)
   router.write("PUT /campaigns/:campaign/holes/:hole/result/due", set_due)
+  router.write("POST /campaigns/:campaign/holes/:hole/result/rush", rush)
 }
 
 pub data HoleView is Json {
@@ -42,6 +43,7 @@ pub data Geology {
   is_withdrawn: Bool,
   is_result_lost: Bool,
   due_at: Moment?,  // While the result is at the laboratory.
+  rush_fee: Money?,
   result: ResultView?,
 }
 
@@ -61,6 +63,7 @@ pub fn view_hole(viewer: Viewer, board: Board, dead_ends: DeadEnds, name: Str) -
     is_withdrawn: hole.is_withdrawn,
     is_result_lost: hole.is_result_lost,
     due_at: some(board.due_at(name)) catch _ { none },
+    rush_fee: hole.rush?.fee,
     result: board.assays.get(name).map(assay => {
       ResultView { grade: assay.grade, is_hit: assay.is_hit(), arrived_at: assay.arrived_at }
     }),
@@ -182,6 +185,14 @@ fn set_due(
   database.write(request, caller, (state, tx) => {
     viewer = access.admit(state, caller, campaign, :schedule_result)
     board = viewer.change_board(edit state, board => board.set_due(hole, new.due_at, tx.now))
+    http.json_of(200, view_hole(viewer, board, board.dead_ends(), hole))
+  })
+}
+
+fn rush(caller: SignedIn<Text>, request: Request, campaign: Str, hole: Str) -> Response {
+  database.write(request, caller, (state, tx) => {
+    viewer = access.admit(state, caller, campaign, :schedule_result)
+    board = viewer.change_board(edit state, board => board.rush(hole, tx.now))
     http.json_of(200, view_hole(viewer, board, board.dead_ends(), hole))
   })
 }

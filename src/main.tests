@@ -647,6 +647,7 @@ test "a grade that races the mark of its loss is always kept" with scenarios {
 fn team_at_the_lab() -> Team {
   team = new_team("ann")
   team.allow("1000")
+  expect team.change_rush(rush_terms).status() == 200
   expect team.plan("A", 100, 0).status() == 201
   expect team.plan("B", 200, 0).status() == 201
   expect team.plan("C", 300, 1_000, `[{"hits":["A"]},{"hits":["B"]}]`).status() == 201
@@ -662,6 +663,8 @@ fn Team.make_due(self, hole: Str, days: Int) -> Reply {
   body = json.object().put("due_at", Clock.now() + day * days).finish()
   @geologist.put("{@at}/holes/{hole}/result/due", body)
 }
+
+fn Team.rush(self, hole: Str) -> Reply { @geologist.post("{@at}/holes/{hole}/result/rush", "") }
 
 fn Team.due_at(self, hole: Str) -> Moment {
   time.parse(@geologist.get("{@at}/holes/{hole}").text_at("geology.due_at"))
@@ -696,12 +699,66 @@ test "lateness goes by a result's date, and lab_days only moves one that wasn't 
     expect team.make_due("A", 10).status() == 200
     move_clock(day * 12)
     expect team.choices().has("wait C 75.00 11450.00")
+    expect team.rush("A").text_at("error") == "no_sooner"
     move_clock(day * 6)
+    expect team.rush("A").status() == 200
 
     (a, b) = (team.due_at("A"), team.due_at("B"))
     expect team.manager.patch(team.at, `{"lab_days":30}`).status() == 200
     expect team.due_at("A") == a and team.due_at("B") == b + day * 9
     expect team.status("C") == "undecided"
+  })
+}
+
+test "a rush brings a result forward for a fee, which may just fit the budget" with scenarios {
+  with_server(() => {
+    team = team_at_the_lab()
+    expect team.rush("A").json_at("geology.rush_fee") == "4000.00"
+    expect team.choices()[0] == "gamble C 75.00 8100.00"
+    expect team.rush("B").json_at("geology.rush_fee") == "8000.00"
+    expect team.choices() == ["gamble C 75.00 3100.00", "wait C 75.00 10450.00"]
+    expect team.change_rush(`{"price_per_meter":60}`).status() == 200
+
+    kill()
+    start([])
+    expect team.make_due("A", 9).json_at("geology.rush_fee") == "4000.00"
+    expect not team.crew.get("{team.at}/holes").contains("rush")
+  })
+}
+
+test "a rush is refused for the first reason that applies" with scenarios {
+  with_server(() => {
+    team = team_at_the_lab()
+    expect team.change_rush(`{"budget":11999.99}`).status() == 200
+    expect team.rush("A").status() == 200
+    expect team.rush("A").text_at("error") == "already_rushed"
+    expect team.rush("B").text_at("error") == "over_budget"
+    expect team.make_due("B", 5).status() == 200
+    expect team.rush("B").text_at("error") == "no_sooner"
+    expect team.rush("C").text_at("error") == "not_finished"
+
+    expect not team.lose_result("A").contains("due_at")
+    for refused in [team.rush("A"), team.make_due("A", 3), team.make_due("A", 366)] {
+      expect refused.status() == 409 and refused.text_at("error") == "result_lost"
+    }
+
+    recorded = team.record("A", hit)
+    expect not recorded.contains("due_at")
+      and recorded.json_at("hole.geology.rush_fee") == "4000.00"
+    for refused in [team.rush("A"), team.make_due("A", 3), team.make_due("A", 366)] {
+      expect refused.status() == 409 and refused.text_at("error") == "has_result"
+    }
+  })
+}
+
+test "when two orders race for one result, or for the last of the budget, one wins" with scenarios {
+  with_server(() => {
+    team = team_at_the_lab()
+    expect team.change_rush(`{"budget":8000}`).status() == 200
+    holes = ["A", each("A", "B")]
+    statuses = simulate(only: [], () => tasks.map_index(2, i => team.rush(holes[i]).status()))
+    expect statuses.sorted() == [200, 409]
+    expect team.geologist.get("{team.at}/holes").body.count("rush_fee") == 1
   })
 }
 
@@ -796,18 +853,21 @@ test "a crew is shown a hole's odds, where another's chance rests on that one al
   })
 }
 
-// Gives A and B their cutoff, A a grade that hits it, and R2 its prices.
+// Gives A and B their cutoff, A a grade that hits it, R2 its prices, and B a rush at that price.
 fn Team.set_secrets(self, cutoff: Str, grade: Str, price: Str) -> Reply {
   for hole in ["A", "B"] {
     expect @replan(hole, `{"cutoff":N}`.replace("N", cutoff)).status() == 200
   }
 
   expect @record("A", `{"grade":N}`.replace("N", grade)).status() == 200
+  rush = `{"days":5,"price_per_meter":N,"budget":N00}`
+  expect @change_rush(rush.replace("N", price)).status() == 200
+  expect @rush("B").status() == 200
   prices = `{"price_per_meter":N,"standby_per_day":N,"move_fee":N,"move_per_km":N}`
   @manager.patch("{@at}/rigs/R2", prices.replace("N", price))
 }
 
-test "nothing that a crew is sent depends on a grade, a cutoff or another rig's prices"
+test "nothing that a crew is sent depends on a grade, a cutoff, a fee or another rig's prices"
     with scenarios {
   set_time_limit(5m)
 
@@ -830,6 +890,7 @@ test "nothing that a crew is sent depends on a grade, a cutoff or another rig's 
     expect team.claim_hole("R1", "E").status() == 201
     expect team.crew.get("{team.at}/rigs/R1").text_at("hole.name") == "E"
     expect team.report("R1", "E", 10, "released").status() == 200
+    expect team.crew.post("{team.at}/holes/B/result/rush", "").status() == 403
     worlds.also_get(["{team.at}/holes?status=certain", "{team.at}/holes?status=undecided"])
   })
 }
@@ -885,6 +946,8 @@ fn set_up_customer(name: Str) -> Customer {
   expect team.report("R1", "{name}-held", 10).status() == 200
   expect manager.get("{at}/rigs/R1").contains("{name}-held")
   spare = join(manager, at, "{name}-spare", `{"role":"manager"}`)
+  expect team.change_rush(rush_terms).status() == 200
+  expect team.rush("E").status() == 200
 
   // A claim or a report only works once, so other tests try those as the wrong people.
   route = "/campaigns/:campaign"

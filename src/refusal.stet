@@ -23,6 +23,10 @@ pub table Refusal | status: u16 | message: Literal {
   has_result      | 409         | "That hole has a different result. Send is_correction to replace it."
   result_lost     | 409         | "That hole's result is marked as lost."
   bad_date        | 400         | "A result is due from its hole's finishing to 365 days from now."
+  already_rushed  | 409         | "That hole's result has already been rushed."
+  no_rush         | 409         | "The campaign's terms have no rush."
+  no_sooner       | 409         | "That hole's result is already expected as soon as a rush would be."
+  over_budget     | 409         | "The rush fees would be over the budget."
   plan_fixed      | 409         | "That part of the plan can't change now that the hole has been claimed."
 }
 

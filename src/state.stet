@@ -258,6 +258,26 @@ pub State is saved_state.Stored {
 
     tx.guard_rule("only a geologist or a manager sets a result's date", dates_by_geologist)
 
+    rushes_allowed = holes.all_changes(before.holes, ((id, _), was, now) => {
+      reader = private_rows.read_as(id)
+      if was?.read(reader)?.rush == now?.read(reader)?.rush { return true }
+      board = after.board(reader)
+      before.role(reader, user) is some(:manager | :geologist)
+        and board.terms.rush is some(terms)
+        and board.rush_fees() <= terms.budget
+    })
+
+    tx.guard_rule("only a geologist or a manager orders a rush, within the budget", rushes_allowed)
+
+    rushes_are_kept = holes.all_changes(before.holes, ((id, _), was, now) => {
+      reader = private_rows.read_as(id)
+      order = was?.read(reader)?.rush else return true
+      now?.read(reader)?.rush == order
+    })
+
+    kept_rushes = tx.keeps_rule("a rush order is never changed or removed", rushes_are_kept)
+    proved require kept_rushes
+
     endings_are_kept = holes.all_changes(before.holes, ((id, _), was, now) => {
       reader = private_rows.read_as(id)
       old_hole = was?.read(reader) else return true

@@ -1,9 +1,9 @@
 // These tests break each rule in `State.rules` on purpose. The routes never do, so nothing else
 // would notice if a rule were weakened or removed.
-import ./campaign { Terms }
+import ./campaign { RushTerms, Terms }
 import ./condition { Case }
-import ./hole { Job, Plan }
-import ./units { Position }
+import ./hole { Job, Plan, RushOrder }
+import ./units { Money, Position }
 
 const terms = Terms { title: "North Ridge", allowance_meters: 100, lab_days: 21 }
 
@@ -165,6 +165,31 @@ test "only a geologist or a manager sets a result's date" {
   state.set_hole("A", hole)
   hole.set_due(Moment.epoch())
   expect who_may(state, after => after.set_hole("A", hole)) == ["manager", "geologist"]
+}
+
+// Its date is the same with any fee, so that only the rules about orders are tried.
+fn at_lab(number: Int, fee: Money?) -> Hole {
+  var hole = finished(claimed(Hole(number, plan)))
+  hole.set_due(Moment.epoch())
+  if fee is some(paid) {
+    hole.order_rush(RushOrder { number, ordered_at: Moment.epoch(), fee: paid }, Moment.epoch())
+  }
+
+  hole
+}
+
+test "only a geologist or a manager orders a rush, within the budget, and it never changes" {
+  var state = sample()
+  state.set_hole("A", at_lab(0, none))
+  state.set_hole("B", at_lab(1, 40))
+  expect who_may(state, after => after.set_hole("A", at_lab(0, 0))).is_empty()
+
+  state.set_terms(Terms { ..terms, rush: RushTerms { days: 5, price_per_meter: 1, budget: 100 } })
+  expect who_may(state, after => after.set_hole("A", at_lab(0, 60))) == ["manager", "geologist"]
+  expect who_may(state, after => after.set_hole("A", at_lab(0, 60.01))).is_empty()
+  for changed in [at_lab(1, none), at_lab(1, 39)] {
+    expect who_may(state, after => after.set_hole("B", changed)).is_empty()
+  }
 }
 
 test "no claim is for a canceled hole" {
