@@ -63,7 +63,7 @@ name a role, ask the person whether it's theirs.
 | `GET /people` | | Lists who is in the campaign |
 | `PUT /people/NAME` | | Gives an account a `role`: `manager`, `geologist`, or `crew` with a `rig` |
 | `DELETE /people/NAME` | that person | Removes them |
-| `GET /gambles` | | Lists each gamble's odds, meters, cost and outcome (`open`, `won` or `lost`), with totals |
+| `GET /gambles` | | Lists each gamble's odds, meters, cost and outcome (`open`, `won` or `lost`), with totals. Apart from those, it lists the `rushes`, oldest first, and their sum, `rush_fees` |
 | `GET /holes`, `GET /holes/HOLE` | everyone | Shows the board. `?status=` picks `certain`, `undecided` or `canceled` holes |
 | `POST /holes`, `PATCH /holes/HOLE` | geologists | Plans or replans a hole |
 | `POST /holes/HOLE/withdraw` | geologists | Cancels a hole for good |

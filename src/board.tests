@@ -390,7 +390,8 @@ fn take_step(edit board: Board, edit model: Model, step: Step) {
 
 fn Bill.cost(self) -> Money { Money(@move + @meters * @per_meter) }
 
-// The manager's report has the bills for gambles, in the order of their claims.
+// The manager's report has the bills for gambles, in the order of their claims, and those for
+// rushes.
 fn expect_same_report(board: Board, model: Model) {
   ledger = gambles.ledger(board)
   bills = model.bills.filter(bill => bill.is_gamble)
@@ -410,6 +411,10 @@ fn expect_same_report(board: Board, model: Model) {
   })
 
   expect [ledger.totals.open, ledger.totals.won, ledger.totals.lost] == totals
+
+  expect ledger.rushes.map(it => (it.hole, it.ordered_at, it.fee))
+    == model.lab_bills.map(it => ("H{it.hole}", on_day(it.day), Money(it.fee)))
+  expect ledger.rush_fees == Money(model.lab_bills.sum(bill => bill.fee))
 }
 
 fn expect_agreement(board: Board, model: Model) {

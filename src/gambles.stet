@@ -1,6 +1,7 @@
-// What each gamble cost. A gamble is a job that was claimed while its hole was undecided.
+// What each gamble and each rush cost. A gamble is a job that was claimed while its hole was
+// undecided.
 import json { Json }
-import ./board { Board, Status, committed_to_undecided, status_of }
+import ./board { Board, Status, committed_to_undecided, rush_cents, status_of }
 import ./condition { Assays }
 import ./hole { Hole, Job }
 import ./units { Meters, Money, Percentage }
@@ -29,11 +30,15 @@ pub data Gamble {
 // `lost` bought nothing, `won` bought wanted holes early, and `open` could still go either way.
 pub data Totals { open: Money, won: Money, lost: Money }
 
+pub data Rush { hole: Text, ordered_at: Moment, fee: Money }
+
 pub data Ledger is Json {
   allowance_meters: Meters,
   meters_at_risk: Meters,
   totals: Totals,
   gambles: List<Gamble>,
+  rushes: List<Rush>,
+  rush_fees: Money,  // These are no part of `totals`.
 }
 
 // A job's meters at its price, to the nearest cent. Half a cent goes to the even one.
@@ -111,6 +116,32 @@ fn gambles_on(name: Str, hole: Hole, outcome: Outcome) -> List<Gamble> {
   gambles
 }
 
+spec fn Rush.describes(self, name: Str, hole: Hole) -> Bool {
+  @hole == name
+    and hole.rush is some(order)
+    and @ordered_at == order.ordered_at
+    and @fee == order.fee
+}
+
+// Oldest first.
+fn rushes_on(board: Board) -> List<Rush> {
+  claim every rush in result {
+    board.holes.get(rush.hole) is some(hole) and rush.describes(rush.hole, hole)
+  }
+
+  claim every name, hole in board.holes {
+    hole.rush is none or any rush in result { rush.describes(name, hole) }
+  }
+
+  var rushes = List<Rush>()
+  for name, hole in board.holes {
+    order = hole.rush else continue
+    rushes.push(Rush { hole: name, ordered_at: order.ordered_at, fee: order.fee })
+  }
+
+  rushes.sorted_by(rush => board.holes[rush.hole].rush?.number else panic("it was rushed"))
+}
+
 pub fn ledger(board: Board) -> Ledger {
   claim result.totals.open.units == spent(board.holes.values(), board.assays, :undecided)
   claim result.totals.won.units == spent(board.holes.values(), board.assays, :certain)
@@ -135,6 +166,7 @@ pub fn ledger(board: Board) -> Ledger {
     }
   }
 
+  claim result.rushes == rushes_on(board) and result.rush_fees.units == rush_cents(board.holes)
   claim result.allowance_meters == board.terms.allowance_meters
   claim result.meters_at_risk.units == committed_to_undecided(board.holes, board.assays)
 
@@ -160,6 +192,8 @@ pub fn ledger(board: Board) -> Ledger {
       lost: total(gambles, :lost),
     },
     gambles,
+    rushes: rushes_on(board),
+    rush_fees: board.rush_fees(),
   }
 }
 

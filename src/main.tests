@@ -721,6 +721,14 @@ test "a rush brings a result forward for a fee, which may just fit the budget" w
 
     kill()
     start([])
+    ledger = team.manager.get("{team.at}/gambles")
+    expect ledger.int_at("rushes.size") == 2
+    expect ledger.text_at("rushes.0.hole") == "A" and ledger.json_at("rushes.0.fee") == "4000.00"
+    expect ledger.text_at("rushes.1.hole") == "B" and ledger.json_at("rushes.1.fee") == "8000.00"
+    expect time.parse(ledger.text_at("rushes.0.ordered_at")) == team.due_at("A") - day * 5
+    expect ledger.json_at("rush_fees") == "12000.00"
+    expect ledger.json_at("totals") == `{"open":0.00,"won":0.00,"lost":0.00}`
+
     expect team.make_due("A", 9).json_at("geology.rush_fee") == "4000.00"
     expect not team.crew.get("{team.at}/holes").contains("rush")
   })
@@ -748,6 +756,8 @@ test "a rush is refused for the first reason that applies" with scenarios {
     for refused in [team.rush("A"), team.make_due("A", 3), team.make_due("A", 366)] {
       expect refused.status() == 409 and refused.text_at("error") == "has_result"
     }
+
+    expect team.manager.get("{team.at}/gambles").json_at("rush_fees") == "4000.00"
   })
 }
 
