@@ -100,6 +100,12 @@ A choice's `expected_cost` is what it's expected to spend on anything other than
 | `wait` for an undecided hole | Standby until it's settled, or awaits no result that's still under way. A result isn't awaited once every case that names it is ruled out. Then the move there if they confirmed it, and otherwise to the nearest certain hole |
 | `gamble` on an undecided hole | The move. If it isn't confirmed, the meters drilled before the rig is stopped, and the move on to the nearest certain hole. If there's no certain hole, also the days that the gamble doesn't fill, of the cheapest wait that has a chance |
 
+With no certain hole, a rig whose wait fails goes on standing. So the waits are put in order of their
+own standby, with ties in order of planning. A wait's *next* is the first later one that has a chance
+and rests on none of the same results (see below), even beyond the 10 that are weighed. Its standby
+then grows by its chance of failing times the gap up to its next's standby, itself counted this way.
+Gambles use those figures.
+
 A wait goes on even once its hole is sure to be stranded, since only a hit or a miss rules a case out.
 So if W needs hits at B and at P, and B's rig is stopped, the wait for W still lasts until P's result.
 

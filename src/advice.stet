@@ -1,8 +1,9 @@
 // What an idle rig should do next. Each choice is priced by the money that it's expected to spend
 // on anything other than wanted meters, looking one hole ahead. README.md gives the sums.
+import bitset { BitSet }
 import json { Json }
 import ./board { Board, claim_refusal, status_of }
-import ./forecast { Ending, Forecast, forecast }
+import ./forecast { Ending, Forecast, forecast, results_rested_on }
 import ./hole { Hole }
 import ./refusal { Refusal }
 import ./rig { Rig }
@@ -148,6 +149,51 @@ fn prospects_on(board: Board, now: Moment) -> List<Prospect> {
   prospects
 }
 
+data Wait { hole: Text, number: Int, chance_percent: Percentage, costs: Costs }
+
+// With no certain hole, a rig whose wait fails goes on standing, for the next wait that has a
+// chance. One that rests on any of the same results may have failed with it, and so is passed over.
+fn allow_for_failure(edit waits: List<Wait>, rests_on: [BitSet]) {
+  waits.sort_by(wait => (wait.costs.standby, wait.number))
+  for at in reverse 0..waits.size {
+    Wait { number, chance_percent, .. } = waits[at]
+    next = waits[at + 1..].first_where(later => {
+      later.chance_percent > 0 and not rests_on[later.number].has_any(rests_on[number])
+    }) else continue
+
+    gap = next.costs.standby - waits[at].costs.standby
+    waits[at].costs.standby += gap.mul_div_decimal(100 - chance_percent, 100, :half_even)
+      else panic("it's at most the gap")
+  }
+}
+
+// What it costs to wait for each hole that's worth it. Waiting for holes that nobody is drilling
+// could last forever.
+fn Situation.costs_of_waits(
+  self,
+  board: Board,
+  prospects: [Prospect],
+  now: Moment,
+) -> Map<Text, Costs> {
+  var waits = List<Wait>()
+  for prospect in prospects {
+    if not prospect.outlook.is_under_way { continue }
+    hole = board.holes[prospect.name]
+    waits.push(Wait {
+      hole: prospect.name,
+      number: hole.number,
+      chance_percent: prospect.outlook.chance_percent(),
+      costs: @cost_of_waiting(hole, prospect.outlook),
+    })
+  }
+
+  if @certain.is_empty() {
+    allow_for_failure(edit waits, results_rested_on(board, board.dead_ends(), now))
+  }
+
+  Map.of(waits, wait => (wait.hole, wait.costs))
+}
+
 // Returns the rig's choices, cheapest first.
 pub fn advise(board: Board, rig_name: Str, now: Moment) -> List<Choice> {
   claim succeeds == board.is_idle(rig_name)
@@ -174,10 +220,9 @@ pub fn advise(board: Board, rig_name: Str, now: Moment) -> List<Choice> {
   situation = Situation { rig, certain }
   prospects = prospects_on(board, now)
 
-  // Waiting for holes that nobody is drilling could last forever.
+  waits = situation.costs_of_waits(board, prospects, now)
   for prospect in prospects {
-    if not prospect.outlook.is_under_way { continue }
-    costs = situation.cost_of_waiting(board.holes[prospect.name], prospect.outlook)
+    costs = waits.get(prospect.name) else continue
     choices.push(Choice(:wait, prospect.name, prospect.outlook.chance_percent(), costs))
   }
 

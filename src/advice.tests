@@ -151,8 +151,32 @@ test "a short wait for a hole that has no chance doesn't make a gamble look chea
   board.add_hole("E", plan(100, 0, odds: 0))
   board.add_hole("F", plan(100, 0, [Case { hits: ["E"] }]))
   drill(edit board, "E", -20)
+  expect summary(board, 0).has("wait F 42000.00")
+  expect summary(board, 0).has("gamble B 39510.00")
+
+  // If F rests on A as well, the wait for B isn't its next, and it stays short.
+  board.replan("F", plan(100, 0, [Case { hits: ["A", "E"] }]))
   expect summary(board, 0).has("wait F 2000.00")
   expect summary(board, 0).has("gamble B 39510.00")
+}
+
+// The end of a line of 12 rests on A, though there's no room to weigh it. Z rests on P alone.
+test "a wait's next shares none of its results, even beyond the 10 that are weighed" {
+  var board = empty_board()
+  board.terms.allowance_meters = 0
+  for (name, day) in [("A", -10), ("E", -5), ("P", 0)] {
+    board.add_hole(name, plan(100, 0))
+    drill(edit board, name, day)
+  }
+
+  board.add_hole("H1", plan(100, 0, [Case { hits: ["A"] }]))
+  for n in 2..=12 {
+    board.add_hole("H{n}", plan(100, 0, [Case { hits: ["H{n - 1}"] }]))
+  }
+
+  board.add_hole("Y", plan(100, 0, [Case { hits: ["E"] }, Case { hits: ["H12"] }]))
+  board.add_hole("Z", plan(100, 0, [Case { hits: ["P"] }]))
+  expect summary(board, 0) == ["wait H1 15000.00", "wait Y 17500.00", "wait Z 20000.00"]
 }
 
 test "of choices that cost the same, the safer comes first" {
@@ -545,12 +569,79 @@ fn actions_for(
 
 fn is_near<D: Decimal>(found: D, exact: F64) -> Bool { (F64(found) - exact).abs() <= rounding }
 
-test "advice and claims agree with playing out the whole campaign" (
-  sketches: [Sketch; 7],
-  setting: Setting,
-) {
-  holes = List.filled_by(7, number => sketches[number].to_hole(number))
+fn ModelHole.open_cases(self, today: [Bool?]) -> List<List<Need>> {
+  if @is_confirmed(today) { return [] }
+  @cases.filter(case => case.all(need => today[need.hole] != (not need.is_hit)))
+}
+
+// The missing results that a hole's open cases name, apart from those that will never come.
+fn awaited_by(holes: [ModelHole], hole: ModelHole) -> List<Int> {
+  today = results_today(holes)
+  hole.open_cases(today).flat_map(case => case.map(need => need.hole)).filter(number => {
+    source = holes[number]
+    match source.stage {
+      :hit | :miss | :lost => false
+      :finished => true
+      :drilling => not source.is_canceled(today)
+      :planned | :released => not source.is_canceled(today) and not is_stranded(holes, source)
+    }
+  })
+}
+
+// Those results, those that they need confirming by or could be stopped by, and so on back.
+fn rested_on(holes: [ModelHole], results: [Int], setting: Setting) -> List<Int> {
+  today = results_today(holes)
+  results.flat_map(number => {
+    source = holes[number]
+    var behind = awaited_by(holes, source)
+    if source.stage is :finished { behind = [] }
+    if source.stage is :drilling {
+      behind.retain(other => {
+        holes[other].days_to_result(today, setting.lab_days) is some(due)
+          and due <= 800 / F64(source.speed)
+      })
+
+      if source.open_cases(today).any(case => not case.any(need => behind.has(need.hole))) {
+        behind = []
+      }
+    }
+
+    rested_on(holes, behind, setting) + [number]
+  })
+}
+
+// A wait's figures where the rig has a certain hole to go on to.
+data PlainWait { number: Int, cents: Int, chance: Percentage, rests_on: List<Int> }
+
+// In order of their standby, with ties in order of planning.
+fn plain_waits(holes: [ModelHole], setting: Setting) -> List<PlainWait> {
+  var board = to_board(holes, Setting { ..setting, room: :for_any })
+  board.add_hole("certain", plan(100, 0))
+  waits = advise(board, "R2", on_day(10)).filter(choice => choice.action is :wait).map(choice => {
+    number = board.holes[choice.hole].number
+    rests_on = rested_on(holes, awaited_by(holes, holes[number]), setting)
+    PlainWait { number, cents: choice.costs.standby.units, chance: choice.chance_percent, rests_on }
+  })
+
+  waits.sorted_by(wait => (wait.cents, wait.number))
+}
+
+// The standby of the first of these waits, where the rig has no certain hole.
+fn cents_with_next(waits: [PlainWait]) -> Int {
+  first = waits[0]
+  for at in 1..waits.size {
+    if waits[at].chance == 0 or waits[at].rests_on.any(it => first.rests_on.has(it)) { continue }
+    exact = (10_000 - first.chance.units) * (cents_with_next(waits[at..]) - first.cents)
+    (cents, rest) = (exact / 10_000, exact % 10_000)
+    return first.cents + cents + Int(rest > 5_000 or (rest == 5_000 and cents % 2 == 1))
+  }
+
+  first.cents
+}
+
+fn expect_right_advice(holes: [ModelHole], setting: Setting) {
   board = to_board(holes, setting)
+  plain = plain_waits(holes, setting)
   choices = advise(board, "R2", on_day(10))
   expect choices.map(choice => (choice.expected_cost, Int(choice.action))).is_sorted()
 
@@ -581,7 +672,10 @@ test "advice and claims agree with playing out the whole campaign" (
       :wait => {
         goes = expected.confirmed_by_waiting
         expect is_near(moving, goes * there + (1 - goes) * setting.nearest(setting.km, certain))
-        expect is_near(standby, expected.days_waited * F64(setting.standby))
+        at = plain.find_where(wait => "{wait.number}" == choice.hole) else panic("it has a wait")
+        expect is_near(Money.units(plain[at].cents), expected.days_waited * F64(setting.standby))
+        expect standby.units
+          == if certain.is_empty() { cents_with_next(plain[at..]) } else { plain[at].cents }
         expect wasted_drilling == 0
       }
       :gamble => {
@@ -601,6 +695,31 @@ test "advice and claims agree with playing out the whole campaign" (
       }
     }
   }
+}
+
+test "advice and claims agree with playing out the whole campaign" (
+  sketches: [Sketch; 7],
+  setting: Setting,
+) {
+  expect_right_advice(List.filled_by(7, number => sketches[number].to_hole(number)), setting)
+}
+
+// Three results are at the laboratory, and each other hole has a condition. So there's no certain
+// hole, and there are waits that rest on different results.
+fn holes_awaiting(sketches: [(Sketch, Link)]) -> List<ModelHole> {
+  List.filled_by(sketches.size, number => {
+    (sketch, link) = sketches[number]
+    if number < 3 {
+      return Sketch { ..sketch, cases: [none; 3], stage: :finished }.to_hole(number)
+    }
+
+    stage: Stage = if sketch.stage == :drilling { :drilling } else { :planned }
+    Sketch { ..sketch, cases: [some((link, none)), sketch.cases[0], none], stage }.to_hole(number)
+  })
+}
+
+test "waits that can fail agree with the model" (sketches: [(Sketch, Link); 8], setting: Setting) {
+  expect_right_advice(holes_awaiting(sketches), setting)
 }
 
 test "advice doesn't depend on grades, cutoffs or other rigs' prices" (

@@ -1,6 +1,7 @@
 // How an undecided hole is likely to be settled, and when. Each missing result is taken at the
 // geologist's odds, independently of the others, in the outcomes where its hole is drilled. These
 // are estimates, and never decide a status.
+import bitset { BitSet }
 import ./board { Board, status_of }
 import ./condition { DeadEnds, Verdict }
 import ./hole { Hole, time_to_result }
@@ -75,6 +76,33 @@ fn stoppers(board: Board, dead_ends: DeadEnds, hole: Hole, now: Moment) -> List<
   if can_cancel { in_time } else { [] }
 }
 
+// The holes whose results decide whether this one gives its own.
+fn sources_behind(board: Board, dead_ends: DeadEnds, hole: Hole, now: Moment) -> List<Text> {
+  if needs_confirming(board, hole) {
+    direct_sources(board, dead_ends, hole)
+  } else {
+    stoppers(board, dead_ends, hole, now)
+  }
+}
+
+// For each hole, all those that are behind it, however far back, and whether or not there's room to
+// weigh them. Holes go by their numbers.
+pub fn results_rested_on(board: Board, dead_ends: DeadEnds, now: Moment) -> List<BitSet> {
+  var rests_on = List<BitSet>()
+  for name in board.holes.keys().sorted_by(name => board.holes[name].number) {
+    var results = BitSet.new()
+    for source in sources_behind(board, dead_ends, board.holes[name], now) {
+      number = board.holes[source].number
+      results.add(number)
+      results.add_all(rests_on[number])
+    }
+
+    rests_on.push(results)
+  }
+
+  rests_on
+}
+
 // Adds the holes that the direct sources rest on, nearest first, while there's room.
 fn sources_to_weigh(
   board: Board,
@@ -87,13 +115,7 @@ fn sources_to_weigh(
   while at < names.size < limit {
     source = board.holes[names[at]]
     at += 1
-    behind = if needs_confirming(board, source) {
-      direct_sources(board, dead_ends, source)
-    } else {
-      stoppers(board, dead_ends, source, now)
-    }
-
-    for name in behind {
+    for name in sources_behind(board, dead_ends, source, now) {
       if names.size < limit { names.push_unique(name) }
     }
   }

@@ -734,6 +734,63 @@ test "a rush brings a result forward for a fee, which may just fit the budget" w
   })
 }
 
+// C is withdrawn, and there's no allowance. X needs A (10%, due in 20 days), and Y needs B (90%).
+fn team_with_a_long_shot() -> Team {
+  team = team_at_the_lab()
+  expect team.withdraw("C").status() == 200
+  team.allow("0")
+  expect team.replan("A", `{"odds_percent":10}`).status() == 200
+  expect team.replan("B", `{"odds_percent":90}`).status() == 200
+  expect team.plan("X", 100, 0, `[{"hits":["A"]}]`).status() == 201
+  expect team.plan("Y", 100, 0, `[{"hits":["B"]}]`).status() == 201
+  expect team.make_due("A", 20).status() == 200
+  team
+}
+
+test "a wait for a long shot costs nearly as much as the next one" with scenarios {
+  with_server(() => {
+    team = team_with_a_long_shot()
+    expect team.choices() == ["wait X 10.00 41800.00", "wait Y 90.00 42000.00"]
+    expect team.rush("A").status() == 200
+    expect team.choices() == ["wait X 10.00 38800.00", "wait Y 90.00 42000.00"]
+  })
+}
+
+test "waits that fail pass on to the next, until there's a certain hole" with scenarios {
+  with_server(() => {
+    team = team_at_the_lab()
+    expect team.withdraw("C").status() == 200
+    expect team.plan("P", 100, 0).status() == 201
+    team.drill("R1", "P")
+    for (hole, source) in [("X", "A"), ("Y", "B"), ("Y2", "B"), ("Z", "P")] {
+      expect team.plan(hole, 100, 0, `[{"hits":["S"]}]`.replace("S", source)).status() == 201
+    }
+
+    for (hole, days) in [("A", 10), ("B", 20), ("P", 40)] {
+      expect team.make_due(hole, days).status() == 200
+    }
+
+    expect team.choices() == [
+      "gamble X 50.00 35000.00",
+      "gamble Y 50.00 35000.00",
+      "gamble Y2 50.00 35000.00",
+      "gamble Z 50.00 35000.00",
+      "wait X 50.00 40000.00",
+      "wait Y 50.00 60000.00",
+      "wait Y2 50.00 60000.00",
+      "wait Z 50.00 80000.00",
+    ]
+
+    expect team.plan("certain", 100, 0).status() == 201
+    expect team.choices().filter(choice => choice.starts_with("wait")) == [
+      "wait X 50.00 20000.00",
+      "wait Y 50.00 40000.00",
+      "wait Y2 50.00 40000.00",
+      "wait Z 50.00 80000.00",
+    ]
+  })
+}
+
 test "a rush is refused for the first reason that applies" with scenarios {
   with_server(() => {
     team = team_at_the_lab()
