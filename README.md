@@ -74,6 +74,7 @@ name a role, ask the person whether it's theirs.
 | `POST /rigs`, `PATCH /rigs/RIG` | | Hires a rig, or changes its prices or position |
 | `GET /rigs`, `GET /rigs/RIG` | geologists, its crew | Shows a rig, and the hole that it's on |
 | `GET /rigs/RIG/advice` | geologists, its crew | Lists an idle rig's choices, cheapest first, and recommends one |
+| `GET /rigs/RIG/rushes` | geologists | Lists the rush orders that would pay for an idle rig |
 | `POST /rigs/RIG/claims` | its crew | Claims a `hole` |
 | `POST /rigs/RIG/reports` | its crew | Reports a `hole`'s whole `depth` so far. To stop short, add `"leaving"`: `"finished"` or `"released"` |
 
@@ -131,6 +132,17 @@ step-outs, it's 0 from the twelfth hole on, until the drilling comes nearer.
 
 This is an estimate. It looks one hole ahead, for one rig, and takes the holes' odds as independent.
 A crew may claim another hole than the one that's recommended.
+
+## Which rush pays
+
+`GET /rigs/RIG/rushes` weighs each order that would be granted now, one at a time, by advising the rig
+as if it had been placed. Each of its `rushes` has the `hole`, the `fee`, the choice that would `then`
+be recommended, and the `saving`: the cost of today's recommended choice, less that of `then`, less
+the fee. Only savings above 0 are listed, largest first. Savings don't add up, so ask again after each
+order.
+
+**At most 50 orders are weighed.** They're the first 50, in order of planning, that would be granted
+and whose result an undecided, unfinished hole awaits. No other result's date bears on advice.
 
 ## What's proved, and what's tested
 

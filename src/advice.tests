@@ -1,6 +1,8 @@
+import ./campaign { RushTerms }
 import ./condition { Case }
 import ./hole { Plan }
 import ./samples { drill, empty_board, on_day, plan, step_out, three_holes }
+import ./suggestions { Suggestion, suggest }
 import ./units { Grade, Meters, Name, Percent, Price }
 
 // R2's choices, each as its action, its hole and its expected cost.
@@ -223,6 +225,7 @@ data ModelHole {
 
 type Km = Int where 0 <= it <= 3  // East of the camp.
 type Days = Int where 1 <= it <= 40
+type RushDays = Int where 1 <= it <= 10
 type Speed = Int where 1 <= it <= 200
 
 table Room     | meters: Int {
@@ -720,6 +723,36 @@ fn holes_awaiting(sketches: [(Sketch, Link)]) -> List<ModelHole> {
 
 test "waits that can fail agree with the model" (sketches: [(Sketch, Link); 8], setting: Setting) {
   expect_right_advice(holes_awaiting(sketches), setting)
+}
+
+// This tries every result that's at the laboratory, by giving it the date that a rush would.
+// Each hole is 1,000 m deep, so a fee is 1,000 times the price.
+test "the suggestions are just the orders that would pay" (
+  sketches: [(Sketch, Link); 8],
+  setting: Setting,
+  days: RushDays,
+  cents: u8,
+) {
+  holes = holes_awaiting(sketches)
+  var board = to_board(holes, setting), expected = List<Suggestion>()
+  fee = Money.units(1_000 * Int(cents))
+  board.terms.rush = RushTerms { days, price_per_meter: Money.units(cents), budget: fee }
+  for number, hole in holes {
+    best = recommend(advise(board, "R2", on_day(10))) else break
+    due = hole.days_to_result(results_today(holes), setting.lab_days) else continue
+    if hole.stage is not :finished or due <= F64(days) { continue }
+
+    var after = copy board
+    after.set_due("{number}", on_day(10 + days), on_day(10))
+    then = recommend(advise(after, "R2", on_day(10))) else continue
+    saving = best.expected_cost - then.expected_cost - fee
+    place = expected.count(earlier => earlier.saving >= saving)
+    if saving > 0 {
+      expected.insert(place, Suggestion { hole: "{number}", fee, then, saving })
+    }
+  }
+
+  expect suggest(board, "R2", on_day(10)) == expected
 }
 
 test "advice doesn't depend on grades, cutoffs or other rigs' prices" (

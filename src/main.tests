@@ -130,14 +130,26 @@ fn Team.stranded(self) -> List<Text> {
     .map(at => list.text_at("holes.{at}.name"))
 }
 
-// R1's choices, each as its action, its hole, its chance and its expected cost.
+// A choice's action, its hole, its chance and its expected cost.
+fn choice_at(reply: Reply, path: Str) -> Text {
+  words = ["action", "hole"].map(field => reply.text_at("{path}.{field}"))
+  figures = ["chance_percent", "expected_cost"].map(field => reply.json_at("{path}.{field}"))
+  "{words[0]} {words[1]} {figures[0]} {figures[1]}"
+}
+
+// R1's choices.
 fn Team.choices(self) -> List<Text> {
   advice = @crew.get("{@at}/rigs/R1/advice")
-  List.filled_by(advice.int_at("choices.size"), at => {
-    words = ["action", "hole"].map(field => advice.text_at("choices.{at}.{field}"))
-    figures =
-      ["chance_percent", "expected_cost"].map(field => advice.json_at("choices.{at}.{field}"))
-    "{words[0]} {words[1]} {figures[0]} {figures[1]}"
+  List.filled_by(advice.int_at("choices.size"), at => choice_at(advice, "choices.{at}"))
+}
+
+// The rushes that are suggested for R1, each as its hole, its fee, its saving and its `then`.
+fn Team.suggestions(self) -> List<Text> {
+  list = @geologist.get("{@at}/rigs/R1/rushes")
+  List.filled_by(list.int_at("rushes.size"), at => {
+    (hole, then) = (list.text_at("rushes.{at}.hole"), choice_at(list, "rushes.{at}.then"))
+    figures = ["fee", "saving"].map(field => list.json_at("rushes.{at}.{field}"))
+    "{hole} {figures[0]} {figures[1]}, then {then}"
   })
 }
 
@@ -713,8 +725,15 @@ test "lateness goes by a result's date, and lab_days only moves one that wasn't 
 test "a rush brings a result forward for a fee, which may just fit the budget" with scenarios {
   with_server(() => {
     team = team_at_the_lab()
+    expect team.suggestions() == [
+      "A 4000.00 8000.00, then gamble C 75.00 8100.00",
+      "B 8000.00 4000.00, then gamble C 75.00 8100.00",
+    ]
+
+    then = team.manager.get("{team.at}/rigs/R1/rushes").json_at("rushes.0.then")
     expect team.rush("A").json_at("geology.rush_fee") == "4000.00"
-    expect team.choices()[0] == "gamble C 75.00 8100.00"
+    expect team.crew.get("{team.at}/rigs/R1/advice").json_at("recommended") == then
+    expect team.suggestions().is_empty()
     expect team.rush("B").json_at("geology.rush_fee") == "8000.00"
     expect team.choices() == ["gamble C 75.00 3100.00", "wait C 75.00 10450.00"]
     expect team.change_rush(`{"price_per_meter":60}`).status() == 200
@@ -751,6 +770,7 @@ test "a wait for a long shot costs nearly as much as the next one" with scenario
   with_server(() => {
     team = team_with_a_long_shot()
     expect team.choices() == ["wait X 10.00 41800.00", "wait Y 90.00 42000.00"]
+    expect team.suggestions() == ["B 8000.00 20800.00, then wait Y 90.00 13000.00"]
     expect team.rush("A").status() == 200
     expect team.choices() == ["wait X 10.00 38800.00", "wait Y 90.00 42000.00"]
   })
@@ -788,6 +808,53 @@ test "waits that fail pass on to the next, until there's a certain hole" with sc
       "wait Y2 50.00 40000.00",
       "wait Z 50.00 80000.00",
     ]
+
+    expect team.suggestions().is_empty()
+  })
+}
+
+test "a date or a rush decides whether a rig could be stopped, and changes no gamble"
+    with scenarios {
+  with_server(() => {
+    team = team_at_the_lab()
+    expect team.withdraw("C").status() == 200
+    expect team.plan("D", 600, 0, `[{"hits":["A"]}]`).status() == 201
+    expect team.replan("D", `{"odds_percent":90}`).status() == 200
+    expect team.plan("E", 300, 0, `[{"hits":["D"]}]`).status() == 201
+    expect team.claim_hole("R2", "D").status() == 201
+    expect_choices_for_e(team, ["gamble E 45.00 58500.00", "wait E 45.00 72000.00"])
+    expect team.make_due("A", 31).status() == 200
+    expect_choices_for_e(team, ["gamble E 90.00 75000.00", "wait E 90.00 102000.00"])
+    expect team.rush("A").status() == 200
+    expect_choices_for_e(team, ["gamble E 45.00 42500.00", "wait E 45.00 56000.00"])
+  })
+}
+
+// R2's gamble on D stays as it was.
+fn expect_choices_for_e(team: Team, choices: [Text]) {
+  expect team.choices() == choices
+  expect team.manager.get("{team.at}/gambles").json_at("gambles.0.chance_percent") == "50.00"
+  expect team.at_risk() == "600.00"
+  expect team.geologist.get("{team.at}/rigs/R2/rushes").text_at("error") == "rig_busy"
+}
+
+test "crews have no part in rushes, and orders outlast the terms" with scenarios {
+  with_server(() => {
+    team = team_at_the_lab()
+    crew = Team { ..team, geologist: team.crew }
+    expect crew.make_due("A", 3).status() == 403 and crew.rush("A").status() == 403
+    expect team.crew.get("{team.at}/rigs/R1/rushes").status() == 403
+    expect team.geologist.get("{team.at}/rigs/R9/rushes").text_at("error") == "no_such_rig"
+
+    due_at = team.rush("A").text_at("geology.due_at")
+    expect team.change_rush(`{"budget":0,"price_per_meter":0}`).status() == 200
+    expect team.rush("B").text_at("error") == "over_budget"
+    expect team.change_rush("null").status() == 200
+    expect team.rush("A").text_at("error") == "already_rushed"
+    expect team.rush("B").text_at("error") == "no_rush" and team.suggestions().is_empty()
+    hole = team.geologist.get("{team.at}/holes/A")
+    expect hole.text_at("geology.due_at") == due_at
+      and hole.json_at("geology.rush_fee") == "4000.00"
   })
 }
 
@@ -982,7 +1049,8 @@ fn set_up_customer(name: Str) -> Customer {
 
   // A leak is recognized by the customer's name.
   expect team.plan("{name}-hole", 50, 0).status() == 201
-  expect manager.post("{at}/rigs", new_rig.replace("NAME", "{name}-rig")).status() == 201
+  far_rig = new_rig.replace("NAME", "{name}-rig").replace(`"east":0`, `"east":1000000`)
+  expect manager.post("{at}/rigs", far_rig).status() == 201
   expect manager.get("{at}/holes/{name}-hole").status() == 200
   expect manager.get("{at}/rigs/{name}-rig/advice").status() == 200
 
@@ -1004,9 +1072,13 @@ fn set_up_customer(name: Str) -> Customer {
   expect team.report("R1", "C", 50, "released").status() == 200
   expect team.claim_hole("R2", "C").status() == 201
   expect team.lose_result("B").status() == 200
-  expect team.plan("E", 100, 0).status() == 201
-  team.drill("R1", "E")
+  for hole in ["E", "F"] {
+    expect team.plan(hole, 100, 0).status() == 201
+    team.drill("R1", hole)
+  }
+
   expect team.make_due("E", 30).status() == 200
+  expect team.plan("{name}-far", 1_000, 1_000_000, `[{"hits":["F"]}]`).status() == 201
 
   // Both customers have an R1, so a view of it shows a leak by the name of the hole that it's on.
   expect team.claim_hole("R1", "{name}-held").status() == 201
@@ -1014,6 +1086,7 @@ fn set_up_customer(name: Str) -> Customer {
   expect manager.get("{at}/rigs/R1").contains("{name}-held")
   spare = join(manager, at, "{name}-spare", `{"role":"manager"}`)
   expect team.change_rush(rush_terms).status() == 200
+  expect manager.get("{at}/rigs/{name}-rig/rushes").contains("{name}-far")
   expect team.rush("E").status() == 200
 
   // A claim or a report only works once, so other tests try those as the wrong people.
@@ -1029,6 +1102,7 @@ fn set_up_customer(name: Str) -> Customer {
       (crew, "POST PUT PATCH DELETE {route}/* except {rig_work}"),
       (crew, "{route}/people/*"),
       (crew, "{route}/gambles"),
+      (crew, "{route}/rigs/:rig/rushes"),
     ],
     leavers: [(spare, manager.new_request("DELETE", "{at}/people/{name}-spare", ""))],
   }

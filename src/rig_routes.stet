@@ -11,6 +11,7 @@ import ./condition { DeadEnds }
 import ./refusal { Refusal }
 import ./rig { Rig }
 import ./state { database }
+import ./suggestions { Suggestion }
 import ./units { Depth, Meters, Name }
 
 pub fn add_routes(edit router: http.Router<Text>) {
@@ -25,6 +26,7 @@ pub fn add_routes(edit router: http.Router<Text>) {
   // Advice on a full board can pass the CPU limit, and a busy server would otherwise cut it off.
   router.with(http.Options { slow: :finish }, group => {
     group.read("GET /campaigns/:campaign/rigs/:rig/advice", advise)
+    group.read("GET /campaigns/:campaign/rigs/:rig/rushes", suggest_rushes)
   })
 }
 
@@ -103,6 +105,17 @@ fn advise(caller: SignedIn<Text>, request: Request, campaign: Str, rig: Str) -> 
     board = access.admit(state, caller, campaign, :see_rig(rig)).board(state)
     choices = advice.advise(board, rig, now) catch refusal { fail refusal.to_error() }
     Advice { recommended: advice.recommend(choices), choices, spare_meters: board.spare_meters() }
+  })
+}
+
+data RushList is Json { rushes: List<Suggestion> }
+
+fn suggest_rushes(caller: SignedIn<Text>, request: Request, campaign: Str, rig: Str) -> RushList {
+  now = Clock.now()
+  database.read(request, state => {
+    board = access.admit(state, caller, campaign, :see_rushes).board(state)
+    rushes = suggestions.suggest(board, rig, now) catch refusal { fail refusal.to_error() }
+    RushList { rushes }
   })
 }
 

@@ -1,0 +1,77 @@
+// Which rush orders would pay, for an idle rig. Each is placed on a copy of the board, and the rig
+// is advised again.
+import json { Json }
+import ./advice { Choice, advise, recommend }
+import ./board { Board, status_of }
+import ./units { Money }
+import ./condition
+
+// Each order that's weighed takes as long as advice does.
+const max_weighed = 50
+
+pub data Suggestion is Json { hole: Text, fee: Money, then: Choice, saving: Money }
+
+// The results that an undecided, unfinished hole awaits. No other result's date bears on advice.
+fn awaited_results(board: Board) -> Set<Text> {
+  var names = Set<Text>()
+  for _, hole in board.holes {
+    if hole.finished_at is none and status_of(hole, board.assays) is :undecided {
+      names.extend(condition.awaited_holes(hole.plan.drill_if, board.assays))
+    }
+  }
+
+  names
+}
+
+fn would_grant(board: Board, name: Str, now: Moment) -> Bool {
+  _ = board.quote_rush(name, now) catch _ { return false }
+  true
+}
+
+// In order of planning.
+fn orders_to_weigh(board: Board, now: Moment) -> List<Text> {
+  claim every name in result { board.may_rush(name, now) }
+
+  var names = awaited_results(board).keys().filter(name => would_grant(board, name, now))
+  names.sort_by(name => board.holes[name].number)
+  names.truncate(max_weighed)
+  names
+}
+
+fn rushed(take board: Board, name: Str, now: Moment) -> Board {
+  board.rush(name, now)
+  board
+}
+
+// The order would be granted, would cost its fee, and would make `then` the recommendation. It
+// saves what it says, which is more than nothing.
+spec fn Suggestion.is_true(self, board: Board, rig: Str, now: Moment) -> Bool {
+  if not board.may_rush(@hole, now) { return false }
+  after = rushed(board, @hole, now) catch _ { return false }
+  choices = advise(board, rig, now) catch _ { return false }
+  later_choices = advise(after, rig, now) catch _ { return false }
+  best = recommend(choices) else return false
+  after.holes.get(@hole)?.rush?.fee == @fee
+    and recommend(later_choices) == @then
+    and @saving.units == best.expected_cost.units - @then.expected_cost.units - @fee.units
+    and @saving > 0
+}
+
+// Returns the orders that save more than their fees, with the largest saving first.
+pub fn suggest(board: Board, rig: Str, now: Moment) -> List<Suggestion> {
+  claim succeeds == board.is_idle(rig)
+  claim if succeeds {
+    every suggestion in result { suggestion.is_true(board, rig, now) }
+  }
+
+  best = recommend(advise(board, rig, now)) else return []
+  var suggestions = List<Suggestion>()
+  for hole in orders_to_weigh(board, now) {
+    fee = board.quote_rush(hole, now).fee
+    then = recommend(advise(rushed(copy board, hole, now), rig, now)) else continue
+    saving = best.expected_cost - then.expected_cost - fee
+    if saving > 0 { suggestions.push(Suggestion { hole, fee, then, saving }) }
+  }
+
+  suggestions.sorted_by(suggestion => -suggestion.saving)
+}
