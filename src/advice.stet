@@ -3,7 +3,7 @@
 import bitset { BitSet }
 import json { Json }
 import ./board { Board, claim_refusal, status_of }
-import ./forecast { Ending, Forecast, forecast, results_rested_on }
+import ./forecast { Ending, Forecast, Survey }
 import ./hole { Hole }
 import ./refusal { Refusal }
 import ./rig { Rig }
@@ -118,7 +118,7 @@ fn certain_choices(board: Board, rig: Rig) -> List<Choice> {
 // An undecided hole that needs a rig, and isn't stranded.
 data Prospect { name: Text, outlook: Forecast, fits_allowance: Bool }
 
-fn prospects_on(board: Board, now: Moment) -> List<Prospect> {
+fn prospects_on(board: Board, survey: Survey) -> List<Prospect> {
   claim every prospect in result {
     board.holes.get(prospect.name) is some(hole)
       and status_of(hole, board.assays) is :undecided
@@ -141,7 +141,7 @@ fn prospects_on(board: Board, now: Moment) -> List<Prospect> {
     if refusal is not (none | some(:over_allowance)) { continue }
     prospects.push(Prospect {
       name,
-      outlook: forecast(board, dead_ends, hole, now),
+      outlook: survey.forecast(hole),
       fits_allowance: refusal is none,
     })
   }
@@ -172,8 +172,8 @@ fn allow_for_failure(edit waits: List<Wait>, rests_on: [BitSet]) {
 fn Situation.costs_of_waits(
   self,
   board: Board,
+  survey: Survey,
   prospects: [Prospect],
-  now: Moment,
 ) -> Map<Text, Costs> {
   var waits = List<Wait>()
   for prospect in prospects {
@@ -187,9 +187,7 @@ fn Situation.costs_of_waits(
     })
   }
 
-  if @certain.is_empty() {
-    allow_for_failure(edit waits, results_rested_on(board, board.dead_ends(), now))
-  }
+  if @certain.is_empty() { allow_for_failure(edit waits, survey.results_rested_on()) }
 
   Map.of(waits, wait => (wait.hole, wait.costs))
 }
@@ -218,9 +216,10 @@ pub fn advise(board: Board, rig_name: Str, now: Moment) -> List<Choice> {
   var choices = certain_choices(board, rig)
   certain = choices.map(choice => board.holes[choice.hole].plan.position)
   situation = Situation { rig, certain }
-  prospects = prospects_on(board, now)
+  survey = Survey(board, board.dead_ends(), now)
+  prospects = prospects_on(board, survey)
 
-  waits = situation.costs_of_waits(board, prospects, now)
+  waits = situation.costs_of_waits(board, survey, prospects)
   for prospect in prospects {
     costs = waits.get(prospect.name) else continue
     choices.push(Choice(:wait, prospect.name, prospect.outlook.chance_percent(), costs))

@@ -811,7 +811,7 @@ test "no chance is overstated when there's no room for a result that could stop 
     if status_of(hole, board.assays) is not :undecided { continue }
     percent = 100 * expected_of(holes[..hole.number], holes[hole.number], setting).confirmed
     for limit in 0..=hole.number {
-      found = forecast(board, board.dead_ends(), hole, on_day(10), limit).chance_percent()
+      found = Survey(board, board.dead_ends(), on_day(10)).forecast(hole, limit).chance_percent()
       expect F64(found) <= percent + rounding
       expect limit < hole.number or is_near(found, percent)
     }

@@ -12,7 +12,7 @@ pub type Assays = Map<Text, Assay>
 
 // Weighing the odds tries every way that the results could fall, which doubles with each hole.
 const max_holes = 10
-const max_cases = 16
+pub const max_cases = 16
 
 pub type Holes = List<Name> where it.size <= max_holes, "can name at most 10 holes"
 

@@ -1,9 +1,10 @@
 // How an undecided hole is likely to be settled, and when. Each missing result is taken at the
 // geologist's odds, independently of the others, in the outcomes where its hole is drilled. These
 // are estimates, and never decide a status.
+import arrays
 import bitset { BitSet }
 import ./board { Board, status_of }
-import ./condition { DeadEnds, Verdict }
+import ./condition { DeadEnds, Verdict, max_cases }
 import ./hole { Hole, time_to_result }
 import ./units { Percentage }
 
@@ -76,23 +77,99 @@ fn stoppers(board: Board, dead_ends: DeadEnds, hole: Hole, now: Moment) -> List<
   if can_cancel { in_time } else { [] }
 }
 
-// The holes whose results decide whether this one gives its own.
-fn sources_behind(board: Board, dead_ends: DeadEnds, hole: Hole, now: Moment) -> List<Text> {
-  if needs_confirming(board, hole) {
-    direct_sources(board, dead_ends, hole)
-  } else {
-    stoppers(board, dead_ends, hole, now)
+// A set of holes has a bit for each.
+data Results { hits: u16 = 0, misses: u16 = 0 }
+
+fn Results.plus(self, more: Results) -> Results {
+  Results { hits: @hits | more.hits, misses: @misses | more.misses }
+}
+
+// What each of a hole's open cases still needs, side by side so that they can all be judged at
+// once.
+data Needs {
+  hits: [u16; max_cases] = [0; max_cases],
+  misses: [u16; max_cases] = [0; max_cases],
+  unused: [u16; max_cases] = [1; max_cases],  // It's 0 for each place that has a case.
+}
+
+// The missing results that aren't listed share one more bit, which is never known.
+fn bit_of<T: Equal>(hole: T, listed: [T]) -> u16 { 1 << (listed.find(hole) else listed.size) }
+
+fn bits_of(names: [Text], listed: [Text], board: Board) -> u16 {
+  var bits: u16 = 0
+  for name in names {
+    if not board.assays.has(name) { bits |= bit_of(name, listed) }
+  }
+
+  bits
+}
+
+fn needs_of(board: Board, hole: Hole, listed: [Text]) -> Needs {
+  var needs = Needs {}
+  for at, case in condition.open_cases(hole.plan.drill_if, board.assays) {
+    needs.hits[at] = bits_of(case.hits, listed, board)
+    needs.misses[at] = bits_of(case.misses, listed, board)
+    needs.unused[at] = 0
+  }
+
+  needs
+}
+
+// What forecasts need to know of one hole. Other holes go by their numbers.
+data Lead {
+  odds: F64,
+  days: F64?,
+  direct: List<Int>,
+  needs: Needs,  // It has a bit for each of `direct`.
+  needs_confirming: Bool,
+  behind: List<Int>,  // The holes whose results decide whether this one gives its own.
+}
+
+fn Lead.new(board: Board, dead_ends: DeadEnds, hole: Hole, now: Moment) -> Lead {
+  direct = direct_sources(board, dead_ends, hole)
+  is_to_confirm = needs_confirming(board, hole)
+  behind = if is_to_confirm { copy direct } else { stoppers(board, dead_ends, hole, now) }
+  Lead {
+    odds: F64(hole.plan.odds_percent) / 100,
+    days: days_to_result(board, hole, now),
+    direct: direct.map(name => board.holes[name].number),
+    needs: needs_of(board, hole, direct),
+    needs_confirming: is_to_confirm,
+    behind: behind.map(name => board.holes[name].number),
   }
 }
 
+// Its needs, with a bit for each of the weighed holes instead.
+fn Lead.needs_among(self, weighed: [Int]) -> Needs {
+  var needs = Needs { unused: @needs.unused }
+  for at in 0..=@direct.size {
+    from: u16 = 1 << at
+    to: u16 = if at < @direct.size { bit_of(@direct[at], weighed) } else { 1 << weighed.size }
+    for case in 0..max_cases {
+      needs.hits[case] |= if (@needs.hits[case] & from) != 0 { to } else { 0 }
+      needs.misses[case] |= if (@needs.misses[case] & from) != 0 { to } else { 0 }
+    }
+  }
+
+  needs
+}
+
+// A board's holes at one time, in order of planning. Many forecasts rest on the same holes, so work
+// it out once for them all.
+pub type Survey { leads: List<Lead> }
+
+pub fn Survey.new(board: Board, dead_ends: DeadEnds, now: Moment) -> Survey {
+  names = board.holes.keys().sorted_by(name => board.holes[name].number)
+  Survey { leads: names.map(name => Lead(board, dead_ends, board.holes[name], now)) }
+}
+
 // For each hole, all those that are behind it, however far back, and whether or not there's room to
-// weigh them. Holes go by their numbers.
-pub fn results_rested_on(board: Board, dead_ends: DeadEnds, now: Moment) -> List<BitSet> {
+// weigh them.
+pub fn Survey.results_rested_on(self) -> List<BitSet> {
   var rests_on = List<BitSet>()
-  for name in board.holes.keys().sorted_by(name => board.holes[name].number) {
+  for lead in @leads {
     var results = BitSet.new()
-    for source in sources_behind(board, dead_ends, board.holes[name], now) {
-      number = board.holes[source].number
+    for number in lead.behind {
       results.add(number)
       results.add_all(rests_on[number])
     }
@@ -104,30 +181,17 @@ pub fn results_rested_on(board: Board, dead_ends: DeadEnds, now: Moment) -> List
 }
 
 // Adds the holes that the direct sources rest on, nearest first, while there's room.
-fn sources_to_weigh(
-  board: Board,
-  dead_ends: DeadEnds,
-  direct: [Text],
-  now: Moment,
-  limit: Int,
-) -> List<Text> {
-  var names = copy direct, at = 0
-  while at < names.size < limit {
-    source = board.holes[names[at]]
+fn Survey.sources_to_weigh(self, direct: [Int], limit: Int) -> List<Int> {
+  var numbers = copy direct, at = 0
+  while at < numbers.size < limit {
+    source = @leads[numbers[at]]
     at += 1
-    for name in sources_behind(board, dead_ends, source, now) {
-      if names.size < limit { names.push_unique(name) }
+    for number in source.behind {
+      if numbers.size < limit { numbers.push_unique(number) }
     }
   }
 
-  names
-}
-
-// A set of weighed holes has a bit for each.
-data Results { hits: u32 = 0, misses: u32 = 0 }
-
-fn Results.plus(self, more: Results) -> Results {
-  Results { hits: @hits | more.hits, misses: @misses | more.misses }
+  numbers
 }
 
 // The results of an outcome so far. A hole is only confirmed by those that are `known`, and a rig
@@ -135,68 +199,45 @@ fn Results.plus(self, more: Results) -> Results {
 // room to weigh can only lower a chance. If there's room for all, the two say the same.
 data Outcome { known: Results, possible: Results }
 
-// When a source gives a result. The lists have what each of its open cases needs, of all the
-// missing results or of just its stoppers.
-type Proviso = sure | if_confirmed(List<Results>) | unless_stopped(List<Results>)
+// When a source gives a result. The needs are of all the missing results, or of just its stoppers.
+type Proviso = sure | if_confirmed(Needs) | unless_stopped(Needs)
 
 data Source {
-  bit: u32,
+  bit: u16,
   number: Int,
   odds: F64,
   days: F64?,  // Only a source that's under way has a date.
   proviso: Proviso,
 }
 
-// The missing results that aren't weighed share one more bit, which is never known.
-fn bits_of(names: [Text], weighed: [Text], board: Board) -> u32 {
-  var bits: u32 = 0
-  for name in names {
-    if not board.assays.has(name) { bits |= 1 << (weighed.find(name) else weighed.size) }
-  }
+fn Lead.proviso(self, weighed: [Int]) -> Proviso {
+  if @needs_confirming { return :if_confirmed(@needs_among(weighed)) }
+  if @behind.is_empty() { return :sure }
 
-  bits
-}
-
-// What each of a hole's open cases still needs.
-fn needs_of(board: Board, hole: Hole, weighed: [Text]) -> List<Results> {
-  condition.open_cases(hole.plan.drill_if, board.assays).map(case => {
-    Results {
-      hits: bits_of(case.hits, weighed, board),
-      misses: bits_of(case.misses, weighed, board),
-    }
+  var in_time: u16 = 0
+  for number in @behind { in_time |= bit_of(number, weighed) }
+  Needs { hits, misses, unused } = @needs_among(weighed)
+  :unless_stopped(Needs {
+    hits: arrays.map(hits, bits => bits & in_time),
+    misses: arrays.map(misses, bits => bits & in_time),
+    unused,
   })
 }
 
-fn proviso_of(
-  board: Board,
-  dead_ends: DeadEnds,
-  source: Hole,
-  weighed: [Text],
-  now: Moment,
-) -> Proviso {
-  if needs_confirming(board, source) { return :if_confirmed(needs_of(board, source, weighed)) }
-  names = stoppers(board, dead_ends, source, now)
-  if names.is_empty() { return :sure }
-
-  in_time = bits_of(names, weighed, board)
-  :unless_stopped(needs_of(board, source, weighed).map(need => {
-    Results { hits: need.hits & in_time, misses: need.misses & in_time }
-  }))
+fn Needs.is_open(self, case: Int, known: Results) -> Bool {
+  (@unused[case] | (@hits[case] & known.misses) | (@misses[case] & known.hits)) == 0
 }
 
-fn is_ruled_out(need: Results, known: Results) -> Bool {
-  (need.hits & known.misses) != 0 or (need.misses & known.hits) != 0
-}
-
-fn judge(needs: [Results], known: Results) -> Verdict {
-  var verdict = Verdict.failed
-  for need in needs {
-    if is_ruled_out(need, known) { continue }
-    if (need.hits & ~known.hits) == 0 and (need.misses & ~known.misses) == 0 { return :met }
-    verdict = :unknown
+// This is the hot loop of advice, and it has no branches so that it can be vectorized.
+fn judge(needs: Needs, known: Results) -> Verdict {
+  var open: u16 = 0, met: u16 = 0
+  for case in 0..max_cases {
+    lacking = (needs.hits[case] & ~known.hits) | (needs.misses[case] & ~known.misses)
+    open |= u16(needs.is_open(case, known))
+    met |= u16(needs.is_open(case, known) & (lacking == 0))
   }
 
-  verdict
+  if met != 0 { :met } else if open != 0 { :unknown } else { :failed }
 }
 
 // Whether the results so far deny a source its own.
@@ -209,10 +250,11 @@ fn Source.is_dropped(self, results: Results) -> Bool {
 }
 
 // Whether a case that isn't ruled out names one of these sources that's still under way.
-fn is_waiting(needs: [Results], sources: [Source], known: Results) -> Bool {
-  var awaited: u32 = 0
-  for need in needs {
-    if not is_ruled_out(need, known) { awaited |= need.hits | need.misses }
+fn is_waiting(needs: Needs, sources: [Source], known: Results) -> Bool {
+  var awaited: u16 = 0
+  for case in 0..max_cases {
+    named = needs.hits[case] | needs.misses[case]
+    awaited |= if needs.is_open(case, known) { named } else { 0 }
   }
 
   sources.any(source => {
@@ -223,7 +265,7 @@ fn is_waiting(needs: [Results], sources: [Source], known: Results) -> Bool {
 // Follows a hit and a miss of each source in turn, until the condition is settled.
 fn add_endings(
   edit endings: List<Ending>,
-  needs: [Results],
+  needs: Needs,
   sources: [Source],
   outcome: Outcome,
   so_far: Ending,
@@ -262,34 +304,23 @@ fn add_endings(
 }
 
 // Tests lower `limit`, so that small boards go over it.
-pub fn forecast(
-  board: Board,
-  dead_ends: DeadEnds,
-  hole: Hole,
-  now: Moment,
-  limit: Int = max_results,
-) -> Forecast {
+pub fn Survey.forecast(self, hole: Hole, limit: Int = max_results) -> Forecast {
   require not hole.plan.drill_if.is_empty(), limit <= max_results
 
-  weighed = sources_to_weigh(board, dead_ends, direct_sources(board, dead_ends, hole), now, limit)
+  weighed = @sources_to_weigh(@leads[hole.number].direct, limit)
   var sources = List<Source>()
-  for at, name in weighed {
-    source = board.holes.get(name) else panic("a condition only names planned holes")
-    sources.push(Source {
-      bit: 1 << at,
-      number: source.number,
-      odds: F64(source.plan.odds_percent) / 100,
-      days: days_to_result(board, source, now),
-      proviso: proviso_of(board, dead_ends, source, weighed, now),
-    })
+  for at, number in weighed {
+    lead = @leads[number]
+    proviso = lead.proviso(weighed)
+    sources.push(Source { bit: 1 << at, number, odds: lead.odds, days: lead.days, proviso })
   }
 
   // Each source comes after those that its proviso rests on. Its stoppers are due before it is, and
   // one that needs confirming has no date and only names earlier holes.
   sources.sort_by(source => (source.days else F64.infinity(), source.number))
 
-  needs = needs_of(board, hole, weighed)
-  unweighed: u32 = 1 << weighed.size
+  needs = @leads[hole.number].needs_among(weighed)
+  unweighed: u16 = 1 << weighed.size
   start = Outcome { known: Results {}, possible: Results { hits: unweighed, misses: unweighed } }
   var endings = List<Ending>()
   add_endings(edit endings, needs, sources, start, Ending {})

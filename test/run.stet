@@ -1,6 +1,7 @@
 // Runs the built server, with real sockets and files, on the largest board that a campaign can
 // have: 100 rigs, and 1,000 holes with the longest names and the conditions that are slowest to
-// weigh. A second campaign has one line of 1,000 holes, and strands it.
+// weigh. A second campaign has one line of 1,000 holes, and strands it. A third has as many rush
+// orders to weigh as there can be.
 import exec
 import json { Json }
 import settings
@@ -12,7 +13,7 @@ data Joined is Json { token: Text }
 data Case is Json { hits: List<Text>, misses: List<Text> }
 
 // Starts the server, and waits until it says that it's ready.
-fn start() -> exec.Child {
+pub fn start() -> exec.Child {
   program = settings.program("PROGRAM") else panic("PROGRAM isn't set")
   options = exec.Start { output: :pipe, error: :inherit, overrides: exec.any_environment() }
   :started(server) = exec.start(program, options) else panic("the server didn't start")
@@ -64,6 +65,12 @@ fn line_condition(number: Int) -> List<Case> {
   List.filled(16, Case { hits, misses: [] })
 }
 
+// Holes 10 to 69 are certain, and each one from there up to `slow_from` awaits one of them.
+fn rush_condition(number: Int, slow_from: Int) -> List<Case> {
+  if number < 10 or number >= slow_from { return slowest_condition(number) }
+  if number < 70 { [] } else { [Case { hits: [hole_name(10 + number % 60)], misses: [] }] }
+}
+
 // Returns the campaign's id.
 fn fill_board(api: web.Client, condition: fn(Int) -> List<Case>) -> Text {
   terms = `{"title":"North Ridge","allowance_meters":10000000,"lab_days":21}`
@@ -90,13 +97,13 @@ fn fill_board(api: web.Client, condition: fn(Int) -> List<Case>) -> Text {
 }
 
 // Advice, a list and a claim each have to take under two seconds.
-fn promptly<T, E>(what: Literal, ask: fn() -> T fails E) -> T {
+fn promptly<T, E>(what: Literal, ask: fn() -> T fails E) -> T { within_time(2s, what, ask) }
+
+fn within_time<T, E>(limit: Duration, what: Literal, ask: fn() -> T fails E) -> T {
   asked = Clock.monotonic()
   answer = ask()
   took = Clock.monotonic() - asked
-  if took >= 2s {
-    panic("{what} took {took}, and has to take under two seconds")
-  }
+  if took >= limit { panic("{what} took {took}, and has to take under {limit}") }
 
   answer
 }
@@ -132,16 +139,50 @@ fn check_stranded_line(api: web.Client) {
   claim_hole(api, id, 0, 999)
 }
 
+// Each order that's weighed takes as long as advice. `stet test` runs this on a development build,
+// which is some nine times slower, so slow/rushes.stet has the board with the slowest conditions.
+pub fn check_rushes(api: web.Client, slow_from: Int) {
+  id = fill_board(api, number => rush_condition(number, slow_from))
+  terms = `{"rush":{"days":5,"price_per_meter":0.01,"budget":6000}}`
+  _ = call(api, "PATCH", "/campaigns/{id}", terms)
+  for hole in 0..70 {
+    rig = if hole < 10 { hole + 1 } else { 0 }
+    claim_hole(api, id, rig, hole)
+    report(api, id, rig, hole, if hole < 10 { 9_999 - 1_000 * hole } else { 10_000 })
+  }
+
+  check("choices", count_choices(api, id), 2 * 930)
+  path: Url = "/campaigns/{id}/rigs/R0/rushes"
+  suggested = json.parse(within_time(10s, "suggesting rushes", () => api.get(path)).body)
+  check("suggestions", suggested.at("rushes").items().count(), 50)
+
+  due = json.object().put("due_at", Clock.now() + 24h * 365).finish()
+  for hole in 10..70 {
+    result: Url = "/campaigns/{id}/holes/{hole_name(hole)}/result"
+    _ = promptly("a date", () => call(api, "PUT", "{result}/due", due))
+    _ = promptly("a rush", () => call(api, "POST", "{result}/rush", ""))
+  }
+
+  check("rushes", count(api, "/campaigns/{id}/gambles", "rushes"), 60)
+  check("suggestions", count(api, path, "rushes"), 0)
+}
+
 fn check(what: Literal, found: Int, wanted: Int) {
   if found != wanted { panic("expected {wanted} {what}, and found {found}") }
 }
 
-fn main() {
+pub fn sign_up() -> web.Client {
   url = settings.url("URL") else panic("URL isn't set")
-  var api = web.Client { site: web.site(url) }, server = start()
+  var api = web.Client { site: web.site(url) }
   login = Login { name: "ann", password: "a long password" }
   token = api.post_json<Joined>("/join", json.encode(login)).token
   api.auth = web.bearer_from_secret(copy token, url)
+  api
+}
+
+fn main() {
+  var server = start()
+  api = sign_up()
 
   // The rig can drill hole 0, or gamble on any other.
   id = fill_board(api, slowest_condition)
@@ -175,6 +216,7 @@ fn main() {
   check("canceled holes", count(api, "/campaigns/{id}/holes?status=canceled", "holes"), 990)
   check("choices", count_choices(api, id), 0)
   check_stranded_line(api)
+  check_rushes(api, slow_from: 1_000)
 
   // On Windows, :term is a kill.
   stopped = exec.stop(server, :term, 10s)
