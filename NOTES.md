@@ -59,6 +59,7 @@ None.
 - A rush is next refused with 409 `already_rushed`, `no_rush` (the terms have none), `no_sooner` (the
   result is already expected by then) or `over_budget`, in that order. Its fee is the drilled depth
   times the price, to the nearest cent, and half a cent goes to the even one.
+- The 365 days and `no_sooner` are judged to the millisecond, which is how a change's time is kept.
 - The manager may lower the rush budget below what's spent, or remove `rush`. Earlier orders keep
   their dates and fees, which count toward any later budget, even if the result was lost.
 - A rush is suggested only if it would be granted now, advice has a recommendation both before and

@@ -521,11 +521,15 @@ spec fn Board.has_same_work_as(self, earlier: Board) -> Bool {
     }
 }
 
+// A change's time is in whole milliseconds, so a client's finer one could seem to be ahead of it.
+fn to_the_ms(time: Moment) -> Moment { time.round_down(1ms) }
+
 pub fn Board.set_due(edit self, name: Str, due_at: Moment, now: Moment) {
   claim succeeds
     == ((old self).is_at_lab(name)
       and (old @holes)[name].finished_at is some(finished)
-      and finished <= due_at <= now + 24h * 365)
+      and finished <= due_at
+      and to_the_ms(due_at) <= now + 24h * 365)
   claim if succeeds { @due_at(name) == due_at }
   claim if fails { identical(self, old self) }
   claim @differs_only_in(old self, name) and @keeps_work_of(old self)
@@ -534,7 +538,7 @@ pub fn Board.set_due(edit self, name: Str, due_at: Moment, now: Moment) {
   _ = @due_at(name)
   edit hole = @holes[name]
   finished = hole.finished_at else panic("only a finished hole's result has a date")
-  if not finished <= due_at <= now + longest_wait { fail Refusal.bad_date }
+  if due_at < finished or to_the_ms(due_at) > now + longest_wait { fail Refusal.bad_date }
 
   hole.set_due(due_at)
 }
@@ -567,7 +571,7 @@ pub spec fn Board.may_rush(self, name: Str, now: Moment) -> Bool {
   due_at = hole.result_due(@terms.lab_days) else return false
   @is_at_lab(name)
     and hole.rush is none
-    and time_to_result(due_at, now) > 24h * terms.days
+    and time_to_result(to_the_ms(due_at), now) > 24h * terms.days
     and rush_cents(@holes) + fee_cents(hole, terms) <= terms.budget.units
 }
 
@@ -586,7 +590,7 @@ pub fn Board.quote_rush(self, name: Str, now: Moment) -> Quote {
   hole = @holes[name]
   if hole.rush is not none { fail Refusal.already_rushed }
   terms = @terms.rush else fail Refusal.no_rush
-  if time_to_result(due_at, now) <= 24h * terms.days { fail Refusal.no_sooner }
+  if time_to_result(to_the_ms(due_at), now) <= 24h * terms.days { fail Refusal.no_sooner }
 
   fee = terms.price_per_meter.mul(hole.depth, :half_even)
     else panic("prices and depths are limited")

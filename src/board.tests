@@ -476,6 +476,17 @@ test "rush orders agree with the plain model" (terms: ModelRush, rounds: List<(H
   run_campaign([[[Need.nothing; 3]; 2]; 4], steps)
 }
 
+// At 0.9 ms past the hour, a change's time is still the hour.
+test "a date within the server's millisecond is neither over 365 days nor later than a rush" {
+  var board = three_holes(50, 50)
+  board.terms.rush = RushTerms { days: 5, price_per_meter: 0, budget: 0 }
+  board.set_due("A", on_day(375) + 900us, on_day(10))
+  board.set_due("A", on_day(15) + 900us, on_day(10))
+  expect board.rush("A", on_day(10)) fails Refusal.no_sooner
+  board.set_due("A", on_day(15) + 1ms, on_day(10))
+  board.rush("A", on_day(10))
+}
+
 test "a fee is for the drilled depth, and half a cent goes to the even one" {
   var board = empty_board()
   (depth, fee) = each((Meters(10.5), Money(0.10)), (Meters(11.5), Money(0.12)))
@@ -525,7 +536,7 @@ test "stranding passes down any line, as far as a hole that has a rig or a core"
 test "a result can be due from its hole's finishing until 365 days from now" {
   var board = three_holes(50, 50)
   now = on_day(30)
-  expect board.set_due("B", each(on_day(5) - 1us, on_day(395) + 1us), now) fails Refusal.bad_date
+  expect board.set_due("B", each(on_day(5) - 1us, on_day(395) + 1ms), now) fails Refusal.bad_date
   for due_at in [on_day(5), on_day(395)] {
     board.set_due("B", due_at, now)
     expect board.due_at("B") == due_at
