@@ -2,7 +2,7 @@
 import json { Json }
 import ./campaign { RushTerms, Terms }
 import ./condition { Assay, Assays, Case, DeadEnds, comes_true }
-import ./forecast { Survey }
+import ./forecast { forecast }
 import ./hole { Hole, Job, Plan, RushOrder, time_to_result }
 import ./refusal { Refusal }
 import ./rig { Rig }
@@ -385,7 +385,7 @@ pub fn Board.grant_claim(edit self, rig_name: Str, hole_name: Str, now: Moment) 
   if claim_refusal(hole, status, is_stranded, @spare_meters()) is some(refusal) { fail refusal }
 
   gamble_chance = if status is :undecided {
-    some(Survey(self, dead_ends, now).forecast(hole).chance_percent())
+    some(forecast(self, dead_ends, hole, now).chance_percent())
   } else {
     none
   }

@@ -181,10 +181,10 @@ pub fn Survey.results_rested_on(self) -> List<BitSet> {
 }
 
 // Adds the holes that the direct sources rest on, nearest first, while there's room.
-fn Survey.sources_to_weigh(self, direct: [Int], limit: Int) -> List<Int> {
+fn sources_to_weigh(direct: [Int], lead_of: fn(Int) -> Lead, limit: Int) -> List<Int> {
   var numbers = copy direct, at = 0
   while at < numbers.size < limit {
-    source = @leads[numbers[at]]
+    source = lead_of(numbers[at])
     at += 1
     for number in source.behind {
       if numbers.size < limit { numbers.push_unique(number) }
@@ -303,14 +303,11 @@ fn add_endings(
   }
 }
 
-// Tests lower `limit`, so that small boards go over it.
-pub fn Survey.forecast(self, hole: Hole, limit: Int = max_results) -> Forecast {
-  require not hole.plan.drill_if.is_empty(), limit <= max_results
-
-  weighed = @sources_to_weigh(@leads[hole.number].direct, limit)
+fn weigh(own: Lead, lead_of: fn(Int) -> Lead, limit: Int) -> Forecast {
+  weighed = sources_to_weigh(own.direct, lead_of, limit)
   var sources = List<Source>()
   for at, number in weighed {
-    lead = @leads[number]
+    lead = lead_of(number)
     proviso = lead.proviso(weighed)
     sources.push(Source { bit: 1 << at, number, odds: lead.odds, days: lead.days, proviso })
   }
@@ -319,10 +316,26 @@ pub fn Survey.forecast(self, hole: Hole, limit: Int = max_results) -> Forecast {
   // one that needs confirming has no date and only names earlier holes.
   sources.sort_by(source => (source.days else F64.infinity(), source.number))
 
-  needs = @leads[hole.number].needs_among(weighed)
+  needs = own.needs_among(weighed)
   unweighed: u16 = 1 << weighed.size
   start = Outcome { known: Results {}, possible: Results { hits: unweighed, misses: unweighed } }
   var endings = List<Ending>()
   add_endings(edit endings, needs, sources, start, Ending {})
   Forecast { endings, is_under_way: is_waiting(needs, sources, start.known) }
+}
+
+// Tests lower `limit`, so that small boards go over it.
+pub fn Survey.forecast(self, hole: Hole, limit: Int = max_results) -> Forecast {
+  require not hole.plan.drill_if.is_empty(), limit <= max_results
+
+  weigh(@leads[hole.number], number => @leads[number], limit)
+}
+
+// For just one hole, this is quicker than surveying the whole board.
+pub fn forecast(board: Board, dead_ends: DeadEnds, hole: Hole, now: Moment) -> Forecast {
+  require not hole.plan.drill_if.is_empty()
+
+  names = Map.of_pairs(board.holes.map((name, other) => (other.number, copy name)))
+  own = Lead(board, dead_ends, hole, now)
+  weigh(own, number => Lead(board, dead_ends, board.holes[names[number]], now), max_results)
 }

@@ -3,7 +3,7 @@ import ./samples { drill, either, empty_board, on_day, plan, step_out, three_hol
 import ./units { Name, Percent }
 
 fn endings_of_c(board: Board, day: Int) -> List<Ending> {
-  Survey(board, board.dead_ends(), on_day(day)).forecast(board.holes["C"]).endings
+  forecast(board, board.dead_ends(), board.holes["C"], on_day(day)).endings
 }
 
 test "the first hit settles it, and two misses take until the second result" {
@@ -46,7 +46,7 @@ test "a hole that will never be drilled neither confirms nor cancels" {
 }
 
 fn chance_of(board: Board, name: Str) -> Percentage {
-  Survey(board, board.dead_ends(), on_day(0)).forecast(board.holes[name]).chance_percent()
+  forecast(board, board.dead_ends(), board.holes[name], on_day(0)).chance_percent()
 }
 
 fn chance_if(cases: Condition) -> Percentage {
@@ -173,6 +173,6 @@ test "the chance agrees with trying every outcome" (
   }
 
   board.add_hole("C", plan(100, 0, cases))
-  percent = Survey(board, board.dead_ends(), on_day(5)).forecast(board.holes["C"]).chance_percent()
+  percent = forecast(board, board.dead_ends(), board.holes["C"], on_day(5)).chance_percent()
   expect (F64(percent) - 100 * expected).abs() <= 0.00501  // It's rounded to two places.
 }
