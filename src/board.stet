@@ -502,6 +502,9 @@ pub spec fn Board.is_at_lab(self, name: Str) -> Bool {
 // When a result that's at the laboratory is due. For any other hole, it fails with the reason.
 pub fn Board.due_at(self, name: Str) -> Moment {
   claim succeeds == @is_at_lab(name)
+  claim if succeeds and @holes[name].finished_at is some(finished) {
+    result == (@holes[name].due_at else (finished + 24h * @terms.lab_days))
+  }
 
   hole = @holes.get(name) else fail Refusal.no_such_hole
   due_at = hole.result_due(@terms.lab_days) else fail Refusal.not_finished
@@ -613,6 +616,11 @@ pub fn Board.rush(edit self, name: Str, now: Moment) {
     @terms.rush is some(terms)
       and rush_cents(@holes) <= terms.budget.units
       and (old @holes)[name].rush is none
+  }
+
+  // Nobody pays to put off a result that isn't late.
+  claim if succeeds and (old self).due_at(name) >= now + 1ms {
+    @due_at(name) < (old self).due_at(name)
   }
 
   claim if fails { identical(self, old self) }

@@ -210,6 +210,7 @@ test "the manager sets, changes and removes the terms of a rush, which no crew s
     team = new_team("ann")
     Team { at, manager, geologist, crew, .. } = team
     expect not manager.get(at).contains("rush")
+    expect manager.get("{at}/gambles").json_at("rush_fees") == "0.00"
     expect team.change_rush(`{"days":5}`).status() == 400
     expect team.change_rush(rush_terms).json_at("terms.rush") == rush_terms
     for wrong in [`{"days":0}`, `{"days":366}`, `{"price_per_meter":-1}`, `{"budget":-1}`] {

@@ -64,6 +64,10 @@ pub fn suggest(board: Board, rig: Str, now: Moment) -> List<Suggestion> {
     every suggestion in result { suggestion.is_true(board, rig, now) }
   }
 
+  claim if succeeds {
+    every at in 1..result.size { result[at - 1].saving >= result[at].saving }
+  }
+
   best = recommend(advise(board, rig, now)) else return []
   var suggestions = List<Suggestion>()
   for hole in orders_to_weigh(board, now) {
