@@ -55,7 +55,8 @@ None.
   day. Chances, waits and gambles go by when it's expected.
 - A geologist or a manager may set the date of a finished hole's result, or rush it. Both are refused
   with 409 `not_finished`, `has_result` or `result_lost`. Then a date before the hole's finishing, or
-  over 365 days from now, gets 400 `bad_date`. A date can be changed, even after a rush, but not unset.
+  over 365 days from now, gets 400 `bad_date`. A date can be changed, even after a rush, but not
+  unset.
 - A rush is next refused with 409 `already_rushed`, `no_rush` (the terms have none), `no_sooner` (the
   result is already expected by then) or `over_budget`, in that order. Its fee is the drilled depth
   times the price, to the nearest cent, and half a cent goes to the even one.

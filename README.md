@@ -3,7 +3,8 @@
 An HTTP job board for drilling rigs, whose holes depend on laboratory results that are still weeks
 away. Geologists plan holes with conditions and odds. Crews ask what to do next, claim holes and
 report their depth. Results confirm or cancel work, and the manager limits how many meters may be
-gambled on undecided holes, and sees what each gamble cost.
+gambled on undecided holes, and sees what each gamble cost. A result can be given its own date, or be
+rushed for a fee, and the service says which rush would pay.
 
 NOTES.md has the rules that must always hold, and the smaller ones.
 
@@ -166,48 +167,67 @@ A proof says nothing of a call that panics, which fails its request and saves no
   holes, which is proved when it's planned or replanned.
 - A result can be marked as lost exactly when its hole is finished and has no grade. That changes no
   status, and so no gamble's outcome, and no committed meters. A first grade clears the mark.
+- A result is due at the date that was set, or else `lab_days` after its hole was finished. A date is
+  accepted exactly when the result is at the laboratory, and the date is in range.
+- A rush is granted exactly when the result is at the laboratory, hasn't been rushed and isn't
+  expected as soon, and the terms have a rush whose budget has room. So after any rush, all fees
+  together are within the budget. The fee is the drilled depth at the price, to the cent, and the
+  result is then due `days` from now. How soon a late result is expected, and which reason a refusal
+  gives, are only tested.
+- No date or rush changes a hole's status, the committed meters or any job, and so any gamble.
 - A report frees its rig exactly when it says that the rig is leaving, or reaches the plan. The
   compiler checks that no other code takes a rig off a hole.
 - A hole's depth never passes its plan, and is the sum of what each rig drilled.
-- The manager's report has a line for each gamble, and for nothing else. Its cost is the job's move
+- The manager's `gambles` have a line for each gamble, and nothing else. Its cost is the job's move
   and its meters at the job's price, to the cent. The open, won and lost totals are what was spent on
-  gambles in undecided, certain and canceled holes, and the lines add up to them.
+  gambles in undecided, certain and canceled holes, and the lines add up to them. Its `rushes` list
+  each order and no other, and `rush_fees` is the sum of the orders' fees.
 - Advice never names a canceled or stranded hole. It offers to drill or gamble on each hole that the
   rig could claim, and on none that it couldn't. A wait may be for a hole that doesn't fit the
   allowance. The first choice has the lowest expected cost.
 - The recommended choice has a chance above 0, and no other such choice has a lower expected cost.
   Working out the chances and the costs is only tested.
+- A suggested order would be granted, and placed at that moment it costs its `fee` and makes `then`
+  the recommendation. Its `saving` is as described above and is over 0, and the largest is first.
+  That no order that would pay is left out, and the order of ties, are only tested.
 
 **Proved of every route,** taking the store's word for how its tables work:
 - No hole, drilled meter or job is removed, and a job keeps its rig, prices and chance. Once a hole
-  has been claimed, its meters and position never change. These are also checked on every change.
+  has been claimed, its meters and position never change. A rush order is never changed or removed,
+  so no result is paid for twice. These are also checked on every change.
 - A board is loaded and saved with just its campaign's holes, rigs and results, and saving it changes
   none of another campaign's.
 - A campaign's rows can be opened only for someone who is part of it, or by the store's own checks.
 
-**Proved of what a crew sees** (src/privacy.stet): its view of a hole, or the refusal, depends only on
-the hole's status, meters, position, depth, rig and time of finishing. A status depends on results
-only by whether they hit. A crew can be given the view of its own rig alone, and that doesn't depend
-on another's prices. The proof stops at those two views, and says nothing of advice or of timing.
+**Proved of what a crew sees** (mostly in src/privacy.stet): its view of a hole, or the refusal,
+depends only on the hole's status, meters, position, depth, rig and time of finishing. A status
+depends on results only by whether they hit. A crew can be given the view of its own rig alone, and
+that doesn't depend on another's prices. Its view of a campaign's terms has no `rush`. The proof
+stops at those three views, and says nothing of advice or of timing.
 
 **Checked on every change to the stored data,** whichever route makes it, and not proved for routes:
 - A new claim isn't for a canceled or stranded hole or over the allowance, and no rig is on two holes.
 - A claimed hole keeps its condition unless it's stranded, and a hole stays withdrawn or finished.
 - A result is for a finished hole, has that hole's cutoff, fixes it, and is never removed.
 - A hole whose result is marked as lost is finished, and has no grade.
-- Terms, people, prices, plans, results, their loss and jobs are changed only by their roles.
+- A new rush order leaves all fees together within the budget.
+- Terms, people, prices, plans, jobs, results, their loss, dates and rushes are changed only by their
+  roles.
 
 **Only tested:**
 - That each route passes on what it was sent and asks for the right role, and what happens under
   races, crashes and disk faults.
-- Chances, and all of the costs in advice, including which waits are offered. Random campaigns are
-  compared with a model that plays out every outcome, also with less room than 10 results, to see
-  that no chance is overstated. Another plain model runs random changes to a board, and checks the
-  order of the manager's report and which of its gambles are still drilling.
+- Chances, and all of the costs in advice, including which waits are offered and what a failed one
+  adds. Random campaigns are compared with a model that plays out every outcome, also with less room
+  than 10 results, to see that no chance is overstated. Another plain model runs random changes to a
+  board, and checks the order of the manager's report and which of its gambles are still drilling.
 - When a report finishes a hole, and which holes and rigs a result's reply lists. The plain model
   checks those too.
 - That advice and the other replies hide grades, cutoffs and other rigs' prices from a crew. Random
-  boards that differ only in those get the same advice, and in one scene, two such servers send a
-  crew the same bytes on every route. Odds and conditions aren't hidden from advice (see NOTES.md).
-- Size and speed: test/run.stet runs two boards of 1,000 holes through the built server, one of them
-  a single stranded line. It requires advice, lists and claims within two seconds each.
+  boards that differ only in those get the same advice. In one scene, two servers that differ in
+  those and in their rush prices, budgets and fees send a crew the same bytes on every route. Odds,
+  conditions and due dates aren't hidden from advice (see NOTES.md).
+- Size and speed: test/run.stet runs three boards of 1,000 holes through the built server, one of
+  them a single stranded line. It requires advice, lists, claims, dates and rushes within two seconds
+  each, and suggestions within ten. slow/rushes.stet times suggestions on a board with the slowest
+  conditions, which takes about 3 s. It needs an optimized build, so `stet test` doesn't run it.
