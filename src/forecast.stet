@@ -1,7 +1,6 @@
 // How an undecided hole is likely to be settled, and when. Each missing result is taken at the
 // geologist's odds, independently of the others, in the outcomes where its hole is drilled. These
 // are estimates, and never decide a status.
-import arrays
 import bitset { BitSet }
 import ./board { Board, status_of }
 import ./condition { DeadEnds, Verdict, max_cases }
@@ -216,12 +215,13 @@ fn Lead.proviso(self, weighed: [Int]) -> Proviso {
 
   var in_time: u16 = 0
   for number in @behind { in_time |= bit_of(number, weighed) }
-  Needs { hits, misses, unused } = @needs_among(weighed)
-  :unless_stopped(Needs {
-    hits: arrays.map(hits, bits => bits & in_time),
-    misses: arrays.map(misses, bits => bits & in_time),
-    unused,
-  })
+  var needs = @needs_among(weighed)
+  for case in 0..max_cases {
+    needs.hits[case] &= in_time
+    needs.misses[case] &= in_time
+  }
+
+  :unless_stopped(needs)
 }
 
 fn Needs.is_open(self, case: Int, known: Results) -> Bool {
