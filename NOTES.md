@@ -1,7 +1,11 @@
 # Notes
 
 ## Open questions
-None.
+- **Should a crew see all that a hole cost?** The ticket on `jobs` and `total_cost` gives both to
+  crews. But a job's costs give away its rig's prices (rule 8), and the total gives away those and
+  the rush fee (rule 16). The ticket names neither rule, so both are kept. A crew sees another rig's
+  job without its three costs, and its `total_cost` counts only its own rig's jobs. That total isn't
+  left out instead, since its absence would tell a crew that a result was rushed.
 
 ## Rules that must always hold
 1. A missing result is unknown, never a failure. No hole is canceled or confirmed by a result that
@@ -24,6 +28,8 @@ None.
 14. No date or rush changes a hole's status, the committed meters or a gamble that's already made.
 15. A suggested order, placed at once, costs its `fee` and makes `then` the recommendation.
 16. A crew never sees the terms' `rush`, or any fee.
+17. A hole's jobs run from 0 to its depth, with no gap and no overlap.
+18. A gamble's job shows the same costs as the manager's report gives for it.
 
 ## Other rules
 - A hole is confirmed once every result in one of its cases has arrived. So "if A hits or A misses"
@@ -71,6 +77,10 @@ None.
 - Of choices that cost the same, drilling comes before waiting, and waiting before gambling.
 - A gamble costs its move and its meters, at the rig's prices on the day of the claim. The standby
   that it saved isn't subtracted. A rig that takes over an undecided hole makes a gamble of its own.
+- Wherever a hole is shown, it has a job for each claim that was granted on it, oldest first, even if
+  nothing was drilled or the hole was canceled. Every job is priced as a gamble is, and is rounded to
+  the cent by itself. `total_cost` is the jobs' costs and any rush fee, without standby.
+- A crew sees the costs of the rig that it's seated on now, whoever worked that rig at the time.
 - A move costs the rig's fee and its price for the straight distance, and takes no time. Staying on
   the same spot is free.
 - Crews aren't shown holes' odds or conditions, but can work much of them out. The advice on a hole
