@@ -2,6 +2,7 @@
 // NOTES.md and calls none of the board's code.
 import ./advice
 import ./gambles
+import ./jobs { JobView, priced_jobs }
 import ./samples { empty_board, on_day, plan, three_holes }
 import ./units { Money, Name, Percent, Position }
 
@@ -73,7 +74,16 @@ data ModelRush { days: RushDays, per_meter: Quarters, budget_in_hundreds: Quarte
 data LabBill { hole: Int, day: Int, fee: Int }
 
 // What a rig's contractor would invoice for one claim.
-data Bill { hole: Int, rig: Int, is_gamble: Bool, move: Int, per_meter: Int, meters: Int = 0 }
+data Bill {
+  hole: Int,
+  rig: Int,
+  day: Int,
+  is_gamble: Bool,
+  move: Int,
+  per_meter: Int,
+  from_depth: Int,
+  meters: Int = 0,
+}
 
 data Model {
   holes: List<ModelHole> = [],
@@ -162,7 +172,16 @@ fn Model.claim_hole(edit self, rig: Int, number: Int) -> Bool {
   km = km_between(corner, hole.plan.corner)
   move = if km == 0 { 0 } else { Int(fee) + km * Int(per_km) }
   is_gamble = @status(number) is :undecided
-  after.bills.push(Bill { hole: number, rig, is_gamble, move, per_meter })
+  after.bills.push(Bill {
+    hole: number,
+    rig,
+    day: @today(),
+    is_gamble,
+    move,
+    per_meter,
+    from_depth: hole.depth,
+  })
+
   after.rigs[rig - 1].corner = hole.plan.corner
   self = after
   true
@@ -390,6 +409,18 @@ fn take_step(edit board: Board, edit model: Model, step: Step) {
 
 fn Bill.cost(self) -> Money { Money(@move + @meters * @per_meter) }
 
+fn Bill.to_job(self) -> JobView {
+  JobView {
+    rig: "R{@rig}",
+    claimed_at: on_day(@day),
+    from_depth: Meters(@from_depth),
+    to_depth: Meters(@from_depth + @meters),
+    move_cost: Money(@move),
+    drilling_cost: Money(@meters * @per_meter),
+    cost: @cost(),
+  }
+}
+
 // The manager's report has the bills for gambles, in the order of their claims, and those for
 // rushes.
 fn expect_same_report(board: Board, model: Model) {
@@ -427,6 +458,8 @@ fn expect_agreement(board: Board, model: Model) {
     expect hole.job?.rig == expected.rig.map(rig => "R{rig}")
     expect (hole.finished_at is not none) == expected.is_finished
     expect hole.is_result_lost == expected.is_lost
+    expect priced_jobs(hole)
+      == model.bills.filter(bill => bill.hole == number).map(bill => bill.to_job())
     expect hole.rush?.fee
       == model.lab_bills.first_where(bill => bill.hole == number).map(bill => Money(bill.fee))
     if expected.lab_refusal() is none {

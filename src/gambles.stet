@@ -97,8 +97,7 @@ fn gambles_on(name: Str, hole: Hole, outcome: Outcome) -> List<Gamble> {
     invariant listed(gambles, outcome) == jobs[..at].sum(done => gambled_cents(done))
 
     chance_percent = job.gamble_chance else continue
-    drilling_cost =
-      job.price_per_meter.mul(job.meters, :half_even) else panic("prices and depths are limited")
+    drilling_cost = job.drilling_cost()
     gambles.push(Gamble {
       hole: name,
       rig: job.rig,

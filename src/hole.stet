@@ -25,6 +25,10 @@ pub data Job {
   meters: Depth = 0,                  // What this rig has drilled here.
 }
 
+pub fn Job.drilling_cost(self) -> Money {
+  @price_per_meter.mul(@meters, :half_even) else panic("prices and depths are limited")
+}
+
 // An order to rush a hole's result. It keeps the fee of that day.
 pub data RushOrder {
   number: Int,  // Its place among the campaign's orders, since two can have the same time.

@@ -7,6 +7,7 @@ import ./access { Viewer }
 import ./board { Board, Effects, Status, status_of }
 import ./condition { Condition, DeadEnds }
 import ./hole { Plan }
+import ./jobs { JobView, view_jobs }
 import ./refusal { Refusal }
 import ./state { database }
 import ./units { Grade, Meters, Money, Name, Percent, Position }
@@ -29,6 +30,7 @@ pub data HoleView is Json {
   meters: Meters,
   position: Position,
   depth: Meters,
+  jobs: List<JobView>,
   rig: Text?,
   finished_at: Moment?,
   geology: Geology?,  // This is left out for crews, who work for a contractor.
@@ -75,6 +77,7 @@ pub fn view_hole(viewer: Viewer, board: Board, dead_ends: DeadEnds, name: Str) -
     meters,
     position,
     depth: hole.depth,
+    jobs: view_jobs(viewer, hole),
     rig: hole.job?.rig,
     finished_at: hole.finished_at,
     geology: if viewer.may(:see_geology) { geology } else { none },

@@ -428,9 +428,10 @@ test "whatever fails, acknowledged meters are kept and a retry counts nothing tw
     team = new_team("ann")
     team.plan_three_holes()
     expect team.plan("D", 200, 0, `[{"misses":["A"]}]`).status() == 201
-    for reply in simulate(() => gamble_and_report(team)) {
+    for i, reply in simulate(() => gamble_and_report(team)) {
       if reply.end is :status(200) {
-        expect team.crew.get("{team.at}/holes/{reply.text_at("name")}").body == reply.body
+        crew = if i == 0 { team.crew } else { team.other_crew }
+        expect crew.get("{team.at}/holes/{reply.text_at("name")}").body == reply.body
       }
     }
 
@@ -985,6 +986,135 @@ test "a crew is shown a hole's odds, where another's chance rests on that one al
     expect team.record("B", miss).status() == 200
     expect team.replan("A", `{"odds_percent":37}`).status() == 200
     expect team.crew.get("{team.at}/rigs/R1/advice").json_at("choices.0.chance_percent") == "37.00"
+  })
+}
+
+// R2 has prices of its own. A is certain and 1 km away, and B is 2 km further and needs A to hit.
+fn team_with_two_contracts() -> Team {
+  team = new_team("ann")
+  team.allow("1000")
+  expect team.change_rush(rush_terms).status() == 200
+  prices = `{"price_per_meter":133.33,"move_fee":800,"move_per_km":50}`
+  expect team.manager.patch("{team.at}/rigs/R2", prices).status() == 200
+  expect team.plan("A", 100, 1_000).status() == 201
+  expect team.plan("B", 200, 3_000, `[{"hits":["A"]}]`).status() == 201
+  team
+}
+
+// The same team, whose manager makes every request.
+fn Team.run_by_manager(self) -> Team {
+  Team { ..self, geologist: @manager, crew: @manager, other_crew: @manager }
+}
+
+// Each job as its rig, its stretch and any costs. A hole inside the reply has a path, like "hole.".
+fn jobs_in(reply: Reply, hole: Str = "") -> List<Text> {
+  List.filled_by(reply.int_at("{hole}jobs.size"), at => {
+    job = "{hole}jobs.{at}"
+    figures = ["from_depth", "to_depth", "move_cost", "drilling_cost", "cost"]
+      .filter(field => reply.json_at(job).contains("\"{field}\""))
+      .map(field => reply.json_at("{job}.{field}"))
+    "{reply.text_at("{job}.rig")} {figures.join(" ")}"
+  })
+}
+
+test "a claim adds a job, which grows with each report" with scenarios {
+  with_server(() => {
+    team = team_with_two_contracts().run_by_manager()
+    expect team.manager.get("{team.at}/holes/A").json_at("jobs") == "[]"
+    expect jobs_in(team.claim_hole("R1", "A")) == ["R1 0.00 0.00 600.00 0.00 600.00"]
+
+    so_far: List<Text> = ["R1 0.00 40.00 600.00 4000.00 4600.00"]
+    for _ in 0..2 { expect jobs_in(team.report("R1", "A", 40)) == so_far }
+    expect jobs_in(team.manager.get("{team.at}/rigs/R1"), "hole.") == so_far
+    expect jobs_in(team.manager.get("{team.at}/rigs"), "rigs.0.hole.") == so_far
+
+    expect jobs_in(team.report("R1", "A", 100)) == ["R1 0.00 100.00 600.00 10000.00 10600.00"]
+    expect team.manager.get("{team.at}/gambles").json_at("gambles") == "[]"
+  })
+}
+
+// R1 drills A to 40 m, and R2 to 72.5 m. R1 then finishes it, at a higher price.
+fn Team.share_a_hole(self) {
+  expect @claim_hole("R1", "A").status() == 201
+  expect @report("R1", "A", 40, "released").status() == 200
+  expect @claim_hole("R2", "A").status() == 201
+  expect @as_rig("R2", "reports", `{"hole":"A","depth":72.5,"leaving":"released"}`).status() == 200
+  expect @manager.patch("{@at}/rigs/R1", `{"price_per_meter":120}`).status() == 200
+  @drill("R1", "A")
+}
+
+test "a hole that changed rigs shows each stretch at the prices of its claim" with scenarios {
+  with_server(() => {
+    team = team_with_two_contracts()
+    team.run_by_manager().share_a_hole()
+    kill()
+    start([])
+    hole = team.geologist.get("{team.at}/holes/A")
+    expect jobs_in(hole) == [
+      "R1 0.00 40.00 600.00 4000.00 4600.00",
+      "R2 40.00 72.50 850.00 4333.22 5183.22",
+      "R1 72.50 100.00 0.00 3300.00 3300.00",
+    ]
+  })
+}
+
+test "a job that drilled nothing still costs its move" with scenarios {
+  with_server(() => {
+    team = team_with_two_contracts().run_by_manager()
+    expect team.claim_hole("R2", "A").status() == 201
+    expect team.report("R2", "A", 0, "released").status() == 200
+    expect team.claim_hole("R1", "A").status() == 201
+    expect team.report("R1", "A", 80, "finished").status() == 200
+    list = team.manager.get("{team.at}/holes")
+    expect jobs_in(list, "holes.0.")
+      == ["R2 0.00 0.00 850.00 0.00 850.00", "R1 0.00 80.00 600.00 8000.00 8600.00"]
+  })
+}
+
+test "a canceled or withdrawn hole keeps its job, which agrees with the report" with scenarios {
+  with_server(() => {
+    team = team_with_two_contracts().run_by_manager()
+    team.drill("R1", "A")
+    expect team.claim_hole("R1", "B").status() == 201
+    expect team.report("R1", "B", 60).status() == 200
+    expect team.record("A", miss).status() == 200
+
+    for hole in [team.report("R1", "B", 75, "released"), team.withdraw("B")] {
+      expect hole.text_at("status") == "canceled"
+      expect jobs_in(hole) == ["R1 0.00 75.00 700.00 7500.00 8200.00"]
+      ledger = team.manager.get("{team.at}/gambles")
+      expect ledger.text_at("gambles.0.outcome") == "lost"
+      for field in ["rig", "claimed_at", "move_cost", "drilling_cost", "cost"] {
+        expect hole.json_at("jobs.0.{field}") == ledger.json_at("gambles.0.{field}")
+      }
+    }
+  })
+}
+
+test "a crew sees what its own job has cost" with scenarios {
+  with_server(() => {
+    team = team_with_two_contracts()
+    expect team.claim_hole("R1", "A").status() == 201
+    hole = team.report("R1", "A", 40)
+    expect jobs_in(hole) == ["R1 0.00 40.00 600.00 4000.00 4600.00"]
+    expect not hole.contains("geology")
+  })
+}
+
+test "a crew sees what another rig drilled, but not what it charged" with scenarios {
+  with_server(() => {
+    team = team_with_two_contracts()
+    team.share_a_hole()
+    hole = team.crew.get("{team.at}/holes/A")
+    expect jobs_in(hole) == [
+      "R1 0.00 40.00 600.00 4000.00 4600.00",
+      "R2 40.00 72.50",
+      "R1 72.50 100.00 0.00 3300.00 3300.00",
+    ]
+
+    list = team.other_crew.get("{team.at}/holes")
+    expect jobs_in(list, "holes.0.")
+      == ["R1 0.00 40.00", "R2 40.00 72.50 850.00 4333.22 5183.22", "R1 72.50 100.00"]
   })
 }
 
