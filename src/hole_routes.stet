@@ -7,7 +7,7 @@ import ./access { Viewer }
 import ./board { Board, Effects, Status, status_of }
 import ./condition { Condition, DeadEnds }
 import ./hole { Plan }
-import ./jobs { JobView, view_jobs }
+import ./jobs { JobView, total_cost, view_jobs }
 import ./refusal { Refusal }
 import ./state { database }
 import ./units { Grade, Meters, Money, Name, Percent, Position }
@@ -31,6 +31,7 @@ pub data HoleView is Json {
   position: Position,
   depth: Meters,
   jobs: List<JobView>,
+  total_cost: Money,
   rig: Text?,
   finished_at: Moment?,
   geology: Geology?,  // This is left out for crews, who work for a contractor.
@@ -78,6 +79,7 @@ pub fn view_hole(viewer: Viewer, board: Board, dead_ends: DeadEnds, name: Str) -
     position,
     depth: hole.depth,
     jobs: view_jobs(viewer, hole),
+    total_cost: total_cost(viewer, hole),
     rig: hole.job?.rig,
     finished_at: hole.finished_at,
     geology: if viewer.may(:see_geology) { geology } else { none },

@@ -45,3 +45,10 @@ pub fn view_jobs(viewer: Viewer, hole: Hole) -> List<JobView> {
     }
   })
 }
+
+// What's been spent on the hole. It counts only what the viewer may see, since a crew could
+// otherwise subtract its own jobs and be left with another rig's bill, or the rush fee.
+pub fn total_cost(viewer: Viewer, hole: Hole) -> Money {
+  total = view_jobs(viewer, hole).sum(job => job.cost else 0)
+  if viewer.may(:see_rushes) and hole.rush is some(order) { total + order.fee } else { total }
+}

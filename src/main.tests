@@ -1020,15 +1020,23 @@ fn jobs_in(reply: Reply, hole: Str = "") -> List<Text> {
 test "a claim adds a job, which grows with each report" with scenarios {
   with_server(() => {
     team = team_with_two_contracts().run_by_manager()
-    expect team.manager.get("{team.at}/holes/A").json_at("jobs") == "[]"
+    unclaimed = team.manager.get("{team.at}/holes/A")
+    expect unclaimed.json_at("jobs") == "[]" and unclaimed.json_at("total_cost") == "0.00"
     expect jobs_in(team.claim_hole("R1", "A")) == ["R1 0.00 0.00 600.00 0.00 600.00"]
 
     so_far: List<Text> = ["R1 0.00 40.00 600.00 4000.00 4600.00"]
-    for _ in 0..2 { expect jobs_in(team.report("R1", "A", 40)) == so_far }
-    expect jobs_in(team.manager.get("{team.at}/rigs/R1"), "hole.") == so_far
+    for _ in 0..2 {
+      reported = team.report("R1", "A", 40)
+      expect jobs_in(reported) == so_far and reported.json_at("total_cost") == "4600.00"
+    }
+
+    rig = team.manager.get("{team.at}/rigs/R1")
+    expect jobs_in(rig, "hole.") == so_far and rig.json_at("hole.total_cost") == "4600.00"
     expect jobs_in(team.manager.get("{team.at}/rigs"), "rigs.0.hole.") == so_far
 
-    expect jobs_in(team.report("R1", "A", 100)) == ["R1 0.00 100.00 600.00 10000.00 10600.00"]
+    finished = team.report("R1", "A", 100)
+    expect jobs_in(finished) == ["R1 0.00 100.00 600.00 10000.00 10600.00"]
+    expect finished.json_at("total_cost") == "10600.00"
     expect team.manager.get("{team.at}/gambles").json_at("gambles") == "[]"
   })
 }
@@ -1050,6 +1058,7 @@ test "a hole that changed rigs shows each stretch at the prices of its claim" wi
     kill()
     start([])
     hole = team.geologist.get("{team.at}/holes/A")
+    expect hole.json_at("total_cost") == "13083.22"
     expect jobs_in(hole) == [
       "R1 0.00 40.00 600.00 4000.00 4600.00",
       "R2 40.00 72.50 850.00 4333.22 5183.22",
@@ -1068,6 +1077,7 @@ test "a job that drilled nothing still costs its move" with scenarios {
     list = team.manager.get("{team.at}/holes")
     expect jobs_in(list, "holes.0.")
       == ["R2 0.00 0.00 850.00 0.00 850.00", "R1 0.00 80.00 600.00 8000.00 8600.00"]
+    expect list.json_at("holes.0.total_cost") == "9450.00"
   })
 }
 
@@ -1082,6 +1092,7 @@ test "a canceled or withdrawn hole keeps its job, which agrees with the report" 
     for hole in [team.report("R1", "B", 75, "released"), team.withdraw("B")] {
       expect hole.text_at("status") == "canceled"
       expect jobs_in(hole) == ["R1 0.00 75.00 700.00 7500.00 8200.00"]
+      expect hole.json_at("total_cost") == "8200.00"
       ledger = team.manager.get("{team.at}/gambles")
       expect ledger.text_at("gambles.0.outcome") == "lost"
       for field in ["rig", "claimed_at", "move_cost", "drilling_cost", "cost"] {
@@ -1097,7 +1108,7 @@ test "a crew sees what its own job has cost" with scenarios {
     expect team.claim_hole("R1", "A").status() == 201
     hole = team.report("R1", "A", 40)
     expect jobs_in(hole) == ["R1 0.00 40.00 600.00 4000.00 4600.00"]
-    expect not hole.contains("geology")
+    expect hole.json_at("total_cost") == "4600.00" and not hole.contains("geology")
   })
 }
 
@@ -1106,6 +1117,7 @@ test "a crew sees what another rig drilled, but not what it charged" with scenar
     team = team_with_two_contracts()
     team.share_a_hole()
     hole = team.crew.get("{team.at}/holes/A")
+    expect hole.json_at("total_cost") == "7900.00"
     expect jobs_in(hole) == [
       "R1 0.00 40.00 600.00 4000.00 4600.00",
       "R2 40.00 72.50",
@@ -1115,6 +1127,27 @@ test "a crew sees what another rig drilled, but not what it charged" with scenar
     list = team.other_crew.get("{team.at}/holes")
     expect jobs_in(list, "holes.0.")
       == ["R1 0.00 40.00", "R2 40.00 72.50 850.00 4333.22 5183.22", "R1 72.50 100.00"]
+    expect list.json_at("holes.0.total_cost") == "5183.22"
+  })
+}
+
+test "a rush's fee is in the total for good, but a crew can't tell that there was one"
+    with scenarios {
+  with_server(() => {
+    everyone = team_with_two_contracts()
+    (team, crew) = (everyone.run_by_manager(), everyone.crew)
+    team.drill("R1", "A")
+    before = crew.get("{team.at}/holes/A")
+    expect before.json_at("total_cost") == "10600.00"
+
+    rushed = team.rush("A")
+    expect jobs_in(rushed) == ["R1 0.00 100.00 600.00 10000.00 10600.00"]
+    expect rushed.json_at("total_cost") == "14600.00"
+    expect crew.get("{team.at}/holes/A").body == before.body
+
+    expect team.change_rush(`{"price_per_meter":60}`).status() == 200
+    expect team.lose_result("A").json_at("total_cost") == "14600.00"
+    expect everyone.geologist.get("{team.at}/holes/A").json_at("total_cost") == "14600.00"
   })
 }
 
@@ -1155,6 +1188,12 @@ test "nothing that a crew is sent depends on a grade, a cutoff, a fee or another
     expect team.claim_hole("R1", "E").status() == 201
     expect team.crew.get("{team.at}/rigs/R1").text_at("hole.name") == "E"
     expect team.report("R1", "E", 10, "released").status() == 200
+
+    // The rigs share a hole, so R1's own replies have a job of R2's.
+    expect team.report("R2", "D", 40, "released").status() == 200
+    expect team.claim_hole("R1", "D").int_at("jobs.size") == 2
+    expect team.report("R1", "D", 50, "released").status() == 200
+    expect team.claim_hole("R2", "D").status() == 201
     expect team.crew.post("{team.at}/holes/B/result/rush", "").status() == 403
     worlds.also_get(["{team.at}/holes?status=certain", "{team.at}/holes?status=undecided"])
   })
