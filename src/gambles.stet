@@ -42,7 +42,7 @@ pub data Ledger is Json {
 }
 
 // A job's meters at its price, to the nearest cent. Half a cent goes to the even one.
-spec fn drilling_cents(job: Job) -> Int {
+pub spec fn drilling_cents(job: Job) -> Int {
   exact = job.price_per_meter.units * job.meters.units
   (cents, rest) = (exact / 100, exact % 100)
   if rest > 50 or (rest == 50 and cents % 2 == 1) { cents + 1 } else { cents }

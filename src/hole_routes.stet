@@ -7,7 +7,7 @@ import ./access { Viewer }
 import ./board { Board, Effects, Status, status_of }
 import ./condition { Condition, DeadEnds }
 import ./hole { Plan }
-import ./jobs { JobView, total_cost, view_jobs }
+import ./jobs { JobView, runs_down_to, total_cost, view_jobs }
 import ./refusal { Refusal }
 import ./state { database }
 import ./units { Grade, Meters, Money, Name, Percent, Position }
@@ -54,6 +54,11 @@ pub data ResultView { grade: Grade, is_hit: Bool, arrived_at: Moment }
 
 pub fn view_hole(viewer: Viewer, board: Board, dead_ends: DeadEnds, name: Str) -> HoleView {
   claim if succeeds and result.geology is not none { viewer.may(:see_geology) }
+  claim if succeeds { runs_down_to(result.jobs, result.depth) }
+  claim if succeeds {
+    result.jobs == view_jobs(viewer, board.holes[name])
+      and result.total_cost == total_cost(viewer, board.holes[name])
+  }
 
   hole = board.holes.get(name) else fail Refusal.no_such_hole.to_error()
   Plan { meters, position, cutoff, odds_percent, drill_if } = hole.plan

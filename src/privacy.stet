@@ -4,13 +4,42 @@ import error
 import ./access { Viewer }
 import ./board { Board, status_of }
 import ./condition { Assays, has_hit }
-import ./hole { Hole }
+import ./hole { Hole, Job }
 import ./hole_routes { view_hole }
+import ./jobs { total_cost, view_jobs }
 import ./rig_routes { view_rig }
 
-// Two boards have the same public facts about a hole. Its cutoff, odds, condition and grade may
-// differ, and so may the prices of its jobs.
-spec fn show_same_hole(a: Board, b: Board, name: Str) -> Bool {
+// Any crew may know who drilled what, and when. Only the rig's own may know its prices.
+spec fn show_same_job(crew: Viewer, first: Job, second: Job) -> Bool {
+  first.rig == second.rig
+    and first.claimed_at == second.claimed_at
+    and first.meters == second.meters
+    and if first.rig == crew.own_seat().rig {
+      first.price_per_meter == second.price_per_meter and first.move_cost == second.move_cost
+    }
+}
+
+spec fn show_same_jobs(crew: Viewer, first: Hole, second: Hole) -> Bool {
+  first.jobs().size == second.jobs().size
+    and every at, job in first.jobs() { show_same_job(crew, job, second.jobs()[at]) }
+}
+
+proof fn jobs_show_only_own_costs(crew: Viewer, a: Hole, b: Hole) {
+  require crew.own_seat().role is :crew and show_same_jobs(crew, a, b)
+
+  claim view_jobs(crew, a) == view_jobs(crew, b)
+  claim total_cost(crew, a) == total_cost(crew, b)
+
+  prove every at in 0..a.jobs().size {
+    a.jobs()[..at].sum(job => job.meters.units) == b.jobs()[..at].sum(job => job.meters.units)
+  }
+
+  prove every at in 0..a.jobs().size { view_jobs(crew, a)[at] == view_jobs(crew, b)[at] }
+}
+
+// Two boards have the same public facts about a hole. Its cutoff, odds, condition, grade and rush
+// may differ, and so may the prices of other rigs' jobs.
+spec fn show_same_hole(crew: Viewer, a: Board, b: Board, name: Str) -> Bool {
   first = a.holes.get(name) else return not b.holes.has(name)
   second = b.holes.get(name) else return false
   status_of(first, a.assays) == status_of(second, b.assays)
@@ -19,6 +48,7 @@ spec fn show_same_hole(a: Board, b: Board, name: Str) -> Bool {
     and first.depth == second.depth
     and first.job?.rig == second.job?.rig
     and first.finished_at == second.finished_at
+    and show_same_jobs(crew, first, second)
 }
 
 // A refusal could give a secret away too, so it's compared like any other reply.
@@ -34,9 +64,10 @@ pub fn a_hole_shows_only_public_facts(
   b: Board,
   name: Str,
 ) -> ProofOnly<Bool> fails nothing {
-  proved require crew.own_seat().role is :crew and show_same_hole(a, b, name)
+  proved require crew.own_seat().role is :crew and show_same_hole(crew, a, b, name)
   claim result
 
+  proof if a.holes.has(name) { jobs_show_only_own_costs(crew, a.holes[name], b.holes[name]) }
   first = outcome(() => view_hole(crew, a, a.dead_ends(), name))
   second = outcome(() => view_hole(crew, b, b.dead_ends(), name))
   proof_only(identical(first, second))
@@ -46,11 +77,15 @@ pub fn a_hole_shows_only_public_facts(
 pub fn a_rig_shows_only_itself(crew: Viewer, a: Board, b: Board, name: Str) -> ProofOnly<Bool>
     fails nothing {
   proved require crew.own_seat().role is :crew and a.rigs.get(name) == b.rigs.get(name)
-  proved require every hole: Text { show_same_hole(a, b, hole) }
+  proved require every hole: Text { show_same_hole(crew, a, b, hole) }
   proved require a.hole_of(name) == b.hole_of(name)
   claim result
 
   if not crew.may(:see_rig(name)) { return proof_only(true) }
+  proof if a.hole_of(name) is some(held) {
+    jobs_show_only_own_costs(crew, a.holes[held], b.holes[held])
+  }
+
   first = outcome(() => view_rig(crew, a, a.dead_ends(), name))
   second = outcome(() => view_rig(crew, b, b.dead_ends(), name))
   proof_only(identical(first, second))
