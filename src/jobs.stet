@@ -50,8 +50,9 @@ pub fn priced_jobs(hole: Hole) -> List<JobView> {
   var views = List<JobView>(), depth: Meters = 0
   jobs = hole.jobs()
   for at, job in jobs {
-    invariant views.size == at and runs_down_to(views, depth)
+    // A hole's depth is the sum of its jobs' meters, so the last stretch ends there.
     invariant depth.units == jobs[..at].sum(done => done.meters.units)
+    invariant views.size == at and runs_down_to(views, depth)
     invariant every i in 0..at {
       views[i].describes(jobs[i], jobs[..i]) and views[i].has_costs_of(jobs[i])
     }

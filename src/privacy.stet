@@ -30,10 +30,6 @@ proof fn jobs_show_only_own_costs(crew: Viewer, a: Hole, b: Hole) {
   claim view_jobs(crew, a) == view_jobs(crew, b)
   claim total_cost(crew, a) == total_cost(crew, b)
 
-  prove every at in 0..a.jobs().size {
-    a.jobs()[..at].sum(job => job.meters.units) == b.jobs()[..at].sum(job => job.meters.units)
-  }
-
   prove every at in 0..a.jobs().size { view_jobs(crew, a)[at] == view_jobs(crew, b)[at] }
 }
 
