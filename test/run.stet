@@ -1,7 +1,7 @@
 // Runs the built server, with real sockets and files, on the largest board that a campaign can
 // have: 100 rigs, and 1,000 holes with the longest names and the conditions that are slowest to
 // weigh. A second campaign has one line of 1,000 holes, and strands it. A third has as many rush
-// orders to weigh as there can be.
+// orders to weigh as there can be, and a fourth has holes with as many jobs as they can have.
 import exec
 import json { Json }
 import settings
@@ -167,6 +167,26 @@ pub fn check_rushes(api: web.Client, slow_from: Int) {
   check("suggestions", count(api, path, "rushes"), 0)
 }
 
+// The first `holes` each change rigs as often as they can. Every claim and report loads the whole
+// board, so doing that to all of them is left to slow/jobs.stet.
+pub fn check_jobs(api: web.Client, holes: Int) {
+  id = fill_board(api, _ => [])
+  for hole in 0..holes {
+    for rig in 0..20 {
+      claim_hole(api, id, rig, hole)
+      body = json.object()
+        .put("hole", hole_name(hole))
+        .put("depth", 500 * (rig + 1))
+        .put("leaving", "released")
+      _ = call(api, "POST", "/campaigns/{id}/rigs/R{rig}/reports", body.finish())
+    }
+  }
+
+  reply = json.parse(promptly("a list", () => api.get("/campaigns/{id}/holes")).body)
+  jobs = reply.at("holes").items().map(hole => hole.at("jobs").items().count())
+  check("jobs", jobs.sum(), 20 * holes)
+}
+
 fn check(what: Literal, found: Int, wanted: Int) {
   if found != wanted { panic("expected {wanted} {what}, and found {found}") }
 }
@@ -217,6 +237,7 @@ fn main() {
   check("choices", count_choices(api, id), 0)
   check_stranded_line(api)
   check_rushes(api, slow_from: 1_000)
+  check_jobs(api, holes: 20)
 
   // On Windows, :term is a kill.
   stopped = exec.stop(server, :term, 10s)
