@@ -4,7 +4,8 @@ An HTTP job board for drilling rigs, whose holes depend on laboratory results th
 away. Geologists plan holes with conditions and odds. Crews ask what to do next, claim holes and
 report their depth. Results confirm or cancel work, and the manager limits how many meters may be
 gambled on undecided holes, and sees what each gamble cost. A result can be given its own date, or be
-rushed for a fee, and the service says which rush would pay.
+rushed for a fee, and the service says which rush would pay. Each hole shows who drilled it, and what
+it cost.
 
 NOTES.md has the rules that must always hold, and the smaller ones.
 
@@ -83,6 +84,13 @@ A hole *hits* if its grade is at least its `cutoff`, and otherwise *misses*. `od
 geologist's chance of a hit. `drill_if` is a list of cases, any one of which is enough, and each case
 lists holes that all have to hit or miss. So `[{"hits": ["A"], "misses": ["B"]}, {"hits": ["C"]}]`
 means "if A hits and B misses, or if C hits". A hole with no cases is certain.
+
+Wherever a hole is shown, its `jobs` have an entry for each claim that was granted on it, oldest first.
+Each gives the `rig`, `claimed_at`, the stretch drilled so far as `from_depth` and `to_depth`, and the
+`move_cost`, `drilling_cost` and `cost`, at the rig's prices on the day of the claim. The hole's
+`total_cost` is its jobs' costs and any rush fee, without standby. **A crew is shown only its own rig's
+costs.** Another rig's job comes without the three costs, and a crew's `total_cost` leaves out those
+and the rush fee.
 
 Two limits are by design:
 - **A crew's mistake can't be undone.** Nobody can lower a mistyped depth, or reopen a hole that was
@@ -178,6 +186,11 @@ A proof says nothing of a call that panics, which fails its request and saves no
 - A report frees its rig exactly when it says that the rig is leaving, or reaches the plan. The
   compiler checks that no other code takes a rig off a hole.
 - A hole's depth never passes its plan, and is the sum of what each rig drilled.
+- A hole is shown with an entry for each of its jobs, in order, and they run from 0 to its depth with
+  no gap and no overlap. Each costs its move and its meters at the job's price, to the cent. For anyone
+  who may see its rig, a gamble's job has the same costs as the manager's report gives.
+- For a manager or a geologist, `total_cost` is the costs of all the jobs and any rush fee. For a crew,
+  it's the costs of its own rig's jobs.
 - The manager's `gambles` have a line for each gamble, and nothing else. Its cost is the job's move
   and its meters at the job's price, to the cent. The open, won and lost totals are what was spent on
   gambles in undecided, certain and canceled holes, and the lines add up to them. Its `rushes` list
@@ -200,10 +213,11 @@ A proof says nothing of a call that panics, which fails its request and saves no
 - A campaign's rows can be opened only for someone who is part of it, or by the store's own checks.
 
 **Proved of what a crew sees** (mostly in src/privacy.stet): its view of a hole, or the refusal,
-depends only on the hole's status, meters, position, depth, rig and time of finishing. A status
-depends on results only by whether they hit. A crew can be given the view of its own rig alone, and
-that doesn't depend on another's prices. Its view of a campaign's terms has no `rush`. The proof
-stops at those three views, and says nothing of advice or of timing.
+depends only on the hole's status, meters, position, depth, rig and time of finishing, on each job's
+rig, time and meters, and on the prices of its own rig's jobs. So it shows no other rig's prices, and
+no sign of a rush. A status depends on results only by whether they hit. A crew can be given the view
+of its own rig alone, and that doesn't depend on another's prices. Its view of a campaign's terms has
+no `rush`. The proof stops at those three views, and says nothing of advice or of timing.
 
 **Checked on every change to the stored data,** whichever route makes it, and not proved for routes:
 - A new claim isn't for a canceled or stranded hole or over the allowance, and no rig is on two holes.
@@ -222,12 +236,13 @@ stops at those three views, and says nothing of advice or of timing.
   than 10 results, to see that no chance is overstated. Another plain model runs random changes to a
   board, and checks the order of the manager's report and which of its gambles are still drilling.
 - When a report finishes a hole, and which holes and rigs a result's reply lists. The plain model
-  checks those too.
+  checks those too, and that a hole's jobs are its granted claims, oldest first.
 - That advice and the other replies hide grades, cutoffs and other rigs' prices from a crew. Random
   boards that differ only in those get the same advice. In one scene, two servers that differ in
   those and in their rush prices, budgets and fees send a crew the same bytes on every route. Odds,
   conditions and due dates aren't hidden from advice (see NOTES.md).
-- Size and speed: test/run.stet runs three boards of 1,000 holes through the built server, one of
+- Size and speed: test/run.stet runs four boards of 1,000 holes through the built server, one of
   them a single stranded line. It requires advice, lists, claims, dates and rushes within two seconds
   each, and suggestions within ten. slow/rushes.stet times suggestions on a board with the slowest
-  conditions, which takes about 3 s. It needs an optimized build, so `stet test` doesn't run it.
+  conditions, which takes about 3 s. slow/jobs.stet times the list of a board with 20 jobs in every
+  hole, which takes under 0.1 s. Those two need an optimized build, so `stet test` doesn't run them.
