@@ -159,8 +159,8 @@ A proof says nothing of a call that panics, which fails its request and saves no
 
 **Proved of the board's own code,** for every board:
 - A condition is false exactly when no outcome of the missing results could make it true, and is met
-  only when none could make it false. A further result never undoes either, and recording a result
-  replaces an earlier one only if it's sent as a correction.
+  only when none could make it false. A further result never undoes either. Only a correction can,
+  since nothing else replaces a result.
 - A claim is granted exactly when the rig is idle, the hole is unfinished, has no rig, has claims left
   and isn't canceled or stranded, and the allowance has room. So after any claim, the meters
   committed to undecided holes are within the allowance. Planning, replanning, withdrawing and
@@ -169,26 +169,28 @@ A proof says nothing of a call that panics, which fails its request and saves no
   distance. It's marked as a gamble exactly if the hole is undecided.
 - A change of plan, a withdrawal, a report and a result are each accepted exactly when the rules in
   NOTES.md allow it. Replanning a hole never changes the outcome of a gamble on it that's won or lost.
+  It can settle an open one either way, if the hole is stranded.
 - A hole is stranded exactly when it's undecided, and each of its cases is ruled out or names a hole
   whose result isn't coming. That's one whose result is lost, or an unfinished one that's canceled,
-  has no claims left, or is stranded and has no rig. This takes a condition to name only earlier
-  holes, which is proved when it's planned or replanned.
+  has no claims left, or is stranded and has no rig. The proof assumes that a condition names only
+  earlier holes. Planning and replanning are proved to refuse any other.
 - A result can be marked as lost exactly when its hole is finished and has no grade. That changes no
   status, and so no gamble's outcome, and no committed meters. A first grade clears the mark.
 - A result is due at the date that was set, or else `lab_days` after its hole was finished. A date is
   accepted exactly when the result is at the laboratory, and the date is in range.
-- A rush is granted exactly when the result is at the laboratory, hasn't been rushed and isn't
-  expected as soon, and the terms have a rush whose budget has room. So after any rush, all fees
-  together are within the budget. The fee is the drilled depth at the price, to the cent, and the
-  result is then due `days` from now. How soon a late result is expected, and which reason a refusal
-  gives, are only tested.
+- A rush is granted exactly when the result is at the laboratory and hasn't been rushed, the terms
+  have a rush whose budget has room, and rushing would be sooner than the result is expected. Working
+  out when it's expected is only tested, and so is which reason a refusal gives.
+- After any rush, all fees together are within the budget. The fee is the drilled depth at the price,
+  to the cent. The result is then due `days` from now, which is earlier than it was unless it was late.
 - No date or rush changes a hole's status, the committed meters or any job, and so any gamble.
-- A report frees its rig exactly when it says that the rig is leaving, or reaches the plan. The
-  compiler checks that no other code takes a rig off a hole.
+- A report frees its rig exactly when it says that the rig is leaving, or reaches the plan. That
+  nothing else frees a rig, such as withdrawing or canceling its hole, is only tested.
 - A hole's depth never passes its plan, and is the sum of what each rig drilled.
-- A hole is shown with an entry for each of its jobs, in order, and they run from 0 to its depth with
-  no gap and no overlap. Each costs its move and its meters at the job's price, to the cent. For anyone
-  who may see its rig, a gamble's job has the same costs as the manager's report gives.
+- The jobs that a hole shows run from 0 to its depth, with no gap and no overlap. Each costs its move
+  and its meters at the job's price, to the cent. For anyone who may see its rig, a gamble's job has
+  the same costs as the manager's report gives. That they're the granted claims, oldest first, and so
+  which rig is shown for which stretch, is only tested.
 - For a manager or a geologist, `total_cost` is the costs of all the jobs and any rush fee. For a crew,
   it's the costs of its own rig's jobs.
 - The manager's `gambles` have a line for each gamble, and nothing else. Its cost is the job's move
@@ -201,8 +203,9 @@ A proof says nothing of a call that panics, which fails its request and saves no
 - The recommended choice has a chance above 0, and no other such choice has a lower expected cost.
   Working out the chances and the costs is only tested.
 - A suggested order would be granted, and placed at that moment it costs its `fee` and makes `then`
-  the recommendation. Its `saving` is as described above and is over 0, and the largest is first.
-  That no order that would pay is left out, and the order of ties, are only tested.
+  the recommendation. Its `saving` is over 0, and the largest is first. A saving is the fall in
+  advice's estimate, less the fee, so it doesn't promise that the rig gets work sooner. That each
+  weighed order that would pay is listed, and the order of ties, are only tested.
 
 **Proved of every route,** taking the store's word for how its tables work:
 - No hole, drilled meter or job is removed, and a job keeps its rig, prices and chance. Once a hole
@@ -212,12 +215,16 @@ A proof says nothing of a call that panics, which fails its request and saves no
   none of another campaign's.
 - A campaign's rows can be opened only for someone who is part of it, or by the store's own checks.
 
-**Proved of what a crew sees** (mostly in src/privacy.stet): its view of a hole, or the refusal,
-depends only on the hole's status, meters, position, depth, rig and time of finishing, on each job's
-rig, time and meters, and on the prices of its own rig's jobs. So it shows no other rig's prices, and
-no sign of a rush. A status depends on results only by whether they hit. A crew can be given the view
-of its own rig alone, and that doesn't depend on another's prices. Its view of a campaign's terms has
-no `rush`. The proof stops at those three views, and says nothing of advice or of timing.
+**Proved of what a crew sees** (mostly in src/privacy.stet):
+- A hole shows a crew no other rig's prices, and no sign of a rush. What it's shown depends only on
+  the hole's status, meters, position, depth, rig and time of finishing, on each job's rig, time and
+  meters, and on the prices of its own rig's jobs.
+- A hole's status tells nothing of a grade or a cutoff, beyond whether a hole hit.
+- A crew can look up only its own rig, and what it's shown doesn't depend on another rig's prices.
+- A crew is shown a campaign's terms without `rush`.
+
+These proofs say nothing of advice, or of how long a reply takes. A crew can tell from its advice when
+a result is due, and so that it was rushed.
 
 **Checked on every change to the stored data,** whichever route makes it, and not proved for routes:
 - A new claim isn't for a canceled or stranded hole or over the allowance, and no rig is on two holes.
@@ -236,7 +243,7 @@ no `rush`. The proof stops at those three views, and says nothing of advice or o
   than 10 results, to see that no chance is overstated. Another plain model runs random changes to a
   board, and checks the order of the manager's report and which of its gambles are still drilling.
 - When a report finishes a hole, and which holes and rigs a result's reply lists. The plain model
-  checks those too, and that a hole's jobs are its granted claims, oldest first.
+  checks those too.
 - That advice and the other replies hide grades, cutoffs and other rigs' prices from a crew. Random
   boards that differ only in those get the same advice. In one scene, two servers that differ in
   those and in their rush prices, budgets and fees send a crew the same bytes on every route. Odds,
