@@ -601,6 +601,87 @@ test "a rig may carry on in a stranded hole, which strands others once it leaves
   })
 }
 
+// The allowance is 1,000 m, and R1 has just finished each of these holes, where the rigs stand.
+fn team_that_finished(holes: [Str]) -> Team {
+  team = new_team("ann")
+  team.allow("1000")
+  expect team.change_rush(rush_terms).status() == 200
+  for hole in holes {
+    expect team.plan(hole, 100, 0).status() == 201
+    team.drill("R1", hole)
+  }
+
+  team
+}
+
+fn if_hits(hole: Str) -> Text { `[{"hits":["NAME"]}]`.replace("NAME", hole) }
+
+// B is drilled if A hits, C (800 m) if B hits, and D if C hits.
+fn team_with_a_line() -> Team {
+  team = team_that_finished(["A"])
+  for (hole, meters, source) in [("B", 100, "A"), ("C", 800, "B"), ("D", 100, "C")] {
+    expect team.plan(hole, meters, 0, if_hits(source)).status() == 201
+  }
+
+  team
+}
+
+// The holes that a crew sees marked as stranded. The geologist has to see the same ones.
+fn Team.stranded_for_crew(self) -> List<Text> {
+  list = @crew.get("{@at}/holes")
+  names = List
+    .filled_by(list.int_at("holes.size"), at => at)
+    .filter(at => list.json_at("holes.{at}.is_stranded") == "true")
+    .map(at => list.text_at("holes.{at}.name"))
+  expect names == @stranded()
+  names
+}
+
+// Each list in a result's effects that isn't empty.
+fn effects_in(reply: Reply) -> List<Text> {
+  ["confirmed", "canceled", "reopened", "rigs_to_stop", "stranded", "rigs_on_stranded"]
+    .filter(list => reply.json_at("effects.{list}") != "[]")
+    .map(list => "{list} {reply.json_at("effects.{list}")}")
+}
+
+test "everyone is told when a result strands a hole that has a rig on it" with scenarios {
+  with_server(() => {
+    team = team_with_a_line()
+    expect team.claim_hole("R1", "C").status() == 201
+    expect team.report("R1", "C", 100).status() == 200
+    expect effects_in(team.record("A", miss))
+      == [`canceled ["B"]`, `stranded ["C"]`, `rigs_on_stranded ["R1"]`]
+
+    told = team.report("R1", "C", 120)
+    expect told.text_at("status") == "undecided" and told.json_at("is_stranded") == "true"
+    rig = team.crew.get("{team.at}/rigs/R1")
+    expect rig.text_at("hole.status") == "undecided" and rig.json_at("hole.is_stranded") == "true"
+
+    ledger = team.manager.get("{team.at}/gambles")
+    expect ledger.text_at("gambles.0.outcome") == "open"
+    expect ledger.json_at("gambles.0.chance_percent") == "25.00"
+    expect ledger.json_at("gambles.0.is_stranded") == "true"
+
+    expect effects_in(team.record("A", miss)).is_empty()
+    expect team.report("R1", "C", 120, "released").status() == 200
+    expect team.stranded_for_crew() == ["C", "D"]
+  })
+}
+
+test "a result's reply lists only the stranded holes that weren't so before" with scenarios {
+  with_server(() => {
+    team = team_with_a_line()
+    expect team.lose_result("A").status() == 200
+    expect team.stranded_for_crew() == ["B", "C", "D"]
+    expect effects_in(team.record("A", miss)) == [`canceled ["B"]`]
+
+    expect effects_in(team.record("A", `{"grade":1,"is_correction":true}`)) == [`confirmed ["B"]`]
+    expect team.stranded_for_crew().is_empty()
+    expect effects_in(team.record("A", `{"grade":0.2,"is_correction":true}`))
+      == [`canceled ["B"]`, `stranded ["C","D"]`]
+  })
+}
+
 test "a finished gamble that awaits a lost result can be withdrawn" with scenarios {
   with_server(() => {
     team = team_stepping_out()
