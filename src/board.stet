@@ -638,13 +638,30 @@ pub data Effects is Json {
   canceled: List<Text> = [],
   reopened: List<Text> = [],
   rigs_to_stop: List<Text> = [],
+  stranded: List<Text> = [],
+  rigs_on_stranded: List<Text> = [],
 }
 
-pub fn Board.effects_since(self, earlier: Assays) -> Effects {
+spec fn Board.is_newly_stranded(self, name: Str, earlier: Board) -> Bool {
+  hole = @holes.get(name) else return false
+  was = earlier.holes.get(name) else return false
+  @is_stranded(hole) and not earlier.is_stranded(was)
+}
+
+pub fn Board.effects_since(self, earlier: Board) -> Effects {
+  // No hole is stranded, and no rig left on one, without being named.
+  claim every name: Text {
+    result.stranded.has(name) == @is_newly_stranded(name, earlier)
+  }
+
+  claim every rig: Text {
+    result.rigs_on_stranded.has(rig) == any name in result.stranded { @holes[name].job?.rig == rig }
+  }
+
   var effects = Effects {}
   for name, hole in @holes {
     status = status_of(hole, @assays)
-    if status == status_of(hole, earlier) { continue }
+    if status == status_of(hole, earlier.assays) { continue }
     match status {
       :certain => effects.confirmed.push(name)
       :undecided => effects.reopened.push(name)

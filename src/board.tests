@@ -252,11 +252,14 @@ fn Model.rush(edit self, number: Int) -> Refusal? {
 fn Model.effects_since(self, earlier: Model) -> Effects {
   changed = [0, 1, 2, 3].filter(number => @status(number) != earlier.status(number))
   canceled = changed.filter(number => @status(number) is :canceled)
+  stranded = [0, 1, 2, 3].filter(number => @is_stranded(number) and not earlier.is_stranded(number))
   Effects {
     confirmed: names_of(changed.filter(number => @status(number) is :certain)),
     canceled: names_of(canceled),
     reopened: names_of(changed.filter(number => @status(number) is :undecided)),
     rigs_to_stop: canceled.filter_map(number => @holes[number].rig).map(rig => "R{rig}"),
+    stranded: names_of(stranded),
+    rigs_on_stranded: stranded.filter_map(number => @holes[number].rig).map(rig => "R{rig}"),
   }
 }
 
@@ -355,7 +358,7 @@ fn take_step(edit board: Board, edit model: Model, step: Step) {
       take_step(edit board, edit model, :report(rig, model.holes[hole].depth / 25, :released))
     }
     :record(hole, lab, is_correction) => {
-      (earlier, earlier_model) = (copy board.assays, copy model)
+      (earlier, earlier_model) = (copy board, copy model)
       accepted =
         is_accepted(() => board.record_result("H{hole}", grade_of(lab), is_correction, now))
       expect accepted == model.record(hole, lab, is_correction)
@@ -428,6 +431,8 @@ fn expect_same_report(board: Board, model: Model) {
   bills = model.bills.filter(bill => bill.is_gamble)
   expect ledger.gambles.map(it => (it.hole, it.rig, it.meters, it.move_cost, it.cost))
     == bills.map(it => ("H{it.hole}", "R{it.rig}", Meters(it.meters), Money(it.move), it.cost()))
+
+  expect ledger.gambles.map(it => it.is_stranded) == bills.map(it => model.is_stranded(it.hole))
 
   drilling = ledger.gambles.filter(gamble => gamble.is_drilling).map(gamble => gamble.rig)
   for rig in 1..=2 {
@@ -507,6 +512,24 @@ test "rush orders agree with the plain model" (terms: ModelRush, rounds: List<(H
 
   for (hole, step) in rounds { steps += [Step.rush(hole), step] }
   run_campaign([[[Need.nothing; 3]; 2]; 4], steps)
+}
+
+// Few random campaigns have a result that strands a gamble. In these, H0 is at the laboratory, and
+// both rigs try to claim a hole before its result comes.
+test "results that strand gambles agree with the plain model" (
+  needs: [[[Need; 3]; 2]; 4],
+  claimed: (HoleNumber, HoleNumber),
+  rounds: List<(Step, Lab)>,
+) {
+  var steps: List<Step> = [
+    :allow(5),
+    :drill_through(1, 0),
+    :claim_hole(1, claimed.0),
+    :claim_hole(2, claimed.1),
+  ]
+
+  for (step, lab) in rounds { steps += [step, Step.record(0, lab, true)] }
+  run_campaign(needs, steps)
 }
 
 // At 0.9 ms past the hour, a change's time is still the hour.

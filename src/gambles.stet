@@ -20,6 +20,7 @@ pub data Gamble {
   claimed_at: Moment,
   chance_percent: Percentage,  // As it stood when the hole was claimed.
   outcome: Outcome,
+  is_stranded: Bool = false,
   is_drilling: Bool,  // If so, there may be meters still to report.
   meters: Meters,
   move_cost: Money,
@@ -155,6 +156,7 @@ pub fn ledger(board: Board) -> Ledger {
   claim every gamble in result.gambles {
     board.holes.get(gamble.hole) is some(hole)
       and gamble.outcome == outcome_of(status_of(hole, board.assays))
+      and gamble.is_stranded == board.is_stranded(hole)
       and any job in hole.jobs() { gamble.describes(job) }
   }
 

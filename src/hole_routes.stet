@@ -27,6 +27,7 @@ pub fn add_routes(edit router: http.Router<Text>) {
 pub data HoleView is Json {
   name: Text,
   status: Status,
+  is_stranded: Bool = false,
   meters: Meters,
   position: Position,
   depth: Meters,
@@ -53,7 +54,11 @@ pub data Geology {
 pub data ResultView { grade: Grade, is_hit: Bool, arrived_at: Moment }
 
 pub fn view_hole(viewer: Viewer, board: Board, dead_ends: DeadEnds, name: Str) -> HoleView {
+  proved require identical(dead_ends, board.dead_ends())
   claim if succeeds and result.geology is not none { viewer.may(:see_geology) }
+
+  // Whoever is shown a hole is shown whether it's stranded.
+  claim if succeeds { result.is_stranded == board.is_stranded(board.holes[name]) }
   claim if succeeds { runs_down_to(result.jobs, result.depth) }
   claim if succeeds {
     result.jobs == view_jobs(viewer, board.holes[name])
@@ -163,7 +168,7 @@ fn record_result(
 ) -> Response {
   database.write(request, caller, (state, tx) => {
     viewer = access.admit(state, caller, campaign, :record_result)
-    earlier = viewer.board(state).assays
+    earlier = viewer.board(state)
     board = viewer.change_board(edit state, board => {
       board.record_result(hole, new.grade, new.is_correction, tx.now)
     })

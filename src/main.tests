@@ -461,7 +461,9 @@ test "two misses cancel the third hole, and its rig reports that it's leaving" w
     expect team.claim_hole("R1", "C").status() == 201
     expect team.record("A", miss).status() == 200
     effects = team.record("B", miss).json_at("effects")
-    expect effects == `{"confirmed":[],"canceled":["C"],"reopened":[],"rigs_to_stop":["R1"]}`
+    expect effects
+      == `{"confirmed":[],"canceled":["C"],"reopened":[],"rigs_to_stop":["R1"],`
+        + `"stranded":[],"rigs_on_stranded":[]}`
     expect team.crew.get("{team.at}/rigs/R1").text_at("hole.status") == "canceled"
 
     expect team.report("R1", "C", 35, "released").json_at("depth") == "35.00"

@@ -37,7 +37,7 @@ fn find_rig(board: Board, name: Str) -> Rig {
 }
 
 pub fn view_rig(viewer: Viewer, board: Board, dead_ends: DeadEnds, name: Str) -> RigView {
-  proved require viewer.may(:see_rig(name))
+  proved require viewer.may(:see_rig(name)), identical(dead_ends, board.dead_ends())
 
   hole = if board.hole_of(name) is some(held) {
     some(view_hole(viewer, board, dead_ends, held))
