@@ -30,6 +30,8 @@
 16. A crew never sees the terms' `rush`, or any fee.
 17. A hole's jobs run from 0 to its depth, with no gap and no overlap.
 18. A gamble's job shows the same costs as the manager's report gives for it.
+19. Whoever is shown a hole is shown whether it's stranded, and a result's reply names each hole
+    that it strands.
 
 ## Other rules
 - A hole is confirmed once every result in one of its cases has arrived. So "if A hits or A misses"

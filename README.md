@@ -69,7 +69,7 @@ name a role, ask the person whether it's theirs.
 | `GET /holes`, `GET /holes/HOLE` | everyone | Shows the board. `?status=` picks `certain`, `undecided` or `canceled` holes |
 | `POST /holes`, `PATCH /holes/HOLE` | geologists | Plans or replans a hole |
 | `POST /holes/HOLE/withdraw` | geologists | Cancels a hole for good |
-| `PUT /holes/HOLE/result` | geologists | Records a `grade`, and says which holes that confirmed or canceled. `"is_correction": true` replaces an earlier one |
+| `PUT /holes/HOLE/result` | geologists | Records a `grade`, and gives its `effects` (see below). `"is_correction": true` replaces an earlier one |
 | `POST /holes/HOLE/result/lost` | geologists | Marks a finished hole's result as one that won't come, which can strand others. Its `geology` shows `is_result_lost` until a grade is recorded |
 | `PUT /holes/HOLE/result/due` | geologists | Sets or changes the time when a finished hole's result is due, as `due_at`. Its `geology` shows that until the result is recorded or lost. Until it's set, it follows `lab_days` |
 | `POST /holes/HOLE/result/rush` | geologists | Makes the result due the terms' `rush.days` from now, for a fee within their `budget`. Its `geology` shows the `rush_fee` from then on |
@@ -84,6 +84,15 @@ A hole *hits* if its grade is at least its `cutoff`, and otherwise *misses*. `od
 geologist's chance of a hit. `drill_if` is a list of cases, any one of which is enough, and each case
 lists holes that all have to hit or miss. So `[{"hits": ["A"], "misses": ["B"]}, {"hits": ["C"]}]`
 means "if A hits and B misses, or if C hits". A hole with no cases is certain.
+
+A hole is *stranded* if it's undecided, and can't be confirmed without a result that isn't coming.
+Wherever a hole is shown, it has `is_stranded` beside its `status`, for crews too. So does each gamble
+in the manager's report.
+
+A result's `effects` list the holes that it `confirmed`, `canceled` and `reopened`, and those that are
+`stranded` now and weren't before, each in order of name. `rigs_to_stop` are the rigs on the canceled
+ones, and `rigs_on_stranded` those on the newly stranded ones, in the order of their holes. A rig may
+carry on in a stranded hole.
 
 Wherever a hole is shown, its `jobs` have an entry for each claim that was granted on it, oldest first.
 Each gives the `rig`, `claimed_at`, the stretch drilled so far as `from_depth` and `to_depth`, and the
@@ -174,6 +183,8 @@ A proof says nothing of a call that panics, which fails its request and saves no
   whose result isn't coming. That's one whose result is lost, or an unfinished one that's canceled,
   has no claims left, or is stranded and has no rig. The proof assumes that a condition names only
   earlier holes. Planning and replanning are proved to refuse any other.
+- A hole shows whether it's stranded, whoever it's shown to, and so does each gamble in the manager's
+  report. A result's `effects` list just the holes that it stranded, and the rigs on them.
 - A result can be marked as lost exactly when its hole is finished and has no grade. That changes no
   status, and so no gamble's outcome, and no committed meters. A first grade clears the mark.
 - A result is due at the date that was set, or else `lab_days` after its hole was finished. A date is
@@ -217,9 +228,9 @@ A proof says nothing of a call that panics, which fails its request and saves no
 
 **Proved of what a crew sees** (mostly in src/privacy.stet):
 - A hole shows a crew no other rig's prices, and no sign of a rush. What it's shown depends only on
-  the hole's status, meters, position, depth, rig and time of finishing, on each job's rig, time and
-  meters, and on the prices of its own rig's jobs.
-- A hole's status tells nothing of a grade or a cutoff, beyond whether a hole hit.
+  the hole's status, stranding, meters, position, depth, rig and time of finishing, on each job's rig,
+  time and meters, and on the prices of its own rig's jobs.
+- A hole's status and its stranding tell nothing of a grade or a cutoff, beyond whether a hole hit.
 - A crew can look up only its own rig, and what it's shown doesn't depend on another rig's prices.
 - A crew is shown a campaign's terms without `rush`.
 
@@ -242,8 +253,8 @@ a result is due, and so that it was rushed.
   adds. Random campaigns are compared with a model that plays out every outcome, also with less room
   than 10 results, to see that no chance is overstated. Another plain model runs random changes to a
   board, and checks the order of the manager's report and which of its gambles are still drilling.
-- When a report finishes a hole, and which holes and rigs a result's reply lists. The plain model
-  checks those too.
+- When a report finishes a hole, the other lists in a result's reply, and the order of each list. The
+  plain model checks those too.
 - That advice and the other replies hide grades, cutoffs and other rigs' prices from a crew. Random
   boards that differ only in those get the same advice. In one scene, two servers that differ in
   those and in their rush prices, budgets and fees send a crew the same bytes on every route. Odds,

@@ -1,7 +1,7 @@
 // A campaign's job board, and the rules for changing it. Nothing here reads a clock or a disk.
 import json { Json }
 import ./campaign { RushTerms, Terms }
-import ./condition { Assay, Assays, Case, DeadEnds, comes_true }
+import ./condition { Assay, Assays, Case, DeadEnds, comes_true, has_hit }
 import ./forecast { forecast }
 import ./hole { Hole, Job, Plan, RushOrder, time_to_result }
 import ./refusal { Refusal }
@@ -192,6 +192,46 @@ pub fn Board.is_stranded(self, hole: Hole) -> Bool {
   claim result == @is_cut_off(hole, @dead_ends())
 
   @is_stranded_by(hole, @dead_ends())
+}
+
+// Planning keeps this true, since a hole's number is its place in that order.
+pub spec fn Board.is_in_order(self) -> Bool {
+  every _, hole in @holes {
+    hole.number >= 0 and @names_earlier_holes(hole.plan.drill_if, hole.number)
+  }
+}
+
+// Stranding depends on which holes hit or missed, and not on by how much.
+pub proof fn Board.strands_alike(
+  self,
+  other: Board,
+  name: Str,
+  ends: DeadEnds,
+  other_ends: DeadEnds,
+) {
+  require identical(@holes, other.holes) and @is_in_order() and @holes.has(name)
+  require every hole: Text { has_hit(@assays, hole) == has_hit(other.assays, hole) }
+  require every hole: Text {
+    @is_judged_right(hole, ends) and other.is_judged_right(hole, other_ends)
+  }
+
+  claim @is_cut_off(@holes[name], ends) == other.is_cut_off(@holes[name], other_ends)
+  claim ends.has(name) == other_ends.has(name)
+  decreases @holes[name].number
+
+  hole = @holes[name]
+  condition.ignores_grades(hole.plan.drill_if, @assays, other.assays)
+  prove every source in condition.named_holes(hole.plan.drill_if) {
+    ends.has(source) == other_ends.has(source)
+  } by {
+    @strands_alike(other, source, ends, other_ends)
+  }
+
+  prove every case in hole.plan.drill_if {
+    @could_meet(case, ends) == other.could_meet(case, other_ends)
+  }
+
+  prove @is_judged_right(name, ends) and other.is_judged_right(name, other_ends)
 }
 
 // Once a hole has been claimed, the allowance and the manager's report rest on its plan. So a lost
@@ -633,6 +673,7 @@ pub fn Board.rush(edit self, name: Str, now: Moment) {
 }
 
 // The holes whose status a result changed, by their new status, and the rigs on the canceled ones.
+// Then the holes that it stranded, and the rigs on those, which may carry on.
 pub data Effects is Json {
   confirmed: List<Text> = [],
   canceled: List<Text> = [],
@@ -658,8 +699,15 @@ pub fn Board.effects_since(self, earlier: Board) -> Effects {
     result.rigs_on_stranded.has(rig) == any name in result.stranded { @holes[name].job?.rig == rig }
   }
 
+  (dead_ends, earlier_ends) = (@dead_ends(), earlier.dead_ends())
   var effects = Effects {}
   for name, hole in @holes {
+    if @is_stranded_by(hole, dead_ends)
+        and not earlier.is_stranded_by(earlier.holes[name], earlier_ends) {
+      effects.stranded.push(name)
+      if hole.job is some(job) { effects.rigs_on_stranded.push(job.rig) }
+    }
+
     status = status_of(hole, @assays)
     if status == status_of(hole, earlier.assays) { continue }
     match status {

@@ -365,8 +365,14 @@ fn take_step(edit board: Board, edit model: Model, step: Step) {
       expect board.effects_since(earlier) == model.effects_since(earlier_model)
     }
     :lose_result(hole) => {
-      before = gambles.ledger(board)
+      var before = gambles.ledger(board)
       expect is_accepted(() => board.lose_result("H{hole}")) == model.lose_result(hole)
+
+      // All that it may change in the report is which gambles are stranded.
+      for edit gamble in before.gambles {
+        gamble.is_stranded = model.is_stranded(board.holes[gamble.hole].number)
+      }
+
       expect gambles.ledger(board) == before
     }
     :set_due(hole, ahead) => {

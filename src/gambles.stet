@@ -20,7 +20,7 @@ pub data Gamble {
   claimed_at: Moment,
   chance_percent: Percentage,  // As it stood when the hole was claimed.
   outcome: Outcome,
-  is_stranded: Bool = false,
+  is_stranded: Bool,
   is_drilling: Bool,  // If so, there may be meters still to report.
   meters: Meters,
   move_cost: Money,
@@ -77,10 +77,11 @@ spec fn listed(gambles: [Gamble], outcome: Outcome) -> Int {
   gambles.sum(gamble => if gamble.outcome == outcome { gamble.cost.units } else { 0 })
 }
 
-fn gambles_on(name: Str, hole: Hole, outcome: Outcome) -> List<Gamble> {
+fn gambles_on(name: Str, hole: Hole, outcome: Outcome, is_stranded: Bool) -> List<Gamble> {
   claim every gamble in result {
     gamble.hole == name
       and gamble.outcome == outcome
+      and gamble.is_stranded == is_stranded
       and any job in hole.jobs() { gamble.describes(job) }
   }
 
@@ -105,6 +106,7 @@ fn gambles_on(name: Str, hole: Hole, outcome: Outcome) -> List<Gamble> {
       claimed_at: job.claimed_at,
       chance_percent,
       outcome,
+      is_stranded,
       is_drilling: at == hole.past_jobs.size,
       meters: job.meters,
       move_cost: job.move_cost,
@@ -156,7 +158,6 @@ pub fn ledger(board: Board) -> Ledger {
   claim every gamble in result.gambles {
     board.holes.get(gamble.hole) is some(hole)
       and gamble.outcome == outcome_of(status_of(hole, board.assays))
-      and gamble.is_stranded == board.is_stranded(hole)
       and any job in hole.jobs() { gamble.describes(job) }
   }
 
@@ -167,10 +168,16 @@ pub fn ledger(board: Board) -> Ledger {
     }
   }
 
+  // The manager is shown each gamble that's stranded.
+  claim every gamble in result.gambles {
+    board.holes.get(gamble.hole) is some(hole) and gamble.is_stranded == board.is_stranded(hole)
+  }
+
   claim result.rushes == rushes_on(board) and result.rush_fees.units == rush_cents(board.holes)
   claim result.allowance_meters == board.terms.allowance_meters
   claim result.meters_at_risk.units == committed_to_undecided(board.holes, board.assays)
 
+  dead_ends = board.dead_ends()
   var gambles = List<Gamble>()
   for name, hole in board.holes {
     // What's listed and what's still to come make up all that was spent.
@@ -180,7 +187,8 @@ pub fn ledger(board: Board) -> Ledger {
         == spent(board.holes.values(), board.assays, status)
     }
 
-    gambles += gambles_on(name, hole, outcome_of(status_of(hole, board.assays)))
+    outcome = outcome_of(status_of(hole, board.assays))
+    gambles += gambles_on(name, hole, outcome, board.is_stranded_by(hole, dead_ends))
   }
 
   gambles.sort_by(gamble => gamble.claimed_at)

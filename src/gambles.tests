@@ -26,6 +26,7 @@ test "a lost gamble costs its move and every meter, including those reported aft
       claimed_at: on_day(6),
       chance_percent: 75,
       outcome: :lost,
+      is_stranded: false,
       is_drilling: false,
       meters: 60,
       move_cost: 600,

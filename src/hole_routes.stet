@@ -27,7 +27,7 @@ pub fn add_routes(edit router: http.Router<Text>) {
 pub data HoleView is Json {
   name: Text,
   status: Status,
-  is_stranded: Bool = false,
+  is_stranded: Bool,
   meters: Meters,
   position: Position,
   depth: Meters,
@@ -67,12 +67,13 @@ pub fn view_hole(viewer: Viewer, board: Board, dead_ends: DeadEnds, name: Str) -
 
   hole = board.holes.get(name) else fail Refusal.no_such_hole.to_error()
   Plan { meters, position, cutoff, odds_percent, drill_if } = hole.plan
+  is_stranded = board.is_stranded_by(hole, dead_ends)
   geology = Geology {
     cutoff,
     odds_percent,
     drill_if,
     awaiting: condition.awaited_holes(drill_if, board.assays),
-    is_stranded: board.is_stranded_by(hole, dead_ends),
+    is_stranded,
     is_withdrawn: hole.is_withdrawn,
     is_result_lost: hole.is_result_lost,
     due_at: some(board.due_at(name)) catch _ { none },
@@ -85,6 +86,7 @@ pub fn view_hole(viewer: Viewer, board: Board, dead_ends: DeadEnds, name: Str) -
   HoleView {
     name,
     status: status_of(hole, board.assays),
+    is_stranded,
     meters,
     position,
     depth: hole.depth,

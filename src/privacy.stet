@@ -39,6 +39,7 @@ spec fn show_same_hole(crew: Viewer, a: Board, b: Board, name: Str) -> Bool {
   first = a.holes.get(name) else return not b.holes.has(name)
   second = b.holes.get(name) else return false
   status_of(first, a.assays) == status_of(second, b.assays)
+    and a.is_stranded(first) == b.is_stranded(second)
     and first.plan.meters == second.plan.meters
     and first.plan.position == second.plan.position
     and first.depth == second.depth
@@ -94,4 +95,15 @@ pub proof fn a_status_hides_grades(hole: Hole, a: Assays, b: Assays) {
   claim status_of(hole, a) == status_of(hole, b)
 
   condition.ignores_grades(hole.plan.drill_if, a, b)
+}
+
+// Nor does it tell more that a hole is stranded.
+pub fn stranding_hides_grades(a: Board, b: Board, name: Str) -> ProofOnly<Bool> {
+  proved require identical(a.holes, b.holes) and a.is_in_order() and a.holes.has(name)
+  proved require every hole: Text { has_hit(a.assays, hole) == has_hit(b.assays, hole) }
+  claim result
+
+  (ends_of_a, ends_of_b) = (a.dead_ends(), b.dead_ends())
+  proof a.strands_alike(b, name, ends_of_a, ends_of_b)
+  proof_only(a.is_stranded(a.holes[name]) == b.is_stranded(b.holes[name]))
 }
