@@ -861,6 +861,53 @@ test "a wait for a long shot costs nearly as much as the next one" with scenario
   })
 }
 
+test "no rush is suggested that leaves the rig standing for the same result" with scenarios {
+  with_server(() => {
+    team = team_that_finished(["A"])
+    expect team.plan("B", 400, 0).status() == 201
+    expect team.claim_hole("R1", "B").status() == 201
+    expect team.report("R1", "B", 400).status() == 200
+    expect team.replan("A", `{"odds_percent":10}`).status() == 200
+    expect team.replan("B", `{"odds_percent":90}`).status() == 200
+    expect team.plan("X", 100, 0, `[{"hits":["A","B"]}]`).status() == 201
+    expect team.plan("Y", 100, 0, if_hits("B")).status() == 201
+    for allowance in ["1000", "0"] {
+      team.allow(allowance)
+      expect team.suggestions() == []
+    }
+
+    expect team.rush("A").status() == 200
+    expect team.choices() == ["wait X 9.00 39408.00", "wait Y 90.00 42000.00"]
+  })
+}
+
+test "no rush is suggested for a result that can confirm nothing" with scenarios {
+  with_server(() => {
+    team = team_that_finished(["A", "L", "B"])
+    team.allow("0")
+    expect team.plan("W", 100, 0, `[{"hits":["A","L"]},{"hits":["B"]}]`).status() == 201
+    expect team.lose_result("L").status() == 200
+    expect team.make_due("A", 60).status() == 200
+    expect team.suggestions() == ["B 4000.00 12000.00, then wait W 50.00 65000.00"]
+  })
+}
+
+test "over the allowance, no rush is suggested that couldn't free any of it" with scenarios {
+  with_server(() => {
+    team = team_that_finished(["A"])
+    team.allow("100")
+    expect team.plan("B", 100, 0, if_hits("A")).status() == 201
+    team.drill("R1", "B")
+    team.allow("50")
+    expect team.make_due("A", 60).status() == 200
+    expect team.plan("D", 100, 0, if_hits("B")).status() == 201
+    expect team.suggestions() == []
+
+    expect team.plan("E", 100, 0, if_hits("A")).status() == 201
+    expect team.suggestions() == ["A 4000.00 51000.00, then wait E 50.00 26000.00"]
+  })
+}
+
 test "waits that fail pass on to the next, until there's a certain hole" with scenarios {
   with_server(() => {
     team = team_at_the_lab()
