@@ -156,10 +156,27 @@ test "a short wait for a hole that has no chance doesn't make a gamble look chea
   expect summary(board, 0).has("wait F 42000.00")
   expect summary(board, 0).has("gamble B 39510.00")
 
-  // If F rests on A as well, the wait for B isn't its next, and it stays short.
+  // If F rests on A as well, the wait for B is still its next, since it's likelier.
   board.replan("F", plan(100, 0, [Case { hits: ["A", "E"] }]))
-  expect summary(board, 0).has("wait F 2000.00")
+  expect summary(board, 0).has("wait F 42000.00")
   expect summary(board, 0).has("gamble B 39510.00")
+}
+
+// A's result is due in 10 days, and B's in 20. Y is likelier than X only if B could hit.
+test "a wait that shares a result is the next only if it's likelier" {
+  var board = empty_board()
+  board.terms.allowance_meters = 0
+  for (name, day) in [("A", -10), ("B", 0)] {
+    board.add_hole(name, plan(100, 0))
+    drill(edit board, name, day)
+  }
+
+  board.add_hole("X", plan(100, 0, [Case { hits: ["A"] }]))
+  board.add_hole("Y", plan(100, 0, [Case { hits: ["A"] }, Case { hits: ["B"] }]))
+  board.replan("B", plan(100, 0, odds: 0))
+  expect summary(board, 0) == ["wait X 10000.00", "wait Y 15000.00"]
+  board.replan("B", plan(100, 0, odds: 1))
+  expect summary(board, 0) == ["wait X 12500.00", "wait Y 15000.00"]
 }
 
 // The end of a line of 12 rests on A, though there's no room to weigh it. Z rests on P alone.
@@ -633,7 +650,8 @@ fn plain_waits(holes: [ModelHole], setting: Setting) -> List<PlainWait> {
 fn cents_with_next(waits: [PlainWait]) -> Int {
   first = waits[0]
   for at in 1..waits.size {
-    if waits[at].chance == 0 or waits[at].rests_on.any(it => first.rests_on.has(it)) { continue }
+    shares_a_result = waits[at].rests_on.any(it => first.rests_on.has(it))
+    if waits[at].chance == 0 or (shares_a_result and waits[at].chance <= first.chance) { continue }
     exact = (10_000 - first.chance.units) * (cents_with_next(waits[at..]) - first.cents)
     (cents, rest) = (exact / 10_000, exact % 10_000)
     return first.cents + cents + Int(rest > 5_000 or (rest == 5_000 and cents % 2 == 1))
@@ -725,15 +743,26 @@ test "waits that can fail agree with the model" (sketches: [(Sketch, Link); 8], 
   expect_right_advice(holes_awaiting(sketches), setting)
 }
 
+// Whether a rush of this result is worth weighing.
+fn could_help(holes: [ModelHole], number: Int, setting: Setting) -> Bool {
+  today = results_today(holes)
+  undecided = holes.filter(hole => not hole.is_canceled(today) and not hole.is_confirmed(today))
+  brings_work = undecided.any(hole => {
+    coming = awaited_by(holes, hole)
+    hole.stage is :planned | :released | :drilling and hole.open_cases(today).any(case => {
+      case.any(need => need.hole == number)
+        and case.all(need => today[need.hole] is not none or coming.has(need.hole))
+    })
+  })
+
+  committing = undecided.filter(hole => hole.stage is not :planned)
+  is_exceeded = setting.room is :exceeded and not committing.is_empty()
+  brings_work and (not is_exceeded or committing.any(hole => awaited_by(holes, hole).has(number)))
+}
+
 // This tries every result that's at the laboratory, by giving it the date that a rush would.
 // Each hole is 1,000 m deep, so a fee is 1,000 times the price.
-test "the suggestions are just the orders that would pay" (
-  sketches: [(Sketch, Link); 8],
-  setting: Setting,
-  days: RushDays,
-  cents: u8,
-) {
-  holes = holes_awaiting(sketches)
+fn expect_right_suggestions(holes: [ModelHole], setting: Setting, days: RushDays, cents: u8) {
   var board = to_board(holes, setting), expected = List<Suggestion>()
   fee = Money.units(1_000 * Int(cents))
   board.terms.rush = RushTerms { days, price_per_meter: Money.units(cents), budget: fee }
@@ -741,6 +770,7 @@ test "the suggestions are just the orders that would pay" (
     best = recommend(advise(board, "R2", on_day(10))) else break
     due = hole.days_to_result(results_today(holes), setting.lab_days) else continue
     if hole.stage is not :finished or due <= F64(days) { continue }
+    if not could_help(holes, number, setting) { continue }
 
     var after = copy board
     after.set_due("{number}", on_day(10 + days), on_day(10))
@@ -753,6 +783,30 @@ test "the suggestions are just the orders that would pay" (
   }
 
   expect suggest(board, "R2", on_day(10)) == expected
+}
+
+test "the suggestions are just the orders that would pay" (
+  sketches: [(Sketch, Link); 8],
+  setting: Setting,
+  days: RushDays,
+  cents: u8,
+) {
+  expect_right_suggestions(holes_awaiting(sketches), setting, days, cents)
+}
+
+// One result is lost, and one gamble is finished. Rushes are free, so that any fall in the estimate
+// would pass for a saving.
+test "no rush is suggested whose result couldn't help" (
+  sketches: [(Sketch, Link); 8],
+  setting: Setting,
+  days: RushDays,
+) {
+  var holes = holes_awaiting(sketches)
+  holes[2].stage = :lost
+  holes[3] = ModelHole { ..holes[3], stage: :finished, is_withdrawn: false }
+  for room in [Room.used_up, :exceeded] {
+    expect_right_suggestions(holes, Setting { ..setting, room }, days, cents: 0)
+  }
 }
 
 test "advice doesn't depend on grades, cutoffs or other rigs' prices" (

@@ -101,7 +101,7 @@ spec fn Board.could_give(self, name: Str, is_hit: Bool, dead_ends: DeadEnds) -> 
     and if @assays.get(name) is some(assay) { (assay.grade >= assay.cutoff) == is_hit }
 }
 
-spec fn Board.could_meet(self, case: Case, dead_ends: DeadEnds) -> Bool {
+pub spec fn Board.could_meet(self, case: Case, dead_ends: DeadEnds) -> Bool {
   (every name in case.hits { @could_give(name, true, dead_ends) })
     and every name in case.misses { @could_give(name, false, dead_ends) }
 }
@@ -315,7 +315,7 @@ pub spec fn committed_to_undecided(holes: Map<Text, Hole>, assays: Assays) -> In
   holes.values().sum(hole => undecided_centimeters(hole, assays))
 }
 
-spec fn undecided_centimeters(hole: Hole, assays: Assays) -> Int {
+pub spec fn undecided_centimeters(hole: Hole, assays: Assays) -> Int {
   if hole.is_withdrawn or condition.verdict(hole.plan.drill_if, assays) is not :unknown { return 0 }
   if hole.job is none { hole.depth.units } else { hole.plan.meters.units }
 }

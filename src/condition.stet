@@ -31,7 +31,7 @@ spec fn lists(holes: [Name], name: Str) -> Bool {
   any hole in holes { hole == name }
 }
 
-spec fn Case.names(self, name: Str) -> Bool { lists(@hits, name) or lists(@misses, name) }
+pub spec fn Case.names(self, name: Str) -> Bool { lists(@hits, name) or lists(@misses, name) }
 
 pub fn named_holes(cases: [Case]) -> List<Text> {
   claim every name: Text {

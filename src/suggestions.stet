@@ -2,7 +2,7 @@
 // is advised again.
 import json { Json }
 import ./advice { Choice, advise, recommend }
-import ./board { Board, status_of }
+import ./board { Board, committed_to_undecided, status_of, undecided_centimeters }
 import ./units { Money }
 import ./condition
 
@@ -10,6 +10,30 @@ import ./condition
 const max_weighed = 50
 
 pub data Suggestion is Json { hole: Text, fee: Money, then: Choice, saving: Money }
+
+// Whether a result could help to confirm a hole that has drilling left.
+spec fn could_bring_work(name: Str, board: Board) -> Bool {
+  any _, hole in board.holes {
+    hole.finished_at is none
+      and status_of(hole, board.assays) is :undecided
+      and any case in hole.plan.drill_if { case.names(name) and board.could_meet(case, board.dead_ends()) }
+  }
+}
+
+// Whether a result could help to settle a hole that holds some of the allowance.
+spec fn could_free_meters(name: Str, board: Board) -> Bool {
+  any _, hole in board.holes {
+    undecided_centimeters(hole, board.assays) > 0
+      and condition.awaited_holes(hole.plan.drill_if, board.assays).has(name)
+  }
+}
+
+// While the allowance is exceeded, no claim is granted until some of it is freed.
+spec fn could_help(name: Str, board: Board) -> Bool {
+  could_bring_work(name, board)
+    and (committed_to_undecided(board.holes, board.assays) <= board.terms.allowance_meters.units
+      or could_free_meters(name, board))
+}
 
 // The results that an undecided, unfinished hole awaits. No other result's date bears on advice.
 fn awaited_results(board: Board) -> Set<Text> {
@@ -62,6 +86,11 @@ pub fn suggest(board: Board, rig: Str, now: Moment) -> List<Suggestion> {
   claim succeeds == board.is_idle(rig)
   claim if succeeds {
     every suggestion in result { suggestion.is_true(board, rig, now) }
+  }
+
+  // Nobody is told to pay for a result that's of no use to an idle rig.
+  claim if succeeds {
+    every suggestion in result { could_help(suggestion.hole, board) }
   }
 
   claim if succeeds {

@@ -48,6 +48,24 @@ test "past 50 awaited results, the first 50 orders that could matter are weighed
   expect summary(board) == List.filled_by(50, at => "H{50 - at} 14900.00")
 }
 
+// H52 and H51 are planned first, and are only awaited in cases that need H0's lost result too.
+test "orders whose results could confirm nothing don't count toward the 50" {
+  var board = board_awaiting(53)
+  board.lose_result("H0")
+  for n in [51, 52] { board.replan("X{n}", plan(100, 0, [Case { hits: ["H{n}", "H0"] }])) }
+  expect summary(board) == List.filled_by(50, at => "H{50 - at} 14900.00")
+}
+
+test "nor do those that couldn't free an allowance that's exceeded" {
+  var board = board_awaiting(53)
+  board.terms.allowance_meters = 100
+  board.add_hole("G", plan(100, 0, [Case { hits: ["H0"] }]))
+  drill(edit board, "G", 0)
+  expect summary(board).size == 50
+  board.terms.allowance_meters = 99.99
+  expect summary(board) == ["H0 14900.00"]
+}
+
 // C rests on B alone, until A's result is due in time to stop B's rig.
 test "an order is weighed even if no choice rests on its result yet" {
   var board = step_out(600)
