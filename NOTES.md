@@ -71,8 +71,9 @@
 - The 365 days and `no_sooner` are judged to the millisecond, which is how a change's time is kept.
 - The manager may lower the rush budget below what's spent, or remove `rush`. Earlier orders keep
   their dates and fees, which count toward any later budget, even if the result was lost.
-- A rush is suggested only if it would be granted now, advice has a recommendation both before and
-  after it, and it saves more than its fee. The largest saving is first, and ties go by planning.
+- A rush is suggested only if it would be granted now, its result could help (see README.md), advice
+  has a recommendation both before and after it, and it saves more than its fee. The largest saving
+  is first, and ties go by planning.
 - With no certain hole that the rig could claim, a wait's standby allows for the next wait, should it
   fail. What's added is rounded to the cent at each wait, as a fee is.
 - Waiting is advised only for a hole that awaits one that's being drilled or is at the laboratory.

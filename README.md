@@ -120,10 +120,10 @@ A choice's `expected_cost` is what it's expected to spend on anything other than
 | `gamble` on an undecided hole | The move. If it isn't confirmed, the meters drilled before the rig is stopped, and the move on to the nearest certain hole. If there's no certain hole, also the days that the gamble doesn't fill, of the cheapest wait that has a chance |
 
 With no certain hole, a rig whose wait fails goes on standing. So the waits are put in order of their
-own standby, with ties in order of planning. A wait's *next* is the first later one that has a chance
-and rests on none of the same results (see below), even beyond the 10 that are weighed. Its standby
-then grows by its chance of failing times the gap up to its next's standby, itself counted this way.
-Gambles use those figures.
+own standby, with ties in order of planning. A wait's *next* is the first later one that has a chance,
+and either has a higher `chance_percent` or rests on none of the same results (see below), even beyond
+the 10 that are weighed. Its standby then grows by its chance of failing times the gap up to its
+next's standby, itself counted this way. Gambles use those figures.
 
 A wait goes on even once its hole is sure to be stranded, since only a hit or a miss rules a case out.
 So if W needs hits at B and at P, and B's rig is stopped, the wait for W still lasts until P's result.
@@ -159,8 +159,13 @@ be recommended, and the `saving`: the cost of today's recommended choice, less t
 the fee. Only savings above 0 are listed, largest first. Savings don't add up, so ask again after each
 order.
 
+**A saving is an estimate,** and doesn't promise that the rig gets work sooner. For instance, a wait
+that has no next is taken to end when it fails, so learning of a miss sooner counts as a saving.
+
 **At most 50 orders are weighed.** They're the first 50, in order of planning, that would be granted
-and whose result an undecided, unfinished hole awaits. No other result's date bears on advice.
+and whose result could help:
+- An undecided, unfinished hole has to await it, in a case whose missing results could all still come.
+- While the allowance is exceeded, a hole that commits meters has to await it too, in any open case.
 
 ## What's proved, and what's tested
 
@@ -214,9 +219,9 @@ A proof says nothing of a call that panics, which fails its request and saves no
 - The recommended choice has a chance above 0, and no other such choice has a lower expected cost.
   Working out the chances and the costs is only tested.
 - A suggested order would be granted, and placed at that moment it costs its `fee` and makes `then`
-  the recommendation. Its `saving` is over 0, and the largest is first. A saving is the fall in
-  advice's estimate, less the fee, so it doesn't promise that the rig gets work sooner. That each
-  weighed order that would pay is listed, and the order of ties, are only tested.
+  the recommendation. Its result could help, in the sense given above. Its `saving` is the fall in
+  advice's estimate, less the fee, and is over 0. The largest is first. Which 50 orders are weighed,
+  that each of those that would pay is listed, and the order of ties, are only tested.
 
 **Proved of every route,** taking the store's word for how its tables work:
 - No hole, drilled meter or job is removed, and a job keeps its rig, prices and chance. Once a hole

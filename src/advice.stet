@@ -152,13 +152,15 @@ fn prospects_on(board: Board, survey: Survey) -> List<Prospect> {
 data Wait { hole: Text, number: Int, chance_percent: Percentage, costs: Costs }
 
 // With no certain hole, a rig whose wait fails goes on standing, for the next wait that has a
-// chance. One that rests on any of the same results may have failed with it, and so is passed over.
+// chance. One that rests on any of the same results may have failed with it, and so is passed over,
+// unless it's likelier: then it can't always have.
 fn allow_for_failure(edit waits: List<Wait>, rests_on: [BitSet]) {
   waits.sort_by(wait => (wait.costs.standby, wait.number))
   for at in reverse 0..waits.size {
     Wait { number, chance_percent, .. } = waits[at]
     next = waits[at + 1..].first_where(later => {
-      later.chance_percent > 0 and not rests_on[later.number].has_any(rests_on[number])
+      later.chance_percent > chance_percent
+        or (later.chance_percent > 0 and not rests_on[later.number].has_any(rests_on[number]))
     }) else continue
 
     gap = next.costs.standby - waits[at].costs.standby

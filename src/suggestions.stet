@@ -3,21 +3,24 @@
 import json { Json }
 import ./advice { Choice, advise, recommend }
 import ./board { Board, committed_to_undecided, status_of, undecided_centimeters }
+import ./condition { DeadEnds }
+import ./hole { Hole }
 import ./units { Money }
-import ./condition
 
 // Each order that's weighed takes as long as advice does.
 const max_weighed = 50
 
 pub data Suggestion is Json { hole: Text, fee: Money, then: Choice, saving: Money }
 
-// Whether a result could help to confirm a hole that has drilling left.
+// Whether a result could help to confirm this hole, and leave a rig some of it to drill.
+spec fn could_confirm(name: Str, hole: Hole, board: Board, dead_ends: DeadEnds) -> Bool {
+  hole.finished_at is none
+    and status_of(hole, board.assays) is :undecided
+    and any case in hole.plan.drill_if { case.names(name) and board.could_meet(case, dead_ends) }
+}
+
 spec fn could_bring_work(name: Str, board: Board) -> Bool {
-  any _, hole in board.holes {
-    hole.finished_at is none
-      and status_of(hole, board.assays) is :undecided
-      and any case in hole.plan.drill_if { case.names(name) and board.could_meet(case, board.dead_ends()) }
-  }
+  any _, hole in board.holes { could_confirm(name, hole, board, board.dead_ends()) }
 }
 
 // Whether a result could help to settle a hole that holds some of the allowance.
@@ -35,11 +38,40 @@ spec fn could_help(name: Str, board: Board) -> Bool {
       or could_free_meters(name, board))
 }
 
-// The results that an undecided, unfinished hole awaits. No other result's date bears on advice.
-fn awaited_results(board: Board) -> Set<Text> {
+// The results that an undecided, unfinished hole names in a case that could still be met.
+fn results_for_work(board: Board) -> Set<Text> {
+  claim every name: Text { result.has(name) == could_bring_work(name, board) }
+
+  dead_ends = board.dead_ends()
   var names = Set<Text>()
   for _, hole in board.holes {
+    invariant every key, done in board.holes {
+      every name: Text {
+        if not _rest.has(key) and could_confirm(name, done, board, dead_ends) { names.has(name) }
+      }
+    }
+
     if hole.finished_at is none and status_of(hole, board.assays) is :undecided {
+      cases = hole.plan.drill_if.filter(case => case.is_reachable(board.assays, dead_ends))
+      named = condition.named_holes(cases)
+      prove every name: Text {
+        named.has(name) == could_confirm(name, hole, board, dead_ends)
+      }
+
+      names.extend(named)
+    }
+  }
+
+  names
+}
+
+// The results that a hole which commits meters awaits.
+fn results_for_allowance(board: Board) -> Set<Text> {
+  claim every name: Text { result.has(name) == could_free_meters(name, board) }
+
+  var names = Set<Text>()
+  for _, hole in board.holes {
+    if hole.committed_meters() > 0 and status_of(hole, board.assays) is :undecided {
       names.extend(condition.awaited_holes(hole.plan.drill_if, board.assays))
     }
   }
@@ -55,8 +87,12 @@ fn would_grant(board: Board, name: Str, now: Moment) -> Bool {
 // In order of planning.
 fn orders_to_weigh(board: Board, now: Moment) -> List<Text> {
   claim every name in result { board.may_rush(name, now) }
+  claim every name in result { could_help(name, board) }
 
-  var names = awaited_results(board).keys().filter(name => would_grant(board, name, now))
+  var useful = results_for_work(board)
+  if board.spare_meters() < 0 { useful = useful.intersection(results_for_allowance(board)) }
+
+  var names = useful.keys().filter(name => would_grant(board, name, now))
   names.sort_by(name => board.holes[name].number)
   names.truncate(max_weighed)
   names

@@ -52,7 +52,10 @@ test "past 50 awaited results, the first 50 orders that could matter are weighed
 test "orders whose results could confirm nothing don't count toward the 50" {
   var board = board_awaiting(53)
   board.lose_result("H0")
-  for n in [51, 52] { board.replan("X{n}", plan(100, 0, [Case { hits: ["H{n}", "H0"] }])) }
+  for n in [51, 52] {
+    board.replan("X{n}", plan(100, 0, [Case { hits: ["H{n}", "H0"] }]))
+  }
+
   expect summary(board) == List.filled_by(50, at => "H{50 - at} 14900.00")
 }
 
