@@ -710,6 +710,39 @@ test "a finished gamble that awaits a lost result can be withdrawn" with scenari
   })
 }
 
+// Each gamble in the manager's report, as these of its fields.
+fn Team.gambles(self, fields: [Str]) -> List<Text> {
+  ledger = @manager.get("{@at}/gambles")
+  List.filled_by(ledger.int_at("gambles.size"), at => {
+    fields.map(field => ledger.json_at("gambles.{at}.{field}").replace("\"", "")).join(" ")
+  })
+}
+
+test "the manager sees that a gamble was won on another condition than it was made on"
+    with scenarios {
+  with_server(() => {
+    team = team_that_finished(["A", "P"])
+    expect team.replan("A", `{"odds_percent":10}`).status() == 200
+    expect team.plan("B", 100, 1_000, if_hits("A")).status() == 201
+    expect team.claim_hole("R1", "B").status() == 201
+    expect team.report("R1", "B", 60, "released").status() == 200
+    expect team.lose_result("A").status() == 200
+    expect team.replan("B", `{"odds_percent":70,"drill_if":[{"hits":["A"]}]}`).status() == 200
+    expect team.gambles(["is_stranded", "is_replanned"]) == ["true false"]
+
+    expect team.replan("B", `{"drill_if":[{"hits":["P"]}]}`).status() == 200
+    team.drill("R2", "B")
+    expect team.record("A", miss).status() == 200
+    expect team.record("P", hit).status() == 200
+
+    kill()
+    start([])
+    expect team.gambles(["rig", "outcome", "chance_percent", "cost", "is_replanned"])
+      == ["R1 won 10.00 6600.00 true", "R2 won 50.00 4600.00 false"]
+    expect team.manager.get("{team.at}/gambles").json_at("totals.won") == "11200.00"
+  })
+}
+
 test "a lost result strands a line until its grade turns up" with scenarios {
   with_server(() => {
     team = team_stepping_out()
