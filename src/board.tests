@@ -83,6 +83,7 @@ data Bill {
   per_meter: Int,
   from_depth: Int,
   meters: Int = 0,
+  is_replanned: Bool = false,
 }
 
 data Model {
@@ -281,6 +282,10 @@ fn Model.replan(edit self, number: Int, new: ModelPlan) -> Bool {
     if new.cases != hole.plan.cases and not @is_stranded(number) { return false }
   }
 
+  for edit bill in @bills {
+    if bill.hole == number and new.cases != hole.plan.cases { bill.is_replanned = true }
+  }
+
   @holes[number].plan = new
   true
 }
@@ -439,6 +444,7 @@ fn expect_same_report(board: Board, model: Model) {
     == bills.map(it => ("H{it.hole}", "R{it.rig}", Meters(it.meters), Money(it.move), it.cost()))
 
   expect ledger.gambles.map(it => it.is_stranded) == bills.map(it => model.is_stranded(it.hole))
+  expect ledger.gambles.map(it => it.is_replanned) == bills.map(it => it.is_replanned)
 
   drilling = ledger.gambles.filter(gamble => gamble.is_drilling).map(gamble => gamble.rig)
   for rig in 1..=2 {
@@ -536,6 +542,20 @@ test "results that strand gambles agree with the plain model" (
 
   for (step, lab) in rounds { steps += [step, Step.record(0, lab, true)] }
   run_campaign(needs, steps)
+}
+
+// H0's result is lost once H1 has been claimed. With so few conditions to choose from, H1 is often
+// stranded again, or given back one that it had.
+test "replanned gambles agree with the plain model" (rounds: List<(Need, RigNumber, Step)>) {
+  none_needed = [Need.nothing; 3]
+  if_h0_hits = [[Need.hit, :nothing, :nothing], none_needed]
+  var steps: List<Step> = [:drill_through(1, 0), :claim_hole(1, 1), :lose_result(0)]
+  for (need, rig, step) in rounds {
+    steps.push(:replan(1, :condition([[need, :nothing, :nothing], none_needed])))
+    steps += [Step.report(rig, 1, :released), Step.claim_hole(rig, 1), step]
+  }
+
+  run_campaign([if_h0_hits; 4], steps)
 }
 
 // At 0.9 ms past the hour, a change's time is still the hour.

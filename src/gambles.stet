@@ -21,7 +21,8 @@ pub data Gamble {
   chance_percent: Percentage,  // As it stood when the hole was claimed.
   outcome: Outcome,
   is_stranded: Bool,
-  is_drilling: Bool,  // If so, there may be meters still to report.
+  is_replanned: Bool,  // Whether the hole's condition has changed since the claim.
+  is_drilling: Bool,   // If so, there may be meters still to report.
   meters: Meters,
   move_cost: Money,
   drilling_cost: Money,
@@ -73,6 +74,13 @@ spec fn Gamble.describes(self, job: Job) -> Bool {
     and @cost.units == gambled_cents(job)
 }
 
+// Whether a line is for one of the hole's jobs, and says whether that one was replanned.
+spec fn Gamble.tells_of_replanning(self, hole: Hole) -> Bool {
+  any at, job in hole.jobs() {
+    @describes(job) and @is_replanned == (at < hole.replanned_jobs)
+  }
+}
+
 spec fn listed(gambles: [Gamble], outcome: Outcome) -> Int {
   gambles.sum(gamble => if gamble.outcome == outcome { gamble.cost.units } else { 0 })
 }
@@ -89,6 +97,7 @@ fn gambles_on(name: Str, hole: Hole, outcome: Outcome, is_stranded: Bool) -> Lis
     job.gamble_chance is none or any gamble in result { gamble.describes(job) }
   }
 
+  claim every gamble in result { gamble.tells_of_replanning(hole) }
   claim every other: Outcome {
     listed(result, other) == if other == outcome { gambled_on(hole) } else { 0 }
   }
@@ -107,6 +116,7 @@ fn gambles_on(name: Str, hole: Hole, outcome: Outcome, is_stranded: Bool) -> Lis
       chance_percent,
       outcome,
       is_stranded,
+      is_replanned: at < hole.replanned_jobs,
       is_drilling: at == hole.past_jobs.size,
       meters: job.meters,
       move_cost: job.move_cost,
@@ -168,9 +178,13 @@ pub fn ledger(board: Board) -> Ledger {
     }
   }
 
-  // The manager is shown each gamble that's stranded.
+  // The manager is shown each gamble that's stranded, and each whose condition has changed.
   claim every gamble in result.gambles {
     board.holes.get(gamble.hole) is some(hole) and gamble.is_stranded == board.is_stranded(hole)
+  }
+
+  claim every gamble in result.gambles {
+    board.holes.get(gamble.hole) is some(hole) and gamble.tells_of_replanning(hole)
   }
 
   claim result.rushes == rushes_on(board) and result.rush_fees.units == rush_cents(board.holes)

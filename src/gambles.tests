@@ -1,3 +1,4 @@
+import ./condition { Case }
 import ./hole { Plan }
 import ./samples { on_day, three_holes }
 
@@ -27,6 +28,7 @@ test "a lost gamble costs its move and every meter, including those reported aft
       chance_percent: 75,
       outcome: :lost,
       is_stranded: false,
+      is_replanned: false,
       is_drilling: false,
       meters: 60,
       move_cost: 600,
@@ -54,4 +56,14 @@ test "a rig that takes over pays for its own meters, and isn't gambling once the
   board.report("R1", "C", 200, none, on_day(25))
   expect ledger(board).gambles.map(gamble => gamble.meters) == [60, 40]
   expect ledger(board).totals == Totals { open: 0, won: 11_200, lost: 0 }
+}
+
+test "a gamble stays replanned, even once its first condition is back" {
+  var board = board_with_gamble()
+  first = board.holes["C"].plan
+  for name in ["A", "B"] { board.lose_result(name) }
+  for plan in [Plan { ..first, drill_if: [Case { misses: ["A"] }] }, first] {
+    board.replan("C", plan)
+    expect ledger(board).gambles[0].is_replanned
+  }
 }

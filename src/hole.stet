@@ -47,14 +47,16 @@ pub type Hole {
   pub readonly is_result_lost: Bool = false,
   pub readonly due_at: Moment? = none,  // The laboratory's own date for the result, if it gave one.
   pub readonly rush: RushOrder? = none,
+  pub readonly replanned_jobs: Int = 0,  // How many jobs it had when its condition last changed.
 }
   // Every drilled meter belongs to exactly one job.
   claim @depth.units == @past_jobs.sum(job => job.meters.units) + (@job?.meters.units else 0)
   claim @depth <= @plan.meters
+  claim 0 <= @replanned_jobs <= @past_jobs.size + if @job is none { 0 } else { 1 }
   claim every method { @keeps_work_of(old self) }
 
 // No meter, job or rush order is taken back, and a job only gains meters. From its first claim on,
-// a hole keeps its planned meters and its position.
+// a hole keeps its planned meters and its position. Another condition marks the jobs so far.
 pub spec fn Hole.keeps_work_of(self, earlier: Hole) -> Bool {
   if @depth < earlier.depth or not earlier.past_jobs.is_prefix_of(@past_jobs) { return false }
   if earlier.rush is not none and @rush != earlier.rush { return false }
@@ -63,6 +65,10 @@ pub spec fn Hole.keeps_work_of(self, earlier: Hole) -> Bool {
     job = successor else return false
     if job.meters < was.meters or job != Job { ..was, meters: job.meters } { return false }
   }
+
+  is_replanned = @plan.drill_if != earlier.plan.drill_if
+  marked = if is_replanned { earlier.jobs().size } else { earlier.replanned_jobs }
+  if @replanned_jobs != marked { return false }
 
   not earlier.was_claimed()
     or (@plan.meters == earlier.plan.meters and @plan.position == earlier.plan.position)

@@ -214,6 +214,21 @@ pub State is saved_state.Stored {
 
     tx.guard_rule("a claimed hole keeps its condition, and a result's cutoff", plans_are_kept)
 
+    replans_are_marked = holes.all_changes(before.holes, ((id, _), was, now) => {
+      reader = private_rows.read_as(id)
+      old_hole = was?.read(reader) else return true
+      hole = now?.read(reader) else return false
+      if hole.plan.drill_if == old_hole.plan.drill_if {
+        hole.replanned_jobs == old_hole.replanned_jobs
+      } else {
+        hole.replanned_jobs == old_hole.jobs().size
+      }
+    })
+
+    kept_marks =
+      tx.keeps_rule("another condition marks a hole's jobs, for good", replans_are_marked)
+    proved require kept_marks
+
     results_by_geologist = assays.all_changes(before.assays, ((id, _), _, now) => {
       now is not none and before.role(private_rows.read_as(id), user) is some(:manager | :geologist)
     })

@@ -227,9 +227,16 @@ test "only a rig's crew or a manager claims or reports for it" {
   expect who_may(state, after => after.set_hole("A", hole)) == ["manager"]
 }
 
-// Who may give the claimed hole B this plan. It's built afresh, since `Hole.replan` would refuse.
+// The claimed hole B with this plan. It's built afresh, since `Hole.replan` would refuse other
+// meters or another position.
+fn replanned(new_plan: Plan) -> Hole {
+  var hole = claimed(Hole(1, Plan { ..new_plan, drill_if: gamble.plan.drill_if }))
+  hole.replan(new_plan)
+  hole
+}
+
 fn who_may_replan(state: State, new_plan: Plan) -> List<Text> {
-  who_may(state, after => after.set_hole("B", claimed(Hole(1, new_plan))))
+  who_may(state, after => after.set_hole("B", replanned(new_plan)))
 }
 
 test "a claimed hole keeps its meters, position and condition" {
@@ -247,11 +254,11 @@ test "a claimed hole keeps its meters, position and condition" {
     == ["manager", "geologist"]
 
   // It's the same once its rig has left.
-  var left = claimed(gamble), replanned = claimed(Hole(1, changed))
+  var left = claimed(gamble), rewritten = replanned(changed)
   left.release()
-  replanned.release()
+  rewritten.release()
   state.set_hole("B", left)
-  expect who_may(state, after => after.set_hole("B", replanned)).is_empty()
+  expect who_may(state, after => after.set_hole("B", rewritten)).is_empty()
 }
 
 test "a stranded hole may have another condition, and no more meters" {
@@ -261,6 +268,14 @@ test "a stranded hole may have another condition, and no more meters" {
   state.set_hole("B", claimed(gamble))
   expect who_may_replan(state, plan) == ["manager", "geologist"]
   expect who_may_replan(state, Plan { ..plan, meters: 101 }).is_empty()
+}
+
+test "another condition has to mark the hole's jobs, and the mark stays" {
+  var state = sample(), withdrawn = Hole(0, plan)
+  withdrawn.withdraw()
+  state.set_hole("A", withdrawn)
+  state.set_hole("B", each(claimed(gamble), replanned(plan)))
+  expect who_may(state, after => after.set_hole("B", claimed(Hole(1, plan)))).is_empty()
 }
 
 test "a result is for a finished hole, and has the cutoff that the hole then keeps" {
