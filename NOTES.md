@@ -32,6 +32,7 @@
 18. A gamble's job shows the same costs as the manager's report gives for it.
 19. Whoever is shown a hole is shown whether it's stranded, and a result's reply names each hole
     that it strands.
+20. No gamble's condition changes without the manager's report showing it.
 
 ## Other rules
 - A hole is confirmed once every result in one of its cases has arrived. So "if A hits or A misses"
@@ -58,6 +59,8 @@
 - A stranded hole is left out of advice. A claim on it gets 409 `hole_stranded`, which is checked
   just before the allowance. A rig that's already on it may carry on.
 - A gamble's chance is recorded at its claim, and is never worked out again.
+- A gamble is replanned by any change to its hole's `drill_if`, even one that only reorders it, and
+  stays so if that's changed back. Other odds or cutoffs, its own hole's or another's, don't count.
 - A result is due `lab_days` after its hole is finished, by the terms as they are now, until a date
   is set or it's rushed. A late one is expected to take as long again as it's late, and at least a
   day. Chances, waits and gambles go by when it's expected.

@@ -94,6 +94,11 @@ A result's `effects` list the holes that it `confirmed`, `canceled` and `reopene
 ones, and `rigs_on_stranded` those on the newly stranded ones, in the order of their holes. A rig may
 carry on in a stranded hole.
 
+A stranded hole may be given another condition, which can turn a gamble that would have been lost into
+a won one. So a gamble's `is_replanned` is true for good once its hole's condition has changed since
+that claim. Its outcome and the totals go by the condition as it is now. A change that was stored
+before the service had this field doesn't show.
+
 Wherever a hole is shown, its `jobs` have an entry for each claim that was granted on it, oldest first.
 Each gives the `rig`, `claimed_at`, the stretch drilled so far as `from_depth` and `to_depth`, and the
 `move_cost`, `drilling_cost` and `cost`, at the rig's prices on the day of the claim. The hole's
@@ -183,7 +188,8 @@ A proof says nothing of a call that panics, which fails its request and saves no
   distance. It's marked as a gamble exactly if the hole is undecided.
 - A change of plan, a withdrawal, a report and a result are each accepted exactly when the rules in
   NOTES.md allow it. Replanning a hole never changes the outcome of a gamble on it that's won or lost.
-  It can settle an open one either way, if the hole is stranded.
+  It can settle an open one either way, if the hole is stranded. A gamble in the manager's report is
+  replanned exactly when its job is marked as below.
 - A hole is stranded exactly when it's undecided, and each of its cases is ruled out or names a hole
   whose result isn't coming. That's one whose result is lost, or an unfinished one that's canceled,
   has no claims left, or is stranded and has no rig. The proof assumes that a condition names only
@@ -227,6 +233,8 @@ A proof says nothing of a call that panics, which fails its request and saves no
 - No hole, drilled meter or job is removed, and a job keeps its rig, prices and chance. Once a hole
   has been claimed, its meters and position never change. A rush order is never changed or removed,
   so no result is paid for twice. These are also checked on every change.
+- A change to a hole's condition marks all of its jobs so far, and no later one. No mark is ever
+  removed, and nothing else makes one. This is also checked on every change.
 - A board is loaded and saved with just its campaign's holes, rigs and results, and saving it changes
   none of another campaign's.
 - A campaign's rows can be opened only for someone who is part of it, or by the store's own checks.

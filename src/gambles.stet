@@ -75,7 +75,7 @@ spec fn Gamble.describes(self, job: Job) -> Bool {
 }
 
 // Whether a line is for one of the hole's jobs, and says whether that one was replanned.
-spec fn Gamble.tells_of_replanning(self, hole: Hole) -> Bool {
+spec fn Gamble.is_a_job_of(self, hole: Hole) -> Bool {
   any at, job in hole.jobs() {
     @describes(job) and @is_replanned == (at < hole.replanned_jobs)
   }
@@ -85,19 +85,26 @@ spec fn listed(gambles: [Gamble], outcome: Outcome) -> Int {
   gambles.sum(gamble => if gamble.outcome == outcome { gamble.cost.units } else { 0 })
 }
 
+// Whether each of a hole's gambles has a line, which says whether it was replanned.
+spec fn has_lines_for(gambles: [Gamble], name: Str, hole: Hole) -> Bool {
+  every at, job in hole.jobs() {
+    job.gamble_chance is none or any gamble in gambles {
+      gamble.hole == name
+        and gamble.describes(job)
+        and gamble.is_replanned == (at < hole.replanned_jobs)
+    }
+  }
+}
+
 fn gambles_on(name: Str, hole: Hole, outcome: Outcome, is_stranded: Bool) -> List<Gamble> {
   claim every gamble in result {
     gamble.hole == name
       and gamble.outcome == outcome
       and gamble.is_stranded == is_stranded
-      and any job in hole.jobs() { gamble.describes(job) }
+      and gamble.is_a_job_of(hole)
   }
 
-  claim every job in hole.jobs() {
-    job.gamble_chance is none or any gamble in result { gamble.describes(job) }
-  }
-
-  claim every gamble in result { gamble.tells_of_replanning(hole) }
+  claim has_lines_for(result, name, hole)
   claim every other: Outcome {
     listed(result, other) == if other == outcome { gambled_on(hole) } else { 0 }
   }
@@ -168,23 +175,14 @@ pub fn ledger(board: Board) -> Ledger {
   claim every gamble in result.gambles {
     board.holes.get(gamble.hole) is some(hole)
       and gamble.outcome == outcome_of(status_of(hole, board.assays))
-      and any job in hole.jobs() { gamble.describes(job) }
+      and gamble.is_a_job_of(hole)
   }
 
-  claim every name, hole in board.holes {
-    every job in hole.jobs() {
-      job.gamble_chance is none
-        or any gamble in result.gambles { gamble.hole == name and gamble.describes(job) }
-    }
-  }
+  claim every name, hole in board.holes { has_lines_for(result.gambles, name, hole) }
 
-  // The manager is shown each gamble that's stranded, and each whose condition has changed.
+  // The manager is shown each gamble that's stranded.
   claim every gamble in result.gambles {
     board.holes.get(gamble.hole) is some(hole) and gamble.is_stranded == board.is_stranded(hole)
-  }
-
-  claim every gamble in result.gambles {
-    board.holes.get(gamble.hole) is some(hole) and gamble.tells_of_replanning(hole)
   }
 
   claim result.rushes == rushes_on(board) and result.rush_fees.units == rush_cents(board.holes)
@@ -194,6 +192,14 @@ pub fn ledger(board: Board) -> Ledger {
   dead_ends = board.dead_ends()
   var gambles = List<Gamble>()
   for name, hole in board.holes {
+    invariant every gamble in gambles {
+      board.holes.get(gamble.hole) is some(done)
+        and gamble.outcome == outcome_of(status_of(done, board.assays))
+        and gamble.is_a_job_of(done)
+    }
+
+    invariant every key, done in board.holes { _rest.has(key) or has_lines_for(gambles, key, done) }
+
     // What's listed and what's still to come make up all that was spent.
     invariant every status: Status {
       left = board.holes.values()[board.holes.size - _rest.size()..]
@@ -205,7 +211,10 @@ pub fn ledger(board: Board) -> Ledger {
     gambles += gambles_on(name, hole, outcome, board.is_stranded_by(hole, dead_ends))
   }
 
+  spec unsorted = gambles
   gambles.sort_by(gamble => gamble.claimed_at)
+  prove every gamble in unsorted { gambles.has(gamble) }
+  prove every gamble in gambles { unsorted.has(gamble) }
   Ledger {
     allowance_meters: board.terms.allowance_meters,
     meters_at_risk: board.meters_at_risk(),

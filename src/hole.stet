@@ -89,6 +89,7 @@ pub fn Hole.replan(edit self, plan: Plan) {
   proved require not @was_claimed()
     or (plan.meters == @plan.meters and plan.position == @plan.position)
 
+  if plan.drill_if != @plan.drill_if { @replanned_jobs = @jobs().size }
   @plan = plan
 }
 
