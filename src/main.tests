@@ -1099,6 +1099,40 @@ test "a hole two steps out has the same chance in advice and in the manager's re
   })
 }
 
+// R1's choice for a hole that it can't wait for, as its chance and whether that's exact.
+fn Team.chance_of(self, hole: Str) -> Text {
+  advice = @crew.get("{@at}/rigs/R1/advice")
+  at = @choices().find_where(choice => choice.contains(" {hole} ")) else panic("it isn't offered")
+  ["chance_percent", "is_chance_exact"]
+    .map(field => advice.json_at("choices.{at}.{field}"))
+    .join(" ")
+}
+
+test "a chance that's only a floor says so, in advice and for good in the report" with scenarios {
+  with_server(() => {
+    team = team_that_finished([])
+    for n in 1..=12 {
+      drill_if: Text = if n == 1 { "[]" } else { if_hits("H{n - 1}") }
+      expect team.plan("H{n}", 100, 0, drill_if).status() == 201
+      expect team.replan("H{n}", `{"odds_percent":90}`).status() == 200
+    }
+
+    expect ["H1", "H11", "H12"].map(hole => team.chance_of(hole))
+      == ["100.00 true", "34.87 true", "0.00 false"]
+    expect team.claim_hole("R2", "H12").status() == 201
+    expect team.report("R2", "H12", 0, "released").status() == 200
+    team.drill("R1", "H1")
+    expect team.record("H1", hit).status() == 200
+    expect team.chance_of("H12") == "34.87 true"
+    expect team.claim_hole("R1", "H12").status() == 201
+
+    kill()
+    start([])
+    expect team.gambles(["rig", "chance_percent", "is_chance_exact"])
+      == ["R2 0.00 false", "R1 34.87 true"]
+  })
+}
+
 test "the manager's report allows for a result that would stop another rig" with scenarios {
   with_server(() => {
     team = team_stepping_out()
