@@ -18,13 +18,20 @@ pub data Choice is Json {
   action: Action,
   hole: Text,
   chance_percent: Percentage,  // That the hole turns out to be wanted.
+  is_chance_exact: Bool,
   expected_cost: Money,
   costs: Costs,
 }
 
-fn Choice.new(action: Action, hole: Str, chance_percent: Percentage, costs: Costs) -> Choice {
+fn Choice.new(
+  action: Action,
+  hole: Str,
+  chance_percent: Percentage,
+  costs: Costs,
+  is_chance_exact: Bool,
+) -> Choice {
   expected_cost = costs.moving + costs.standby + costs.wasted_drilling
-  Choice { action, hole, chance_percent, expected_cost, costs }
+  Choice { action, hole, chance_percent, is_chance_exact, expected_cost, costs }
 }
 
 fn to_money(amount: F64) -> Money {
@@ -109,7 +116,7 @@ fn certain_choices(board: Board, rig: Rig) -> List<Choice> {
     }
 
     costs = Costs { moving: rig.move_cost(rig.position, hole.plan.position) }
-    choices.push(Choice(:drill, name, 100, costs))
+    choices.push(Choice(:drill, name, 100, costs, is_chance_exact: true))
   }
 
   choices
@@ -117,6 +124,10 @@ fn certain_choices(board: Board, rig: Rig) -> List<Choice> {
 
 // An undecided hole that needs a rig, and isn't stranded.
 data Prospect { name: Text, outlook: Forecast, fits_allowance: Bool }
+
+fn Prospect.choice(self, action: Action, costs: Costs) -> Choice {
+  Choice(action, @name, @outlook.chance_percent(), costs, @outlook.is_exact)
+}
 
 fn prospects_on(board: Board, survey: Survey) -> List<Prospect> {
   claim every prospect in result {
@@ -224,7 +235,7 @@ pub fn advise(board: Board, rig_name: Str, now: Moment) -> List<Choice> {
   waits = situation.costs_of_waits(board, survey, prospects)
   for prospect in prospects {
     costs = waits.get(prospect.name) else continue
-    choices.push(Choice(:wait, prospect.name, prospect.outlook.chance_percent(), costs))
+    choices.push(prospect.choice(:wait, costs))
   }
 
   // With a certain hole to go on to, the rig needn't stand by after a gamble.
@@ -237,7 +248,7 @@ pub fn advise(board: Board, rig_name: Str, now: Moment) -> List<Choice> {
 
     if not prospect.fits_allowance { continue }
     costs = situation.cost_of_gambling(board.holes[prospect.name], prospect.outlook, standby_ahead)
-    choices.push(Choice(:gamble, prospect.name, prospect.outlook.chance_percent(), costs))
+    choices.push(prospect.choice(:gamble, costs))
   }
 
   spec unsorted = choices

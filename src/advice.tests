@@ -11,12 +11,16 @@ fn summary(board: Board, day: Int) -> List<Text> {
     .map(choice => "{choice.action.name} {choice.hole} {choice.expected_cost}")
 }
 
+fn exact_choice(action: Action, hole: Str, chance_percent: Percentage, costs: Costs) -> Choice {
+  Choice(action, hole, chance_percent, costs, is_chance_exact: true)
+}
+
 // On day 10, C is confirmed in 10 days with a chance of 0.5, and in 15 with 0.25. Otherwise it's
 // canceled in 15, when all of it has been drilled. So a wait lasts 12.5 days, and C fills 10.
 test "with good odds and nothing else to do, a rig gambles" {
   expect advise(three_holes(50, 50), "R2", on_day(10)) == [
-    Choice(:gamble, "C", 75, Costs { moving: 600, standby: 2_500, wasted_drilling: 5_000 }),
-    Choice(:wait, "C", 75, Costs { moving: 450, standby: 12_500 }),
+    exact_choice(:gamble, "C", 75, Costs { moving: 600, standby: 2_500, wasted_drilling: 5_000 }),
+    exact_choice(:wait, "C", 75, Costs { moving: 450, standby: 12_500 }),
   ]
 }
 
@@ -85,9 +89,9 @@ test "no chance counts on a hole that has been left for the last time" {
 
 test "a gamble two steps out is wasted unless both steps hit" {
   expect advise(step_out(), "R1", on_day(0)) == [
-    Choice(:gamble, "B", 10, Costs { moving: 510, standby: 12_000, wasted_drilling: 27_000 }),
-    Choice(:gamble, "C", 9, Costs { moving: 520, standby: 12_000, wasted_drilling: 27_300 }),
-    Choice(:wait, "B", 10, Costs { moving: 51, standby: 42_000 }),
+    exact_choice(:gamble, "B", 10, Costs { moving: 510, standby: 12_000, wasted_drilling: 27_000 }),
+    exact_choice(:gamble, "C", 9, Costs { moving: 520, standby: 12_000, wasted_drilling: 27_300 }),
+    exact_choice(:wait, "B", 10, Costs { moving: 51, standby: 42_000 }),
   ]
 }
 
@@ -111,8 +115,8 @@ test "a wait only lasts for the results that the hole itself names" {
   board.add_hole("F", plan(300, 200, [Case { hits: ["E"] }, Case { hits: ["B"] }]))
   waits = advise(board, "R1", on_day(0)).filter(choice => choice.action is :wait)
   expect waits == [
-    Choice(:wait, "F", 54.5, Costs { moving: 260, standby: 22_000 }),
-    Choice(:wait, "B", 10, Costs { moving: 51, standby: 42_000 }),
+    exact_choice(:wait, "F", 54.5, Costs { moving: 260, standby: 22_000 }),
+    exact_choice(:wait, "B", 10, Costs { moving: 51, standby: 42_000 }),
   ]
 }
 
@@ -126,7 +130,7 @@ test "a wait ends once every case that names a result under way is ruled out" {
   board.add_hole("W", plan(100, 0, [Case { hits: ["A", "P"] }, Case { hits: ["X"] }]))
   board.grant_claim("R2", "P", on_day(0))
   waits = advise(board, "R1", on_day(0)).filter(choice => choice.action is :wait)
-  expect waits == [Choice(:wait, "W", 52.5, Costs { standby: 62_000 })]
+  expect waits == [exact_choice(:wait, "W", 52.5, Costs { standby: 62_000 })]
 }
 
 // Nine times in ten, A's result stops B's rig on day 21. Otherwise B's is due on day 51.
@@ -134,15 +138,15 @@ test "a hole that would be stopped lowers a chance, and is only waited for until
   var board = step_out(600)
   board.grant_claim("R2", "B", on_day(0))
   expect advise(board, "R1", on_day(0)) == [
-    Choice(:gamble, "C", 9, Costs { moving: 520, standby: 18_000, wasted_drilling: 27_300 }),
-    Choice(:wait, "C", 9, Costs { moving: 46.80, standby: 48_000 }),
+    exact_choice(:gamble, "C", 9, Costs { moving: 520, standby: 18_000, wasted_drilling: 27_300 }),
+    exact_choice(:wait, "C", 9, Costs { moving: 46.80, standby: 48_000 }),
   ]
 
   // Now it would finish on day 20.
   board.report("R2", "B", 200, none, on_day(0))
   expect advise(board, "R1", on_day(0)) == [
-    Choice(:gamble, "C", 90, Costs { moving: 520, standby: 52_000, wasted_drilling: 3_000 }),
-    Choice(:wait, "C", 90, Costs { moving: 468, standby: 82_000 }),
+    exact_choice(:gamble, "C", 90, Costs { moving: 520, standby: 52_000, wasted_drilling: 3_000 }),
+    exact_choice(:wait, "C", 90, Costs { moving: 468, standby: 82_000 }),
   ]
 }
 
@@ -685,7 +689,7 @@ fn expect_right_advice(holes: [ModelHole], setting: Setting) {
 
     hole = holes[board.holes[choice.hole].number]
     expected = expected_of(holes, hole, setting)
-    expect is_near(choice.chance_percent, 100 * expected.confirmed)
+    expect is_near(choice.chance_percent, 100 * expected.confirmed) and choice.is_chance_exact
 
     there = setting.move(setting.km, hole.km)
     match choice.action {
@@ -843,6 +847,7 @@ test "a chance is exact up to 10 missing results, and never overstated" (
     percent = 100 * expected_of(holes[..number], holes[number], Setting {}).confirmed
     expect F64(choice.chance_percent) <= percent + rounding
     expect number > 10 or F64(choice.chance_percent) >= percent - rounding
+    expect choice.is_chance_exact == (number <= 10)
   }
 }
 
@@ -864,10 +869,17 @@ test "no chance is overstated when there's no room for a result that could stop 
   for _, hole in board.holes {
     if status_of(hole, board.assays) is not :undecided { continue }
     percent = 100 * expected_of(holes[..hole.number], holes[hole.number], setting).confirmed
+    awaited = Set.of(awaited_by(holes, holes[hole.number]))
+    rests_on = Set.of(rested_on(holes, awaited.keys(), setting))
     for limit in 0..=hole.number {
-      found = Survey(board, board.dead_ends(), on_day(10)).forecast(hole, limit).chance_percent()
+      outlook = Survey(board, board.dead_ends(), on_day(10)).forecast(hole, limit)
+      found = outlook.chance_percent()
       expect F64(found) <= percent + rounding
       expect limit < hole.number or is_near(found, percent)
+
+      // A chance that's called exact is exact. There's always room for what the hole itself awaits.
+      expect not outlook.is_exact or is_near(found, percent)
+      expect outlook.is_exact == (rests_on.size <= max(limit, awaited.size))
     }
   }
 }

@@ -407,6 +407,11 @@ pub fn Board.grant_claim(edit self, rig_name: Str, hole_name: Str, now: Moment) 
       and @rigs.get(rig_name) == Rig { ..hired, position: claimed.plan.position }
   }
 
+  // No chance is recorded without saying whether it's exact.
+  claim if succeeds and @holes[hole_name].job is some(job) {
+    (job.is_chance_exact is none) == (job.gamble_chance is none)
+  }
+
   claim every other: Text {
     other == rig_name or @rigs.get(other) == (old @rigs).get(other)
   }

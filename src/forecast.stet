@@ -20,7 +20,11 @@ pub data Ending {
   is_dated: Bool = true,  // False if it takes a result that isn't under way.
 }
 
-pub data Forecast { endings: List<Ending>, is_under_way: Bool }
+pub data Forecast {
+  endings: List<Ending>,
+  is_under_way: Bool,
+  is_exact: Bool = true,  // If not, there wasn't room for every result, and its chance is a floor.
+}
 
 // The average of `value` over the endings, each weighted by its chance.
 pub fn Forecast.expected(self, value: fn(Ending) -> F64) -> F64 {

@@ -99,7 +99,7 @@ test "a result that's due just as a rig would finish stops it, whatever the deci
 }
 
 // D needs B and `others` more results, which are sure to hit. A's would stop B.
-fn chance_among(others: Int) -> Percentage {
+fn chance_among(others: Int) -> (Percentage, Bool) {
   var board = step_out(600), hits: List<Name> = ["B"]
   for n in 0..others {
     board.add_hole("H{n}", plan(100, 0, odds: 100))
@@ -108,11 +108,12 @@ fn chance_among(others: Int) -> Percentage {
 
   board.add_hole("D", plan(100, 0, [Case { hits }]))
   board.grant_claim("R2", "B", on_day(0))
-  chance_of(board, "D")
+  outlook = forecast(board, board.dead_ends(), board.holes["D"], on_day(0))
+  (outlook.chance_percent(), outlook.is_exact)
 }
 
 test "a result that could stop a rig counts toward the 10, and isn't ignored beyond them" {
-  expect chance_among(8) == 9 and chance_among(9) == 0
+  expect chance_among(8) == (9, true) and chance_among(9) == (0, false)
 }
 
 test "a line of holes is exact for ten steps, and never overstated after that" {

@@ -19,6 +19,7 @@ pub data Gamble {
   rig: Text,
   claimed_at: Moment,
   chance_percent: Percentage,  // As it stood when the hole was claimed.
+  is_chance_exact: Bool?,
   outcome: Outcome,
   is_stranded: Bool,
   is_replanned: Bool,  // Whether the hole's condition has changed since the claim.
@@ -68,6 +69,7 @@ spec fn Gamble.describes(self, job: Job) -> Bool {
   @rig == job.rig
     and @claimed_at == job.claimed_at
     and @chance_percent == job.gamble_chance
+    and @is_chance_exact == job.is_chance_exact
     and @meters == job.meters
     and @move_cost == job.move_cost
     and @drilling_cost.units == drilling_cents(job)
@@ -121,6 +123,7 @@ fn gambles_on(name: Str, hole: Hole, outcome: Outcome, is_stranded: Bool) -> Lis
       rig: job.rig,
       claimed_at: job.claimed_at,
       chance_percent,
+      is_chance_exact: job.is_chance_exact,
       outcome,
       is_stranded,
       is_replanned: at < hole.replanned_jobs,

@@ -26,6 +26,7 @@ test "a lost gamble costs its move and every meter, including those reported aft
       rig: "R1",
       claimed_at: on_day(6),
       chance_percent: 75,
+      is_chance_exact: true,
       outcome: :lost,
       is_stranded: false,
       is_replanned: false,
@@ -66,4 +67,19 @@ test "a gamble stays replanned, even once its first condition is back" {
     board.replan("C", plan)
     expect ledger(board).gambles[0].is_replanned
   }
+}
+
+// A stored row that lacks a field is read with its default, as this hole and this job are built.
+test "a gamble that was stored earlier doesn't say whether its chance is exact" {
+  var board = three_holes(50, 50)
+  board.holes["C"].start(Job {
+    rig: "R1",
+    claimed_at: on_day(6),
+    price_per_meter: 100,
+    move_cost: 600,
+    gamble_chance: 75,
+  })
+
+  report = json.encode(ledger(board))
+  expect report.contains(`"is_replanned":false`) and not report.contains("is_chance_exact")
 }

@@ -23,6 +23,7 @@ pub data Job {
   move_cost: Money,
   gamble_chance: Percentage? = none,  // If the hole was undecided, its chance of being confirmed.
   meters: Depth = 0,                  // What this rig has drilled here.
+  is_chance_exact: Bool? = none,      // A gamble that was stored by an early release has none.
 }
 
 pub fn Job.drilling_cost(self) -> Money {

@@ -309,6 +309,7 @@ test "a job keeps its rig, its prices and its chance, even as it ends" {
       Job { ..job, price_per_meter: 1 },
       Job { ..job, move_cost: 1 },
       Job { ..job, gamble_chance: 50 },
+      Job { ..job, is_chance_exact: true },
     )
   )
 
