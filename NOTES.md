@@ -33,6 +33,7 @@
 19. Whoever is shown a hole is shown whether it's stranded, and a result's reply names each hole
     that it strands.
 20. No gamble's condition changes without the manager's report showing it.
+21. A chance that's called exact is exact, to its two decimal places.
 
 ## Other rules
 - A hole is confirmed once every result in one of its cases has arrived. So "if A hits or A misses"
@@ -58,7 +59,7 @@
   rig. So stranding passes down a line of any length, and lifts down it when the cause goes.
 - A stranded hole is left out of advice. A claim on it gets 409 `hole_stranded`, which is checked
   just before the allowance. A rig that's already on it may carry on.
-- A gamble's chance is recorded at its claim, and is never worked out again.
+- A gamble's chance is recorded at its claim, with whether it's exact, and is never worked out again.
 - A gamble is replanned by any change to its hole's `drill_if`, even one that only reorders it, and
   stays so if that's changed back. Other odds or cutoffs, its own hole's or another's, don't count.
 - A result is due `lab_days` after its hole is finished, by the terms as they are now, until a date

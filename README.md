@@ -153,6 +153,10 @@ count. If there are more, the nearest 10 are weighed. The others are taken to co
 stop any rig that they could. The chance may then be too low, but never too high. In a plain line of
 step-outs, it's 0 from the twelfth hole on, until the drilling comes nearer.
 
+Each choice's `is_chance_exact` is false exactly when its chance rests on more than 10, and so is only
+a floor. A claim records that, and its gamble shows it. A gamble that was stored before the service
+had this field leaves it out.
+
 This is an estimate. It looks one hole ahead, for one rig, and takes the holes' odds as independent.
 A crew may claim another hole than the one that's recommended.
 
@@ -185,7 +189,8 @@ A proof says nothing of a call that panics, which fails its request and saves no
   committed to undecided holes are within the allowance. Planning, replanning, withdrawing and
   reporting never add to those meters. A corrected result can.
 - A claim records the rig's price and its move, which is its fee and its price for the straight
-  distance. It's marked as a gamble exactly if the hole is undecided.
+  distance. It's marked as a gamble exactly if the hole is undecided, and then says whether its
+  chance is exact. That it says so rightly is only tested.
 - A change of plan, a withdrawal, a report and a result are each accepted exactly when the rules in
   NOTES.md allow it. Replanning a hole never changes the outcome of a gamble on it that's won or lost.
   It can settle an open one either way, if the hole is stranded. A gamble in the manager's report is
@@ -264,8 +269,9 @@ a result is due, and so that it was rushed.
   races, crashes and disk faults.
 - Chances, and all of the costs in advice, including which waits are offered and what a failed one
   adds. Random campaigns are compared with a model that plays out every outcome, also with less room
-  than 10 results, to see that no chance is overstated. Another plain model runs random changes to a
-  board, and checks the order of the manager's report and which of its gambles are still drilling.
+  than 10 results, to see that no chance is overstated, and that one that's called exact is. Another
+  plain model runs random changes to a board, and checks the order of the manager's report and which
+  of its gambles are still drilling.
 - When a report finishes a hole, the other lists in a result's reply, and the order of each list. The
   plain model checks those too.
 - That advice and the other replies hide grades, cutoffs and other rigs' prices from a crew. Random

@@ -429,18 +429,14 @@ pub fn Board.grant_claim(edit self, rig_name: Str, hole_name: Str, now: Moment) 
   is_stranded = @is_stranded_by(hole, dead_ends)
   if claim_refusal(hole, status, is_stranded, @spare_meters()) is some(refusal) { fail refusal }
 
-  gamble_chance = if status is :undecided {
-    some(forecast(self, dead_ends, hole, now).chance_percent())
-  } else {
-    none
-  }
-
+  outlook = if status is :undecided { some(forecast(self, dead_ends, hole, now)) } else { none }
   hole.start(Job {
     rig: rig_name,
     claimed_at: now,
     price_per_meter: rig.price_per_meter,
     move_cost: rig.move_cost(rig.position, hole.plan.position),
-    gamble_chance,
+    gamble_chance: outlook.map(it => it.chance_percent()),
+    is_chance_exact: outlook?.is_exact,
   })
 
   rig.position = hole.plan.position

@@ -23,7 +23,7 @@ pub data Ending {
 pub data Forecast {
   endings: List<Ending>,
   is_under_way: Bool,
-  is_exact: Bool = true,  // If not, there wasn't room for every result, and its chance is a floor.
+  is_exact: Bool,  // If not, there wasn't room for every result, and its chance is a floor.
 }
 
 // The average of `value` over the endings, each weighted by its chance.
@@ -309,9 +309,10 @@ fn add_endings(
 
 fn weigh(own: Lead, lead_of: fn(Int) -> Lead, limit: Int) -> Forecast {
   weighed = sources_to_weigh(own.direct, lead_of, limit)
-  var sources = List<Source>()
+  var sources = List<Source>(), is_exact = true
   for at, number in weighed {
     lead = lead_of(number)
+    if lead.behind.any(other => not weighed.has(other)) { is_exact = false }
     proviso = lead.proviso(weighed)
     sources.push(Source { bit: 1 << at, number, odds: lead.odds, days: lead.days, proviso })
   }
@@ -325,7 +326,7 @@ fn weigh(own: Lead, lead_of: fn(Int) -> Lead, limit: Int) -> Forecast {
   start = Outcome { known: Results {}, possible: Results { hits: unweighed, misses: unweighed } }
   var endings = List<Ending>()
   add_endings(edit endings, needs, sources, start, Ending {})
-  Forecast { endings, is_under_way: is_waiting(needs, sources, start.known) }
+  Forecast { endings, is_under_way: is_waiting(needs, sources, start.known), is_exact }
 }
 
 // Tests lower `limit`, so that small boards go over it.
