@@ -1050,6 +1050,22 @@ test "a rush is refused for the first reason that applies" with scenarios {
   })
 }
 
+test "only another grade is told to send is_correction, once a result has arrived" with scenarios {
+  with_server(() => {
+    team = team_that_finished(["A"])
+    expect team.record("A", hit).status() == 200
+    for refused in [team.make_due("A", 3), team.rush("A"), team.lose_result("A")] {
+      expect refused.status() == 409 and refused.text_at("error") == "has_result"
+      expect refused.text_at("message") == "That hole's result has already been recorded."
+    }
+
+    other = team.record("A", miss)
+    expect other.status() == 409 and other.text_at("error") == "has_result"
+    expect other.text_at("message")
+      == "That hole has a different result. Send is_correction to replace it."
+  })
+}
+
 test "when two orders race for one result, or for the last of the budget, one wins" with scenarios {
   with_server(() => {
     team = team_at_the_lab()
