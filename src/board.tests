@@ -332,14 +332,36 @@ table grade_of(lab: Lab) -> Grade {
   :exactly_2    => 2
 }
 
-fn is_accepted(change: fn() fails Refusal) -> Bool {
-  change() catch _ { return false }
-  true
+fn asks_for_correction(refusal: Refusal) -> Bool { "{refusal.message}".contains("is_correction") }
+
+// Only a grade can be sent as a correction, so no other change may be told to be one.
+fn refusal_of(change: fn() fails Refusal) -> Refusal? {
+  change() catch refusal {
+    expect not asks_for_correction(refusal)
+    return refusal
+  }
+
+  none
 }
 
-fn refusal_of(change: fn() fails Refusal) -> Refusal? {
-  change() catch refusal { return refusal }
-  none
+fn is_accepted(change: fn() fails Refusal) -> Bool { refusal_of(change) is none }
+
+// A grade is told to be a correction just when it would then be accepted.
+fn is_recorded(
+  edit board: Board,
+  name: Str,
+  grade: Grade,
+  is_correction: Bool,
+  now: Moment,
+) -> Bool {
+  board.record_result(name, grade, is_correction, now) catch refusal {
+    var trial = copy board
+    expect asks_for_correction(refusal)
+      == is_accepted(() => trial.record_result(name, grade, true, now))
+    return false
+  }
+
+  true
 }
 
 fn take_step(edit board: Board, edit model: Model, step: Step) {
@@ -364,8 +386,7 @@ fn take_step(edit board: Board, edit model: Model, step: Step) {
     }
     :record(hole, lab, is_correction) => {
       (earlier, earlier_model) = (copy board, copy model)
-      accepted =
-        is_accepted(() => board.record_result("H{hole}", grade_of(lab), is_correction, now))
+      accepted = is_recorded(edit board, "H{hole}", grade_of(lab), is_correction, now)
       expect accepted == model.record(hole, lab, is_correction)
       expect board.effects_since(earlier) == model.effects_since(earlier_model)
     }
