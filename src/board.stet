@@ -506,7 +506,7 @@ pub fn Board.record_result(edit self, name: Str, grade: Grade, is_correction: Bo
   if hole.finished_at is none { fail Refusal.not_finished }
   if @assays.get(name) is some(earlier) {
     if earlier.grade == grade { return }
-    if not is_correction { fail Refusal.has_result }
+    if not is_correction { fail Refusal.other_grade }
   }
 
   @assays[name] = Assay { grade, cutoff: hole.plan.cutoff, arrived_at: now }

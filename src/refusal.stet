@@ -1,4 +1,5 @@
-// Why the board turns a request down. A case's name is the `error` that the client gets.
+// Why the board turns a request down. A case's name is the `error` that the client gets, except
+// that `other_grade` is a `has_result` with a message of its own.
 import error
 
 pub table Refusal | status: u16 | message: Literal {
@@ -20,7 +21,8 @@ pub table Refusal | status: u16 | message: Literal {
   too_deep        | 409         | "That's deeper than the hole was planned."
   no_core         | 409         | "A hole can't be finished before anything is drilled."
   not_finished    | 409         | "A hole has to be finished before it can have a result."
-  has_result      | 409         | "That hole has a different result. Send is_correction to replace it."
+  has_result      | 409         | "That hole's result has already been recorded."
+  other_grade     | 409         | "That hole has a different result. Send is_correction to replace it."
   result_lost     | 409         | "That hole's result is marked as lost."
   bad_date        | 400         | "A result is due from its hole's finishing to 365 days from now."
   already_rushed  | 409         | "That hole's result has already been rushed."
@@ -30,4 +32,7 @@ pub table Refusal | status: u16 | message: Literal {
   plan_fixed      | 409         | "That part of the plan can't change now that the hole has been claimed."
 }
 
-pub fn Refusal.to_error(self) -> error.Error { error.new(@status, "{@message}", code: "{self}") }
+pub fn Refusal.to_error(self) -> error.Error {
+  code = if self is :other_grade { Refusal.has_result } else { self }
+  error.new(@status, "{@message}", code: "{code}")
+}
