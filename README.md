@@ -279,7 +279,8 @@ a result is due, and so that it was rushed.
   those and in their rush prices, budgets and fees send a crew the same bytes on every route. Odds,
   conditions and due dates aren't hidden from advice (see NOTES.md).
 - Size and speed: test/run.stet runs four boards of 1,000 holes through the built server, one of
-  them a single stranded line. It requires advice, lists, claims, dates and rushes within two seconds
-  each, and suggestions within ten. slow/rushes.stet times suggestions on a board with the slowest
-  conditions, which takes about 3 s. slow/jobs.stet times the list of a board with 20 jobs in every
-  hole, which takes under 0.1 s. Those two need an optimized build, so `stet test` doesn't run them.
+  them a single stranded line. It requires advice, lists, claims, dates, rushes and a result that
+  strands the line within two seconds each, and suggestions within ten. slow/rushes.stet times
+  suggestions on a board with the slowest conditions, which takes about 3 s. slow/jobs.stet times the
+  list of a board with 20 jobs in every hole, which takes under 0.1 s. Those two need an optimized
+  build, so `stet test` doesn't run them.

@@ -96,7 +96,7 @@ fn fill_board(api: web.Client, condition: fn(Int) -> List<Case>) -> Text {
   id
 }
 
-// Advice, a list and a claim each have to take under two seconds.
+// Advice, a list, a claim and a result each have to take under two seconds.
 fn promptly<T, E>(what: Literal, ask: fn() -> T fails E) -> T { within_time(2s, what, ask) }
 
 fn within_time<T, E>(limit: Duration, what: Literal, ask: fn() -> T fails E) -> T {
@@ -137,6 +137,14 @@ fn check_stranded_line(api: web.Client) {
   check("stranded holes", count_stranded(api, id), 0)
   check("choices", count_choices(api, id), 999)
   claim_hole(api, id, 0, 999)
+
+  // A miss cancels the 10 holes that name the first, and strands all the rest.
+  result: Url = "/campaigns/{id}/holes/{hole_name(0)}/result"
+  recorded =
+    promptly("a result", () => call(api, "PUT", result, `{"grade":0,"is_correction":true}`))
+  check("newly stranded holes", recorded.at("effects").at("stranded").items().count(), 989)
+  check("rigs on them", recorded.at("effects").at("rigs_on_stranded").items().count(), 1)
+  check("gambles", count(api, "/campaigns/{id}/gambles", "gambles"), 1)
 }
 
 // Each order that's weighed takes as long as advice. `stet test` runs this on a development build,
@@ -155,6 +163,11 @@ pub fn check_rushes(api: web.Client, slow_from: Int) {
   path: Url = "/campaigns/{id}/rigs/R0/rushes"
   suggested = json.parse(within_time(10s, "suggesting rushes", () => api.get(path)).body)
   check("suggestions", suggested.at("rushes").items().count(), 50)
+
+  // No hole that commits meters awaits any of those results.
+  _ = call(api, "PATCH", "/campaigns/{id}", `{"allowance_meters":0}`)
+  check("suggestions", count(api, path, "rushes"), 0)
+  _ = call(api, "PATCH", "/campaigns/{id}", `{"allowance_meters":10000000}`)
 
   due = json.object().put("due_at", Clock.now() + 24h * 365).finish()
   for hole in 10..70 {
