@@ -1,11 +1,12 @@
 # Notes
 
 ## Open questions
-- **Should a crew see all that a hole cost?** The ticket on `jobs` and `total_cost` gives both to
-  crews. But a job's costs give away its rig's prices (rule 8), and the total gives away those and
-  the rush fee (rule 16). The ticket names neither rule, so both are kept. A crew sees another rig's
-  job without its three costs, and its `total_cost` counts only its own rig's jobs. That total isn't
-  left out instead, since its absence would tell a crew that a result was rushed.
+- **Should a new cutoff on an awaited hole mark a gamble as replanned?** Until A's result is recorded,
+  a geologist can lower A's cutoff, and so win a gamble on "if A hits" that would have been lost. The
+  gamble's own condition is the same, so the manager's report shows nothing.
+- **Should other replies name the holes that they strand?** Only a recorded result has `effects`.
+  Marking a result as lost, or withdrawing a hole, can also strand one that has a rig on it. That
+  shows only on the hole, its rig and its gamble.
 
 ## Rules that must always hold
 1. A missing result is unknown, never a failure. No hole is canceled or confirmed by a result that
@@ -87,7 +88,8 @@
 - Wherever a hole is shown, it has a job for each claim that was granted on it, oldest first, even if
   nothing was drilled or the hole was canceled. Every job is priced as a gamble is, and is rounded to
   the cent by itself. `total_cost` is the jobs' costs and any rush fee, without standby.
-- A crew sees the costs of the rig that it's seated on now, whoever worked that rig at the time.
+- A crew sees only the costs of the rig that it's seated on now. That includes its past jobs, whoever
+  worked the rig at the time.
 - A move costs the rig's fee and its price for the straight distance, and takes no time. Staying on
   the same spot is free.
 - Crews aren't shown holes' odds or conditions, but can work much of them out. The advice on a hole

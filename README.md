@@ -106,13 +106,19 @@ Each gives the `rig`, `claimed_at`, the stretch drilled so far as `from_depth` a
 costs.** Another rig's job comes without the three costs, and a crew's `total_cost` leaves out those
 and the rush fee.
 
-Two limits are by design:
+These limits are by design:
 - **A crew's mistake can't be undone.** Nobody can lower a mistyped depth, or reopen a hole that was
   finished by mistake. A hole that's released for the 20th time can never be finished or have a
   result, however deep it is, and can still show as certain.
 - **The service is for a company's own network.** Anyone who can reach it can sign up, take a
   colleague's name or email address first, put someone in a campaign as a manager who then can't
   leave, or store about 600 MB for each account.
+- **An `idempotency-key` lasts a day.** A write that's repeated after that counts as a new one.
+- **A password can't be changed or reset,** so a campaign should have two managers.
+- **A rig that stops reporting never counts as late.** Advice goes on expecting it to drill what's
+  left at its usual speed, from now.
+- **Lowering `lab_days` can make results late,** since it moves each date that wasn't set or rushed. A
+  late result is expected to take as long again, so waits can then cost more.
 
 ## How the choices are weighed
 
@@ -249,6 +255,7 @@ A proof says nothing of a call that panics, which fails its request and saves no
   the hole's status, stranding, meters, position, depth, rig and time of finishing, on each job's rig,
   time and meters, and on the prices of its own rig's jobs.
 - A hole's status and its stranding tell nothing of a grade or a cutoff, beyond whether a hole hit.
+  For stranding, the proof again assumes that a condition names only earlier holes.
 - A crew can look up only its own rig, and what it's shown doesn't depend on another rig's prices.
 - A crew is shown a campaign's terms without `rush`.
 
