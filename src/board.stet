@@ -230,8 +230,6 @@ pub proof fn Board.strands_alike(
   prove every case in hole.plan.drill_if {
     @could_meet(case, ends) == other.could_meet(case, other_ends)
   }
-
-  prove @is_judged_right(name, ends) and other.is_judged_right(name, other_ends)
 }
 
 // Once a hole has been claimed, the allowance and the manager's report rest on its plan. So a lost

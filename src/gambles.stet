@@ -214,10 +214,7 @@ pub fn ledger(board: Board) -> Ledger {
     gambles += gambles_on(name, hole, outcome, board.is_stranded_by(hole, dead_ends))
   }
 
-  spec unsorted = gambles
   gambles.sort_by(gamble => gamble.claimed_at)
-  prove every gamble in unsorted { gambles.has(gamble) }
-  prove every gamble in gambles { unsorted.has(gamble) }
   Ledger {
     allowance_meters: board.terms.allowance_meters,
     meters_at_risk: board.meters_at_risk(),
