@@ -131,6 +131,12 @@ pub fn State.save_board(edit self, reader: Reader, before: Board, after: Board) 
         == if _rest.has(other) { before.holes.get(other) } else { after.holes.get(other) }
     }
 
+    // A row that has changed is one of the board's holes.
+    invariant every key: (Text, Text) {
+      @holes.row(key) == (old @holes).row(key)
+        or (key.0 == id and after.holes.has(key.1) and not _rest.has(key.1))
+    }
+
     if before.holes.get(name) != hole { @holes.put((id, name), Private(id, hole)) }
   }
 
