@@ -206,7 +206,8 @@ A proof says nothing of a call that panics, which fails its request and saves no
   has no claims left, or is stranded and has no rig. The proof assumes that a condition names only
   earlier holes. Planning and replanning are proved to refuse any other.
 - A hole shows whether it's stranded, whoever it's shown to, and so does each gamble in the manager's
-  report. A result's `effects` list just the holes that it stranded, and the rigs on them.
+  report. A result's `effects` list just the holes that it stranded, and the rigs on them. That the
+  route compares with the board from just before the result is only tested.
 - A result can be marked as lost exactly when its hole is finished and has no grade. That changes no
   status, and so no gamble's outcome, and no committed meters. A first grade clears the mark.
 - A result is due at the date that was set, or else `lab_days` after its hole was finished. A date is
