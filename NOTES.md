@@ -1,13 +1,5 @@
 # Notes
 
-## Open questions
-- **Should a new cutoff on an awaited hole mark a gamble as replanned?** Until A's result is recorded,
-  a geologist can lower A's cutoff, and so win a gamble on "if A hits" that would have been lost. The
-  gamble's own condition is the same, so the manager's report shows nothing.
-- **Should other replies name the holes that they strand?** Only a recorded result has `effects`.
-  Marking a result as lost, or withdrawing a hole, can also strand one that has a rig on it. That
-  shows only on the hole, its rig and its gamble.
-
 ## Rules that must always hold
 1. A missing result is unknown, never a failure. No hole is canceled or confirmed by a result that
    hasn't arrived, however late it is, or by odds.

@@ -119,6 +119,10 @@ These limits are by design:
   left at its usual speed, from now.
 - **Lowering `lab_days` can make results late,** since it moves each date that wasn't set or rushed. A
   late result is expected to take as long again, so waits can then cost more.
+- **A new cutoff can decide a gamble.** Changing an awaited hole's cutoff before its result is
+  recorded doesn't mark the gamble as replanned.
+- **Only a recorded result's reply has `effects`.** Losing a result or withdrawing a hole can strand
+  others without naming them.
 
 ## How the choices are weighed
 
