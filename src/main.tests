@@ -8,163 +8,13 @@ import server/scenarios {
   Reply, TestClient, anonymous, as_user, day, kill, move_clock, start, wait,
 }
 import server/two_worlds
+import ./scenes/team {
+  Team, choice_at, effects_in, hit, if_hits, join, miss, new_rig, new_team, rush_terms, sign_up,
+  team_at_the_lab, team_awaiting_results, team_stepping_out, team_that_finished, team_with_a_line,
+  team_with_a_long_shot, team_with_two_contracts, terms,
+}
 
 fn with_server(scene: fn()) { scenarios.run(main, scene) }
-
-fn sign_up(name: Str) -> TestClient {
-  as_user(name).with_login(anonymous().post("/join", "name={name}&password={name}+password", :form))
-}
-
-const terms = `{"title":"North Ridge","allowance_meters":300,"lab_days":21}`
-
-const new_rig = `{"name":"NAME","position":{"east":0,"north":0},"meters_per_day":20,`
-  + `"price_per_meter":100,"standby_per_day":2000,"move_fee":500,"move_per_km":100}`
-
-// A campaign with two rigs, one person in each role, and a second crew. `at` is its path.
-data Team {
-  at: Text,
-  manager: TestClient,
-  geologist: TestClient,
-  crew: TestClient,
-  other_crew: TestClient,
-}
-
-fn join(manager: TestClient, at: Str, name: Str, seat: Str) -> TestClient {
-  client = sign_up(name)
-  expect manager.put("{at}/people/{name}", seat).status() == 200
-  client
-}
-
-fn new_team(name: Str) -> Team {
-  manager = sign_up(name)
-  at = "/campaigns/" + manager.post("/campaigns", terms.replace("North", name)).text_at("id")
-  for rig in ["R1", "R2"] {
-    expect manager.post("{at}/rigs", new_rig.replace("NAME", rig)).status() == 201
-  }
-
-  Team {
-    at,
-    manager,
-    geologist: join(manager, at, "{name}-geologist", `{"role":"geologist"}`),
-    crew: join(manager, at, "{name}-crew", `{"role":"crew","rig":"R1"}`),
-    other_crew: join(manager, at, "{name}-other", `{"role":"crew","rig":"R2"}`),
-  }
-}
-
-// Plans a hole on a line that runs east. Its cutoff is 1, and its odds are even.
-fn Team.plan(self, name: Str, meters: Int, east: Int, drill_if: Str = "[]") -> Reply {
-  position = `"position":{"north":0,"east":` + "{east}\}"
-  rest = `"cutoff":1,"odds_percent":50,"drill_if":` + drill_if
-  @geologist.post("{@at}/holes", "\{\"name\":\"{name}\",\"meters\":{meters},{position},{rest}\}")
-}
-
-// The brief's example: C is drilled only if A or B finds enough metal.
-fn Team.plan_three_holes(self) {
-  expect @plan("A", 100, 0).status() == 201
-  expect @plan("B", 100, 1_000).status() == 201
-  expect @plan("C", 200, 2_000, `[{"hits":["A"]},{"hits":["B"]}]`).status() == 201
-}
-
-// Sends a request for a rig, as its crew.
-fn Team.as_rig(self, rig: Str, route: Str, body: Str) -> Reply {
-  crew = if rig == "R1" { @crew } else { @other_crew }
-  crew.post("{@at}/rigs/{rig}/{route}", body)
-}
-
-fn Team.claim_hole(self, rig: Str, hole: Str) -> Reply {
-  @as_rig(rig, "claims", json.object().put("hole", hole).finish())
-}
-
-fn Team.report(self, rig: Str, hole: Str, depth: Int, leaving: Str? = none) -> Reply {
-  @as_rig(
-    rig,
-    "reports",
-    json.object().put("hole", hole).put("depth", depth).put("leaving", leaving).finish(),
-  )
-}
-
-// Drills a whole hole of 100 m.
-fn Team.drill(self, rig: Str, hole: Str) {
-  expect @claim_hole(rig, hole).status() == 201
-  expect @report(rig, hole, 100).status() == 200
-}
-
-const hit = `{"grade":1}`
-const miss = `{"grade":0.2}`
-
-fn Team.record(self, hole: Str, body: Str) -> Reply {
-  @geologist.put("{@at}/holes/{hole}/result", body)
-}
-
-fn Team.lose_result(self, hole: Str) -> Reply {
-  @geologist.post("{@at}/holes/{hole}/result/lost", "")
-}
-
-fn Team.replan(self, hole: Str, body: Str) -> Reply { @geologist.patch("{@at}/holes/{hole}", body) }
-
-fn Team.withdraw(self, hole: Str) -> Reply { @geologist.post("{@at}/holes/{hole}/withdraw", "") }
-
-fn Team.status(self, hole: Str) -> Text { @crew.get("{@at}/holes/{hole}").text_at("status") }
-
-// A and B are at the laboratory, R1 is at A and R2 is at B.
-fn team_awaiting_results() -> Team {
-  team = new_team("ann")
-  team.plan_three_holes()
-  team.drill("R1", "A")
-  team.drill("R2", "B")
-  team
-}
-
-fn Team.allow(self, meters: Str) {
-  expect @manager.patch(@at, `{"allowance_meters":M}`.replace("M", meters)).status() == 200
-}
-
-fn Team.at_risk(self) -> Text { @manager.get("{@at}/holes").json_at("meters_at_risk") }
-
-// The undecided holes that the geologist sees marked as stranded.
-fn Team.stranded(self) -> List<Text> {
-  list = @geologist.get("{@at}/holes?status=undecided")
-  List
-    .filled_by(list.int_at("holes.size"), at => at)
-    .filter(at => list.json_at("holes.{at}.geology.is_stranded") == "true")
-    .map(at => list.text_at("holes.{at}.name"))
-}
-
-// A choice's action, its hole, its chance and its expected cost.
-fn choice_at(reply: Reply, path: Str) -> Text {
-  words = ["action", "hole"].map(field => reply.text_at("{path}.{field}"))
-  figures = ["chance_percent", "expected_cost"].map(field => reply.json_at("{path}.{field}"))
-  "{words[0]} {words[1]} {figures[0]} {figures[1]}"
-}
-
-// R1's choices.
-fn Team.choices(self) -> List<Text> {
-  advice = @crew.get("{@at}/rigs/R1/advice")
-  List.filled_by(advice.int_at("choices.size"), at => choice_at(advice, "choices.{at}"))
-}
-
-// The rushes that are suggested for R1, each as its hole, its fee, its saving and its `then`.
-fn Team.suggestions(self) -> List<Text> {
-  list = @geologist.get("{@at}/rigs/R1/rushes")
-  List.filled_by(list.int_at("rushes.size"), at => {
-    (hole, then) = (list.text_at("rushes.{at}.hole"), choice_at(list, "rushes.{at}.then"))
-    figures = ["fee", "saving"].map(field => list.json_at("rushes.{at}.{field}"))
-    "{hole} {figures[0]} {figures[1]}, then {then}"
-  })
-}
-
-// R1 has just finished A (10%). B (90%) is drilled if A hits, and C (50%) if B hits.
-fn team_stepping_out() -> Team {
-  team = new_team("ann")
-  team.allow("1000")
-  expect team.plan("A", 100, 0).status() == 201
-  expect team.plan("B", 600, 100, `[{"hits":["A"]}]`).status() == 201
-  expect team.plan("C", 300, 200, `[{"hits":["B"]}]`).status() == 201
-  expect team.replan("A", `{"odds_percent":10}`).status() == 200
-  expect team.replan("B", `{"odds_percent":90}`).status() == 200
-  team.drill("R1", "A")
-  team
-}
 
 test "a member can start 100 campaigns, and a restart doesn't reset the count" with scenarios {
   with_server(() => {
@@ -199,10 +49,6 @@ test "only a manager changes the terms and the people" with scenarios {
     expect crew.get(at).status() == 404
   })
 }
-
-const rush_terms = `{"days":5,"price_per_meter":40.00,"budget":12000.00}`
-
-fn Team.change_rush(self, rush: Str) -> Reply { @manager.patch(@at, "\{\"rush\":{rush}\}") }
 
 test "the manager sets, changes and removes the terms of a rush, which no crew sees"
     with scenarios {
@@ -603,49 +449,6 @@ test "a rig may carry on in a stranded hole, which strands others once it leaves
   })
 }
 
-// The allowance is 1,000 m, and R1 has just finished each of these holes, where the rigs stand.
-fn team_that_finished(holes: [Str]) -> Team {
-  team = new_team("ann")
-  team.allow("1000")
-  expect team.change_rush(rush_terms).status() == 200
-  for hole in holes {
-    expect team.plan(hole, 100, 0).status() == 201
-    team.drill("R1", hole)
-  }
-
-  team
-}
-
-fn if_hits(hole: Str) -> Text { `[{"hits":["NAME"]}]`.replace("NAME", hole) }
-
-// B is drilled if A hits, C (800 m) if B hits, and D if C hits.
-fn team_with_a_line() -> Team {
-  team = team_that_finished(["A"])
-  for (hole, meters, source) in [("B", 100, "A"), ("C", 800, "B"), ("D", 100, "C")] {
-    expect team.plan(hole, meters, 0, if_hits(source)).status() == 201
-  }
-
-  team
-}
-
-// The holes that a crew sees marked as stranded. The geologist has to see the same ones.
-fn Team.stranded_for_crew(self) -> List<Text> {
-  list = @crew.get("{@at}/holes")
-  names = List
-    .filled_by(list.int_at("holes.size"), at => at)
-    .filter(at => list.json_at("holes.{at}.is_stranded") == "true")
-    .map(at => list.text_at("holes.{at}.name"))
-  expect names == @stranded()
-  names
-}
-
-// Each list in a result's effects that isn't empty.
-fn effects_in(reply: Reply) -> List<Text> {
-  ["confirmed", "canceled", "reopened", "rigs_to_stop", "stranded", "rigs_on_stranded"]
-    .filter(list => reply.json_at("effects.{list}") != "[]")
-    .map(list => "{list} {reply.json_at("effects.{list}")}")
-}
-
 test "everyone is told when a result strands a hole that has a rig on it" with scenarios {
   with_server(() => {
     team = team_with_a_line()
@@ -710,14 +513,6 @@ test "a finished gamble that awaits a lost result can be withdrawn" with scenari
   })
 }
 
-// Each gamble in the manager's report, as these of its fields.
-fn Team.gambles(self, fields: [Str]) -> List<Text> {
-  ledger = @manager.get("{@at}/gambles")
-  List.filled_by(ledger.int_at("gambles.size"), at => {
-    fields.map(field => ledger.json_at("gambles.{at}.{field}").replace("\"", "")).join(" ")
-  })
-}
-
 test "the manager sees that a gamble was won on another condition than it was made on"
     with scenarios {
   with_server(() => {
@@ -771,34 +566,6 @@ test "a grade that races the mark of its loss is always kept" with scenarios {
     expect team.geologist.get("{team.at}/holes/A").json_at("geology.is_result_lost") == "false"
     expect team.status("B") == "certain"
   })
-}
-
-// R1 has just finished A (100 m) and B (200 m). C, 1 km away, is drilled if either hits.
-fn team_at_the_lab() -> Team {
-  team = new_team("ann")
-  team.allow("1000")
-  expect team.change_rush(rush_terms).status() == 200
-  expect team.plan("A", 100, 0).status() == 201
-  expect team.plan("B", 200, 0).status() == 201
-  expect team.plan("C", 300, 1_000, `[{"hits":["A"]},{"hits":["B"]}]`).status() == 201
-  expect team.replan("C", `{"odds_percent":40}`).status() == 200
-  team.drill("R1", "A")
-  expect team.claim_hole("R1", "B").status() == 201
-  expect team.report("R1", "B", 200).status() == 200
-  team
-}
-
-// Makes a hole's result due this many days from now.
-fn Team.make_due(self, hole: Str, days: Int) -> Reply {
-  body = json.object().put("due_at", Clock.now() + day * days).finish()
-  @geologist.put("{@at}/holes/{hole}/result/due", body)
-}
-
-fn Team.rush(self, hole: Str) -> Reply { @geologist.post("{@at}/holes/{hole}/result/rush", "") }
-
-fn Team.due_at(self, hole: Str) -> Moment {
-  time.parse(@geologist.get("{@at}/holes/{hole}").text_at("geology.due_at"))
-    else panic("not a time")
 }
 
 test "advice goes by each result's own date" with scenarios {
@@ -869,19 +636,6 @@ test "a rush brings a result forward for a fee, which may just fit the budget" w
     expect team.make_due("A", 9).json_at("geology.rush_fee") == "4000.00"
     expect not team.crew.get("{team.at}/holes").contains("rush")
   })
-}
-
-// C is withdrawn, and there's no allowance. X needs A (10%, due in 20 days), and Y needs B (90%).
-fn team_with_a_long_shot() -> Team {
-  team = team_at_the_lab()
-  expect team.withdraw("C").status() == 200
-  team.allow("0")
-  expect team.replan("A", `{"odds_percent":10}`).status() == 200
-  expect team.replan("B", `{"odds_percent":90}`).status() == 200
-  expect team.plan("X", 100, 0, `[{"hits":["A"]}]`).status() == 201
-  expect team.plan("Y", 100, 0, `[{"hits":["B"]}]`).status() == 201
-  expect team.make_due("A", 20).status() == 200
-  team
 }
 
 test "a wait for a long shot costs nearly as much as the next one" with scenarios {
@@ -1200,23 +954,6 @@ test "a crew is shown a hole's odds, where another's chance rests on that one al
     expect team.replan("A", `{"odds_percent":37}`).status() == 200
     expect team.crew.get("{team.at}/rigs/R1/advice").json_at("choices.0.chance_percent") == "37.00"
   })
-}
-
-// R2 has prices of its own. A is certain and 1 km away, and B is 2 km further and needs A to hit.
-fn team_with_two_contracts() -> Team {
-  team = new_team("ann")
-  team.allow("1000")
-  expect team.change_rush(rush_terms).status() == 200
-  prices = `{"price_per_meter":133.33,"move_fee":800,"move_per_km":50}`
-  expect team.manager.patch("{team.at}/rigs/R2", prices).status() == 200
-  expect team.plan("A", 100, 1_000).status() == 201
-  expect team.plan("B", 200, 3_000, `[{"hits":["A"]}]`).status() == 201
-  team
-}
-
-// The same team, whose manager makes every request.
-fn Team.run_by_manager(self) -> Team {
-  Team { ..self, geologist: @manager, crew: @manager, other_crew: @manager }
 }
 
 // Each job as its rig, its stretch and any costs. A hole inside the reply has a path, like "hole.".
