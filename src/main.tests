@@ -9,9 +9,9 @@ import server/scenarios {
 }
 import server/two_worlds
 import ./scenes/team {
-  Team, choice_at, effects_in, hit, if_hits, join, miss, new_rig, new_team, rush_terms, sign_up,
-  team_at_the_lab, team_awaiting_results, team_stepping_out, team_that_finished, team_with_a_line,
-  team_with_a_long_shot, team_with_two_contracts, terms,
+  Team, choice_at, effects_in, hit, if_a_or_b_hits, if_hits, join, miss, new_rig, new_team,
+  rush_terms, sign_up, team_at_the_lab, team_awaiting_results, team_stepping_out,
+  team_that_finished, team_with_two_contracts, terms,
 }
 
 fn with_server(scene: fn()) { scenarios.run(main, scene) }
@@ -141,15 +141,15 @@ test "a plan that makes no sense is refused" with scenarios {
   with_server(() => {
     team = new_team("ann")
     team.plan_three_holes()
-    expect team.plan("A", 50, 0).text_at("error") == "name_taken"
-    expect team.plan("D", 0, 0).status() == 400
-    expect team.plan("D/1", 50, 0).status() == 400
-    expect team.plan("D", 50, 0, `[{"hits":["D"]}]`).text_at("error") == "bad_condition"
-    expect team.plan("D", 50, 0, `[{"misses":["Z"]}]`).text_at("error") == "bad_condition"
+    expect team.try_plan("A", 50, 0).text_at("error") == "name_taken"
+    expect team.try_plan("D", 0, 0).status() == 400
+    expect team.try_plan("D/1", 50, 0).status() == 400
+    expect team.try_plan("D", 50, 0, if_hits("D")).text_at("error") == "bad_condition"
+    expect team.try_plan("D", 50, 0, `[{"misses":["Z"]}]`).text_at("error") == "bad_condition"
 
     // If a misspelled field were skipped, the hole would be drilled whatever the results say.
-    expect team.plan("D", 50, 0, `[],"drill_iff":[{"hits":["A"]}]`).status() == 400
-    expect Team { ..team, geologist: team.crew }.plan("D", 50, 0).status() == 403
+    expect team.try_plan("D", 50, 0, `[],"drill_iff":[{"hits":["A"]}]`).status() == 400
+    expect Team { ..team, geologist: team.crew }.try_plan("D", 50, 0).status() == 403
   })
 }
 
@@ -207,7 +207,7 @@ test "when two rigs race for one hole, or for the last of the allowance, one win
   with_server(() => {
     team = new_team("ann")
     team.plan_three_holes()
-    expect team.plan("D", 200, 0, `[{"misses":["A"]}]`).status() == 201
+    team.plan("D", 200, drill_if: `[{"misses":["A"]}]`)
     claims = [("R1", "C"), ("R2", each("C", "D"))]
     statuses = simulate(only: [], () => {
       tasks.map_index(2, i => team.claim_hole(claims[i].0, claims[i].1).status())
@@ -273,7 +273,7 @@ test "whatever fails, acknowledged meters are kept and a retry counts nothing tw
   with_server(() => {
     team = new_team("ann")
     team.plan_three_holes()
-    expect team.plan("D", 200, 0, `[{"misses":["A"]}]`).status() == 201
+    team.plan("D", 200, drill_if: `[{"misses":["A"]}]`)
     for i, reply in simulate(() => gamble_and_report(team)) {
       if reply.end is :status(200) {
         crew = if i == 0 { team.crew } else { team.other_crew }
@@ -376,7 +376,7 @@ test "a plan can change until it's claimed, and after that a gamble can't grow" 
   with_server(() => {
     team = team_awaiting_results()
     expect team.replan("C", `{"meters":250}`).json_at("meters") == "250.00"
-    expect team.plan("D", 50, 0, `[{"hits":["C"]}]`).status() == 201
+    team.plan("D", 50, drill_if: if_hits("C"))
     expect team.replan("C", `{"drill_if":[{"hits":["D"]}]}`).text_at("error") == "bad_condition"
 
     expect team.claim_hole("R1", "C").status() == 201
@@ -392,8 +392,8 @@ test "a plan can change until it's claimed, and after that a gamble can't grow" 
 test "a hole that depends on a canceled one is stranded until a geologist decides" with scenarios {
   with_server(() => {
     team = team_awaiting_results()
-    expect team.plan("D", 100, 0, `[{"hits":["C"]}]`).status() == 201
-    expect team.plan("E", 100, 0, `[{"misses":["C"]}]`).status() == 201
+    team.plan("D", drill_if: if_hits("C"))
+    team.plan("E", drill_if: `[{"misses":["C"]}]`)
     team.drill("R1", "D")
     team.drill("R1", "E")
     expect team.withdraw("C").text_at("status") == "canceled"
@@ -414,7 +414,7 @@ test "a hole that depends on a canceled one is stranded until a geologist decide
 test "stranding passes down a line and stops claims, until its cause goes" with scenarios {
   with_server(() => {
     team = team_stepping_out()
-    expect team.plan("D", 300, 300, `[{"hits":["C"]}]`).status() == 201
+    team.plan("D", 300, 300, if_hits("C"))
     expect team.record("A", miss).json_at("effects.canceled") == `["B"]`
     expect team.claim_hole("R1", each("C", "D")).status() == 409
     expect team.stranded() == ["C", "D"] and team.choices().is_empty()
@@ -436,7 +436,7 @@ test "stranding passes down a line and stops claims, until its cause goes" with 
 test "a rig may carry on in a stranded hole, which strands others once it leaves" with scenarios {
   with_server(() => {
     team = team_stepping_out()
-    expect team.plan("D", 300, 300, `[{"hits":["C"]}]`).status() == 201
+    team.plan("D", 300, 300, if_hits("C"))
     expect team.claim_hole("R2", "C").status() == 201
     expect team.record("A", miss).status() == 200
     expect team.stranded() == ["C"]
@@ -449,9 +449,17 @@ test "a rig may carry on in a stranded hole, which strands others once it leaves
   })
 }
 
+// B is drilled if A hits, C (800 m) if B hits, and D if C hits.
+fn Team.plan_a_line(self) {
+  for (hole, meters, source) in [("B", 100, "A"), ("C", 800, "B"), ("D", 100, "C")] {
+    @plan(hole, meters, drill_if: if_hits(source))
+  }
+}
+
 test "everyone is told when a result strands a hole that has a rig on it" with scenarios {
   with_server(() => {
-    team = team_with_a_line()
+    team = team_that_finished(["A"])
+    team.plan_a_line()
     expect team.claim_hole("R1", "C").status() == 201
     expect team.report("R1", "C", 100).status() == 200
     expect effects_in(team.record("A", miss))
@@ -475,7 +483,8 @@ test "everyone is told when a result strands a hole that has a rig on it" with s
 
 test "a result's reply lists only the stranded holes that weren't so before" with scenarios {
   with_server(() => {
-    team = team_with_a_line()
+    team = team_that_finished(["A"])
+    team.plan_a_line()
     expect team.lose_result("A").status() == 200
     expect team.stranded_for_crew() == ["B", "C", "D"]
     expect effects_in(team.record("A", miss)) == [`canceled ["B"]`]
@@ -516,9 +525,9 @@ test "a finished gamble that awaits a lost result can be withdrawn" with scenari
 test "the manager sees that a gamble was won on another condition than it was made on"
     with scenarios {
   with_server(() => {
-    team = team_that_finished(["A", "P"])
-    expect team.replan("A", `{"odds_percent":10}`).status() == 200
-    expect team.plan("B", 100, 1_000, if_hits("A")).status() == 201
+    team = team_that_finished(["P"])
+    team.finish("A", odds: 10)
+    team.plan("B", 100, 1_000, if_hits("A"))
     expect team.claim_hole("R1", "B").status() == 201
     expect team.report("R1", "B", 60, "released").status() == 200
     expect team.lose_result("A").status() == 200
@@ -640,7 +649,13 @@ test "a rush brings a result forward for a fee, which may just fit the budget" w
 
 test "a wait for a long shot costs nearly as much as the next one" with scenarios {
   with_server(() => {
-    team = team_with_a_long_shot()
+    team = team_that_finished([])
+    team.finish("A", odds: 10)
+    team.finish("B", 200, odds: 90)
+    team.allow("0")
+    team.plan("X", drill_if: if_hits("A"))
+    team.plan("Y", drill_if: if_hits("B"))
+    expect team.make_due("A", 20).status() == 200
     expect team.choices() == ["wait X 10.00 41800.00", "wait Y 90.00 42000.00"]
     expect team.suggestions() == ["B 8000.00 20800.00, then wait Y 90.00 13000.00"]
     expect team.rush("A").status() == 200
@@ -650,14 +665,11 @@ test "a wait for a long shot costs nearly as much as the next one" with scenario
 
 test "no rush is suggested that leaves the rig standing for the same result" with scenarios {
   with_server(() => {
-    team = team_that_finished(["A"])
-    expect team.plan("B", 400, 0).status() == 201
-    expect team.claim_hole("R1", "B").status() == 201
-    expect team.report("R1", "B", 400).status() == 200
-    expect team.replan("A", `{"odds_percent":10}`).status() == 200
-    expect team.replan("B", `{"odds_percent":90}`).status() == 200
-    expect team.plan("X", 100, 0, `[{"hits":["A","B"]}]`).status() == 201
-    expect team.plan("Y", 100, 0, if_hits("B")).status() == 201
+    team = team_that_finished([])
+    team.finish("A", odds: 10)
+    team.finish("B", 400, odds: 90)
+    team.plan("X", drill_if: `[{"hits":["A","B"]}]`)
+    team.plan("Y", drill_if: if_hits("B"))
     for allowance in ["1000", "0"] {
       team.allow(allowance)
       expect team.suggestions() == []
@@ -672,7 +684,7 @@ test "no rush is suggested for a result that can confirm nothing" with scenarios
   with_server(() => {
     team = team_that_finished(["A", "L", "B"])
     team.allow("0")
-    expect team.plan("W", 100, 0, `[{"hits":["A","L"]},{"hits":["B"]}]`).status() == 201
+    team.plan("W", drill_if: `[{"hits":["A","L"]},{"hits":["B"]}]`)
     expect team.lose_result("L").status() == 200
     expect team.make_due("A", 60).status() == 200
     expect team.suggestions() == ["B 4000.00 12000.00, then wait W 50.00 65000.00"]
@@ -683,14 +695,13 @@ test "over the allowance, no rush is suggested that couldn't free any of it" wit
   with_server(() => {
     team = team_that_finished(["A"])
     team.allow("100")
-    expect team.plan("B", 100, 0, if_hits("A")).status() == 201
-    team.drill("R1", "B")
+    team.finish("B", drill_if: if_hits("A"))
     team.allow("50")
     expect team.make_due("A", 60).status() == 200
-    expect team.plan("D", 100, 0, if_hits("B")).status() == 201
+    team.plan("D", drill_if: if_hits("B"))
     expect team.suggestions() == []
 
-    expect team.plan("E", 100, 0, if_hits("A")).status() == 201
+    team.plan("E", drill_if: if_hits("A"))
     expect team.suggestions() == ["A 4000.00 51000.00, then wait E 50.00 26000.00"]
   })
 }
@@ -699,10 +710,9 @@ test "waits that fail pass on to the next, until there's a certain hole" with sc
   with_server(() => {
     team = team_at_the_lab()
     expect team.withdraw("C").status() == 200
-    expect team.plan("P", 100, 0).status() == 201
-    team.drill("R1", "P")
+    team.finish("P")
     for (hole, source) in [("X", "A"), ("Y", "B"), ("Y2", "B"), ("Z", "P")] {
-      expect team.plan(hole, 100, 0, `[{"hits":["S"]}]`.replace("S", source)).status() == 201
+      team.plan(hole, drill_if: if_hits(source))
     }
 
     for (hole, days) in [("A", 10), ("B", 20), ("P", 40)] {
@@ -720,7 +730,7 @@ test "waits that fail pass on to the next, until there's a certain hole" with sc
       "wait Z 50.00 80000.00",
     ]
 
-    expect team.plan("certain", 100, 0).status() == 201
+    team.plan("certain")
     expect team.choices().filter(choice => choice.starts_with("wait")) == [
       "wait X 50.00 20000.00",
       "wait Y 50.00 40000.00",
@@ -737,9 +747,8 @@ test "a date or a rush decides whether a rig could be stopped, and changes no ga
   with_server(() => {
     team = team_at_the_lab()
     expect team.withdraw("C").status() == 200
-    expect team.plan("D", 600, 0, `[{"hits":["A"]}]`).status() == 201
-    expect team.replan("D", `{"odds_percent":90}`).status() == 200
-    expect team.plan("E", 300, 0, `[{"hits":["D"]}]`).status() == 201
+    team.plan("D", 600, drill_if: if_hits("A"), odds: 90)
+    team.plan("E", 300, drill_if: if_hits("D"))
     expect team.claim_hole("R2", "D").status() == 201
     expect_choices_for_e(team, ["gamble E 45.00 58500.00", "wait E 45.00 72000.00"])
     expect team.make_due("A", 31).status() == 200
@@ -853,14 +862,8 @@ test "an idle rig is advised, and a canceled hole is no longer offered" with sce
 test "a hole two steps out has the same chance in advice and in the manager's report"
     with scenarios {
   with_server(() => {
-    team = new_team("ann")
-    expect team.plan("A", 100, 0).status() == 201
-    expect team.plan("B", 300, 100, `[{"hits":["A"]}]`).status() == 201
-    expect team.plan("C", 300, 200, `[{"hits":["B"]}]`).status() == 201
-    expect team.replan("A", `{"odds_percent":10}`).status() == 200
-    expect team.replan("B", `{"odds_percent":90}`).status() == 200
-    team.drill("R1", "A")
-
+    team = team_stepping_out(meters_of_b: 300)
+    team.allow("300")
     advice = team.crew.get("{team.at}/rigs/R1/advice")
     expect advice.text_at("choices.1.hole") == "C"
     expect advice.json_at("choices.1.chance_percent") == "9.00"
@@ -883,8 +886,7 @@ test "a chance that's only a floor says so, in advice and for good in the report
     team = team_that_finished([])
     for n in 1..=12 {
       drill_if: Text = if n == 1 { "[]" } else { if_hits("H{n - 1}") }
-      expect team.plan("H{n}", 100, 0, drill_if).status() == 201
-      expect team.replan("H{n}", `{"odds_percent":90}`).status() == 200
+      team.plan("H{n}", drill_if: drill_if, odds: 90)
     }
 
     expect ["H1", "H11", "H12"].map(hole => team.chance_of(hole))
@@ -916,12 +918,9 @@ test "the manager's report allows for a result that would stop another rig" with
 
 test "once a line of step-outs has missed, no rig is sent further along it" with scenarios {
   with_server(() => {
-    team = new_team("ann")
-    expect team.plan("A", 100, 0).status() == 201
-    expect team.plan("B", 300, 100, `[{"hits":["A"]}]`).status() == 201
-    expect team.plan("C", 300, 200, `[{"hits":["B"]}]`).status() == 201
-    expect team.plan("D", 300, 300, `[{"hits":["C"]}]`).status() == 201
-    team.drill("R1", "A")
+    team = team_stepping_out(meters_of_b: 300)
+    team.allow("300")
+    team.plan("D", 300, 300, if_hits("C"))
     expect team.record("A", miss).status() == 200
 
     // B is canceled, and C and D are stranded.
@@ -929,18 +928,14 @@ test "once a line of step-outs has missed, no rig is sent further along it" with
     expect team.choices().is_empty() and team.crew.get(path).json_at("recommended") == "null"
 
     // F is listed, but Z has no chance of a hit. So it's no use standing by for E's result.
-    for name in ["E", "Z"] {
-      expect team.plan(name, 100, 0).status() == 201
-      team.drill("R1", name)
-    }
-
-    expect team.replan("Z", `{"odds_percent":0}`).status() == 200
-    expect team.plan("F", 100, 0, `[{"hits":["Z","E"]}]`).status() == 201
+    team.finish("E")
+    team.finish("Z", odds: 0)
+    team.plan("F", drill_if: `[{"hits":["Z","E"]}]`)
     expect team.crew.get(path).json_at("choices.0.chance_percent") == "0.00"
     expect team.crew.get(path).json_at("recommended") == "null"
 
     // G is dearer than F, but has a chance.
-    expect team.plan("G", 400, 1_000, `[{"hits":["E"]}]`).status() == 201
+    team.plan("G", 400, 1_000, if_hits("E"))
     expect team.crew.get(path).text_at("choices.0.hole") == "F"
     expect team.crew.get(path).text_at("recommended.hole") == "G"
   })
@@ -1129,8 +1124,8 @@ test "nothing that a crew is sent depends on a grade, a cutoff, a fee or another
     )
 
     // R2 gambles on D. That leaves R1 to drill C, or to wait for E or gamble on it.
-    expect team.plan("D", 100, 3_000, `[{"hits":["A","B"]}]`).status() == 201
-    expect team.plan("E", 100, 4_000, `[{"hits":["A","D"]}]`).status() == 201
+    team.plan("D", 100, 3_000, `[{"hits":["A","B"]}]`)
+    team.plan("E", 100, 4_000, `[{"hits":["A","D"]}]`)
     expect team.claim_hole("R2", "D").status() == 201
     expect team.report("R2", "D", 30).status() == 200
     expect team.crew.get("{team.at}/rigs/R1/advice").int_at("choices.size") == 3
@@ -1168,14 +1163,14 @@ fn set_up_customer(name: Str) -> Customer {
   Team { at, manager, geologist, crew, other_crew } = team
 
   // A leak is recognized by the customer's name.
-  expect team.plan("{name}-hole", 50, 0).status() == 201
+  team.plan("{name}-hole", 50)
   far_rig = new_rig.replace("NAME", "{name}-rig").replace(`"east":0`, `"east":1000000`)
   expect manager.post("{at}/rigs", far_rig).status() == 201
   expect manager.get("{at}/holes/{name}-hole").status() == 200
   expect manager.get("{at}/rigs/{name}-rig/advice").status() == 200
 
-  expect team.plan("{name}-held", 50, 0).status() == 201
-  expect team.plan("{name}-later", 50, 0).status() == 201
+  team.plan("{name}-held", 50)
+  team.plan("{name}-later", 50)
   drill_if = `{"drill_if":[{"hits":["NAME-hole"],"misses":["NAME-held"]}]}`.replace("NAME", name)
   expect team.replan("{name}-later", drill_if).status() == 200
 
@@ -1183,7 +1178,7 @@ fn set_up_customer(name: Str) -> Customer {
   new_plan = `{"meters":150,"position":{"east":5,"north":5},"cutoff":2,"odds_percent":30,`
     + `"drill_if":[{"hits":["A","B"]},{"hits":["B"],"misses":["A"]}]}`
   expect team.replan("C", new_plan).status() == 200
-  expect team.plan("D", 50, 0).status() == 201
+  team.plan("D", 50)
   expect team.replan("D", `{"drill_if":[{"hits":["A"],"misses":["B"]}]}`).status() == 200
   team.drill("R1", "A")
   expect team.record("A", miss).status() == 200
@@ -1192,13 +1187,9 @@ fn set_up_customer(name: Str) -> Customer {
   expect team.report("R1", "C", 50, "released").status() == 200
   expect team.claim_hole("R2", "C").status() == 201
   expect team.lose_result("B").status() == 200
-  for hole in ["E", "F"] {
-    expect team.plan(hole, 100, 0).status() == 201
-    team.drill("R1", hole)
-  }
-
+  for hole in ["E", "F"] { team.finish(hole) }
   expect team.make_due("E", 30).status() == 200
-  expect team.plan("{name}-far", 1_000, 1_000_000, `[{"hits":["F"]}]`).status() == 201
+  team.plan("{name}-far", 1_000, 1_000_000, if_hits("F"))
 
   // Both customers have an R1, so a view of it shows a leak by the name of the hole that it's on.
   expect team.claim_hole("R1", "{name}-held").status() == 201

@@ -43,18 +43,40 @@ pub fn new_team(name: Str) -> Team {
   }
 }
 
-// Plans a hole on a line that runs east. Its cutoff is 1, and its odds are even.
-pub fn Team.plan(self, name: Str, meters: Int, east: Int, drill_if: Str = "[]") -> Reply {
+pub fn if_hits(hole: Str) -> Text { `[{"hits":["NAME"]}]`.replace("NAME", hole) }
+
+pub const if_a_or_b_hits = `[{"hits":["A"]},{"hits":["B"]}]`
+
+// Asks for a hole on a line that runs east from where the rigs start. Its cutoff is 1.
+pub fn Team.try_plan(
+  self,
+  name: Str,
+  meters: Int = 100,
+  east: Int = 0,
+  drill_if: Str = "[]",
+  odds: Int = 50,
+) -> Reply {
   position = `"position":{"north":0,"east":` + "{east}\}"
-  rest = `"cutoff":1,"odds_percent":50,"drill_if":` + drill_if
+  rest = "\"cutoff\":1,\"odds_percent\":{odds},\"drill_if\":{drill_if}"
   @geologist.post("{@at}/holes", "\{\"name\":\"{name}\",\"meters\":{meters},{position},{rest}\}")
+}
+
+pub fn Team.plan(
+  self,
+  name: Str,
+  meters: Int = 100,
+  east: Int = 0,
+  drill_if: Str = "[]",
+  odds: Int = 50,
+) {
+  expect @try_plan(name, meters, east, drill_if, odds).status() == 201
 }
 
 // The brief's example: C is drilled only if A or B finds enough metal.
 pub fn Team.plan_three_holes(self) {
-  expect @plan("A", 100, 0).status() == 201
-  expect @plan("B", 100, 1_000).status() == 201
-  expect @plan("C", 200, 2_000, `[{"hits":["A"]},{"hits":["B"]}]`).status() == 201
+  @plan("A")
+  @plan("B", 100, 1_000)
+  @plan("C", 200, 2_000, if_a_or_b_hits)
 }
 
 // Sends a request for a rig, as its crew.
@@ -75,10 +97,15 @@ pub fn Team.report(self, rig: Str, hole: Str, depth: Int, leaving: Str? = none) 
   )
 }
 
-// Drills a whole hole of 100 m.
-pub fn Team.drill(self, rig: Str, hole: Str) {
+pub fn Team.drill(self, rig: Str, hole: Str, depth: Int = 100) {
   expect @claim_hole(rig, hole).status() == 201
-  expect @report(rig, hole, 100).status() == 200
+  expect @report(rig, hole, depth).status() == 200
+}
+
+// Plans a hole where the rigs start, and has R1 drill all of it.
+pub fn Team.finish(self, hole: Str, meters: Int = 100, drill_if: Str = "[]", odds: Int = 50) {
+  @plan(hole, meters, 0, drill_if, odds)
+  @drill("R1", hole, meters)
 }
 
 pub const hit = `{"grade":1}`
@@ -101,15 +128,6 @@ pub fn Team.withdraw(self, hole: Str) -> Reply {
 }
 
 pub fn Team.status(self, hole: Str) -> Text { @crew.get("{@at}/holes/{hole}").text_at("status") }
-
-// A and B are at the laboratory, R1 is at A and R2 is at B.
-pub fn team_awaiting_results() -> Team {
-  team = new_team("ann")
-  team.plan_three_holes()
-  team.drill("R1", "A")
-  team.drill("R2", "B")
-  team
-}
 
 pub fn Team.allow(self, meters: Str) {
   expect @manager.patch(@at, `{"allowance_meters":M}`.replace("M", meters)).status() == 200
@@ -149,47 +167,9 @@ pub fn Team.suggestions(self) -> List<Text> {
   })
 }
 
-// R1 has just finished A (10%). B (90%) is drilled if A hits, and C (50%) if B hits.
-pub fn team_stepping_out() -> Team {
-  team = new_team("ann")
-  team.allow("1000")
-  expect team.plan("A", 100, 0).status() == 201
-  expect team.plan("B", 600, 100, `[{"hits":["A"]}]`).status() == 201
-  expect team.plan("C", 300, 200, `[{"hits":["B"]}]`).status() == 201
-  expect team.replan("A", `{"odds_percent":10}`).status() == 200
-  expect team.replan("B", `{"odds_percent":90}`).status() == 200
-  team.drill("R1", "A")
-  team
-}
-
 pub const rush_terms = `{"days":5,"price_per_meter":40.00,"budget":12000.00}`
 
 pub fn Team.change_rush(self, rush: Str) -> Reply { @manager.patch(@at, "\{\"rush\":{rush}\}") }
-
-// The allowance is 1,000 m, and R1 has just finished each of these holes, where the rigs stand.
-pub fn team_that_finished(holes: [Str]) -> Team {
-  team = new_team("ann")
-  team.allow("1000")
-  expect team.change_rush(rush_terms).status() == 200
-  for hole in holes {
-    expect team.plan(hole, 100, 0).status() == 201
-    team.drill("R1", hole)
-  }
-
-  team
-}
-
-pub fn if_hits(hole: Str) -> Text { `[{"hits":["NAME"]}]`.replace("NAME", hole) }
-
-// B is drilled if A hits, C (800 m) if B hits, and D if C hits.
-pub fn team_with_a_line() -> Team {
-  team = team_that_finished(["A"])
-  for (hole, meters, source) in [("B", 100, "A"), ("C", 800, "B"), ("D", 100, "C")] {
-    expect team.plan(hole, meters, 0, if_hits(source)).status() == 201
-  }
-
-  team
-}
 
 // The holes that a crew sees marked as stranded. The geologist has to see the same ones.
 pub fn Team.stranded_for_crew(self) -> List<Text> {
@@ -217,21 +197,6 @@ pub fn Team.gambles(self, fields: [Str]) -> List<Text> {
   })
 }
 
-// R1 has just finished A (100 m) and B (200 m). C, 1 km away, is drilled if either hits.
-pub fn team_at_the_lab() -> Team {
-  team = new_team("ann")
-  team.allow("1000")
-  expect team.change_rush(rush_terms).status() == 200
-  expect team.plan("A", 100, 0).status() == 201
-  expect team.plan("B", 200, 0).status() == 201
-  expect team.plan("C", 300, 1_000, `[{"hits":["A"]},{"hits":["B"]}]`).status() == 201
-  expect team.replan("C", `{"odds_percent":40}`).status() == 200
-  team.drill("R1", "A")
-  expect team.claim_hole("R1", "B").status() == 201
-  expect team.report("R1", "B", 200).status() == 200
-  team
-}
-
 // Makes a hole's result due this many days from now.
 pub fn Team.make_due(self, hole: Str, days: Int) -> Reply {
   body = json.object().put("due_at", Clock.now() + day * days).finish()
@@ -245,32 +210,55 @@ pub fn Team.due_at(self, hole: Str) -> Moment {
     else panic("not a time")
 }
 
-// C is withdrawn, and there's no allowance. X needs A (10%, due in 20 days), and Y needs B (90%).
-pub fn team_with_a_long_shot() -> Team {
-  team = team_at_the_lab()
-  expect team.withdraw("C").status() == 200
-  team.allow("0")
-  expect team.replan("A", `{"odds_percent":10}`).status() == 200
-  expect team.replan("B", `{"odds_percent":90}`).status() == 200
-  expect team.plan("X", 100, 0, `[{"hits":["A"]}]`).status() == 201
-  expect team.plan("Y", 100, 0, `[{"hits":["B"]}]`).status() == 201
-  expect team.make_due("A", 20).status() == 200
+// The same team, whose manager makes every request.
+pub fn Team.run_by_manager(self) -> Team {
+  Team { ..self, geologist: @manager, crew: @manager, other_crew: @manager }
+}
+
+// The scenes that several tests start from.
+
+// The brief's example, with A and B at the laboratory. R1 is at A, and R2 is at B.
+pub fn team_awaiting_results() -> Team {
+  team = new_team("ann")
+  team.plan_three_holes()
+  team.drill("R1", "A")
+  team.drill("R2", "B")
+  team
+}
+
+// The allowance is 1,000 m, results can be rushed, and R1 has just finished each of these holes.
+// The scenes below all build on this one.
+pub fn team_that_finished(holes: [Str]) -> Team {
+  team = new_team("ann")
+  team.allow("1000")
+  expect team.change_rush(rush_terms).status() == 200
+  for hole in holes { team.finish(hole) }
+  team
+}
+
+// R1 has just finished A (10%). B (90%) is drilled if A hits, and C (50%) if B hits.
+pub fn team_stepping_out(meters_of_b: Int = 600) -> Team {
+  team = team_that_finished([])
+  team.finish("A", odds: 10)
+  team.plan("B", meters_of_b, 100, if_hits("A"), odds: 90)
+  team.plan("C", 300, 200, if_hits("B"))
+  team
+}
+
+// R1 has just finished A (100 m) and B (200 m). C, 1 km away, is drilled if either hits.
+pub fn team_at_the_lab() -> Team {
+  team = team_that_finished(["A"])
+  team.finish("B", 200)
+  team.plan("C", 300, 1_000, if_a_or_b_hits, odds: 40)
   team
 }
 
 // R2 has prices of its own. A is certain and 1 km away, and B is 2 km further and needs A to hit.
 pub fn team_with_two_contracts() -> Team {
-  team = new_team("ann")
-  team.allow("1000")
-  expect team.change_rush(rush_terms).status() == 200
+  team = team_that_finished([])
   prices = `{"price_per_meter":133.33,"move_fee":800,"move_per_km":50}`
   expect team.manager.patch("{team.at}/rigs/R2", prices).status() == 200
-  expect team.plan("A", 100, 1_000).status() == 201
-  expect team.plan("B", 200, 3_000, `[{"hits":["A"]}]`).status() == 201
+  team.plan("A", 100, 1_000)
+  team.plan("B", 200, 3_000, if_hits("A"))
   team
-}
-
-// The same team, whose manager makes every request.
-pub fn Team.run_by_manager(self) -> Team {
-  Team { ..self, geologist: @manager, crew: @manager, other_crew: @manager }
 }
