@@ -9,8 +9,8 @@ import server/scenarios {
 }
 import server/two_worlds
 import ./scenes/team {
-  Team, choice_at, effects_in, hit, if_a_or_b_hits, if_hits, join, miss, new_rig, new_team,
-  rush_terms, sign_up, team_at_the_lab, team_awaiting_results, team_stepping_out,
+  Team, fields, items, part_of, effects_in, hit, if_a_or_b_hits, if_hits, join, miss, new_rig,
+  new_team, rush_terms, sign_up, team_at_the_lab, team_awaiting_results, team_stepping_out,
   team_that_finished, team_with_two_contracts, terms,
 }
 
@@ -442,7 +442,7 @@ test "a rig may carry on in a stranded hole, which strands others once it leaves
     expect team.stranded() == ["C"]
     expect team.report("R2", "C", 5).text_at("rig") == "R2"
     expect team.claim_hole("R1", "C").text_at("error") == "hole_taken"
-    expect team.crew.get("{team.at}/rigs/R1/advice").json_at("choices.0.chance_percent") == "50.00"
+    expect team.advice().json_at("choices.0.chance_percent") == "50.00"
 
     expect team.report("R2", "C", 10, "released").status() == 200
     expect team.stranded() == ["C", "D"]
@@ -477,7 +477,7 @@ test "everyone is told when a result strands a hole that has a rig on it" with s
 
     expect effects_in(team.record("A", miss)).is_empty()
     expect team.report("R1", "C", 120, "released").status() == 200
-    expect team.stranded_for_crew() == ["C", "D"]
+    expect team.stranded() == ["C", "D"]
   })
 }
 
@@ -486,11 +486,11 @@ test "a result's reply lists only the stranded holes that weren't so before" wit
     team = team_that_finished(["A"])
     team.plan_a_line()
     expect team.lose_result("A").status() == 200
-    expect team.stranded_for_crew() == ["B", "C", "D"]
+    expect team.stranded() == ["B", "C", "D"]
     expect effects_in(team.record("A", miss)) == [`canceled ["B"]`]
 
     expect effects_in(team.record("A", `{"grade":1,"is_correction":true}`)) == [`confirmed ["B"]`]
-    expect team.stranded_for_crew().is_empty()
+    expect team.stranded().is_empty()
     expect effects_in(team.record("A", `{"grade":0.2,"is_correction":true}`))
       == [`canceled ["B"]`, `stranded ["C","D"]`]
   })
@@ -512,7 +512,7 @@ test "a finished gamble that awaits a lost result can be withdrawn" with scenari
     gambles = "{team.at}/gambles"
     expect team.stranded() == ["B"] and team.at_risk() == "600.00"
     expect team.manager.get(gambles).text_at("gambles.0.outcome") == "open"
-    expect team.crew.get("{team.at}/rigs/R1/advice").json_at("choices.0.chance_percent") == "90.00"
+    expect team.advice().json_at("choices.0.chance_percent") == "90.00"
 
     expect team.withdraw("B").status() == 200
     expect team.manager.get(gambles).json_at("totals.lost") == "60510.00"
@@ -626,7 +626,7 @@ test "a rush brings a result forward for a fee, which may just fit the budget" w
 
     then = team.manager.get("{team.at}/rigs/R1/rushes").json_at("rushes.0.then")
     expect team.rush("A").json_at("geology.rush_fee") == "4000.00"
-    expect team.crew.get("{team.at}/rigs/R1/advice").json_at("recommended") == then
+    expect team.advice().json_at("recommended") == then
     expect team.suggestions().is_empty()
     expect team.rush("B").json_at("geology.rush_fee") == "8000.00"
     expect team.choices() == ["gamble C 75.00 3100.00", "wait C 75.00 10450.00"]
@@ -864,7 +864,7 @@ test "a hole two steps out has the same chance in advice and in the manager's re
   with_server(() => {
     team = team_stepping_out(meters_of_b: 300)
     team.allow("300")
-    advice = team.crew.get("{team.at}/rigs/R1/advice")
+    advice = team.advice()
     expect advice.text_at("choices.1.hole") == "C"
     expect advice.json_at("choices.1.chance_percent") == "9.00"
     expect team.claim_hole("R1", "C").status() == 201
@@ -874,11 +874,9 @@ test "a hole two steps out has the same chance in advice and in the manager's re
 
 // R1's choice for a hole that it can't wait for, as its chance and whether that's exact.
 fn Team.chance_of(self, hole: Str) -> Text {
-  advice = @crew.get("{@at}/rigs/R1/advice")
-  at = @choices().find_where(choice => choice.contains(" {hole} ")) else panic("it isn't offered")
-  ["chance_percent", "is_chance_exact"]
-    .map(field => advice.json_at("choices.{at}.{field}"))
-    .join(" ")
+  choice = items(@advice(), "choices").first_where(it => it.text_at("hole") == hole)
+    else panic("it isn't offered")
+  fields(choice, ["chance_percent", "is_chance_exact"])
 }
 
 test "a chance that's only a floor says so, in advice and for good in the report" with scenarios {
@@ -924,20 +922,19 @@ test "once a line of step-outs has missed, no rig is sent further along it" with
     expect team.record("A", miss).status() == 200
 
     // B is canceled, and C and D are stranded.
-    path = "{team.at}/rigs/R1/advice"
-    expect team.choices().is_empty() and team.crew.get(path).json_at("recommended") == "null"
+    expect team.choices().is_empty() and team.advice().json_at("recommended") == "null"
 
     // F is listed, but Z has no chance of a hit. So it's no use standing by for E's result.
     team.finish("E")
     team.finish("Z", odds: 0)
     team.plan("F", drill_if: `[{"hits":["Z","E"]}]`)
-    expect team.crew.get(path).json_at("choices.0.chance_percent") == "0.00"
-    expect team.crew.get(path).json_at("recommended") == "null"
+    expect team.advice().json_at("choices.0.chance_percent") == "0.00"
+    expect team.advice().json_at("recommended") == "null"
 
     // G is dearer than F, but has a chance.
     team.plan("G", 400, 1_000, if_hits("E"))
-    expect team.crew.get(path).text_at("choices.0.hole") == "F"
-    expect team.crew.get(path).text_at("recommended.hole") == "G"
+    expect team.advice().text_at("choices.0.hole") == "F"
+    expect team.advice().text_at("recommended.hole") == "G"
   })
 }
 
@@ -947,19 +944,14 @@ test "a crew is shown a hole's odds, where another's chance rests on that one al
     team = team_awaiting_results()
     expect team.record("B", miss).status() == 200
     expect team.replan("A", `{"odds_percent":37}`).status() == 200
-    expect team.crew.get("{team.at}/rigs/R1/advice").json_at("choices.0.chance_percent") == "37.00"
+    expect team.advice().json_at("choices.0.chance_percent") == "37.00"
   })
 }
 
-// Each job as its rig, its stretch and any costs. A hole inside the reply has a path, like "hole.".
-fn jobs_in(reply: Reply, hole: Str = "") -> List<Text> {
-  List.filled_by(reply.int_at("{hole}jobs.size"), at => {
-    job = "{hole}jobs.{at}"
-    figures = ["from_depth", "to_depth", "move_cost", "drilling_cost", "cost"]
-      .filter(field => reply.json_at(job).contains("\"{field}\""))
-      .map(field => reply.json_at("{job}.{field}"))
-    "{reply.text_at("{job}.rig")} {figures.join(" ")}"
-  })
+// Each of a hole's jobs, as its rig, its stretch and any costs.
+fn jobs_in(hole: Reply) -> List<Text> {
+  names: List<Str> = ["rig", "from_depth", "to_depth", "move_cost", "drilling_cost", "cost"]
+  items(hole, "jobs").map(job => fields(job, names.filter(name => job.body.contains("\"{name}\""))))
 }
 
 test "a claim adds a job, which grows with each report" with scenarios {
@@ -976,8 +968,8 @@ test "a claim adds a job, which grows with each report" with scenarios {
     }
 
     rig = team.manager.get("{team.at}/rigs/R1")
-    expect jobs_in(rig, "hole.") == so_far and rig.json_at("hole.total_cost") == "4600.00"
-    expect jobs_in(team.manager.get("{team.at}/rigs"), "rigs.0.hole.") == so_far
+    expect jobs_in(part_of(rig, "hole")) == so_far and rig.json_at("hole.total_cost") == "4600.00"
+    expect jobs_in(part_of(team.manager.get("{team.at}/rigs"), "rigs.0.hole")) == so_far
 
     finished = team.report("R1", "A", 100)
     expect jobs_in(finished) == ["R1 0.00 100.00 600.00 10000.00 10600.00"]
@@ -1020,7 +1012,7 @@ test "a job that drilled nothing still costs its move" with scenarios {
     expect team.claim_hole("R1", "A").status() == 201
     expect team.report("R1", "A", 80, "finished").status() == 200
     list = team.manager.get("{team.at}/holes")
-    expect jobs_in(list, "holes.0.")
+    expect jobs_in(part_of(list, "holes.0"))
       == ["R2 0.00 0.00 850.00 0.00 850.00", "R1 0.00 80.00 600.00 8000.00 8600.00"]
     expect list.json_at("holes.0.total_cost") == "9450.00"
   })
@@ -1070,7 +1062,7 @@ test "a crew sees what another rig drilled, but not what it charged" with scenar
     ]
 
     list = team.other_crew.get("{team.at}/holes")
-    expect jobs_in(list, "holes.0.")
+    expect jobs_in(part_of(list, "holes.0"))
       == ["R1 0.00 40.00", "R2 40.00 72.50 850.00 4333.22 5183.22", "R1 72.50 100.00"]
     expect list.json_at("holes.0.total_cost") == "5183.22"
   })
@@ -1128,7 +1120,7 @@ test "nothing that a crew is sent depends on a grade, a cutoff, a fee or another
     team.plan("E", 100, 4_000, `[{"hits":["A","D"]}]`)
     expect team.claim_hole("R2", "D").status() == 201
     expect team.report("R2", "D", 30).status() == 200
-    expect team.crew.get("{team.at}/rigs/R1/advice").int_at("choices.size") == 3
+    expect team.advice().int_at("choices.size") == 3
 
     expect team.claim_hole("R1", "E").status() == 201
     expect team.crew.get("{team.at}/rigs/R1").text_at("hole.name") == "E"

@@ -127,75 +127,13 @@ pub fn Team.withdraw(self, hole: Str) -> Reply {
   @geologist.post("{@at}/holes/{hole}/withdraw", "")
 }
 
-pub fn Team.status(self, hole: Str) -> Text { @crew.get("{@at}/holes/{hole}").text_at("status") }
-
 pub fn Team.allow(self, meters: Str) {
   expect @manager.patch(@at, `{"allowance_meters":M}`.replace("M", meters)).status() == 200
-}
-
-pub fn Team.at_risk(self) -> Text { @manager.get("{@at}/holes").json_at("meters_at_risk") }
-
-// The undecided holes that the geologist sees marked as stranded.
-pub fn Team.stranded(self) -> List<Text> {
-  list = @geologist.get("{@at}/holes?status=undecided")
-  List
-    .filled_by(list.int_at("holes.size"), at => at)
-    .filter(at => list.json_at("holes.{at}.geology.is_stranded") == "true")
-    .map(at => list.text_at("holes.{at}.name"))
-}
-
-// A choice's action, its hole, its chance and its expected cost.
-pub fn choice_at(reply: Reply, path: Str) -> Text {
-  words = ["action", "hole"].map(field => reply.text_at("{path}.{field}"))
-  figures = ["chance_percent", "expected_cost"].map(field => reply.json_at("{path}.{field}"))
-  "{words[0]} {words[1]} {figures[0]} {figures[1]}"
-}
-
-// R1's choices.
-pub fn Team.choices(self) -> List<Text> {
-  advice = @crew.get("{@at}/rigs/R1/advice")
-  List.filled_by(advice.int_at("choices.size"), at => choice_at(advice, "choices.{at}"))
-}
-
-// The rushes that are suggested for R1, each as its hole, its fee, its saving and its `then`.
-pub fn Team.suggestions(self) -> List<Text> {
-  list = @geologist.get("{@at}/rigs/R1/rushes")
-  List.filled_by(list.int_at("rushes.size"), at => {
-    (hole, then) = (list.text_at("rushes.{at}.hole"), choice_at(list, "rushes.{at}.then"))
-    figures = ["fee", "saving"].map(field => list.json_at("rushes.{at}.{field}"))
-    "{hole} {figures[0]} {figures[1]}, then {then}"
-  })
 }
 
 pub const rush_terms = `{"days":5,"price_per_meter":40.00,"budget":12000.00}`
 
 pub fn Team.change_rush(self, rush: Str) -> Reply { @manager.patch(@at, "\{\"rush\":{rush}\}") }
-
-// The holes that a crew sees marked as stranded. The geologist has to see the same ones.
-pub fn Team.stranded_for_crew(self) -> List<Text> {
-  list = @crew.get("{@at}/holes")
-  names = List
-    .filled_by(list.int_at("holes.size"), at => at)
-    .filter(at => list.json_at("holes.{at}.is_stranded") == "true")
-    .map(at => list.text_at("holes.{at}.name"))
-  expect names == @stranded()
-  names
-}
-
-// Each list in a result's effects that isn't empty.
-pub fn effects_in(reply: Reply) -> List<Text> {
-  ["confirmed", "canceled", "reopened", "rigs_to_stop", "stranded", "rigs_on_stranded"]
-    .filter(list => reply.json_at("effects.{list}") != "[]")
-    .map(list => "{list} {reply.json_at("effects.{list}")}")
-}
-
-// Each gamble in the manager's report, as these of its fields.
-pub fn Team.gambles(self, fields: [Str]) -> List<Text> {
-  ledger = @manager.get("{@at}/gambles")
-  List.filled_by(ledger.int_at("gambles.size"), at => {
-    fields.map(field => ledger.json_at("gambles.{at}.{field}").replace("\"", "")).join(" ")
-  })
-}
 
 // Makes a hole's result due this many days from now.
 pub fn Team.make_due(self, hole: Str, days: Int) -> Reply {
@@ -205,14 +143,80 @@ pub fn Team.make_due(self, hole: Str, days: Int) -> Reply {
 
 pub fn Team.rush(self, hole: Str) -> Reply { @geologist.post("{@at}/holes/{hole}/result/rush", "") }
 
+// The same team, whose manager makes every request.
+pub fn Team.run_by_manager(self) -> Team {
+  Team { ..self, geologist: @manager, crew: @manager, other_crew: @manager }
+}
+
+// Reading what the server says.
+
+// The object at this path, as if it were a reply of its own.
+pub fn part_of(reply: Reply, path: Str) -> Reply { Reply { ..reply, body: reply.json_at(path) } }
+
+// Each item of one of a reply's lists.
+pub fn items(reply: Reply, list: Str) -> List<Reply> {
+  List.filled_by(reply.int_at("{list}.size"), at => part_of(reply, "{list}.{at}"))
+}
+
+const word_fields: List<Str> = ["action", "hole", "rig", "outcome"]
+
+// These of a reply's fields, on one line. Only words lose their quotes, so a figure can't have any.
+pub fn fields(reply: Reply, names: [Str]) -> Text {
+  names
+    .map(name => if word_fields.has(name) { reply.text_at(name) } else { reply.json_at(name) })
+    .join(" ")
+}
+
+pub fn Team.status(self, hole: Str) -> Text { @crew.get("{@at}/holes/{hole}").text_at("status") }
+
+pub fn Team.at_risk(self) -> Text { @manager.get("{@at}/holes").json_at("meters_at_risk") }
+
 pub fn Team.due_at(self, hole: Str) -> Moment {
   time.parse(@geologist.get("{@at}/holes/{hole}").text_at("geology.due_at"))
     else panic("not a time")
 }
 
-// The same team, whose manager makes every request.
-pub fn Team.run_by_manager(self) -> Team {
-  Team { ..self, geologist: @manager, crew: @manager, other_crew: @manager }
+// Each list in a result's effects that isn't empty.
+pub fn effects_in(reply: Reply) -> List<Text> {
+  ["confirmed", "canceled", "reopened", "rigs_to_stop", "stranded", "rigs_on_stranded"]
+    .filter(list => reply.json_at("effects.{list}") != "[]")
+    .map(list => "{list} {reply.json_at("effects.{list}")}")
+}
+
+fn holes_marked(list: Reply, mark: Str) -> List<Text> {
+  items(list, "holes")
+    .filter(hole => hole.json_at(mark) == "true")
+    .map(hole => hole.text_at("name"))
+}
+
+// The holes that a crew sees marked as stranded. The geologist has to see the same ones, among
+// those that are undecided.
+pub fn Team.stranded(self) -> List<Text> {
+  names = holes_marked(@crew.get("{@at}/holes"), "is_stranded")
+  expect holes_marked(@geologist.get("{@at}/holes?status=undecided"), "geology.is_stranded")
+    == names
+  names
+}
+
+pub fn Team.advice(self) -> Reply { @crew.get("{@at}/rigs/R1/advice") }
+
+const choice_fields: List<Str> = ["action", "hole", "chance_percent", "expected_cost"]
+
+// R1's choices.
+pub fn Team.choices(self) -> List<Text> {
+  items(@advice(), "choices").map(choice => fields(choice, choice_fields))
+}
+
+// The rushes that are suggested for R1, each as its hole, its fee, its saving and its `then`.
+pub fn Team.suggestions(self) -> List<Text> {
+  items(@geologist.get("{@at}/rigs/R1/rushes"), "rushes").map(rush => {
+    "{fields(rush, ["hole", "fee", "saving"])}, then {fields(part_of(rush, "then"), choice_fields)}"
+  })
+}
+
+// Each gamble in the manager's report, as these of its fields.
+pub fn Team.gambles(self, names: [Str]) -> List<Text> {
+  items(@manager.get("{@at}/gambles"), "gambles").map(gamble => fields(gamble, names))
 }
 
 // The scenes that several tests start from.
