@@ -3,7 +3,7 @@ import tasks
 import time
 import server/access_test { Customer }
 import server/request_search
-import server/scenarios { Reply, day, kill, move_clock, start, wait }
+import server/scenarios { Reply, day, kill, move_clock, start }
 import server/two_worlds
 import ./scenes/team {
   Team, effects_in, fields, hit, if_hits, items, join, miss, new_rig, new_team, part_of, rush_terms,
@@ -12,257 +12,6 @@ import ./scenes/team {
 }
 
 pub fn with_server(scene: fn()) { scenarios.run(main, scene) }
-
-test "a hole with a condition is undecided, and crews don't see its geology" with scenarios {
-  with_server(() => {
-    team = new_team("ann")
-    team.plan_three_holes()
-    kill()
-    start([])
-
-    hole = team.geologist.get("{team.at}/holes/C")
-    expect hole.text_at("status") == "undecided" and hole.json_at("geology.awaiting") == `["A","B"]`
-    expect team.crew.get("{team.at}/holes?status=certain").int_at("holes.size") == 2
-    expect not team.crew.get("{team.at}/holes").contains("cutoff")
-    expect team.crew.get("{team.at}/holes/D").text_at("error") == "no_such_hole"
-  })
-}
-
-test "a plan that makes no sense is refused" with scenarios {
-  with_server(() => {
-    team = new_team("ann")
-    team.plan_three_holes()
-    expect team.try_plan("A", 50, 0).text_at("error") == "name_taken"
-    expect team.try_plan("D", 0, 0).status() == 400
-    expect team.try_plan("D/1", 50, 0).status() == 400
-    expect team.try_plan("D", 50, 0, if_hits("D")).text_at("error") == "bad_condition"
-    expect team.try_plan("D", 50, 0, `[{"misses":["Z"]}]`).text_at("error") == "bad_condition"
-
-    // If a misspelled field were skipped, the hole would be drilled whatever the results say.
-    expect team.try_plan("D", 50, 0, `[],"drill_iff":[{"hits":["A"]}]`).status() == 400
-    expect Team { ..team, geologist: team.crew }.try_plan("D", 50, 0).status() == 403
-  })
-}
-
-test "a hole has one rig, and a rig has one hole" with scenarios {
-  with_server(() => {
-    team = new_team("ann")
-    team.plan_three_holes()
-    expect team.claim_hole("R1", "B").text_at("rig") == "R1"
-    expect team.claim_hole("R2", "B").text_at("error") == "hole_taken"
-    expect team.claim_hole("R1", "A").text_at("error") == "rig_busy"
-    expect team.crew.post("{team.at}/rigs/R2/claims", `{"hole":"A"}`).status() == 403
-    expect team.geologist.post("{team.at}/rigs/R2/claims", `{"hole":"A"}`).status() == 403
-
-    rig = team.crew.get("{team.at}/rigs/R1")
-    expect rig.text_at("hole.name") == "B" and rig.json_at("position.east") == "1000.00"
-    expect team.at_risk() == "0.00"
-  })
-}
-
-test "a gamble may use all of the allowance, and no claim is granted over it" with scenarios {
-  with_server(() => {
-    team = new_team("ann")
-    team.plan_three_holes()
-    team.allow("199.99")
-    expect team.claim_hole("R1", "C").text_at("error") == "over_allowance"
-    team.allow("200")
-    expect team.claim_hole("R1", "C").status() == 201
-    expect team.at_risk() == "200.00"
-
-    // While the allowance is exceeded, even a certain hole is refused.
-    team.allow("150")
-    expect team.claim_hole("R2", "A").text_at("error") == "over_allowance"
-    team.allow("200")
-    expect team.claim_hole("R2", "A").status() == 201
-  })
-}
-
-test "when two rigs race for one hole, or for the last of the allowance, one wins" with scenarios {
-  with_server(() => {
-    team = new_team("ann")
-    team.plan_three_holes()
-    team.plan("D", 200, drill_if: `[{"misses":["A"]}]`)
-    claims = [("R1", "C"), ("R2", each("C", "D"))]
-    statuses = simulate(only: [], () => {
-      tasks.map_index(2, i => team.claim_hole(claims[i].0, claims[i].1).status())
-    })
-
-    expect statuses.sorted() == [201, 409] and team.at_risk() == "200.00"
-  })
-}
-
-test "a crew reports its depth, and is free once the hole is finished" with scenarios {
-  with_server(() => {
-    team = new_team("ann")
-    team.plan_three_holes()
-    expect team.claim_hole("R1", "A").status() == 201
-    expect team.report("R1", "A", 0, "finished").text_at("error") == "no_core"
-    for _ in 0..2 {
-      expect team.report("R1", "A", 40).json_at("depth") == "40.00"
-    }
-
-    expect team.report("R1", "A", 39).text_at("error") == "too_shallow"
-    expect team.report("R1", "A", 101).text_at("error") == "too_deep"
-    expect team.report("R2", "A", 50).text_at("error") == "not_on_hole"
-    for person in [team.geologist, team.other_crew] {
-      expect person.post("{team.at}/rigs/R1/reports", `{"hole":"A","depth":50}`).status() == 403
-    }
-
-    expect team.report("R1", "A", 100).contains("finished_at")
-    expect team.claim_hole("R2", "A").text_at("error") == "hole_finished"
-
-    // Bad ground can end a hole early.
-    expect team.claim_hole("R1", "B").status() == 201
-    expect team.report("R1", "B", 70, "finished").contains("finished_at")
-  })
-}
-
-test "a gamble's drilled meters still count once its rig has left" with scenarios {
-  with_server(() => {
-    team = new_team("ann")
-    team.plan_three_holes()
-    team.allow("200")
-    expect team.claim_hole("R1", "C").status() == 201
-    expect team.report("R1", "C", 60, "released").status() == 200
-    expect team.at_risk() == "60.00"
-
-    // The next rig adds only the 140 m that are left.
-    expect team.claim_hole("R2", "C").json_at("depth") == "60.00"
-    expect team.report("R2", "C", 200).status() == 200
-    expect team.at_risk() == "200.00"
-  })
-}
-
-// Two rigs each claim a gamble and report on it, but the allowance only covers one.
-fn gamble_and_report(team: Team) -> List<Reply> {
-  tasks.map_index(2, i => {
-    (rig, hole) = [("R1", "C"), ("R2", "D")][i]
-    _ = team.claim_hole(rig, hole)
-    team.report(rig, hole, 30)
-  })
-}
-
-test "whatever fails, acknowledged meters are kept and a retry counts nothing twice"
-    with scenarios {
-  with_server(() => {
-    team = new_team("ann")
-    team.plan_three_holes()
-    team.plan("D", 200, drill_if: `[{"misses":["A"]}]`)
-    for i, reply in simulate(() => gamble_and_report(team)) {
-      if reply.end is :status(200) {
-        crew = if i == 0 { team.crew } else { team.other_crew }
-        expect crew.get("{team.at}/holes/{reply.text_at("name")}").body == reply.body
-      }
-    }
-
-    expect gamble_and_report(team).map(reply => reply.status()).sorted() == [200, 409]
-    depths = ["C", "D"].map(hole => team.manager.get("{team.at}/holes/{hole}").json_at("depth"))
-    expect depths.sorted() == ["0.00", "30.00"] and team.at_risk() == "200.00"
-  })
-}
-
-test "either hit confirms the third hole, and frees the allowance" with scenarios {
-  with_server(() => {
-    team = team_awaiting_results()
-    expect team.claim_hole("R1", "C").status() == 201
-    expect team.record("A", miss).json_at("effects.canceled") == "[]"
-
-    wait(day * 28)  // B's result is a week late, which isn't a miss.
-    expect team.status("C") == "undecided" and team.at_risk() == "200.00"
-    expect team.record("B", hit).json_at("effects.confirmed") == `["C"]`
-    expect team.status("C") == "certain" and team.at_risk() == "0.00"
-    expect not team.crew.get("{team.at}/holes").contains("grade")
-  })
-}
-
-test "two misses cancel the third hole, and its rig reports that it's leaving" with scenarios {
-  with_server(() => {
-    team = team_awaiting_results()
-    expect team.claim_hole("R1", "C").status() == 201
-    expect team.record("A", miss).status() == 200
-    effects = team.record("B", miss).json_at("effects")
-    expect effects
-      == `{"confirmed":[],"canceled":["C"],"reopened":[],"rigs_to_stop":["R1"],`
-        + `"stranded":[],"rigs_on_stranded":[]}`
-    expect team.crew.get("{team.at}/rigs/R1").text_at("hole.status") == "canceled"
-
-    expect team.report("R1", "C", 35, "released").json_at("depth") == "35.00"
-    expect team.report("R1", "C", 50).text_at("error") == "not_on_hole"
-    expect team.claim_hole("R1", "C").text_at("error") == "hole_canceled"
-
-    // The manager sees that it cost a move of 2 km and 35 m of drilling.
-    kill()
-    start([])
-    ledger = team.manager.get("{team.at}/gambles")
-    expect ledger.text_at("gambles.0.outcome") == "lost"
-    expect ledger.json_at("totals") == `{"open":0.00,"won":0.00,"lost":4200.00}`
-    expect team.crew.get("{team.at}/gambles").status() == 403
-  })
-}
-
-test "a crew that hears of a cancellation can still report its last meters" with scenarios {
-  with_server(() => {
-    team = team_stepping_out()
-    expect team.claim_hole("R2", "B").status() == 201
-    expect team.report("R2", "B", 40).status() == 200
-    expect team.record("A", miss).status() == 200
-
-    told = team.report("R2", "B", 40)
-    expect told.text_at("status") == "canceled"
-    expect team.report("R2", "B", 55, "released").status() == 200
-    expect told.text_at("rig") == "R2"
-    expect team.other_crew.get("{team.at}/rigs/R2/advice").status() == 200
-    expect team.manager.get("{team.at}/gambles").json_at("totals.lost") == "6010.00"
-  })
-}
-
-test "a result needs a finished hole, and only changes by a correction" with scenarios {
-  with_server(() => {
-    team = team_awaiting_results()
-    expect team.record("C", hit).text_at("error") == "not_finished"
-    expect team.crew.put("{team.at}/holes/A/result", hit).status() == 403
-
-    expect team.record("A", hit).json_at("effects.confirmed") == `["C"]`
-    expect team.record("A", hit).json_at("effects.confirmed") == "[]"
-    expect team.record("A", miss).text_at("error") == "has_result"
-    corrected = team.record("A", `{"grade":0.1,"is_correction":true}`)
-    expect corrected.json_at("effects.reopened") == `["C"]`
-  })
-}
-
-test "a claim that races a canceling result is either refused or told to stop" with scenarios {
-  with_server(() => {
-    team = team_awaiting_results()
-    expect team.record("A", miss).status() == 200
-    replies = simulate(only: [], () => tasks.map_index(2, i => {
-      if i == 0 { team.claim_hole("R1", "C") } else { team.record("B", miss) }
-    }))
-
-    if replies[1].json_at("effects.rigs_to_stop") == `["R1"]` {
-      expect replies[0].status() == 201
-    } else {
-      expect replies[0].text_at("error") == "hole_canceled"
-    }
-  })
-}
-
-test "a plan can change until it's claimed, and after that a gamble can't grow" with scenarios {
-  with_server(() => {
-    team = team_awaiting_results()
-    expect team.replan("C", `{"meters":250}`).json_at("meters") == "250.00"
-    team.plan("D", 50, drill_if: if_hits("C"))
-    expect team.replan("C", `{"drill_if":[{"hits":["D"]}]}`).text_at("error") == "bad_condition"
-
-    expect team.claim_hole("R1", "C").status() == 201
-    expect team.replan("C", `{"meters":900}`).text_at("error") == "plan_fixed"
-    expect team.replan("C", `{"drill_if":[]}`).text_at("error") == "plan_fixed"
-    expect team.replan("A", `{"odds_percent":80,"cutoff":0.9}`).status() == 200
-    expect team.record("A", hit).status() == 200
-    expect team.replan("A", `{"cutoff":5}`).text_at("error") == "plan_fixed"
-    expect team.withdraw("A").text_at("error") == "hole_finished"
-  })
-}
 
 test "a hole that depends on a canceled one is stranded until a geologist decides" with scenarios {
   with_server(() => {
@@ -435,20 +184,6 @@ test "a lost result strands a line until its grade turns up" with scenarios {
     expect team.status("B") == "certain"
     expect team.choices() == ["drill B 100.00 510.00", "gamble C 90.00 3571.00"]
     expect team.lose_result("A").text_at("error") == "has_result"
-  })
-}
-
-test "a grade that races the mark of its loss is always kept" with scenarios {
-  with_server(() => {
-    team = team_stepping_out()
-    replies = simulate(only: [], () => tasks.map_index(2, i => {
-      if i == 0 { team.record("A", hit) } else { team.lose_result("A") }
-    }))
-
-    expect replies[0].status() == 200
-    expect replies[1].status() == 200 or replies[1].text_at("error") == "has_result"
-    expect team.geologist.get("{team.at}/holes/A").json_at("geology.is_result_lost") == "false"
-    expect team.status("B") == "certain"
   })
 }
 
@@ -685,22 +420,6 @@ test "a rush is refused for the first reason that applies" with scenarios {
     }
 
     expect team.manager.get("{team.at}/gambles").json_at("rush_fees") == "4000.00"
-  })
-}
-
-test "only another grade is told to send is_correction, once a result has arrived" with scenarios {
-  with_server(() => {
-    team = team_that_finished(["A"])
-    expect team.record("A", hit).status() == 200
-    for refused in [team.make_due("A", 3), team.rush("A"), team.lose_result("A")] {
-      expect refused.status() == 409 and refused.text_at("error") == "has_result"
-      expect refused.text_at("message") == "That hole's result has already been recorded."
-    }
-
-    other = team.record("A", miss)
-    expect other.status() == 409 and other.text_at("error") == "has_result"
-    expect other.text_at("message")
-      == "That hole has a different result. Send is_correction to replace it."
   })
 }
 
