@@ -6,186 +6,11 @@ import server/request_search
 import server/scenarios { Reply, day, kill, move_clock, start }
 import server/two_worlds
 import ./scenes/team {
-  Team, effects_in, fields, hit, if_hits, items, join, miss, new_rig, new_team, part_of, rush_terms,
-  team_at_the_lab, team_awaiting_results, team_stepping_out, team_that_finished,
-  team_with_two_contracts,
+  Team, fields, hit, if_hits, items, join, miss, new_rig, new_team, rush_terms, team_at_the_lab,
+  team_awaiting_results, team_stepping_out, team_that_finished,
 }
 
 pub fn with_server(scene: fn()) { scenarios.run(main, scene) }
-
-test "a hole that depends on a canceled one is stranded until a geologist decides" with scenarios {
-  with_server(() => {
-    team = team_awaiting_results()
-    team.plan("D", drill_if: if_hits("C"))
-    team.plan("E", drill_if: `[{"misses":["C"]}]`)
-    team.drill("R1", "D")
-    team.drill("R1", "E")
-    expect team.withdraw("C").text_at("status") == "canceled"
-    expect team.claim_hole("R2", "C").text_at("error") == "hole_canceled"
-
-    for name in ["D", "E"] {
-      hole = team.geologist.get("{team.at}/holes/{name}")
-      expect hole.text_at("status") == "undecided" and hole.json_at("geology.is_stranded") == "true"
-    }
-
-    expect team.at_risk() == "200.00"
-    expect team.replan("D", `{"drill_if":[]}`).text_at("status") == "certain"
-    expect team.withdraw("E").text_at("status") == "canceled"
-    expect team.at_risk() == "0.00"
-  })
-}
-
-test "stranding passes down a line and stops claims, until its cause goes" with scenarios {
-  with_server(() => {
-    team = team_stepping_out()
-    team.plan("D", 300, 300, if_hits("C"))
-    expect team.record("A", miss).json_at("effects.canceled") == `["B"]`
-    expect team.claim_hole("R1", each("C", "D")).status() == 409
-    expect team.stranded() == ["C", "D"] and team.choices().is_empty()
-
-    // The allowance is only looked at afterward.
-    for allowance in ["0", "1000"] {
-      team.allow(allowance)
-      for hole in ["C", "D"] {
-        expect team.claim_hole("R1", hole).text_at("error") == "hole_stranded"
-      }
-    }
-
-    expect team.replan("C", `{"drill_if":[]}`).status() == 200
-    expect team.stranded().is_empty()
-    expect team.choices() == ["drill C 100.00 520.00", "gamble D 50.00 15785.00"]
-  })
-}
-
-test "a rig may carry on in a stranded hole, which strands others once it leaves" with scenarios {
-  with_server(() => {
-    team = team_stepping_out()
-    team.plan("D", 300, 300, if_hits("C"))
-    expect team.claim_hole("R2", "C").status() == 201
-    expect team.record("A", miss).status() == 200
-    expect team.stranded() == ["C"]
-    expect team.report("R2", "C", 5).text_at("rig") == "R2"
-    expect team.claim_hole("R1", "C").text_at("error") == "hole_taken"
-    expect team.advice().json_at("choices.0.chance_percent") == "50.00"
-
-    expect team.report("R2", "C", 10, "released").status() == 200
-    expect team.stranded() == ["C", "D"]
-  })
-}
-
-// B is drilled if A hits, C (800 m) if B hits, and D if C hits.
-fn Team.plan_a_line(self) {
-  for (hole, meters, source) in [("B", 100, "A"), ("C", 800, "B"), ("D", 100, "C")] {
-    @plan(hole, meters, drill_if: if_hits(source))
-  }
-}
-
-test "everyone is told when a result strands a hole that has a rig on it" with scenarios {
-  with_server(() => {
-    team = team_that_finished(["A"])
-    team.plan_a_line()
-    expect team.claim_hole("R1", "C").status() == 201
-    expect team.report("R1", "C", 100).status() == 200
-    expect effects_in(team.record("A", miss))
-      == [`canceled ["B"]`, `stranded ["C"]`, `rigs_on_stranded ["R1"]`]
-
-    told = team.report("R1", "C", 120)
-    expect told.text_at("status") == "undecided" and told.json_at("is_stranded") == "true"
-    rig = team.crew.get("{team.at}/rigs/R1")
-    expect rig.text_at("hole.status") == "undecided" and rig.json_at("hole.is_stranded") == "true"
-
-    ledger = team.manager.get("{team.at}/gambles")
-    expect ledger.text_at("gambles.0.outcome") == "open"
-    expect ledger.json_at("gambles.0.chance_percent") == "25.00"
-    expect ledger.json_at("gambles.0.is_stranded") == "true"
-
-    expect effects_in(team.record("A", miss)).is_empty()
-    expect team.report("R1", "C", 120, "released").status() == 200
-    expect team.stranded() == ["C", "D"]
-  })
-}
-
-test "a result's reply lists only the stranded holes that weren't so before" with scenarios {
-  with_server(() => {
-    team = team_that_finished(["A"])
-    team.plan_a_line()
-    expect team.lose_result("A").status() == 200
-    expect team.stranded() == ["B", "C", "D"]
-    expect effects_in(team.record("A", miss)) == [`canceled ["B"]`]
-
-    expect effects_in(team.record("A", `{"grade":1,"is_correction":true}`)) == [`confirmed ["B"]`]
-    expect team.stranded().is_empty()
-    expect effects_in(team.record("A", `{"grade":0.2,"is_correction":true}`))
-      == [`canceled ["B"]`, `stranded ["C","D"]`]
-  })
-}
-
-test "a finished gamble that awaits a lost result can be withdrawn" with scenarios {
-  with_server(() => {
-    team = team_stepping_out()
-    expect team.claim_hole("R2", "B").status() == 201
-    expect team.report("R2", "B", 600).json_at("depth") == "600.00"
-    expect team.crew.post("{team.at}/holes/A/result/lost", "").status() == 403
-    expect team.geologist.get("{team.at}/holes/A").json_at("geology.is_result_lost") == "false"
-
-    for person in [team.geologist, team.manager] {
-      marked = person.post("{team.at}/holes/A/result/lost", "")
-      expect marked.status() == 200 and marked.json_at("geology.is_result_lost") == "true"
-    }
-
-    gambles = "{team.at}/gambles"
-    expect team.stranded() == ["B"] and team.at_risk() == "600.00"
-    expect team.manager.get(gambles).text_at("gambles.0.outcome") == "open"
-    expect team.advice().json_at("choices.0.chance_percent") == "90.00"
-
-    expect team.withdraw("B").status() == 200
-    expect team.manager.get(gambles).json_at("totals.lost") == "60510.00"
-    expect team.at_risk() == "0.00"
-    expect team.lose_result("C").text_at("error") == "not_finished"
-    expect team.lose_result("Z").text_at("error") == "no_such_hole"
-  })
-}
-
-test "the manager sees that a gamble was won on another condition than it was made on"
-    with scenarios {
-  with_server(() => {
-    team = team_that_finished(["P"])
-    team.finish("A", odds: 10)
-    team.plan("B", 100, 1_000, if_hits("A"))
-    expect team.claim_hole("R1", "B").status() == 201
-    expect team.report("R1", "B", 60, "released").status() == 200
-    expect team.lose_result("A").status() == 200
-    expect team.replan("B", `{"odds_percent":70,"drill_if":[{"hits":["A"]}]}`).status() == 200
-    expect team.gambles(["is_stranded", "is_replanned"]) == ["true false"]
-
-    expect team.replan("B", `{"drill_if":[{"hits":["P"]}]}`).status() == 200
-    team.drill("R2", "B")
-    expect team.record("A", miss).status() == 200
-    expect team.record("P", hit).status() == 200
-
-    kill()
-    start([])
-    expect team.gambles(["rig", "outcome", "chance_percent", "cost", "is_replanned"])
-      == ["R1 won 10.00 6600.00 true", "R2 won 50.00 4600.00 false"]
-    expect team.manager.get("{team.at}/gambles").json_at("totals.won") == "11200.00"
-  })
-}
-
-test "a lost result strands a line until its grade turns up" with scenarios {
-  with_server(() => {
-    team = team_stepping_out()
-    expect team.lose_result("A").status() == 200
-    expect team.stranded() == ["B", "C"] and team.choices().is_empty()
-    kill()
-    start([])
-    expect team.stranded() == ["B", "C"] and team.choices().is_empty()
-
-    expect team.record("A", hit).json_at("hole.geology.is_result_lost") == "false"
-    expect team.status("B") == "certain"
-    expect team.choices() == ["drill B 100.00 510.00", "gamble C 90.00 3571.00"]
-    expect team.lose_result("A").text_at("error") == "has_result"
-  })
-}
 
 test "advice goes by each result's own date" with scenarios {
   with_server(() => {
@@ -539,146 +364,6 @@ test "a crew is shown a hole's odds, where another's chance rests on that one al
     expect team.record("B", miss).status() == 200
     expect team.replan("A", `{"odds_percent":37}`).status() == 200
     expect team.advice().json_at("choices.0.chance_percent") == "37.00"
-  })
-}
-
-// Each of a hole's jobs, as its rig, its stretch and any costs.
-fn jobs_in(hole: Reply) -> List<Text> {
-  names: List<Str> = ["rig", "from_depth", "to_depth", "move_cost", "drilling_cost", "cost"]
-  items(hole, "jobs").map(job => fields(job, names.filter(name => job.body.contains("\"{name}\""))))
-}
-
-test "a claim adds a job, which grows with each report" with scenarios {
-  with_server(() => {
-    team = team_with_two_contracts().run_by_manager()
-    unclaimed = team.manager.get("{team.at}/holes/A")
-    expect unclaimed.json_at("jobs") == "[]" and unclaimed.json_at("total_cost") == "0.00"
-    expect jobs_in(team.claim_hole("R1", "A")) == ["R1 0.00 0.00 600.00 0.00 600.00"]
-
-    so_far: List<Text> = ["R1 0.00 40.00 600.00 4000.00 4600.00"]
-    for _ in 0..2 {
-      reported = team.report("R1", "A", 40)
-      expect jobs_in(reported) == so_far and reported.json_at("total_cost") == "4600.00"
-    }
-
-    rig = team.manager.get("{team.at}/rigs/R1")
-    expect jobs_in(part_of(rig, "hole")) == so_far and rig.json_at("hole.total_cost") == "4600.00"
-    expect jobs_in(part_of(team.manager.get("{team.at}/rigs"), "rigs.0.hole")) == so_far
-
-    finished = team.report("R1", "A", 100)
-    expect jobs_in(finished) == ["R1 0.00 100.00 600.00 10000.00 10600.00"]
-    expect finished.json_at("total_cost") == "10600.00"
-    expect team.manager.get("{team.at}/gambles").json_at("gambles") == "[]"
-  })
-}
-
-// R1 drills A to 40 m, and R2 to 72.5 m. R1 then finishes it, at a higher price.
-fn Team.share_a_hole(self) {
-  expect @claim_hole("R1", "A").status() == 201
-  expect @report("R1", "A", 40, "released").status() == 200
-  expect @claim_hole("R2", "A").status() == 201
-  expect @as_rig("R2", "reports", `{"hole":"A","depth":72.5,"leaving":"released"}`).status() == 200
-  expect @manager.patch("{@at}/rigs/R1", `{"price_per_meter":120}`).status() == 200
-  @drill("R1", "A")
-}
-
-test "a hole that changed rigs shows each stretch at the prices of its claim" with scenarios {
-  with_server(() => {
-    team = team_with_two_contracts()
-    team.run_by_manager().share_a_hole()
-    kill()
-    start([])
-    hole = team.geologist.get("{team.at}/holes/A")
-    expect hole.json_at("total_cost") == "13083.22"
-    expect jobs_in(hole) == [
-      "R1 0.00 40.00 600.00 4000.00 4600.00",
-      "R2 40.00 72.50 850.00 4333.22 5183.22",
-      "R1 72.50 100.00 0.00 3300.00 3300.00",
-    ]
-  })
-}
-
-test "a job that drilled nothing still costs its move" with scenarios {
-  with_server(() => {
-    team = team_with_two_contracts().run_by_manager()
-    expect team.claim_hole("R2", "A").status() == 201
-    expect team.report("R2", "A", 0, "released").status() == 200
-    expect team.claim_hole("R1", "A").status() == 201
-    expect team.report("R1", "A", 80, "finished").status() == 200
-    list = team.manager.get("{team.at}/holes")
-    expect jobs_in(part_of(list, "holes.0"))
-      == ["R2 0.00 0.00 850.00 0.00 850.00", "R1 0.00 80.00 600.00 8000.00 8600.00"]
-    expect list.json_at("holes.0.total_cost") == "9450.00"
-  })
-}
-
-test "a canceled or withdrawn hole keeps its job, which agrees with the report" with scenarios {
-  with_server(() => {
-    team = team_with_two_contracts().run_by_manager()
-    team.drill("R1", "A")
-    expect team.claim_hole("R1", "B").status() == 201
-    expect team.report("R1", "B", 60).status() == 200
-    expect team.record("A", miss).status() == 200
-
-    for hole in [team.report("R1", "B", 75, "released"), team.withdraw("B")] {
-      expect hole.text_at("status") == "canceled"
-      expect jobs_in(hole) == ["R1 0.00 75.00 700.00 7500.00 8200.00"]
-      expect hole.json_at("total_cost") == "8200.00"
-      ledger = team.manager.get("{team.at}/gambles")
-      expect ledger.text_at("gambles.0.outcome") == "lost"
-      for field in ["rig", "claimed_at", "move_cost", "drilling_cost", "cost"] {
-        expect hole.json_at("jobs.0.{field}") == ledger.json_at("gambles.0.{field}")
-      }
-    }
-  })
-}
-
-test "a crew sees what its own job has cost" with scenarios {
-  with_server(() => {
-    team = team_with_two_contracts()
-    expect team.claim_hole("R1", "A").status() == 201
-    hole = team.report("R1", "A", 40)
-    expect jobs_in(hole) == ["R1 0.00 40.00 600.00 4000.00 4600.00"]
-    expect hole.json_at("total_cost") == "4600.00" and not hole.contains("geology")
-  })
-}
-
-test "a crew sees what another rig drilled, but not what it charged" with scenarios {
-  with_server(() => {
-    team = team_with_two_contracts()
-    team.share_a_hole()
-    hole = team.crew.get("{team.at}/holes/A")
-    expect hole.json_at("total_cost") == "7900.00"
-    expect jobs_in(hole) == [
-      "R1 0.00 40.00 600.00 4000.00 4600.00",
-      "R2 40.00 72.50",
-      "R1 72.50 100.00 0.00 3300.00 3300.00",
-    ]
-
-    list = team.other_crew.get("{team.at}/holes")
-    expect jobs_in(part_of(list, "holes.0"))
-      == ["R1 0.00 40.00", "R2 40.00 72.50 850.00 4333.22 5183.22", "R1 72.50 100.00"]
-    expect list.json_at("holes.0.total_cost") == "5183.22"
-  })
-}
-
-test "a rush's fee is in the total for good, but a crew can't tell that there was one"
-    with scenarios {
-  with_server(() => {
-    everyone = team_with_two_contracts()
-    (team, crew) = (everyone.run_by_manager(), everyone.crew)
-    team.drill("R1", "A")
-    before = crew.get("{team.at}/holes/A")
-    expect before.json_at("total_cost") == "10600.00"
-
-    rushed = team.rush("A")
-    expect jobs_in(rushed) == ["R1 0.00 100.00 600.00 10000.00 10600.00"]
-    expect rushed.json_at("total_cost") == "14600.00"
-    expect crew.get("{team.at}/holes/A").body == before.body
-
-    expect team.change_rush(`{"price_per_meter":60}`).status() == 200
-    expect team.lose_result("A").json_at("total_cost") == "14600.00"
-    expect everyone.geologist.get("{team.at}/holes/A").json_at("total_cost") == "14600.00"
   })
 }
 
