@@ -4,7 +4,7 @@ import tasks
 import server/scenarios { anonymous, as_user, kill, start }
 import ../main { with_server }
 import ./team {
-  Team, hit, join, new_rig, new_team, rush_terms, sign_up, team_awaiting_results, terms,
+  Team, hit, items, join, new_rig, new_team, rush_terms, sign_up, team_awaiting_results, terms,
 }
 
 with scenarios
@@ -141,5 +141,34 @@ test "a geologist who is made crew can't get a grade by repeating a request" {
     seat = `{"role":"crew","rig":"R1"}`
     expect team.manager.put("{team.at}/people/ann-geologist", seat).status() == 200
     expect not repeating.put("{team.at}/holes/A/result", hit).contains("grade")
+  })
+}
+
+test "a person's campaigns are listed 100 at a time" {
+  with_server(() => {
+    bo = sign_up("bo")
+    theirs = bo.post("/campaigns", terms).text_at("id")
+    ann = join(bo, "/campaigns/{theirs}", "ann", `{"role":"geologist"}`)
+    own = List.filled_by(100, _ => ann.post("/campaigns", terms).text_at("id"))
+
+    first = ann.get("/campaigns")
+    second = ann.get("/campaigns?from={first.text_at("next").percent_encode()}")
+    expect first.int_at("campaigns.size") == 100
+    expect second.int_at("campaigns.size") == 1 and not second.contains(`"next"`)
+    listed = (items(first, "campaigns") + items(second, "campaigns")).map(it => it.text_at("id"))
+    expect listed.sorted() == (own + [theirs]).sorted()
+  })
+}
+
+test "logging out ends a token for good, and logging in again keeps the seat" {
+  with_server(() => {
+    Team { at, manager, .. } = new_team("ann")
+    expect manager.post("/logout", "").status() == 204
+    expect manager.get(at).status() == 401
+    expect anonymous().post("/login", "name=ann&password=not+her+password", :form).status() == 401
+
+    login = anonymous().post("/login", "name=ann&password=ann+password", :form)
+    expect as_user("ann").with_login(login).get(at).text_at("you.role") == "manager"
+    expect manager.get(at).status() == 401
   })
 }

@@ -1,7 +1,7 @@
 // Who drilled each hole, and what it cost.
 import server/scenarios { Reply, kill, start }
 import ../main { with_server }
-import ./team { Team, fields, items, miss, part_of, team_with_two_contracts }
+import ./team { Team, fields, items, miss, part_of, team_that_finished, team_with_two_contracts }
 
 with scenarios
 
@@ -141,5 +141,27 @@ test "a rush's fee is in the total for good, but a crew can't tell that there wa
     expect team.change_rush(`{"price_per_meter":60}`).status() == 200
     expect team.lose_result("A").json_at("total_cost") == "14600.00"
     expect everyone.geologist.get("{team.at}/holes/A").json_at("total_cost") == "14600.00"
+  })
+}
+
+test "someone who changes crews sees the costs of their new rig, and no longer of the old one" {
+  with_server(() => {
+    team = team_that_finished([])
+    far_off = `{"position":{"east":3000,"north":4000}}`
+    expect team.manager.patch("{team.at}/rigs/R2", far_off).status() == 200
+    team.plan("A")
+    expect team.claim_hole("R1", "A").status() == 201
+    expect team.report("R1", "A", 40, "released").status() == 200
+    team.drill("R2", "A")
+
+    before = team.other_crew.get("{team.at}/holes/A")
+    expect jobs_in(before) == ["R1 0.00 40.00", "R2 40.00 100.00 1000.00 6000.00 7000.00"]
+    expect before.json_at("total_cost") == "7000.00"
+
+    seat = `{"role":"crew","rig":"R1"}`
+    expect team.manager.put("{team.at}/people/ann-other", seat).status() == 200
+    after = team.other_crew.get("{team.at}/holes/A")
+    expect jobs_in(after) == ["R1 0.00 40.00 0.00 4000.00 4000.00", "R2 40.00 100.00"]
+    expect after.json_at("total_cost") == "4000.00"
   })
 }

@@ -2,7 +2,10 @@
 import tasks
 import server/scenarios { day, kill, start, wait }
 import ../main { with_server }
-import ./team { hit, miss, team_awaiting_results, team_stepping_out, team_that_finished }
+import ./team {
+  effects_in, fields, hit, if_hits, miss, team_awaiting_results, team_stepping_out,
+  team_that_finished,
+}
 
 with scenarios
 
@@ -118,5 +121,46 @@ test "a grade that races the mark of its loss is always kept" {
     expect replies[1].status() == 200 or replies[1].text_at("error") == "has_result"
     expect team.geologist.get("{team.at}/holes/A").json_at("geology.is_result_lost") == "false"
     expect team.status("B") == "certain"
+  })
+}
+
+test "a lower cutoff on an awaited hole can win a gamble, which isn't marked as replanned" {
+  with_server(() => {
+    team = team_that_finished(["A"])
+    team.finish("B", drill_if: if_hits("A"))
+    expect team.replan("A", `{"cutoff":0.5}`).status() == 200
+    expect effects_in(team.record("A", `{"grade":0.7}`)) == [`confirmed ["B"]`]
+    expect team.gambles(["outcome", "cost", "is_replanned"]) == ["won 10000.00 false"]
+  })
+}
+
+test "canceled holes are listed in order of name, and their rigs in the same order" {
+  with_server(() => {
+    team = team_that_finished(["A"])
+    for hole in ["Z", "H2", "H10"] { team.plan(hole, drill_if: if_hits("A")) }
+    expect team.claim_hole("R1", "Z").status() == 201
+    expect team.claim_hole("R2", "H10").status() == 201
+    expect effects_in(team.record("A", miss))
+      == [`canceled ["H10","H2","Z"]`, `rigs_to_stop ["R2","R1"]`]
+  })
+}
+
+test "a correction can exceed the allowance with no gamble, which stops claims until it's freed" {
+  with_server(() => {
+    team = team_that_finished(["A", "P"])
+    team.plan("B", 1_200, drill_if: `[{"hits":["A"]},{"hits":["P"]}]`)
+    team.plan("C")
+    expect team.record("A", hit).status() == 200
+    expect team.claim_hole("R1", "B").status() == 201
+    expect effects_in(team.record("A", `{"grade":0.2,"is_correction":true}`)) == [`reopened ["B"]`]
+
+    ledger = team.manager.get("{team.at}/gambles")
+    expect fields(ledger, ["meters_at_risk", "gambles"]) == "1200.00 []"
+    expect team.claim_hole("R2", "C").text_at("error") == "over_allowance"
+    advice = team.other_crew.get("{team.at}/rigs/R2/advice")
+    expect fields(advice, ["choices", "spare_meters"]) == "[] -200.00"
+
+    expect team.record("P", hit).status() == 200
+    expect team.claim_hole("R2", "C").status() == 201
   })
 }

@@ -2,7 +2,7 @@
 import server/scenarios { kill, start }
 import ../main { with_server }
 import ./team {
-  Team, effects_in, hit, if_hits, miss, team_awaiting_results, team_stepping_out,
+  Team, effects_in, hit, if_hits, items, miss, team_awaiting_results, team_stepping_out,
   team_that_finished,
 }
 
@@ -178,5 +178,40 @@ test "the manager sees that a gamble was won on another condition than it was ma
     expect team.gambles(["rig", "outcome", "chance_percent", "cost", "is_replanned"])
       == ["R1 won 10.00 6600.00 true", "R2 won 50.00 4600.00 false"]
     expect team.manager.get("{team.at}/gambles").json_at("totals.won") == "11200.00"
+  })
+}
+
+test "losing a result or withdrawing a hole strands others without naming them" {
+  with_server(() => {
+    team = team_that_finished(["A"])
+    team.plan("P")
+    for (rig, hole, source) in [("R1", "B", "A"), ("R2", "Q", "P")] {
+      team.plan(hole, drill_if: if_hits(source))
+      expect team.claim_hole(rig, hole).status() == 201
+    }
+
+    for (hole, reply) in [("A", team.lose_result("A")), ("P", team.withdraw("P"))] {
+      expect reply.body == team.geologist.get("{team.at}/holes/{hole}").body
+      expect reply.text_at("name") == hole and not reply.contains("effects")
+    }
+
+    rigs = items(team.manager.get("{team.at}/rigs"), "rigs")
+    expect rigs.map(rig => "{rig.text_at("hole.name")} {rig.json_at("hole.is_stranded")}")
+      == ["B true", "Q true"]
+    expect team.gambles(["hole", "outcome", "is_stranded"]) == ["B open true", "Q open true"]
+  })
+}
+
+test "putting a condition's cases in another order counts as changing it" {
+  with_server(() => {
+    team = team_that_finished(["A", "P"])
+    team.plan("B", drill_if: `[{"hits":["A"]},{"hits":["P"]}]`)
+    expect team.claim_hole("R1", "B").status() == 201
+    reordered = `{"drill_if":[{"hits":["P"]},{"hits":["A"]}]}`
+    expect team.replan("B", reordered).text_at("error") == "plan_fixed"
+
+    for hole in ["A", "P"] { expect team.lose_result(hole).status() == 200 }
+    expect team.replan("B", reordered).status() == 200
+    expect team.gambles(["outcome", "is_stranded", "is_replanned"]) == ["open true true"]
   })
 }
