@@ -1,4 +1,6 @@
 // A campaign's job board, and the rules for changing it. Nothing here reads a clock or a disk.
+part board/planning, board/stranding
+
 import json { Json }
 import ./campaign { RushTerms, Terms }
 import ./condition { Assay, Assays, Case, DeadEnds, comes_true, has_hit }
@@ -8,9 +10,9 @@ import ./refusal { Refusal }
 import ./rig { Rig }
 import ./units { Depth, Grade, Meters, Money }
 
-pub const max_holes = 1_000
 pub const max_rigs = 100
 const max_claims_per_hole = 20
+
 const longest_wait = 24h * 365  // How far ahead a result's date may be.
 
 pub data Board {
@@ -59,234 +61,7 @@ pub spec fn Board.keeps_work_of(self, earlier: Board) -> Bool {
   }
 }
 
-// Naming only earlier holes keeps two holes from waiting for each other.
-spec fn Board.names_earlier_holes(self, cases: [Case], number: Int) -> Bool {
-  every name in condition.named_holes(cases) {
-    @holes.get(name) is some(source) and source.number < number
-  }
-}
-
-fn Board.check_condition(self, cases: [Case], number: Int) {
-  claim succeeds == @names_earlier_holes(cases, number)
-
-  for name in condition.named_holes(cases) {
-    source = @holes.get(name) else fail Refusal.bad_condition
-    if source.number >= number { fail Refusal.bad_condition }
-  }
-}
-
-pub fn Board.add_hole(edit self, name: Str, plan: Plan) {
-  claim if succeeds {
-    not (old @holes).has(name) and @holes.get(name)?.plan == plan
-  }
-
-  claim if succeeds { @names_earlier_holes(plan.drill_if, @holes[name].number) }
-
-  claim @differs_only_in(old self, name) and @keeps_work_of(old self)
-  claim committed_to_undecided(@holes, @assays) == committed_to_undecided(old @holes, @assays)
-
-  if @holes.has(name) { fail Refusal.name_taken }
-  if @holes.size >= max_holes { fail Refusal.too_many_holes }
-
-  number = @holes.size  // Holes are never removed.
-  @check_condition(plan.drill_if, number)
-  @holes[name] = Hole(number, plan)
-}
-
 fn is_out_of_claims(hole: Hole) -> Bool { hole.past_jobs.size >= max_claims_per_hole }
-
-// Whether a hole has this result, or has none and could still be given one.
-spec fn Board.could_give(self, name: Str, is_hit: Bool, dead_ends: DeadEnds) -> Bool {
-  not dead_ends.has(name)
-    and if @assays.get(name) is some(assay) { (assay.grade >= assay.cutoff) == is_hit }
-}
-
-pub spec fn Board.could_meet(self, case: Case, dead_ends: DeadEnds) -> Bool {
-  (every name in case.hits { @could_give(name, true, dead_ends) })
-    and every name in case.misses { @could_give(name, false, dead_ends) }
-}
-
-spec fn Board.is_cut_off(self, hole: Hole, dead_ends: DeadEnds) -> Bool {
-  status_of(hole, @assays) is :undecided
-    and not any case in hole.plan.drill_if { @could_meet(case, dead_ends) }
-}
-
-spec fn Board.gives_no_result(self, hole: Hole, dead_ends: DeadEnds) -> Bool {
-  if hole.finished_at is not none { return hole.is_result_lost }
-  status_of(hole, @assays) is :canceled
-    or hole.past_jobs.size >= 20
-    or (hole.job is none and @is_cut_off(hole, dead_ends))
-}
-
-// Whether a hole is among the dead ends exactly if it should be. Each is judged from earlier ones,
-// so only one set is right about them all.
-spec fn Board.is_judged_right(self, name: Str, dead_ends: DeadEnds) -> Bool {
-  hole = @holes.get(name) else return true
-  if not @names_earlier_holes(hole.plan.drill_if, hole.number) { return true }
-  dead_ends.has(name) == (not @assays.has(name) and @gives_no_result(hole, dead_ends))
-}
-
-// The holes whose missing results aren't coming. This looks at the whole board, so work it out once
-// for a list of holes.
-pub fn Board.dead_ends(self) -> DeadEnds {
-  claim every name: Text { @is_judged_right(name, result) }
-
-  // In the order of planning, each hole comes after all those that could strand it.
-  names = @holes.keys().sorted_by(name => @holes[name].number)
-  var dead_ends = DeadEnds()
-  for at, name in names {
-    invariant every other: Text {
-      if dead_ends.has(other) { names[..at].has(other) }
-    }
-
-    invariant every done in names[..at] { @is_judged_right(done, dead_ends) }
-
-    hole = @holes[name]
-    if @assays.has(name) { continue }
-    is_dead_end = if hole.finished_at is not none {
-      hole.is_result_lost
-    } else {
-      status_of(hole, @assays) is :canceled
-        or is_out_of_claims(hole)
-        or (hole.job is none and @is_stranded_by(hole, dead_ends))
-    }
-
-    if not is_dead_end { continue }
-
-    spec before = dead_ends
-    dead_ends.add(name)
-    prove every done in names[..at] { @holes[done].number <= hole.number }
-    prove every done in names[..at + 1] {
-      other = @holes[done]
-      if @names_earlier_holes(other.plan.drill_if, other.number) {
-        @is_cut_off(other, dead_ends) == @is_cut_off(other, before)
-      }
-    } by {
-      @ignores_later_holes(@holes[done], name, before, dead_ends)
-    }
-  }
-
-  dead_ends
-}
-
-// Only an earlier hole can strand another.
-proof fn Board.ignores_later_holes(self, hole: Hole, later: Str, a: DeadEnds, b: DeadEnds) {
-  require @holes.get(later) is some(it) and it.number >= hole.number
-  require every name: Text { name == later or a.has(name) == b.has(name) }
-
-  claim if @names_earlier_holes(hole.plan.drill_if, hole.number) {
-    @is_cut_off(hole, a) == @is_cut_off(hole, b)
-  }
-}
-
-pub fn Board.is_stranded_by(self, hole: Hole, dead_ends: DeadEnds) -> Bool {
-  claim result == @is_cut_off(hole, dead_ends)
-
-  status_of(hole, @assays) is :undecided
-    and not hole.plan.drill_if.any(case => case.is_reachable(@assays, dead_ends))
-}
-
-// A stranded hole is undecided, and can't be confirmed without a result that isn't coming. That
-// result is still unknown and not a miss, so it's for a geologist to say what happens next.
-pub fn Board.is_stranded(self, hole: Hole) -> Bool {
-  claim result == @is_cut_off(hole, @dead_ends())
-
-  @is_stranded_by(hole, @dead_ends())
-}
-
-// Planning keeps this true, since a hole's number is its place in that order.
-pub spec fn Board.is_in_order(self) -> Bool {
-  every _, hole in @holes {
-    hole.number >= 0 and @names_earlier_holes(hole.plan.drill_if, hole.number)
-  }
-}
-
-// Stranding depends on which holes hit or missed, and not on by how much.
-pub proof fn Board.strands_alike(
-  self,
-  other: Board,
-  name: Str,
-  ends: DeadEnds,
-  other_ends: DeadEnds,
-) {
-  require identical(@holes, other.holes) and @is_in_order() and @holes.has(name)
-  require every hole: Text { has_hit(@assays, hole) == has_hit(other.assays, hole) }
-  require every hole: Text {
-    @is_judged_right(hole, ends) and other.is_judged_right(hole, other_ends)
-  }
-
-  claim @is_cut_off(@holes[name], ends) == other.is_cut_off(@holes[name], other_ends)
-  claim ends.has(name) == other_ends.has(name)
-  decreases @holes[name].number
-
-  hole = @holes[name]
-  condition.ignores_grades(hole.plan.drill_if, @assays, other.assays)
-  prove every source in condition.named_holes(hole.plan.drill_if) {
-    ends.has(source) == other_ends.has(source)
-  } by {
-    @strands_alike(other, source, ends, other_ends)
-  }
-
-  prove every case in hole.plan.drill_if {
-    @could_meet(case, ends) == other.could_meet(case, other_ends)
-  }
-}
-
-// Once a hole has been claimed, the allowance and the manager's report rest on its plan. So a lost
-// gamble can't be rewritten as a won one, and a granted one can't grow.
-spec fn Board.may_replan(self, name: Str, plan: Plan) -> Bool {
-  hole = @holes.get(name) else return false
-  if not @names_earlier_holes(plan.drill_if, hole.number) { return false }
-  if hole.job is none and hole.past_jobs.size == 0 { return true }
-  if plan.meters != hole.plan.meters or plan.position != hole.plan.position { return false }
-  if plan.cutoff != hole.plan.cutoff and @assays.has(name) { return false }
-  plan.drill_if == hole.plan.drill_if or @is_stranded(hole)
-}
-
-pub fn Board.replan(edit self, name: Str, plan: Plan) {
-  claim succeeds == (old self).may_replan(name, plan)
-  claim if succeeds { @holes.get(name)?.plan == plan }
-  claim if fails { identical(self, old self) }
-  claim @differs_only_in(old self, name) and @keeps_work_of(old self)
-
-  // No plan gets around the allowance, by adding to what's committed without a claim.
-  claim committed_to_undecided(@holes, @assays) <= committed_to_undecided(old @holes, @assays)
-
-  // No plan changes the outcome of a gamble that's been won or lost.
-  claim if (old @holes).get(name) is some(was) and was.was_claimed() {
-    status_of(was, @assays) is :undecided
-      or status_of(@holes[name], @assays) == status_of(was, @assays)
-  }
-
-  hole = @holes.get(name) else fail Refusal.no_such_hole
-  @check_condition(plan.drill_if, hole.number)
-  if hole.was_claimed() {
-    is_allowed = plan.meters == hole.plan.meters
-      and plan.position == hole.plan.position
-      and (plan.cutoff == hole.plan.cutoff or not @assays.has(name))
-      and (plan.drill_if == hole.plan.drill_if or @is_stranded(hole))
-    if not is_allowed { fail Refusal.plan_fixed }
-  }
-
-  @holes[name].replan(plan)
-}
-
-// Cancels a hole for good. A finished one has no work left to cancel, unless it's stranded and
-// would otherwise hold its share of the allowance forever.
-pub fn Board.withdraw(edit self, name: Str) {
-  claim succeeds
-    == ((old @holes).get(name) is some(was)
-      and (was.finished_at is none or was.is_withdrawn or (old self).is_stranded(was)))
-  claim if succeeds { @holes[name].is_withdrawn }
-  claim @differs_only_in(old self, name) and @keeps_work_of(old self)
-  claim committed_to_undecided(@holes, @assays) <= committed_to_undecided(old @holes, @assays)
-
-  hole = @holes.get(name) else fail Refusal.no_such_hole
-  if hole.is_withdrawn { return }
-  if hole.finished_at is not none and not @is_stranded(hole) { fail Refusal.hole_finished }
-
-  @holes[name].withdraw()
-}
 
 pub fn Board.add_rig(edit self, name: Str, rig: Rig) {
   if @rigs.has(name) { fail Refusal.name_taken }
