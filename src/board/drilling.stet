@@ -54,6 +54,7 @@ pub spec fn Board.is_idle(self, rig: Str) -> Bool {
 }
 
 pub fn Board.grant_claim(edit self, rig_name: Str, hole_name: Str, now: Moment) {
+  // Among other things, no rig gets a second hole, or one that can never be confirmed.
   claim succeeds
     == ((old self).is_idle(rig_name)
       and (old @holes).get(hole_name) is some(was)
@@ -66,20 +67,13 @@ pub fn Board.grant_claim(edit self, rig_name: Str, hole_name: Str, now: Moment) 
 
   claim @terms == old @terms and identical(@assays, old @assays) and @keeps_work_of(old self)
 
-  // The hole could still be wanted and had no rig, and the rig had no hole.
+  // The hole could still be wanted, and had no rig.
   claim if succeeds {
     (old @holes).get(hole_name) is some(was)
       and was.job is none
       and not was.is_withdrawn
       and @holes.get(hole_name)?.plan == was.plan
       and any lucky: [Text] { comes_true(was.plan.drill_if, @assays, lucky) }
-  }
-
-  // No rig is sent to drill a hole that can never be confirmed.
-  claim if succeeds { not (old self).is_stranded((old @holes)[hole_name]) }
-
-  claim if succeeds {
-    every _, other in old @holes { other.job?.rig != rig_name }
   }
 
   claim if succeeds { @holes.get(hole_name)?.job?.rig == rig_name }
