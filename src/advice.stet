@@ -2,7 +2,7 @@
 // on anything other than wanted meters, looking one hole ahead. README.md gives the sums.
 import bitset { BitSet }
 import json { Json }
-import ./board { Board, claim_refusal, status_of }
+import ./board { Board, Stranding, claim_refusal, status_of }
 import ./forecast { Ending, Forecast, Survey }
 import ./hole { Hole }
 import ./refusal { Refusal }
@@ -129,26 +129,27 @@ fn Prospect.choice(self, action: Action, costs: Costs) -> Choice {
   Choice(action, @name, @outlook.chance_percent(), costs, @outlook.is_exact)
 }
 
-fn prospects_on(board: Board, survey: Survey) -> List<Prospect> {
+fn prospects_on(stranding: Stranding, survey: Survey) -> List<Prospect> {
   claim every prospect in result {
-    board.holes.get(prospect.name) is some(hole)
-      and status_of(hole, board.assays) is :undecided
-      and not board.is_stranded(hole)
-      and prospect.fits_allowance == board.is_available(hole)
+    stranding.board.holes.get(prospect.name) is some(hole)
+      and status_of(hole, stranding.board.assays) is :undecided
+      and not stranding.board.is_stranded(hole)
+      and prospect.fits_allowance == stranding.board.is_available(hole)
   }
 
-  claim every name, hole in board.holes {
-    if status_of(hole, board.assays) is :undecided and board.is_available(hole) {
+  claim every name, hole in stranding.board.holes {
+    if status_of(hole, stranding.board.assays) is :undecided
+        and stranding.board.is_available(hole) {
       any prospect in result { prospect.name == name }
     }
   }
 
+  board = stranding.board
   spare = board.spare_meters()
-  dead_ends = board.dead_ends()
   var prospects = List<Prospect>()
   for name, hole in board.holes {
     if status_of(hole, board.assays) is not :undecided { continue }
-    refusal = claim_refusal(hole, :undecided, board.is_stranded_by(hole, dead_ends), spare)
+    refusal = claim_refusal(hole, :undecided, stranding.is_stranded(hole), spare)
     if refusal is not (none | some(:over_allowance)) { continue }
     prospects.push(Prospect {
       name,
@@ -229,8 +230,9 @@ pub fn advise(board: Board, rig_name: Str, now: Moment) -> List<Choice> {
   var choices = certain_choices(board, rig)
   certain = choices.map(choice => board.holes[choice.hole].plan.position)
   situation = Situation { rig, certain }
-  survey = Survey(board, board.dead_ends(), now)
-  prospects = prospects_on(board, survey)
+  stranding = board.trace_stranding()
+  survey = Survey(stranding, now)
+  prospects = prospects_on(stranding, survey)
 
   waits = situation.costs_of_waits(board, survey, prospects)
   for prospect in prospects {

@@ -75,12 +75,12 @@ test "no chance counts on a hole that has been left for the last time" {
   board.add_hole("C", plan(100, 0, [Case { hits: ["A"] }]))
   for _ in 0..20 {
     board.grant_claim("R1", "A", on_day(0))
-    expect not board.is_stranded(board.holes["C"])
+    expect not board.trace_stranding().is_stranded(board.holes["C"])
     board.report("R1", "A", 10, :released, on_day(0))
   }
 
   expect summary(board, 0) == []
-  expect board.is_stranded(board.holes["C"])
+  expect board.trace_stranding().is_stranded(board.holes["C"])
   expect board.grant_claim("R2", "C", on_day(0)) fails Refusal.hole_stranded
 }
 
@@ -101,7 +101,7 @@ test "the first step's result leaves the second step's odds, or strands the hole
   board.record_result("A", 0, true, on_day(0))
   expect status_of(board.holes["B"], board.assays) is :canceled
   expect status_of(board.holes["C"], board.assays) is :undecided
-  expect board.is_stranded(board.holes["C"]) and summary(board, 0).is_empty()
+  expect board.trace_stranding().is_stranded(board.holes["C"]) and summary(board, 0).is_empty()
 }
 
 // E's result is due in 11 days. The rig doesn't stand by for B's, or for A's behind it.

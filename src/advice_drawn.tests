@@ -360,7 +360,7 @@ test "no chance is overstated when there's no room for a result that could stop 
     awaited = Set.of(awaited_by(holes, holes[hole.number]))
     rests_on = Set.of(rested_on(holes, awaited.keys(), setting))
     for limit in 0..=hole.number {
-      outlook = Survey(board, board.dead_ends(), on_day(10)).forecast(hole, limit)
+      outlook = Survey(board.trace_stranding(), on_day(10)).forecast(hole, limit)
       found = outlook.chance_percent()
       expect F64(found) <= percent + rounding
       expect limit < hole.number or is_near(found, percent)

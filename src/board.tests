@@ -491,7 +491,7 @@ fn expect_agreement(board: Board, model: Model) {
   for number, expected in model.holes {
     hole = board.holes["H{number}"]
     expect status_of(hole, board.assays) == model.status(number)
-    expect board.is_stranded(hole) == model.is_stranded(number)
+    expect board.trace_stranding().is_stranded(hole) == model.is_stranded(number)
     expect hole.plan == expected.plan.to_plan() and hole.depth == Meters(expected.depth)
     expect hole.job?.rig == expected.rig.map(rig => "R{rig}")
     expect (hole.finished_at is not none) == expected.is_finished
@@ -626,7 +626,7 @@ test "stranding passes down any line, as far as a hole that has a rig or a core"
   var is_cut_off = true
   for at, (_, work) in line {
     name = names[at + 1]
-    expect board.is_stranded(board.holes[name]) == is_cut_off
+    expect board.trace_stranding().is_stranded(board.holes[name]) == is_cut_off
     if work is some(:drilling | :finished) {
       is_cut_off = false
     } else {

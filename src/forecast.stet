@@ -2,8 +2,8 @@
 // geologist's odds, independently of the others, in the outcomes where its hole is drilled. These
 // are estimates, and never decide a status.
 import bitset { BitSet }
-import ./board { Board, status_of }
-import ./condition { DeadEnds, Verdict, max_cases }
+import ./board { Board, Stranding, status_of }
+import ./condition { Verdict, max_cases }
 import ./hole { Hole, time_to_result }
 import ./units { Percentage }
 
@@ -62,14 +62,16 @@ fn needs_confirming(board: Board, source: Hole) -> Bool {
 }
 
 // The holes whose results this one awaits, and could still get.
-fn direct_sources(board: Board, dead_ends: DeadEnds, hole: Hole) -> List<Text> {
-  condition.awaited_holes(hole.plan.drill_if, board.assays).filter(name => not dead_ends.has(name))
+fn direct_sources(stranding: Stranding, hole: Hole) -> List<Text> {
+  awaited = condition.awaited_holes(hole.plan.drill_if, stranding.board.assays)
+  awaited.filter(name => not stranding.dead_ends.has(name))
 }
 
 // The results under way that could cancel a hole by the time that its rig would finish it.
-fn stoppers(board: Board, dead_ends: DeadEnds, hole: Hole, now: Moment) -> List<Text> {
+fn stoppers(stranding: Stranding, hole: Hole, now: Moment) -> List<Text> {
+  board = stranding.board
   finish = days_to_finish(board, hole) else return []
-  in_time = direct_sources(board, dead_ends, hole).filter(name => {
+  in_time = direct_sources(stranding, hole).filter(name => {
     days_to_result(board, board.holes[name], now) is some(due) and due <= finish
   })
 
@@ -128,10 +130,11 @@ data Lead {
   behind: List<Int>,  // The holes whose results decide whether this one gives its own.
 }
 
-fn Lead.new(board: Board, dead_ends: DeadEnds, hole: Hole, now: Moment) -> Lead {
-  direct = direct_sources(board, dead_ends, hole)
+fn Lead.new(stranding: Stranding, hole: Hole, now: Moment) -> Lead {
+  board = stranding.board
+  direct = direct_sources(stranding, hole)
   is_to_confirm = needs_confirming(board, hole)
-  behind = if is_to_confirm { copy direct } else { stoppers(board, dead_ends, hole, now) }
+  behind = if is_to_confirm { copy direct } else { stoppers(stranding, hole, now) }
   Lead {
     odds: F64(hole.plan.odds_percent) / 100,
     days: days_to_result(board, hole, now),
@@ -161,9 +164,10 @@ fn Lead.needs_among(self, weighed: [Int]) -> Needs {
 // it out once for them all.
 pub type Survey { leads: List<Lead> }
 
-pub fn Survey.new(board: Board, dead_ends: DeadEnds, now: Moment) -> Survey {
+pub fn Survey.new(stranding: Stranding, now: Moment) -> Survey {
+  board = stranding.board
   names = board.holes.keys().sorted_by(name => board.holes[name].number)
-  Survey { leads: names.map(name => Lead(board, dead_ends, board.holes[name], now)) }
+  Survey { leads: names.map(name => Lead(stranding, board.holes[name], now)) }
 }
 
 // For each hole, all those that are behind it, however far back, and whether or not there's room to
@@ -337,10 +341,11 @@ pub fn Survey.forecast(self, hole: Hole, limit: Int = max_results) -> Forecast {
 }
 
 // For just one hole, this is quicker than surveying the whole board.
-pub fn forecast(board: Board, dead_ends: DeadEnds, hole: Hole, now: Moment) -> Forecast {
+pub fn forecast(stranding: Stranding, hole: Hole, now: Moment) -> Forecast {
   require not hole.plan.drill_if.is_empty()
 
+  board = stranding.board
   names = Map.of_pairs(board.holes.map((name, other) => (other.number, copy name)))
-  own = Lead(board, dead_ends, hole, now)
-  weigh(own, number => Lead(board, dead_ends, board.holes[names[number]], now), max_results)
+  own = Lead(stranding, hole, now)
+  weigh(own, number => Lead(stranding, board.holes[names[number]], now), max_results)
 }

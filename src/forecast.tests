@@ -3,7 +3,7 @@ import ./samples { drill, either, empty_board, on_day, plan, step_out, three_hol
 import ./units { Name, Percent }
 
 fn endings_of_c(board: Board, day: Int) -> List<Ending> {
-  forecast(board, board.dead_ends(), board.holes["C"], on_day(day)).endings
+  forecast(board.trace_stranding(), board.holes["C"], on_day(day)).endings
 }
 
 test "the first hit settles it, and two misses take until the second result" {
@@ -46,7 +46,7 @@ test "a hole that will never be drilled neither confirms nor cancels" {
 }
 
 fn chance_of(board: Board, name: Str) -> Percentage {
-  forecast(board, board.dead_ends(), board.holes[name], on_day(0)).chance_percent()
+  forecast(board.trace_stranding(), board.holes[name], on_day(0)).chance_percent()
 }
 
 fn chance_if(cases: Condition) -> Percentage {
@@ -108,7 +108,7 @@ fn chance_among(others: Int) -> (Percentage, Bool) {
 
   board.add_hole("D", plan(100, 0, [Case { hits }]))
   board.grant_claim("R2", "B", on_day(0))
-  outlook = forecast(board, board.dead_ends(), board.holes["D"], on_day(0))
+  outlook = forecast(board.trace_stranding(), board.holes["D"], on_day(0))
   (outlook.chance_percent(), outlook.is_exact)
 }
 
@@ -174,6 +174,6 @@ test "the chance agrees with trying every outcome" (
   }
 
   board.add_hole("C", plan(100, 0, cases))
-  percent = forecast(board, board.dead_ends(), board.holes["C"], on_day(5)).chance_percent()
+  percent = forecast(board.trace_stranding(), board.holes["C"], on_day(5)).chance_percent()
   expect (F64(percent) - 100 * expected).abs() <= 0.00501  // It's rounded to two places.
 }

@@ -192,7 +192,7 @@ pub fn ledger(board: Board) -> Ledger {
   claim result.allowance_meters == board.terms.allowance_meters
   claim result.meters_at_risk.units == committed_to_undecided(board.holes, board.assays)
 
-  dead_ends = board.dead_ends()
+  stranding = board.trace_stranding()
   var gambles = List<Gamble>()
   for name, hole in board.holes {
     invariant every gamble in gambles {
@@ -211,7 +211,7 @@ pub fn ledger(board: Board) -> Ledger {
     }
 
     outcome = outcome_of(status_of(hole, board.assays))
-    gambles += gambles_on(name, hole, outcome, board.is_stranded_by(hole, dead_ends))
+    gambles += gambles_on(name, hole, outcome, stranding.is_stranded(hole))
   }
 
   gambles.sort_by(gamble => gamble.claimed_at)

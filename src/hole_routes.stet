@@ -4,8 +4,8 @@ import json { Json }
 import server/http { Created, Reply, Request, Response, SignedIn }
 import server/verbs { Verbs }
 import ./access { Viewer }
-import ./board { Board, Effects, Status, status_of }
-import ./condition { Condition, DeadEnds }
+import ./board { Effects, Status, Stranding, status_of }
+import ./condition { Condition }
 import ./hole { Plan }
 import ./jobs { JobView, runs_down_to, total_cost, view_jobs }
 import ./refusal { Refusal }
@@ -53,21 +53,24 @@ pub data Geology {
 
 pub data ResultView { grade: Grade, is_hit: Bool, arrived_at: Moment }
 
-pub fn view_hole(viewer: Viewer, board: Board, dead_ends: DeadEnds, name: Str) -> HoleView {
-  proved require identical(dead_ends, board.dead_ends())
+pub fn view_hole(viewer: Viewer, stranding: Stranding, name: Str) -> HoleView {
   claim if succeeds and result.geology is not none { viewer.may(:see_geology) }
 
   // Whoever is shown a hole is shown whether it's stranded.
-  claim if succeeds { result.is_stranded == board.is_stranded(board.holes[name]) }
-  claim if succeeds { runs_down_to(result.jobs, result.depth) }
   claim if succeeds {
-    result.jobs == view_jobs(viewer, board.holes[name])
-      and result.total_cost == total_cost(viewer, board.holes[name])
+    result.is_stranded == stranding.board.is_stranded(stranding.board.holes[name])
   }
 
+  claim if succeeds { runs_down_to(result.jobs, result.depth) }
+  claim if succeeds {
+    result.jobs == view_jobs(viewer, stranding.board.holes[name])
+      and result.total_cost == total_cost(viewer, stranding.board.holes[name])
+  }
+
+  board = stranding.board
   hole = board.holes.get(name) else fail Refusal.no_such_hole.to_error()
   Plan { meters, position, cutoff, odds_percent, drill_if } = hole.plan
-  is_stranded = board.is_stranded_by(hole, dead_ends)
+  is_stranded = stranding.is_stranded(hole)
   geology = Geology {
     cutoff,
     odds_percent,
@@ -104,7 +107,7 @@ fn add(caller: SignedIn<Text>, request: Request, campaign: Str, new: NewHole) ->
   database.write(request, caller, (state, _) => {
     viewer = access.admit(state, caller, campaign, :plan)
     board = viewer.change_board(edit state, board => board.add_hole(new.name, new.plan.value))
-    Created(view_hole(viewer, board, board.dead_ends(), new.name)).respond()
+    Created(view_hole(viewer, board.trace_stranding(), new.name)).respond()
   })
 }
 
@@ -115,8 +118,8 @@ fn list(caller: SignedIn<Text>, request: Request, campaign: Str, filter: Filter)
   database.read(request, state => {
     viewer = access.admit(state, caller, campaign, :see_board)
     board = viewer.board(state)
-    dead_ends = board.dead_ends()
-    var holes = board.holes.map((name, _) => view_hole(viewer, board, dead_ends, name))
+    stranding = board.trace_stranding()
+    var holes = board.holes.map((name, _) => view_hole(viewer, stranding, name))
     if filter.status is some(wanted) { holes.retain(hole => hole.status == wanted) }
     HoleList {
       holes,
@@ -130,7 +133,7 @@ fn show(caller: SignedIn<Text>, request: Request, campaign: Str, hole: Str) -> H
   database.read(request, state => {
     viewer = access.admit(state, caller, campaign, :see_board)
     board = viewer.board(state)
-    view_hole(viewer, board, board.dead_ends(), hole)
+    view_hole(viewer, board.trace_stranding(), hole)
   })
 }
 
@@ -146,7 +149,7 @@ fn replan(
     current = viewer.board(state)
     plan = patch.applied_to(current.holes.get(hole)?.plan else fail Refusal.no_such_hole.to_error())
     board = viewer.change_board(edit state, board => board.replan(hole, plan))
-    http.json_of(200, view_hole(viewer, board, board.dead_ends(), hole))
+    http.json_of(200, view_hole(viewer, board.trace_stranding(), hole))
   })
 }
 
@@ -154,7 +157,7 @@ fn withdraw(caller: SignedIn<Text>, request: Request, campaign: Str, hole: Str) 
   database.write(request, caller, (state, _) => {
     viewer = access.admit(state, caller, campaign, :plan)
     board = viewer.change_board(edit state, board => board.withdraw(hole))
-    http.json_of(200, view_hole(viewer, board, board.dead_ends(), hole))
+    http.json_of(200, view_hole(viewer, board.trace_stranding(), hole))
   })
 }
 
@@ -176,7 +179,7 @@ fn record_result(
     })
 
     http.json_of(200, Recorded {
-      hole: view_hole(viewer, board, board.dead_ends(), hole),
+      hole: view_hole(viewer, board.trace_stranding(), hole),
       effects: board.effects_since(earlier),
     })
   })
@@ -186,7 +189,7 @@ fn lose_result(caller: SignedIn<Text>, request: Request, campaign: Str, hole: St
   database.write(request, caller, (state, _) => {
     viewer = access.admit(state, caller, campaign, :record_result)
     board = viewer.change_board(edit state, board => board.lose_result(hole))
-    http.json_of(200, view_hole(viewer, board, board.dead_ends(), hole))
+    http.json_of(200, view_hole(viewer, board.trace_stranding(), hole))
   })
 }
 
@@ -202,7 +205,7 @@ fn set_due(
   database.write(request, caller, (state, tx) => {
     viewer = access.admit(state, caller, campaign, :schedule_result)
     board = viewer.change_board(edit state, board => board.set_due(hole, new.due_at, tx.now))
-    http.json_of(200, view_hole(viewer, board, board.dead_ends(), hole))
+    http.json_of(200, view_hole(viewer, board.trace_stranding(), hole))
   })
 }
 
@@ -210,6 +213,6 @@ fn rush(caller: SignedIn<Text>, request: Request, campaign: Str, hole: Str) -> R
   database.write(request, caller, (state, tx) => {
     viewer = access.admit(state, caller, campaign, :schedule_result)
     board = viewer.change_board(edit state, board => board.rush(hole, tx.now))
-    http.json_of(200, view_hole(viewer, board, board.dead_ends(), hole))
+    http.json_of(200, view_hole(viewer, board.trace_stranding(), hole))
   })
 }

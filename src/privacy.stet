@@ -65,8 +65,8 @@ pub fn a_hole_shows_only_public_facts(
   claim result
 
   proof if a.holes.has(name) { jobs_show_only_own_costs(crew, a.holes[name], b.holes[name]) }
-  first = outcome(() => view_hole(crew, a, a.dead_ends(), name))
-  second = outcome(() => view_hole(crew, b, b.dead_ends(), name))
+  first = outcome(() => view_hole(crew, a.trace_stranding(), name))
+  second = outcome(() => view_hole(crew, b.trace_stranding(), name))
   proof_only(identical(first, second))
 }
 
@@ -83,8 +83,8 @@ pub fn a_rig_shows_only_itself(crew: Viewer, a: Board, b: Board, name: Str) -> P
     jobs_show_only_own_costs(crew, a.holes[held], b.holes[held])
   }
 
-  first = outcome(() => view_rig(crew, a, a.dead_ends(), name))
-  second = outcome(() => view_rig(crew, b, b.dead_ends(), name))
+  first = outcome(() => view_rig(crew, a.trace_stranding(), name))
+  second = outcome(() => view_rig(crew, b.trace_stranding(), name))
   proof_only(identical(first, second))
 }
 
@@ -103,7 +103,7 @@ pub fn stranding_hides_grades(a: Board, b: Board, name: Str) -> ProofOnly<Bool> 
   proved require every hole: Text { has_hit(a.assays, hole) == has_hit(b.assays, hole) }
   claim result
 
-  (ends_of_a, ends_of_b) = (a.dead_ends(), b.dead_ends())
+  (ends_of_a, ends_of_b) = (a.find_dead_ends(), b.find_dead_ends())
   proof a.strands_alike(b, name, ends_of_a, ends_of_b)
   proof_only(a.is_stranded(a.holes[name]) == b.is_stranded(b.holes[name]))
 }

@@ -6,8 +6,7 @@ import server/verbs { Verbs }
 import ./access { Viewer }
 import ./hole_routes { HoleView, view_hole }
 import ./advice { Choice }
-import ./board { Board, Leaving }
-import ./condition { DeadEnds }
+import ./board { Board, Leaving, Stranding }
 import ./refusal { Refusal }
 import ./rig { Rig }
 import ./state { database }
@@ -36,11 +35,12 @@ fn find_rig(board: Board, name: Str) -> Rig {
   board.rigs.get(name) else fail Refusal.no_such_rig.to_error()
 }
 
-pub fn view_rig(viewer: Viewer, board: Board, dead_ends: DeadEnds, name: Str) -> RigView {
-  proved require viewer.may(:see_rig(name)), identical(dead_ends, board.dead_ends())
+pub fn view_rig(viewer: Viewer, stranding: Stranding, name: Str) -> RigView {
+  proved require viewer.may(:see_rig(name))
 
+  board = stranding.board
   hole = if board.hole_of(name) is some(held) {
-    some(view_hole(viewer, board, dead_ends, held))
+    some(view_hole(viewer, stranding, held))
   } else {
     none
   }
@@ -54,7 +54,7 @@ fn add(caller: SignedIn<Text>, request: Request, campaign: Str, new: NewRig) -> 
   database.write(request, caller, (state, _) => {
     viewer = access.admit(state, caller, campaign, :manage)
     board = viewer.change_board(edit state, board => board.add_rig(new.name, new.rig.value))
-    Created(view_rig(viewer, board, board.dead_ends(), new.name)).respond()
+    Created(view_rig(viewer, board.trace_stranding(), new.name)).respond()
   })
 }
 
@@ -65,8 +65,8 @@ fn list(caller: SignedIn<Text>, request: Request, campaign: Str) -> RigList {
     viewer = access.admit(state, caller, campaign, :see_board)
     board = viewer.board(state)
     names = board.rigs.keys().filter(name => viewer.may(:see_rig(name)))
-    dead_ends = board.dead_ends()
-    RigList { rigs: names.map(name => view_rig(viewer, board, dead_ends, name)) }
+    stranding = board.trace_stranding()
+    RigList { rigs: names.map(name => view_rig(viewer, stranding, name)) }
   })
 }
 
@@ -74,7 +74,7 @@ fn show(caller: SignedIn<Text>, request: Request, campaign: Str, rig: Str) -> Ri
   database.read(request, state => {
     viewer = access.admit(state, caller, campaign, :see_rig(rig))
     board = viewer.board(state)
-    view_rig(viewer, board, board.dead_ends(), rig)
+    view_rig(viewer, board.trace_stranding(), rig)
   })
 }
 
@@ -91,7 +91,7 @@ fn change(
     // allow(mass-assignment): the manager sets all of a rig's fields.
     changed = patch.applied_to(find_rig(viewer.board(state), rig))
     board = viewer.change_board(edit state, board => { board.rigs[rig] = changed })
-    http.json_of(200, view_rig(viewer, board, board.dead_ends(), rig))
+    http.json_of(200, view_rig(viewer, board.trace_stranding(), rig))
   })
 }
 
@@ -131,7 +131,7 @@ fn claim_hole(
   database.write(request, caller, (state, tx) => {
     viewer = access.admit(state, caller, campaign, :work_rig(rig))
     board = viewer.change_board(edit state, board => board.grant_claim(rig, wanted.hole, tx.now))
-    Created(view_hole(viewer, board, board.dead_ends(), wanted.hole)).respond()
+    Created(view_hole(viewer, board.trace_stranding(), wanted.hole)).respond()
   })
 }
 
@@ -150,6 +150,6 @@ fn report(
       board.report(rig, sent.hole, sent.depth, sent.leaving, tx.now)
     })
 
-    http.json_of(200, view_hole(viewer, board, board.dead_ends(), sent.hole))
+    http.json_of(200, view_hole(viewer, board.trace_stranding(), sent.hole))
   })
 }

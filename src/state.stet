@@ -214,7 +214,8 @@ pub State is saved_state.Stored {
       old_hole = was?.read(reader) else return true
       if old_hole.job is none and old_hole.past_jobs.is_empty() { return true }
       plan = now?.read(reader)?.plan else return false
-      (plan.drill_if == old_hole.plan.drill_if or before.board(reader).is_stranded(old_hole))
+      (plan.drill_if == old_hole.plan.drill_if
+          or before.board(reader).trace_stranding().is_stranded(old_hole))
         and (plan.cutoff == old_hole.plan.cutoff or not before.assays.has((id, name)))
     })
 
@@ -349,7 +350,7 @@ pub State is saved_state.Stored {
       if hole.job is none or hole.job?.rig == was?.read(reader)?.job?.rig { return true }
       board = after.board(reader)
       status_of(hole, board.assays) is not :canceled
-        and not board.is_stranded(hole)
+        and not board.trace_stranding().is_stranded(hole)
         and board.meters_at_risk() <= board.terms.allowance_meters
     })
 

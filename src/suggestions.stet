@@ -20,7 +20,7 @@ spec fn could_confirm(name: Str, hole: Hole, board: Board, dead_ends: DeadEnds) 
 }
 
 spec fn could_bring_work(name: Str, board: Board) -> Bool {
-  any _, hole in board.holes { could_confirm(name, hole, board, board.dead_ends()) }
+  any _, hole in board.holes { could_confirm(name, hole, board, board.find_dead_ends()) }
 }
 
 // Whether a result could help to settle a hole that holds some of the allowance.
@@ -42,7 +42,7 @@ spec fn could_help(name: Str, board: Board) -> Bool {
 fn results_for_work(board: Board) -> Set<Text> {
   claim every name: Text { result.has(name) == could_bring_work(name, board) }
 
-  dead_ends = board.dead_ends()
+  dead_ends = board.find_dead_ends()
   var names = Set<Text>()
   for _, hole in board.holes {
     invariant every key, done in board.holes {

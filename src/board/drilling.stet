@@ -109,11 +109,11 @@ pub fn Board.grant_claim(edit self, rig_name: Str, hole_name: Str, now: Moment) 
   if @hole_of(rig_name) is not none { fail Refusal.rig_busy }
 
   status = status_of(hole, @assays)
-  dead_ends = @dead_ends()
-  is_stranded = @is_stranded_by(hole, dead_ends)
+  stranding = @trace_stranding()
+  is_stranded = stranding.is_stranded(hole)
   if claim_refusal(hole, status, is_stranded, @spare_meters()) is some(refusal) { fail refusal }
 
-  outlook = if status is :undecided { some(forecast(self, dead_ends, hole, now)) } else { none }
+  outlook = if status is :undecided { some(forecast(stranding, hole, now)) } else { none }
   hole.start(Job {
     rig: rig_name,
     claimed_at: now,

@@ -69,7 +69,7 @@ pub fn Board.replan(edit self, name: Str, plan: Plan) {
     is_allowed = plan.meters == hole.plan.meters
       and plan.position == hole.plan.position
       and (plan.cutoff == hole.plan.cutoff or not @assays.has(name))
-      and (plan.drill_if == hole.plan.drill_if or @is_stranded(hole))
+      and (plan.drill_if == hole.plan.drill_if or @trace_stranding().is_stranded(hole))
     if not is_allowed { fail Refusal.plan_fixed }
   }
 
@@ -88,7 +88,9 @@ pub fn Board.withdraw(edit self, name: Str) {
 
   hole = @holes.get(name) else fail Refusal.no_such_hole
   if hole.is_withdrawn { return }
-  if hole.finished_at is not none and not @is_stranded(hole) { fail Refusal.hole_finished }
+  if hole.finished_at is not none and not @trace_stranding().is_stranded(hole) {
+    fail Refusal.hole_finished
+  }
 
   @holes[name].withdraw()
 }

@@ -81,11 +81,10 @@ pub fn Board.effects_since(self, earlier: Board) -> Effects {
     result.rigs_on_stranded.has(rig) == any name in result.stranded { @holes[name].job?.rig == rig }
   }
 
-  (dead_ends, earlier_ends) = (@dead_ends(), earlier.dead_ends())
+  (stranding, earlier_stranding) = (@trace_stranding(), earlier.trace_stranding())
   var effects = Effects {}
   for name, hole in @holes {
-    if @is_stranded_by(hole, dead_ends)
-        and not earlier.is_stranded_by(earlier.holes[name], earlier_ends) {
+    if stranding.is_stranded(hole) and not earlier_stranding.is_stranded(earlier.holes[name]) {
       effects.stranded.push(name)
       if hole.job is some(job) { effects.rigs_on_stranded.push(job.rig) }
     }

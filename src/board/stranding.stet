@@ -1,6 +1,27 @@
 // Which holes can't be confirmed without a result that isn't coming.
 part of board
 
+// A board, with the dead ends that decide which of its holes are stranded.
+pub type Stranding { pub readonly board: read Board, pub readonly dead_ends: DeadEnds }
+  claim identical(@dead_ends, @board.find_dead_ends())
+
+// This walks the whole board, so keep the result to ask about several holes.
+pub fn Board.trace_stranding(self) -> Stranding {
+  claim identical(result.board, self)
+
+  Stranding { board: self, dead_ends: @find_dead_ends() }
+}
+
+pub fn Stranding.is_stranded(self, hole: Hole) -> Bool {
+  claim result == @board.is_stranded(hole)
+
+  @board.has_no_case_left(hole, @dead_ends)
+}
+
+// A stranded hole is undecided, and can't be confirmed without a result that isn't coming. That
+// result is still unknown and not a miss, so it's for a geologist to say what happens next.
+pub spec fn Board.is_stranded(self, hole: Hole) -> Bool { @is_cut_off(hole, @find_dead_ends()) }
+
 // Whether a hole has this result, or has none and could still be given one.
 spec fn Board.could_give(self, name: Str, is_hit: Bool, dead_ends: DeadEnds) -> Bool {
   not dead_ends.has(name)
@@ -32,9 +53,15 @@ spec fn Board.is_judged_right(self, name: Str, dead_ends: DeadEnds) -> Bool {
   dead_ends.has(name) == (not @assays.has(name) and @gives_no_result(hole, dead_ends))
 }
 
-// The holes whose missing results aren't coming. This looks at the whole board, so work it out once
-// for a list of holes.
-pub fn Board.dead_ends(self) -> DeadEnds {
+fn Board.has_no_case_left(self, hole: Hole, dead_ends: DeadEnds) -> Bool {
+  claim result == @is_cut_off(hole, dead_ends)
+
+  status_of(hole, @assays) is :undecided
+    and not hole.plan.drill_if.any(case => case.is_reachable(@assays, dead_ends))
+}
+
+// The holes whose missing results aren't coming.
+pub fn Board.find_dead_ends(self) -> DeadEnds {
   claim every name: Text { @is_judged_right(name, result) }
 
   // In the order of planning, each hole comes after all those that could strand it.
@@ -54,7 +81,7 @@ pub fn Board.dead_ends(self) -> DeadEnds {
     } else {
       status_of(hole, @assays) is :canceled
         or is_out_of_claims(hole)
-        or (hole.job is none and @is_stranded_by(hole, dead_ends))
+        or (hole.job is none and @has_no_case_left(hole, dead_ends))
     }
 
     if not is_dead_end { continue }
@@ -83,21 +110,6 @@ proof fn Board.ignores_later_holes(self, hole: Hole, later: Str, a: DeadEnds, b:
   claim if @names_earlier_holes(hole.plan.drill_if, hole.number) {
     @is_cut_off(hole, a) == @is_cut_off(hole, b)
   }
-}
-
-pub fn Board.is_stranded_by(self, hole: Hole, dead_ends: DeadEnds) -> Bool {
-  claim result == @is_cut_off(hole, dead_ends)
-
-  status_of(hole, @assays) is :undecided
-    and not hole.plan.drill_if.any(case => case.is_reachable(@assays, dead_ends))
-}
-
-// A stranded hole is undecided, and can't be confirmed without a result that isn't coming. That
-// result is still unknown and not a miss, so it's for a geologist to say what happens next.
-pub fn Board.is_stranded(self, hole: Hole) -> Bool {
-  claim result == @is_cut_off(hole, @dead_ends())
-
-  @is_stranded_by(hole, @dead_ends())
 }
 
 // Planning keeps this true, since a hole's number is its place in that order.
