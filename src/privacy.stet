@@ -5,9 +5,8 @@ import ./access { Viewer }
 import ./board { Board, status_of }
 import ./condition { Assays, has_hit }
 import ./hole { Hole, Job }
-import ./hole_routes { view_hole }
 import ./jobs { total_cost, view_jobs }
-import ./rig_routes { view_rig }
+import ./views { BoardView }
 
 // Any crew may know who drilled what, and when. Only the rig's own may know its prices.
 spec fn show_same_job(crew: Viewer, first: Job, second: Job) -> Bool {
@@ -65,8 +64,8 @@ pub fn a_hole_shows_only_public_facts(
   claim result
 
   proof if a.holes.has(name) { jobs_show_only_own_costs(crew, a.holes[name], b.holes[name]) }
-  first = outcome(() => view_hole(crew, a.trace_stranding(), name))
-  second = outcome(() => view_hole(crew, b.trace_stranding(), name))
+  first = outcome(() => BoardView(crew, a).hole(name))
+  second = outcome(() => BoardView(crew, b).hole(name))
   proof_only(identical(first, second))
 }
 
@@ -83,8 +82,8 @@ pub fn a_rig_shows_only_itself(crew: Viewer, a: Board, b: Board, name: Str) -> P
     jobs_show_only_own_costs(crew, a.holes[held], b.holes[held])
   }
 
-  first = outcome(() => view_rig(crew, a.trace_stranding(), name))
-  second = outcome(() => view_rig(crew, b.trace_stranding(), name))
+  first = outcome(() => BoardView(crew, a).rig(name))
+  second = outcome(() => BoardView(crew, b).rig(name))
   proof_only(identical(first, second))
 }
 

@@ -3,15 +3,15 @@ import format
 import json { Json }
 import server/http { Created, Reply, Request, Response, SignedIn }
 import server/verbs { Verbs }
-import ./access { Viewer }
-import ./hole_routes { HoleView, view_hole }
 import ./advice { Choice }
-import ./board { Board, Leaving, Stranding }
+import ./board { Leaving }
 import ./refusal { Refusal }
 import ./rig { Rig }
 import ./state { database }
 import ./suggestions { Suggestion }
 import ./units { Depth, Meters, Name }
+import ./views { BoardView, RigView }
+import ./access
 
 pub fn add_routes(edit router: http.Router<Text>) {
   // allow(mass-assignment): the manager sets all of a rig's fields.
@@ -29,32 +29,13 @@ pub fn add_routes(edit router: http.Router<Text>) {
   })
 }
 
-pub data RigView is Json { name: Text, rig: format.Flat<Rig>, hole: HoleView? }
-
-fn find_rig(board: Board, name: Str) -> Rig {
-  board.rigs.get(name) else fail Refusal.no_such_rig.to_error()
-}
-
-pub fn view_rig(viewer: Viewer, stranding: Stranding, name: Str) -> RigView {
-  proved require viewer.may(:see_rig(name))
-
-  board = stranding.board
-  hole = if board.hole_of(name) is some(held) {
-    some(view_hole(viewer, stranding, held))
-  } else {
-    none
-  }
-
-  RigView { name, rig: format.Flat(find_rig(board, name)), hole }
-}
-
 data NewRig is Json { name: Name, rig: format.Flat<Rig> }
 
 fn add(caller: SignedIn<Text>, request: Request, campaign: Str, new: NewRig) -> Response {
   database.write(request, caller, (state, _) => {
     viewer = access.admit(state, caller, campaign, :manage)
     board = viewer.change_board(edit state, board => board.add_rig(new.name, new.rig.value))
-    Created(view_rig(viewer, board.trace_stranding(), new.name)).respond()
+    Created(BoardView(viewer, board).rig(new.name)).respond()
   })
 }
 
@@ -65,8 +46,8 @@ fn list(caller: SignedIn<Text>, request: Request, campaign: Str) -> RigList {
     viewer = access.admit(state, caller, campaign, :see_board)
     board = viewer.board(state)
     names = board.rigs.keys().filter(name => viewer.may(:see_rig(name)))
-    stranding = board.trace_stranding()
-    RigList { rigs: names.map(name => view_rig(viewer, stranding, name)) }
+    view = BoardView(viewer, board)
+    RigList { rigs: names.map(name => view.rig(name)) }
   })
 }
 
@@ -74,7 +55,7 @@ fn show(caller: SignedIn<Text>, request: Request, campaign: Str, rig: Str) -> Ri
   database.read(request, state => {
     viewer = access.admit(state, caller, campaign, :see_rig(rig))
     board = viewer.board(state)
-    view_rig(viewer, board.trace_stranding(), rig)
+    BoardView(viewer, board).rig(rig)
   })
 }
 
@@ -89,9 +70,10 @@ fn change(
     viewer = access.admit(state, caller, campaign, :manage)
 
     // allow(mass-assignment): the manager sets all of a rig's fields.
-    changed = patch.applied_to(find_rig(viewer.board(state), rig))
+    changed =
+      patch.applied_to(viewer.board(state).rigs.get(rig) else fail Refusal.no_such_rig.to_error())
     board = viewer.change_board(edit state, board => { board.rigs[rig] = changed })
-    http.json_of(200, view_rig(viewer, board.trace_stranding(), rig))
+    http.json_of(200, BoardView(viewer, board).rig(rig))
   })
 }
 
@@ -131,7 +113,7 @@ fn claim_hole(
   database.write(request, caller, (state, tx) => {
     viewer = access.admit(state, caller, campaign, :work_rig(rig))
     board = viewer.change_board(edit state, board => board.grant_claim(rig, wanted.hole, tx.now))
-    Created(view_hole(viewer, board.trace_stranding(), wanted.hole)).respond()
+    Created(BoardView(viewer, board).hole(wanted.hole)).respond()
   })
 }
 
@@ -150,6 +132,6 @@ fn report(
       board.report(rig, sent.hole, sent.depth, sent.leaving, tx.now)
     })
 
-    http.json_of(200, view_hole(viewer, board.trace_stranding(), sent.hole))
+    http.json_of(200, BoardView(viewer, board).hole(sent.hole))
   })
 }
