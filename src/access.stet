@@ -84,11 +84,11 @@ pub fn Viewer.board(self, state: State) -> Board { state.board(@reader) }
 pub inline fn Viewer.change_board(
   self,
   edit state: State,
-  change: fn(edit Board) fails Refusal,
+  change: fn(edit Board) fails Refusal | error.Error,
 ) -> Board {
   before = state.board(@reader)
   var after = copy before
-  change(edit after) catch refusal { fail refusal.to_error() }
+  change(edit after) catch Refusal(refusal) { fail refusal.to_error() }
   state.save_board(@reader, before, after)
   after
 }

@@ -1,15 +1,16 @@
 // Planning holes, recording their results, and showing the board.
+import error
 import format
 import json { Json }
-import server/http { Created, Reply, Request, Response, SignedIn }
+import server/http { Request, Response, SignedIn }
 import server/verbs { Verbs }
-import ./board { Effects, Status }
+import ./board { Board, Effects, Status }
 import ./hole { Plan }
 import ./refusal { Refusal }
 import ./state { database }
 import ./units { Grade, Meters, Name }
 import ./views { BoardView, HoleView }
-import ./access
+import ./access { Action }
 
 pub fn add_routes(edit router: http.Router<Text>) {
   router.write("POST /campaigns/:campaign/holes", add)
@@ -23,13 +24,29 @@ pub fn add_routes(edit router: http.Router<Text>) {
   router.write("POST /campaigns/:campaign/holes/:hole/result/rush", rush)
 }
 
+// Makes a change to the board for a caller who may do `action`, and replies with the hole as it
+// then is. `change` is given the time.
+pub inline fn change_hole(
+  caller: SignedIn<Text>,
+  request: Request,
+  campaign: Str,
+  action: Action,
+  hole: Str,
+  status: http.Success,
+  change: pure fn(edit Board, Moment) fails Refusal | error.Error,
+) -> Response {
+  database.write(request, caller, (state, tx) => {
+    viewer = access.admit(state, caller, campaign, action)
+    board = viewer.change_board(edit state, board => change(edit board, tx.now))
+    http.json_of(status, BoardView(viewer, board).hole(hole))
+  })
+}
+
 data NewHole is Json { name: Name, plan: format.Flat<Plan> }
 
 fn add(caller: SignedIn<Text>, request: Request, campaign: Str, new: NewHole) -> Response {
-  database.write(request, caller, (state, _) => {
-    viewer = access.admit(state, caller, campaign, :plan)
-    board = viewer.change_board(edit state, board => board.add_hole(new.name, new.plan.value))
-    Created(BoardView(viewer, board).hole(new.name)).respond()
+  change_hole(caller, request, campaign, :plan, new.name, 201, (board, _) => {
+    board.add_hole(new.name, new.plan.value)
   })
 }
 
@@ -54,8 +71,7 @@ fn list(caller: SignedIn<Text>, request: Request, campaign: Str, filter: Filter)
 fn show(caller: SignedIn<Text>, request: Request, campaign: Str, hole: Str) -> HoleView {
   database.read(request, state => {
     viewer = access.admit(state, caller, campaign, :see_board)
-    board = viewer.board(state)
-    BoardView(viewer, board).hole(hole)
+    BoardView(viewer, viewer.board(state)).hole(hole)
   })
 }
 
@@ -66,21 +82,14 @@ fn replan(
   hole: Str,
   patch: http.Patch<Plan>,
 ) -> Response {
-  database.write(request, caller, (state, _) => {
-    viewer = access.admit(state, caller, campaign, :plan)
-    current = viewer.board(state)
-    plan = patch.applied_to(current.holes.get(hole)?.plan else fail Refusal.no_such_hole.to_error())
-    board = viewer.change_board(edit state, board => board.replan(hole, plan))
-    http.json_of(200, BoardView(viewer, board).hole(hole))
+  change_hole(caller, request, campaign, :plan, hole, 200, (board, _) => {
+    plan = patch.applied_to(board.holes.get(hole)?.plan else fail Refusal.no_such_hole)
+    board.replan(hole, plan)
   })
 }
 
 fn withdraw(caller: SignedIn<Text>, request: Request, campaign: Str, hole: Str) -> Response {
-  database.write(request, caller, (state, _) => {
-    viewer = access.admit(state, caller, campaign, :plan)
-    board = viewer.change_board(edit state, board => board.withdraw(hole))
-    http.json_of(200, BoardView(viewer, board).hole(hole))
-  })
+  change_hole(caller, request, campaign, :plan, hole, 200, (board, _) => board.withdraw(hole))
 }
 
 data NewResult is Json { grade: Grade, is_correction: Bool = false }
@@ -108,10 +117,8 @@ fn record_result(
 }
 
 fn lose_result(caller: SignedIn<Text>, request: Request, campaign: Str, hole: Str) -> Response {
-  database.write(request, caller, (state, _) => {
-    viewer = access.admit(state, caller, campaign, :record_result)
-    board = viewer.change_board(edit state, board => board.lose_result(hole))
-    http.json_of(200, BoardView(viewer, board).hole(hole))
+  change_hole(caller, request, campaign, :record_result, hole, 200, (board, _) => {
+    board.lose_result(hole)
   })
 }
 
@@ -124,17 +131,13 @@ fn set_due(
   hole: Str,
   new: NewDate,
 ) -> Response {
-  database.write(request, caller, (state, tx) => {
-    viewer = access.admit(state, caller, campaign, :schedule_result)
-    board = viewer.change_board(edit state, board => board.set_due(hole, new.due_at, tx.now))
-    http.json_of(200, BoardView(viewer, board).hole(hole))
+  change_hole(caller, request, campaign, :schedule_result, hole, 200, (board, now) => {
+    board.set_due(hole, new.due_at, now)
   })
 }
 
 fn rush(caller: SignedIn<Text>, request: Request, campaign: Str, hole: Str) -> Response {
-  database.write(request, caller, (state, tx) => {
-    viewer = access.admit(state, caller, campaign, :schedule_result)
-    board = viewer.change_board(edit state, board => board.rush(hole, tx.now))
-    http.json_of(200, BoardView(viewer, board).hole(hole))
+  change_hole(caller, request, campaign, :schedule_result, hole, 200, (board, now) => {
+    board.rush(hole, now)
   })
 }

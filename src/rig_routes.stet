@@ -3,15 +3,16 @@ import format
 import json { Json }
 import server/http { Created, Reply, Request, Response, SignedIn }
 import server/verbs { Verbs }
+import ./access
 import ./advice { Choice }
 import ./board { Leaving }
+import ./hole_routes { change_hole }
 import ./refusal { Refusal }
 import ./rig { Rig }
 import ./state { database }
 import ./suggestions { Suggestion }
 import ./units { Depth, Meters, Name }
 import ./views { BoardView, RigView }
-import ./access
 
 pub fn add_routes(edit router: http.Router<Text>) {
   // allow(mass-assignment): the manager sets all of a rig's fields.
@@ -54,8 +55,7 @@ fn list(caller: SignedIn<Text>, request: Request, campaign: Str) -> RigList {
 fn show(caller: SignedIn<Text>, request: Request, campaign: Str, rig: Str) -> RigView {
   database.read(request, state => {
     viewer = access.admit(state, caller, campaign, :see_rig(rig))
-    board = viewer.board(state)
-    BoardView(viewer, board).rig(rig)
+    BoardView(viewer, viewer.board(state)).rig(rig)
   })
 }
 
@@ -68,11 +68,12 @@ fn change(
 ) -> Response {
   database.write(request, caller, (state, _) => {
     viewer = access.admit(state, caller, campaign, :manage)
+    board = viewer.change_board(edit state, board => {
+      // allow(mass-assignment): the manager sets all of a rig's fields.
+      changed = patch.applied_to(board.rigs.get(rig) else fail Refusal.no_such_rig)
+      board.rigs[rig] = changed
+    })
 
-    // allow(mass-assignment): the manager sets all of a rig's fields.
-    changed =
-      patch.applied_to(viewer.board(state).rigs.get(rig) else fail Refusal.no_such_rig.to_error())
-    board = viewer.change_board(edit state, board => { board.rigs[rig] = changed })
     http.json_of(200, BoardView(viewer, board).rig(rig))
   })
 }
@@ -110,10 +111,8 @@ fn claim_hole(
   rig: Str,
   wanted: Claim,
 ) -> Response {
-  database.write(request, caller, (state, tx) => {
-    viewer = access.admit(state, caller, campaign, :work_rig(rig))
-    board = viewer.change_board(edit state, board => board.grant_claim(rig, wanted.hole, tx.now))
-    Created(BoardView(viewer, board).hole(wanted.hole)).respond()
+  change_hole(caller, request, campaign, :work_rig(rig), wanted.hole, 201, (board, now) => {
+    board.grant_claim(rig, wanted.hole, now)
   })
 }
 
@@ -126,12 +125,7 @@ fn report(
   rig: Str,
   sent: Report,
 ) -> Response {
-  database.write(request, caller, (state, tx) => {
-    viewer = access.admit(state, caller, campaign, :work_rig(rig))
-    board = viewer.change_board(edit state, board => {
-      board.report(rig, sent.hole, sent.depth, sent.leaving, tx.now)
-    })
-
-    http.json_of(200, BoardView(viewer, board).hole(sent.hole))
+  change_hole(caller, request, campaign, :work_rig(rig), sent.hole, 200, (board, now) => {
+    board.report(rig, sent.hole, sent.depth, sent.leaving, now)
   })
 }
