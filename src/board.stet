@@ -7,13 +7,14 @@ part board/results
 part board/laboratory
 
 import json { Json }
-import ./campaign { RushTerms, Terms }
+import ./campaign { Terms }
 import ./condition { Assay, Assays, Case, DeadEnds, comes_true, has_hit }
 import ./forecast { forecast }
-import ./hole { Hole, Job, Plan, RushOrder, time_to_result }
+import ./hole { Hole, Plan, RushOrder, time_to_result }
+import ./job { Job }
 import ./refusal { Refusal }
 import ./rig { Rig }
-import ./units { Depth, Grade, Meters, Money }
+import ./units { Depth, Grade, Meters, Money, cents_for, cost_of }
 
 pub data Board {
   terms: Terms,

@@ -1,8 +1,9 @@
 // Runs random campaigns on the board and on a plain model, which is written from SPEC.md and
 // NOTES.md and calls none of the board's code.
 import ./advice
+import ./campaign { RushTerms }
 import ./gambles
-import ./jobs { JobView, priced_jobs }
+import ./job_views { JobView, priced_jobs }
 import ./samples { empty_board, on_day, plan, three_holes }
 import ./units { Money, Name, Percent, Position }
 

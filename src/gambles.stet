@@ -3,7 +3,8 @@
 import json { Json }
 import ./board { Board, Status, committed_to_undecided, rush_cents, status_of }
 import ./condition { Assays }
-import ./hole { Hole, Job }
+import ./hole { Hole }
+import ./job { Job, drilling_cents, job_cents }
 import ./units { Meters, Money, Percentage }
 
 pub type Outcome = open | won | lost
@@ -44,15 +45,8 @@ pub data Ledger is Json {
   rush_fees: Money,  // These are no part of `totals`.
 }
 
-// A job's meters at its price, to the nearest cent. Half a cent goes to the even one.
-pub spec fn drilling_cents(job: Job) -> Int {
-  exact = job.price_per_meter.units * job.meters.units
-  (cents, rest) = (exact / 100, exact % 100)
-  if rest > 50 or (rest == 50 and cents % 2 == 1) { cents + 1 } else { cents }
-}
-
 spec fn gambled_cents(job: Job) -> Int {
-  if job.gamble_chance is none { 0 } else { job.move_cost.units + drilling_cents(job) }
+  if job.gamble_chance is none { 0 } else { job_cents(job) }
 }
 
 spec fn gambled_on(hole: Hole) -> Int {
@@ -117,7 +111,6 @@ fn gambles_on(name: Str, hole: Hole, outcome: Outcome, is_stranded: Bool) -> Lis
     invariant listed(gambles, outcome) == jobs[..at].sum(done => gambled_cents(done))
 
     chance_percent = job.gamble_chance else continue
-    drilling_cost = job.drilling_cost()
     gambles.push(Gamble {
       hole: name,
       rig: job.rig,
@@ -130,8 +123,8 @@ fn gambles_on(name: Str, hole: Hole, outcome: Outcome, is_stranded: Bool) -> Lis
       is_drilling: at == hole.past_jobs.size,
       meters: job.meters,
       move_cost: job.move_cost,
-      drilling_cost,
-      cost: job.move_cost + drilling_cost,
+      drilling_cost: job.drilling_cost(),
+      cost: job.cost(),
     })
   }
 

@@ -3,8 +3,9 @@ import json { Json }
 import server/store
 import ./campaign { LabDays }
 import ./condition { Condition }
+import ./job { Job }
 import ./refusal { Refusal }
-import ./units { Depth, Grade, Length, Money, Percent, Percentage, Position, Price }
+import ./units { Depth, Grade, Length, Money, Percent, Position }
 
 pub data Plan is Json {
   meters: Length,
@@ -12,22 +13,6 @@ pub data Plan is Json {
   cutoff: Grade,          // The hole is a hit if its grade is at least this.
   odds_percent: Percent,  // The geologist's odds of a hit.
   drill_if: Condition = [],
-}
-
-// One rig's stay on a hole, from its claim until it leaves. It keeps the prices of the day of the
-// claim, so that a new contract doesn't change what earlier work cost.
-pub data Job {
-  rig: Text,
-  claimed_at: Moment,
-  price_per_meter: Price,
-  move_cost: Money,
-  gamble_chance: Percentage? = none,  // If the hole was undecided, its chance of being confirmed.
-  meters: Depth = 0,                  // What this rig has drilled here.
-  is_chance_exact: Bool? = none,      // A gamble that was stored by an early release has none.
-}
-
-pub fn Job.drilling_cost(self) -> Money {
-  @price_per_meter.mul(@meters, :half_even) else panic("prices and depths are limited")
 }
 
 // An order to rush a hole's result. It keeps the fee of that day.

@@ -4,8 +4,9 @@ import error
 import ./access { Viewer }
 import ./board { Board, status_of }
 import ./condition { Assays, has_hit }
-import ./hole { Hole, Job }
-import ./jobs { total_cost, view_jobs }
+import ./hole { Hole }
+import ./job { Job }
+import ./job_views { total_cost, view_jobs }
 import ./views { BoardView }
 
 // Any crew may know who drilled what, and when. Only the rig's own may know its prices.

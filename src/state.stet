@@ -6,7 +6,8 @@ import server/saved_state { Tx }
 import server/store
 import ./board { Board, status_of }
 import ./condition { Assay }
-import ./hole { Hole, Job }
+import ./hole { Hole }
+import ./job { Job }
 import ./rig { Rig }
 import ./campaign { Campaign, Seat }
 

@@ -2,7 +2,7 @@
 // would notice if a rule were weakened or removed.
 import ./campaign { RushTerms, Terms }
 import ./condition { Case }
-import ./hole { Job, Plan, RushOrder }
+import ./hole { Plan, RushOrder }
 import ./units { Money, Position }
 
 const terms = Terms { title: "North Ridge", allowance_meters: 100, lab_days: 21 }

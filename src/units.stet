@@ -16,6 +16,19 @@ pub type Money = Decimal(2)
 pub type Price = Money where 0 <= it <= 100_000_000
 pub type Budget = Money where 0 <= it
 
+// So many meters at a price, to the nearest cent. Half a cent goes to the even one.
+pub spec fn cents_for(meters: Depth, per_meter: Price) -> Int {
+  exact = per_meter.units * meters.units
+  (cents, rest) = (exact / 100, exact % 100)
+  if rest > 50 or (rest == 50 and cents % 2 == 1) { cents + 1 } else { cents }
+}
+
+pub fn cost_of(meters: Depth, per_meter: Price) -> Money {
+  claim result.units == cents_for(meters, per_meter)
+
+  per_meter.mul(meters, :half_even) else panic("prices and depths are limited")
+}
+
 pub type Percent = Int where 0 <= it <= 100
 pub type Percentage = Decimal(2)  // A chance that's been worked out from several odds.
 

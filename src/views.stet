@@ -5,7 +5,7 @@ import ./access { Viewer }
 import ./board { Board, Status, Stranding, status_of }
 import ./condition { Condition }
 import ./hole { Plan }
-import ./jobs { JobView, runs_down_to, total_cost, view_jobs }
+import ./job_views { JobView, runs_down_to, total_cost, view_jobs }
 import ./refusal { Refusal }
 import ./rig { Rig }
 import ./units { Grade, Meters, Money, Percent, Position }

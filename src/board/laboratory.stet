@@ -71,13 +71,6 @@ pub fn Board.rush_fees(self) -> Money {
   total
 }
 
-// The drilled depth at the price, to the nearest cent. Half a cent goes to the even one.
-spec fn fee_cents(hole: Hole, terms: RushTerms) -> Int {
-  exact = terms.price_per_meter.units * hole.depth.units
-  (cents, rest) = (exact / 100, exact % 100)
-  if rest > 50 or (rest == 50 and cents % 2 == 1) { cents + 1 } else { cents }
-}
-
 pub spec fn Board.may_rush(self, name: Str, now: Moment) -> Bool {
   hole = @holes.get(name) else return false
   terms = @terms.rush else return false
@@ -85,7 +78,7 @@ pub spec fn Board.may_rush(self, name: Str, now: Moment) -> Bool {
   @is_at_lab(name)
     and hole.rush is none
     and time_to_result(to_the_ms(due_at), now) > 24h * terms.days
-    and rush_cents(@holes) + fee_cents(hole, terms) <= terms.budget.units
+    and rush_cents(@holes) + cents_for(hole.depth, terms.price_per_meter) <= terms.budget.units
 }
 
 pub data Quote { fee: Money, due_at: Moment }
@@ -95,7 +88,7 @@ pub fn Board.quote_rush(self, name: Str, now: Moment) -> Quote {
   claim succeeds == @may_rush(name, now)
   claim if succeeds {
     @terms.rush is some(terms)
-      and result.fee.units == fee_cents(@holes[name], terms)
+      and result.fee.units == cents_for(@holes[name].depth, terms.price_per_meter)
       and result.due_at == now + 24h * terms.days
   }
 
@@ -105,8 +98,7 @@ pub fn Board.quote_rush(self, name: Str, now: Moment) -> Quote {
   terms = @terms.rush else fail Refusal.no_rush
   if time_to_result(to_the_ms(due_at), now) <= 24h * terms.days { fail Refusal.no_sooner }
 
-  fee = terms.price_per_meter.mul(hole.depth, :half_even)
-    else panic("prices and depths are limited")
+  fee = cost_of(hole.depth, terms.price_per_meter)
   if @rush_fees() + fee > terms.budget { fail Refusal.over_budget }
   Quote { fee, due_at: now + 24h * terms.days }
 }

@@ -1,8 +1,9 @@
 // Who drilled each stretch of a hole, and what it cost.
 import ./access { Viewer }
 import ./board { Board }
-import ./gambles { Gamble, drilling_cents, ledger }
-import ./hole { Hole, Job }
+import ./gambles { Gamble, ledger }
+import ./hole { Hole }
+import ./job { Job, drilling_cents, job_cents }
 import ./units { Meters, Money }
 
 // The costs are none for someone who may not see the rig's prices.
@@ -15,8 +16,6 @@ pub data JobView {
   drilling_cost: Money?,
   cost: Money?,
 }
-
-spec fn job_cents(job: Job) -> Int { job.move_cost.units + drilling_cents(job) }
 
 spec fn JobView.describes(self, job: Job, earlier: [Job]) -> Bool {
   @rig == job.rig
@@ -57,15 +56,14 @@ pub fn priced_jobs(hole: Hole) -> List<JobView> {
       views[i].describes(jobs[i], jobs[..i]) and views[i].has_costs_of(jobs[i])
     }
 
-    drilling_cost = job.drilling_cost()
     views.push(JobView {
       rig: job.rig,
       claimed_at: job.claimed_at,
       from_depth: depth,
       to_depth: depth + job.meters,
       move_cost: job.move_cost,
-      drilling_cost,
-      cost: job.move_cost + drilling_cost,
+      drilling_cost: job.drilling_cost(),
+      cost: job.cost(),
     })
 
     depth += job.meters
