@@ -59,36 +59,33 @@ spec fn spent(holes: [Hole], assays: Assays, status: Status) -> Int {
   holes.sum(hole => if status_of(hole, assays) == status { gambled_on(hole) } else { 0 })
 }
 
-spec fn Gamble.describes(self, job: Job) -> Bool {
+// Whether a line is for the hole's job at this place, counting from its oldest.
+spec fn Gamble.describes(self, hole: Hole, at: Int) -> Bool {
+  job = hole.jobs().get(at) else return false
   @rig == job.rig
     and @claimed_at == job.claimed_at
     and @chance_percent == job.gamble_chance
     and @is_chance_exact == job.is_chance_exact
+    and @is_replanned == (at < hole.replanned_jobs)
     and @meters == job.meters
     and @move_cost == job.move_cost
     and @drilling_cost.units == drilling_cents(job)
     and @cost.units == gambled_cents(job)
 }
 
-// Whether a line is for one of the hole's jobs, and says whether that one was replanned.
 spec fn Gamble.is_a_job_of(self, hole: Hole) -> Bool {
-  any at, job in hole.jobs() {
-    @describes(job) and @is_replanned == (at < hole.replanned_jobs)
-  }
+  any at in 0..hole.jobs().size { @describes(hole, at) }
 }
 
 spec fn listed(gambles: [Gamble], outcome: Outcome) -> Int {
   gambles.sum(gamble => if gamble.outcome == outcome { gamble.cost.units } else { 0 })
 }
 
-// Whether each of a hole's gambles has a line, which says whether it was replanned.
+// Whether each of a hole's gambles has a line.
 spec fn has_lines_for(gambles: [Gamble], name: Str, hole: Hole) -> Bool {
   every at, job in hole.jobs() {
-    job.gamble_chance is none or any gamble in gambles {
-      gamble.hole == name
-        and gamble.describes(job)
-        and gamble.is_replanned == (at < hole.replanned_jobs)
-    }
+    job.gamble_chance is none
+      or any gamble in gambles { gamble.hole == name and gamble.describes(hole, at) }
   }
 }
 
