@@ -502,7 +502,7 @@ fn expect_agreement(board: Board, model: Model) {
     expect hole.rush?.fee
       == model.lab_bills.first_where(bill => bill.hole == number).map(bill => Money(bill.fee))
     if expected.lab_refusal() is none {
-      expect board.due_at("H{number}") == on_day(expected.due_on)
+      expect board.pending_result("H{number}").due_at == on_day(expected.due_on)
     }
   }
 
@@ -643,7 +643,7 @@ test "a result can be due from its hole's finishing until 365 days from now" {
   expect board.set_due("B", each(on_day(5) - 1us, on_day(395) + 1ms), now) fails Refusal.bad_date
   for due_at in [on_day(5), on_day(395)] {
     board.set_due("B", due_at, now)
-    expect board.due_at("B") == due_at
+    expect board.pending_result("B").due_at == due_at
   }
 }
 

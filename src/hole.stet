@@ -31,7 +31,7 @@ pub type Hole {
   pub readonly past_jobs: List<Job> = [],
   pub readonly finished_at: Moment? = none,  // When its core left for the laboratory.
   pub readonly is_result_lost: Bool = false,
-  pub readonly due_at: Moment? = none,  // The laboratory's own date for the result, if it gave one.
+  pub readonly due_override: Moment? = none,  // The result's date, if it was set or rushed.
   pub readonly rush: RushOrder? = none,
   pub readonly replanned_jobs: Int = 0,  // How many jobs it had when its condition last changed.
 }
@@ -60,7 +60,7 @@ pub spec fn Hole.keeps_work_of(self, earlier: Hole) -> Bool {
     or (@plan.meters == earlier.plan.meters and @plan.position == earlier.plan.position)
 }
 
-pub Hole is store.Row
+pub Hole is store.Row { due_override as "due_at" }
 
 pub fn Hole.new(number: Int, plan: Plan) -> Hole { Hole { number, plan } }
 
@@ -118,19 +118,20 @@ pub fn Hole.finish(edit self, now: Moment) {
 
 pub fn Hole.set_result_lost(edit self, is_lost: Bool) { @is_result_lost = is_lost }
 
-pub fn Hole.set_due(edit self, due_at: Moment) { @due_at = due_at }
+pub fn Hole.set_due(edit self, due_at: Moment) { @due_override = due_at }
 
 pub fn Hole.order_rush(edit self, order: RushOrder, due_at: Moment) {
   proved require @rush is none
 
   @rush = order
-  @due_at = due_at
+  @due_override = due_at
 }
 
-// When the result is due, or none until the hole is finished.
+// When the result is due, or none until the hole is finished. Without an override, that follows the
+// terms as they are now.
 pub fn Hole.result_due(self, lab_days: LabDays) -> Moment? {
   finished = try @finished_at
-  @due_at else (finished + 24h * lab_days)
+  @due_override else (finished + 24h * lab_days)
 }
 
 // How long a result is still expected to take. If an overdue one were always expected today,

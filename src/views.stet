@@ -74,7 +74,7 @@ pub fn BoardView.hole(self, name: Str) -> HoleView {
     is_stranded,
     is_withdrawn: hole.is_withdrawn,
     is_result_lost: hole.is_result_lost,
-    due_at: some(board.due_at(name)) catch _ { none },
+    due_at: some(board.pending_result(name).due_at) catch _ { none },
     rush_fee: hole.rush?.fee,
     result: board.assays.get(name).map(assay => {
       ResultView { grade: assay.grade, is_hit: assay.is_hit(), arrived_at: assay.arrived_at }

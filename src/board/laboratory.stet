@@ -9,18 +9,23 @@ pub spec fn Board.is_at_lab(self, name: Str) -> Bool {
   hole.finished_at is not none and not hole.is_result_lost and not @assays.has(name)
 }
 
-// When a result that's at the laboratory is due. For any other hole, it fails with the reason.
-pub fn Board.due_at(self, name: Str) -> Moment {
+pub data PendingResult { finished_at: Moment, due_at: Moment }
+
+// The dates of a result that's at the laboratory. For any other hole, it fails with the reason.
+pub fn Board.pending_result(self, name: Str) -> PendingResult {
   claim succeeds == @is_at_lab(name)
-  claim if succeeds and @holes[name].finished_at is some(finished) {
-    result == (@holes[name].due_at else (finished + 24h * @terms.lab_days))
+  claim if succeeds {
+    @holes[name].finished_at == result.finished_at
+      and result.due_at
+        == (@holes[name].due_override else (result.finished_at + 24h * @terms.lab_days))
   }
 
   hole = @holes.get(name) else fail Refusal.no_such_hole
-  due_at = hole.result_due(@terms.lab_days) else fail Refusal.not_finished
+  (some(finished_at), some(due_at)) =
+    (hole.finished_at, hole.result_due(@terms.lab_days)) else fail Refusal.not_finished
   if @assays.has(name) { fail Refusal.has_result }
   if hole.is_result_lost { fail Refusal.result_lost }
-  due_at
+  PendingResult { finished_at, due_at }
 }
 
 // No hole's status changed, nor the committed meters, nor any job, which is what a gamble is.
@@ -43,17 +48,15 @@ pub fn Board.set_due(edit self, name: Str, due_at: Moment, now: Moment) {
       and (old @holes)[name].finished_at is some(finished)
       and finished <= due_at
       and to_the_ms(due_at) <= now + 24h * 365)
-  claim if succeeds { @due_at(name) == due_at }
+  claim if succeeds { @pending_result(name).due_at == due_at }
   claim if fails { identical(self, old self) }
   claim @differs_only_in(old self, name) and @keeps_work_of(old self)
   claim @has_same_work_as(old self)
 
-  _ = @due_at(name)
-  edit hole = @holes[name]
-  finished = hole.finished_at else panic("only a finished hole's result has a date")
-  if due_at < finished or to_the_ms(due_at) > now + longest_wait { fail Refusal.bad_date }
+  earliest = @pending_result(name).finished_at
+  if due_at < earliest or to_the_ms(due_at) > now + longest_wait { fail Refusal.bad_date }
 
-  hole.set_due(due_at)
+  @holes[name].set_due(due_at)
 }
 
 pub spec fn rush_cents(holes: Map<Text, Hole>) -> Int {
@@ -92,7 +95,7 @@ pub fn Board.quote_rush(self, name: Str, now: Moment) -> Quote {
       and result.due_at == now + 24h * terms.days
   }
 
-  due_at = @due_at(name)
+  due_at = @pending_result(name).due_at
   hole = @holes[name]
   if hole.rush is not none { fail Refusal.already_rushed }
   terms = @terms.rush else fail Refusal.no_rush
@@ -110,7 +113,7 @@ pub fn Board.rush(edit self, name: Str, now: Moment) {
     @holes[name].rush is some(order)
       and order.fee == quote.fee
       and order.ordered_at == now
-      and @due_at(name) == quote.due_at
+      and @pending_result(name).due_at == quote.due_at
   }
 
   // The budget is never overspent, and no result is paid for twice.
@@ -121,8 +124,8 @@ pub fn Board.rush(edit self, name: Str, now: Moment) {
   }
 
   // Nobody pays to put off a result that isn't late.
-  claim if succeeds and (old self).due_at(name) >= now + 1ms {
-    @due_at(name) < (old self).due_at(name)
+  claim if succeeds and (old self).pending_result(name).due_at >= now + 1ms {
+    @pending_result(name).due_at < (old self).pending_result(name).due_at
   }
 
   claim if fails { identical(self, old self) }

@@ -41,7 +41,9 @@ fn Change.may_lose(self) -> Bool {
   @only_geologists((was, now) => (was?.is_result_lost == true) != (now?.is_result_lost == true))
 }
 
-fn Change.may_set_due(self) -> Bool { @only_geologists((was, now) => was?.due_at != now?.due_at) }
+fn Change.may_set_due(self) -> Bool {
+  @only_geologists((was, now) => was?.due_override != now?.due_override)
+}
 
 fn Change.may_rush(self) -> Bool { @only_geologists((was, now) => was?.rush != now?.rush) }
 
