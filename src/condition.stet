@@ -11,10 +11,10 @@ pub fn Assay.is_hit(self) -> Bool { @grade >= @cutoff }
 pub type Assays = Map<Text, Assay>
 
 // Weighing the odds tries every way that the results could fall, which doubles with each hole.
-const max_holes = 10
+const max_named_holes = 10
 pub const max_cases = 16
 
-pub type Holes = List<Name> where it.size <= max_holes, "can name at most 10 holes"
+pub type Holes = List<Name> where it.size <= max_named_holes, "can name at most 10 holes"
 
 // One way to meet a condition: all of these holes hit, and all of those miss.
 pub data Case is Json { hits: Holes = [], misses: Holes = [] }
@@ -24,7 +24,7 @@ pub data Case is Json { hits: Holes = [], misses: Holes = [] }
 // A condition is met if any of its cases is, or if it has none. With this shape, and no case that
 // contradicts itself, a false condition can be recognized one case at a time.
 pub type Condition = List<Case>
-  where it.size <= max_cases and named_holes(it).size <= max_holes,
+  where it.size <= max_cases and named_holes(it).size <= max_named_holes,
     "can have at most 16 cases, which name at most 10 holes between them"
 
 spec fn lists(holes: [Name], name: Str) -> Bool {

@@ -204,7 +204,7 @@ fn sources_to_weigh(direct: [Int], lead_of: fn(Int) -> Lead, limit: Int) -> List
 // The results of an outcome so far. A hole is only confirmed by those that are `known`, and a rig
 // is only sure to finish if none that are `possible` would stop it. So a result that there's no
 // room to weigh can only lower a chance. If there's room for all, the two say the same.
-data Outcome { known: Results, possible: Results }
+data Findings { known: Results, possible: Results }
 
 // When a source gives a result. The needs are of all the missing results, or of just its stoppers.
 type Proviso = sure | if_confirmed(Needs) | unless_stopped(Needs)
@@ -275,12 +275,12 @@ fn add_endings(
   edit endings: List<Ending>,
   needs: Needs,
   sources: [Source],
-  outcome: Outcome,
+  findings: Findings,
   so_far: Ending,
 ) {
   claim terminates
 
-  Outcome { known, possible } = outcome
+  Findings { known, possible } = findings
   verdict = judge(needs, known)
   if verdict is not :unknown or sources.is_empty() {
     return endings.push(Ending { ..so_far, verdict })
@@ -290,14 +290,14 @@ fn add_endings(
   source = sources[0]
   if source.is_dropped(known) {
     // allow(deep-input): each level takes one source, and there are at most 10.
-    return add_endings(edit endings, needs, sources[1..], outcome, so_far)
+    return add_endings(edit endings, needs, sources[1..], findings, so_far)
   }
 
   is_in_doubt = source.proviso is :unless_stopped(_) and source.is_dropped(possible)
   Source { bit, odds, days, .. } = source
   waited = if days is some(due) and is_waiting(needs, sources, known) { due } else { so_far.days }
   for (chance, result) in [(odds, Results { hits: bit }), (1 - odds, Results { misses: bit })] {
-    next = Outcome {
+    next = Findings {
       known: if is_in_doubt { known } else { known.plus(result) },
       possible: possible.plus(result),
     }
@@ -327,7 +327,7 @@ fn weigh(own: Lead, lead_of: fn(Int) -> Lead, limit: Int) -> Forecast {
 
   needs = own.needs_among(weighed)
   unweighed: u16 = 1 << weighed.size
-  start = Outcome { known: Results {}, possible: Results { hits: unweighed, misses: unweighed } }
+  start = Findings { known: Results {}, possible: Results { hits: unweighed, misses: unweighed } }
   var endings = List<Ending>()
   add_endings(edit endings, needs, sources, start, Ending {})
   Forecast { endings, is_under_way: is_waiting(needs, sources, start.known), is_exact }

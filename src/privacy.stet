@@ -49,9 +49,9 @@ spec fn show_same_hole(crew: Viewer, a: Board, b: Board, name: Str) -> Bool {
 }
 
 // A refusal could give a secret away too, so it's compared like any other reply.
-type Outcome<T> = replied(T) | refused(error.Error)
+type Answer<T> = replied(T) | refused(error.Error)
 
-fn outcome<T>(reply: fn() -> T fails error.Error) -> Outcome<T> {
+fn answer_of<T>(reply: fn() -> T fails error.Error) -> Answer<T> {
   :replied(reply() catch refusal { return :refused(refusal) })
 }
 
@@ -65,8 +65,8 @@ pub fn a_hole_shows_only_public_facts(
   claim result
 
   proof if a.holes.has(name) { jobs_show_only_own_costs(crew, a.holes[name], b.holes[name]) }
-  first = outcome(() => BoardView(crew, a).hole(name))
-  second = outcome(() => BoardView(crew, b).hole(name))
+  first = answer_of(() => BoardView(crew, a).hole(name))
+  second = answer_of(() => BoardView(crew, b).hole(name))
   proof_only(identical(first, second))
 }
 
@@ -83,8 +83,8 @@ pub fn a_rig_shows_only_itself(crew: Viewer, a: Board, b: Board, name: Str) -> P
     jobs_show_only_own_costs(crew, a.holes[held], b.holes[held])
   }
 
-  first = outcome(() => BoardView(crew, a).rig(name))
-  second = outcome(() => BoardView(crew, b).rig(name))
+  first = answer_of(() => BoardView(crew, a).rig(name))
+  second = answer_of(() => BoardView(crew, b).rig(name))
   proof_only(identical(first, second))
 }
 
