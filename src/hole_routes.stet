@@ -4,13 +4,13 @@ import format
 import json { Json }
 import server/http { Request, Response, SignedIn }
 import server/verbs { Verbs }
+import ./access { Action }
 import ./board { Board, Effects, Status }
 import ./hole { Plan }
 import ./refusal { Refusal }
 import ./state { database }
 import ./units { Grade, Meters, Name }
 import ./views { BoardView, HoleView }
-import ./access { Action }
 
 pub fn add_routes(edit router: http.Router<Text>) {
   router.write("POST /campaigns/:campaign/holes", add)

@@ -45,6 +45,8 @@ pub data RigView is Json { name: Text, rig: format.Flat<Rig>, hole: HoleView? }
 pub type BoardView { viewer: read Viewer, stranding: Stranding }
 
 pub fn BoardView.new(viewer: Viewer, board: Board) -> BoardView {
+  claim identical(result.viewer, viewer) and identical(result.stranding.board, board)
+
   BoardView { viewer, stranding: board.trace_stranding() }
 }
 
