@@ -1,5 +1,5 @@
 // What an idle rig should do next. Each choice is priced by the money that it's expected to spend
-// on anything other than wanted meters, looking one hole ahead. README.md gives the sums.
+// on anything other than wanted meters, looking one hole ahead. NOTES.md gives the sums.
 import bitset { BitSet }
 import json { Json }
 import ./board { Board, Stranding, claim_refusal, status_of }
