@@ -74,6 +74,10 @@ pub fn Board.replan(edit self, name: Str, plan: Plan) {
   }
 
   @holes[name].replan(plan)
+
+  // Only this hole's share of the allowance can have changed.
+  prove undecided_centimeters(@holes[name], @assays)
+    <= undecided_centimeters((old @holes)[name], @assays)
 }
 
 // Cancels a hole for good. A finished one has no work left to cancel, unless it's stranded and
