@@ -185,12 +185,14 @@ pub fn ledger(board: Board) -> Ledger {
   stranding = board.trace_stranding()
   var gambles = List<Gamble>()
   for name, hole in board.holes {
+    // Each line so far is a gamble that was made.
     invariant every gamble in gambles {
       board.holes.get(gamble.hole) is some(done)
         and gamble.outcome == outcome_of(status_of(done, board.assays))
         and gamble.is_a_job_of(done)
     }
 
+    // Each hole that's done has its lines.
     invariant every key, done in board.holes { _rest.has(key) or has_lines_for(gambles, key, done) }
 
     // What's listed and what's still to come make up all that was spent.

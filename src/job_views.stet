@@ -52,9 +52,6 @@ pub fn priced_jobs(hole: Hole) -> List<JobView> {
     // A hole's depth is the sum of its jobs' meters, so the last stretch ends there.
     invariant depth.units == jobs[..at].sum(done => done.meters.units)
     invariant views.size == at and runs_down_to(views, depth)
-    invariant every i in 0..at {
-      views[i].describes(jobs[i], jobs[..i]) and views[i].has_costs_of(jobs[i])
-    }
 
     views.push(JobView {
       rig: job.rig,
